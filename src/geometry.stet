@@ -1,0 +1,90 @@
+// Points, segments and polygons on the owner's plan.
+
+pub data Point { x: F64, y: F64 }
+pub data Segment { from: Point, to: Point }
+
+pub fn Point.distance(self, other: Point) -> F64 {
+  dx = other.x - @x
+  dy = other.y - @y
+  (dx * dx + dy * dy).sqrt()
+}
+
+pub fn Segment.length(self) -> F64 { @from.distance(@to) }
+
+pub fn Segment.degrees(self) -> F64 { (@to.y - @from.y).atan2(@to.x - @from.x).to_degrees() }
+
+// A share of 0 gives the segment's start, and 1 its end.
+pub fn Segment.point_at(self, share: F64) -> Point {
+  Point { x: @from.x + (@to.x - @from.x) * share, y: @from.y + (@to.y - @from.y) * share }
+}
+
+pub fn Segment.nearest(self, point: Point) -> Point {
+  dx = @to.x - @from.x
+  dy = @to.y - @from.y
+  if dx == 0.0 and dy == 0.0 { return @from }
+  share = ((point.x - @from.x) * dx + (point.y - @from.y) * dy) / (dx * dx + dy * dy)
+  @point_at(share.clamp(0.0, 1.0))
+}
+
+pub fn Segment.distance(self, point: Point) -> F64 { @nearest(point).distance(point) }
+
+// Positive for a point to the left of the segment's line, and negative for one to its right.
+fn Segment.turn(self, point: Point) -> F64 {
+  (@to.x - @from.x) * (point.y - @from.y) - (@to.y - @from.y) * (point.x - @from.x)
+}
+
+fn Segment.crosses(self, other: Segment) -> Bool {
+  @turn(other.from) * @turn(other.to) < 0.0 and other.turn(@from) * other.turn(@to) < 0.0
+}
+
+// The least distance between two segments.
+pub fn Segment.gap(self, other: Segment) -> F64 {
+  if @crosses(other) { return 0.0 }
+  min(
+    min(@distance(other.from), @distance(other.to)),
+    min(other.distance(@from), other.distance(@to)),
+  )
+}
+
+// The sides of a polygon. The last one leads back to the first corner.
+pub fn outline(corners: [Point]) -> List<Segment> {
+  List.filled_by(corners.size, i => Segment {
+    from: corners[i],
+    to: corners[(i + 1) % corners.size],
+  })
+}
+
+// A point on the outline itself may count as inside or outside.
+pub fn encloses(sides: [Segment], point: Point) -> Bool {
+  to_the_right = sides.count(side => {
+    rises = side.to.y > point.y
+    (side.from.y > point.y) != rises and (side.turn(point) > 0.0) == rises
+  })
+
+  to_the_right % 2 == 1
+}
+
+// The positions of two sides that meet though they aren't neighbors, if there are any.
+pub fn find_tangle(sides: [Segment]) -> (Int, Int)? {
+  for second in 2..sides.size {
+    for first in 0..second - 1 {
+      are_neighbors = first == 0 and second == sides.size - 1
+      if not are_neighbors and sides[first].gap(sides[second]) == 0.0 { return (first, second) }
+    }
+  }
+
+  none
+}
+
+// The lower left and upper right corners of the box around some points.
+pub fn bounds(points: [Point]) -> (Point, Point) {
+  require not points.is_empty()
+
+  var low = points[0], high = points[0]
+  for point in points {
+    low = Point { x: min(low.x, point.x), y: min(low.y, point.y) }
+    high = Point { x: max(high.x, point.x), y: max(high.y, point.y) }
+  }
+
+  (low, high)
+}
