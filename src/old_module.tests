@@ -1,5 +1,65 @@
 // These tests call the real C code.
-import ./samples { grid_of }
+import ./geometry { outline }
+import ./samples { at, bare_yard, box, grid_of, random_yard, room_to_spare }
+import ./yard { Tree }
+
+fn mark(yard: Yard, degrees: F64, cell: F64) -> Grid {
+  OldModule.mark(yard, Frame.around(yard.lot(), degrees, cell))
+}
+
+test "a cell may touch a clearance exactly" {
+  yard = Yard {
+    ..bare_yard(box(0.0, 0.0, 0.5, 0.5)),
+    street_clearance: 0.2,
+    boundary_clearance: 0.1,
+  }
+
+  expect mark(yard, 0.0, 0.1) == grid_of("..... ..... .###. .###. .....")
+  expect mark(bare_yard(box(0.0, 0.0, 3.0, 2.0)), 0.0, 1.0) == grid_of("### ###")
+}
+
+test "a house or a tree that's smaller than a cell still blocks it" {
+  yard = Yard {
+    ..bare_yard(box(0.0, 0.0, 4.0, 1.0)),
+    house: box(1.1, 0.1, 1.2, 0.2),
+    trees: [Tree { at: at(3.9, 0.9), radius: 0.0, clearance: 0.0 }],
+  }
+
+  expect mark(yard, 0.0, 1.0) == grid_of("#.#.")
+}
+
+test "a house that hangs over the lot line frees no ground beyond it" {
+  lot = outline([
+    at(0.0, 0.0),
+    at(3.0, 0.0),
+    at(3.0, 1.0),
+    at(1.0, 1.0),
+    at(1.0, 3.0),
+    at(0.0, 3.0),
+  ])
+  expect mark(Yard { ..bare_yard(lot), house: box(0.0, 2.0, 3.0, 3.0) }, 0.0, 1.0)
+    == grid_of("### #.. ...")
+}
+
+test "a turned grid lines up with a turned lot" {
+  lot = outline([at(0.0, 0.0), at(8.0, 6.0), at(5.0, 10.0), at(-3.0, 4.0)])
+  marked = mark(bare_yard(lot), lot[0].degrees(), 1.0)
+  expect marked.rows.sum(row => row.count(is_marked => is_marked)) == 50
+}
+
+test "a cell is marked exactly when it keeps every clearance" (seed: u32, degrees: u8) {
+  yard = random_yard(seed)
+  frame = Frame.around(yard.lot(), F64(degrees), 1.3)
+  marked = OldModule.mark(yard, frame)
+  for y in 0..frame.rows {
+    for x in 0..frame.columns {
+      // The cell is shrunk as the marking shrinks it, so that touching isn't taken for crossing.
+      cell = box(F64(x) + 1e-6, F64(y) + 1e-6, F64(x + 1) - 1e-6, F64(y + 1) - 1e-6)
+      shape = outline(cell.map(side => frame.to_plan(side.from)))
+      expect marked.is_marked(x, y) == (room_to_spare(yard, shape) > 0.0)
+    }
+  }
+}
 
 fn search(picture: Str, shortest: Size, longest: Size) -> Rect? {
   OldModule.search(grid_of(picture), Limits { shortest, longest })

@@ -1,8 +1,84 @@
-// Inputs that several modules' tests share.
+// Inputs and plain checks that several modules' tests share.
+import random
+import ./geometry { Point, Segment, encloses, outline }
 import ./grid { Grid }
+import ./yard { Tree, Yard }
 
 // Reads rows such as "##. .##", where # is a marked cell and a space ends a row.
 pub fn grid_of(picture: Str) -> Grid {
   rows = picture.words().map(row => row.bytes.map(cell => cell == '#'))
   Grid { columns: rows.first()?.size else 0, rows }
+}
+
+pub fn at(x: F64, y: F64) -> Point { Point { x, y } }
+
+pub fn box(left: F64, bottom: F64, right: F64, top: F64) -> List<Segment> {
+  outline([at(left, bottom), at(right, bottom), at(right, top), at(left, top)])
+}
+
+// A lot with nothing on it and no clearances, whose first side is on the street.
+pub fn bare_yard(lot: [Segment]) -> Yard {
+  Yard {
+    street: lot[..1],
+    boundary: lot[1..],
+    house: [],
+    trees: [],
+    street_clearance: 0.0,
+    boundary_clearance: 0.0,
+    house_clearance: 0.0,
+  }
+}
+
+// An irregular lot about 20 across, which is often concave, with a skewed house and some trees.
+pub fn random_yard(seed: u32) -> Yard {
+  var rng = random.new(u64(seed))
+  count = 4 + rng.below(6)
+  var corners = List<Point>(), trees = List<Tree>()
+  for i in 0..count {
+    angle = (360.0 * (F64(i) + 0.5 * rng.float()) / F64(count)).to_radians()
+    reach = 5.0 + 9.0 * rng.float()
+    corners.push(at(reach * angle.cos(), reach * angle.sin()))
+  }
+
+  if rng.below(2) == 0 { corners.reverse() }
+  for _ in 0..rng.below(6) {
+    place = at(20.0 * rng.float() - 10.0, 20.0 * rng.float() - 10.0)
+    trees.push(Tree { at: place, radius: rng.float(), clearance: 0.5 * F64(rng.below(3)) })
+  }
+
+  x = 8.0 * rng.float()
+  Yard {
+    ..bare_yard(outline(corners)),
+    house: outline([
+      at(x, -3.0),
+      at(x + 2.0, -2.0),
+      at(x + 1.0, 9.0 * rng.float()),
+      at(x - 2.0, 1.0),
+    ]),
+    trees,
+    street_clearance: F64(rng.below(4)),
+    boundary_clearance: 0.4 * F64(rng.below(3)),
+    house_clearance: 0.6 * F64(rng.below(3)),
+  }
+}
+
+// By how much a convex shape keeps its tightest clearance, or a negative number if it breaks one.
+// It's 0 both for a shape that touches something with no clearance, and for one that crosses it.
+pub fn room_to_spare(yard: Yard, shape: [Segment]) -> F64 {
+  middle = Segment { from: shape[0].from, to: shape[2].from }.point_at(0.5)
+  if not encloses(yard.lot(), middle) or encloses(yard.house, middle) { return -1.0 }
+  var kept_clear = yard.street.map(side => (side, F64(yard.street_clearance)))
+  for side in yard.boundary { kept_clear.push((side, yard.boundary_clearance)) }
+  for side in yard.house { kept_clear.push((side, yard.house_clearance)) }
+  for tree in yard.trees {
+    kept_clear.push((Segment { from: tree.at, to: tree.at }, tree.radius + tree.clearance))
+  }
+
+  var least = F64.infinity()
+  for (thing, clearance) in kept_clear {
+    if encloses(shape, thing.from) { least = min(least, -clearance) }
+    for side in shape { least = min(least, side.gap(thing) - clearance) }
+  }
+
+  least
 }

@@ -1,0 +1,40 @@
+// Where a turned grid lies on the owner's plan.
+import ./geometry { Point, Segment }
+
+// At about 30 bytes a cell, this keeps a slip in the cell size from using all of the memory.
+pub const max_cells = 25_000_000
+
+pub data TooManyCells {}
+
+// The grid's corner is at `origin`, and its rows run `degrees` counterclockwise from the x axis.
+pub data Frame { origin: Point, degrees: F64, cell: F64, columns: Size, rows: Size }
+
+// The smallest grid at this rotation that covers the lot.
+pub fn Frame.around(lot: [Segment], degrees: F64, cell: F64) -> Frame {
+  require not lot.is_empty(), cell > 0.0
+
+  turned = Frame { origin: lot[0].from, degrees, cell, columns: 0, rows: 0 }
+  (low, high) = geometry.bounds(lot.map(side => turned.to_grid(side.from)))
+  columns = (high.x - low.x).ceil().to_int(0, max_cells) else fail TooManyCells {}
+  rows = (high.y - low.y).ceil().to_int(0, max_cells) else fail TooManyCells {}
+  if columns * rows > max_cells { fail TooManyCells {} }
+  Frame { ..turned, origin: turned.to_plan(low), columns, rows }
+}
+
+// Takes a position that's counted in cells from the grid's corner.
+pub fn Frame.to_plan(self, point: Point) -> Point {
+  (sin, cos) = @sin_cos()
+  Point {
+    x: @origin.x + (point.x * cos - point.y * sin) * @cell,
+    y: @origin.y + (point.x * sin + point.y * cos) * @cell,
+  }
+}
+
+pub fn Frame.to_grid(self, point: Point) -> Point {
+  (sin, cos) = @sin_cos()
+  dx = point.x - @origin.x
+  dy = point.y - @origin.y
+  Point { x: (dx * cos + dy * sin) / @cell, y: (dy * cos - dx * sin) / @cell }
+}
+
+fn Frame.sin_cos(self) -> (F64, F64) { (@degrees.to_radians().sin(), @degrees.to_radians().cos()) }

@@ -1,0 +1,14 @@
+import ./samples { at, box, random_yard }
+
+test "a frame covers its lot, with less than a cell to spare" (seed: u32, degrees: i16) {
+  lot = random_yard(seed).lot()
+  frame = Frame.around(lot, F64(degrees), 0.25)
+  (low, high) = geometry.bounds(lot.map(side => frame.to_grid(side.from)))
+  expect low.distance(at(0.0, 0.0)) < 1e-9
+  expect -1e-9 < F64(frame.columns) - high.x < 1.0 and -1e-9 < F64(frame.rows) - high.y < 1.0
+}
+
+test "a grid that's too large is refused" {
+  expect Frame.around(box(0.0, 0.0, 5000.0, 5000.0), 0.0, 1.0).rows == 5000
+  expect Frame.around(box(0.0, 0.0, 5000.0, each(5001.0, 1e8)), 0.0, 1.0) fails TooManyCells {}
+}

@@ -1,0 +1,21 @@
+// What's on the ground, and how far a cottage has to keep from it.
+import ./geometry { Point, Segment }
+
+pub type Distance = F64 where 0.0 <= it <= 1e8, "must be from 0 to 100,000,000"
+
+// The lot's outline is split in two: the sides on the street, and the rest, called its boundary.
+pub data Yard {
+  street: List<Segment>,
+  boundary: List<Segment>,
+  house: List<Segment>,
+  trees: List<Tree>,
+  street_clearance: Distance,
+  boundary_clearance: Distance,
+  house_clearance: Distance,
+}
+
+// The radius is the trunk's, and the clearance is measured from its bark.
+pub data Tree { at: Point, radius: Distance, clearance: Distance }
+
+// Every side of the lot, in no particular order.
+pub fn Yard.lot(self) -> List<Segment> { @street + @boundary }
