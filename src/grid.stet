@@ -12,8 +12,24 @@ pub data Rect { x: Int, y: Int, width: Int, height: Int }
 pub data Limits { shortest: Size, longest: Size } where 1 <= shortest <= longest
 
 // Nothing beyond the grid's edge is marked.
+pub spec fn Grid.marks(self, x: Int, y: Int) -> Bool {
+  0 <= y < @rows.size and 0 <= x < @rows[y].size and @rows[y][x]
+}
+
 pub fn Grid.is_marked(self, x: Int, y: Int) -> Bool {
+  claim result == @marks(x, y)
+
   0 <= y < @rows.size and 0 <= x < @columns and @rows[y][x]
 }
 
 pub fn Rect.area(self) -> Int { @width * @height }
+
+pub spec fn Rect.is_within(self, limits: Limits) -> Bool {
+  limits.shortest <= @width <= limits.longest and limits.shortest <= @height <= limits.longest
+}
+
+pub spec fn Rect.is_on(self, grid: Grid) -> Bool {
+  every x in @x..@x + @width {
+    every y in @y..@y + @height { grid.marks(x, y) }
+  }
+}

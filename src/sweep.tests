@@ -1,0 +1,42 @@
+import random
+import ./old_module { OldModule }
+import ./samples { grid_of }
+
+fn sweep(picture: Str, shortest: Size, longest: Size) -> Rect? {
+  largest(grid_of(picture), Limits { shortest, longest })
+}
+
+fn expect_the_old_area(ground: Grid, limits: Limits) {
+  expect largest(ground, limits)?.area() == OldModule.search(ground, limits)?.area()
+}
+
+test "the sweep finds the largest rectangle" {
+  expect sweep(".##.. .###. ##### .###.", 1, 9) == Rect { x: 1, y: 1, width: 3, height: 3 }
+  expect sweep(each("", "...", "#### #.#. ####"), 2, 9) is none
+}
+
+test "a long strip loses to a smaller block if it's too thin or too long" {
+  expect sweep("###### ##....", 1, 9) == Rect { x: 0, y: 0, width: 6, height: 1 }
+  expect sweep("###### ##....", 2, 9) == Rect { x: 0, y: 0, width: 2, height: 2 }
+  expect sweep("###### ##....", 1, 3) == Rect { x: 0, y: 0, width: 2, height: 2 }
+}
+
+test "the sweep agrees with the old search on every grid of 4 by 3" {
+  limits = each([(1, 4), (1, 2), (2, 3)].map(((shortest, longest)) => Limits { shortest, longest }))
+  for bits in 0..1 << 12 {
+    rows = List.filled_by(3, y => List.filled_by(4, x => ((bits >> (4 * y + x)) & 1) == 1))
+    expect_the_old_area(Grid { columns: 4, rows }, limits)
+  }
+}
+
+test "the sweep agrees with the old search on random grids" (seed: u64) {
+  var rng = random.new(seed)
+  columns = rng.below(40)
+  sparseness = 2 + rng.below(60)
+  rows = List.filled_by(rng.below(40), _ => List.filled_by(columns, _ => rng.below(sparseness) > 0))
+  shortest = 1 + rng.below(6)
+  expect_the_old_area(
+    Grid { columns, rows },
+    Limits { shortest, longest: shortest + rng.below(30) },
+  )
+}
