@@ -1,0 +1,140 @@
+// Reads what the homeowner enters, and refuses whatever can't describe a yard.
+import json { Json }
+import ./geometry { Point, Segment }
+import ./grid { Limits }
+import ./yard { Distance, Tree, Yard }
+
+// Lengths that decide how many cells a side may have are exact, so that 0.3 is three cells of 0.1.
+pub type Length = Decimal(3) where 0 < it <= 100_000_000, "must be above 0 and at most 100,000,000"
+
+pub table Unit | usual_cell: Length {
+  m            | 0.1
+  ft           | 0.5
+}
+
+pub data Sides { min: Length, max: Length } where min <= max, "min is above max"
+
+pub type Request {
+  pub readonly yard: Yard,
+  pub readonly unit: Unit,
+  pub readonly cell: Length,
+  pub readonly sides: Sides,
+  pub readonly limits: Limits,
+  pub readonly rotations: List<F64>,
+}
+  // The limits in cells allow all the sides that the owner does, and no others.
+  claim allows_the_same(@limits, @sides, @cell)
+
+pub spec fn allows_the_same(limits: Limits, sides: Sides, cell: Length) -> Bool {
+  every cells: Int {
+    (limits.shortest <= cells <= limits.longest)
+      == (sides.min.units <= cells * cell.units <= sides.max.units)
+  }
+}
+
+pub data Refusal { message: Text }
+
+type Coordinate = F64 where -1e8 <= it <= 1e8, "must be within 100,000,000 of 0"
+type Pair = (Coordinate, Coordinate)
+type Corners = List<Pair> where it.size >= 3, "needs at least three corners"
+type SideNumbers = List<Int> where not it.is_empty(), "needs at least one side"
+type Degrees = F64 where -360.0 <= it <= 360.0, "must be from -360 to 360"
+type Rotations = List<Degrees> where not it.is_empty(), "needs at least one angle"
+
+// The file, as it's written.
+data Form {
+  unit: Unit,
+  lot: Corners,
+  street: SideNumbers,
+  house: Corners?,
+  trees: List<TreeForm> = [],
+  clearances: Clearances,
+  sides: Sides,
+  cell: Length?,
+  rotations: Rotations?,
+}
+
+data TreeForm { at: Pair, radius: Distance, clearance: Distance? }
+data Clearances { street: Distance, boundary: Distance, house: Distance, tree: Distance }
+
+Form is Json
+
+pub fn parse(source: [u8]) -> Request {
+  // A misspelled name is refused, since skipping "tres" would put a cottage on the trees.
+  form = json.decode_strict<Form>(source) catch e { fail Refusal { message: "{e}" } }
+  yard = form.yard()
+  cell = form.cell else form.unit.usual_cell
+  limits = limits_in_cells(form.sides, cell)
+    else fail Refusal { message: "no whole number of cells is between sides.min and sides.max" }
+
+  var rotations = List<F64>()
+  for degrees in form.rotations else usual_rotations(yard.lot()) { rotations.push_unique(degrees) }
+  Request { yard, unit: form.unit, cell, sides: form.sides, limits, rotations }
+}
+
+fn Form.yard(self) -> Yard {
+  lot = polygon("lot", @lot)
+  for number in @street {
+    if not 1 <= number <= lot.size {
+      fail Refusal { message: "street names side {number}, but the lot's are 1 to {lot.size}" }
+    }
+  }
+
+  var street = List<Segment>(), boundary = List<Segment>()
+  for index, side in lot {
+    if @street.has(index + 1) { street.push(side) } else { boundary.push(side) }
+  }
+
+  Yard {
+    street,
+    boundary,
+    house: if @house is some(corners) { polygon("house", corners) } else { [] },
+    trees: @trees.map(tree => Tree {
+      at: point(tree.at),
+      radius: tree.radius,
+      clearance: tree.clearance else @clearances.tree,
+    }),
+    street_clearance: @clearances.street,
+    boundary_clearance: @clearances.boundary,
+    house_clearance: @clearances.house,
+  }
+}
+
+fn point(pair: Pair) -> Point { Point { x: pair.0, y: pair.1 } }
+
+fn polygon(name: Str, corners: [Pair]) -> List<Segment> {
+  sides = geometry.outline(corners.map(pair => point(pair)))
+  if sides.find_where(side => side.from == side.to) is some(index) {
+    fail Refusal { message: "side {index + 1} of the {name} has no length: list each corner once" }
+  }
+
+  if geometry.find_tangle(sides) is some((first, second)) {
+    fail Refusal {
+      message: "sides {first + 1} and {second + 1} of the {name} meet: list its corners in order",
+    }
+  }
+
+  sides
+}
+
+fn limits_in_cells(sides: Sides, cell: Length) -> Limits? {
+  claim if result is some(limits) { allows_the_same(limits, sides, cell) }
+
+  shortest = sides.min.units.ceil_div(cell.units)
+  longest = sides.max.units / cell.units
+  if shortest > longest { return none }
+  Limits { shortest, longest }
+}
+
+// Every 15°, and square to the lot's four longest sides, since a tight fit usually lies along one.
+// A quarter turn gives the same rectangles again, so these are all below 90°.
+fn usual_rotations(lot: [Segment]) -> List<Degrees> {
+  var rotations: List<Degrees> = [0.0, 15.0, 30.0, 45.0, 60.0, 75.0]
+  for side in lot.sorted_by(side => -side.length()).first_items(4) {
+    degrees = side.degrees() - 90.0 * (side.degrees() / 90.0).floor()
+    is_new = degrees < 89.99 and rotations.all(known => (known - degrees).abs() > 0.01)
+    if is_new { rotations.push(degrees) }
+  }
+
+  rotations.sorted_by(degrees => degrees)
+}

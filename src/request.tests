@@ -1,0 +1,68 @@
+import ./samples { at, box }
+
+const plain = """
+  \{"unit": "m", "lot": [[0, 0], [20, 0], [20, 30], [0, 30]], "street": [1],
+   "house": [[2, 5], [12, 5], [12, 15], [2, 15]],
+   "trees": [\{"at": [5, 25], "radius": 0.3}, \{"at": [15, 25], "radius": 0.5, "clearance": 4}],
+   "clearances": \{"street": 6, "boundary": 1.2, "house": 1.8, "tree": 2},
+   "sides": \{"min": 3, "max": 8}}
+  """
+
+fn with_field(field: Str) -> Request { parse("\{{field}, {plain.trim_prefix("\{")}") }
+
+fn refusal(part: Str, replacement: Str) -> Text {
+  _ = parse(plain.replace(part, replacement)) catch e { return e.message }
+  "accepted"
+}
+
+test "a file becomes a yard" {
+  lot = box(0.0, 0.0, 20.0, 30.0)
+  expect parse(plain).yard == Yard {
+    street: lot[..1],
+    boundary: lot[1..],
+    house: box(2.0, 5.0, 12.0, 15.0),
+    trees: [
+      Tree { at: at(5.0, 25.0), radius: 0.3, clearance: 2.0 },
+      Tree { at: at(15.0, 25.0), radius: 0.5, clearance: 4.0 },
+    ],
+    street_clearance: 6.0,
+    boundary_clearance: 1.2,
+    house_clearance: 1.8,
+  }
+}
+
+test "side limits round inward to whole cells" {
+  expect parse(plain).limits == Limits { shortest: 30, longest: 80 }
+  expect with_field(`"cell": 0.35`).limits == Limits { shortest: 9, longest: 22 }
+  expect with_field(`"cell": 9`) fails Refusal {
+    message: "no whole number of cells is between sides.min and sides.max",
+  }
+}
+
+test "rotations are the owner's, or else the usual ones and the lot's own" {
+  expect with_field(`"rotations": [10, -5, 10]`).rotations == [10.0, -5.0]
+  expect parse(plain).rotations == [0.0, 15.0, 30.0, 45.0, 60.0, 75.0]
+  expect parse(plain.replace("[20, 30]", "[20, 45]")).rotations.map(degrees => degrees.to_fixed(1))
+    == ["0.0", "15.0", "30.0", "36.9", "45.0", "60.0", "75.0"]
+}
+
+test "an outline that isn't one is refused" {
+  expect refusal("[20, 30], [0, 30]", "[0, 30], [20, 30]")
+    == "sides 2 and 4 of the lot meet: list its corners in order"
+  expect refusal("[2, 15]", "[2, 15], [2, 5]")
+    == "side 5 of the house has no length: list each corner once"
+  expect refusal(", [20, 30], [0, 30]", "") == `"lot": needs at least three corners`
+}
+
+test "a wrong number or name is refused" {
+  expect refusal("[1]", "[5]") == "street names side 5, but the lot's are 1 to 4"
+  expect refusal("[1]", "[0]") == "street names side 0, but the lot's are 1 to 4"
+  expect refusal("[1]", "[]") == `"street": needs at least one side`
+  expect refusal("1.2", each("-1", `"NaN"`))
+    == `"clearances.boundary": must be from 0 to 100,000,000`
+  expect refusal(`"min": 3`, `"min": 9`) == `"sides": min is above max`
+  expect refusal(`"min": 3`, `"min": 3.0001`)
+    == `"sides.min": must have at most 3 digits after the point`
+  expect refusal("trees", "tres") == "line 3: tres isn't allowed here. Did you mean trees?"
+  expect refusal(`, "tree": 2`, "") == `"clearances.tree": is needed`
+}
