@@ -72,6 +72,8 @@ pub fn parse(source: [u8]) -> Request {
   Request { yard, unit: form.unit, cell, sides: form.sides, limits, rotations }
 }
 
+pub fn Request.cell_size(self) -> F64 { F64(@cell.units) / 1000.0 }
+
 fn Form.yard(self) -> Yard {
   lot = polygon("lot", @lot)
   for number in @street {

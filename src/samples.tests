@@ -82,3 +82,9 @@ pub fn room_to_spare(yard: Yard, shape: [Segment]) -> F64 {
 
   least
 }
+
+// A yard file with no clearances, in which `fields` gives all that differs from yard to yard.
+pub fn yard_file(fields: Str) -> Text {
+  clearances = `"clearances": {"street": 0, "boundary": 0, "house": 0, "tree": 0}`
+  "\{\"unit\": \"m\", \"street\": [1], {clearances}, {fields}}"
+}
