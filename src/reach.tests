@@ -1,0 +1,38 @@
+import random
+import ./samples { grid_of }
+
+test "a route goes around a wall" {
+  reach = Reach(grid_of("#.# #.# ###"), grid_of("#.. ... ..."))
+  expect reach.route_from(Cell { x: 2, y: 0 }).map(cell => (cell.x, cell.y))
+    == [(2, 0), (2, 1), (2, 2), (1, 2), (0, 2), (0, 1), (0, 0)]
+}
+
+test "nobody squeezes between two corners, or comes in by a blocked entrance" {
+  expect not Reach(grid_of("#. .#"), grid_of("## ..")).has(Cell { x: 1, y: 1 })
+}
+
+test "routes are as short as a plain model's, and exist for the same cells" (seed: u64) {
+  var rng = random.new(seed)
+  walkable = List.filled_by(7, _ => List.filled_by(8, _ => rng.below(3) > 0))
+  entrances = List.filled_by(7, _ => List.filled_by(8, _ => rng.below(20) == 0))
+
+  // Round n adds the cells whose shortest walk has n cells.
+  var model = Map<(Int, Int), Int>()
+  for round in 1..=56 {
+    for y in 0..7 {
+      for x in 0..8 {
+        beside = [(x - 1, y), (x + 1, y), (x, y - 1), (x, y + 1)]
+        is_next = entrances[y][x] or beside.any(cell => model.get(cell) == round - 1)
+        if walkable[y][x] and is_next and not model.has((x, y)) { model[(x, y)] = round }
+      }
+    }
+  }
+
+  reach = Reach(Grid { columns: 8, rows: walkable }, Grid { columns: 8, rows: entrances })
+  for y in -1..=7 {
+    for x in -1..=8 {
+      expect reach.has(Cell { x, y }) == model.has((x, y))
+      if model.get((x, y)) is some(size) { expect reach.route_from(Cell { x, y }).size == size }
+    }
+  }
+}
