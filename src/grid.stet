@@ -11,6 +11,13 @@ pub data Rect { x: Int, y: Int, width: Int, height: Int }
 // The least and the most cells that a side may have.
 pub data Limits { shortest: Size, longest: Size } where 1 <= shortest <= longest
 
+pub fn Grid.filled_by(columns: Size, rows: Size, is_marked: fn(Cell) -> Bool) -> Grid {
+  Grid {
+    columns,
+    rows: List.filled_by(rows, y => List.filled_by(columns, x => is_marked(Cell { x, y }))),
+  }
+}
+
 // Nothing beyond the grid's edge is marked.
 pub spec fn Grid.marks(self, x: Int, y: Int) -> Bool {
   0 <= y < @rows.size and 0 <= x < @rows[y].size and @rows[y][x]

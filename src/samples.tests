@@ -88,3 +88,17 @@ pub fn yard_file(fields: Str) -> Text {
   clearances = `"clearances": {"street": 0, "boundary": 0, "house": 0, "tree": 0}`
   "\{\"unit\": \"m\", \"street\": [1], {clearances}, {fields}}"
 }
+
+// Walks a path in small steps, and expects all of its width to be clear until it's at the street.
+pub fn expect_a_clear_walk(yard: Yard, legs: [Segment], width: F64) {
+  for i in 1..legs.size { expect legs[i - 1].to == legs[i].from }
+  expect yard.street.any(side => side.distance(legs[legs.size - 1].to) < 1e-6)
+  for leg in legs {
+    for step in 0..=50 {
+      point = leg.point_at(F64(step) / 50.0)
+      expect not encloses(yard.house, point)
+      expect (yard.boundary + yard.house).all(side => side.distance(point) > width / 2.0 - 1e-9)
+      expect yard.trees.all(tree => tree.at.distance(point) - tree.radius > width / 2.0 - 1e-9)
+    }
+  }
+}

@@ -1,0 +1,62 @@
+import ./samples { at, bare_yard, box, expect_a_clear_walk, random_yard }
+import ./yard { Tree }
+
+// A lot of 6 by 12, which the house cuts across but for a gap on the right.
+fn yard_with_gap(gap: F64) -> Yard {
+  Yard { ..bare_yard(box(0.0, 0.0, 6.0, 12.0)), house: box(0.0, 3.0, 6.0 - gap, 8.0) }
+}
+
+// A path 1 wide, from near (2, 10), on cells of 0.1.
+fn path_from_the_back(yard: Yard, degrees: F64) -> List<Segment>? {
+  frame = Frame.around(yard.lot(), degrees, 0.1)
+  start = frame.to_grid(at(2.0, 10.0))
+  cell = Cell { x: start.x.to_int_clamped(0, 999), y: start.y.to_int_clamped(0, 999) }
+  reach = explore(yard, frame, 1.0)
+  if not reach.has(cell) { return none }
+  straighten(yard, frame, reach.route_from(cell), 1.0)
+}
+
+test "at any rotation, a gap needs the path's width and at most two cells more" {
+  degrees = each(0.0, 10.0, 30.0, 45.0, 80.0)
+  expect path_from_the_back(yard_with_gap(0.99), degrees) is none
+  legs = path_from_the_back(yard_with_gap(1.2), degrees) else panic("there's a path")
+  expect_a_clear_walk(yard_with_gap(1.2), legs, 1.0)
+  expect legs.size <= 4
+}
+
+test "a trunk blocks a path, but its clearance doesn't" {
+  tree = Tree { at: at(4.5, 5.0), radius: 0.2, clearance: 5.0 }
+  expect path_from_the_back(Yard { ..yard_with_gap(3.0), trees: [tree] }, 0.0) is not none
+  thick = Tree { ..tree, radius: 0.6 }
+  expect path_from_the_back(Yard { ..yard_with_gap(3.0), trees: [thick] }, 0.0) is none
+}
+
+test "the street frontage has to be as wide as the path" {
+  frontage = each(0.9, 1.2)
+  corners = [at(0.0, 0.0), at(frontage, 0.0), at(6.0, 0.0), at(6.0, 12.0), at(0.0, 12.0)]
+  path = path_from_the_back(bare_yard(geometry.outline(corners)), 0.0)
+  expect (path is not none) == (frontage > 1.0)
+}
+
+test "a path goes straight to the nearer of two streets" {
+  lot = box(0.0, 0.0, 6.0, 12.0)
+  yard = Yard { ..bare_yard(lot), street: [lot[0], lot[2]], boundary: [lot[1], lot[3]] }
+  legs = path_from_the_back(yard, 20.0) else panic("there's a path")
+  expect legs.size == 1 and legs[0].to.distance(at(legs[0].from.x, 12.0)) < 1e-9
+}
+
+test "there's a clear walk from each cell that's reached" (seed: u32, degrees: u8, size: u8) {
+  yard = random_yard(seed)
+  width = 0.1 + F64(size % 25) / 10.0
+  frame = Frame.around(yard.lot(), F64(degrees), 0.7)
+  reach = explore(yard, frame, width)
+  for y in 0..frame.rows by 4 {
+    for x in 0..frame.columns by 4 {
+      cell = Cell { x, y }
+      if not reach.has(cell) { continue }
+      legs = straighten(yard, frame, reach.route_from(cell), width)
+      expect legs[0].from == middle(frame, cell)
+      expect_a_clear_walk(yard, legs, width)
+    }
+  }
+}
