@@ -102,6 +102,10 @@ fn Reach.steps_to(self, cell: Cell) -> Size {
 
 pub fn Reach.has(self, cell: Cell) -> Bool { @steps_to(cell) > 0 }
 
+pub fn Reach.cells(self) -> Grid {
+  Grid.filled_by(@walkable.columns, @walkable.rows.size, cell => @has(cell))
+}
+
 // A shortest walk from this cell to an entrance, including both.
 pub fn Reach.route_from(self, start: Cell) -> List<Cell> {
   require @has(start)
