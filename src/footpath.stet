@@ -5,7 +5,7 @@
 // doesn't look narrower when the grid is turned. Clearances are for the cottage, and don't apply.
 import ./frame { Frame }
 import ./geometry { Point, Segment, encloses }
-import ./grid { Cell, Grid }
+import ./grid { Cell, Grid, Rect }
 import ./reach { Reach }
 import ./yard { Yard }
 
@@ -67,4 +67,39 @@ pub fn straighten(yard: Yard, frame: Frame, route: [Cell], width: F64) -> List<S
     at += 1 + ahead
     legs.push(Segment { from, to: points[at] })
   }
+}
+
+// Follows legs that start inside a cottage back from the street, until they first meet its wall.
+pub fn up_to_wall(legs: [Segment], cottage: Rect, frame: Frame) -> List<Segment> {
+  var path = List<Segment>()
+  for leg in reverse legs {
+    inward = Segment { from: leg.to, to: leg.from }
+    if entry(frame.to_grid(inward.from), frame.to_grid(inward.to), cottage) is some(share) {
+      return path + [Segment { ..inward, to: inward.point_at(share) }]
+    }
+
+    path.push(inward)
+  }
+
+  panic("the first leg starts inside the cottage")
+}
+
+// How much of the way from one point of the grid to another is done when it enters the rectangle.
+fn entry(from: Point, to: Point, rect: Rect) -> F64? {
+  var enters = 0.0, leaves = 1.0
+  for (start, end, low, size) in [
+    (from.x, to.x, rect.x, rect.width),
+    (from.y, to.y, rect.y, rect.height),
+  ] {
+    if start == end {
+      if start < F64(low) or start > F64(low + size) { return none }
+    } else {
+      at_low = (F64(low) - start) / (end - start)
+      at_high = (F64(low + size) - start) / (end - start)
+      enters = max(enters, min(at_low, at_high))
+      leaves = min(leaves, max(at_low, at_high))
+    }
+  }
+
+  if enters <= leaves { enters } else { none }
 }

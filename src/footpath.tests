@@ -45,6 +45,18 @@ test "a path goes straight to the nearer of two streets" {
   expect legs.size == 1 and legs[0].to.distance(at(legs[0].from.x, 12.0)) < 1e-9
 }
 
+test "a path ends where it first meets the cottage, even at a corner" {
+  frame = Frame.around(box(0.0, 0.0, 9.0, 9.0), 0.0, 1.0)
+  cottage = Rect { x: 2, y: 4, width: 4, height: 4 }
+  expect up_to_wall([Segment { from: at(4.0, 6.0), to: at(0.0, 2.0) }], cottage, frame)
+    == [Segment { from: at(0.0, 2.0), to: at(2.0, 4.0) }]
+
+  bend = at(8.0, 6.0)
+  legs = [Segment { from: at(4.0, 6.0), to: bend }, Segment { from: bend, to: at(8.0, 0.0) }]
+  expect up_to_wall(legs, cottage, frame)
+    == [Segment { from: at(8.0, 0.0), to: bend }, Segment { from: bend, to: at(6.0, 6.0) }]
+}
+
 test "there's a clear walk from each cell that's reached" (seed: u32, degrees: u8, size: u8) {
   yard = random_yard(seed)
   width = 0.1 + F64(size % 25) / 10.0

@@ -36,7 +36,7 @@ fn read_request(file: cli.File) -> request.Request {
 
 fn run(options: Options) -> Exit {
   wanted = read_request(options.yard)
-  surveys = survey.best(wanted, options.sites) catch e {
+  findings = survey.best(wanted, options.sites) catch e {
     fail match e {
       frame.TooManyCells(_) => Failure {
         exit: :bad_input,
@@ -49,11 +49,11 @@ fn run(options: Options) -> Exit {
     }
   }
 
-  io.with_stdout(print => print(report.text(wanted, surveys))) catch e {
+  io.with_stdout(print => print(report.text(wanted, findings))) catch e {
     fail Failure { exit: :output_lost, message: "the report is incomplete: {e}" }
   }
 
-  if surveys.any(each => each.site is not none) { :found } else { :nothing_fits }
+  if findings.surveys[0].site is not none { :found } else { :nothing_fits }
 }
 
 fn main() -> u8 {

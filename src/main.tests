@@ -22,14 +22,30 @@ test "the best sites are printed" with scenarios {
       stdout: """
         Site 1: 9 × 8 m = 72 m² (1,152 cells), turned 0°
           corners: (0, 12) (9, 12) (9, 20) (0, 20)
+          footpath: 12.0 m, by (8.625, 0) (8.625, 12)
         Site 2: 5.5 × 5.5 m = 30.25 m² (484 cells), turned 45°
           corners: (5.884, 12.147) (9.773, 16.036) (5.884, 19.926) (1.995, 16.036)
+          footpath: 14.1 m, by (8.712, 0) (8.712, 11.971) (7.51, 13.774)
         Confirmed by the old search at 2 rotations.
 
         """,
     }
 
     expect run_command("yard -n 1").stdout.count("Site") == 1
+  })
+}
+
+test "a backyard that no path gets to isn't proposed" with scenarios {
+  with_yard(roomy.replace("[8, 2], [8, 12]", "[9.1, 2], [9.1, 12]"), () => {
+    expect run_command("yard") == CommandResult {
+      exit_code: 1,
+      stdout: """
+        No cottage fits.
+        There's room for 72 m² (1,152 cells), but no path 1 m wide was found to it.
+        Confirmed by the old search at 2 rotations.
+
+        """,
+    }
   })
 }
 

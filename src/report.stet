@@ -1,35 +1,50 @@
 // Puts the findings into words.
-import ./request { Request }
-import ./survey { Site, Survey }
+import ./geometry { Point }
+import ./request { Request, digits, float }
+import ./survey { Findings, Site, Survey }
 
-pub fn text(request: Request, surveys: [Survey]) -> Text {
+pub fn text(request: Request, findings: Findings) -> Text {
   var lines = List<Text>()
-  for index, survey in surveys {
+  for index, survey in findings.surveys {
     site = survey.site else continue
-    corners = site.corners(survey.frame).map(corner => "({number(corner.x)}, {number(corner.y)})")
     lines.push("Site {index + 1}: {summary(request, survey, site)}")
-    lines.push("  corners: {corners.join(" ")}")
+    lines.push("  corners: {points(site.corners(survey.frame))}")
+    lines.push("  footpath: {footpath(request, site)}")
   }
 
   if lines.is_empty() { lines.push("No cottage fits.") }
+  if findings.cells_without_path > findings.surveys[0].cells() {
+    lost = area(request, findings.cells_without_path)
+    width = "{digits(request.path_width)} {request.unit.name}"
+    lines.push("There's room for {lost}, but no path {width} wide was found to it.")
+  }
+
   rotations = request.rotations.size.with_noun("rotation", "rotations")
   lines.push("Confirmed by the old search at {rotations}.")
   lines.join("\n") + "\n"
 }
 
 fn summary(request: Request, survey: Survey, site: Site) -> Text {
-  sides = [site.width, site.depth].map(side => side.text().without_trailing_zeros())
-  size = "{sides.join(" × ")} {request.unit.name} = {area(request, survey.cells())}"
-  "{size}, turned {number(survey.frame.degrees)}°"
+  size = "{digits(site.width)} × {digits(site.depth)} {request.unit.name}"
+  "{size} = {area(request, survey.cells())}, turned {number(survey.frame.degrees)}°"
+}
+
+fn footpath(request: Request, site: Site) -> Text {
+  length = site.path.sum(leg => leg.length()).to_fixed(1)
+  "{length} {request.unit.name}, by {points([site.path[0].from] + site.path.map(leg => leg.to))}"
 }
 
 fn area(request: Request, cells: Int) -> Text {
-  amount = F64(cells) * request.cell_size() * request.cell_size()
+  amount = F64(cells) * float(request.cell) * float(request.cell)
   "{number(amount)} {request.unit.name}² ({cells.with_noun("cell", "cells")})"
+}
+
+fn points(places: [Point]) -> Text {
+  places.map(point => "({number(point.x)}, {number(point.y)})").join(" ")
 }
 
 // Rounds to three places, like the owner's own lengths.
 fn number(value: F64) -> Text {
-  digits = value.to_fixed(3).without_trailing_zeros()
-  if digits == "-0" { "0" } else { digits }
+  rounded = value.to_fixed(3).without_trailing_zeros()
+  if rounded == "-0" { "0" } else { rounded }
 }

@@ -5,7 +5,8 @@ import ./grid { Limits }
 import ./yard { Distance, Tree, Yard }
 
 // Lengths that decide how many cells a side may have are exact, so that 0.3 is three cells of 0.1.
-pub type Length = Decimal(3) where 0 < it <= 100_000_000, "must be above 0 and at most 100,000,000"
+pub type Thousandths = Decimal(3)
+pub type Length = Thousandths where 0 < it <= 100_000_000, "must be above 0 and at most 100,000,000"
 
 pub table Unit | usual_cell: Length {
   m            | 0.1
@@ -20,6 +21,7 @@ pub type Request {
   pub readonly cell: Length,
   pub readonly sides: Sides,
   pub readonly limits: Limits,
+  pub readonly path_width: Length,
   pub readonly rotations: List<F64>,
 }
   // The limits in cells allow all the sides that the owner does, and no others.
@@ -50,6 +52,7 @@ data Form {
   trees: List<TreeForm> = [],
   clearances: Clearances,
   sides: Sides,
+  path_width: Length,
   cell: Length?,
   rotations: Rotations?,
 }
@@ -67,12 +70,30 @@ pub fn parse(source: [u8]) -> Request {
   limits = limits_in_cells(form.sides, cell)
     else fail Refusal { message: "no whole number of cells is between sides.min and sides.max" }
 
+  // Otherwise a path couldn't get far enough into the cottage, and good ground would be set aside.
+  least = form.path_width + cell * 2
+  if form.sides.min < least {
+    fail Refusal {
+      message: "sides.min must be at least {digits(least)}, the path's width and two cells",
+    }
+  }
+
   var rotations = List<F64>()
   for degrees in form.rotations else usual_rotations(yard.lot()) { rotations.push_unique(degrees) }
-  Request { yard, unit: form.unit, cell, sides: form.sides, limits, rotations }
+  Request {
+    yard,
+    unit: form.unit,
+    cell,
+    sides: form.sides,
+    limits,
+    path_width: form.path_width,
+    rotations,
+  }
 }
 
-pub fn Request.cell_size(self) -> F64 { F64(@cell.units) / 1000.0 }
+pub fn float(length: Length) -> F64 { F64(length.units) / 1000.0 }
+
+pub fn digits(length: Thousandths) -> Text { length.text().without_trailing_zeros() }
 
 fn Form.yard(self) -> Yard {
   lot = polygon("lot", @lot)

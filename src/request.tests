@@ -5,7 +5,7 @@ const plain = """
    "house": [[2, 5], [12, 5], [12, 15], [2, 15]],
    "trees": [\{"at": [5, 25], "radius": 0.3}, \{"at": [15, 25], "radius": 0.5, "clearance": 4}],
    "clearances": \{"street": 6, "boundary": 1.2, "house": 1.8, "tree": 2},
-   "sides": \{"min": 3, "max": 8}}
+   "sides": \{"min": 3, "max": 8}, "path_width": 0.9}
   """
 
 fn with_field(field: Str) -> Request { parse("\{{field}, {plain.trim_prefix("\{")}") }
@@ -37,6 +37,12 @@ test "side limits round inward to whole cells" {
   expect with_field(`"cell": 9`) fails Refusal {
     message: "no whole number of cells is between sides.min and sides.max",
   }
+}
+
+test "a cottage has to be wider than its path" {
+  expect refusal(`"min": 3`, `"min": 1.1`) == "accepted"
+  expect refusal(`"min": 3`, `"min": 1.099`)
+    == "sides.min must be at least 1.1, the path's width and two cells"
 }
 
 test "rotations are the owner's, or else the usual ones and the lot's own" {

@@ -83,10 +83,10 @@ pub fn room_to_spare(yard: Yard, shape: [Segment]) -> F64 {
   least
 }
 
-// A yard file with no clearances, in which `fields` gives all that differs from yard to yard.
+// A yard file with no clearances and a path 1 wide. `fields` gives the rest.
 pub fn yard_file(fields: Str) -> Text {
   clearances = `"clearances": {"street": 0, "boundary": 0, "house": 0, "tree": 0}`
-  "\{\"unit\": \"m\", \"street\": [1], {clearances}, {fields}}"
+  "\{\"unit\": \"m\", \"street\": [1], \"path_width\": 1, {clearances}, {fields}}"
 }
 
 // Walks a path in small steps, and expects all of its width to be clear until it's at the street.

@@ -1,33 +1,45 @@
 // Searches the yard at each rotation, and ranks the sites that it finds.
+import ./footpath
 import ./frame { Frame }
-import ./geometry { Point }
+import ./geometry { Point, Segment }
 import ./grid { Grid, Rect }
+import ./ground
 import ./old_module { OldModule }
-import ./request { Length, Request }
+import ./reach { Reach }
+import ./request { Length, Request, float }
 import ./sweep
 
-pub data Site { rect: Rect, width: Length, depth: Length }
+// The path leads from the street to the cottage's wall.
+pub data Site { rect: Rect, width: Length, depth: Length, path: List<Segment> }
 
-// What was found at one rotation.
-pub data Survey { frame: Frame, buildable: Grid, site: Site? }
+// What was found at one rotation. `served` has the buildable cells that a footpath gets near.
+pub data Survey { frame: Frame, buildable: Grid, served: Grid, site: Site? }
+
+pub data Findings {
+  // Those with the largest sites, best first, and the earlier rotation on a tie. If there's no
+  // site at all, this has just the first survey, which can still be drawn.
+  surveys: List<Survey>,
+  // The largest area that would fit if no footpath were needed.
+  cells_without_path: Int,
+}
 
 // The sweep and the old search found different areas, in cells. Only a bug can cause this.
 pub data Disagreement { degrees: F64, swept: Int, searched: Int }
 
-// Returns the surveys with the largest sites, best first, and the earlier rotation on a tie.
-// If there's no site at all, it returns the first survey, which can still be drawn.
-pub fn best(request: Request, count: Size) -> List<Survey> {
+pub fn best(request: Request, count: Size) -> Findings {
   require count >= 1
 
-  var kept = List<Survey>()
+  var surveys = List<Survey>(), cells_without_path = 0
   for degrees in request.rotations {
-    frame = Frame.around(request.yard.lot(), degrees, request.cell_size())
-    kept.push(at_rotation(request, frame, OldModule.mark(request.yard, frame)))
-    kept.sort_by(survey => -survey.cells())
-    kept.truncate(min(count, max(1, kept.count(survey => survey.site is not none))))
+    frame = Frame.around(request.yard.lot(), degrees, float(request.cell))
+    buildable = OldModule.mark(request.yard, frame)
+    cells_without_path = max(cells_without_path, area(sweep.largest(buildable, request.limits)))
+    surveys.push(at_rotation(request, frame, buildable))
+    surveys.sort_by(survey => -survey.cells())
+    surveys.truncate(surveys.count(survey => survey.site is not none).clamp(1, count))
   }
 
-  kept
+  Findings { surveys, cells_without_path }
 }
 
 fn at_rotation(request: Request, frame: Frame, take buildable: Grid) -> Survey {
@@ -39,20 +51,35 @@ fn at_rotation(request: Request, frame: Frame, take buildable: Grid) -> Survey {
       and request.sides.min <= site.depth <= request.sides.max
   }
 
-  swept = sweep.largest(buildable, request.limits)
-  confirm(frame.degrees, swept, OldModule.search(buildable, request.limits))
-  rect = swept else return Survey { frame, buildable, site: none }
-  site = Site { rect, width: request.cell * rect.width, depth: request.cell * rect.height }
-  Survey { frame, buildable, site }
+  reach = footpath.explore(request.yard, frame, float(request.path_width))
+  served = ground.served(buildable, reach.cells(), request.limits)
+  swept = sweep.largest(served, request.limits)
+  searched = OldModule.search(served, request.limits)
+  if area(swept) != area(searched) {
+    fail Disagreement { degrees: frame.degrees, swept: area(swept), searched: area(searched) }
+  }
+
+  rect = swept else return Survey { frame, buildable, served, site: none }
+  site = Site {
+    rect,
+    width: request.cell * rect.width,
+    depth: request.cell * rect.height,
+    path: path_to(rect, request, frame, reach),
+  }
+
+  Survey { frame, buildable, served, site }
 }
 
-fn confirm(degrees: F64, by_sweep: Rect?, by_search: Rect?) {
-  swept = by_sweep?.area() else 0
-  searched = by_search?.area() else 0
-  if swept != searched { fail Disagreement { degrees, swept, searched } }
+fn path_to(cottage: Rect, request: Request, frame: Frame, reach: Reach) -> List<Segment> {
+  start = ground.destination(cottage, reach.cells()) else panic("served ground is near a path")
+  legs =
+    footpath.straighten(request.yard, frame, reach.route_from(start), float(request.path_width))
+  footpath.up_to_wall(legs, cottage, frame)
 }
 
-pub fn Survey.cells(self) -> Int { @site?.rect.area() else 0 }
+fn area(rect: Rect?) -> Int { rect?.area() else 0 }
+
+pub fn Survey.cells(self) -> Int { area(@site?.rect) }
 
 // A site's corners on the owner's plan, counterclockwise.
 pub fn Site.corners(self, frame: Frame) -> List<Point> {

@@ -1,10 +1,12 @@
-import ./samples { at, yard_file }
+import ./geometry { outline }
+import ./grid { Cell }
+import ./samples { at, expect_a_clear_walk, random_yard, room_to_spare, yard_file }
 
 // The lot is 10 by 5, and turned by 36.87°.
 const turned_lot = `"lot": [[0, 0], [8, 6], [5, 10], [-3, 4]], "cell": 0.25`
 
 fn surveys(fields: Str, count: Size) -> List<Survey> {
-  best(request.parse(yard_file(fields)), count)
+  best(request.parse(yard_file(fields)), count).surveys
 }
 
 test "the best site lies along a turned lot, and the rest follow by area" {
@@ -35,4 +37,85 @@ test "a disagreement at any rotation stops the search" {
     searched: 4,
     ..,
   }
+}
+
+test "a smaller site in front wins if the way to the back is too narrow" {
+  findings = best(
+    request.parse(yard_file("""
+      "lot": [[0, 0], [10, 0], [10, 20], [0, 20]], "house": [[0, 4], [9.5, 4], [9.5, 12], [0, 12]],
+      "cell": 0.25, "rotations": [0], "sides": \{"min": 3, "max": 9}
+      """)),
+    1,
+  )
+
+  expect findings.surveys[0].site?.rect == Rect { x: 0, y: 0, width: 36, height: 16 }
+  expect findings.cells_without_path == 36 * 32
+}
+
+fn pair(point: Point) -> Text { "[{point.x}, {point.y}]" }
+
+fn random_request(seed: u32, degrees: u8, path_width: Length) -> Request {
+  yard = random_yard(seed)
+  trees = yard.trees.map(tree => {
+    "\{\"at\": {pair(tree.at)}, \"radius\": {tree.radius}, \"clearance\": {tree.clearance}}"
+  })
+
+  request.parse("""
+    \{"unit": "m", "street": [1], "lot": [{yard.lot().map(side => pair(side.from)).join(",")}],
+     "house": [{yard.house.map(wall => pair(wall.from)).join(",")}], "trees": [{trees.join(",")}],
+     "clearances": \{"street": {yard.street_clearance}, "boundary": {yard.boundary_clearance},
+       "house": {yard.house_clearance}, "tree": 0},
+     "sides": \{"min": {path_width + 0.8}, "max": 7}, "path_width": {path_width},
+     "cell": 0.4, "rotations": [{degrees}]}
+    """)
+}
+
+type PathWidth = Length where it <= 4
+
+test "on the plan, a site keeps every clearance and has a clear path" (
+  seed: u32,
+  degrees: u8,
+  path_width: PathWidth,
+) {
+  wanted = random_request(seed, degrees, path_width)
+  survey = best(wanted, 1).surveys[0]
+  site = survey.site else return
+  walls = outline(site.corners(survey.frame))
+  expect room_to_spare(wanted.yard, walls) > -1e-6
+  expect (walls[0].length() - float(site.width)).abs() < 1e-9
+  expect (walls[1].length() - float(site.depth)).abs() < 1e-9
+
+  outward = site.path.reversed().map(leg => Segment { from: leg.to, to: leg.from })
+  expect_a_clear_walk(wanted.yard, outward, float(path_width))
+  expect walls.any(wall => wall.distance(outward[0].from) < 1e-9)
+  expect outward[1..].all(leg => walls.all(wall => wall.gap(leg) > 0.0))
+}
+
+test "no square whose middle a path gets to is set aside" (
+  seed: u32,
+  degrees: u8,
+  path_width: PathWidth,
+) {
+  wanted = random_request(seed, degrees, path_width)
+  survey = best(wanted, 1).surveys[0]
+  reach = footpath.explore(wanted.yard, survey.frame, float(path_width))
+  side = wanted.limits.shortest + Int(seed % 4)
+  for y in 0..survey.frame.rows {
+    for x in 0..survey.frame.columns {
+      if reach.has(Cell { x: x + side / 2, y: y + side / 2 })
+          and has_square(survey.buildable, x, y, side) {
+        expect has_square(survey.served, x, y, side)
+      }
+    }
+  }
+}
+
+fn has_square(grid: Grid, left: Int, bottom: Int, side: Int) -> Bool {
+  for y in bottom..bottom + side {
+    for x in left..left + side {
+      if not grid.is_marked(x, y) { return false }
+    }
+  }
+
+  true
 }

@@ -22,7 +22,7 @@ cat > yard.json <<'END'
 {"unit": "ft", "lot": [[0, 0], [50, 0], [50, 100], [0, 100]], "street": [1],
  "house": [[5, 20], [40, 20], [40, 65], [5, 65]],
  "clearances": {"street": 20, "boundary": 4, "house": 10, "tree": 0},
- "sides": {"min": 10, "max": 30}}
+ "sides": {"min": 10, "max": 30}, "path_width": 3}
 END
 expect_exit 0 "$PROGRAM" yard.json
 expect_text out 'Site 1: 30 × 21 ft = 630 ft² (2,520 cells), turned 0°'
