@@ -1,5 +1,6 @@
 // Where a turned grid lies on the owner's plan.
 import ./geometry { Point, Segment }
+import ./grid { Rect }
 
 // At about 30 bytes a cell, this keeps a slip in the cell size from using all of the memory.
 pub const max_cells = 25_000_000
@@ -35,6 +36,14 @@ pub fn Frame.to_grid(self, point: Point) -> Point {
   dx = point.x - @origin.x
   dy = point.y - @origin.y
   Point { x: (dx * cos + dy * sin) / @cell, y: (dy * cos - dx * sin) / @cell }
+}
+
+// A rectangle's corners on the plan, counterclockwise.
+pub fn Frame.corners(self, rect: Rect) -> List<Point> {
+  Rect { x, y, width, height } = rect
+  [(x, y), (x + width, y), (x + width, y + height), (x, y + height)].map(corner => {
+    @to_plan(Point { x: F64(corner.0), y: F64(corner.1) })
+  })
 }
 
 fn Frame.sin_cos(self) -> (F64, F64) { (@degrees.to_radians().sin(), @degrees.to_radians().cos()) }

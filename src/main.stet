@@ -1,23 +1,27 @@
-// cottage YARD
+// cottage YARD [DRAWING]
 //
-// Prints the best sites for a cottage in the yard that a JSON file describes.
+// Prints the best sites for a cottage in the yard that a JSON file describes, and draws them.
 import cli
 import io
 import system
+import ./drawing
 import ./frame
 import ./report
 import ./request
 import ./survey
 
-type Count = Size where it >= 1, "must be at least 1"
+type Count = Int where it >= 1
 
 // Finds the largest rectangular cottage that fits a yard.
 data Options {
-  yard: cli.File,    // the lot, house, trees and clearances, as JSON
-  sites: Count = 3,  // show the best N sites, each at a different rotation
+  yard: cli.File,      // the lot, house, trees and clearances, as JSON
+  drawing: cli.File?,  // where to save a picture of the sites, as SVG
+  sites: Count = 3,    // show the best N sites, each at a different rotation
 }
 
-Options is cli.Cli { yard as "YARD", sites as "-n --sites N" }
+Options is cli.Cli {
+  yard as "YARD", drawing as "DRAWING", sites as "-n --sites N"
+}
 
 table Exit     | code: u8 {
   found        | 0
@@ -34,6 +38,14 @@ fn read_request(file: cli.File) -> request.Request {
   request.parse(source) catch e { fail Failure { exit: :bad_input, message: e.message } }
 }
 
+fn save_drawing(file: cli.File, yard: cli.File, svg: Str) {
+  if io.exists(file.path()) and io.is_same_file(file.path(), yard.path()) {
+    fail Failure { exit: :bad_input, message: "the drawing would overwrite the yard's file" }
+  }
+
+  io.save_or_print(file.path(), add => add(svg))
+}
+
 fn run(options: Options) -> Exit {
   wanted = read_request(options.yard)
   findings = survey.best(wanted, options.sites) catch e {
@@ -46,6 +58,12 @@ fn run(options: Options) -> Exit {
         exit: :disagreement,
         message: "at {at.degrees}° the sweep found {at.swept} cells, but the old search {at.searched}",
       }
+    }
+  }
+
+  if options.drawing is some(file) {
+    save_drawing(file, options.yard, drawing.svg(wanted, findings.surveys)) catch io.Error(e) {
+      fail Failure { exit: :output_lost, message: "the drawing wasn't saved: {e}" }
     }
   }
 

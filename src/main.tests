@@ -1,5 +1,5 @@
 // These tests run the real main, and the real C module, on a simulated machine.
-import server/scenarios { CommandResult, run_command, start_command }
+import server/scenarios { CommandResult, read_file, run_command, start_command }
 import ./grid { Rect }
 import ./old_module { OldModule }
 import ./samples { yard_file }
@@ -32,6 +32,26 @@ test "the best sites are printed" with scenarios {
     }
 
     expect run_command("yard -n 1").stdout.count("Site") == 1
+  })
+}
+
+test "each site is drawn, and the report stays the same" with scenarios {
+  with_yard(roomy, () => {
+    expect run_command("yard sites.svg") == run_command("yard")
+    svg = read_file("sites.svg") else panic("it was saved")
+    expect svg.contains(">Site 1: 9 × 8 m") and svg.contains(">Site 2: 5.5 × 5.5 m")
+  })
+}
+
+test "a drawing that can't be saved is an error, and never replaces the yard" with scenarios {
+  with_yard(roomy, () => {
+    expect run_command("yard ./yard") == CommandResult {
+      exit_code: 2,
+      stderr: "cottage: the drawing would overwrite the yard's file\n",
+    }
+
+    expect read_file("yard") == yard_file(roomy)
+    expect run_command("yard missing/sites.svg").exit_code == 3
   })
 }
 

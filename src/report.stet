@@ -6,13 +6,12 @@ import ./survey { Findings, Site, Survey }
 pub fn text(request: Request, findings: Findings) -> Text {
   var lines = List<Text>()
   for index, survey in findings.surveys {
+    lines.push(heading(request, index, survey))
     site = survey.site else continue
-    lines.push("Site {index + 1}: {summary(request, survey, site)}")
-    lines.push("  corners: {points(site.corners(survey.frame))}")
+    lines.push("  corners: {points(survey.frame.corners(site.rect))}")
     lines.push("  footpath: {footpath(request, site)}")
   }
 
-  if lines.is_empty() { lines.push("No cottage fits.") }
   if findings.cells_without_path > findings.surveys[0].cells() {
     lost = area(request, findings.cells_without_path)
     width = "{digits(request.path_width)} {request.unit.name}"
@@ -24,14 +23,15 @@ pub fn text(request: Request, findings: Findings) -> Text {
   lines.join("\n") + "\n"
 }
 
-fn summary(request: Request, survey: Survey, site: Site) -> Text {
+pub fn heading(request: Request, index: Int, survey: Survey) -> Text {
+  site = survey.site else return "No cottage fits."
   size = "{digits(site.width)} × {digits(site.depth)} {request.unit.name}"
-  "{size} = {area(request, survey.cells())}, turned {number(survey.frame.degrees)}°"
+  "Site {index + 1}: {size} = {area(request, survey.cells())}, turned {number(survey.frame.degrees)}°"
 }
 
 fn footpath(request: Request, site: Site) -> Text {
   length = site.path.sum(leg => leg.length()).to_fixed(1)
-  "{length} {request.unit.name}, by {points([site.path[0].from] + site.path.map(leg => leg.to))}"
+  "{length} {request.unit.name}, by {points(site.path_points())}"
 }
 
 fn area(request: Request, cells: Int) -> Text {

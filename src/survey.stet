@@ -26,7 +26,7 @@ pub data Findings {
 // The sweep and the old search found different areas, in cells. Only a bug can cause this.
 pub data Disagreement { degrees: F64, swept: Int, searched: Int }
 
-pub fn best(request: Request, count: Size) -> Findings {
+pub fn best(request: Request, count: Int) -> Findings {
   require count >= 1
 
   var surveys = List<Survey>(), cells_without_path = 0
@@ -81,10 +81,5 @@ fn area(rect: Rect?) -> Int { rect?.area() else 0 }
 
 pub fn Survey.cells(self) -> Int { area(@site?.rect) }
 
-// A site's corners on the owner's plan, counterclockwise.
-pub fn Site.corners(self, frame: Frame) -> List<Point> {
-  Rect { x, y, width, height } = @rect
-  [(x, y), (x + width, y), (x + width, y + height), (x, y + height)].map(
-    corner => frame.to_plan(Point { x: F64(corner.0), y: F64(corner.1) })
-  )
-}
+// Where the path starts, bends and ends.
+pub fn Site.path_points(self) -> List<Point> { [@path[0].from] + @path.map(leg => leg.to) }

@@ -15,7 +15,7 @@ test "the best site lies along a turned lot, and the rest follow by area" {
   site = found[0].site else panic("there's a site")
   expect site.width == 10 and site.depth == 5
   for i, corner in [at(0.0, 0.0), at(8.0, 6.0), at(5.0, 10.0), at(-3.0, 4.0)] {
-    expect site.corners(found[0].frame)[i].distance(corner) < 1e-9
+    expect found[0].frame.corners(site.rect)[i].distance(corner) < 1e-9
   }
 }
 
@@ -80,7 +80,7 @@ test "on the plan, a site keeps every clearance and has a clear path" (
   wanted = random_request(seed, degrees, path_width)
   survey = best(wanted, 1).surveys[0]
   site = survey.site else return
-  walls = outline(site.corners(survey.frame))
+  walls = outline(survey.frame.corners(site.rect))
   expect room_to_spare(wanted.yard, walls) > -1e-6
   expect (walls[0].length() - float(site.width)).abs() < 1e-9
   expect (walls[1].length() - float(site.depth)).abs() < 1e-9

@@ -1,0 +1,179 @@
+// Draws each site on its own copy of the plan, as SVG.
+import markup
+import ./frame { Frame }
+import ./geometry { Point }
+import ./grid { Grid, Rect }
+import ./report
+import ./request { Request, digits, float }
+import ./survey { Site, Survey }
+import ./yard { Yard }
+
+// These are in pixels.
+const panel_width = 480
+const tallest_plan = 620
+const margin = 30
+const title_height = 30
+const footer_height = 60
+const panels_in_a_row = 3
+
+table Ink | color: Str | meaning: Str {
+  cottage | "#c8553d"  | "cottage"
+  path    | "#e9b44c"  | "footpath"
+  served  | "#cfe8c0"  | "buildable"
+  cut_off | "#d9d2e9"  | "buildable, but no path"
+  house   | "#8d99a6"  | "house"
+  tree    | "#3f7d3a"  | "tree and its clearance"
+  street  | "#30343b"  | "street"
+}
+
+// Maps the plan, where y runs up, onto a panel, where it runs down.
+data View { top_left: Point, scale: F64, height: Int }
+
+fn View.new(yard: Yard, cell: F64) -> View {
+  (low, high) = geometry.bounds(yard.lot().map(side => side.from))
+  (width, depth) = (max(high.x - low.x, cell), max(high.y - low.y, cell))
+  scale = min(F64(panel_width - 2 * margin) / width, F64(tallest_plan) / depth)
+  View {
+    top_left: Point {
+      x: low.x - (F64(panel_width) / scale - width) / 2.0,
+      y: high.y + F64(margin) / scale,
+    },
+    scale,
+    height: (depth * scale).to_int_clamped(0, tallest_plan) + 2 * margin,
+  }
+}
+
+fn View.pixels(self, length: F64) -> Text { (length * @scale).to_fixed(2) }
+fn View.x(self, point: Point) -> Text { @pixels(point.x - @top_left.x) }
+fn View.y(self, point: Point) -> Text { @pixels(@top_left.y - point.y) }
+
+// The path data for a line through these points.
+fn View.line(self, points: [Point]) -> Text {
+  "M" + points.map(point => "{@x(point)} {@y(point)}").join("L")
+}
+
+pub fn svg(request: Request, surveys: [Survey]) -> Text {
+  view = View(request.yard, float(request.cell))
+  row_height = title_height + view.height
+  var panels = List<Html>()
+  for index, survey in surveys {
+    left = index % panels_in_a_row * panel_width
+    top = index / panels_in_a_row * row_height
+    panels.push("""
+      <text x="{left + panel_width / 2}" y="{top + title_height}" text-anchor="middle" font-size="14">{report.heading(request, index, survey)}</text>
+      <svg x="{left}" y="{top + title_height}" width="{panel_width}" height="{view.height}">
+      {plan(request, survey, view)}
+      </svg>
+
+      """)
+  }
+
+  width = min(surveys.size, panels_in_a_row) * panel_width
+  bottom = surveys.size.ceil_div(panels_in_a_row) * row_height
+  height = bottom + footer_height
+  page: Html = """
+    <svg xmlns="http://www.w3.org/2000/svg" width="{width}" height="{height}" viewBox="0 0 {width} {height}" font-family="sans-serif" font-size="12">
+    <rect width="{width}" height="{height}" fill="white"/>
+    {panels}{legend(bottom)}{scale_bar(request, view, bottom)}
+    </svg>
+
+    """
+  page.xml()
+}
+
+fn plan(request: Request, survey: Survey, view: View) -> List<Html> {
+  yard = request.yard
+  var shapes: List<Html> = [
+    filled(cells(survey.buildable, survey.frame, view), :cut_off),
+    filled(cells(survey.served, survey.frame, view), :served),
+  ]
+
+  for tree in yard.trees {
+    (x, y) = (view.x(tree.at), view.y(tree.at))
+    shapes.push("""
+      <circle cx="{x}" cy="{y}" r="{view.pixels(tree.radius + tree.clearance)}" fill="{Ink.tree.color}" fill-opacity="0.4"/>
+      <circle cx="{x}" cy="{y}" r="{view.pixels(tree.radius)}" fill="{Ink.tree.color}"/>
+
+      """)
+  }
+
+  if not yard.house.is_empty() {
+    shapes.push(filled(view.line(yard.house.map(wall => wall.from)), :house))
+  }
+
+  if survey.site is some(site) {
+    width = view.pixels(float(request.path_width))
+    shapes.push(stroked(view.line(site.path_points()), :path, width))
+    shapes.append(cottage(site, survey.frame, view))
+  }
+
+  for side in yard.boundary {
+    shapes.push(stroked(view.line([side.from, side.to]), :street, "1"))
+  }
+
+  for side in yard.street {
+    shapes.push(stroked(view.line([side.from, side.to]), :street, "6"))
+  }
+
+  shapes
+}
+
+fn cottage(site: Site, frame: Frame, view: View) -> List<Html> {
+  corners = frame.corners(site.rect)
+  middle = geometry.Segment { from: corners[0], to: corners[2] }.point_at(0.5)
+  [
+    filled(view.line(corners), :cottage),
+    """
+      <text x="{view.x(middle)}" y="{view.y(middle)}" dy="4" text-anchor="middle" fill="white">{digits(site.width)} × {digits(site.depth)}</text>
+
+      """,
+  ]
+}
+
+// The path data for a grid's marked cells, with a strip for each run of them.
+fn cells(grid: Grid, frame: Frame, view: View) -> Text {
+  var strips = ""
+  for y, row in grid.rows {
+    var x = 0
+    for run in row.chunks_by(is_marked => is_marked) {
+      if run[0] {
+        strips.add(view.line(frame.corners(Rect { x, y, width: run.size, height: 1 })))
+      }
+
+      x += run.size
+    }
+  }
+
+  strips
+}
+
+fn filled(data: Str, ink: Ink) -> Html { "<path d=\"{data}\" fill=\"{ink.color}\"/>\n" }
+
+fn stroked(data: Str, ink: Ink, width: Str) -> Html {
+  """
+    <path d="{data}" fill="none" stroke="{ink.color}" stroke-width="{width}" stroke-linecap="round" stroke-linejoin="round"/>
+
+    """
+}
+
+fn legend(top: Int) -> List<Html> {
+  var keys = List<Html>()
+  for index, ink in Ink.all {
+    x = margin + [0, 90, 270][index / 3]
+    y = top + index % 3 * 18
+    keys.push("""
+      <rect x="{x}" y="{y}" width="12" height="12" fill="{ink.color}"/><text x="{x + 17}" y="{y + 10}">{ink.meaning}</text>
+
+      """)
+  }
+
+  keys
+}
+
+// Shows the largest power of ten that fits beside the legend.
+fn scale_bar(request: Request, view: View, top: Int) -> Html {
+  size = F64(10).pow((160.0 / view.scale).log10().floor())
+  """
+    <rect x="{margin + 270}" y="{top + 24}" width="{view.pixels(size)}" height="3"/><text x="{margin + 270}" y="{top + 46}">{size} {request.unit.name}</text>
+    """
+}
