@@ -17,6 +17,7 @@ data Options {
   yard: cli.File,      // the lot, house, trees and clearances, as JSON
   drawing: cli.File?,  // where to save a picture of the sites, as SVG
   sites: Count = 3,    // show the best N sites, each at a different rotation
+  no_confirm: Bool,    // skip the old search, which takes minutes on a large lot
 }
 
 Options is cli.Cli {
@@ -48,7 +49,7 @@ fn save_drawing(file: cli.File, yard: cli.File, svg: Str) {
 
 fn run(options: Options) -> Exit {
   wanted = read_request(options.yard)
-  findings = survey.best(wanted, options.sites) catch e {
+  findings = survey.best(wanted, options.sites, confirms: not options.no_confirm) catch e {
     fail match e {
       frame.TooManyCells(_) => Failure {
         exit: :bad_input,

@@ -101,6 +101,14 @@ test "no site is proposed if the searches disagree" with scenarios {
   })
 }
 
+test "--no-confirm finds the same sites without the old search, and says so" with scenarios {
+  with_yard(roomy, () => {
+    quick = run_command("yard --no-confirm")
+    expect OldModule.search never called
+    expect quick.stdout == run_command("yard").stdout.replace("Confirmed", "Not confirmed")
+  })
+}
+
 test "a reader that goes away ends the tool with 141" with scenarios {
   with_yard(roomy, () => {
     process = start_command("yard")

@@ -19,7 +19,8 @@ pub fn text(request: Request, findings: Findings) -> Text {
   }
 
   rotations = request.rotations.size.with_noun("rotation", "rotations")
-  lines.push("Confirmed by the old search at {rotations}.")
+  verdict = if findings.is_confirmed { "Confirmed" } else { "Not confirmed" }
+  lines.push("{verdict} by the old search at {rotations}.")
   lines.join("\n") + "\n"
 }
 

@@ -21,12 +21,13 @@ pub data Findings {
   surveys: List<Survey>,
   // The largest area that would fit if no footpath were needed.
   cells_without_path: Int,
+  is_confirmed: Bool,
 }
 
 // The sweep and the old search found different areas, in cells. Only a bug can cause this.
 pub data Disagreement { degrees: F64, swept: Int, searched: Int }
 
-pub fn best(request: Request, count: Int) -> Findings {
+pub fn best(request: Request, count: Int, confirms: Bool = true) -> Findings {
   require count >= 1
 
   var surveys = List<Survey>(), cells_without_path = 0
@@ -34,15 +35,15 @@ pub fn best(request: Request, count: Int) -> Findings {
     frame = Frame.around(request.yard.lot(), degrees, float(request.cell))
     buildable = OldModule.mark(request.yard, frame)
     cells_without_path = max(cells_without_path, area(sweep.largest(buildable, request.limits)))
-    surveys.push(at_rotation(request, frame, buildable))
+    surveys.push(at_rotation(request, frame, buildable, confirms))
     surveys.sort_by(survey => -survey.cells())
     surveys.truncate(surveys.count(survey => survey.site is not none).clamp(1, count))
   }
 
-  Findings { surveys, cells_without_path }
+  Findings { surveys, cells_without_path, is_confirmed: confirms }
 }
 
-fn at_rotation(request: Request, frame: Frame, take buildable: Grid) -> Survey {
+fn at_rotation(request: Request, frame: Frame, take buildable: Grid, confirms: Bool) -> Survey {
   claim if succeeds and result.site is some(site) {
     site.rect.is_on(old buildable)
       and site.width.units == site.rect.width * request.cell.units
@@ -54,9 +55,11 @@ fn at_rotation(request: Request, frame: Frame, take buildable: Grid) -> Survey {
   reach = footpath.explore(request.yard, frame, float(request.path_width))
   served = ground.served(buildable, reach.cells(), request.limits)
   swept = sweep.largest(served, request.limits)
-  searched = OldModule.search(served, request.limits)
-  if area(swept) != area(searched) {
-    fail Disagreement { degrees: frame.degrees, swept: area(swept), searched: area(searched) }
+  if confirms {
+    searched = OldModule.search(served, request.limits)
+    if area(swept) != area(searched) {
+      fail Disagreement { degrees: frame.degrees, swept: area(swept), searched: area(searched) }
+    }
   }
 
   rect = swept else return Survey { frame, buildable, served, site: none }
