@@ -52,6 +52,14 @@ fn at_rotation(request: Request, frame: Frame, take buildable: Grid, confirms: B
       and request.sides.min <= site.depth <= request.sides.max
   }
 
+  claim if succeeds {
+    every other: Rect {
+      if other.is_on(result.served) and other.is_within(request.limits) {
+        sweep.matches(result.site?.rect, other)
+      }
+    }
+  }
+
   reach = footpath.explore(request.yard, frame, float(request.path_width))
   served = ground.served(buildable, reach.cells(), request.limits)
   swept = sweep.largest(served, request.limits)

@@ -52,6 +52,19 @@ test "a smaller site in front wins if the way to the back is too narrow" {
   expect findings.cells_without_path == 36 * 32
 }
 
+const example: [u8] = embed "../examples/corner.json"
+
+test "where the path is no obstacle, the best area is the old module's own, with nothing set aside" {
+  wanted = request.parse(example.replace(`"unit"`, `"cell": 0.25, "unit"`))
+  old_areas = wanted.rotations.map(degrees => {
+    marked = OldModule.mark(wanted.yard, Frame.around(wanted.yard.lot(), degrees, 0.25))
+    OldModule.search(marked, wanted.limits)?.area() else 0
+  })
+
+  expect best(wanted, 99, confirms: false).surveys.map(survey => survey.cells())
+    == old_areas.sorted().reversed()
+}
+
 fn pair(point: Point) -> Text { "[{point.x}, {point.y}]" }
 
 fn random_request(seed: u32, degrees: u8, path_width: Length) -> Request {

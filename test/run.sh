@@ -28,6 +28,10 @@ expect_exit 0 "$PROGRAM" yard.json
 expect_text out 'Site 1: 30 × 21 ft = 630 ft² (2,520 cells), turned 0°'
 expect_text out 'Confirmed by the old search at 6 rotations.'
 
+expect_exit 0 "$PROGRAM" "$(dirname "$0")/../examples/corner.json" sites.svg
+expect_text out 'Site 1: 9.1 × 12 m = 109.2 m² (10,920 cells), turned 30°'
+expect_text sites.svg '>Site 3: 8.5 × 12 m'
+
 expect_exit 2 "$PROGRAM" missing
 expect_text err 'no such file or folder'
 
