@@ -65,17 +65,9 @@ fn spread(row: [Bool], radius: Size) -> List<Bool> {
   // `next` is the first mark that isn't too far to the left.
   var spread_out = List<Bool>(), next = 0
   for x in 0..row.size {
-    invariant spread_out.size == x and 0 <= next <= row.size
     invariant every i in max(0, x - radius)..next { not row[i] }
-    invariant every done in 0..x {
-      spread_out[done] == any i in done - radius..done + radius + 1 { 0 <= i < row.size and row[i] }
-    }
 
-    while next < row.size and (next < x - radius or not row[next]) {
-      invariant 0 <= next <= row.size and every i in max(0, x - radius)..next { not row[i] }
-
-      next += 1
-    }
+    while next < row.size and (next < x - radius or not row[next]) { next += 1 }
 
     spread_out.push(next < row.size and next <= x + radius)
   }

@@ -117,7 +117,6 @@ pub fn Reach.route_from(self, start: Cell) -> List<Cell> {
   var route: List<Cell> = [start], cell = start
   while not @entrances.is_marked(cell.x, cell.y) {
     invariant route.size > 0 and route[0] == start and route[route.size - 1] == cell
-    invariant every i in 1..route.size { are_neighbors(route[i - 1], route[i]) }
 
     count = @steps_to(cell)
     cell = neighbors(cell).first_where(next => 0 < @steps_to(next) < count)

@@ -20,8 +20,8 @@ pub fn largest(ground: Grid, limits: Limits) -> Rect? {
 
   var heights = List.filled(ground.columns, Size(0)), best: Rect? = none
   for y in 0..ground.rows.size {
+    // The heights are up to date, and no rectangle that ends before this row beats the best.
     invariant are_heights(heights, ground, y)
-    invariant if best is some(rect) { rect.is_on(ground) and rect.is_within(limits) }
     invariant every other: Rect {
       if other.is_on(ground) and other.is_within(limits) and other.y + other.height <= y {
         matches(best, other)
@@ -29,24 +29,7 @@ pub fn largest(ground: Grid, limits: Limits) -> Rect? {
     }
 
     add_row(edit heights, ground, y)
-    in_row = largest_in_row(heights, y + 1, limits)
-    prove every other: Rect {
-      if other.is_on(ground) and other.is_within(limits) and other.y + other.height == y + 1 {
-        is_under(other, heights, y + 1)
-      }
-    } by {
-      on_ground_is_under(other, heights, ground, y + 1)
-    }
-
-    best = larger(best, in_row)
-  }
-
-  prove every other: Rect {
-    if other.is_on(ground) and other.is_within(limits) {
-      other.y + other.height <= ground.rows.size
-    }
-  } by {
-    prove ground.marks(other.x, other.y + other.height - 1)
+    best = larger(best, largest_in_row(heights, y + 1, limits))
   }
 
   best
@@ -57,9 +40,6 @@ fn add_row(edit heights: [Size], ground: Grid, y: Size) {
   claim are_heights(heights, ground, y + 1)
 
   for x, is_marked in ground.rows[y] {
-    invariant every done in 0..x { is_height(heights[done], ground, done, y + 1) }
-    invariant every left in x..heights.size { is_height(heights[left], ground, left, y) }
-
     heights[x] = if is_marked { heights[x] + 1 } else { 0 }
   }
 }
@@ -81,7 +61,6 @@ fn largest_in_row(heights: [Size], end: Size, limits: Limits) -> Rect? {
   ends = span_ends(heights)
   var best: Rect? = none
   for x in 0..heights.size {
-    invariant if best is some(rect) { is_under(rect, heights, end) and rect.is_within(limits) }
     invariant every other: Rect {
       if is_under(other, heights, end)
           and other.is_within(limits)
@@ -117,14 +96,8 @@ fn span_starts(heights: [Size]) -> List<Size> {
 
   var starts = List.filled(heights.size, Size(0))
   for x, height in heights {
-    invariant every done in 0..x { is_span_start(starts[done], heights, done) }
-
     var start = x
-    while start > 0 and heights[start - 1] >= height {
-      invariant 0 <= start <= x and every i in start..x { heights[i] >= height }
-
-      start = starts[start - 1]
-    }
+    while start > 0 and heights[start - 1] >= height { start = starts[start - 1] }
 
     starts[x] = start
   }

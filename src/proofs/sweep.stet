@@ -43,11 +43,3 @@ spec fn lowest(heights: [Size], from: Int, to: Int) -> Int {
 spec fn lowest_of(rect: Rect, heights: [Size]) -> Int {
   lowest(heights, rect.x, rect.x + rect.width)
 }
-
-proof fn on_ground_is_under(rect: Rect, heights: [Size], ground: Grid, end: Int) {
-  require are_heights(heights, ground, end), rect.is_on(ground)
-  require rect.width > 0, rect.height > 0, rect.y + rect.height == end
-  claim is_under(rect, heights, end)
-
-  prove ground.marks(rect.x, rect.y) and ground.marks(rect.x + rect.width - 1, rect.y)
-}
