@@ -17,3 +17,21 @@
 3. No side of my cottage is shorter or longer than my limits.
 4. No larger cottage fits at the same rotations: its area in cells is the old search's best.
 5. If the two searches disagree, I'm told so, and no site is proposed.
+
+## Other rules that a user would notice
+
+- A cell is buildable only if all of it keeps every clearance. Touching a clearance exactly is fine.
+- A footpath avoids the boundary, the house and trunks, but may run through their clearances.
+- A footpath ends where its middle line first meets the cottage, which may be at or near a corner.
+  It's a clear path, and not always the shortest.
+- A gap may need to be up to two cells wider than the path for the path to be found. A smaller
+  `cell` settles a close case.
+- `sides.min` has to be at least the path's width and two cells, so that the path can lead in.
+- Sides are whole cells, so the limits round inward. `sides`, `path_width` and `cell` have at most
+  three decimal places.
+- Of two sites with the same area, the one at the earlier rotation comes first.
+- The house and trees may lie partly or wholly off the lot, as a neighbor's tree does.
+- An unknown field, a corner that's listed twice or an outline that crosses itself is refused. So is
+  a number beyond 100,000,000, or a grid of over 25,000,000 cells at any rotation.
+- If no cottage fits, the drawing shows the buildable ground at the first rotation.
+- The drawing replaces any file of that name, except the yard's own.
