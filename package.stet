@@ -6,3 +6,4 @@ limits src/main.stet
   may edit $2
 
 foreign src/old_module sandboxed
+foreign src/plain/old_module sandboxed

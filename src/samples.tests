@@ -2,6 +2,7 @@
 import random
 import ./geometry { Point, Segment, encloses, outline }
 import ./grid { Grid }
+import ./plain/grid as plain_grid
 import ./yard { Tree, Yard }
 
 // Reads rows such as "##. .##", where # is a marked cell and a space ends a row.
@@ -60,6 +61,116 @@ pub fn random_yard(seed: u32) -> Yard {
     boundary_clearance: 0.4 * F64(rng.below(3)),
     house_clearance: 0.6 * F64(rng.below(3)),
   }
+}
+
+// A yard whose numbers are all halves, so that its edges and clearances often fall exactly on a
+// cell's edge or middle. It may have slanting sides, several streets and a house that cuts it in
+// two.
+pub fn round_yard(seed: u32) -> Yard {
+  var rng = random.new(u64(seed))
+  (right, top) = (halves(edit rng, 20) + 8.0, halves(edit rng, 20) + 8.0)
+  (bevel, notch) = (halves(edit rng, 8) + 0.5, halves(edit rng, 6) + 0.5)
+  lot = outline([
+    at(bevel, 0.0),
+    at(right, 0.0),
+    at(right, top - notch),
+    at(right - notch, top - notch),
+    at(right - notch, top),
+    at(0.0, top),
+    at(0.0, bevel),
+  ])
+
+  var street = List<Segment>(), boundary = List<Segment>()
+  first_street = rng.below(lot.size)
+  for i, side in lot {
+    if i == first_street or rng.below(5) == 0 { street.push(side) } else { boundary.push(side) }
+  }
+
+  (left, front) = (halves(edit rng, 6) - 1.0, halves(edit rng, 16))
+  Yard {
+    street,
+    boundary,
+    house: box(left, front, right + 1.0 - halves(edit rng, 8), front + 0.5 + halves(edit rng, 6)),
+    trees: List.filled_by(rng.below(12), _ => Tree {
+      at: at(halves(edit rng, 36), halves(edit rng, 36)),
+      radius: halves(edit rng, 3),
+      clearance: halves(edit rng, 3),
+    }),
+    street_clearance: halves(edit rng, 4),
+    boundary_clearance: halves(edit rng, 3),
+    house_clearance: halves(edit rng, 3),
+  }
+}
+
+fn halves(edit rng: random.Rng, below: Int) -> F64 { F64(rng.below(below)) / 2.0 }
+
+// Either kind of yard. One in four is far from the origin, where rounding is coarse.
+pub fn any_yard(seed: u32) -> Yard {
+  yard = if seed % 2 == 0 { random_yard(seed) } else { round_yard(seed) }
+  offset = if seed / 2 % 4 == 3 { 9e7 } else { 0.0 }
+  Yard {
+    ..yard,
+    street: moved(yard.street, offset),
+    boundary: moved(yard.boundary, offset),
+    house: moved(yard.house, offset),
+    trees: yard.trees.map(tree => Tree { ..tree, at: at(tree.at.x + offset, tree.at.y - offset) }),
+  }
+}
+
+fn moved(sides: [Segment], offset: F64) -> List<Segment> {
+  sides.map(side => Segment {
+    from: at(side.from.x + offset, side.from.y - offset),
+    to: at(side.to.x + offset, side.to.y - offset),
+  })
+}
+
+// Often a multiple of 45°, which lines up with a round yard.
+pub fn any_degrees(edit rng: random.Rng) -> F64 {
+  if rng.below(2) == 0 { 45.0 * F64(rng.below(9) - 4) } else { 360.0 * rng.float() - 180.0 }
+}
+
+// The yard's file. `fields` gives the sides, the path's width and so on.
+pub fn file_of(yard: Yard, fields: Str) -> Text {
+  var lot: List<Segment> = [yard.street[0]], street = List<Int>()
+  while lot.size < yard.lot().size {
+    lot.push(
+      yard.lot().first_where(side => side.from == lot[lot.size - 1].to) else panic("it's closed")
+    )
+  }
+
+  for i, side in lot {
+    if yard.street.has(side) { street.push(i + 1) }
+  }
+
+  trees = yard.trees.map(tree => {
+    "\{\"at\": {pair(tree.at)}, \"radius\": {tree.radius}, \"clearance\": {tree.clearance}}"
+  })
+
+  """
+    \{"unit": "m", "street": {street}, "lot": [{lot.map(side => pair(side.from)).join(",")}],
+     "house": [{yard.house.map(wall => pair(wall.from)).join(",")}], "trees": [{trees.join(",")}],
+     "clearances": \{"street": {yard.street_clearance}, "boundary": {yard.boundary_clearance},
+       "house": {yard.house_clearance}, "tree": 0}, {fields}}
+    """
+}
+
+fn pair(point: Point) -> Text { "[{point.x}, {point.y}]" }
+
+// A file for any yard, with several rotations.
+pub fn any_file(seed: u32) -> Text {
+  var rng = random.new(u64(seed) + 1)
+  rotations = List.filled_by(1 + rng.below(6), _ => any_degrees(edit rng))
+  cell = ["0.25", "0.4", "0.5"][rng.below(3)]
+  shortest = 2 + rng.below(3)
+  file_of(any_yard(seed), """
+    "sides": \{"min": {shortest}, "max": {shortest + 1 + rng.below(8)}}, "cell": {cell},
+    "path_width": {["0.3", "0.5", "1"][rng.below(3)]}, "rotations": {rotations}
+    """)
+}
+
+// The plain versions' form of a grid.
+pub fn plain(grid: Grid) -> plain_grid.Grid {
+  plain_grid.Grid.filled_by(grid.columns, grid.rows.size, cell => grid.is_marked(cell.x, cell.y))
 }
 
 // By how much a convex shape keeps its tightest clearance, or a negative number if it breaks one.

@@ -1,6 +1,9 @@
 import ./geometry { outline }
 import ./grid { Cell }
-import ./samples { at, expect_a_clear_walk, random_yard, room_to_spare, yard_file }
+import ./plain/survey as plain_survey
+import ./samples {
+  any_file, at, expect_a_clear_walk, file_of, plain, random_yard, room_to_spare, yard_file,
+}
 
 // The lot is 10 by 5, and turned by 36.87°.
 const turned_lot = `"lot": [[0, 0], [8, 6], [5, 10], [-3, 4]], "cell": 0.25`
@@ -65,22 +68,30 @@ test "where the path is no obstacle, the best area is the old module's own, with
     == old_areas.sorted().reversed()
 }
 
-fn pair(point: Point) -> Text { "[{point.x}, {point.y}]" }
+fn expect_the_plain_findings(wanted: Request, count: Int, confirms: Bool) {
+  found = best(wanted, count, confirms)
+  expected = plain_survey.best(wanted, count, confirms: false)
+  expect found.cells_without_path == expected.cells_without_path
+  expect found.surveys.map(survey => (survey.frame, survey.site))
+    == expected.surveys.map(survey => (survey.frame, survey.site))
+  expect found.surveys.map(survey => (plain(survey.buildable), plain(survey.served)))
+    == expected.surveys.map(survey => (survey.buildable, survey.served))
+}
+
+test "the example's findings are the plain version's" {
+  wanted = request.parse(example.replace(`"unit"`, `"cell": 0.25, "unit"`))
+  expect_the_plain_findings(wanted, 3, confirms: each(false, true))
+}
+
+test "any yard's findings are the plain version's" (seed: u32, count: u8, confirms: Bool) {
+  expect_the_plain_findings(request.parse(any_file(seed)), 1 + count % 4, confirms)
+}
 
 fn random_request(seed: u32, degrees: u8, path_width: Length) -> Request {
-  yard = random_yard(seed)
-  trees = yard.trees.map(tree => {
-    "\{\"at\": {pair(tree.at)}, \"radius\": {tree.radius}, \"clearance\": {tree.clearance}}"
-  })
-
-  request.parse("""
-    \{"unit": "m", "street": [1], "lot": [{yard.lot().map(side => pair(side.from)).join(",")}],
-     "house": [{yard.house.map(wall => pair(wall.from)).join(",")}], "trees": [{trees.join(",")}],
-     "clearances": \{"street": {yard.street_clearance}, "boundary": {yard.boundary_clearance},
-       "house": {yard.house_clearance}, "tree": 0},
-     "sides": \{"min": {path_width + 0.8}, "max": 7}, "path_width": {path_width},
-     "cell": 0.4, "rotations": [{degrees}]}
-    """)
+  request.parse(file_of(random_yard(seed), """
+    "sides": \{"min": {path_width + 0.8}, "max": 7}, "path_width": {path_width},
+    "cell": 0.4, "rotations": [{degrees}]
+    """))
 }
 
 type PathWidth = Length where it <= 4

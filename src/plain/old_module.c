@@ -1,0 +1,123 @@
+// The old module as it was first written, which the tests compare the tuned one with.
+// cc: -lm
+#include <math.h>
+#include "stet.h"
+
+// Marking works in the grid's own coordinates, where each cell is an upright square of side 1.
+// A cell counts as a millionth smaller than it is, so that rounding can't spoil an exact fit.
+static const double half_cell = 0.5 - 1e-6;
+
+static Point to_grid(Frame frame, Point point) {
+  double angle = frame.degrees * M_PI / 180;
+  double dx = (point.x - frame.origin.x) / frame.cell, dy = (point.y - frame.origin.y) / frame.cell;
+  return (Point){dx * cos(angle) + dy * sin(angle), dy * cos(angle) - dx * sin(angle)};
+}
+
+static double squared(double x) { return x * x; }
+
+static double cell_to_point_squared(Point middle, Point point) {
+  return squared(fmax(fabs(point.x - middle.x) - half_cell, 0)) +
+         squared(fmax(fabs(point.y - middle.y) - half_cell, 0));
+}
+
+static double point_to_segment_squared(Point point, Point a, Point b) {
+  double dx = b.x - a.x, dy = b.y - a.y, length_squared = dx * dx + dy * dy;
+  double share = length_squared == 0 ? 0 : ((point.x - a.x) * dx + (point.y - a.y) * dy) / length_squared;
+  share = fmin(fmax(share, 0), 1);
+  return squared(a.x + share * dx - point.x) + squared(a.y + share * dy - point.y);
+}
+
+// They're apart if they can be separated along either axis, or by the segment's own line.
+static bool cell_meets_segment(Point middle, Point a, Point b) {
+  if (fmax(a.x, b.x) < middle.x - half_cell || fmin(a.x, b.x) > middle.x + half_cell) return false;
+  if (fmax(a.y, b.y) < middle.y - half_cell || fmin(a.y, b.y) > middle.y + half_cell) return false;
+  double dx = b.x - a.x, dy = b.y - a.y;
+  return fabs(dx * (middle.y - a.y) - dy * (middle.x - a.x)) <= half_cell * (fabs(dx) + fabs(dy));
+}
+
+static bool is_too_near(Point middle, Point a, Point b, double clearance) {
+  if (point_to_segment_squared(middle, a, b) > squared(clearance + 1)) return false;
+  if (cell_meets_segment(middle, a, b)) return true;
+
+  // Otherwise they're nearest at an end of the segment or at a corner of the cell.
+  double least = fmin(cell_to_point_squared(middle, a), cell_to_point_squared(middle, b));
+  for (int i = 0; i < 4; i++) {
+    Point corner = {middle.x + (i & 1 ? half_cell : -half_cell), middle.y + (i & 2 ? half_cell : -half_cell)};
+    least = fmin(least, point_to_segment_squared(corner, a, b));
+  }
+  return least < squared(clearance);
+}
+
+// Unmarks every cell that's nearer to the segment than the clearance, or that it runs through.
+static void keep_clear(Grid grid, Frame frame, Segment segment, double clearance) {
+  Point a = to_grid(frame, segment.from), b = to_grid(frame, segment.to);
+  for (int64_t y = 0; y < frame.rows; y++) {
+    bool *row = grid.rows.data[y].data;
+    for (int64_t x = 0; x < frame.columns; x++)
+      if (row[x] && is_too_near((Point){x + 0.5, y + 0.5}, a, b, clearance / frame.cell)) row[x] = false;
+  }
+}
+
+// Flips each cell whose middle is to the left of a side. Over all of a polygon's sides, that flips
+// the cells inside it an odd number of times, and the rest an even number.
+static void flip_left_of(Grid grid, Frame frame, SegmentList sides) {
+  for (size_t i = 0; i < sides.size; i++) {
+    Point a = to_grid(frame, sides.data[i].from), b = to_grid(frame, sides.data[i].to);
+    for (int64_t y = 0; y < frame.rows; y++) {
+      if ((a.y > y + 0.5) == (b.y > y + 0.5)) continue;
+      double crossing = a.x + (y + 0.5 - a.y) / (b.y - a.y) * (b.x - a.x);
+      for (int64_t x = 0; x < frame.columns && x + 0.5 < crossing; x++) grid.rows.data[y].data[x] ^= true;
+    }
+  }
+}
+
+static Grid blank_grid(Frame frame) {
+  Grid grid = {.columns = frame.columns};
+  for (int64_t y = 0; y < frame.rows; y++)
+    stet_push(&grid.rows, (BoolList){stet_allocate(frame.columns * sizeof(bool)), frame.columns});
+  return grid;
+}
+
+static Grid old_module_mark(Yard yard, Frame frame) {
+  Grid grid = blank_grid(frame), indoors = blank_grid(frame);
+  flip_left_of(grid, frame, yard.street);
+  flip_left_of(grid, frame, yard.boundary);
+  flip_left_of(indoors, frame, yard.house);
+  for (int64_t y = 0; y < frame.rows; y++)
+    for (int64_t x = 0; x < frame.columns; x++)
+      if (indoors.rows.data[y].data[x]) grid.rows.data[y].data[x] = false;
+
+  for (size_t i = 0; i < yard.street.size; i++) keep_clear(grid, frame, yard.street.data[i], yard.street_clearance);
+  for (size_t i = 0; i < yard.boundary.size; i++) keep_clear(grid, frame, yard.boundary.data[i], yard.boundary_clearance);
+  for (size_t i = 0; i < yard.house.size; i++) keep_clear(grid, frame, yard.house.data[i], yard.house_clearance);
+  for (size_t i = 0; i < yard.trees.size; i++) {
+    Tree tree = yard.trees.data[i];
+    keep_clear(grid, frame, (Segment){tree.at, tree.at}, tree.radius + tree.clearance);
+  }
+  return grid;
+}
+
+// Stands a rectangle's corner on every cell in turn, and tries it at every height and width.
+static RectOrNone old_module_search(Grid ground, Limits limits) {
+  RectOrNone best = {0};
+  int64_t rows = ground.rows.size;
+  for (int64_t y = 0; y < rows; y++) {
+    for (int64_t x = 0; x < ground.columns; x++) {
+      // A width that's blocked in one row is blocked for every taller rectangle too.
+      int64_t widest = ground.columns - x < limits.longest ? ground.columns - x : limits.longest;
+      for (int64_t height = 1; height <= limits.longest && y + height <= rows && widest > 0; height++) {
+        const bool *row = ground.rows.data[y + height - 1].data;
+        for (int64_t width = 1; width <= widest; width++) {
+          if (!row[x + width - 1]) {
+            widest = width - 1;
+            break;
+          }
+          bool is_allowed = width >= limits.shortest && height >= limits.shortest;
+          if (is_allowed && width * height > best.value.width * best.value.height)
+            best = (RectOrNone){.is_some = true, .value = {x, y, width, height}};
+        }
+      }
+    }
+  }
+  return best;
+}

@@ -1,0 +1,129 @@
+// Finds the largest rectangle of marked cells, in time that's proportional to the grid's size.
+//
+// The sweep goes row by row, and keeps each column's height: how many marked cells it has in a run
+// that ends at this row. A rectangle that ends at this row is no taller than its lowest column, so
+// it's enough to try, for each column, the widest span in which that column is the lowest.
+import ../grid as shapes { Limits, Rect }
+import ./grid { Grid }
+
+part proofs/sweep
+
+// Whether `best` is a rectangle with at least the area of `other`.
+pub spec fn matches(best: Rect?, other: Rect) -> Bool {
+  best is some(rect) and other.width * other.height <= rect.width * rect.height
+}
+
+pub fn largest(ground: Grid, limits: Limits) -> Rect? {
+  claim if result is some(rect) { ground.holds(rect) and rect.is_within(limits) }
+  claim every other: Rect {
+    if ground.holds(other) and other.is_within(limits) { matches(result, other) }
+  }
+
+  var heights = List.filled(ground.columns, Size(0)), best: Rect? = none
+  for y in 0..ground.rows.size {
+    // The heights are up to date, and no rectangle that ends before this row beats the best.
+    invariant are_heights(heights, ground, y)
+    invariant every other: Rect {
+      if ground.holds(other) and other.is_within(limits) and other.y + other.height <= y {
+        matches(best, other)
+      }
+    }
+
+    add_row(edit heights, ground, y)
+    best = larger(best, largest_in_row(heights, y + 1, limits))
+  }
+
+  best
+}
+
+fn add_row(edit heights: [Size], ground: Grid, y: Size) {
+  proved require y < ground.rows.size, are_heights(heights, ground, y)
+  claim are_heights(heights, ground, y + 1)
+
+  for x, is_marked in ground.rows[y] {
+    heights[x] = if is_marked { heights[x] + 1 } else { 0 }
+  }
+}
+
+// The first one wins a tie.
+fn larger(first: Rect?, second: Rect?) -> Rect? {
+  leader = first else return second
+  if second is some(rival) and rival.area() > leader.area() { rival } else { leader }
+}
+
+// The largest rectangle that fits in these columns, which stop just before row `end`.
+fn largest_in_row(heights: [Size], end: Size, limits: Limits) -> Rect? {
+  claim if result is some(rect) { is_under(rect, heights, end) and rect.is_within(limits) }
+  claim every other: Rect {
+    if is_under(other, heights, end) and other.is_within(limits) { matches(result, other) }
+  }
+
+  starts = span_starts(heights)
+  ends = span_ends(heights)
+  var best: Rect? = none
+  for x in 0..heights.size {
+    invariant every other: Rect {
+      if is_under(other, heights, end)
+          and other.is_within(limits)
+          and lowest_of(other, heights) < x {
+        matches(best, other)
+      }
+    }
+
+    width = min(ends[x] - starts[x], limits.longest)
+    height = min(heights[x], limits.longest)
+    prove every other: Rect {
+      if is_under(other, heights, end)
+          and other.is_within(limits)
+          and lowest_of(other, heights) == x {
+        other.width <= width
+          and other.height <= height
+          and other.width * other.height <= width * height
+      }
+    }
+
+    if width >= limits.shortest and height >= limits.shortest {
+      best = larger(best, Rect { x: starts[x], y: end - height, width, height })
+    }
+  }
+
+  best
+}
+
+// For each column, the start of the span around it in which no column is lower.
+fn span_starts(heights: [Size]) -> List<Size> {
+  claim result.size == heights.size
+  claim every x in 0..heights.size { is_span_start(result[x], heights, x) }
+
+  var starts = List.filled(heights.size, Size(0))
+  for x, height in heights {
+    var start = x
+    while start > 0 and heights[start - 1] >= height { start = starts[start - 1] }
+
+    starts[x] = start
+  }
+
+  starts
+}
+
+// For each column, the end of that span, which is one past its last column.
+fn span_ends(heights: [Size]) -> List<Size> {
+  claim result.size == heights.size
+  claim every x in 0..heights.size { is_span_end(result[x], heights, x) }
+
+  var ends = List.filled(heights.size, Size(0))
+  for x, height in reverse heights {
+    invariant every done in x..heights.size { is_span_end(ends[done], heights, done) }
+
+    var end = x + 1
+    while end < heights.size and heights[end] >= height {
+      invariant x < end <= heights.size and every i in x..end { heights[i] >= height }
+
+      end = ends[end]
+    }
+
+    ends[x] = end
+  }
+
+  ends
+}
