@@ -27,58 +27,130 @@ pub data Findings {
 // The sweep and the old search found different areas, in cells. Only a bug can cause this.
 pub data Disagreement { degrees: F64, swept: Int, searched: Int }
 
+// How a rotation ranks. `order` is its position in the request, which settles a tie.
+data Rank { cells: Int, order: Int }
+
+fn Rank.beats(self, other: Rank) -> Bool {
+  @cells > other.cells or (@cells == other.cells and @order < other.order)
+}
+
+// A rotation that's still to be searched, and the best rank that it could get.
+data Candidate { at_best: Rank, is_measured: Bool }
+
+// A rotation that's been searched. Only those that are shown go on to get a footpath.
+data Plot {
+  order: Int,
+  frame: Frame,
+  buildable: Grid,
+  served: Grid,
+  reach: Reach,
+  rect: Rect?,
+  cells_without_path: Int,
+}
+
+fn Plot.rank(self) -> Rank { Rank { cells: area(@rect), order: @order } }
+
+// Takes the most promising rotation each time, and stops once none of the rest could be shown. But
+// if the old search is to confirm them, they're all searched, in order.
 pub fn best(request: Request, count: Int, confirms: Bool = true) -> Findings {
   require count >= 1
 
-  var surveys = List<Survey>(), cells_without_path = 0
-  for degrees in request.rotations {
-    frame = Frame.around(request.yard.lot(), degrees, float(request.cell))
-    buildable = OldModule.mark(request.yard, frame)
-    cells_without_path = max(cells_without_path, area(sweep.largest(buildable, request.limits)))
-    surveys.push(at_rotation(request, frame, buildable, confirms))
-    surveys.sort_by(survey => -survey.cells())
-    surveys.truncate(surveys.count(survey => survey.site is not none).clamp(1, count))
+  lot = request.yard.lot()
+  frames = request.rotations.map(degrees => Frame.around(lot, degrees, float(request.cell)))
+  var candidates = Heap.of(
+    List.filled_by(frames.size, order => {
+      longest = min(request.limits.longest, frame.max_cells)
+      Candidate { at_best: Rank { cells: longest * longest, order }, is_measured: false }
+    }),
+    is_more_promising,
+  )
+
+  var shown = List<Plot>(), cells_without_path = 0
+  while candidates.pop(is_more_promising) is some(candidate) {
+    if not confirms and not has_place_for(candidate.at_best, shown, count) { break }
+    order = candidate.at_best.order
+    buildable = OldModule.mark(request.yard, frames[order])
+    if not confirms and not candidate.is_measured {
+      at_best = Rank { cells: area(sweep.largest(buildable, request.limits)), order }
+      if candidate.at_best.beats(at_best) {
+        candidates.push(Candidate { at_best, is_measured: true }, is_more_promising)
+        continue
+      }
+    }
+
+    plot = at_rotation(request, order, frames[order], buildable, confirms)
+    cells_without_path = max(cells_without_path, plot.cells_without_path)
+    shown.insert(shown.partition_point(other => other.rank().beats(plot.rank())), plot)
+    shown.truncate(shown.count(other => other.rect is not none).clamp(1, count))
+  }
+
+  var surveys = List<Survey>()
+  for plot in take shown {
+    site = plot.rect.map(rect => site_at(rect, request, plot.frame, plot.reach))
+    surveys.push(Survey { frame: plot.frame, buildable: plot.buildable, served: plot.served, site })
   }
 
   Findings { surveys, cells_without_path, is_confirmed: confirms }
 }
 
-fn at_rotation(request: Request, frame: Frame, take buildable: Grid, confirms: Bool) -> Survey {
-  claim if succeeds and result.site is some(site) {
-    site.rect.is_on(old buildable)
-      and site.width.units == site.rect.width * request.cell.units
-      and site.depth.units == site.rect.height * request.cell.units
-      and request.sides.min <= site.width <= request.sides.max
-      and request.sides.min <= site.depth <= request.sides.max
+fn is_more_promising(first: Candidate, second: Candidate) -> Bool {
+  first.at_best.beats(second.at_best)
+}
+
+// A rotation with no site is only shown if it's the first, and no other has one.
+fn has_place_for(rank: Rank, shown: [Plot], count: Int) -> Bool {
+  last = shown.last() else return true
+  rank.beats(last.rank()) or (rank.cells > 0 and shown.size < count)
+}
+
+fn at_rotation(
+  request: Request,
+  order: Int,
+  frame: Frame,
+  take buildable: Grid,
+  confirms: Bool,
+) -> Plot {
+  tested claim if succeeds and result.rect is some(rect) {
+    rect.is_on(old buildable) and rect.is_within(request.limits)
   }
 
-  claim if succeeds {
+  tested claim if succeeds {
     every other: Rect {
       if other.is_on(result.served) and other.is_within(request.limits) {
-        sweep.matches(result.site?.rect, other)
+        sweep.matches(result.rect, other)
       }
     }
   }
 
   reach = footpath.explore(request.yard, frame, float(request.path_width))
   served = ground.served(buildable, reach.cells(), request.limits)
-  swept = sweep.largest(served, request.limits)
+  rect = sweep.largest(served, request.limits)
   if confirms {
     searched = OldModule.search(served, request.limits)
-    if area(swept) != area(searched) {
-      fail Disagreement { degrees: frame.degrees, swept: area(swept), searched: area(searched) }
+    if area(rect) != area(searched) {
+      fail Disagreement { degrees: frame.degrees, swept: area(rect), searched: area(searched) }
     }
   }
 
-  rect = swept else return Survey { frame, buildable, served, site: none }
-  site = Site {
+  without_path = if served == buildable { rect } else { sweep.largest(buildable, request.limits) }
+  Plot { order, frame, buildable, served, reach, rect, cells_without_path: area(without_path) }
+}
+
+fn site_at(rect: Rect, request: Request, frame: Frame, reach: Reach) -> Site {
+  require request.limits.shortest <= rect.width <= request.limits.longest
+  require request.limits.shortest <= rect.height <= request.limits.longest
+  tested claim result.rect == rect
+    and result.width.units == rect.width * request.cell.units
+    and result.depth.units == rect.height * request.cell.units
+    and request.sides.min <= result.width <= request.sides.max
+    and request.sides.min <= result.depth <= request.sides.max
+
+  Site {
     rect,
     width: request.cell * rect.width,
     depth: request.cell * rect.height,
     path: path_to(rect, request, frame, reach),
   }
-
-  Survey { frame, buildable, served, site }
 }
 
 fn path_to(cottage: Rect, request: Request, frame: Frame, reach: Reach) -> List<Segment> {
