@@ -1,6 +1,8 @@
-// The old module. It's plain and slow on purpose, since it's what the sweep is compared with.
-// cc: -lm
+// The old module, tuned. It gives the same answers as plain/old_module.c. Its search is what the sweep
+// is confirmed by, so it has to stay one of trial placements, and share nothing with the sweep.
+// cc: -O3 -lm
 #include <math.h>
+#include <string.h>
 #include "stet.h"
 
 // Marking works in the grid's own coordinates, where each cell is an upright square of side 1.
@@ -97,26 +99,81 @@ static Grid old_module_mark(Yard yard, Frame frame) {
   return grid;
 }
 
-// Stands a rectangle's corner on every cell in turn, and tries it at every height and width.
+static int64_t smaller(int64_t a, int64_t b) { return a < b ? a : b; }
+static int64_t larger(int64_t a, int64_t b) { return a > b ? a : b; }
+
+// Every place where a rectangle of one size fits. Bit `y * stride + x` is set if its corner can stand
+// on that cell. Each row ends with a clear bit, so that no rectangle wraps around into the next.
+// Only the words from `first` up to `end` are in use, and the one at `end` is 0.
+typedef struct { uint64_t *words; int64_t first, end, stride, width, height; } Placements;
+
+static void trim(Placements *fits) {
+  while (fits->first < fits->end && !fits->words[fits->end - 1]) fits->end--;
+  while (fits->first < fits->end && !fits->words[fits->first]) fits->first++;
+}
+
+static bool is_anywhere(const Placements *fits) { return fits->first < fits->end; }
+
+static Placements single_cells(Grid ground) {
+  int64_t stride = ground.columns + 1, rows = ground.rows.size, size = (stride * rows + 63) / 64;
+  Placements fits = {stet_allocate((size + 1) * sizeof(uint64_t)), 0, size, stride, 1, 1};
+  for (int64_t y = 0; y < rows; y++)
+    for (int64_t x = 0, bit = y * stride; x < ground.columns; x++, bit++)
+      fits.words[bit / 64] |= (uint64_t)ground.rows.data[y].data[x] << bit % 64;
+  trim(&fits);
+  return fits;
+}
+
+// Keeps each corner only if the rectangle also fits `offset` bits further on.
+static void keep_if_also_at(Placements *fits, int64_t offset) {
+  uint64_t *words = fits->words;
+  int64_t skip = offset / 64, shift = offset % 64, end = larger(fits->first, fits->end - skip);
+#pragma GCC ivdep
+  for (int64_t i = fits->first; i < end; i++)
+    words[i] &= words[i + skip] >> shift | words[i + skip + 1] << 1 << (63 - shift);
+  words[fits->end = end] = 0;
+  trim(fits);
+}
+
+// Tries a larger size in every place. It fits where two smaller rectangles that cover it both do.
+static void grow(Placements *fits, int64_t width, int64_t height) {
+  for (int64_t more; (more = smaller(fits->width, width - fits->width)) > 0; fits->width += more)
+    keep_if_also_at(fits, more);
+  for (int64_t more; (more = smaller(fits->height, height - fits->height)) > 0; fits->height += more)
+    keep_if_also_at(fits, more * fits->stride);
+}
+
+static Placements copy_into(uint64_t *words, Placements fits) {
+  memcpy(words + fits.first, fits.words + fits.first, (fits.end - fits.first + 1) * sizeof *words);
+  fits.words = words;
+  return fits;
+}
+
+static Rect first_place(const Placements *fits) {
+  int64_t bit = 64 * fits->first + __builtin_ctzll(fits->words[fits->first]);
+  return (Rect){bit % fits->stride, bit / fits->stride, fits->width, fits->height};
+}
+
+// Tries every height and width, with its corner on every cell, 64 cells at a time. It passes over a
+// size only if that has no more cells than the best so far, or a smaller one was blocked everywhere.
 static RectOrNone old_module_search(Grid ground, Limits limits) {
   RectOrNone best = {0};
-  int64_t rows = ground.rows.size;
-  for (int64_t y = 0; y < rows; y++) {
-    for (int64_t x = 0; x < ground.columns; x++) {
-      // A width that's blocked in one row is blocked for every taller rectangle too.
-      int64_t widest = ground.columns - x < limits.longest ? ground.columns - x : limits.longest;
-      for (int64_t height = 1; height <= limits.longest && y + height <= rows && widest > 0; height++) {
-        const bool *row = ground.rows.data[y + height - 1].data;
-        for (int64_t width = 1; width <= widest; width++) {
-          if (!row[x + width - 1]) {
-            widest = width - 1;
-            break;
-          }
-          bool is_allowed = width >= limits.shortest && height >= limits.shortest;
-          if (is_allowed && width * height > best.value.width * best.value.height)
-            best = (RectOrNone){.is_some = true, .value = {x, y, width, height}};
-        }
-      }
+  int64_t widest = smaller(limits.longest, ground.columns), tallest = smaller(limits.longest, ground.rows.size);
+  Placements smallest = single_cells(ground);
+  uint64_t *scratch = stet_allocate((smallest.end + 1) * sizeof *scratch);
+  for (int64_t height = tallest; height >= limits.shortest; height--) {
+    int64_t area = best.value.width * best.value.height, narrowest = larger(limits.shortest, area / height + 1);
+    if (narrowest > widest) break;
+
+    // Every size that's left to try is at least this wide and this tall, so its trial starts here.
+    grow(&smallest, narrowest, larger(limits.shortest, area / widest + 1));
+    if (!is_anywhere(&smallest)) break;
+
+    Placements trial = copy_into(scratch, smallest);
+    for (int64_t width = narrowest; width <= widest; width++) {
+      grow(&trial, width, height);
+      if (!is_anywhere(&trial)) break;
+      best = (RectOrNone){.is_some = true, .value = first_place(&trial)};
     }
   }
   return best;

@@ -1,6 +1,10 @@
 // These tests call the real C code.
+import random
 import ./geometry { outline }
-import ./samples { at, bare_yard, box, grid_of, random_yard, room_to_spare }
+import ./plain/old_module as plain_module { PlainModule }
+import ./samples {
+  at, bare_yard, box, grid_of, plain, random_grid, random_limits, random_yard, room_to_spare,
+}
 import ./yard { Tree }
 
 fn mark(yard: Yard, degrees: F64, cell: F64) -> Grid {
@@ -78,4 +82,16 @@ test "the search keeps both sides within the limits" {
 
 test "the search finds nothing where nothing fits" {
   expect search(each("", "...", "#### #.#. ####"), 2, 9) is none
+}
+
+test "the search finds the plain search's area, on marked cells" (seed: u64) {
+  var rng = random.new(seed)
+  (ground, limits) = (random_grid(edit rng, 90), random_limits(edit rng))
+  found = OldModule.search(ground, limits)
+  expect found?.area() == PlainModule.search(plain(ground), limits)?.area()
+  rect = found else return
+  expect [rect.width, rect.height].all(side => limits.shortest <= side <= limits.longest)
+  for y in rect.y..rect.y + rect.height {
+    for x in rect.x..rect.x + rect.width { expect ground.is_marked(x, y) }
+  }
 }

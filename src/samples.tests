@@ -1,7 +1,7 @@
 // Inputs and plain checks that several modules' tests share.
 import random
 import ./geometry { Point, Segment, encloses, outline }
-import ./grid { Grid }
+import ./grid { Grid, Limits }
 import ./plain/grid as plain_grid
 import ./yard { Tree, Yard }
 
@@ -9,6 +9,23 @@ import ./yard { Tree, Yard }
 pub fn grid_of(picture: Str) -> Grid {
   rows = picture.words().map(row => row.bytes.map(cell => cell == '#'))
   Grid { columns: rows.first()?.size else 0, rows }
+}
+
+// A grid with scattered holes, and perhaps some round ones, whose edges slant.
+pub fn random_grid(edit rng: random.Rng, largest: Int) -> Grid {
+  (columns, rows) = (rng.below(largest), rng.below(largest))
+  sparseness = 2 + rng.below([4, 60, 2000][rng.below(3)])
+  holes =
+    List.filled_by(rng.below(5), _ => (rng.below(largest), rng.below(largest), rng.below(largest)))
+  Grid.filled_by(columns, rows, cell => {
+    rng.below(sparseness) > 0
+      and holes.all(((x, y, size)) => (cell.x - x).pow(2) + (cell.y - y).pow(2) > 4 * size)
+  })
+}
+
+pub fn random_limits(edit rng: random.Rng) -> Limits {
+  shortest = 1 + rng.below(6)
+  Limits { shortest, longest: shortest + rng.below([4, 30, 1000][rng.below(3)]) }
 }
 
 pub fn at(x: F64, y: F64) -> Point { Point { x, y } }
