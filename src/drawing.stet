@@ -133,14 +133,10 @@ fn cottage(site: Site, frame: Frame, view: View) -> List<Html> {
 // The path data for a grid's marked cells, with a strip for each run of them.
 fn cells(grid: Grid, frame: Frame, view: View) -> Text {
   var strips = ""
-  for y, row in grid.rows {
-    var x = 0
-    for run in row.chunks_by(is_marked => is_marked) {
-      if run[0] {
-        strips.add(view.line(frame.corners(Rect { x, y, width: run.size, height: 1 })))
-      }
-
-      x += run.size
+  for y in 0..grid.rows() {
+    for run in grid.row(y) {
+      strip = Rect { x: run.from, y, width: run.to - run.from, height: 1 }
+      strips.add(view.line(frame.corners(strip)))
     }
   }
 

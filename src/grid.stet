@@ -1,7 +1,12 @@
 // Grids of marked cells, and the rectangles that fit on them.
 
-pub data Grid { columns: Size, rows: List<List<Bool>> }
-  where every row in rows { row.size == columns }
+// The marked cells of one row from column `from` up to, but not including, column `to`.
+pub data Run { from: u32, to: u32 }
+
+// A yard has a few runs in a row of hundreds of cells, so the work goes run by run. Row y has those
+// from `row_starts[y]` up to `row_starts[y + 1]`.
+pub data Grid { columns: Size, runs: List<Run>, row_starts: List<u32> }
+  where is_well_formed(columns, runs, row_starts)
 
 pub data Cell { x: Int, y: Int }
 
@@ -11,22 +16,68 @@ pub data Rect { x: Int, y: Int, width: Int, height: Int }
 // The least and the most cells that a side may have.
 pub data Limits { shortest: Size, longest: Size } where 1 <= shortest <= longest
 
-pub fn Grid.filled_by(columns: Size, rows: Size, is_marked: fn(Cell) -> Bool) -> Grid {
-  Grid {
-    columns,
-    rows: List.filled_by(rows, y => List.filled_by(columns, x => is_marked(Cell { x, y }))),
+// A row's runs go from left to right, and don't touch, so equal grids have equal runs.
+fn is_well_formed(columns: Size, runs: [Run], row_starts: [u32]) -> Bool {
+  if row_starts.is_empty() or row_starts[0] != 0 { return false }
+  var start = 0
+  for end in row_starts[1..] {
+    if end < start or end > runs.size { return false }
+    var last = -1
+    for run in runs[start..end] {
+      if not last < run.from < run.to { return false }
+      last = run.to
+    }
+
+    if last > columns { return false }
+    start = end
+  }
+
+  start == runs.size
+}
+
+// Calls `fill` for each row in turn, with an empty list to put its runs in.
+pub inline fn Grid.by_rows(columns: Size, rows: Size, fill: fn(Int, edit List<Run>)) -> Grid {
+  var runs = List<Run>(), row_starts = List<u32>.filled(rows + 1, 0), row = List<Run>()
+  for y in 0..rows {
+    row.clear()
+    fill(y, edit row)
+    for run in row { runs.push(run) }
+    row_starts[y + 1] = u32(runs.size)
+  }
+
+  Grid { columns, runs, row_starts }
+}
+
+// Adds a run that starts no further left than the row's last one, and joins them if they touch.
+pub inline fn add_run(edit row: List<Run>, from: Int, to: Int) {
+  if edit row.last() is some(last) and from <= last.to {
+    last.to = max(last.to, u32(to))
+  } else {
+    row.push(Run { from: u32(from), to: u32(to) })
   }
 }
 
+pub fn Grid.filled_by(columns: Size, rows: Size, is_marked: fn(Cell) -> Bool) -> Grid {
+  Grid.by_rows(columns, rows, (y, edit row) => {
+    for x in 0..columns {
+      if is_marked(Cell { x, y }) { add_run(edit row, x, x + 1) }
+    }
+  })
+}
+
+pub fn Grid.rows(self) -> Size { @row_starts.size - 1 }
+
+pub inline fn Grid.row(self, y: Int) -> [Run] { @runs[@row_starts[y]..@row_starts[y + 1]] }
+
 // Nothing beyond the grid's edge is marked.
 pub spec fn Grid.marks(self, x: Int, y: Int) -> Bool {
-  0 <= y < @rows.size and 0 <= x < @rows[y].size and @rows[y][x]
+  0 <= y < @rows() and any run in @row(y) { run.from <= x < run.to }
 }
 
 pub fn Grid.is_marked(self, x: Int, y: Int) -> Bool {
-  claim result == @marks(x, y)
+  tested claim result == @marks(x, y)
 
-  0 <= y < @rows.size and 0 <= x < @columns and @rows[y][x]
+  0 <= y < @rows() and @row(y).any(run => run.from <= x < run.to)
 }
 
 pub fn Rect.area(self) -> Int { @width * @height }

@@ -17,7 +17,7 @@ pub spec fn is_near(grid: Grid, x: Int, y: Int, radius: Int) -> Bool {
 }
 
 pub fn served(buildable: Grid, reached: Grid, limits: Limits) -> Grid {
-  require reached.columns == buildable.columns, reached.rows.size == buildable.rows.size
+  require reached.columns == buildable.columns, reached.rows() == buildable.rows()
   claim every x: Int {
     every y: Int {
       result.marks(x, y)
@@ -27,14 +27,14 @@ pub fn served(buildable: Grid, reached: Grid, limits: Limits) -> Grid {
 
   radius = (limits.shortest - 1) / 2
   near = spread_and_flip(spread_and_flip(reached, radius), radius)
-  Grid.filled_by(buildable.columns, buildable.rows.size, cell => {
+  Grid.filled_by(buildable.columns, buildable.rows(), cell => {
     buildable.is_marked(cell.x, cell.y) and near.is_marked(cell.x, cell.y)
   })
 }
 
 // No cottage is left without a path.
 pub proof fn every_site_is_entered(buildable: Grid, reached: Grid, limits: Limits, rect: Rect) {
-  require reached.columns == buildable.columns, reached.rows.size == buildable.rows.size
+  require reached.columns == buildable.columns, reached.rows() == buildable.rows()
   require rect.is_within(limits), rect.is_on(served(buildable, reached, limits))
   claim is_entered(rect, reached)
 
@@ -45,15 +45,18 @@ pub proof fn every_site_is_entered(buildable: Grid, reached: Grid, limits: Limit
 // Spreads each mark along its row, and swaps rows with columns, so that doing it twice spreads
 // each mark into a square.
 fn spread_and_flip(grid: Grid, radius: Size) -> Grid {
-  claim result.columns == grid.rows.size and result.rows.size == grid.columns
+  claim result.columns == grid.rows() and result.rows() == grid.columns
   claim every x in 0..grid.columns {
     every y: Int {
       result.marks(y, x) == any i in x - radius..x + radius + 1 { grid.marks(i, y) }
     }
   }
 
-  rows = grid.rows.map(row => spread(row, radius))
-  Grid.filled_by(grid.rows.size, grid.columns, cell => rows[cell.x][cell.y])
+  rows = List.filled_by(
+    grid.rows(),
+    y => spread(List.filled_by(grid.columns, x => grid.is_marked(x, y)), radius),
+  )
+  Grid.filled_by(grid.rows(), grid.columns, cell => rows[cell.x][cell.y])
 }
 
 fn spread(row: [Bool], radius: Size) -> List<Bool> {

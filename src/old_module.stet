@@ -6,7 +6,7 @@ import ./yard { Yard }
 pub port OldModule {
   // Marks each cell that's wholly inside the lot, and wholly beyond every clearance.
   mark(yard: Yard, frame: Frame) readonly -> Grid
-    guarded claim result.columns == frame.columns and result.rows.size == frame.rows
+    guarded claim result.columns == frame.columns and result.rows() == frame.rows
 
   // Tries every rectangle, and returns a largest one that covers only marked cells.
   search(ground: Grid, limits: Limits) readonly -> Rect?

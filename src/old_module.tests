@@ -3,7 +3,8 @@ import random
 import ./geometry { outline }
 import ./plain/old_module as plain_module { PlainModule }
 import ./samples {
-  at, bare_yard, box, grid_of, plain, random_grid, random_limits, random_yard, room_to_spare,
+  any_degrees, any_yard, at, bare_yard, box, grid_of, plain, random_grid, random_limits,
+  random_yard, room_to_spare,
 }
 import ./yard { Tree }
 
@@ -48,7 +49,7 @@ test "a house that hangs over the lot line frees no ground beyond it" {
 test "a turned grid lines up with a turned lot" {
   lot = outline([at(0.0, 0.0), at(8.0, 6.0), at(5.0, 10.0), at(-3.0, 4.0)])
   marked = mark(bare_yard(lot), lot[0].degrees(), 1.0)
-  expect marked.rows.sum(row => row.count(is_marked => is_marked)) == 50
+  expect marked.runs.sum(run => Int(run.to - run.from)) == 50
 }
 
 test "a cell is marked exactly when it keeps every clearance" (seed: u32, degrees: u8) {
@@ -63,6 +64,21 @@ test "a cell is marked exactly when it keeps every clearance" (seed: u32, degree
       expect marked.is_marked(x, y) == (room_to_spare(yard, shape) > 0.0)
     }
   }
+}
+
+test "the marking is the plain one's" (seed: u32) {
+  var rng = random.new(u64(seed))
+  yard = any_yard(seed)
+  frame = Frame.around(yard.lot(), any_degrees(edit rng), [0.1, 0.25, 0.5, 1.0][rng.below(4)])
+  expect plain(OldModule.mark(yard, frame)) == PlainModule.mark(yard, frame)
+}
+
+test "a clearance that ends within rounding of a cell's edge is judged as the plain marking does" {
+  clearance = 1.0 + 1e-6 + 1e-13 * F64(each(-12..=12))
+  tree = Tree { at: at(6.0, 6.0), radius: 0.0, clearance }
+  yard = Yard { ..bare_yard(box(0.0, 0.0, 9.0, 9.0)), trees: [tree], boundary_clearance: clearance }
+  frame = Frame.around(yard.lot(), each(0.0, 90.0), 1.0)
+  expect plain(OldModule.mark(yard, frame)) == PlainModule.mark(yard, frame)
 }
 
 fn search(picture: Str, shortest: Size, longest: Size) -> Rect? {

@@ -54,9 +54,9 @@ fn neighbors(cell: Cell) -> [Cell; 4] {
 pub fn Reach.new(take walkable: Grid, take entrances: Grid) -> Reach {
   claim result.walkable == old walkable and result.entrances == old entrances
 
-  steps = List.filled(walkable.rows.size, List.filled(walkable.columns, Size(0)))
+  steps = List.filled(walkable.rows(), List.filled(walkable.columns, Size(0)))
   var reach = Reach { walkable, entrances, steps }, queue = Deque<Cell>()
-  for y in 0..reach.walkable.rows.size {
+  for y in 0..reach.walkable.rows() {
     for x in 0..reach.walkable.columns {
       if reach.entrances.is_marked(x, y) and reach.visit(Cell { x, y }, 1) {
         queue.push_back(Cell { x, y })
@@ -103,7 +103,7 @@ fn Reach.steps_to(self, cell: Cell) -> Size {
 pub fn Reach.has(self, cell: Cell) -> Bool { @steps_to(cell) > 0 }
 
 pub fn Reach.cells(self) -> Grid {
-  Grid.filled_by(@walkable.columns, @walkable.rows.size, cell => @has(cell))
+  Grid.filled_by(@walkable.columns, @walkable.rows(), cell => @has(cell))
 }
 
 // A shortest walk from this cell to an entrance, including both.

@@ -1,5 +1,5 @@
 import random
-import ./samples { grid_of }
+import ./samples { grid_from, grid_of }
 
 test "a route goes around a wall" {
   reach = Reach(grid_of("#.# #.# ###"), grid_of("#.. ... ..."))
@@ -28,7 +28,7 @@ test "routes are as short as a plain model's, and exist for the same cells" (see
     }
   }
 
-  reach = Reach(Grid { columns: 8, rows: walkable }, Grid { columns: 8, rows: entrances })
+  reach = Reach(grid_from(walkable), grid_from(entrances))
   for y in -1..=7 {
     for x in -1..=8 {
       expect reach.has(Cell { x, y }) == model.has((x, y))

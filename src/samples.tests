@@ -7,8 +7,11 @@ import ./yard { Tree, Yard }
 
 // Reads rows such as "##. .##", where # is a marked cell and a space ends a row.
 pub fn grid_of(picture: Str) -> Grid {
-  rows = picture.words().map(row => row.bytes.map(cell => cell == '#'))
-  Grid { columns: rows.first()?.size else 0, rows }
+  grid_from(picture.words().map(row => row.bytes.map(cell => cell == '#')))
+}
+
+pub fn grid_from(rows: [List<Bool>]) -> Grid {
+  Grid.filled_by(rows.first()?.size else 0, rows.size, cell => rows[cell.y][cell.x])
 }
 
 // A grid with scattered holes, and perhaps some round ones, whose edges slant.
@@ -187,7 +190,7 @@ pub fn any_file(seed: u32) -> Text {
 
 // The plain versions' form of a grid.
 pub fn plain(grid: Grid) -> plain_grid.Grid {
-  plain_grid.Grid.filled_by(grid.columns, grid.rows.size, cell => grid.is_marked(cell.x, cell.y))
+  plain_grid.Grid.filled_by(grid.columns, grid.rows(), cell => grid.is_marked(cell.x, cell.y))
 }
 
 // By how much a convex shape keeps its tightest clearance, or a negative number if it breaks one.

@@ -19,7 +19,7 @@ pub fn largest(ground: Grid, limits: Limits) -> Rect? {
   }
 
   var heights = List.filled(ground.columns, Size(0)), best: Rect? = none
-  for y in 0..ground.rows.size {
+  for y in 0..ground.rows() {
     // The heights are up to date, and no rectangle that ends before this row beats the best.
     invariant are_heights(heights, ground, y)
     invariant every other: Rect {
@@ -36,11 +36,11 @@ pub fn largest(ground: Grid, limits: Limits) -> Rect? {
 }
 
 fn add_row(edit heights: [Size], ground: Grid, y: Size) {
-  proved require y < ground.rows.size, are_heights(heights, ground, y)
+  proved require y < ground.rows(), are_heights(heights, ground, y)
   claim are_heights(heights, ground, y + 1)
 
-  for x, is_marked in ground.rows[y] {
-    heights[x] = if is_marked { heights[x] + 1 } else { 0 }
+  for x in 0..heights.size {
+    heights[x] = if ground.is_marked(x, y) { heights[x] + 1 } else { 0 }
   }
 }
 

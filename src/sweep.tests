@@ -1,6 +1,6 @@
 import random
 import ./old_module { OldModule }
-import ./samples { grid_of }
+import ./samples { grid_from, grid_of }
 
 fn sweep(picture: Str, shortest: Size, longest: Size) -> Rect? {
   largest(grid_of(picture), Limits { shortest, longest })
@@ -25,7 +25,7 @@ test "the sweep agrees with the old search on every grid of 4 by 3" {
   limits = each([(1, 4), (1, 2), (2, 3)].map(((shortest, longest)) => Limits { shortest, longest }))
   for bits in 0..1 << 12 {
     rows = List.filled_by(3, y => List.filled_by(4, x => ((bits >> (4 * y + x)) & 1) == 1))
-    expect_the_old_area(Grid { columns: 4, rows }, limits)
+    expect_the_old_area(grid_from(rows), limits)
   }
 }
 
@@ -35,8 +35,5 @@ test "the sweep agrees with the old search on random grids" (seed: u64) {
   sparseness = 2 + rng.below(60)
   rows = List.filled_by(rng.below(40), _ => List.filled_by(columns, _ => rng.below(sparseness) > 0))
   shortest = 1 + rng.below(6)
-  expect_the_old_area(
-    Grid { columns, rows },
-    Limits { shortest, longest: shortest + rng.below(30) },
-  )
+  expect_the_old_area(grid_from(rows), Limits { shortest, longest: shortest + rng.below(30) })
 }
