@@ -3,6 +3,8 @@
 // The marked cells of one row from column `from` up to, but not including, column `to`.
 pub data Run { from: u32, to: u32 }
 
+pub inline fn Run.size(self) -> Int { Int(@to) - Int(@from) }
+
 // A yard has a few runs in a row of hundreds of cells, so the work goes run by run. Row y has those
 // from `row_starts[y]` up to `row_starts[y + 1]`.
 pub data Grid { columns: Size, runs: List<Run>, row_starts: List<u32> }
@@ -54,6 +56,16 @@ pub inline fn add_run(edit row: List<Run>, from: Int, to: Int) {
     last.to = max(last.to, u32(to))
   } else {
     row.push(Run { from: u32(from), to: u32(to) })
+  }
+}
+
+// Adds the runs that two rows have in common, apart from those with fewer than `least` cells.
+pub inline fn intersect(first: [Run], second: [Run], least: Int, edit common: List<Run>) {
+  var i = 0, j = 0
+  while i < first.size and j < second.size {
+    (from, to) = (max(first[i].from, second[j].from), min(first[i].to, second[j].to))
+    if Int(to) - Int(from) >= least { common.push(Run { from, to }) }
+    if first[i].to < second[j].to { i += 1 } else { j += 1 }
   }
 }
 

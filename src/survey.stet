@@ -71,7 +71,7 @@ pub fn best(request: Request, count: Int, confirms: Bool = true) -> Findings {
     order = candidate.at_best.order
     buildable = OldModule.mark(request.yard, frames[order])
     if not confirms and not candidate.is_measured {
-      at_best = Rank { cells: area(sweep.largest(buildable, request.limits)), order }
+      at_best = Rank { cells: sweep.most_cells(buildable, request.limits), order }
       if candidate.at_best.beats(at_best) {
         candidates.push(Candidate { at_best, is_measured: true }, is_more_promising)
         continue
@@ -114,14 +114,6 @@ fn at_rotation(
     rect.is_on(old buildable) and rect.is_within(request.limits)
   }
 
-  tested claim if succeeds {
-    every other: Rect {
-      if other.is_on(result.served) and other.is_within(request.limits) {
-        sweep.matches(result.rect, other)
-      }
-    }
-  }
-
   reach = footpath.explore(request.yard, frame, float(request.path_width))
   served = ground.served(buildable, reach.cells(), request.limits)
   rect = sweep.largest(served, request.limits)
@@ -132,8 +124,13 @@ fn at_rotation(
     }
   }
 
-  without_path = if served == buildable { rect } else { sweep.largest(buildable, request.limits) }
-  Plot { order, frame, buildable, served, reach, rect, cells_without_path: area(without_path) }
+  cells_without_path = if served == buildable {
+    area(rect)
+  } else {
+    sweep.most_cells(buildable, request.limits)
+  }
+
+  Plot { order, frame, buildable, served, reach, rect, cells_without_path }
 }
 
 fn site_at(rect: Rect, request: Request, frame: Frame, reach: Reach) -> Site {

@@ -1,9 +1,9 @@
-// Finds the largest rectangle of marked cells, in time that's proportional to the grid's size.
+// Finds the largest rectangle of marked cells.
 //
-// The sweep goes row by row, and keeps each column's height: how many marked cells it has in a run
-// that ends at this row. A rectangle that ends at this row is no taller than its lowest column, so
-// it's enough to try, for each column, the widest span in which that column is the lowest.
-import ./grid { Grid, Limits, Rect }
+// The sweep goes up the rows. At each one that it stops at, it looks back to see how wide a
+// rectangle of each height can be if it ends there. That also says how many more rows it would take
+// for any of them to beat the best so far, so the sweep skips that many.
+import ./grid { Grid, Limits, Rect, Run }
 
 part proofs/sweep
 
@@ -12,37 +12,118 @@ pub spec fn matches(best: Rect?, other: Rect) -> Bool {
   best is some(rect) and other.width * other.height <= rect.width * rect.height
 }
 
-pub fn largest(ground: Grid, limits: Limits) -> Rect? {
-  claim if result is some(rect) { rect.is_on(ground) and rect.is_within(limits) }
-  claim every other: Rect {
-    if other.is_on(ground) and other.is_within(limits) { matches(result, other) }
-  }
+// The most cells that a rectangle has, and the first row that such a rectangle stops just before.
+data Peak { cells: Int, end: Size }
 
-  var heights = List.filled(ground.columns, Size(0)), best: Rect? = none
-  for y in 0..ground.rows() {
-    // The heights are up to date, and no rectangle that ends before this row beats the best.
-    invariant are_heights(heights, ground, y)
-    invariant every other: Rect {
-      if other.is_on(ground) and other.is_within(limits) and other.y + other.height <= y {
-        matches(best, other)
+// Of several that are as large, it's the one that ends first, as `largest_in_row` chooses.
+pub fn largest(ground: Grid, limits: Limits) -> Rect? {
+  tested claim if result is some(rect) { rect.is_on(ground) and rect.is_within(limits) }
+
+  end = (try find_peak(ground, limits)).end
+  largest_in_row(column_heights(ground, end, limits.longest), end, limits)
+}
+
+// The area of the largest rectangle, or 0 if there's none.
+pub fn most_cells(ground: Grid, limits: Limits) -> Int { find_peak(ground, limits)?.cells else 0 }
+
+fn find_peak(ground: Grid, limits: Limits) -> Peak? {
+  // A rectangle is of no interest unless it has `wanted` cells. `widths[h - 1]` is the most that
+  // one of height h can have, at the current row.
+  var peak: Peak? = none, wanted = 1, end = limits.shortest
+  var spans = Spans {}, widths = List<Int>()
+  while end <= ground.rows() and least_side(wanted, limits) <= limits.longest {
+    least = least_side(wanted, limits)
+    var record: Rect? = none
+    widths.clear()
+    spans.start(ground.row(end - 1), least)
+    while spans.widest() is some(span) {
+      (width, height) = (min(span.size(), limits.longest), widths.size + 1)
+      widths.push(width)
+      if height >= limits.shortest and width * height >= wanted {
+        record = Rect { x: span.from, y: end - height, width: span.size(), height }
+        peak = Peak { cells: width * height, end }
+        wanted = width * height + 1
       }
+
+      if height == min(limits.longest, end) { break }
+      spans.narrow(ground.row(end - height - 1), least)
     }
 
-    add_row(edit heights, ground, y)
-    best = larger(best, largest_in_row(heights, y + 1, limits))
+    if record is some(rect) { wanted = max(wanted, grown_area(rect, ground, limits)) }
+    end += rows_until(wanted, widths, limits)
   }
 
-  best
+  peak
 }
 
-fn add_row(edit heights: [Size], ground: Grid, y: Size) {
-  proved require y < ground.rows(), are_heights(heights, ground, y)
-  claim are_heights(heights, ground, y + 1)
+// Both sides of a rectangle with this many cells are at least this long.
+fn least_side(cells: Int, limits: Limits) -> Int {
+  max(limits.shortest, cells.ceil_div(limits.longest))
+}
 
-  for x in 0..heights.size {
-    heights[x] = if ground.is_marked(x, y) { heights[x] + 1 } else { 0 }
+// How many more rows it takes, at the least, for a rectangle to have the cells that are wanted.
+fn rows_until(wanted: Int, widths: [Int], limits: Limits) -> Int {
+  var rows = least_side(wanted, limits)
+  for i, width in widths {
+    height = i + 1
+    if width * (height + rows - 1) >= wanted {
+      rows = min(rows, max(limits.shortest, wanted.ceil_div(width)) - height)
+    }
+  }
+
+  rows
+}
+
+// The most cells that a rectangle gets to as it grows into the rows ahead, and narrows to fit them.
+// Without this, the sweep would stop at each of those rows.
+fn grown_area(rect: Rect, ground: Grid, limits: Limits) -> Int {
+  var from = rect.x, to = rect.x + rect.width, most = 0
+  for y in rect.y + rect.height..min(rect.y + limits.longest, ground.rows()) {
+    run = ground.row(y).max_by(each => min(Int(each.to), to) - max(Int(each.from), from)) else break
+    (from, to) = (max(Int(run.from), from), min(Int(run.to), to))
+    if to - from < limits.shortest { break }
+    most = max(most, min(to - from, limits.longest) * (y + 1 - rect.y))
+  }
+
+  most
+}
+
+// How many marked cells each column has in a run that stops just before row `end`, up to `tallest`.
+fn column_heights(ground: Grid, end: Size, tallest: Size) -> List<Size> {
+  var steps = List.filled(ground.columns + 1, 0), spans = Spans {}
+  spans.start(ground.row(end - 1), 1)
+  for y in reverse max(end - tallest, 0)..end {
+    spans.narrow(ground.row(y), 1)
+    for span in spans.runs {
+      steps[span.from] += 1
+      steps[span.to] -= 1
+    }
+  }
+
+  var height = 0
+  List.filled_by(ground.columns, x => {
+    height += steps[x]
+    Size(height)
+  })
+}
+
+// The stretches of columns that are marked in each of several rows, and are at least `least` wide.
+type Spans { runs: List<Run> = [], spare: List<Run> = [] }
+
+inline fn Spans.start(edit self, row: [Run], least: Int) {
+  @runs.clear()
+  for run in row {
+    if run.size() >= least { @runs.push(run) }
   }
 }
+
+inline fn Spans.narrow(edit self, row: [Run], least: Int) {
+  swap(edit @runs, edit @spare)
+  @runs.clear()
+  grid.intersect(@spare, row, least, edit @runs)
+}
+
+inline fn Spans.widest(self) -> Run? { @runs.max_by(run => run.size()) }
 
 // The first one wins a tie.
 fn larger(first: Rect?, second: Rect?) -> Rect? {

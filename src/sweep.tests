@@ -1,6 +1,7 @@
 import random
 import ./old_module { OldModule }
-import ./samples { grid_from, grid_of }
+import ./plain/sweep as plain_sweep
+import ./samples { grid_from, grid_of, plain, random_grid, random_limits }
 
 fn sweep(picture: Str, shortest: Size, longest: Size) -> Rect? {
   largest(grid_of(picture), Limits { shortest, longest })
@@ -8,6 +9,13 @@ fn sweep(picture: Str, shortest: Size, longest: Size) -> Rect? {
 
 fn expect_the_old_area(ground: Grid, limits: Limits) {
   expect largest(ground, limits)?.area() == OldModule.search(ground, limits)?.area()
+  expect_the_plain_rectangle(ground, limits)
+}
+
+fn expect_the_plain_rectangle(ground: Grid, limits: Limits) {
+  expected = plain_sweep.largest(plain(ground), limits)
+  expect largest(ground, limits) == expected
+  expect most_cells(ground, limits) == (expected?.area() else 0)
 }
 
 test "the sweep finds the largest rectangle" {
@@ -36,4 +44,10 @@ test "the sweep agrees with the old search on random grids" (seed: u64) {
   rows = List.filled_by(rng.below(40), _ => List.filled_by(columns, _ => rng.below(sparseness) > 0))
   shortest = 1 + rng.below(6)
   expect_the_old_area(grid_from(rows), Limits { shortest, longest: shortest + rng.below(30) })
+}
+
+test "the sweep finds the plain sweep's rectangle, even among several as large" (seed: u64) {
+  var rng = random.new(seed)
+  ground = random_grid(edit rng, 60)
+  for _ in 0..4 { expect_the_plain_rectangle(ground, random_limits(edit rng)) }
 }

@@ -1,16 +1,6 @@
 // The terms and lemmas that the sweep's proof uses.
 part of sweep
 
-// Whether column x has a run of exactly this many marked cells that stops just before row `end`.
-spec fn is_height(height: Int, ground: Grid, x: Int, end: Int) -> Bool {
-  not ground.marks(x, end - height - 1) and every y in end - height..end { ground.marks(x, y) }
-}
-
-spec fn are_heights(heights: [Size], ground: Grid, end: Int) -> Bool {
-  heights.size == ground.columns
-    and every x in 0..heights.size { is_height(heights[x], ground, x, end) }
-}
-
 // Whether the rectangle stops just before row `end`, and is no taller than any of its columns.
 spec fn is_under(rect: Rect, heights: [Size], end: Int) -> Bool {
   rect.y + rect.height == end
