@@ -3,21 +3,27 @@
 // A path is known by its middle line, which has to stay half the path's width from the boundary,
 // the house and every trunk. That's measured on the plan and not in cells, so that a passage
 // doesn't look narrower when the grid is turned. Clearances are for the cottage, and don't apply.
+import ./band { Band }
 import ./frame { Frame }
 import ./geometry { Point, Segment, encloses }
-import ./grid { Cell, Grid, Rect }
+import ./grid { Cell, Grid, Rect, Run, add_run, intersect }
 import ./reach { Reach }
 import ./yard { Yard }
 
 // Whether a path of this width can run along the leg without touching anything.
 pub fn is_clear(yard: Yard, leg: Segment, width: F64) -> Bool {
-  yard.boundary.all(side => side.gap(leg) >= width / 2.0)
-    and yard.house.all(wall => wall.gap(leg) >= width / 2.0)
-    and yard.trees.all(tree => leg.distance(tree.at) >= tree.radius + width / 2.0)
+  yard.boundary.all(side => side.keeps_from(leg, width / 2.0))
+    and yard.house.all(wall => wall.keeps_from(leg, width / 2.0))
+    and yard.trees.all(tree => {
+      room = tree.radius + width / 2.0
+      leg.is_far_from(tree.trunk(), room) or leg.distance(tree.at) >= room
+    })
 }
 
-fn has_room(yard: Yard, point: Point, radius: F64) -> Bool {
-  yard.boundary.all(side => side.distance(point) >= radius)
+fn is_walkable(yard: Yard, point: Point, radius: F64) -> Bool {
+  encloses(yard.lot(), point)
+    and not encloses(yard.house, point)
+    and yard.boundary.all(side => side.distance(point) >= radius)
     and yard.house.all(wall => wall.distance(point) >= radius)
     and yard.trees.all(tree => tree.at.distance(point) >= tree.radius + radius)
 }
@@ -36,19 +42,101 @@ pub fn explore(yard: Yard, frame: Frame, width: F64) -> Reach {
   // If two neighboring cells have this much room, the step between them is clear too. The last
   // term is for rounding.
   radius = (width * width + frame.cell * frame.cell).sqrt() / 2.0 + 1e-6
-  lot = yard.lot()
-  walkable = Grid.filled_by(frame.columns, frame.rows, cell => {
-    point = middle(frame, cell)
-    encloses(lot, point) and not encloses(yard.house, point) and has_room(yard, point, radius)
-  })
-
-  entrances = Grid.filled_by(frame.columns, frame.rows, cell => {
-    if not walkable.is_marked(cell.x, cell.y) { return false }
-    leg = leg_to_street(yard, middle(frame, cell))
-    leg.length() <= frame.cell and is_clear(yard, leg, width)
-  })
-
+  walkable = walkable_cells(yard, frame, radius)
+  entrances = entrance_cells(yard, frame, walkable, width)
   Reach(walkable, entrances)
+}
+
+// Which outline a row crosses, as a bit, so that crossing it again undoes it.
+const no_wall: u8 = 0
+const lot_wall: u8 = 1
+const house_wall: u8 = 2
+
+data Obstacle { band: Band, wall: u8 }
+data Block { run: Run, wall: u8 }
+
+// In order of the first row that they're near.
+fn obstacles(yard: Yard, frame: Frame, radius: F64) -> List<Obstacle> {
+  var all = yard.street.map(side => Obstacle { band: Band(frame, side, 0.0), wall: lot_wall })
+  for side in yard.boundary {
+    all.push(Obstacle { band: Band(frame, side, radius), wall: lot_wall })
+  }
+
+  for side in yard.house {
+    all.push(Obstacle { band: Band(frame, side, radius), wall: house_wall })
+  }
+
+  for tree in yard.trees {
+    all.push(Obstacle { band: Band(frame, tree.trunk(), tree.radius + radius), wall: no_wall })
+  }
+
+  all.sorted_by(obstacle => obstacle.band.first_row)
+}
+
+// The cells whose middles are walkable. They're the gaps between obstacles that are in the lot and
+// out of the house, so `is_walkable` is only asked about a cell on the very edge of one.
+fn walkable_cells(yard: Yard, frame: Frame, radius: F64) -> Grid {
+  all = obstacles(yard, frame, radius)
+  var near = List<Obstacle>(), ahead = 0, blocks = List<Block>(), doubtful = List<Run>()
+  Grid.by_rows(frame.columns, frame.rows, (y, edit row) => {
+    while ahead < all.size and all[ahead].band.first_row <= y {
+      near.push(all[ahead])
+      ahead += 1
+    }
+
+    near.retain(obstacle => y < obstacle.band.end_row)
+    blocks.clear()
+    for obstacle in near {
+      run = obstacle.band.maybe(y)
+      blocks.push(Block {
+        run,
+        wall: if obstacle.band.crosses(y) { obstacle.wall } else { no_wall },
+      })
+
+      sure = obstacle.band.surely(y) else Run { from: run.to, to: run.to }
+      if sure != run {
+        doubtful.extend([Run { ..run, to: sure.from }, Run { ..run, from: sure.to }])
+      }
+    }
+
+    blocks.sort_by(block => block.run.from)
+    var from: u32 = 0, walls = no_wall
+    for block in blocks {
+      if walls == lot_wall and from < block.run.from { add_run(edit row, from, block.run.from) }
+      from = max(from, block.run.to)
+      walls ^= block.wall
+    }
+
+    while doubtful.pop() is some(run) {
+      for x in Int(run.from)..run.to {
+        if is_walkable(yard, middle(frame, Cell { x, y }), radius) { add_run(edit row, x, x + 1) }
+      }
+    }
+  })
+}
+
+// The walkable cells that are one clear step from the street.
+fn entrance_cells(yard: Yard, frame: Frame, walkable: Grid, width: F64) -> Grid {
+  verges = yard.street.map(side => Band(frame, side, frame.cell))
+  var beside = List<Run>(), to_try = List<Run>()
+  Grid.by_rows(frame.columns, frame.rows, (y, edit row) => {
+    beside.clear()
+    for verge in verges {
+      if verge.first_row <= y < verge.end_row {
+        run = verge.maybe(y)
+        if run.size() > 0 { add_run(edit beside, run.from, run.to) }
+      }
+    }
+
+    to_try.clear()
+    intersect(beside, walkable.row(y), 1, edit to_try)
+    for run in to_try {
+      for x in Int(run.from)..run.to {
+        leg = leg_to_street(yard, middle(frame, Cell { x, y }))
+        if leg.length() <= frame.cell and is_clear(yard, leg, width) { add_run(edit row, x, x + 1) }
+      }
+    }
+  })
 }
 
 // Straightens a route of cells into a few legs, which lead from its first cell to the street.

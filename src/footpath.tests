@@ -1,4 +1,8 @@
-import ./samples { at, bare_yard, box, expect_a_clear_walk, random_yard }
+import random
+import ./plain/footpath as plain_footpath
+import ./samples {
+  any_degrees, any_yard, at, bare_yard, box, expect_a_clear_walk, plain, random_yard,
+}
 import ./yard { Tree }
 
 // A lot of 6 by 12, which the house cuts across but for a gap on the right.
@@ -69,6 +73,40 @@ test "there's a clear walk from each cell that's reached" (seed: u32, degrees: u
       legs = straighten(yard, frame, reach.route_from(cell), width)
       expect legs[0].from == middle(frame, cell)
       expect_a_clear_walk(yard, legs, width)
+    }
+  }
+}
+
+fn expect_the_plain_cells(yard: Yard, frame: Frame, width: F64) {
+  reach = explore(yard, frame, width)
+  expected = plain_footpath.explore(yard, frame, width)
+  expect plain(reach.walkable) == expected.walkable
+  expect plain(reach.entrances) == expected.entrances
+}
+
+test "the walkable cells and the entrances are the plain version's" (seed: u32) {
+  var rng = random.new(u64(seed))
+  yard = any_yard(seed)
+  frame = Frame.around(yard.lot(), any_degrees(edit rng), [0.25, 0.5, 1.0][rng.below(3)])
+  expect_the_plain_cells(yard, frame, [0.1, 0.5, 1.0, 2.5][rng.below(4)])
+}
+
+test "a trunk that leaves room to within rounding is judged as the plain version does" {
+  // A path of 0.75 on cells of 1 needs 0.625 and a millionth.
+  tree = Tree { at: at(4.5, 4.5), radius: 1.375 - 1e-6 + 1e-15 * F64(each(-3..=3)), clearance: 0.0 }
+  yard = Yard { ..bare_yard(box(0.0, 0.0, 9.0, 9.0)), trees: [tree] }
+  expect_the_plain_cells(yard, Frame.around(yard.lot(), each(0.0, 90.0), 1.0), 0.75)
+}
+
+test "a leg is clear just when the plain version says so" (seed: u32) {
+  var rng = random.new(u64(seed))
+  yard = any_yard(seed)
+  frame = Frame.around(yard.lot(), any_degrees(edit rng), 1.0)
+  points = List.filled_by(30, _ => middle(frame, Cell { x: rng.below(20), y: rng.below(20) }))
+  for from in points {
+    for to in points {
+      leg = Segment { from, to }
+      expect is_clear(yard, leg, 1.0) == plain_footpath.is_clear(yard, leg, 1.0)
     }
   }
 }

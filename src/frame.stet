@@ -8,13 +8,23 @@ pub const max_cells = 25_000_000
 pub data TooManyCells {}
 
 // The grid's corner is at `origin`, and its rows run `degrees` counterclockwise from the x axis.
-pub data Frame { origin: Point, degrees: F64, cell: F64, columns: Size, rows: Size }
+// `sin` and `cos` are of that angle.
+pub data Frame {
+  origin: Point,
+  degrees: F64,
+  sin: F64,
+  cos: F64,
+  cell: F64,
+  columns: Size,
+  rows: Size,
+}
 
 // The smallest grid at this rotation that covers the lot.
 pub fn Frame.around(lot: [Segment], degrees: F64, cell: F64) -> Frame {
   require not lot.is_empty(), cell > 0.0
 
-  turned = Frame { origin: lot[0].from, degrees, cell, columns: 0, rows: 0 }
+  (sin, cos) = (degrees.to_radians().sin(), degrees.to_radians().cos())
+  turned = Frame { origin: lot[0].from, degrees, sin, cos, cell, columns: 0, rows: 0 }
   (low, high) = geometry.bounds(lot.map(side => turned.to_grid(side.from)))
   columns = (high.x - low.x).ceil().to_int(0, max_cells) else fail TooManyCells {}
   rows = (high.y - low.y).ceil().to_int(0, max_cells) else fail TooManyCells {}
@@ -24,18 +34,16 @@ pub fn Frame.around(lot: [Segment], degrees: F64, cell: F64) -> Frame {
 
 // Takes a position that's counted in cells from the grid's corner.
 pub fn Frame.to_plan(self, point: Point) -> Point {
-  (sin, cos) = @sin_cos()
   Point {
-    x: @origin.x + (point.x * cos - point.y * sin) * @cell,
-    y: @origin.y + (point.x * sin + point.y * cos) * @cell,
+    x: @origin.x + (point.x * @cos - point.y * @sin) * @cell,
+    y: @origin.y + (point.x * @sin + point.y * @cos) * @cell,
   }
 }
 
 pub fn Frame.to_grid(self, point: Point) -> Point {
-  (sin, cos) = @sin_cos()
   dx = point.x - @origin.x
   dy = point.y - @origin.y
-  Point { x: (dx * cos + dy * sin) / @cell, y: (dy * cos - dx * sin) / @cell }
+  Point { x: (dx * @cos + dy * @sin) / @cell, y: (dy * @cos - dx * @sin) / @cell }
 }
 
 // A rectangle's corners on the plan, counterclockwise.
@@ -45,5 +53,3 @@ pub fn Frame.corners(self, rect: Rect) -> List<Point> {
     @to_plan(Point { x: F64(corner.0), y: F64(corner.1) })
   })
 }
-
-fn Frame.sin_cos(self) -> (F64, F64) { (@degrees.to_radians().sin(), @degrees.to_radians().cos()) }

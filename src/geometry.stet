@@ -46,6 +46,24 @@ pub fn Segment.gap(self, other: Segment) -> F64 {
   )
 }
 
+// Whether the gap is at least this much. Most of the yard is far enough away not to be measured.
+pub inline fn Segment.keeps_from(self, other: Segment, distance: F64) -> Bool {
+  if @is_far_from(other, distance) { not @crosses(other) } else { @gap(other) >= distance }
+}
+
+// Whether the boxes around two segments are further apart than this, by more than any rounding.
+pub inline fn Segment.is_far_from(self, other: Segment, distance: F64) -> Bool {
+  far = distance + 1e-4
+  are_apart(@from.x, @to.x, other.from.x, other.to.x, far)
+    or are_apart(@from.y, @to.y, other.from.y, other.to.y, far)
+}
+
+inline fn are_apart(a: F64, b: F64, c: F64, d: F64, distance: F64) -> Bool {
+  (low, high) = if a < b { (a, b) } else { (b, a) }
+  (other_low, other_high) = if c < d { (c, d) } else { (d, c) }
+  (other_low - high > distance) | (low - other_high > distance)
+}
+
 // The sides of a polygon. The last one leads back to the first corner.
 pub fn outline(corners: [Point]) -> List<Segment> {
   List.filled_by(corners.size, i => Segment {

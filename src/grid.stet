@@ -50,13 +50,28 @@ pub inline fn Grid.by_rows(columns: Size, rows: Size, fill: fn(Int, edit List<Ru
   Grid { columns, runs, row_starts }
 }
 
-// Adds a run that starts no further left than the row's last one, and joins them if they touch.
+// Adds cells to a row, and joins them to any runs that they touch. It's quickest at the right end.
 pub inline fn add_run(edit row: List<Run>, from: Int, to: Int) {
-  if edit row.last() is some(last) and from <= last.to {
-    last.to = max(last.to, u32(to))
+  require from < to
+
+  if row.last() is some(last) and from <= last.to {
+    join_run(edit row, Run { from: u32(from), to: u32(to) })
   } else {
     row.push(Run { from: u32(from), to: u32(to) })
   }
+}
+
+fn join_run(edit row: List<Run>, run: Run) {
+  var joined = run, at = row.size
+  while at > 0 and row[at - 1].to >= run.from {
+    at -= 1
+    if row[at].from <= run.to {
+      other = row.remove(at)
+      joined = Run { from: min(joined.from, other.from), to: max(joined.to, other.to) }
+    }
+  }
+
+  row.insert(at, joined)
 }
 
 // Adds the runs that two rows have in common, apart from those with fewer than `least` cells.

@@ -14,3 +14,14 @@ test "cells that touch make one run" {
   grid = Grid.filled_by(6, 1, cell => cell.x != 3)
   expect grid.row(0) == [run(0, 3), run(4, 6)]
 }
+
+test "runs can be added to a row in any order" (added: List<(u8, u8)>) {
+  var row = List<Run>(), cells = List.filled(300, false)
+  for (from, size) in added {
+    end = Int(from) + 1 + size % 40
+    add_run(edit row, from, end)
+    cells[from..end].fill(true)
+  }
+
+  expect row == Grid.filled_by(300, 1, cell => cells[cell.x]).runs
+}

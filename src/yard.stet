@@ -17,5 +17,8 @@ pub data Yard {
 // The radius is the trunk's, and the clearance is measured from its bark.
 pub data Tree { at: Point, radius: Distance, clearance: Distance }
 
+// The middle of the trunk, as a segment with no length.
+pub fn Tree.trunk(self) -> Segment { Segment { from: @at, to: @at } }
+
 // Every side of the lot, in no particular order.
 pub fn Yard.lot(self) -> List<Segment> { @street + @boundary }
