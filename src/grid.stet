@@ -104,7 +104,46 @@ pub spec fn Grid.marks(self, x: Int, y: Int) -> Bool {
 pub fn Grid.is_marked(self, x: Int, y: Int) -> Bool {
   tested claim result == @marks(x, y)
 
-  0 <= y < @rows() and @row(y).any(run => run.from <= x < run.to)
+  @run_at(Cell { x, y }) is not none
+}
+
+// The position in `runs` of the one that has this cell.
+pub fn Grid.run_at(self, cell: Cell) -> Int? {
+  if not 0 <= cell.y < @rows() { return none }
+  row = @row(cell.y)
+  at = row.partition_point(run => run.to <= cell.x)
+  if at < row.size and row[at].from <= cell.x { @row_starts[cell.y] + at } else { none }
+}
+
+// The range of positions in `runs` of those in row y that have a column in common with `other`.
+pub inline fn Grid.overlapping(self, y: Int, other: Run) -> (Int, Int) {
+  if not 0 <= y < @rows() { return (0, 0) }
+  first = @row_starts[y] + @row(y).partition_point(run => run.to <= other.from)
+  var end = first
+  while end < @row_starts[y + 1] and @runs[end].from < other.to { end += 1 }
+
+  (first, end)
+}
+
+// Row by row, from left to right.
+pub fn Grid.marked_cells(self) -> List<Cell> {
+  var cells = List<Cell>()
+  for y in 0..@rows() {
+    for run in @row(y) {
+      for x in Int(run.from)..run.to { cells.push(Cell { x, y }) }
+    }
+  }
+
+  cells
+}
+
+// `is_kept` has an item for each of the runs.
+pub fn Grid.filter(self, is_kept: [Bool]) -> Grid {
+  Grid.by_rows(@columns, @rows(), (y, edit row) => {
+    for index in Int(@row_starts[y])..@row_starts[y + 1] {
+      if is_kept[index] { row.push(@runs[index]) }
+    }
+  })
 }
 
 pub fn Rect.area(self) -> Int { @width * @height }

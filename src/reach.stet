@@ -1,128 +1,166 @@
 // Which cells can be walked to from the street, and by what route.
-import ./grid { Cell, Grid }
+import ./grid { Cell, Grid, Run }
 
 pub spec fn are_neighbors(a: Cell, b: Cell) -> Bool {
   (a.x == b.x and (a.y == b.y + 1 or b.y == a.y + 1))
     or (a.y == b.y and (a.x == b.x + 1 or b.x == a.x + 1))
 }
 
-// The fewest cells on a walk from an entrance to this one, or 0 if there's no such walk.
-spec fn steps_at(steps: [List<Size>], x: Int, y: Int) -> Int {
-  if 0 <= y < steps.size and 0 <= x < steps[y].size { steps[y][x] } else { 0 }
-}
-
 pub type Reach {
   pub readonly walkable: Grid,
   pub readonly entrances: Grid,
-  steps: List<List<Size>>,
+  pub readonly cells: Grid,  // Those that can be walked to from an entrance.
 }
-  // Each cell that's reached is walkable, and is an entrance or has a neighbor that's nearer to
-  // one.
-  claim every x: Int {
-    every y: Int {
-      count = steps_at(@steps, x, y)
-      if count > 0 {
-        @walkable.marks(x, y) and comes_from_nearer(@steps, @entrances, x, y, count)
-      }
+
+// A row, and the position of one of its runs in the grid's list of them.
+data Place { y: Int, index: Int }
+
+// Spreads out from the entrances over walkable cells, a whole run at a time.
+pub fn Reach.new(take walkable: Grid, take entrances: Grid) -> Reach {
+  tested claim result.walkable == old walkable and result.entrances == old entrances
+
+  var is_reached = List.filled(walkable.runs.size, false), pending = List<Place>()
+  for y in 0..entrances.rows() {
+    for run in entrances.row(y) { visit(walkable, y, run, edit is_reached, edit pending) }
+  }
+
+  while pending.pop() is some(place) {
+    for y in [place.y - 1, place.y + 1] {
+      visit(walkable, y, walkable.runs[place.index], edit is_reached, edit pending)
     }
   }
 
-spec fn is_nearer(steps: [List<Size>], x: Int, y: Int, than: Int) -> Bool {
-  0 < steps_at(steps, x, y) < than
+  cells = if is_reached.has(false) { walkable.filter(is_reached) } else { walkable }
+  Reach { walkable, entrances, cells }
 }
 
-spec fn comes_from_nearer(
-  steps: [List<Size>],
-  entrances: Grid,
-  x: Int,
+// Reaches each run of row y that has a column in common with `beside`.
+inline fn visit(
+  walkable: Grid,
   y: Int,
-  count: Int,
-) -> Bool {
-  entrances.marks(x, y)
-    or is_nearer(steps, x - 1, y, count)
-    or is_nearer(steps, x + 1, y, count)
-    or is_nearer(steps, x, y - 1, count)
-    or is_nearer(steps, x, y + 1, count)
+  beside: Run,
+  edit is_reached: [Bool],
+  edit pending: List<Place>,
+) {
+  (first, end) = walkable.overlapping(y, beside)
+  for index in first..end {
+    if not is_reached[index] {
+      is_reached[index] = true
+      pending.push(Place { y, index })
+    }
+  }
 }
+
+pub fn Reach.has(self, cell: Cell) -> Bool { @cells.is_marked(cell.x, cell.y) }
 
 fn neighbors(cell: Cell) -> [Cell; 4] {
   Cell { x, y } = cell
   [Cell { x: x - 1, y }, Cell { x: x + 1, y }, Cell { x, y: y - 1 }, Cell { x, y: y + 1 }]
 }
 
-// Spreads out from the entrances over walkable cells, nearest first.
-pub fn Reach.new(take walkable: Grid, take entrances: Grid) -> Reach {
-  claim result.walkable == old walkable and result.entrances == old entrances
-
-  steps = List.filled(walkable.rows(), List.filled(walkable.columns, Size(0)))
-  var reach = Reach { walkable, entrances, steps }, queue = Deque<Cell>()
-  for y in 0..reach.walkable.rows() {
-    for x in 0..reach.walkable.columns {
-      if reach.entrances.is_marked(x, y) and reach.visit(Cell { x, y }, 1) {
-        queue.push_back(Cell { x, y })
-      }
-    }
-  }
-
-  while queue.pop_front() is some(cell) {
-    count = reach.steps_to(cell)
-    if count == 0 { panic("only reached cells are queued") }
-    for next in neighbors(cell) {
-      invariant steps_at(reach.steps, cell.x, cell.y) == count
-
-      if reach.visit(next, count + 1) { queue.push_back(next) }
-    }
-  }
-
-  reach
-}
-
-// Returns false if the cell isn't walkable, or was reached before.
-fn Reach.visit(edit self, cell: Cell, count: Size) -> Bool {
-  proved require comes_from_nearer(@steps, @entrances, cell.x, cell.y, count)
-  claim every x: Int {
-    every y: Int {
-      steps_at(@steps, x, y)
-        == if result and x == cell.x and y == cell.y { count } else { steps_at(old @steps, x, y) }
-    }
-  }
-
-  if not @walkable.is_marked(cell.x, cell.y) or @has(cell) { return false }
-  @steps[cell.y][cell.x] = count
-  true
-}
-
-fn Reach.steps_to(self, cell: Cell) -> Size {
-  if 0 <= cell.y < @steps.size and 0 <= cell.x < @steps[cell.y].size {
-    @steps[cell.y][cell.x]
-  } else {
-    0
-  }
-}
-
-pub fn Reach.has(self, cell: Cell) -> Bool { @steps_to(cell) > 0 }
-
-pub fn Reach.cells(self) -> Grid {
-  Grid.filled_by(@walkable.columns, @walkable.rows(), cell => @has(cell))
-}
-
-// A shortest walk from this cell to an entrance, including both.
+// A shortest walk from this cell to an entrance, including both. Each step is to the first neighbor
+// that's nearer to one.
 pub fn Reach.route_from(self, start: Cell) -> List<Cell> {
   require @has(start)
-  claim result.size > 0 and result[0] == start
-  claim every cell in result { @walkable.marks(cell.x, cell.y) }
-  claim every i in 1..result.size { are_neighbors(result[i - 1], result[i]) }
-  claim @entrances.marks(result[result.size - 1].x, result[result.size - 1].y)
+  tested claim result.size > 0 and result[0] == start
+  tested claim every cell in result { @walkable.marks(cell.x, cell.y) }
+  tested claim every i in 1..result.size { are_neighbors(result[i - 1], result[i]) }
+  tested claim @entrances.marks(result[result.size - 1].x, result[result.size - 1].y)
+
+  // Distances from the whole street would be slow to find. Only the entrances nearest to the start
+  // can end a shortest walk, and there's usually just one.
+  entrances = @entrances.marked_cells()
+  outward = Distances(@walkable, [start], entrances)
+  nearest = entrances.filter(cell => outward.to(cell) == outward.least)
+  inward = Distances(@walkable, nearest, [start])
 
   var route: List<Cell> = [start], cell = start
-  while not @entrances.is_marked(cell.x, cell.y) {
-    invariant route.size > 0 and route[0] == start and route[route.size - 1] == cell
-
-    count = @steps_to(cell)
-    cell = neighbors(cell).first_where(next => 0 < @steps_to(next) < count)
+  for steps in reverse 0..inward.least {
+    cell = neighbors(cell).first_where(next => inward.to(next) == steps)
       else panic("a reached cell has a neighbor that's nearer to an entrance")
     route.push(cell)
   }
 
   route
 }
+
+// A walk that comes into a run at column x, after this many steps.
+data Arrival { place: Place, x: Int, steps: Int }
+
+// An arrival that's the quickest way to some of its run. `earlier` is the run's previous one.
+data Inlet { x: u32, steps: u32, earlier: u32? }
+
+// The fewest steps to each cell from any of some starts. A cell's is the least, over the few places
+// where walks come into its run, of the steps to there and then along the run.
+type Distances {
+  walkable: read Grid,
+  inlets: List<Inlet>,
+  last_inlets: List<u32?>,
+  least: Int,  // The steps to the nearest goal. Greater distances may be too great, or missing.
+}
+
+// The goals have to be in order of their rows.
+fn Distances.new(walkable: Grid, starts: [Cell], goals: [Cell]) -> Distances {
+  var found = Distances {
+    walkable,
+    inlets: [],
+    last_inlets: List.filled(walkable.runs.size, none),
+    least: Int.max_value(),
+  }
+
+  var arrivals = Heap.of(
+    starts.map(cell => {
+      index = walkable.run_at(cell) else panic("a walk starts on a walkable cell")
+      Arrival { place: Place { y: cell.y, index }, x: cell.x, steps: 0 }
+    }),
+    is_sooner,
+  )
+
+  while arrivals.pop(is_sooner) is some(arrival) and arrival.steps <= found.least {
+    Arrival { place, x, steps } = arrival
+    if found.along(place.index, x) <= steps { continue }
+    found.inlets.push(Inlet {
+      x: u32(x),
+      steps: u32(steps),
+      earlier: found.last_inlets[place.index],
+    })
+
+    found.last_inlets[place.index] = u32(found.inlets.size - 1)
+
+    run = walkable.runs[place.index]
+    for goal in goals[goals.partition_point(cell => cell.y < place.y)..] {
+      if goal.y > place.y { break }
+      if run.from <= goal.x < run.to { found.least = min(found.least, steps + (goal.x - x).abs()) }
+    }
+
+    for y in [place.y - 1, place.y + 1] {
+      (first, end) = walkable.overlapping(y, run)
+      for index in first..end {
+        next = walkable.runs[index]
+        across = x.clamp(next.from, next.to - 1)
+        later = steps + (across - x).abs() + 1
+        if later < found.along(index, across) {
+          arrivals.push(Arrival { place: Place { y, index }, x: across, steps: later }, is_sooner)
+        }
+      }
+    }
+  }
+
+  found
+}
+
+inline fn is_sooner(first: Arrival, second: Arrival) -> Bool { first.steps < second.steps }
+
+// The steps to column x of a run, or the largest Int if no walk has come into it.
+inline fn Distances.along(self, index: Int, x: Int) -> Int {
+  var fewest = Int.max_value(), next = @last_inlets[index]
+  while next is some(at) {
+    inlet = @inlets[at]
+    fewest = min(fewest, inlet.steps + (x - inlet.x).abs())
+    next = inlet.earlier
+  }
+
+  fewest
+}
+
+fn Distances.to(self, cell: Cell) -> Int? { @along(try @walkable.run_at(cell), cell.x) }

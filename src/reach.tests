@@ -1,5 +1,6 @@
 import random
-import ./samples { grid_from, grid_of }
+import ./plain/reach as plain_reach
+import ./samples { grid_from, grid_of, plain, random_grid }
 
 test "a route goes around a wall" {
   reach = Reach(grid_of("#.# #.# ###"), grid_of("#.. ... ..."))
@@ -34,5 +35,23 @@ test "routes are as short as a plain model's, and exist for the same cells" (see
       expect reach.has(Cell { x, y }) == model.has((x, y))
       if model.get((x, y)) is some(size) { expect reach.route_from(Cell { x, y }).size == size }
     }
+  }
+}
+
+test "the cells that are reached, and the very routes, are the plain version's" (seed: u64) {
+  var rng = random.new(seed)
+  walkable = random_grid(edit rng, 40)
+  (slant, rarity) = (rng.below(3), 1 + rng.below(300))
+  entrances = Grid.filled_by(walkable.columns, walkable.rows(), cell => {
+    if seed % 2 == 0 { cell.y + slant * cell.x / 2 == 8 } else { rng.below(rarity) == 0 }
+  })
+
+  reach = Reach(walkable, entrances)
+  expected = plain_reach.Reach(plain(walkable), plain(entrances))
+  expect plain(reach.cells) == expected.cells()
+  starts = reach.cells.marked_cells()
+  for _ in 0..20 {
+    start = rng.choice(starts) else return
+    expect reach.route_from(start) == expected.route_from(start)
   }
 }

@@ -115,7 +115,7 @@ fn at_rotation(
   }
 
   reach = footpath.explore(request.yard, frame, float(request.path_width))
-  served = ground.served(buildable, reach.cells(), request.limits)
+  served = ground.served(buildable, reach.cells, request.limits)
   rect = sweep.largest(served, request.limits)
   if confirms {
     searched = OldModule.search(served, request.limits)
@@ -151,7 +151,7 @@ fn site_at(rect: Rect, request: Request, frame: Frame, reach: Reach) -> Site {
 }
 
 fn path_to(cottage: Rect, request: Request, frame: Frame, reach: Reach) -> List<Segment> {
-  start = ground.destination(cottage, reach.cells()) else panic("served ground is near a path")
+  start = ground.destination(cottage, reach.cells) else panic("served ground is near a path")
   legs =
     footpath.straighten(request.yard, frame, reach.route_from(start), float(request.path_width))
   footpath.up_to_wall(legs, cottage, frame)
