@@ -54,10 +54,14 @@ pub inline fn Grid.by_rows(columns: Size, rows: Size, fill: fn(Int, edit List<Ru
 pub inline fn add_run(edit row: List<Run>, from: Int, to: Int) {
   require from < to
 
-  if row.last() is some(last) and from <= last.to {
-    join_run(edit row, Run { from: u32(from), to: u32(to) })
+  run = Run { from: u32(from), to: u32(to) }
+  if row.is_empty() or from > row[row.size - 1].to {
+    row.push(run)
+  } else if from >= row[row.size - 1].from {
+    edit last = row[row.size - 1]
+    last.to = max(last.to, run.to)
   } else {
-    row.push(Run { from: u32(from), to: u32(to) })
+    join_run(edit row, run)
   }
 }
 
@@ -81,6 +85,20 @@ pub inline fn intersect(first: [Run], second: [Run], least: Int, edit common: Li
     (from, to) = (max(first[i].from, second[j].from), min(first[i].to, second[j].to))
     if Int(to) - Int(from) >= least { common.push(Run { from, to }) }
     if first[i].to < second[j].to { i += 1 } else { j += 1 }
+  }
+}
+
+// Adds the cells that either row has.
+pub inline fn unite(first: [Run], second: [Run], edit either: List<Run>) {
+  var i = 0, j = 0
+  while i < first.size or j < second.size {
+    if j == second.size or (i < first.size and first[i].from <= second[j].from) {
+      add_run(edit either, first[i].from, first[i].to)
+      i += 1
+    } else {
+      add_run(edit either, second[j].from, second[j].to)
+      j += 1
+    }
   }
 }
 
