@@ -2,7 +2,7 @@
 import markup
 import ./frame { Frame }
 import ./geometry { Point }
-import ./grid { Grid, Rect }
+import ./grid { Grid }
 import ./report
 import ./request { Request, digits, float }
 import ./survey { Site, Survey }
@@ -52,42 +52,55 @@ fn View.line(self, points: [Point]) -> Text {
   "M" + points.map(point => "{@x(point)} {@y(point)}").join("L")
 }
 
-pub fn svg(request: Request, surveys: [Survey]) -> Text {
+// Passes the drawing to `add` in pieces, since the ground's cells come to a megabyte on an acre.
+pub fn svg<E>(request: Request, surveys: [Survey], add: fn([u8]) fails E) {
   view = View(request.yard, float(request.cell))
   row_height = title_height + view.height
-  var panels = List<Html>()
-  for index, survey in surveys {
-    left = index % panels_in_a_row * panel_width
-    top = index / panels_in_a_row * row_height
-    panels.push("""
-      <text x="{left + panel_width / 2}" y="{top + title_height}" text-anchor="middle" font-size="14">{report.heading(request, index, survey)}</text>
-      <svg x="{left}" y="{top + title_height}" width="{panel_width}" height="{view.height}">
-      {plan(request, survey, view)}
-      </svg>
-
-      """)
-  }
-
   width = min(surveys.size, panels_in_a_row) * panel_width
   bottom = surveys.size.ceil_div(panels_in_a_row) * row_height
   height = bottom + footer_height
-  page: Html = """
+  add(xml("""
     <svg xmlns="http://www.w3.org/2000/svg" width="{width}" height="{height}" viewBox="0 0 {width} {height}" font-family="sans-serif" font-size="12">
     <rect width="{width}" height="{height}" fill="white"/>
-    {panels}{legend(bottom)}{scale_bar(request, view, bottom)}
-    </svg>
 
-    """
-  page.xml()
+    """))
+
+  var strips = List<u8>()
+  for index, survey in surveys {
+    left = index % panels_in_a_row * panel_width
+    top = index / panels_in_a_row * row_height
+    add(xml("""
+      <text x="{left + panel_width / 2}" y="{top + title_height}" text-anchor="middle" font-size="14">{report.heading(request, index, survey)}</text>
+      <svg x="{left}" y="{top + title_height}" width="{panel_width}" height="{view.height}">
+
+      """))
+
+    trace_cells(survey.buildable, survey.frame, view, edit strips)
+    add_ground(strips, :cut_off, add)
+    if survey.served != survey.buildable {
+      trace_cells(survey.served, survey.frame, view, edit strips)
+    }
+
+    add_ground(strips, :served, add)
+    add(xml("{plan(request, survey, view)}\n</svg>\n"))
+  }
+
+  add(xml("{legend(bottom)}{scale_bar(request, view, bottom)}\n</svg>\n"))
 }
 
+fn xml(part: Html) -> Text { part.xml() }
+
+// Path data is only letters and numbers, so it needs no escaping.
+fn add_ground<E>(strips: [u8], ink: Ink, add: fn([u8]) fails E) {
+  add(`<path d="`)
+  add(strips)
+  add("\" fill=\"{ink.color}\"/>\n")
+}
+
+// Everything that stands on the ground.
 fn plan(request: Request, survey: Survey, view: View) -> List<Html> {
   yard = request.yard
-  var shapes: List<Html> = [
-    filled(cells(survey.buildable, survey.frame, view), :cut_off),
-    filled(cells(survey.served, survey.frame, view), :served),
-  ]
-
+  var shapes = List<Html>()
   for tree in yard.trees {
     (x, y) = (view.x(tree.at), view.y(tree.at))
     shapes.push("""
@@ -130,17 +143,54 @@ fn cottage(site: Site, frame: Frame, view: View) -> List<Html> {
   ]
 }
 
-// The path data for a grid's marked cells, with a strip for each run of them.
-fn cells(grid: Grid, frame: Frame, view: View) -> Text {
-  var strips = ""
+// Sets `strips` to the path data for a grid's marked cells, with a strip for each run of them.
+fn trace_cells(grid: Grid, frame: Frame, view: View, edit strips: List<u8>) {
+  strips.clear()
+  strips.reserve(grid.runs.size * "M123.45 123.45".size * 4)
   for y in 0..grid.rows() {
     for run in grid.row(y) {
-      strip = Rect { x: run.from, y, width: run.to - run.from, height: 1 }
-      strips.add(view.line(frame.corners(strip)))
+      corners = [(run.from, y), (run.to, y), (run.to, y + 1), (run.from, y + 1)]
+      for i in 0..4 {
+        point = frame.to_plan(Point { x: F64(corners[i].0), y: F64(corners[i].1) })
+        add_pixels(
+          edit strips,
+          if i == 0 { 'M' } else { 'L' },
+          (point.x - view.top_left.x) * view.scale,
+        )
+        add_pixels(edit strips, ' ', (view.top_left.y - point.y) * view.scale)
+      }
     }
   }
+}
 
-  strips
+// Each holds some digits, with the first in its lowest byte.
+const whole_digits = List.filled_by(1000, n => packed("{n}"))
+const decimal_digits = List.filled_by(100, n => packed(".{n.zero_pad(2)}"))
+
+fn packed(text: Str) -> u32 {
+  (text.bytes + [0, 0, 0]).le32(0) else panic("it has four bytes")
+}
+
+// Adds a separator and `pixels.to_fixed(2)`, which is only called if the number is off the panel,
+// or so near to halfway between two hundredths that the product here might round the wrong way.
+inline fn add_pixels(edit out: List<u8>, separator: u8, pixels: F64) {
+  scaled = pixels * 100.0 + 0.5
+  hundredths = scaled.to_int_clamped(1, 99_999)
+  if not 1e-6 < scaled - F64(hundredths) < 1.0 - 1e-6 {
+    out.push(separator)
+    out.extend(pixels.to_fixed(2))
+    return
+  }
+
+  places = 1 + Int(hundredths >= 1000) + Int(hundredths >= 10_000)
+  size = out.size
+  out.put_le64(
+    u64(separator)
+      | (u64(whole_digits[hundredths / 100]) << 8)
+      | (u64(decimal_digits[hundredths % 100]) << (8 + 8 * places))
+  )
+
+  out.truncate(size + places + 4)
 }
 
 fn filled(data: Str, ink: Ink) -> Html { "<path d=\"{data}\" fill=\"{ink.color}\"/>\n" }

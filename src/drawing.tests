@@ -1,4 +1,6 @@
-import ./samples { yard_file }
+import random
+import ./grid { Rect }
+import ./samples { any_degrees, any_yard, random_grid, yard_file }
 
 // The lot is 10 by 20, so a unit is 31 pixels, and the lot's top left corner is at (85, 30).
 fn draw(gap: Str) -> Text {
@@ -7,7 +9,9 @@ fn draw(gap: Str) -> Text {
     "trees": [\{"at": [10, 20], "radius": 0.5, "clearance": 0.5}],
     "cell": 0.25, "rotations": [0], "sides": \{"min": 3, "max": 9}
     """))
-  svg(wanted, survey.best(wanted, 3).surveys)
+  var picture = List<u8>()
+  svg(wanted, survey.best(wanted, 3).surveys, piece => picture.extend(piece))
+  picture.into_text() else panic("it's UTF-8")
 }
 
 test "things are drawn to scale, with y running up" {
@@ -23,4 +27,38 @@ test "with no site, the ground that's cut off is still drawn" {
   picture = draw("10")
   expect picture.contains(">No cottage fits.<") and picture.contains(`<path d="" fill="#cfe8c0"`)
   expect picture.contains(`<path d="M85.00 278.00L395.00 278.00L395.00 270.25L85.00 270.25M`)
+}
+
+fn expect_the_usual_digits(pixels: F64) {
+  var out = List<u8>()
+  add_pixels(edit out, 'L', pixels)
+  expect out == "L{pixels.to_fixed(2)}".bytes
+}
+
+test "pixels are written as to_fixed writes them" (thousandths: u32, any_float: F64) {
+  expect_the_usual_digits(any_float)
+  expect_the_usual_digits(F64(thousandths % 1_100_000) / 1000.0)
+}
+
+test "pixels are rounded as to_fixed rounds them, at a tie or where they gain a digit" {
+  for whole in [-1, 0, 9, 10, 99, 100, 999, 1000] {
+    for thousandths in -20..=1000 {
+      pixels = F64(whole) + F64(thousandths) / 1000.0
+      for toward in [-1e9, pixels, 1e9] { expect_the_usual_digits(pixels.nextafter(toward)) }
+    }
+  }
+}
+
+test "the ground is drawn as a plain line around each run" (seed: u32) {
+  var rng = random.new(u64(seed)), strips = List<u8>(), expected = ""
+  (yard, grid) = (any_yard(seed), random_grid(edit rng, 20))
+  (frame, view) = (Frame.around(yard.lot(), any_degrees(edit rng), 0.5), View(yard, 0.5))
+  for y in 0..grid.rows() {
+    for run in grid.row(y) {
+      expected.add(view.line(frame.corners(Rect { x: run.from, y, width: run.size(), height: 1 })))
+    }
+  }
+
+  trace_cells(grid, frame, view, edit strips)
+  expect strips == expected.bytes
 }

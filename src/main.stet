@@ -39,12 +39,12 @@ fn read_request(file: cli.File) -> request.Request {
   request.parse(source) catch e { fail Failure { exit: :bad_input, message: e.message } }
 }
 
-fn save_drawing(file: cli.File, yard: cli.File, svg: Str) {
+fn save_drawing(file: cli.File, yard: cli.File, wanted: request.Request, surveys: [survey.Survey]) {
   if io.exists(file.path()) and io.is_same_file(file.path(), yard.path()) {
     fail Failure { exit: :bad_input, message: "the drawing would overwrite the yard's file" }
   }
 
-  io.save_or_print(file.path(), add => add(svg))
+  io.save_or_print(file.path(), add => drawing.svg(wanted, surveys, add))
 }
 
 fn run(options: Options) -> Exit {
@@ -63,7 +63,7 @@ fn run(options: Options) -> Exit {
   }
 
   if options.drawing is some(file) {
-    save_drawing(file, options.yard, drawing.svg(wanted, findings.surveys)) catch io.Error(e) {
+    save_drawing(file, options.yard, wanted, findings.surveys) catch io.Error(e) {
       fail Failure { exit: :output_lost, message: "the drawing wasn't saved: {e}" }
     }
   }
