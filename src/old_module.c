@@ -1,6 +1,6 @@
 // The old module, tuned. It gives the same answers as plain/old_module.c. Its search is what the sweep
 // is confirmed by, so it has to stay one of trial placements, and share nothing with the sweep.
-// cc: -O3 -lm
+// cc: -O3 -fno-math-errno -lm
 #include <math.h>
 #include <stdlib.h>
 #include <string.h>
@@ -54,110 +54,161 @@ static bool is_too_near(Point middle, Point a, Point b, double clearance) {
   return least < squared(clearance);
 }
 
-// The columns or rows from `from` up to, but not including, `to`.
-typedef struct { int32_t from, to; } Span;
-
-// How many of the first `count` cells have their middles before this position.
-static inline int32_t cells_before(double position, double count) {
-  double cells = position + 0.5;
-  cells = cells > 0 ? cells : 0;
-  return cells < count ? cells : count;
-}
-
-// The outline of the points that a cell's middle has to keep out of. It's a square with rounded
-// corners, dragged along a segment from its lower end to its upper one.
-typedef struct {
-  double half;   // Half the square's side, without its rounding.
-  Point offset;  // From the segment to the outline's straight right side.
-} Outline;
-
+// Which outline a row crosses, as a bit, so that crossing it again undoes it.
 enum { no_wall = 0, lot_wall = 1, house_wall = 2 };
+
+// The rows or columns from `from` up to, but not including, `to`.
+typedef struct { int64_t from, to; } Span;
+
+static inline bool is_in(Span span, int64_t n) { return span.from <= n && n < span.to; }
+
+// A position is rounded to this many binary places, and counted from half a cell before the grid, so
+// that its whole part is the number of cells whose middles are before it.
+enum { places = 20 };
+static inline int64_t fixed(double position) { return (position + 0.5) * (1 << places); }
+static inline int64_t cells_before(double position) { return fixed(position) >> places; }
 
 // A side of the lot or the house, or a tree, which is a segment with no length.
 //
-// `is_too_near` is the rule. But it's true of every cell within the inner outline, and of none
-// beyond the outer one, as they're further from the true outline than rounding can move it. So it's
-// only asked about the rare cell between them.
+// The points that a cell's middle has to keep out of make a square with rounded corners, dragged
+// along the segment. A row meets that shape's edge twice, and `is_too_near` holds between those two
+// places. So it's only asked about the rare cell that's within rounding of the edge.
 typedef struct {
-  Point low, high, from, to;
+  Point from, to, low, high;
+  Point offset;    // From the segment to the shape's straight right side.
   double clearance, slope;
-  Outline inner, outer;
-  Span rows;
+  int64_t blur;    // How far rounding could move the fixed place where a row meets the edge.
+  Span rows;       // Those that may meet the shape.
+  Span sure_rows;  // The same, but for any that may run along its top or bottom.
   int wall;
 } Obstacle;
 
 static Obstacle obstacle(Frame frame, Point turn, Segment segment, double distance, int wall) {
-  Point a = to_grid(frame, turn, segment.from), b = to_grid(frame, turn, segment.to);
+  Point a = to_grid(frame, turn, segment.from), b = wall ? to_grid(frame, turn, segment.to) : a;
   Point low = a.y <= b.y ? a : b, high = a.y <= b.y ? b : a;
   double dx = high.x - low.x, dy = high.y - low.y, length = sqrt(dx * dx + dy * dy);
-  double clearance = distance / frame.cell;
-  double slack = 1e-13 * (fabs(a.x) + fabs(a.y) + fabs(b.x) + fabs(b.y) + clearance + frame.columns + frame.rows);
+  double clearance = distance / frame.cell, bottom = low.y - half_cell - clearance, top = high.y + half_cell + clearance;
   Point normal = length > 1e-100 ? (Point){dy / length, -dx / length} : (Point){1, 0};
-  Obstacle it = {low, high, a, b, clearance, dy > 1e-100 ? dx / dy : 0, .wall = wall};
-  for (int i = 0; i < 2; i++) {
-    double half = i ? half_cell + slack : half_cell - slack;
-    Point offset = {half + clearance * normal.x, copysign(half, normal.y) + clearance * normal.y};
-    *(i ? &it.outer : &it.inner) = (Outline){half, offset};
-  }
-  double reach = it.outer.half + clearance;
-  it.rows = (Span){cells_before(low.y - reach, frame.rows), cells_before(high.y + reach, frame.rows)};
-  return it;
+
+  // The slack is hundreds of times what rounding can do to numbers of these sizes. Moving a row by
+  // that much moves where it meets a straight side by the slope, and an arc by a square root.
+  double slack = 1e-13 * (fabs(a.x) + fabs(a.y) + fabs(b.x) + fabs(b.y) + clearance + frame.columns + frame.rows);
+  bool is_level = dy * 1e7 <= fabs(dx);
+  double slope = is_level ? 0 : dx / dy, unsure = 2 * slack + (is_level ? dy : 0);
+  double blur = 2 * slack * (1 + fabs(slope)) + 4 * sqrt(slack * clearance);
+  return (Obstacle){
+    a, b, low, high,
+    .offset = {half_cell + clearance * normal.x, copysign(half_cell, normal.y) + clearance * normal.y},
+    .clearance = clearance,
+    .slope = slope,
+    .blur = blur * (1 << places) + 2,
+    .rows = {cells_before(bottom - slack), cells_before(top + slack)},
+    .sure_rows = {cells_before(bottom + unsure), cells_before(top - unsure)},
+    .wall = wall,
+  };
 }
 
-// Where an outline's right side (1) or left side (-1) is at height y.
-static inline double side_at(const Obstacle *it, Outline outline, double side, double y) {
-  double along = y - side * outline.offset.y;
-  if (along > it->low.y && along < it->high.y)
-    return it->low.x + (along - it->low.y) * it->slope + side * outline.offset.x;
-
-  Point end = along <= it->low.y ? it->low : it->high;
-  double beyond = fabs(y - end.y) - outline.half;
-  double rest = squared(it->clearance) - squared(beyond > 0 ? beyond : 0);
-  return end.x + side * (outline.half + sqrt(rest > 0 ? rest : 0));
+// Half the width of the rounded square, this far above or below its middle.
+static inline double half_width(double clearance, double rise) {
+  double beyond = fabs(rise) - half_cell;
+  return half_cell + (beyond > 0 ? sqrt(fabs(squared(clearance) - squared(beyond))) : clearance);
 }
 
-static inline Span columns_within(const Obstacle *it, Outline outline, double y, double columns) {
-  return (Span){cells_before(side_at(it, outline, -1, y), columns), cells_before(side_at(it, outline, 1, y), columns)};
+// Where the shape's right edge (1) or left edge (-1) is at height y.
+static inline double edge_at(const Obstacle *it, double side, double y) {
+  double along = y - side * it->offset.y;
+  if (along <= it->low.y) return it->low.x + side * half_width(it->clearance, y - it->low.y);
+  if (along >= it->high.y) return it->high.x + side * half_width(it->clearance, y - it->high.y);
+  return it->low.x + (along - it->low.y) * it->slope + side * it->offset.x;
 }
 
-// Part of a row that's too near to an obstacle. `wall` is set if the row crosses one there.
-typedef struct { Span columns; int wall; } Block;
+static inline int wall_crossed(const Obstacle *it, double y) { return it->low.y <= y && y < it->high.y ? it->wall : no_wall; }
+
+// Some columns of a row that are too near to an obstacle. Each obstacle that the row is near has one
+// block that points to it, and says whether the row crosses a wall there.
+typedef struct { Span columns; const Obstacle *obstacle; int wall; } Block;
 typedef struct { Block *data; size_t size, room; } Blocks;
 
-static inline void add_block(Blocks *blocks, Block block) {
-  if (blocks->size == blocks->room) {
-    blocks->room = 2 * blocks->room + 16;
-    blocks->data = memcpy(stet_allocate(blocks->room * sizeof block), blocks->data, blocks->size * sizeof block);
-  }
+// Returns a larger copy of a list's items if it has no room for `more` of them.
+static inline void *with_room(void *items, size_t item_size, size_t size, size_t *room, size_t more) {
+  if (size + more <= *room) return items;
+  void *copy = stet_allocate((*room = 2 * size + more + 16) * item_size);
+  return size > 0 ? memcpy(copy, items, size * item_size) : copy;
+}
+
+static void add_block(Blocks *blocks, Block block) {
+  blocks->data = with_room(blocks->data, sizeof block, blocks->size, &blocks->room, 1);
   blocks->data[blocks->size++] = block;
 }
 
-static void add_doubtful_cells(Blocks *blocks, const Obstacle *it, int32_t from, int32_t to, double y) {
-  for (int32_t x = from; x < to; x++)
-    if (is_too_near((Point){x + 0.5, y}, it->from, it->to, it->clearance)) add_block(blocks, (Block){{x, x + 1}});
-}
-
-static inline void add_obstacle(Blocks *blocks, const Obstacle *it, double y, double columns) {
-  Span outer = columns_within(it, it->outer, y, columns);
-  double reach = it->inner.half + it->clearance;
-  if (y < it->low.y - reach || y > it->high.y + reach) {
-    add_doubtful_cells(blocks, it, outer.from, outer.to, y);
-    return;
+// For a row in which the cells of `outer` may be too near, but only those of `inner` surely are. It
+// adds blocks for all that are, and leaves the obstacle an empty one where the row crosses it.
+__attribute__((noinline))
+static void measure_row(Block *own, Blocks *extra, double y, int64_t columns, Span outer, Span inner) {
+  const Obstacle *it = own->obstacle;
+  if (inner.from < inner.to) add_block(extra, (Block){inner});
+  for (int64_t x = larger(outer.from, 0); x < smaller(outer.to, columns); x++) {
+    if (is_in(inner, x)) {
+      x = inner.to - 1;
+    } else if (is_too_near((Point){x + 0.5, y}, it->from, it->to, it->clearance)) {
+      if (extra->size > 0 && extra->data[extra->size - 1].columns.to == x) extra->data[extra->size - 1].columns.to++;
+      else add_block(extra, (Block){{x, x + 1}});
+    }
   }
 
-  Span inner = columns_within(it, it->inner, y, columns);
-  add_block(blocks, (Block){inner, (it->low.y > y) != (it->high.y > y) ? it->wall : no_wall});
-  if (outer.from < inner.from) add_doubtful_cells(blocks, it, outer.from, inner.from, y);
-  if (inner.to < outer.to) add_doubtful_cells(blocks, it, inner.to, outer.to, y);
+  Point a = it->from, b = it->to;
+  own->wall = wall_crossed(it, y);
+  own->columns.from = own->columns.to = own->wall ? cells_before(a.x + (y - a.y) / (b.y - a.y) * (b.x - a.x)) : outer.from;
 }
 
-static int by_first_column(const void *a, const void *b) {
-  return ((const Block *)a)->columns.from - ((const Block *)b)->columns.from;
+static inline void move_block(Block *block, Blocks *extra, double y, int64_t columns) {
+  const Obstacle *it = block->obstacle;
+  int64_t left, right;
+  if (it->wall == no_wall) {
+    double half = half_width(it->clearance, y - it->low.y);
+    left = fixed(it->low.x - half), right = fixed(it->low.x + half);
+  } else {
+    left = fixed(edge_at(it, -1, y)), right = fixed(edge_at(it, 1, y));
+    block->wall = wall_crossed(it, y);
+  }
+
+  Span outer = {(left - it->blur) >> places, (right + it->blur) >> places};
+  Span inner = {(left + it->blur) >> places, (right - it->blur) >> places};
+  if (outer.from == inner.from && outer.to == inner.to) block->columns = inner;
+  else measure_row(block, extra, y, columns, outer, inner);
 }
 
+// Moves each obstacle's block up to this row, and drops the rest.
+static inline void move_blocks(Blocks *blocks, Blocks *extra, int64_t row, int64_t columns) {
+  Block *end = blocks->data + blocks->size;
+  double y = row + 0.5;
+  size_t dropped = 0;
+  for (Block *block = blocks->data; block < end; block++) {
+    const Obstacle *it = block->obstacle;
+    if (it && is_in(it->sure_rows, row)) {
+      move_block(block, extra, y, columns);
+    } else if (it && is_in(it->rows, row)) {
+      double reach = it->clearance + 1;
+      Span all = {cells_before(fmin(it->low.x, it->high.x) - reach), cells_before(fmax(it->low.x, it->high.x) + reach)};
+      measure_row(block, extra, y, columns, all, (Span){0});
+    } else {
+      block->obstacle = NULL, dropped++;
+    }
+  }
+
+  if (dropped > 0) {
+    blocks->size = 0;
+    for (Block *block = blocks->data; block < end; block++)
+      if (block->obstacle) blocks->data[blocks->size++] = *block;
+  }
+  for (size_t i = 0; i < extra->size; i++) add_block(blocks, extra->data[i]);
+  extra->size = 0;
+}
+
+// They're still in the last row's order, so few have to move.
 static inline void sort_blocks(Blocks blocks) {
-  if (blocks.size > 64) qsort(blocks.data, blocks.size, sizeof *blocks.data, by_first_column);
   for (size_t i = 1; i < blocks.size; i++) {
+    if (blocks.data[i - 1].columns.from <= blocks.data[i].columns.from) continue;
     Block block = blocks.data[i];
     size_t at = i;
     for (; at > 0 && blocks.data[at - 1].columns.from > block.columns.from; at--) blocks.data[at] = blocks.data[at - 1];
@@ -166,29 +217,28 @@ static inline void sort_blocks(Blocks blocks) {
 }
 
 // Marks the gaps between blocks that have an odd number of the lot's sides to their left, and an
-// even number of the house's.
-static inline void add_gaps(RunList *runs, Blocks blocks) {
-  size_t row_start = runs->size;
-  int32_t from = 0;
+// even number of the house's. Returns how many runs that makes.
+static inline size_t find_gaps(Blocks blocks, int64_t columns, Run *restrict runs) {
+  size_t count = 0;
+  int64_t from = 0, last_end = -1;
   int walls = no_wall;
-  for (size_t i = 0; i < blocks.size; i++) {
-    Span block = blocks.data[i].columns;
-    if (walls == lot_wall && from < block.from) {
-      if (runs->size > row_start && runs->data[runs->size - 1].to == (uint32_t)from)
-        runs->data[runs->size - 1].to = block.from;
-      else
-        stet_push(runs, (Run){from, block.from});
+  for (const Block *block = blocks.data; block < blocks.data + blocks.size; block++) {
+    if (from < block->columns.from && walls == lot_wall && from < columns) {
+      if (from != last_end) runs[count++].from = from;
+      runs[count - 1].to = last_end = smaller(block->columns.from, columns);
     }
-    from = larger(from, block.to);
-    walls ^= blocks.data[i].wall;
+    from = larger(from, block->columns.to);
+    walls ^= block->wall;
   }
+  return count;
 }
 
 static int by_first_row(const void *a, const void *b) {
-  return (*(Obstacle *const *)a)->rows.from - (*(Obstacle *const *)b)->rows.from;
+  int64_t first = (*(Obstacle *const *)a)->rows.from, second = (*(Obstacle *const *)b)->rows.from;
+  return (first > second) - (first < second);
 }
 
-// Goes up the grid a row at a time, with a list of the obstacles that the row is near.
+// Goes up the grid a row at a time, with a block for each obstacle that the row is near.
 static Grid old_module_mark(Yard yard, Frame frame) {
   double angle = frame.degrees * M_PI / 180;
   Point turn = {cos(angle), sin(angle)};
@@ -202,23 +252,20 @@ static Grid old_module_mark(Yard yard, Frame frame) {
     *it++ = obstacle(frame, turn, (Segment){tree.at, tree.at}, tree.radius + tree.clearance, no_wall);
   }
 
-  // Those before `passed` are below the row, and those from `ahead` on are above it.
   Obstacle **order = stet_allocate(count * sizeof *order);
   for (size_t i = 0; i < count; i++) order[i] = &obstacles[i];
   qsort(order, count, sizeof *order, by_first_row);
-  size_t passed = 0, ahead = 0;
 
   Grid grid = {.columns = frame.columns, .row_starts = {stet_allocate((frame.rows + 1) * sizeof(uint32_t)), frame.rows + 1}};
-  Blocks blocks = {stet_allocate(32 * sizeof(Block)), 0, 32};
-  for (int64_t y = 0; y < frame.rows; y++) {
-    while (ahead < count && order[ahead]->rows.from <= y) ahead++;
-    blocks.size = 0;
-    for (size_t i = passed; i < ahead; i++) {
-      if (y < order[i]->rows.to) add_obstacle(&blocks, order[i], y + 0.5, frame.columns);
-      else order[i] = order[passed++];
-    }
+  Blocks blocks = {0}, extra = {0};
+  size_t ahead = 0, room = 0;
+  grid.runs.data = with_room(NULL, sizeof(Run), 0, &room, 3 * frame.rows);
+  for (int32_t y = 0; y < frame.rows; y++) {
+    while (ahead < count && order[ahead]->rows.from <= y) add_block(&blocks, (Block){.obstacle = order[ahead++]});
+    move_blocks(&blocks, &extra, y, frame.columns);
     sort_blocks(blocks);
-    add_gaps(&grid.runs, blocks);
+    grid.runs.data = with_room(grid.runs.data, sizeof(Run), grid.runs.size, &room, blocks.size);
+    grid.runs.size += find_gaps(blocks, frame.columns, grid.runs.data + grid.runs.size);
     grid.row_starts.data[y + 1] = grid.runs.size;
   }
   return grid;

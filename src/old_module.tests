@@ -81,6 +81,20 @@ test "a clearance that ends within rounding of a cell's edge is judged as the pl
   expect plain(OldModule.mark(yard, frame)) == PlainModule.mark(yard, frame)
 }
 
+test "a wall that's nearly level, and a huge tree far away, are judged as the plain marking does" {
+  rise = each(0.0, 1e-200, 1e-13, 1e-7, 1e-6, 1e-5, 0.01)
+  height = each(3.0, 3.5, 3.0 + 1e-6)
+  yard = Yard {
+    ..bare_yard(box(0.0, 0.0, 12.0, 12.0)),
+    house: outline([at(-2.0, height - rise), at(9.0, height + rise), at(-2.0, height + 1.0)]),
+    house_clearance: each(0.0, 1.0),
+    trees: [Tree { at: at(6.0, 1e8), radius: 1e8 - 10.0 + 1e-6, clearance: 0.0 }],
+  }
+
+  frame = Frame.around(yard.lot(), each(0.0, 90.0, 1e-6), 1.0)
+  expect plain(OldModule.mark(yard, frame)) == PlainModule.mark(yard, frame)
+}
+
 fn search(picture: Str, shortest: Size, longest: Size) -> Rect? {
   OldModule.search(grid_of(picture), Limits { shortest, longest })
 }
