@@ -239,7 +239,8 @@ static int by_first_row(const void *a, const void *b) {
 }
 
 // Goes up the grid a row at a time, with a block for each obstacle that the row is near.
-static Grid old_module_mark(Yard yard, Frame frame) {
+static Grid mark_part(Yard yard, Part part) {
+  Frame frame = part.frame;
   double angle = frame.degrees * M_PI / 180;
   Point turn = {cos(angle), sin(angle)};
   size_t count = yard.street.size + yard.boundary.size + yard.house.size + yard.trees.size;
@@ -253,22 +254,32 @@ static Grid old_module_mark(Yard yard, Frame frame) {
   }
 
   Obstacle **order = stet_allocate(count * sizeof *order);
-  for (size_t i = 0; i < count; i++) order[i] = &obstacles[i];
+  count = 0;
+  for (Obstacle *each = obstacles; each < it; each++)
+    if (each->rows.to > part.first_row && each->rows.from < part.first_row + part.rows * part.pitch) order[count++] = each;
   qsort(order, count, sizeof *order, by_first_row);
 
-  Grid grid = {.columns = frame.columns, .row_starts = {stet_allocate((frame.rows + 1) * sizeof(uint32_t)), frame.rows + 1}};
+  Grid grid = {.columns = frame.columns, .row_starts = {stet_allocate((part.rows + 1) * sizeof(uint32_t)), part.rows + 1}};
   Blocks blocks = {0}, extra = {0};
   size_t ahead = 0, room = 0;
-  grid.runs.data = with_room(NULL, sizeof(Run), 0, &room, 3 * frame.rows);
-  for (int32_t y = 0; y < frame.rows; y++) {
+  grid.runs.data = with_room(NULL, sizeof(Run), 0, &room, 3 * part.rows);
+  for (int64_t i = 0, y = part.first_row; i < part.rows; i++, y += part.pitch) {
     while (ahead < count && order[ahead]->rows.from <= y) add_block(&blocks, (Block){.obstacle = order[ahead++]});
     move_blocks(&blocks, &extra, y, frame.columns);
     sort_blocks(blocks);
     grid.runs.data = with_room(grid.runs.data, sizeof(Run), grid.runs.size, &room, blocks.size);
     grid.runs.size += find_gaps(blocks, frame.columns, grid.runs.data + grid.runs.size);
-    grid.row_starts.data[y + 1] = grid.runs.size;
+    grid.row_starts.data[i + 1] = grid.runs.size;
   }
   return grid;
+}
+
+static Grid old_module_mark(Yard yard, Frame frame) { return mark_part(yard, (Part){frame, 0, frame.rows, 1}); }
+
+static GridList old_module_mark_parts(Yard yard, PartList parts) {
+  GridList grids = {0};
+  for (size_t i = 0; i < parts.size; i++) stet_push(&grids, mark_part(yard, parts.data[i]));
+  return grids;
 }
 
 // Every place where a rectangle of one size fits. Bit `y * stride + x` is set if its corner can stand

@@ -7,6 +7,7 @@ import ./ground
 import ./old_module { OldModule }
 import ./reach { Reach }
 import ./request { Length, Request, float }
+import ./screen
 import ./sweep
 
 // The path leads from the street to the cottage's wall.
@@ -34,9 +35,6 @@ fn Rank.beats(self, other: Rank) -> Bool {
   @cells > other.cells or (@cells == other.cells and @order < other.order)
 }
 
-// A rotation that's still to be searched, and the best rank that it could get.
-data Candidate { at_best: Rank, is_measured: Bool }
-
 // A rotation that's been searched. Only those that are shown go on to get a footpath.
 data Plot {
   order: Int,
@@ -50,42 +48,53 @@ data Plot {
 
 fn Plot.rank(self) -> Rank { Rank { cells: area(@rect), order: @order } }
 
-// Takes the most promising rotation each time, and stops once none of the rest could be shown. But
-// if the old search is to confirm them, they're all searched, in order.
+// The best `count` plots so far, as `Findings` has them.
+type Podium { count: Int, plots: List<Plot> = [], cells_without_path: Int = 0 }
+
+fn Podium.add(edit self, take plot: Plot) {
+  @cells_without_path = max(@cells_without_path, plot.cells_without_path)
+  @plots.insert(@plots.partition_point(other => other.rank().beats(plot.rank())), plot)
+  @plots.truncate(@plots.count(other => other.rect is not none).clamp(1, @count))
+}
+
+// A rotation with no site is only shown if it's the first, and no other has one.
+fn Podium.has_place_for(self, rank: Rank) -> Bool {
+  last = @plots.last() else return true
+  rank.beats(last.rank()) or (rank.cells > 0 and @plots.size < @count)
+}
+
+// The old search confirms every rotation. Without it, those that can't be shown aren't searched.
 pub fn best(request: Request, count: Int, confirms: Bool = true) -> Findings {
   require count >= 1
 
   lot = request.yard.lot()
   frames = request.rotations.map(degrees => Frame.around(lot, degrees, float(request.cell)))
-  var candidates = Heap.of(
-    List.filled_by(frames.size, order => {
-      longest = min(request.limits.longest, frame.max_cells)
-      Candidate { at_best: Rank { cells: longest * longest, order }, is_measured: false }
-    }),
-    is_more_promising,
-  )
+  needs_all = confirms or count >= frames.size
 
-  var shown = List<Plot>(), cells_without_path = 0
-  while candidates.pop(is_more_promising) is some(candidate) {
-    if not confirms and not has_place_for(candidate.at_best, shown, count) { break }
-    order = candidate.at_best.order
-    buildable = OldModule.mark(request.yard, frames[order])
-    if not confirms and not candidate.is_measured {
-      at_best = Rank { cells: sweep.most_cells(buildable, request.limits), order }
-      if candidate.at_best.beats(at_best) {
-        candidates.push(Candidate { at_best, is_measured: true }, is_more_promising)
-        continue
-      }
+  // The largest cottage that's allowed often fits at the first rotations, and then they win.
+  var podium = Podium { count }, searched = 0
+  while searched < frames.size {
+    are_all_full_size = podium.plots.all(plot => area(plot.rect) == screen.ceiling(request.limits))
+    if not needs_all
+        and not (podium.plots.size == searched and searched < count and are_all_full_size) {
+      break
     }
 
-    plot = at_rotation(request, order, frames[order], buildable, confirms)
-    cells_without_path = max(cells_without_path, plot.cells_without_path)
-    shown.insert(shown.partition_point(other => other.rank().beats(plot.rank())), plot)
-    shown.truncate(shown.count(other => other.rect is not none).clamp(1, count))
+    podium.add(at_rotation(request, searched, frames[searched], confirms))
+    searched += 1
   }
 
+  known = podium.plots.map(plot => area(plot.rect))
+  bounds = screen.bounds(request.yard, frames[searched..], request.limits, known, count)
+  ranks = List.filled_by(bounds.size, i => Rank { cells: bounds[i], order: searched + i })
+  for rank in ranks.sorted_by(each => -each.cells) {
+    if not podium.has_place_for(rank) { break }
+    podium.add(at_rotation(request, rank.order, frames[rank.order], confirms))
+  }
+
+  Podium { plots, cells_without_path, .. } = take podium
   var surveys = List<Survey>()
-  for plot in take shown {
+  for plot in take plots {
     site = plot.rect.map(rect => site_at(rect, request, plot.frame, plot.reach))
     surveys.push(Survey { frame: plot.frame, buildable: plot.buildable, served: plot.served, site })
   }
@@ -93,27 +102,12 @@ pub fn best(request: Request, count: Int, confirms: Bool = true) -> Findings {
   Findings { surveys, cells_without_path, is_confirmed: confirms }
 }
 
-fn is_more_promising(first: Candidate, second: Candidate) -> Bool {
-  first.at_best.beats(second.at_best)
-}
-
-// A rotation with no site is only shown if it's the first, and no other has one.
-fn has_place_for(rank: Rank, shown: [Plot], count: Int) -> Bool {
-  last = shown.last() else return true
-  rank.beats(last.rank()) or (rank.cells > 0 and shown.size < count)
-}
-
-fn at_rotation(
-  request: Request,
-  order: Int,
-  frame: Frame,
-  take buildable: Grid,
-  confirms: Bool,
-) -> Plot {
+fn at_rotation(request: Request, order: Int, frame: Frame, confirms: Bool) -> Plot {
   tested claim if succeeds and result.rect is some(rect) {
-    rect.is_on(old buildable) and rect.is_within(request.limits)
+    rect.is_on(result.buildable) and rect.is_within(request.limits)
   }
 
+  buildable = OldModule.mark(request.yard, frame)
   reach = footpath.explore(request.yard, frame, float(request.path_width))
   served = ground.served(buildable, reach.cells, request.limits)
   rect = sweep.largest(served, request.limits)

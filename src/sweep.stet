@@ -19,17 +19,19 @@ data Peak { cells: Int, end: Size }
 pub fn largest(ground: Grid, limits: Limits) -> Rect? {
   tested claim if result is some(rect) { rect.is_on(ground) and rect.is_within(limits) }
 
-  end = (try find_peak(ground, limits)).end
+  end = (try find_peak(ground, limits, 1)).end
   largest_in_row(column_heights(ground, end, limits.longest), end, limits)
 }
 
-// The area of the largest rectangle, or 0 if there's none.
-pub fn most_cells(ground: Grid, limits: Limits) -> Int { find_peak(ground, limits)?.cells else 0 }
+// The area of the largest rectangle, or 0 if there's none with at least this many cells.
+pub fn most_cells(ground: Grid, limits: Limits, at_least: Int = 1) -> Int {
+  find_peak(ground, limits, at_least)?.cells else 0
+}
 
-fn find_peak(ground: Grid, limits: Limits) -> Peak? {
+fn find_peak(ground: Grid, limits: Limits, at_least: Int) -> Peak? {
   // A rectangle is of no interest unless it has `wanted` cells. `widths[h - 1]` is the most that
   // one of height h can have, at the current row.
-  var peak: Peak? = none, wanted = 1, end = limits.shortest
+  var peak: Peak? = none, wanted = at_least, end = limits.shortest
   var spans = Spans {}, widths = List<Int>()
   while end <= ground.rows() and least_side(wanted, limits) <= limits.longest {
     least = least_side(wanted, limits)
@@ -57,7 +59,7 @@ fn find_peak(ground: Grid, limits: Limits) -> Peak? {
 }
 
 // Both sides of a rectangle with this many cells are at least this long.
-fn least_side(cells: Int, limits: Limits) -> Int {
+pub fn least_side(cells: Int, limits: Limits) -> Int {
   max(limits.shortest, cells.ceil_div(limits.longest))
 }
 
@@ -86,6 +88,34 @@ fn grown_area(rect: Rect, ground: Grid, limits: Limits) -> Int {
   }
 
   most
+}
+
+// `sample` has one in every `pitch` of the ground's rows. This gives ranges of the ground's rows,
+// such that each rectangle with at least `wanted` cells is wholly in one of them. The last may run
+// past the ground's end.
+pub fn possible_rows(sample: Grid, pitch: Size, wanted: Int, limits: Limits) -> List<Run> {
+  require 1 <= pitch <= least_side(wanted, limits)
+
+  least = least_side(wanted, limits)
+  var ranges = List<Run>(), spans = Spans {}
+  for end in 1..=sample.rows() {
+    // One that covers the sample's rows from `first` up to `end` may reach nearly to the next ones.
+    var first = end - 1, lowest: Int? = none
+    spans.start(sample.row(first), least)
+    while spans.widest() is some(span) {
+      height = min((end - first + 1) * pitch - 1, limits.longest)
+      if height >= least and min(span.size(), limits.longest) * height >= wanted { lowest = first }
+      if first == 0 or (end - first) * pitch >= limits.longest { break }
+      first -= 1
+      spans.narrow(sample.row(first), least)
+    }
+
+    if lowest is some(row) {
+      grid.add_run(edit ranges, max((row - 1) * pitch + 1, 0), end * pitch)
+    }
+  }
+
+  ranges
 }
 
 // How many marked cells each column has in a run that stops just before row `end`, up to `tallest`.

@@ -15,7 +15,10 @@ fn expect_the_old_area(ground: Grid, limits: Limits) {
 fn expect_the_plain_rectangle(ground: Grid, limits: Limits) {
   expected = plain_sweep.largest(plain(ground), limits)
   expect largest(ground, limits) == expected
-  expect most_cells(ground, limits) == (expected?.area() else 0)
+  cells = expected?.area() else 0
+  expect most_cells(ground, limits) == cells
+  expect most_cells(ground, limits, at_least: max(cells, 1)) == cells
+  expect most_cells(ground, limits, at_least: cells + 1) == 0
 }
 
 test "the sweep finds the largest rectangle" {
@@ -50,4 +53,27 @@ test "the sweep finds the plain sweep's rectangle, even among several as large" 
   var rng = random.new(seed)
   ground = random_grid(edit rng, 60)
   for _ in 0..4 { expect_the_plain_rectangle(ground, random_limits(edit rng)) }
+}
+
+test "a sample's ranges of rows hold every rectangle that's large enough" (seed: u64) {
+  var rng = random.new(seed)
+  (ground, limits) = (random_grid(edit rng, 30), random_limits(edit rng))
+  wanted = 1 + rng.below(most_cells(ground, limits) + 2)
+  pitch = 1 + rng.below(least_side(wanted, limits))
+  sample = Grid.filled_by(ground.columns, ground.rows().ceil_div(pitch), cell => {
+    ground.is_marked(cell.x, cell.y * pitch)
+  })
+
+  ranges = possible_rows(sample, pitch, wanted, limits)
+  for first in 0..ground.rows() {
+    var is_free = List.filled(ground.columns, true)
+    for end in first + 1..=min(first + limits.longest, ground.rows()) {
+      for x, edit free in is_free { free = free and ground.is_marked(x, end - 1) }
+      widest = is_free.split_where(free => not free).map(run => run.size).max() else 0
+      (width, height) = (min(widest, limits.longest), end - first)
+      if min(width, height) >= limits.shortest and width * height >= wanted {
+        expect ranges.any(range => range.from <= first and end <= range.to)
+      }
+    }
+  }
 }
