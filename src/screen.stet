@@ -3,6 +3,7 @@
 // It marks a sample of each grid's rows, and then every row of just those stretches where the
 // sample leaves room to beat the leaders. Footpaths are left out, since they can only make a site
 // smaller.
+import cores
 import ./frame { Frame }
 import ./grid { Limits }
 import ./old_module { OldModule, Part }
@@ -14,24 +15,24 @@ const rows_in_a_side = 8
 
 // A call to the C module costs as much as a sample, so several rotations share one. But they're
 // all screened against the same leaders, so it's only as many as have this many rows in all.
-const rows_in_a_batch = 8000
+const rows_in_a_batch = 4000
 
 // No rectangle within the limits has more cells.
-pub fn ceiling(limits: Limits) -> Int { min(limits.longest, frame.max_cells).pow(2) }
+fn ceiling(limits: Limits) -> Int { min(limits.longest, frame.max_cells).pow(2) }
 
 // For each frame, a number of cells that no rectangle on its buildable ground exceeds. It's exact
 // for those that are among the `count` largest, along with the `known` areas of earlier rotations.
 pub fn bounds(yard: Yard, frames: [Frame], limits: Limits, known: [Int], count: Int) -> List<Int> {
   require count >= 1
 
+  batch_size = rows_in_a_batch.ceil_div(frames.map(frame => frame.rows + 1).max() else 1)
   var leaders = known.sorted_by(cells => -cells), found = List<Int>()
   while found.size < frames.size {
     wanted = (leaders.get(count - 1) else 0) + 1
     if wanted > ceiling(limits) { break }
 
-    rest = frames[found.size..]
-    batch = if leaders.size < count { rest[..1] } else { first_batch(rest) }
-    for cells in most_cells(yard, batch, limits, wanted) {
+    batches = frames[found.size..].chunks(batch_size).list().first_items(cores.count())
+    for cells in cores.map(batches, batch => most_cells(yard, batch, limits, wanted)).flatten() {
       found.push(max(cells, wanted - 1))
       leaders.insert(leaders.partition_point(other => other >= cells), cells)
       leaders.truncate(count)
@@ -40,16 +41,6 @@ pub fn bounds(yard: Yard, frames: [Frame], limits: Limits, known: [Int], count: 
 
   found.grow_to(frames.size, ceiling(limits))
   found
-}
-
-fn first_batch(frames: [Frame]) -> [Frame] {
-  var size = 0, rows = 0
-  while size < frames.size and rows < rows_in_a_batch {
-    rows += frames[size].rows
-    size += 1
-  }
-
-  frames[..size]
 }
 
 // The area of each frame's largest rectangle, or 0 if that has fewer cells than are wanted.

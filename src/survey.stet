@@ -1,4 +1,5 @@
 // Searches the yard at each rotation, and ranks the sites that it finds.
+import cores
 import ./footpath
 import ./frame { Frame }
 import ./geometry { Point, Segment }
@@ -69,37 +70,47 @@ pub fn best(request: Request, count: Int, confirms: Bool = true) -> Findings {
 
   lot = request.yard.lot()
   frames = request.rotations.map(degrees => Frame.around(lot, degrees, float(request.cell)))
-  needs_all = confirms or count >= frames.size
 
   // The largest cottage that's allowed often fits at the first rotations, and then they win.
-  var podium = Podium { count }, searched = 0
-  while searched < frames.size {
-    are_all_full_size = podium.plots.all(plot => area(plot.rect) == screen.ceiling(request.limits))
-    if not needs_all
-        and not (podium.plots.size == searched and searched < count and are_all_full_size) {
-      break
-    }
-
-    podium.add(at_rotation(request, searched, frames[searched], confirms))
-    searched += 1
-  }
+  searched = if confirms { frames.size } else { min(count, frames.size) }
+  var podium = search(Podium { count }, request, frames, List.filled_by(searched, i => i), confirms)
 
   known = podium.plots.map(plot => area(plot.rect))
   bounds = screen.bounds(request.yard, frames[searched..], request.limits, known, count)
   ranks = List.filled_by(bounds.size, i => Rank { cells: bounds[i], order: searched + i })
-  for rank in ranks.sorted_by(each => -each.cells) {
-    if not podium.has_place_for(rank) { break }
-    podium.add(at_rotation(request, rank.order, frames[rank.order], confirms))
+  for group in ranks.sorted_by(rank => -rank.cells).chunks(count) {
+    orders = group.filter(rank => podium.has_place_for(rank)).map(rank => rank.order)
+    if orders.is_empty() { break }
+    podium = search(podium, request, frames, orders, confirms)
   }
 
   Podium { plots, cells_without_path, .. } = take podium
+  sites =
+    cores.map(plots, plot => plot.rect.map(rect => site_at(rect, request, plot.frame, plot.reach)))
   var surveys = List<Survey>()
-  for plot in take plots {
-    site = plot.rect.map(rect => site_at(rect, request, plot.frame, plot.reach))
-    surveys.push(Survey { frame: plot.frame, buildable: plot.buildable, served: plot.served, site })
+  for index, plot in take plots {
+    Plot { frame, buildable, served, .. } = take plot
+    surveys.push(Survey { frame, buildable, served, site: sites[index] })
   }
 
   Findings { surveys, cells_without_path, is_confirmed: confirms }
+}
+
+// Searches these rotations on all cores. If the searches disagree at several, it reports the first.
+fn search(
+  take podium: Podium,
+  request: Request,
+  frames: [Frame],
+  orders: [Int],
+  confirms: Bool,
+) -> Podium {
+  cores.fold(
+    orders,
+    :in_order,
+    podium,
+    order => at_rotation(request, order, frames[order], confirms),
+    (edit so_far, take plot) => so_far.add(plot),
+  )
 }
 
 fn at_rotation(request: Request, order: Int, frame: Frame, confirms: Bool) -> Plot {
