@@ -6,18 +6,20 @@
 import ./band { Band }
 import ./frame { Frame }
 import ./geometry { Point, Segment, encloses }
-import ./grid { Cell, Grid, Rect, Run, add_run, intersect }
+import ./grid { Cell, Grid, Rect, Run, add_run }
 import ./reach { Reach }
-import ./yard { Yard }
+import ./yard { Tree, Yard }
 
 // Whether a path of this width can run along the leg without touching anything.
 pub fn is_clear(yard: Yard, leg: Segment, width: F64) -> Bool {
   yard.boundary.all(side => side.keeps_from(leg, width / 2.0))
     and yard.house.all(wall => wall.keeps_from(leg, width / 2.0))
-    and yard.trees.all(tree => {
-      room = tree.radius + width / 2.0
-      leg.is_far_from(tree.trunk(), room) or leg.distance(tree.at) >= room
-    })
+    and yard.trees.all(tree => passes(tree, leg, width))
+}
+
+inline fn passes(tree: Tree, leg: Segment, width: F64) -> Bool {
+  room = tree.radius + width / 2.0
+  leg.is_far_from(tree.trunk(), room) or leg.distance(tree.at) >= room
 }
 
 fn is_walkable(yard: Yard, point: Point, radius: F64) -> Bool {
@@ -43,8 +45,25 @@ pub fn explore(yard: Yard, frame: Frame, width: F64) -> Reach {
   // term is for rounding.
   radius = (width * width + frame.cell * frame.cell).sqrt() / 2.0 + 1e-6
   walkable = walkable_cells(yard, frame, radius)
-  entrances = entrance_cells(yard, frame, walkable, width)
-  Reach(walkable, entrances)
+  Reach(walkable, frontage(yard, frame), is_open(yard, frame, width, _))
+}
+
+// Whether the cell's middle is one clear step from the street.
+fn is_open(yard: Yard, frame: Frame, width: F64, cell: Cell) -> Bool {
+  leg = leg_to_street(yard, middle(frame, cell))
+  leg.length() <= frame.cell and is_clear(yard, leg, width)
+}
+
+// The cells whose middles may be as near as that to the street.
+fn frontage(yard: Yard, frame: Frame) -> Grid {
+  verges = yard.street.map(side => Band(frame, side, frame.cell))
+  Grid.by_rows(frame.columns, frame.rows, (y, edit row) => {
+    for verge in verges {
+      if not verge.first_row <= y < verge.end_row { continue }
+      run = verge.maybe(y)
+      if run.size() > 0 { add_run(edit row, run.from, run.to) }
+    }
+  })
 }
 
 // Which outline a row crosses, as a bit, so that crossing it again undoes it.
@@ -53,7 +72,9 @@ const lot_wall: u8 = 1
 const house_wall: u8 = 2
 
 data Obstacle { band: Band, wall: u8 }
-data Block { run: Run, wall: u8 }
+
+// The cells of a row that an obstacle may rule out, and the wall that the row crosses there.
+data Block { obstacle: u32, run: Run = Run { from: 0, to: 0 }, wall: u8 = no_wall }
 
 // In order of the first row that they're near.
 fn obstacles(yard: Yard, frame: Frame, radius: F64) -> List<Obstacle> {
@@ -77,29 +98,37 @@ fn obstacles(yard: Yard, frame: Frame, radius: F64) -> List<Obstacle> {
 // out of the house, so `is_walkable` is only asked about a cell on the very edge of one.
 fn walkable_cells(yard: Yard, frame: Frame, radius: F64) -> Grid {
   all = obstacles(yard, frame, radius)
-  var near = List<Obstacle>(), ahead = 0, blocks = List<Block>(), doubtful = List<Run>()
+  var ahead = 0, blocks = List<Block>(), doubtful = List<Run>()
   Grid.by_rows(frame.columns, frame.rows, (y, edit row) => {
     while ahead < all.size and all[ahead].band.first_row <= y {
-      near.push(all[ahead])
+      blocks.push(Block { obstacle: u32(ahead) })
       ahead += 1
     }
 
-    near.retain(obstacle => y < obstacle.band.end_row)
-    blocks.clear()
-    for obstacle in near {
+    // The blocks are still in the last row's order, so an insertion sort has few to move.
+    var kept = 0
+    for i in 0..blocks.size {
+      index = blocks[i].obstacle
+      obstacle = all[index]
+      if y >= obstacle.band.end_row { continue }
       run = obstacle.band.maybe(y)
-      blocks.push(Block {
-        run,
-        wall: if obstacle.band.crosses(y) { obstacle.wall } else { no_wall },
-      })
-
       sure = obstacle.band.surely(y) else Run { from: run.to, to: run.to }
       if sure != run {
         doubtful.extend([Run { ..run, to: sure.from }, Run { ..run, from: sure.to }])
       }
+
+      var at = kept
+      while at > 0 and blocks[at - 1].run.from > run.from {
+        blocks[at] = blocks[at - 1]
+        at -= 1
+      }
+
+      wall = if obstacle.band.crosses(y) { obstacle.wall } else { no_wall }
+      blocks[at] = Block { obstacle: index, run, wall }
+      kept += 1
     }
 
-    blocks.sort_by(block => block.run.from)
+    blocks.truncate(kept)
     var from: u32 = 0, walls = no_wall
     for block in blocks {
       if walls == lot_wall and from < block.run.from { add_run(edit row, from, block.run.from) }
@@ -115,33 +144,9 @@ fn walkable_cells(yard: Yard, frame: Frame, radius: F64) -> Grid {
   })
 }
 
-// The walkable cells that are one clear step from the street.
-fn entrance_cells(yard: Yard, frame: Frame, walkable: Grid, width: F64) -> Grid {
-  verges = yard.street.map(side => Band(frame, side, frame.cell))
-  var beside = List<Run>(), to_try = List<Run>()
-  Grid.by_rows(frame.columns, frame.rows, (y, edit row) => {
-    beside.clear()
-    for verge in verges {
-      if verge.first_row <= y < verge.end_row {
-        run = verge.maybe(y)
-        if run.size() > 0 { add_run(edit beside, run.from, run.to) }
-      }
-    }
-
-    to_try.clear()
-    intersect(beside, walkable.row(y), 1, edit to_try)
-    for run in to_try {
-      for x in Int(run.from)..run.to {
-        leg = leg_to_street(yard, middle(frame, Cell { x, y }))
-        if leg.length() <= frame.cell and is_clear(yard, leg, width) { add_run(edit row, x, x + 1) }
-      }
-    }
-  })
-}
-
 // Straightens a route of cells into a few legs, which lead from its first cell to the street.
 pub fn straighten(yard: Yard, frame: Frame, route: [Cell], width: F64) -> List<Segment> {
-  claim every leg in result { is_clear(yard, leg, width) }
+  tested claim every leg in result { is_clear(yard, leg, width) }
 
   points = route.map(cell => middle(frame, cell))
   var legs = List<Segment>(), at = 0
@@ -150,11 +155,27 @@ pub fn straighten(yard: Yard, frame: Frame, route: [Cell], width: F64) -> List<S
     last = leg_to_street(yard, from)
     if is_clear(yard, last, width) { return legs + [last] }
 
-    ahead = points[at + 1..].find_last_where(to => is_clear(yard, Segment { from, to }, width))
+    ahead = farthest_in_sight(yard, from, points[at + 1..], width)
       else panic("each step of a route is clear, and so is the way out of its entrance")
     at += 1 + ahead
     legs.push(Segment { from, to: points[at] })
   }
+}
+
+// The position of the last point that a clear leg leads to.
+fn farthest_in_sight(yard: Yard, from: Point, points: [Point], width: F64) -> Int? {
+  // What's in the way of one point is usually in the way of the next, so that's tried first.
+  var suspects = Yard { ..yard, boundary: [], house: [], trees: [] }
+  for index, to in reverse points {
+    leg = Segment { from, to }
+    if not is_clear(suspects, leg, width) { continue }
+    if is_clear(yard, leg, width) { return index }
+    suspects.boundary = yard.boundary.filter(side => not side.keeps_from(leg, width / 2.0))
+    suspects.house = yard.house.filter(wall => not wall.keeps_from(leg, width / 2.0))
+    suspects.trees = yard.trees.filter(tree => not passes(tree, leg, width))
+  }
+
+  none
 }
 
 // Follows legs that start inside a cottage back from the street, until they first meet its wall.

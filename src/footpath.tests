@@ -3,7 +3,6 @@ import ./plain/footpath as plain_footpath
 import ./samples {
   any_degrees, any_yard, at, bare_yard, box, expect_a_clear_walk, plain, random_yard,
 }
-import ./yard { Tree }
 
 // A lot of 6 by 12, which the house cuts across but for a gap on the right.
 fn yard_with_gap(gap: F64) -> Yard {
@@ -81,7 +80,11 @@ fn expect_the_plain_cells(yard: Yard, frame: Frame, width: F64) {
   reach = explore(yard, frame, width)
   expected = plain_footpath.explore(yard, frame, width)
   expect plain(reach.walkable) == expected.walkable
-  expect plain(reach.entrances) == expected.entrances
+  entrances = Grid.filled_by(frame.columns, frame.rows, cell => {
+    reach.walkable.is_marked(cell.x, cell.y) and reach.is_entrance(cell)
+  })
+
+  expect plain(entrances) == expected.entrances
 }
 
 test "the walkable cells and the entrances are the plain version's" (seed: u32) {

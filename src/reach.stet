@@ -6,9 +6,12 @@ pub spec fn are_neighbors(a: Cell, b: Cell) -> Bool {
     or (a.y == b.y and (a.x == b.x + 1 or b.x == a.x + 1))
 }
 
+// An entrance is a cell of the `frontage` that's open to the street. That's slow to tell, so it's
+// only asked where the answer matters.
 pub type Reach {
   pub readonly walkable: Grid,
-  pub readonly entrances: Grid,
+  frontage: Grid,
+  is_open: fn(Cell) -> Bool,
   pub readonly cells: Grid,  // Those that can be walked to from an entrance.
 }
 
@@ -16,22 +19,28 @@ pub type Reach {
 data Place { y: Int, index: Int }
 
 // Spreads out from the entrances over walkable cells, a whole run at a time.
-pub fn Reach.new(take walkable: Grid, take entrances: Grid) -> Reach {
-  tested claim result.walkable == old walkable and result.entrances == old entrances
+pub fn Reach.new(
+  take walkable: Grid,
+  take frontage: Grid,
+  take is_open: fn(Cell) -> Bool,
+) -> Reach {
+  tested claim result.walkable == old walkable and result.frontage == old frontage
 
   var is_reached = List.filled(walkable.runs.size, false), pending = List<Place>()
-  for y in 0..entrances.rows() {
-    for run in entrances.row(y) { visit(walkable, y, run, edit is_reached, edit pending) }
-  }
-
-  while pending.pop() is some(place) {
-    for y in [place.y - 1, place.y + 1] {
-      visit(walkable, y, walkable.runs[place.index], edit is_reached, edit pending)
+  for cell in frontage.marked_cells() {
+    start = walkable.run_at(cell) else continue
+    if is_reached[start] or not is_open(cell) { continue }
+    is_reached[start] = true
+    pending.push(Place { y: cell.y, index: start })
+    while pending.pop() is some(place) {
+      for y in [place.y - 1, place.y + 1] {
+        visit(walkable, y, walkable.runs[place.index], edit is_reached, edit pending)
+      }
     }
   }
 
   cells = if is_reached.has(false) { walkable.filter(is_reached) } else { walkable }
-  Reach { walkable, entrances, cells }
+  Reach { walkable, frontage, is_open, cells }
 }
 
 // Reaches each run of row y that has a column in common with `beside`.
@@ -51,6 +60,10 @@ inline fn visit(
   }
 }
 
+pub fn Reach.is_entrance(self, cell: Cell) -> Bool {
+  @frontage.is_marked(cell.x, cell.y) and @is_open(cell)
+}
+
 pub fn Reach.has(self, cell: Cell) -> Bool { @cells.is_marked(cell.x, cell.y) }
 
 fn neighbors(cell: Cell) -> [Cell; 4] {
@@ -65,14 +78,17 @@ pub fn Reach.route_from(self, start: Cell) -> List<Cell> {
   tested claim result.size > 0 and result[0] == start
   tested claim every cell in result { @walkable.marks(cell.x, cell.y) }
   tested claim every i in 1..result.size { are_neighbors(result[i - 1], result[i]) }
-  tested claim @entrances.marks(result[result.size - 1].x, result[result.size - 1].y)
+  tested claim @is_entrance(result[result.size - 1])
 
   // Distances from the whole street would be slow to find. Only the entrances nearest to the start
   // can end a shortest walk, and there's usually just one.
-  entrances = @entrances.marked_cells()
-  outward = Distances(@walkable, [start], entrances)
-  nearest = entrances.filter(cell => outward.to(cell) == outward.least)
-  inward = Distances(@walkable, nearest, [start])
+  frontage = @frontage.marked_cells()
+  var ends = nearest(@walkable, start, frontage).filter(cell => @is_open(cell))
+  if ends.is_empty() {
+    ends = nearest(@walkable, start, frontage.filter(cell => @is_open(cell)))
+  }
+
+  inward = Distances(@walkable, ends, [start])
 
   var route: List<Cell> = [start], cell = start
   for steps in reverse 0..inward.least {
@@ -82,6 +98,12 @@ pub fn Reach.route_from(self, start: Cell) -> List<Cell> {
   }
 
   route
+}
+
+// The goals that are the fewest steps from the start.
+fn nearest(walkable: Grid, start: Cell, goals: [Cell]) -> List<Cell> {
+  outward = Distances(walkable, [start], goals)
+  goals.filter(cell => outward.to(cell) == outward.least)
 }
 
 // A walk that comes into a run at column x, after this many steps.

@@ -2,14 +2,25 @@ import random
 import ./plain/reach as plain_reach
 import ./samples { grid_from, grid_of, plain, random_grid }
 
+fn is_in(grid: Grid, cell: Cell) -> Bool { grid.is_marked(cell.x, cell.y) }
+
+// The frontage has some cells that aren't open, too.
+fn reach_of(walkable: Grid, entrances: Grid) -> Reach {
+  frontage = Grid.filled_by(entrances.columns, entrances.rows(), cell => {
+    is_in(entrances, cell) or (cell.x * cell.y) % 7 == 3
+  })
+
+  Reach(walkable, frontage, is_in(entrances, _))
+}
+
 test "a route goes around a wall" {
-  reach = Reach(grid_of("#.# #.# ###"), grid_of("#.. ... ..."))
+  reach = reach_of(grid_of("#.# #.# ###"), grid_of("#.. ... ..."))
   expect reach.route_from(Cell { x: 2, y: 0 }).map(cell => (cell.x, cell.y))
     == [(2, 0), (2, 1), (2, 2), (1, 2), (0, 2), (0, 1), (0, 0)]
 }
 
 test "nobody squeezes between two corners, or comes in by a blocked entrance" {
-  expect not Reach(grid_of("#. .#"), grid_of("## ..")).has(Cell { x: 1, y: 1 })
+  expect not reach_of(grid_of("#. .#"), grid_of("## ..")).has(Cell { x: 1, y: 1 })
 }
 
 test "routes are as short as a plain model's, and exist for the same cells" (seed: u64) {
@@ -29,7 +40,7 @@ test "routes are as short as a plain model's, and exist for the same cells" (see
     }
   }
 
-  reach = Reach(grid_from(walkable), grid_from(entrances))
+  reach = reach_of(grid_from(walkable), grid_from(entrances))
   for y in -1..=7 {
     for x in -1..=8 {
       expect reach.has(Cell { x, y }) == model.has((x, y))
@@ -46,7 +57,7 @@ test "the cells that are reached, and the very routes, are the plain version's" 
     if seed % 2 == 0 { cell.y + slant * cell.x / 2 == 8 } else { rng.below(rarity) == 0 }
   })
 
-  reach = Reach(walkable, entrances)
+  reach = reach_of(walkable, entrances)
   expected = plain_reach.Reach(plain(walkable), plain(entrances))
   expect plain(reach.cells) == expected.cells()
   starts = reach.cells.marked_cells()
