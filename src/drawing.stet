@@ -1,4 +1,5 @@
 // Draws each site on its own copy of the plan, as SVG.
+import cores
 import markup
 import ./frame { Frame }
 import ./geometry { Point }
@@ -65,27 +66,36 @@ pub fn svg<E>(request: Request, surveys: [Survey], add: fn([u8]) fails E) {
 
     """))
 
-  var strips = List<u8>()
-  for index, survey in surveys {
-    left = index % panels_in_a_row * panel_width
-    top = index / panels_in_a_row * row_height
-    add(xml("""
-      <text x="{left + panel_width / 2}" y="{top + title_height}" text-anchor="middle" font-size="14">{report.heading(request, index, survey)}</text>
-      <svg x="{left}" y="{top + title_height}" width="{panel_width}" height="{view.height}">
+  for row, panels in surveys.chunks(panels_in_a_row).list() {
+    for column, panel in cores.map(panels, survey => Panel(request, survey, view)) {
+      (left, top) = (column * panel_width, row * row_height)
+      heading = report.heading(request, row * panels_in_a_row + column, panels[column])
+      add(xml("""
+        <text x="{left + panel_width / 2}" y="{top + title_height}" text-anchor="middle" font-size="14">{heading}</text>
+        <svg x="{left}" y="{top + title_height}" width="{panel_width}" height="{view.height}">
 
-      """))
+        """))
 
-    trace_cells(survey.buildable, survey.frame, view, edit strips)
-    add_ground(strips, :cut_off, add)
-    if survey.served != survey.buildable {
-      trace_cells(survey.served, survey.frame, view, edit strips)
+      add_ground(panel.buildable, :cut_off, add)
+      add_ground(if panel.served is some(strips) { strips } else { panel.buildable }, :served, add)
+      add(panel.rest)
     }
-
-    add_ground(strips, :served, add)
-    add(xml("{plan(request, survey, view)}\n</svg>\n"))
   }
 
   add(xml("{legend(bottom)}{scale_bar(request, view, bottom)}\n</svg>\n"))
+}
+
+// The path data for the ground, with none for `served` if that's all of it, and then the markup
+// that ends the panel.
+data Panel { buildable: List<u8>, served: List<u8>?, rest: Text }
+
+fn Panel.new(request: Request, survey: Survey, view: View) -> Panel {
+  is_all_served = survey.served == survey.buildable
+  Panel {
+    buildable: cells(survey.buildable, survey.frame, view),
+    served: if is_all_served { none } else { cells(survey.served, survey.frame, view) },
+    rest: xml("{plan(request, survey, view)}\n</svg>\n"),
+  }
 }
 
 fn xml(part: Html) -> Text { part.xml() }
@@ -143,10 +153,10 @@ fn cottage(site: Site, frame: Frame, view: View) -> List<Html> {
   ]
 }
 
-// Sets `strips` to the path data for a grid's marked cells, with a strip for each run of them.
-fn trace_cells(grid: Grid, frame: Frame, view: View, edit strips: List<u8>) {
-  strips.clear()
-  strips.reserve(grid.runs.size * "M123.45 123.45".size * 4)
+// The path data for a grid's marked cells, with a strip for each run of them.
+fn cells(grid: Grid, frame: Frame, view: View) -> List<u8> {
+  var strips = List<u8>()
+  strips.reserve((4 * grid.runs.size + 1) * "M123.45 123.45".size)
   for y in 0..grid.rows() {
     for run in grid.row(y) {
       corners = [(run.from, y), (run.to, y), (run.to, y + 1), (run.from, y + 1)]
@@ -161,6 +171,8 @@ fn trace_cells(grid: Grid, frame: Frame, view: View, edit strips: List<u8>) {
       }
     }
   }
+
+  strips
 }
 
 // Each holds some digits, with the first in its lowest byte.

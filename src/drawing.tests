@@ -50,7 +50,7 @@ test "pixels are rounded as to_fixed rounds them, at a tie or where they gain a 
 }
 
 test "the ground is drawn as a plain line around each run" (seed: u32) {
-  var rng = random.new(u64(seed)), strips = List<u8>(), expected = ""
+  var rng = random.new(u64(seed)), expected = ""
   (yard, grid) = (any_yard(seed), random_grid(edit rng, 20))
   (frame, view) = (Frame.around(yard.lot(), any_degrees(edit rng), 0.5), View(yard, 0.5))
   for y in 0..grid.rows() {
@@ -59,6 +59,5 @@ test "the ground is drawn as a plain line around each run" (seed: u32) {
     }
   }
 
-  trace_cells(grid, frame, view, edit strips)
-  expect strips == expected.bytes
+  expect cells(grid, frame, view) == expected.bytes
 }
