@@ -144,8 +144,16 @@ fn walkable_cells(yard: Yard, frame: Frame, radius: F64) -> Grid {
   })
 }
 
+// The legs that lead from a reached cell to the street. With a clear view of it, there's no need
+// for a route.
+pub fn legs_from(yard: Yard, frame: Frame, reach: Reach, start: Cell, width: F64) -> List<Segment> {
+  direct = leg_to_street(yard, middle(frame, start))
+  if is_clear(yard, direct, width) { return [direct] }
+  straighten(yard, frame, reach.route_from(start), width)
+}
+
 // Straightens a route of cells into a few legs, which lead from its first cell to the street.
-pub fn straighten(yard: Yard, frame: Frame, route: [Cell], width: F64) -> List<Segment> {
+fn straighten(yard: Yard, frame: Frame, route: [Cell], width: F64) -> List<Segment> {
   tested claim every leg in result { is_clear(yard, leg, width) }
 
   points = route.map(cell => middle(frame, cell))

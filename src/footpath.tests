@@ -70,6 +70,7 @@ test "there's a clear walk from each cell that's reached" (seed: u32, degrees: u
       cell = Cell { x, y }
       if not reach.has(cell) { continue }
       legs = straighten(yard, frame, reach.route_from(cell), width)
+      expect legs_from(yard, frame, reach, cell, width) == legs
       expect legs[0].from == middle(frame, cell)
       expect_a_clear_walk(yard, legs, width)
     }

@@ -157,8 +157,7 @@ fn site_at(rect: Rect, request: Request, frame: Frame, reach: Reach) -> Site {
 
 fn path_to(cottage: Rect, request: Request, frame: Frame, reach: Reach) -> List<Segment> {
   start = ground.destination(cottage, reach.cells) else panic("served ground is near a path")
-  legs =
-    footpath.straighten(request.yard, frame, reach.route_from(start), float(request.path_width))
+  legs = footpath.legs_from(request.yard, frame, reach, start, float(request.path_width))
   footpath.up_to_wall(legs, cottage, frame)
 }
 
