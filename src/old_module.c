@@ -341,6 +341,18 @@ static Rect first_place(const Placements *fits) {
   return (Rect){bit % fits->stride, bit / fits->stride, fits->width, fits->height};
 }
 
+// The tallest height, up to `limit`, at which a rectangle as wide as this one fits anywhere.
+static int64_t tallest_fit(Placements fits, int64_t limit, uint64_t *scratch) {
+  int64_t height = fits.height;
+  for (int64_t next = limit; height < limit; next = (height + limit + 1) / 2) {
+    Placements trial = copy_into(scratch, fits);
+    grow(&trial, fits.width, next);
+    if (is_anywhere(&trial)) height = next;
+    else limit = next - 1;
+  }
+  return height;
+}
+
 // Tries every height and width, with its corner on every cell, 64 cells at a time. It passes over a
 // size only if that has no more cells than the best so far, or a smaller one was blocked everywhere.
 static RectOrNone old_module_search(Grid ground, Limits limits) {
@@ -362,6 +374,7 @@ static RectOrNone old_module_search(Grid ground, Limits limits) {
       if (!is_anywhere(&trial)) break;
       best = (RectOrNone){.is_some = true, .value = first_place(&trial)};
     }
+    if (trial.width == narrowest && !is_anywhere(&trial)) height = tallest_fit(smallest, height - 1, scratch) + 1;
   }
   return best;
 }

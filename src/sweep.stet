@@ -52,7 +52,7 @@ fn find_peak(ground: Grid, limits: Limits, at_least: Int) -> Peak? {
     }
 
     if record is some(rect) { wanted = max(wanted, grown_area(rect, ground, limits)) }
-    end += rows_until(wanted, widths, limits)
+    end += rows_until(wanted, widths, ground.columns, limits)
   }
 
   peak
@@ -64,8 +64,10 @@ pub fn least_side(cells: Int, limits: Limits) -> Int {
 }
 
 // How many more rows it takes, at the least, for a rectangle to have the cells that are wanted.
-fn rows_until(wanted: Int, widths: [Int], limits: Limits) -> Int {
-  var rows = least_side(wanted, limits)
+fn rows_until(wanted: Int, widths: [Int], columns: Size, limits: Limits) -> Int {
+  // One that's still to begin needs this many. On a narrow grid, a smaller skip would have the
+  // sweep look back over the same long stretch again and again.
+  var rows = max(limits.shortest, wanted.ceil_div(columns.clamp(1, limits.longest)))
   for i, width in widths {
     height = i + 1
     if width * (height + rows - 1) >= wanted {
@@ -90,6 +92,10 @@ fn grown_area(rect: Rect, ground: Grid, limits: Limits) -> Int {
   most
 }
 
+// A rectangle that covers this many of a sample's rows is assumed to be as tall as it's allowed to
+// be, so that the work stays in proportion to the rows.
+const max_look_back = 24
+
 // `sample` has one in every `pitch` of the ground's rows. This gives ranges of the ground's rows,
 // such that each rectangle with at least `wanted` cells is wholly in one of them. The last may run
 // past the ground's end.
@@ -106,6 +112,11 @@ pub fn possible_rows(sample: Grid, pitch: Size, wanted: Int, limits: Limits) -> 
       height = min((end - first + 1) * pitch - 1, limits.longest)
       if height >= least and min(span.size(), limits.longest) * height >= wanted { lowest = first }
       if first == 0 or (end - first) * pitch >= limits.longest { break }
+      if end - first == max_look_back {
+        lowest = end - limits.longest.ceil_div(pitch)
+        break
+      }
+
       first -= 1
       spans.narrow(sample.row(first), least)
     }

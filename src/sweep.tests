@@ -77,3 +77,9 @@ test "a sample's ranges of rows hold every rectangle that's large enough" (seed:
     }
   }
 }
+
+test "a rectangle that's too tall to follow through a sample is still in a range" {
+  sample = Grid.filled_by(3, 3 * max_look_back, _ => true)
+  expect possible_rows(sample, 2, 3 * 6 * max_look_back, Limits { shortest: 2, longest: 999 })
+    == [Run { from: 0, to: 6 * max_look_back }]
+}

@@ -12,3 +12,15 @@ END
 "$PROGRAM" --no-confirm yard.json sites.svg > out
 grep -F 'Site 1: 498 × 477 m = 237546 m² (23,754,600 cells), turned 0°' out
 test -s sites.svg
+
+# A lot of 100 by 200,000 cells that narrows all the way. It takes well under a second, but would
+# take many if the sweep looked back over its whole length at every few rows.
+cat > yard.json <<'END'
+{"unit": "m", "lot": [[0, 0], [10, 0], [7, 20000], [2, 20000]], "street": [1],
+ "clearances": {"street": 0, "boundary": 0, "house": 0, "tree": 0},
+ "sides": {"min": 2, "max": 100000}, "path_width": 1.2, "rotations": [0, 180]}
+END
+for option in --no-confirm ''; do
+  "$PROGRAM" yard.json -n 1 $option > out
+  grep -F 'Site 1: 5 × 20000 m = 100000 m² (10,000,000 cells), turned 0°' out
+done
