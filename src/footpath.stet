@@ -147,6 +147,8 @@ fn walkable_cells(yard: Yard, frame: Frame, radius: F64) -> Grid {
 // The legs that lead from a reached cell to the street. With a clear view of it, there's no need
 // for a route.
 pub fn legs_from(yard: Yard, frame: Frame, reach: Reach, start: Cell, width: F64) -> List<Segment> {
+  claim every leg in result { is_clear(yard, leg, width) }
+
   direct = leg_to_street(yard, middle(frame, start))
   if is_clear(yard, direct, width) { return [direct] }
   straighten(yard, frame, reach.route_from(start), width)
@@ -154,7 +156,7 @@ pub fn legs_from(yard: Yard, frame: Frame, reach: Reach, start: Cell, width: F64
 
 // Straightens a route of cells into a few legs, which lead from its first cell to the street.
 fn straighten(yard: Yard, frame: Frame, route: [Cell], width: F64) -> List<Segment> {
-  tested claim every leg in result { is_clear(yard, leg, width) }
+  claim every leg in result { is_clear(yard, leg, width) }
 
   points = route.map(cell => middle(frame, cell))
   var legs = List<Segment>(), at = 0
@@ -172,6 +174,10 @@ fn straighten(yard: Yard, frame: Frame, route: [Cell], width: F64) -> List<Segme
 
 // The position of the last point that a clear leg leads to.
 fn farthest_in_sight(yard: Yard, from: Point, points: [Point], width: F64) -> Int? {
+  claim if result is some(index) {
+    0 <= index < points.size and is_clear(yard, Segment { from, to: points[index] }, width)
+  }
+
   // What's in the way of one point is usually in the way of the next, so that's tried first.
   var suspects = Yard { ..yard, boundary: [], house: [], trees: [] }
   for index, to in reverse points {

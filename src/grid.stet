@@ -120,9 +120,9 @@ pub spec fn Grid.marks(self, x: Int, y: Int) -> Bool {
 }
 
 pub fn Grid.is_marked(self, x: Int, y: Int) -> Bool {
-  tested claim result == @marks(x, y)
+  claim result == @marks(x, y)
 
-  @run_at(Cell { x, y }) is not none
+  0 <= y < @rows() and @row(y).any(run => run.from <= x < run.to)
 }
 
 // The position in `runs` of the one that has this cell.

@@ -24,7 +24,7 @@ pub fn Reach.new(
   take frontage: Grid,
   take is_open: fn(Cell) -> Bool,
 ) -> Reach {
-  tested claim result.walkable == old walkable and result.frontage == old frontage
+  claim result.walkable == old walkable and result.frontage == old frontage
 
   var is_reached = List.filled(walkable.runs.size, false), pending = List<Place>()
   for cell in frontage.marked_cells() {
@@ -75,8 +75,8 @@ fn neighbors(cell: Cell) -> [Cell; 4] {
 // that's nearer to one.
 pub fn Reach.route_from(self, start: Cell) -> List<Cell> {
   require @has(start)
-  tested claim result.size > 0 and result[0] == start
-  tested claim every cell in result { @walkable.marks(cell.x, cell.y) }
+  claim result.size > 0 and result[0] == start
+  claim every cell in result { @walkable.marks(cell.x, cell.y) }
   tested claim every i in 1..result.size { are_neighbors(result[i - 1], result[i]) }
   tested claim @is_entrance(result[result.size - 1])
 

@@ -114,9 +114,8 @@ fn search(
 }
 
 fn at_rotation(request: Request, order: Int, frame: Frame, confirms: Bool) -> Plot {
-  tested claim if succeeds and result.rect is some(rect) {
-    rect.is_on(result.buildable) and rect.is_within(request.limits)
-  }
+  claim if succeeds and result.rect is some(rect) { rect.is_within(request.limits) }
+  tested claim if succeeds and result.rect is some(rect) { rect.is_on(result.buildable) }
 
   buildable = OldModule.mark(request.yard, frame)
   reach = footpath.explore(request.yard, frame, float(request.path_width))
@@ -141,7 +140,7 @@ fn at_rotation(request: Request, order: Int, frame: Frame, confirms: Bool) -> Pl
 fn site_at(rect: Rect, request: Request, frame: Frame, reach: Reach) -> Site {
   require request.limits.shortest <= rect.width <= request.limits.longest
   require request.limits.shortest <= rect.height <= request.limits.longest
-  tested claim result.rect == rect
+  claim result.rect == rect
     and result.width.units == rect.width * request.cell.units
     and result.depth.units == rect.height * request.cell.units
     and request.sides.min <= result.width <= request.sides.max

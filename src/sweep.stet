@@ -17,7 +17,8 @@ data Peak { cells: Int, end: Size }
 
 // Of several that are as large, it's the one that ends first, as `largest_in_row` chooses.
 pub fn largest(ground: Grid, limits: Limits) -> Rect? {
-  tested claim if result is some(rect) { rect.is_on(ground) and rect.is_within(limits) }
+  claim if result is some(rect) { rect.is_within(limits) }
+  tested claim if result is some(rect) { rect.is_on(ground) }
 
   end = (try find_peak(ground, limits, 1)).end
   largest_in_row(column_heights(ground, end, limits.longest), end, limits)
