@@ -8,6 +8,10 @@
   and both searches run on the rest. The report says when that costs the owner some area.
 - **May the cottage stand in the front yard?** The spec doesn't say where the backyard begins. Any
   ground that keeps the clearances counts, so a large street clearance is what keeps it out.
+- **How slow does the "slow search" have to stay?** The spec has the old module try every rectangle,
+  and the tuning ticket times it. It's still a search by trial placements that shares no code with
+  the sweep. But it tries 64 places at once, and passes over a size that can't beat its best or that
+  contains one which fits nowhere. The one-at-a-time original is in src/plain/, for the tests.
 
 ## Rules that must always hold
 
@@ -30,6 +34,8 @@
 - Sides are whole cells, so the limits round inward. `sides`, `path_width` and `cell` have at most
   three decimal places.
 - Of two sites with the same area, the one at the earlier rotation comes first.
+- With `--no-confirm`, a rotation that can't be among those shown isn't searched in full. The report
+  and the drawing are the same as if it were.
 - The house and trees may lie partly or wholly off the lot, as a neighbor's tree does.
 - An unknown field, a corner that's listed twice or an outline that crosses itself is refused. So is
   a number beyond 100,000,000, or a grid of over 25,000,000 cells at any rotation.

@@ -2,7 +2,7 @@
 import ./geometry { Point, Segment }
 import ./grid { Rect }
 
-// At about 20 bytes a cell, this keeps a slip in the cell size from using all of the memory.
+// This keeps a slip in the cell size from using all of the time or memory.
 pub const max_cells = 25_000_000
 
 pub data TooManyCells {}

@@ -17,7 +17,7 @@ data Options {
   yard: cli.File,      // the lot, house, trees and clearances, as JSON
   drawing: cli.File?,  // where to save a picture of the sites, as SVG
   sites: Count = 3,    // show the best N sites, each at a different rotation
-  no_confirm: Bool,    // skip the old search, which takes minutes on a large lot
+  no_confirm: Bool,    // skip the old search, and the rotations that can't be among the best
 }
 
 Options is cli.Cli {

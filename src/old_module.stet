@@ -16,6 +16,7 @@ pub port OldModule {
     guarded claim result.size == parts.size
     guarded claim every i in 0..parts.size { result[i].rows() == parts[i].rows }
 
-  // Tries every rectangle, and returns a largest one that covers only marked cells.
+  // Tries every size that could be the best in every place, and returns a largest rectangle that
+  // covers only marked cells.
   search(ground: Grid, limits: Limits) readonly -> Rect?
 }
