@@ -33,8 +33,11 @@ fn Segment.turn(self, point: Point) -> F64 {
   (@to.x - @from.x) * (point.y - @from.y) - (@to.y - @from.y) * (point.x - @from.x)
 }
 
+// For two segments on one line, the turns are only rounding, and may have any signs.
 fn Segment.crosses(self, other: Segment) -> Bool {
-  @turn(other.from) * @turn(other.to) < 0.0 and other.turn(@from) * other.turn(@to) < 0.0
+  @turn(other.from) * @turn(other.to) < 0.0
+    and other.turn(@from) * other.turn(@to) < 0.0
+    and not @is_boxed_apart(other, 0.0)
 }
 
 // The least distance between two segments.
@@ -48,14 +51,17 @@ pub fn Segment.gap(self, other: Segment) -> F64 {
 
 // Whether the gap is at least this much. Most of the yard is far enough away not to be measured.
 pub inline fn Segment.keeps_from(self, other: Segment, distance: F64) -> Bool {
-  if @is_far_from(other, distance) { not @crosses(other) } else { @gap(other) >= distance }
+  @is_far_from(other, distance) or @gap(other) >= distance
 }
 
 // Whether the boxes around two segments are further apart than this, by more than any rounding.
 pub inline fn Segment.is_far_from(self, other: Segment, distance: F64) -> Bool {
-  far = distance + 1e-4
-  are_apart(@from.x, @to.x, other.from.x, other.to.x, far)
-    or are_apart(@from.y, @to.y, other.from.y, other.to.y, far)
+  @is_boxed_apart(other, distance + 1e-4)
+}
+
+inline fn Segment.is_boxed_apart(self, other: Segment, distance: F64) -> Bool {
+  are_apart(@from.x, @to.x, other.from.x, other.to.x, distance)
+    or are_apart(@from.y, @to.y, other.from.y, other.to.y, distance)
 }
 
 inline fn are_apart(a: F64, b: F64, c: F64, d: F64, distance: F64) -> Bool {

@@ -15,6 +15,13 @@ test "segments that cross or touch have no gap" {
   expect bottom.gap(Segment { from: at(13.0, 0.0), to: at(20.0, 0.0) }) == 3.0
 }
 
+test "two segments on one slanting line don't cross" {
+  first = Segment { from: at(1.5, 4.8), to: at(11.9, 12.6) }
+  second = Segment { from: at(12.7, 13.2), to: at(19.9, 18.6) }
+  expect (first.gap(second) - 1.0).abs() < 1e-9
+  expect first.keeps_from(second, each(0.5, 0.9))
+}
+
 test "an L encloses its arms and not its notch, whichever way its corners run" {
   var corners = [at(0.0, 0.0), at(4.0, 0.0), at(4.0, 2.0), at(2.0, 2.0), at(2.0, 4.0), at(0.0, 4.0)]
   if each(false, true) { corners.reverse() }

@@ -8,6 +8,8 @@ const plain = """
    "sides": \{"min": 3, "max": 8}, "path_width": 0.9}
   """
 
+const lot_corners = "[0, 0], [20, 0], [20, 30], [0, 30]"
+
 fn with_field(field: Str) -> Request { parse("\{{field}, {plain.trim_prefix("\{")}") }
 
 fn refusal(part: Str, replacement: Str) -> Text {
@@ -58,6 +60,14 @@ test "an outline that isn't one is refused" {
   expect refusal("[2, 15]", "[2, 15], [2, 5]")
     == "side 5 of the house has no length: list each corner once"
   expect refusal(", [20, 30], [0, 30]", "") == `"lot": needs at least three corners`
+}
+
+test "a turned lot with a notch in one side is accepted" {
+  notched = """
+    [1.5, 4.8], [11.9, 12.6], [9.5, 15.8], [10.3, 16.4], [12.7, 13.2], [19.9, 18.6], [13.9, 26.6],
+    [-4.5, 12.8]
+    """
+  expect refusal(lot_corners, notched) == "accepted"
 }
 
 test "a wrong number or name is refused" {
