@@ -37,7 +37,9 @@
 - With `--no-confirm`, a rotation that can't be among those shown isn't searched in full. The report
   and the drawing are the same as if it were.
 - The house and trees may lie partly or wholly off the lot, as a neighbor's tree does.
-- An unknown field, a corner that's listed twice or an outline that crosses itself is refused. So is
-  a number beyond 100,000,000, or a grid of over 25,000,000 cells at any rotation.
+- An outline is refused if it lists a corner twice, or crosses, touches or runs back over itself, as
+  one with no area does. Things that are less than a millionth of a unit apart count as touching.
+- An unknown field is refused. So is a number beyond 100,000,000, or a grid of over 25,000,000 cells
+  at any rotation.
 - If no cottage fits, the drawing shows the buildable ground at the first rotation.
 - The drawing replaces any file of that name, except the yard's own.

@@ -3,6 +3,10 @@
 pub data Point { x: F64, y: F64 }
 pub data Segment { from: Point, to: Point }
 
+// Things that are nearer than this touch. A corner that's typed on a slanting side is rounded to
+// one side of it or the other, by much less.
+pub const touching = 1e-6
+
 pub fn Point.distance(self, other: Point) -> F64 {
   dx = other.x - @x
   dy = other.y - @y
@@ -93,8 +97,18 @@ pub fn find_tangle(sides: [Segment]) -> (Int, Int)? {
   for second in 2..sides.size {
     for first in 0..second - 1 {
       are_neighbors = first == 0 and second == sides.size - 1
-      if not are_neighbors and sides[first].gap(sides[second]) == 0.0 { return (first, second) }
+      if not are_neighbors and sides[first].gap(sides[second]) < touching { return (first, second) }
     }
+  }
+
+  none
+}
+
+// The position of a side that runs back along the one before it, if there's any.
+pub fn find_fold(sides: [Segment]) -> Int? {
+  for index, side in sides {
+    before = sides[(index - 1).floor_mod(sides.size)]
+    if min(before.distance(side.to), side.distance(before.from)) < touching { return index }
   }
 
   none

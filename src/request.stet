@@ -127,8 +127,12 @@ fn point(pair: Pair) -> Point { Point { x: pair.0, y: pair.1 } }
 
 fn polygon(name: Str, corners: [Pair]) -> List<Segment> {
   sides = geometry.outline(corners.map(pair => point(pair)))
-  if sides.find_where(side => side.from == side.to) is some(index) {
+  if sides.find_where(side => side.length() < geometry.touching) is some(index) {
     fail Refusal { message: "side {index + 1} of the {name} has no length: list each corner once" }
+  }
+
+  if geometry.find_fold(sides) is some(index) {
+    fail Refusal { message: "the {name}'s outline runs back over itself at corner {index + 1}" }
   }
 
   if geometry.find_tangle(sides) is some((first, second)) {

@@ -62,6 +62,28 @@ test "an outline that isn't one is refused" {
   expect refusal(", [20, 30], [0, 30]", "") == `"lot": needs at least three corners`
 }
 
+test "an outline that runs back over itself is refused" {
+  folded = "the lot's outline runs back over itself at corner"
+  expect refusal(lot_corners, "[0, 0], [50, 0], [100, 0]") == "{folded} 1"
+  expect refusal(lot_corners, "[50, 0], [100, 0], [0, 0]") == "{folded} 2"
+  expect refusal(lot_corners, "[0, 0], [0.1, 0.3], [0.3, 0.9]") == "{folded} 1"
+  expect refusal(lot_corners, "[0, 0], [30.4, 22.8], [7.2, 5.4], [-4.8, 21.4]") == "{folded} 2"
+  expect refusal("[12, 15], [2, 15]", "[7, 5]")
+    == "the house's outline runs back over itself at corner 1"
+}
+
+test "a corner on a slanting side is refused, whichever way it's rounded" {
+  along = each(1..40)
+  corner = "[{(0.8 * F64(along)).to_fixed(1)}, {(0.6 * F64(along)).to_fixed(1)}]"
+  expect refusal(lot_corners, "[0, 0], [32, 24], [32, 50], {corner}, [0, 50]")
+    == "sides 1 and 3 of the lot meet: list its corners in order"
+}
+
+test "a thin lot, or a corner partway along a straight side, is accepted" {
+  expect refusal(lot_corners, "[0, 0], [50, 0.001], [100, 0]") == "accepted"
+  expect refusal(lot_corners, "[0, 0], [50, 0], [100, 0], [50, 30]") == "accepted"
+}
+
 test "a turned lot with a notch in one side is accepted" {
   notched = """
     [1.5, 4.8], [11.9, 12.6], [9.5, 15.8], [10.3, 16.4], [12.7, 13.2], [19.9, 18.6], [13.9, 26.6],
