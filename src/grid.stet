@@ -19,22 +19,66 @@ pub data Rect { x: Int, y: Int, width: Int, height: Int }
 pub data Limits { shortest: Size, longest: Size } where 1 <= shortest <= longest
 
 // A row's runs go from left to right, and don't touch, so equal grids have equal runs.
+pub spec fn is_in_order(row: [Run]) -> Bool {
+  every j in 0..row.size {
+    row[j].from < row[j].to and every i in 0..j { row[i].to < row[j].from }
+  }
+}
+
+pub spec fn has_cell(row: [Run], x: Int) -> Bool {
+  any run in row { run.from <= x < run.to }
+}
+
+// Whether one run has all the cells from column `from` up to `to`.
+pub spec fn has_stretch(row: [Run], from: Int, to: Int) -> Bool {
+  any run in row { run.from <= from and to <= run.to }
+}
+
+spec fn is_row(columns: Int, runs: [Run], start: Int, end: Int) -> Bool {
+  0 <= start <= end <= runs.size
+    and is_in_order(runs[start..end])
+    and every run in runs[start..end] { run.to <= columns }
+}
+
 fn is_well_formed(columns: Size, runs: [Run], row_starts: [u32]) -> Bool {
+  claim if result {
+    row_starts.size > 0 and every y in 0..row_starts.size - 1 {
+      is_row(columns, runs, row_starts[y], row_starts[y + 1])
+    }
+  }
+
   if row_starts.is_empty() or row_starts[0] != 0 { return false }
   var start = 0
-  for end in row_starts[1..] {
-    if end < start or end > runs.size { return false }
-    var last = -1
-    for run in runs[start..end] {
-      if not last < run.from < run.to { return false }
-      last = run.to
+  for y, end in row_starts[1..] {
+    invariant start == row_starts[y]
+    invariant every done in 0..y {
+      is_row(columns, runs, row_starts[done], row_starts[done + 1])
     }
 
-    if last > columns { return false }
+    if end < start or end > runs.size or not fits_in_order(runs[start..end], columns) {
+      return false
+    }
+
     start = end
   }
 
   start == runs.size
+}
+
+inline fn fits_in_order(row: [Run], columns: Size) -> Bool {
+  claim if result {
+    is_in_order(row) and every run in row { run.to <= columns }
+  }
+
+  var last = -1
+  for at, run in row {
+    invariant is_in_order(row[..at]) and every i in 0..at { row[i].to <= last }
+
+    if not last < run.from < run.to { return false }
+    last = run.to
+  }
+
+  last <= columns
 }
 
 // Calls `fill` for each row in turn, with an empty list to put its runs in.
@@ -53,6 +97,8 @@ pub inline fn Grid.by_rows(columns: Size, rows: Size, fill: fn(Int, edit List<Ru
 // Adds cells to a row, and joins them to any runs that they touch. It's quickest at the right end.
 pub inline fn add_run(edit row: List<Run>, from: Int, to: Int) {
   require from < to
+  claim every x: Int { has_cell(row, x) == (has_cell(old row, x) or from <= x < to) }
+  claim has_stretch(row, from, to) and keeps_stretches(old row, row)
 
   run = Run { from: u32(from), to: u32(to) }
   if row.is_empty() or from > row[row.size - 1].to {
@@ -65,9 +111,29 @@ pub inline fn add_run(edit row: List<Run>, from: Int, to: Int) {
   }
 }
 
+pub spec fn keeps_stretches(before: [Run], after: [Run]) -> Bool {
+  every run in before { has_stretch(after, run.from, run.to) }
+}
+
 fn join_run(edit row: List<Run>, run: Run) {
+  claim every x: Int {
+    has_cell(row, x) == (has_cell(old row, x) or run.from <= x < run.to)
+  }
+
+  claim has_stretch(row, run.from, run.to) and keeps_stretches(old row, row)
+
   var joined = run, at = row.size
   while at > 0 and row[at - 1].to >= run.from {
+    invariant joined.from <= run.from and run.to <= joined.to
+    invariant every x: Int {
+      (has_cell(row, x) or joined.from <= x < joined.to)
+        == (has_cell(old row, x) or run.from <= x < run.to)
+    }
+
+    invariant every each in old row {
+      has_stretch(row, each.from, each.to) or (joined.from <= each.from and each.to <= joined.to)
+    }
+
     at -= 1
     if row[at].from <= run.to {
       other = row.remove(at)
@@ -80,8 +146,42 @@ fn join_run(edit row: List<Run>, run: Run) {
 
 // Adds the runs that two rows have in common, apart from those with fewer than `least` cells.
 pub inline fn intersect(first: [Run], second: [Run], least: Int, edit common: List<Run>) {
+  proved require is_in_order(first), is_in_order(second), least >= 1, common.size == 0
+  claim is_in_order(common)
+  claim every run in common {
+    Int(run.to) - run.from >= least
+      and has_stretch(first, run.from, run.to)
+      and has_stretch(second, run.from, run.to)
+  }
+
+  claim every from: Int {
+    every to: Int {
+      if to - from >= least and has_stretch(first, from, to) and has_stretch(second, from, to) {
+        has_stretch(common, from, to)
+      }
+    }
+  }
+
   var i = 0, j = 0
   while i < first.size and j < second.size {
+    invariant is_in_order(common)
+    invariant every run in common {
+      Int(run.to) - run.from >= least
+        and has_stretch(first, run.from, run.to)
+        and has_stretch(second, run.from, run.to)
+    }
+
+    invariant if i < first.size and j < second.size {
+      every run in common { run.to < max(first[i].from, second[j].from) }
+    }
+
+    invariant every a in 0..first.size {
+      every b in 0..second.size {
+        (from, to) = (max(first[a].from, second[b].from), min(first[a].to, second[b].to))
+        if (a < i or b < j) and Int(to) - from >= least { has_stretch(common, from, to) }
+      }
+    }
+
     (from, to) = (max(first[i].from, second[j].from), min(first[i].to, second[j].to))
     if Int(to) - Int(from) >= least { common.push(Run { from, to }) }
     if first[i].to < second[j].to { i += 1 } else { j += 1 }
@@ -90,8 +190,18 @@ pub inline fn intersect(first: [Run], second: [Run], least: Int, edit common: Li
 
 // Adds the cells that either row has.
 pub inline fn unite(first: [Run], second: [Run], edit either: List<Run>) {
+  claim every x: Int {
+    has_cell(either, x) == (has_cell(old either, x) or has_cell(first, x) or has_cell(second, x))
+  }
+
   var i = 0, j = 0
   while i < first.size or j < second.size {
+    invariant i <= first.size and j <= second.size
+    invariant every x: Int {
+      has_cell(either, x)
+        == (has_cell(old either, x) or has_cell(first[..i], x) or has_cell(second[..j], x))
+    }
+
     if j == second.size or (i < first.size and first[i].from <= second[j].from) {
       add_run(edit either, first[i].from, first[i].to)
       i += 1
@@ -112,11 +222,22 @@ pub fn Grid.filled_by(columns: Size, rows: Size, is_marked: fn(Cell) -> Bool) ->
 
 pub fn Grid.rows(self) -> Size { @row_starts.size - 1 }
 
-pub inline fn Grid.row(self, y: Int) -> [Run] { @runs[@row_starts[y]..@row_starts[y + 1]] }
-
 // Nothing beyond the grid's edge is marked.
-pub spec fn Grid.marks(self, x: Int, y: Int) -> Bool {
-  0 <= y < @rows() and any run in @row(y) { run.from <= x < run.to }
+pub spec fn Grid.runs_in(self, y: Int) -> [Run] {
+  opaque
+
+  claim is_in_order(result) and every run in result { run.to <= @columns }
+  claim 0 <= y < @rows() or result.size == 0
+
+  if 0 <= y < @rows() { @runs[@row_starts[y]..@row_starts[y + 1]] } else { [] }
+}
+
+pub spec fn Grid.marks(self, x: Int, y: Int) -> Bool { has_cell(@runs_in(y), x) }
+
+pub inline fn Grid.row(self, y: Int) -> [Run] {
+  claim 0 <= y < @rows() and result == @runs_in(y)
+
+  @runs[@row_starts[y]..@row_starts[y + 1]]
 }
 
 pub fn Grid.is_marked(self, x: Int, y: Int) -> Bool {
