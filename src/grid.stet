@@ -296,3 +296,42 @@ pub spec fn Rect.is_on(self, grid: Grid) -> Bool {
     every y in @y..@y + @height { grid.marks(x, y) }
   }
 }
+
+// A cottage could stand here.
+pub spec fn Rect.fits(self, grid: Grid, limits: Limits) -> Bool {
+  @is_within(limits) and @is_on(grid)
+}
+
+// Whether each row from `first` up to `end` has these columns in one run.
+pub spec fn Grid.has_block(self, from: Int, to: Int, first: Int, end: Int) -> Bool {
+  every y in first..end { has_stretch(@runs_in(y), from, to) }
+}
+
+// Runs don't touch, so marked cells that are side by side are in the same one.
+pub proof fn is_one_stretch(row: [Run], from: Int, to: Int) {
+  require is_in_order(row), from < to, every x in from..to { has_cell(row, x) }
+  decreases to - from
+  claim has_stretch(row, from, to)
+
+  prove has_cell(row, to - 1)
+
+  if from + 1 < to { is_one_stretch(row, from, to - 1) }
+}
+
+pub proof fn is_on_by_runs(rect: Rect, grid: Grid) {
+  require rect.width > 0, rect.height > 0
+  claim rect.is_on(grid)
+    == grid.has_block(rect.x, rect.x + rect.width, rect.y, rect.y + rect.height)
+
+  if rect.is_on(grid) {
+    prove every y in rect.y..rect.y + rect.height {
+      has_stretch(grid.runs_in(y), rect.x, rect.x + rect.width)
+    } by {
+      prove every x in rect.x..rect.x + rect.width { has_cell(grid.runs_in(y), x) } by {
+        prove grid.marks(x, y)
+      }
+
+      is_one_stretch(grid.runs_in(y), rect.x, rect.x + rect.width)
+    }
+  }
+}

@@ -3,7 +3,7 @@
 // The sweep goes up the rows. At each one that it stops at, it looks back to see how wide a
 // rectangle of each height can be if it ends there. That also says how many more rows it would take
 // for any of them to beat the best so far, so the sweep skips that many.
-import ./grid { Grid, Limits, Rect, Run }
+import ./grid { Grid, Limits, Rect, Run, has_cell, has_stretch, is_in_order }
 
 part proofs/sweep
 
@@ -12,48 +12,109 @@ pub spec fn matches(best: Rect?, other: Rect) -> Bool {
   best is some(rect) and other.width * other.height <= rect.width * rect.height
 }
 
-// The most cells that a rectangle has, and the first row that such a rectangle stops just before.
-data Peak { cells: Int, end: Size }
-
 // Of several that are as large, it's the one that ends first, as `largest_in_row` chooses.
 pub fn largest(ground: Grid, limits: Limits) -> Rect? {
   claim if result is some(rect) { rect.is_within(limits) }
   tested claim if result is some(rect) { rect.is_on(ground) }
 
-  end = (try find_peak(ground, limits, 1)).end
+  peak = try find_peak(ground, limits, 1)
+  end = peak.y + peak.height
   largest_in_row(column_heights(ground, end, limits.longest), end, limits)
+}
+
+// No rectangle that fits has more than this many cells.
+pub spec fn is_bound(cells: Int, ground: Grid, limits: Limits) -> Bool {
+  every rect: Rect {
+    if rect.fits(ground, limits) { rect.width * rect.height <= cells }
+  }
 }
 
 // The area of the largest rectangle, or 0 if there's none with at least this many cells.
 pub fn most_cells(ground: Grid, limits: Limits, at_least: Int = 1) -> Int {
-  find_peak(ground, limits, at_least)?.cells else 0
+  claim result >= 0 and is_bound(max(result, at_least - 1), ground, limits)
+  claim result == 0 or any rect: Rect {
+    rect.fits(ground, limits) and rect.width * rect.height == result
+  }
+
+  proof fits_by_runs(ground, limits)
+  find_peak(ground, limits, at_least)?.area() else 0
 }
 
-fn find_peak(ground: Grid, limits: Limits, at_least: Int) -> Peak? {
+// A largest rectangle that ends as early as any does, unless it has fewer cells than `at_least`.
+fn find_peak(ground: Grid, limits: Limits, at_least: Int) -> Rect? {
+  claim if result is some(rect) { stands(rect, ground, limits) }
+  claim every other: Rect {
+    if stands(other, ground, limits) and other.width * other.height >= at_least {
+      matches(result, other)
+    }
+  }
+
   // A rectangle is of no interest unless it has `wanted` cells. `widths[h - 1]` is the most that
   // one of height h can have, at the current row.
-  var peak: Peak? = none, wanted = at_least, end = limits.shortest
+  var peak: Rect? = none, wanted = at_least, end = limits.shortest
   var spans = Spans {}, widths = List<Int>()
   while end <= ground.rows() and least_side(wanted, limits) <= limits.longest {
+    invariant if peak is some(rect) { stands(rect, ground, limits) }
+    invariant is_fair(wanted, peak, at_least, ground, limits)
+    invariant are_all_ahead(wanted, end, ground, limits)
+
     least = least_side(wanted, limits)
+    spec wanted_before = wanted
     var record: Rect? = none
     widths.clear()
-    spans.start(ground.row(end - 1), least)
+    spans.start(ground, end - 1, least)
     while spans.widest() is some(span) {
+      invariant if peak is some(rect) { stands(rect, ground, limits) }
+      invariant wanted >= wanted_before and is_fair(wanted, peak, at_least, ground, limits)
+      invariant if record is some(rect) {
+        rect.height >= limits.shortest and is_in_runs(rect, ground)
+      }
+
+      invariant widths.size < min(limits.longest, end) and every width in widths { width > 0 }
+      invariant are_spans(spans.runs, ground, end - widths.size - 1, end, least)
+      invariant are_widths(widths, end, least, ground, limits)
+
       (width, height) = (min(span.size(), limits.longest), widths.size + 1)
+      proof next_width(widths, spans.runs, span, end, least, ground, limits)
       widths.push(width)
       if height >= limits.shortest and width * height >= wanted {
-        record = Rect { x: span.from, y: end - height, width: span.size(), height }
-        peak = Peak { cells: width * height, end }
+        rect = Rect { x: span.from, y: end - height, width, height }
+        prove stands(rect, ground, limits)
+        peak = rect
+        record = Rect { ..rect, width: span.size() }
         wanted = width * height + 1
       }
 
       if height == min(limits.longest, end) { break }
-      spans.narrow(ground.row(end - height - 1), least)
+      spans.narrow(ground, end - height - 1, least)
+    }
+
+    // The look back went as far as any rectangle that's wide enough does.
+    prove every other: Rect {
+      if stands(other, ground, limits) and other.width >= least and has_row(other, end - 1) {
+        end - other.y <= widths.size
+      }
+    } by {
+      prove has_stretch(ground.runs_in(other.y), other.x, other.x + other.width)
+      if end - other.y > widths.size {
+        prove ground.has_block(other.x, other.x + other.width, end - widths.size - 1, end)
+      }
     }
 
     if record is some(rect) { wanted = max(wanted, grown_area(rect, ground, limits)) }
-    end += rows_until(wanted, widths, ground.columns, limits)
+    skip = rows_until(wanted, widths, ground.columns, limits)
+    prove are_all_ahead(wanted, end + skip, ground, limits) by {
+      skips_nothing(wanted_before, wanted, widths, end, skip, least, ground, limits)
+    }
+
+    end += skip
+  }
+
+  prove every other: Rect {
+    if stands(other, ground, limits) { other.width * other.height < wanted }
+  } by {
+    prove has_stretch(ground.runs_in(other.y + other.height - 1), other.x, other.x + other.width)
+    prove other.width * other.height <= limits.longest * limits.longest
   }
 
   peak
@@ -61,15 +122,24 @@ fn find_peak(ground: Grid, limits: Limits, at_least: Int) -> Peak? {
 
 // Both sides of a rectangle with this many cells are at least this long.
 pub fn least_side(cells: Int, limits: Limits) -> Int {
+  claim result >= limits.shortest and is_least_side(result, cells, limits)
+
   max(limits.shortest, cells.ceil_div(limits.longest))
 }
 
 // How many more rows it takes, at the least, for a rectangle to have the cells that are wanted.
 fn rows_until(wanted: Int, widths: [Int], columns: Size, limits: Limits) -> Int {
+  claim is_safe_skip(result, wanted, widths, columns, limits)
+
   // One that's still to begin needs this many. On a narrow grid, a smaller skip would have the
   // sweep look back over the same long stretch again and again.
   var rows = max(limits.shortest, wanted.ceil_div(columns.clamp(1, limits.longest)))
   for i, width in widths {
+    invariant takes_at_least(rows, wanted, min(columns, limits.longest), limits)
+    invariant every done in 0..i {
+      takes_at_least(done + 1 + rows, wanted, widths[done], limits)
+    }
+
     height = i + 1
     if width * (height + rows - 1) >= wanted {
       rows = min(rows, max(limits.shortest, wanted.ceil_div(width)) - height)
@@ -82,12 +152,26 @@ fn rows_until(wanted: Int, widths: [Int], columns: Size, limits: Limits) -> Int 
 // The most cells that a rectangle gets to as it grows into the rows ahead, and narrows to fit them.
 // Without this, the sweep would stop at each of those rows.
 fn grown_area(rect: Rect, ground: Grid, limits: Limits) -> Int {
+  proved require rect.height >= limits.shortest, is_in_runs(rect, ground)
+  claim result == 0 or has_room(result, ground, limits)
+
   var from = rect.x, to = rect.x + rect.width, most = 0
   for y in rect.y + rect.height..min(rect.y + limits.longest, ground.rows()) {
+    invariant ground.has_block(from, to, rect.y, y)
+    invariant most == 0 or has_room(most, ground, limits)
+
     run = ground.row(y).max_by(each => min(Int(each.to), to) - max(Int(each.from), from)) else break
     (from, to) = (max(Int(run.from), from), min(Int(run.to), to))
     if to - from < limits.shortest { break }
-    most = max(most, min(to - from, limits.longest) * (y + 1 - rect.y))
+    grown = Rect {
+      x: from,
+      y: rect.y,
+      width: min(to - from, limits.longest),
+      height: y + 1 - rect.y,
+    }
+
+    prove stands(grown, ground, limits)
+    most = max(most, grown.area())
   }
 
   most
@@ -108,7 +192,7 @@ pub fn possible_rows(sample: Grid, pitch: Size, wanted: Int, limits: Limits) -> 
   for end in 1..=sample.rows() {
     // One that covers the sample's rows from `first` up to `end` may reach nearly to the next ones.
     var first = end - 1, lowest: Int? = none
-    spans.start(sample.row(first), least)
+    spans.start(sample, first, least)
     while spans.widest() is some(span) {
       height = min((end - first + 1) * pitch - 1, limits.longest)
       if height >= least and min(span.size(), limits.longest) * height >= wanted { lowest = first }
@@ -119,7 +203,7 @@ pub fn possible_rows(sample: Grid, pitch: Size, wanted: Int, limits: Limits) -> 
       }
 
       first -= 1
-      spans.narrow(sample.row(first), least)
+      spans.narrow(sample, first, least)
     }
 
     if lowest is some(row) {
@@ -133,9 +217,9 @@ pub fn possible_rows(sample: Grid, pitch: Size, wanted: Int, limits: Limits) -> 
 // How many marked cells each column has in a run that stops just before row `end`, up to `tallest`.
 fn column_heights(ground: Grid, end: Size, tallest: Size) -> List<Size> {
   var steps = List.filled(ground.columns + 1, 0), spans = Spans {}
-  spans.start(ground.row(end - 1), 1)
+  spans.start(ground, end - 1, 1)
   for y in reverse max(end - tallest, 0)..end {
-    spans.narrow(ground.row(y), 1)
+    spans.narrow(ground, y, 1)
     for span in spans.runs {
       steps[span.from] += 1
       steps[span.to] -= 1
@@ -152,20 +236,45 @@ fn column_heights(ground: Grid, end: Size, tallest: Size) -> List<Size> {
 // The stretches of columns that are marked in each of several rows, and are at least `least` wide.
 type Spans { runs: List<Run> = [], spare: List<Run> = [] }
 
-inline fn Spans.start(edit self, row: [Run], least: Int) {
+inline fn Spans.start(edit self, ground: Grid, y: Int, least: Int) {
+  claim are_spans(@runs, ground, y, y + 1, least)
+
   @runs.clear()
-  for run in row {
+  row = ground.row(y)
+  for at, run in row {
+    invariant is_in_order(@runs)
+    invariant every span in @runs {
+      Int(span.to) - span.from >= least and any i in 0..at { row[i] == span }
+    }
+
+    invariant every i in 0..at {
+      if Int(row[i].to) - row[i].from >= least { has_stretch(@runs, row[i].from, row[i].to) }
+    }
+
     if run.size() >= least { @runs.push(run) }
   }
 }
 
-inline fn Spans.narrow(edit self, row: [Run], least: Int) {
+// Takes in row y as well, which is the one below.
+inline fn Spans.narrow(edit self, ground: Grid, y: Int, least: Int) {
+  proved require is_in_order(@runs), least >= 1
+  claim every end: Int {
+    if are_spans(old @runs, ground, y + 1, end, least) and y < end {
+      are_spans(@runs, ground, y, end, least)
+    }
+  }
+
   swap(edit @runs, edit @spare)
   @runs.clear()
-  grid.intersect(@spare, row, least, edit @runs)
+  grid.intersect(@spare, ground.row(y), least, edit @runs)
 }
 
-inline fn Spans.widest(self) -> Run? { @runs.max_by(run => run.size()) }
+inline fn Spans.widest(self) -> Run? {
+  claim (result is none) == (@runs.size == 0)
+  claim if result is some(span) { is_widest(span, @runs) }
+
+  @runs.max_by(run => run.size())
+}
 
 // The first one wins a tie.
 fn larger(first: Rect?, second: Rect?) -> Rect? {

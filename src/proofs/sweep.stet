@@ -1,6 +1,175 @@
 // The terms and lemmas that the sweep's proof uses.
 part of sweep
 
+spec fn is_in_runs(rect: Rect, ground: Grid) -> Bool {
+  ground.has_block(rect.x, rect.x + rect.width, rect.y, rect.y + rect.height)
+}
+
+// `Rect.fits`, in terms of runs and not cells.
+spec fn stands(rect: Rect, ground: Grid, limits: Limits) -> Bool {
+  rect.is_within(limits) and is_in_runs(rect, ground)
+}
+
+proof fn fits_by_runs(ground: Grid, limits: Limits) {
+  claim every rect: Rect { rect.fits(ground, limits) == stands(rect, ground, limits) } by {
+    if rect.is_within(limits) { grid.is_on_by_runs(rect, ground) }
+  }
+}
+
+spec fn has_row(rect: Rect, y: Int) -> Bool { rect.y <= y < rect.y + rect.height }
+
+spec fn has_room(cells: Int, ground: Grid, limits: Limits) -> Bool {
+  any rect: Rect {
+    stands(rect, ground, limits) and rect.width * rect.height >= cells
+  }
+}
+
+// The sweep wants just enough cells to beat its peak, unless it's seen that there's room for more.
+spec fn is_fair(wanted: Int, peak: Rect?, at_least: Int, ground: Grid, limits: Limits) -> Bool {
+  wanted <= (if peak is some(rect) { rect.width * rect.height + 1 } else { at_least })
+    or has_room(wanted, ground, limits)
+}
+
+// No rectangle with the cells that are wanted stops before row `end - 1`.
+spec fn are_all_ahead(wanted: Int, end: Int, ground: Grid, limits: Limits) -> Bool {
+  every rect: Rect {
+    if stands(rect, ground, limits) and rect.width * rect.height >= wanted {
+      rect.y + rect.height >= end
+    }
+  }
+}
+
+// These are all the stretches of `least` columns or more that the rows from `first` up to `end`
+// share.
+spec fn are_spans(runs: [Run], ground: Grid, first: Int, end: Int, least: Int) -> Bool {
+  is_in_order(runs)
+    and (every run in runs {
+      Int(run.to) - run.from >= least and ground.has_block(run.from, run.to, first, end)
+    })
+    and every from: Int {
+      every to: Int {
+        if to - from >= least and ground.has_block(from, to, first, end) {
+          has_stretch(runs, from, to)
+        }
+      }
+    }
+}
+
+spec fn is_widest(span: Run, runs: [Run]) -> Bool {
+  runs.has(span) and every run in runs { Int(run.to) - run.from <= Int(span.to) - span.from }
+}
+
+// A rectangle that has row `end - 1`, and h rows up to there, is no wider than `widths[h - 1]`.
+spec fn are_widths(widths: [Int], end: Int, least: Int, ground: Grid, limits: Limits) -> Bool {
+  every rect: Rect {
+    if stands(rect, ground, limits)
+        and rect.width >= least
+        and has_row(rect, end - 1)
+        and end - rect.y <= widths.size {
+      rect.width <= widths[end - rect.y - 1]
+    }
+  }
+}
+
+proof fn next_width(
+  widths: [Int],
+  runs: [Run],
+  span: Run,
+  end: Int,
+  least: Int,
+  ground: Grid,
+  limits: Limits,
+) {
+  require are_widths(widths, end, least, ground, limits)
+  require are_spans(runs, ground, end - widths.size - 1, end, least), is_widest(span, runs)
+  claim are_widths(
+    widths + [min(Int(span.to) - span.from, limits.longest)],
+    end,
+    least,
+    ground,
+    limits,
+  )
+
+  prove every rect: Rect {
+    if stands(rect, ground, limits)
+        and rect.width >= least
+        and has_row(rect, end - 1)
+        and end - rect.y == widths.size + 1 {
+      rect.width <= Int(span.to) - span.from
+    }
+  } by {
+    prove has_stretch(ground.runs_in(rect.y), rect.x, rect.x + rect.width)
+    prove ground.has_block(rect.x, rect.x + rect.width, end - widths.size - 1, end)
+    prove has_stretch(runs, rect.x, rect.x + rect.width)
+  }
+}
+
+pub spec fn is_least_side(side: Int, cells: Int, limits: Limits) -> Bool {
+  side <= limits.shortest or (side - 1) * limits.longest < cells
+}
+
+proof fn has_least_sides(rect: Rect, side: Int, cells: Int, limits: Limits) {
+  require is_least_side(side, cells, limits),
+    rect.is_within(limits),
+    rect.width * rect.height >= cells
+  claim rect.width >= side and rect.height >= side
+}
+
+// A rectangle that's no wider than this needs at least these rows to have the cells that are
+// wanted.
+spec fn takes_at_least(rows: Int, wanted: Int, width: Int, limits: Limits) -> Bool {
+  width <= 0 or rows <= limits.shortest or width * (rows - 1) < wanted
+}
+
+proof fn is_that_tall(rect: Rect, rows: Int, wanted: Int, width: Int, limits: Limits) {
+  require takes_at_least(rows, wanted, width, limits)
+  require rect.is_within(limits), rect.width <= width, rect.width * rect.height >= wanted
+  claim rect.height >= rows
+}
+
+spec fn is_safe_skip(rows: Int, wanted: Int, widths: [Int], columns: Int, limits: Limits) -> Bool {
+  takes_at_least(rows, wanted, min(columns, limits.longest), limits)
+    and every i in 0..widths.size { takes_at_least(i + 1 + rows, wanted, widths[i], limits) }
+}
+
+proof fn skips_nothing(
+  wanted_before: Int,
+  wanted: Int,
+  widths: [Int],
+  end: Int,
+  skip: Int,
+  least: Int,
+  ground: Grid,
+  limits: Limits,
+) {
+  require wanted_before <= wanted, are_all_ahead(wanted_before, end, ground, limits)
+  require is_least_side(least, wanted_before, limits),
+    are_widths(widths, end, least, ground, limits)
+  require is_safe_skip(skip, wanted, widths, ground.columns, limits)
+  require every rect: Rect {
+    if stands(rect, ground, limits) and rect.width >= least and has_row(rect, end - 1) {
+      end - rect.y <= widths.size
+    }
+  }
+
+  claim are_all_ahead(wanted, end + skip, ground, limits)
+
+  prove every rect: Rect {
+    if stands(rect, ground, limits) and rect.width * rect.height >= wanted {
+      rect.y + rect.height >= end + skip
+    }
+  } by {
+    has_least_sides(rect, least, wanted_before, limits)
+    if rect.y >= end {
+      prove has_stretch(ground.runs_in(rect.y), rect.x, rect.x + rect.width)
+      is_that_tall(rect, skip, wanted, min(ground.columns, limits.longest), limits)
+    } else {
+      prove has_row(rect, end - 1)
+      is_that_tall(rect, end - rect.y + skip, wanted, widths[end - rect.y - 1], limits)
+    }
+  }
+}
+
 // Whether the rectangle stops just before row `end`, and is no taller than any of its columns.
 spec fn is_under(rect: Rect, heights: [Size], end: Int) -> Bool {
   rect.y + rect.height == end
