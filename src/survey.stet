@@ -114,7 +114,13 @@ fn search(
 }
 
 fn at_rotation(request: Request, order: Int, frame: Frame, confirms: Bool) -> Plot {
-  claim if succeeds and result.rect is some(rect) { rect.is_within(request.limits) }
+  claim if succeeds and result.rect is some(rect) { rect.fits(result.served, request.limits) }
+  claim if succeeds {
+    every other: Rect {
+      if other.fits(result.served, request.limits) { sweep.matches(result.rect, other) }
+    }
+  }
+
   tested claim if succeeds and result.rect is some(rect) { rect.is_on(result.buildable) }
 
   buildable = OldModule.mark(request.yard, frame)

@@ -14,12 +14,17 @@ pub spec fn matches(best: Rect?, other: Rect) -> Bool {
 
 // Of several that are as large, it's the one that ends first, as `largest_in_row` chooses.
 pub fn largest(ground: Grid, limits: Limits) -> Rect? {
-  claim if result is some(rect) { rect.is_within(limits) }
-  tested claim if result is some(rect) { rect.is_on(ground) }
+  claim if result is some(rect) { rect.fits(ground, limits) }
+  claim every other: Rect {
+    if other.fits(ground, limits) { matches(result, other) }
+  }
 
+  proof fits_by_runs(ground, limits)
   peak = try find_peak(ground, limits, 1)
   end = peak.y + peak.height
-  largest_in_row(column_heights(ground, end, limits.longest), end, limits)
+  heights = column_heights(ground, end, limits.longest)
+  proof is_under_heights(peak, heights, end, ground, limits)
+  largest_in_row(heights, end, limits)
 }
 
 // No rectangle that fits has more than this many cells.
@@ -216,21 +221,57 @@ pub fn possible_rows(sample: Grid, pitch: Size, wanted: Int, limits: Limits) -> 
 
 // How many marked cells each column has in a run that stops just before row `end`, up to `tallest`.
 fn column_heights(ground: Grid, end: Size, tallest: Size) -> List<Size> {
+  claim are_heights(result, ground, end, tallest)
+
+  // Each column is `steps[x]` taller than the one before it.
   var steps = List.filled(ground.columns + 1, 0), spans = Spans {}
   spans.start(ground, end - 1, 1)
   for y in reverse max(end - tallest, 0)..end {
-    spans.narrow(ground, y, 1)
-    for span in spans.runs {
-      steps[span.from] += 1
-      steps[span.to] -= 1
+    invariant steps.size == ground.columns + 1
+    invariant are_spans(spans.runs, ground, min(y, end - 1), end, 1)
+    invariant every x in 0..ground.columns {
+      is_height(height_at(steps, x), ground, x, end, end - y)
+    }
+
+    if y < end - 1 { spans.narrow(ground, y, 1) }
+    spec before = steps
+    raise(edit steps, spans.runs)
+    prove every x in 0..ground.columns {
+      is_height(height_at(steps, x), ground, x, end, end - y)
+    } by {
+      next_height(height_at(before, x), spans.runs, ground, x, y, end)
     }
   }
 
-  var height = 0
-  List.filled_by(ground.columns, x => {
+  var heights = List.filled(ground.columns, Size(0)), height = 0
+  for x in 0..ground.columns {
+    invariant height == steps[..x].sum() and heights.size == ground.columns
+    invariant every done in 0..x { heights[done] == height_at(steps, done) }
+
     height += steps[x]
-    Size(height)
-  })
+    heights[x] = Size(height)
+  }
+
+  heights
+}
+
+// Makes the columns of these runs one cell taller.
+inline fn raise(edit steps: [Int], runs: [Run]) {
+  proved require is_in_order(runs)
+  claim every x in 0..steps.size {
+    height_at(steps, x) == height_at(old steps, x) + if has_cell(runs, x) { 1 } else { 0 }
+  }
+
+  for at, run in runs {
+    invariant every x in 0..steps.size {
+      height_at(steps, x) == height_at(old steps, x) + if has_cell(runs[..at], x) { 1 } else { 0 }
+    }
+
+    proof step_moves_heights(steps, run.from, 1)
+    steps[run.from] += 1
+    proof step_moves_heights(steps, run.to, -1)
+    steps[run.to] -= 1
+  }
 }
 
 // The stretches of columns that are marked in each of several rows, and are at least `least` wide.

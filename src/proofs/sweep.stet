@@ -170,6 +170,58 @@ proof fn skips_nothing(
   }
 }
 
+// Whether column x has this many marked cells, up to `tallest`, in a run that stops just before
+// `end`.
+spec fn is_height(height: Int, ground: Grid, x: Int, end: Int, tallest: Int) -> Bool {
+  0 <= height <= tallest
+    and (height == tallest or not ground.marks(x, end - height - 1))
+    and every y in end - height..end { ground.marks(x, y) }
+}
+
+spec fn are_heights(heights: [Size], ground: Grid, end: Int, tallest: Int) -> Bool {
+  heights.size == ground.columns
+    and every x in 0..heights.size { is_height(heights[x], ground, x, end, tallest) }
+}
+
+spec fn height_at(steps: [Int], x: Int) -> Int {
+  opaque
+  if 0 <= x < steps.size { steps[..x + 1].sum() } else { 0 }
+}
+
+proof fn step_moves_heights(steps: [Int], at: Int, change: Int) {
+  claim if 0 <= at < steps.size {
+    every x in 0..steps.size {
+      height_at(steps.with_item_at(at, steps[at] + change), x)
+        == height_at(steps, x) + if at <= x { change } else { 0 }
+    }
+  }
+}
+
+proof fn next_height(height: Int, runs: [Run], ground: Grid, x: Int, y: Int, end: Int) {
+  require 0 <= x < ground.columns, y < end, are_spans(runs, ground, y, end, 1)
+  require is_height(height, ground, x, end, end - y - 1)
+  claim is_height(height + if has_cell(runs, x) { 1 } else { 0 }, ground, x, end, end - y)
+
+  if height == end - y - 1 and ground.marks(x, y) {
+    prove ground.has_block(x, x + 1, y, end)
+    prove has_stretch(runs, x, x + 1)
+  }
+
+  if has_cell(runs, x) {
+    prove every row in y..end { ground.marks(x, row) }
+  }
+}
+
+proof fn is_under_heights(rect: Rect, heights: [Size], end: Int, ground: Grid, limits: Limits) {
+  require stands(rect, ground, limits), end == rect.y + rect.height
+  require are_heights(heights, ground, end, limits.longest)
+  claim is_under(rect, heights, end)
+
+  prove has_stretch(ground.runs_in(rect.y), rect.x, rect.x + rect.width)
+
+  grid.is_on_by_runs(rect, ground)
+}
+
 // Whether the rectangle stops just before row `end`, and is no taller than any of its columns.
 spec fn is_under(rect: Rect, heights: [Size], end: Int) -> Bool {
   rect.y + rect.height == end
