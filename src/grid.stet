@@ -81,17 +81,60 @@ inline fn fits_in_order(row: [Run], columns: Size) -> Bool {
   last <= columns
 }
 
-// Calls `fill` for each row in turn, with an empty list to put its runs in.
-pub inline fn Grid.by_rows(columns: Size, rows: Size, fill: fn(Int, edit List<Run>)) -> Grid {
-  var runs = List<Run>(), row_starts = List<u32>.filled(rows + 1, 0), row = List<Run>()
-  for y in 0..rows {
-    row.clear()
-    fill(y, edit row)
-    for run in row { runs.push(run) }
-    row_starts[y + 1] = u32(runs.size)
+// A grid that's being made, a row at a time.
+pub type Draft {
+  runs: List<Run>,
+  row_starts: List<u32>,
+  pub readonly rows: ProofOnly<List<List<Run>>>,
+}
+  claim @row_starts.size == @rows.size + 1 and @row_starts[@rows.size] == @runs.size
+  claim every y in 0..@rows.size {
+    @row_starts[y] <= @row_starts[y + 1] <= @runs.size
+      and @runs[@row_starts[y]..@row_starts[y + 1]] == @rows[y]
   }
 
+pub inline fn Draft.new(expected_rows: Size) -> Draft {
+  claim result.rows.size == 0
+
+  var row_starts: List<u32> = [0]
+  row_starts.reserve(expected_rows)
+  Draft { runs: [], row_starts, rows: proof_only([]) }
+}
+
+// Moves the runs out of `row`, which is then ready for the next one.
+pub inline fn Draft.add_row(edit self, edit row: List<Run>) {
+  claim @rows == old @rows + [old row] and row.size == 0
+
+  @rows = proof_only(@rows + [row])
+  for at, run in row {
+    invariant @runs == old @runs + row[..at]
+
+    @runs.push(run)
+  }
+
+  @row_starts.push(u32(@runs.size))
+  row.clear()
+}
+
+pub inline fn Draft.finish(take self, columns: Size) -> Grid {
+  claim result.columns == columns and result.rows() == @rows.size
+  claim every y in 0..@rows.size { result.runs_in(y) == @rows[y] }
+
+  Draft { runs, row_starts, .. } = take self
+
+  // allow(slow-guard): one more pass over the runs is cheap, and catches a row that's out of order.
   Grid { columns, runs, row_starts }
+}
+
+// Calls `fill` for each row in turn, with an empty list to put its runs in.
+pub inline fn Grid.by_rows(columns: Size, rows: Size, fill: fn(Int, edit List<Run>)) -> Grid {
+  var draft = Draft(rows), row = List<Run>()
+  for y in 0..rows {
+    fill(y, edit row)
+    draft.add_row(edit row)
+  }
+
+  draft.finish(columns)
 }
 
 // Adds cells to a row, and joins them to any runs that they touch. It's quickest at the right end.
@@ -286,6 +329,10 @@ pub fn Grid.filter(self, is_kept: [Bool]) -> Grid {
 }
 
 pub fn Rect.area(self) -> Int { @width * @height }
+
+pub spec fn Rect.has(self, x: Int, y: Int) -> Bool {
+  @x <= x < @x + @width and @y <= y < @y + @height
+}
 
 pub spec fn Rect.is_within(self, limits: Limits) -> Bool {
   limits.shortest <= @width <= limits.longest and limits.shortest <= @height <= limits.longest

@@ -121,7 +121,11 @@ fn at_rotation(request: Request, order: Int, frame: Frame, confirms: Bool) -> Pl
     }
   }
 
-  tested claim if succeeds and result.rect is some(rect) { rect.is_on(result.buildable) }
+  claim if succeeds {
+    ground.is_served(result.served, result.buildable, result.reach.cells, request.limits)
+  }
+
+  claim if succeeds and result.rect is some(rect) { rect.is_on(result.buildable) }
 
   buildable = OldModule.mark(request.yard, frame)
   reach = footpath.explore(request.yard, frame, float(request.path_width))
