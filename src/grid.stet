@@ -289,17 +289,69 @@ pub fn Grid.is_marked(self, x: Int, y: Int) -> Bool {
   0 <= y < @rows() and @row(y).any(run => run.from <= x < run.to)
 }
 
+// Whether the run at this position in `runs` is in row y.
+pub spec fn Grid.has_run(self, y: Int, index: Int) -> Bool {
+  0 <= y < @rows() and @row_starts[y] <= index < @row_starts[y + 1] and index < @runs.size
+}
+
+pub spec fn Grid.run_has(self, index: Int, x: Int, y: Int) -> Bool {
+  @has_run(y, index) and @runs[index].from <= x < @runs[index].to
+}
+
+pub proof fn runs_by_index(grid: Grid, y: Int) {
+  claim every index in 0..grid.runs.size {
+    if grid.has_run(y, index) {
+      grid.runs[index] == grid.runs_in(y)[index - grid.row_starts[y]]
+    }
+  }
+
+  claim every i in 0..grid.runs_in(y).size {
+    grid.has_run(y, grid.row_starts[y] + i)
+      and grid.runs[grid.row_starts[y] + i] == grid.runs_in(y)[i]
+  }
+
+  unfold grid.runs_in(y)
+}
+
+pub proof fn marks_by_index(grid: Grid, x: Int, y: Int) {
+  claim grid.marks(x, y) == any index in 0..grid.runs.size { grid.run_has(index, x, y) }
+
+  runs_by_index(grid, y)
+}
+
+pub proof fn is_in_one_row(grid: Grid, index: Int, y: Int, other: Int) {
+  about grid.has_run(y, index), grid.has_run(other, index)
+  claim if grid.has_run(y, index) and grid.has_run(other, index) { y == other } by {
+    prove every later in y + 1..grid.rows() + 1 { grid.row_starts[y + 1] <= grid.row_starts[later] }
+    prove every later in other + 1..grid.rows() + 1 {
+      grid.row_starts[other + 1] <= grid.row_starts[later]
+    }
+  }
+}
+
 // The position in `runs` of the one that has this cell.
 pub fn Grid.run_at(self, cell: Cell) -> Int? {
+  claim (result is not none) == @marks(cell.x, cell.y)
+  claim if result is some(index) { @run_has(index, cell.x, cell.y) }
+
   if not 0 <= cell.y < @rows() { return none }
+  proof runs_by_index(self, cell.y)
   row = @row(cell.y)
   at = row.partition_point(run => run.to <= cell.x)
   if at < row.size and row[at].from <= cell.x { @row_starts[cell.y] + at } else { none }
 }
 
+pub spec fn Run.overlaps(self, other: Run) -> Bool { other.from < @to and @from < other.to }
+
 // The range of positions in `runs` of those in row y that have a column in common with `other`.
 pub inline fn Grid.overlapping(self, y: Int, other: Run) -> (Int, Int) {
+  claim 0 <= result.0 <= result.1 <= @runs.size
+  claim every index in 0..@runs.size {
+    (result.0 <= index < result.1) == (@has_run(y, index) and @runs[index].overlaps(other))
+  }
+
   if not 0 <= y < @rows() { return (0, 0) }
+  proof runs_by_index(self, y)
   first = @row_starts[y] + @row(y).partition_point(run => run.to <= other.from)
   var end = first
   while end < @row_starts[y + 1] and @runs[end].from < other.to { end += 1 }
@@ -309,23 +361,63 @@ pub inline fn Grid.overlapping(self, y: Int, other: Run) -> (Int, Int) {
 
 // Row by row, from left to right.
 pub fn Grid.marked_cells(self) -> List<Cell> {
+  claim every cell: Cell { result.has(cell) == @marks(cell.x, cell.y) }
+
   var cells = List<Cell>()
   for y in 0..@rows() {
-    for run in @row(y) {
-      for x in Int(run.from)..run.to { cells.push(Cell { x, y }) }
+    invariant every cell: Cell { cells.has(cell) == (cell.y < y and @marks(cell.x, cell.y)) }
+
+    spec below = cells
+    row = @row(y)
+    for at, run in row {
+      invariant every cell: Cell {
+        cells.has(cell) == (below.has(cell) or (cell.y == y and has_cell(row[..at], cell.x)))
+      }
+
+      spec before = cells
+      for x in Int(run.from)..run.to {
+        invariant every cell: Cell {
+          cells.has(cell) == (before.has(cell) or (cell.y == y and run.from <= cell.x < x))
+        }
+
+        cells.push(Cell { x, y })
+      }
     }
   }
 
   cells
 }
 
+pub spec fn Grid.keeps(self, is_kept: [Bool], x: Int, y: Int) -> Bool {
+  any index in 0..is_kept.size { is_kept[index] and @run_has(index, x, y) }
+}
+
 // `is_kept` has an item for each of the runs.
 pub fn Grid.filter(self, is_kept: [Bool]) -> Grid {
-  Grid.by_rows(@columns, @rows(), (y, edit row) => {
+  claim every x: Int {
+    every y: Int { result.marks(x, y) == @keeps(is_kept, x, y) }
+  }
+
+  var draft = Draft(@rows()), row = List<Run>()
+  for y in 0..@rows() {
+    invariant draft.rows.size == y and row.size == 0
+    invariant every done in 0..y {
+      every x: Int { has_cell(draft.rows[done], x) == @keeps(is_kept, x, done) }
+    }
+
     for index in Int(@row_starts[y])..@row_starts[y + 1] {
+      invariant every x: Int {
+        has_cell(row, x)
+          == any i in 0..min(index, is_kept.size) { is_kept[i] and @run_has(i, x, y) }
+      }
+
       if is_kept[index] { row.push(@runs[index]) }
     }
-  })
+
+    draft.add_row(edit row)
+  }
+
+  draft.finish(@columns)
 }
 
 pub fn Rect.area(self) -> Int { @width * @height }

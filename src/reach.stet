@@ -1,9 +1,30 @@
 // Which cells can be walked to from the street, and by what route.
 import ./grid { Cell, Grid, Run }
 
+part proofs/reach
+
 pub spec fn are_neighbors(a: Cell, b: Cell) -> Bool {
   (a.x == b.x and (a.y == b.y + 1 or b.y == a.y + 1))
     or (a.y == b.y and (a.x == b.x + 1 or b.x == a.x + 1))
+}
+
+// Whether a walk of exactly this many steps, each to a neighbor, leads from `start` to (x, y).
+pub spec fn is_walk(walkable: Grid, start: Cell, x: Int, y: Int, steps: Int) -> Bool {
+  decreases steps
+
+  if not walkable.marks(x, y) { return false }
+  if steps <= 0 { return steps == 0 and x == start.x and y == start.y }
+  is_walk(walkable, start, x - 1, y, steps - 1)
+    or is_walk(walkable, start, x + 1, y, steps - 1)
+    or is_walk(walkable, start, x, y - 1, steps - 1)
+    or is_walk(walkable, start, x, y + 1, steps - 1)
+}
+
+pub spec data Steps { count: Int }
+
+pub spec fn can_walk(walkable: Grid, start: Cell, x: Int, y: Int) -> Bool {
+  opaque
+  any steps: Steps { is_walk(walkable, start, x, y, steps.count) }
 }
 
 // An entrance is a cell of the `frontage` that's open to the street. That's slow to tell, so it's
@@ -12,8 +33,18 @@ pub type Reach {
   pub readonly walkable: Grid,
   frontage: Grid,
   is_open: fn(Cell) -> Bool,
-  pub readonly cells: Grid,  // Those that can be walked to from an entrance.
+  pub readonly cells: Grid,
 }
+  // The cells are exactly those that can be walked to from an entrance.
+  claim every x: Int {
+    every y: Int {
+      @cells.marks(x, y) == any entrance: Cell {
+        @frontage.marks(entrance.x, entrance.y)
+          and @is_open(entrance)
+          and can_walk(@walkable, entrance, x, y)
+      }
+    }
+  }
 
 // A row, and the position of one of its runs in the grid's list of them.
 data Place { y: Int, index: Int }
@@ -27,20 +58,64 @@ pub fn Reach.new(
   claim result.walkable == old walkable and result.frontage == old frontage
 
   var is_reached = List.filled(walkable.runs.size, false), pending = List<Place>()
-  for cell in frontage.marked_cells() {
-    start = walkable.run_at(cell) else continue
-    if is_reached[start] or not is_open(cell) { continue }
-    is_reached[start] = true
-    pending.push(Place { y: cell.y, index: start })
-    while pending.pop() is some(place) {
-      for y in [place.y - 1, place.y + 1] {
-        visit(walkable, y, walkable.runs[place.index], edit is_reached, edit pending)
+  doors = frontage.marked_cells()
+  for at, cell in doors {
+    invariant pending.size == 0 and is_closed(walkable, is_reached, pending)
+    invariant every door in doors[..at] {
+      if walkable.marks(door.x, door.y) and is_open(door) {
+        walkable.keeps(is_reached, door.x, door.y)
       }
     }
+
+    invariant every x: Int {
+      every y: Int {
+        if walkable.keeps(is_reached, x, y) {
+          any door in doors { is_open(door) and can_walk(walkable, door, x, y) }
+        }
+      }
+    }
+
+    start = walkable.run_at(cell) else continue
+    if is_reached[start] or not is_open(cell) { continue }
+    flood(walkable, cell, start, edit is_reached, edit pending)
   }
 
   cells = if is_reached.has(false) { walkable.filter(is_reached) } else { walkable }
+  prove every x: Int {
+    every y: Int { cells.marks(x, y) == walkable.keeps(is_reached, x, y) }
+  } by {
+    grid.marks_by_index(walkable, x, y)
+  }
+
+  proof has_every_walk(walkable, is_reached)
   Reach { walkable, frontage, is_open, cells }
+}
+
+// Reaches all that can be walked to from a cell, which is in the run at position `start`.
+inline fn flood(
+  walkable: Grid,
+  cell: Cell,
+  start: Int,
+  edit is_reached: [Bool],
+  edit pending: List<Place>,
+) {
+  proved require walkable.run_has(start, cell.x, cell.y)
+  proved require pending.size == 0, is_closed(walkable, is_reached, pending)
+  claim pending.size == 0 and is_closed(walkable, is_reached, pending)
+  claim is_reached[start] and has_only_walked(old is_reached, is_reached, walkable, cell)
+
+  is_reached[start] = true
+  pending.push(Place { y: cell.y, index: start })
+  proof starts_a_walk(walkable, cell, start)
+  while pending.pop() is some(place) {
+    invariant is_reached[start] and has_only_walked(old is_reached, is_reached, walkable, cell)
+    invariant every each in pending { is_walked(walkable, cell, each) }
+    invariant is_closed(walkable, is_reached, pending)
+
+    proof walks_on(walkable, cell, place)
+    visit(walkable, place.y - 1, walkable.runs[place.index], edit is_reached, edit pending)
+    visit(walkable, place.y + 1, walkable.runs[place.index], edit is_reached, edit pending)
+  }
 }
 
 // Reaches each run of row y that has a column in common with `beside`.
@@ -51,8 +126,31 @@ inline fn visit(
   edit is_reached: [Bool],
   edit pending: List<Place>,
 ) {
+  proved require is_reached.size == walkable.runs.size
+  claim every index in 0..is_reached.size {
+    is_reached[index] == ((old is_reached)[index] or is_beside(walkable, y, index, beside))
+  }
+
+  claim every place: Place {
+    pending.has(place)
+      == ((old pending).has(place)
+        or (place.y == y
+          and is_beside(walkable, y, place.index, beside)
+          and not (old is_reached)[place.index]))
+  }
+
   (first, end) = walkable.overlapping(y, beside)
   for index in first..end {
+    invariant every i in 0..is_reached.size {
+      is_reached[i] == ((old is_reached)[i] or first <= i < index)
+    }
+
+    invariant every place: Place {
+      pending.has(place)
+        == ((old pending).has(place)
+          or (place.y == y and first <= place.index < index and not (old is_reached)[place.index]))
+    }
+
     if not is_reached[index] {
       is_reached[index] = true
       pending.push(Place { y, index })
