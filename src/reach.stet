@@ -175,8 +175,8 @@ pub fn Reach.route_from(self, start: Cell) -> List<Cell> {
   require @has(start)
   claim result.size > 0 and result[0] == start
   claim every cell in result { @walkable.marks(cell.x, cell.y) }
-  tested claim every i in 1..result.size { are_neighbors(result[i - 1], result[i]) }
-  tested claim @is_entrance(result[result.size - 1])
+  claim every i in 1..result.size { are_neighbors(result[i - 1], result[i]) }
+  claim @is_entrance(result[result.size - 1])
 
   // Distances from the whole street would be slow to find. Only the entrances nearest to the start
   // can end a shortest walk, and there's usually just one.
@@ -186,10 +186,16 @@ pub fn Reach.route_from(self, start: Cell) -> List<Cell> {
     ends = nearest(@walkable, start, frontage.filter(cell => @is_open(cell)))
   }
 
+  prove every end in ends { @frontage.marks(end.x, end.y) and @is_open(end) }
   inward = Distances(@walkable, ends, [start])
 
   var route: List<Cell> = [start], cell = start
   for steps in reverse 0..inward.least {
+    invariant route.size > 0 and route[0] == start and route[route.size - 1] == cell
+    invariant every i in 1..route.size { are_neighbors(route[i - 1], route[i]) }
+    invariant every each in route { @walkable.marks(each.x, each.y) }
+    invariant steps > 0 or ends.has(cell)
+
     cell = neighbors(cell).first_where(next => inward.to(next) == steps)
       else panic("a reached cell has a neighbor that's nearer to an entrance")
     route.push(cell)
@@ -200,6 +206,8 @@ pub fn Reach.route_from(self, start: Cell) -> List<Cell> {
 
 // The goals that are the fewest steps from the start.
 fn nearest(walkable: Grid, start: Cell, goals: [Cell]) -> List<Cell> {
+  claim every cell in result { goals.has(cell) }
+
   outward = Distances(walkable, [start], goals)
   goals.filter(cell => outward.to(cell) == outward.least)
 }
@@ -217,15 +225,29 @@ type Distances {
   inlets: List<Inlet>,
   last_inlets: List<u32?>,
   least: Int,  // The steps to the nearest goal. Greater distances may be too great, or missing.
+  starts: ProofOnly<List<Cell>>,
+  owners: ProofOnly<List<Int>>,  // The position of each inlet's run.
 }
+  claim are_chained(@inlets, @last_inlets, @owners)
+  // Only a start is no steps away.
+  claim every at, inlet in @inlets {
+    inlet.steps > 0 or at >= @owners.size or is_start(@starts, @walkable, @owners[at], inlet.x)
+  }
 
 // The goals have to be in order of their rows.
 fn Distances.new(walkable: Grid, starts: [Cell], goals: [Cell]) -> Distances {
+  claim result.walkable == walkable and result.starts == starts and result.least >= 0
+  claim if result.least == 0 {
+    any goal in goals { starts.has(goal) }
+  }
+
   var found = Distances {
     walkable,
     inlets: [],
     last_inlets: List.filled(walkable.runs.size, none),
     least: Int.max_value(),
+    starts: proof_only(starts),
+    owners: proof_only([]),
   }
 
   var arrivals = Heap.of(
@@ -237,6 +259,13 @@ fn Distances.new(walkable: Grid, starts: [Cell], goals: [Cell]) -> Distances {
   )
 
   while arrivals.pop(is_sooner) is some(arrival) and arrival.steps <= found.least {
+    invariant found.walkable == walkable and found.starts == starts and found.least >= 0
+    invariant if found.least == 0 {
+      any goal in goals { starts.has(goal) }
+    }
+
+    invariant every each in arrivals.items() { is_from_start(each, starts, walkable) }
+
     Arrival { place, x, steps } = arrival
     if found.along(place.index, x) <= steps { continue }
     found.inlets.push(Inlet {
@@ -246,10 +275,16 @@ fn Distances.new(walkable: Grid, starts: [Cell], goals: [Cell]) -> Distances {
     })
 
     found.last_inlets[place.index] = u32(found.inlets.size - 1)
+    found.owners = proof_only(found.owners + [place.index])
 
     run = walkable.runs[place.index]
     for goal in goals[goals.partition_point(cell => cell.y < place.y)..] {
-      if goal.y > place.y { break }
+      invariant found.least >= 0
+      invariant if found.least == 0 {
+        any each in goals { starts.has(each) }
+      }
+
+      if goal.y != place.y { break }
       if run.from <= goal.x < run.to { found.least = min(found.least, steps + (goal.x - x).abs()) }
     }
 
@@ -273,8 +308,13 @@ inline fn is_sooner(first: Arrival, second: Arrival) -> Bool { first.steps < sec
 
 // The steps to column x of a run, or the largest Int if no walk has come into it.
 inline fn Distances.along(self, index: Int, x: Int) -> Int {
+  claim if result == 0 { is_start(@starts, @walkable, index, x) }
+
   var fewest = Int.max_value(), next = @last_inlets[index]
   while next is some(at) {
+    invariant is_inlet_of(next, index, @owners)
+    invariant if fewest == 0 { is_start(@starts, @walkable, index, x) }
+
     inlet = @inlets[at]
     fewest = min(fewest, inlet.steps + (x - inlet.x).abs())
     next = inlet.earlier
@@ -283,4 +323,9 @@ inline fn Distances.along(self, index: Int, x: Int) -> Int {
   fewest
 }
 
-fn Distances.to(self, cell: Cell) -> Int? { @along(try @walkable.run_at(cell), cell.x) }
+fn Distances.to(self, cell: Cell) -> Int? {
+  claim if result is not none { @walkable.marks(cell.x, cell.y) }
+  claim if result == 0 { @starts.has(cell) }
+
+  @along(try @walkable.run_at(cell), cell.x)
+}

@@ -187,3 +187,26 @@ proof fn has_every_walk(walkable: Grid, is_reached: [Bool]) {
     }
   }
 }
+
+spec fn is_inlet_of(link: u32?, index: Int, owners: [Int]) -> Bool {
+  if link is some(at) { at < owners.size and owners[at] == index } else { true }
+}
+
+// Following the links from a run's last inlet only leads to that run's own.
+spec fn are_chained(inlets: [Inlet], last_inlets: [u32?], owners: [Int]) -> Bool {
+  owners.size == inlets.size
+    and (every index, last in last_inlets { is_inlet_of(last, index, owners) })
+    and every at, inlet in inlets { is_inlet_of(inlet.earlier, owners[at], owners) }
+}
+
+spec fn is_start(starts: [Cell], walkable: Grid, index: Int, x: Int) -> Bool {
+  any start in starts { start.x == x and walkable.has_run(start.y, index) }
+}
+
+spec fn is_from_start(arrival: Arrival, starts: [Cell], walkable: Grid) -> Bool {
+  Arrival { place, x, steps } = arrival
+  steps > 0
+    or (steps == 0
+      and walkable.has_run(place.y, place.index)
+      and starts.has(Cell { x, y: place.y }))
+}
