@@ -20,7 +20,7 @@
 2. I can walk from the street to my cottage on a clear path of the width that I asked for.
 3. No side of my cottage is shorter or longer than my limits.
 4. No larger cottage fits at the same rotations: its area in cells is the old search's best.
-5. If the two searches disagree, I'm told so, and no site is proposed.
+5. If the two searches disagree, or a site fails its final check, I'm told so, and no site is proposed.
 
 ## Other rules that a user would notice
 

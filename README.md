@@ -18,7 +18,7 @@ default, each at a different rotation. `--no-confirm` skips the old search, and 
 that can't be among those shown.
 
 It exits with 0 if it found a site, 1 if none fits, 2 for bad input, 3 if the drawing or the report
-couldn't be written, and 4 if the two searches disagree.
+couldn't be written, and 4 if the two searches disagree or a site fails its final check.
 
 ## The yard file
 

@@ -59,6 +59,10 @@ fn run(options: Options) -> Exit {
         exit: :disagreement,
         message: "at {at.degrees}° the sweep found {at.swept} cells, but the old search {at.searched}",
       }
+      survey.FailedInspection(at) => Failure {
+        exit: :disagreement,
+        message: "at {at.degrees}° the site failed its final check: {at.fault.message}",
+      }
     }
   }
 

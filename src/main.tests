@@ -1,6 +1,6 @@
 // These tests run the real main, and the real C module, on a simulated machine.
 import server/scenarios { CommandResult, read_file, run_command, start_command }
-import ./grid { Rect }
+import ./grid { Grid, Rect }
 import ./old_module { OldModule }
 import ./samples { yard_file }
 
@@ -98,6 +98,19 @@ test "no site is proposed if the searches disagree" with scenarios {
       exit_code: 4,
       stderr: "cottage: at 0° the sweep found 1152 cells, but the old search 1200\n",
     }
+  })
+}
+
+test "no site is proposed on ground that was wrongly marked, though both searches agree"
+    with scenarios {
+  with_yard(roomy.replace("[0, 45]", "[0]"), () => {
+    OldModule.mark.answer_next(Grid.filled_by(40, 80, cell => cell.y >= 47))
+    expect run_command("yard sites.svg") == CommandResult {
+      exit_code: 4,
+      stderr: "cottage: at 0° the site failed its final check: it doesn't keep its clearances\n",
+    }
+
+    expect read_file("sites.svg") is none
   })
 }
 

@@ -5,6 +5,7 @@ import ./frame { Frame }
 import ./geometry { Point, Segment }
 import ./grid { Grid, Rect }
 import ./ground
+import ./inspection
 import ./old_module { OldModule }
 import ./reach { Reach }
 import ./request { Length, Request, float }
@@ -13,6 +14,16 @@ import ./sweep
 
 // The path leads from the street to the cottage's wall.
 pub data Site { rect: Rect, width: Length, depth: Length, path: List<Segment> }
+
+// The rules for a site, apart from those about the grid's cells.
+pub spec fn Site.keeps_rules(self, request: Request, frame: Frame) -> Bool {
+  @width.units == @rect.width * request.cell.units
+    and @depth.units == @rect.height * request.cell.units
+    and request.sides.min <= @width <= request.sides.max
+    and request.sides.min <= @depth <= request.sides.max
+    and inspection.has_room(request.yard, frame, @rect)
+    and inspection.has_path(request.yard, frame, @rect, @path, float(request.path_width))
+}
 
 // What was found at one rotation. `served` has the buildable cells that a footpath gets near.
 pub data Survey { frame: Frame, buildable: Grid, served: Grid, site: Site? }
@@ -28,6 +39,14 @@ pub data Findings {
 
 // The sweep and the old search found different areas, in cells. Only a bug can cause this.
 pub data Disagreement { degrees: F64, swept: Int, searched: Int }
+
+// A finished site breaks a rule on the plan. Only a bug can cause this too.
+pub data FailedInspection { degrees: F64, fault: Fault }
+
+pub table Fault | message: Str {
+  no_room       | "it doesn't keep its clearances"
+  no_path       | "its path isn't clear from the street to the wall"
+}
 
 // How a rotation ranks. `order` is its position in the request, which settles a tie.
 data Rank { cells: Int, order: Int }
@@ -150,18 +169,18 @@ fn at_rotation(request: Request, order: Int, frame: Frame, confirms: Bool) -> Pl
 fn site_at(rect: Rect, request: Request, frame: Frame, reach: Reach) -> Site {
   require request.limits.shortest <= rect.width <= request.limits.longest
   require request.limits.shortest <= rect.height <= request.limits.longest
-  claim result.rect == rect
-    and result.width.units == rect.width * request.cell.units
-    and result.depth.units == rect.height * request.cell.units
-    and request.sides.min <= result.width <= request.sides.max
-    and request.sides.min <= result.depth <= request.sides.max
+  claim if succeeds { result.rect == rect and result.keeps_rules(request, frame) }
 
-  Site {
-    rect,
-    width: request.cell * rect.width,
-    depth: request.cell * rect.height,
-    path: path_to(rect, request, frame, reach),
+  if not inspection.has_room(request.yard, frame, rect) {
+    fail FailedInspection { degrees: frame.degrees, fault: :no_room }
   }
+
+  path = path_to(rect, request, frame, reach)
+  if not inspection.has_path(request.yard, frame, rect, path, float(request.path_width)) {
+    fail FailedInspection { degrees: frame.degrees, fault: :no_path }
+  }
+
+  Site { rect, width: request.cell * rect.width, depth: request.cell * rect.height, path }
 }
 
 fn path_to(cottage: Rect, request: Request, frame: Frame, reach: Reach) -> List<Segment> {

@@ -87,6 +87,24 @@ test "any yard's findings are the plain version's" (seed: u32, count: u8, confir
   expect_the_plain_findings(request.parse(any_file(seed)), 1 + count % 4, confirms)
 }
 
+test "a site passes its inspection at any scale, even right on the street" {
+  scale = each(0.004, 1.0, 4e6)
+  (side, cell) = ((5.0 * scale).to_fixed(3), (0.25 * scale).to_fixed(3))
+  (x, y) = (4.0 * scale, 3.0 * scale)
+  found = best(
+    request.parse(
+      yard_file("""
+        "lot": [[0, 0], [{x}, {y}], [{x - y}, {x + y}], [{-y}, {x}]], "cell": {cell},
+        "sides": \{"min": {(3.0 * scale).to_fixed(3)}, "max": {side}}
+        """)
+        .replace(`"path_width": 1`, "\"path_width\": {cell}")
+    ),
+    9,
+  )
+
+  expect found.surveys[0].cells() == 400 and found.surveys.size == 7
+}
+
 fn random_request(seed: u32, degrees: u8, path_width: Length) -> Request {
   request.parse(file_of(random_yard(seed), """
     "sides": \{"min": {path_width + 0.8}, "max": 7}, "path_width": {path_width},

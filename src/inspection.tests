@@ -1,0 +1,61 @@
+import ./samples { at, bare_yard, box }
+import ./yard { Tree }
+
+// The street is along the bottom, and the cottage stands from (4, 10) to (8, 14).
+const empty_yard = bare_yard(box(0.0, 0.0, 12.0, 20.0))
+const cottage = Rect { x: 4, y: 10, width: 4, height: 4 }
+
+fn upright() -> Frame { Frame.around(empty_yard.lot(), 0.0, 1.0) }
+
+fn fits(yard: Yard) -> Bool { has_room(yard, upright(), cottage) }
+
+fn with_tree(place: Point, radius: F64, clearance: F64) -> Yard {
+  Yard { ..empty_yard, trees: [Tree { at: place, radius, clearance }] }
+}
+
+test "a cottage may touch each clearance, but not overstep it" {
+  over = each(0.0, 0.0001)
+  house = box(0.0, 2.0, 9.0, 7.0)
+  yard = each(
+    Yard { ..empty_yard, street_clearance: 10.0 + over },
+    Yard { ..empty_yard, boundary_clearance: 4.0 + over },
+    Yard { ..empty_yard, house, house_clearance: 3.0 + over },
+    Yard { ..empty_yard, house: box(0.0, 2.0, 9.0, 10.0 + over) },
+    with_tree(at(11.0, 18.0), 2.0, 3.0 + over),
+  )
+
+  expect fits(yard) == (over == 0.0)
+}
+
+test "a cottage can't be off the lot, in the house, or around anything" {
+  expect not has_room(empty_yard, upright(), Rect { ..cottage, x: each(-9, -1, 9, 13) })
+  expect not fits(Yard { ..empty_yard, house: box(1.0, 1.0, 11.0, 19.0) })
+  expect not fits(Yard { ..empty_yard, house: box(5.0, 11.0, 6.0, 12.0) })
+  expect not fits(Yard { ..empty_yard, house: box(1.0, 11.0, 11.0, 12.0) })
+  expect not fits(with_tree(at(6.0, 12.0), 0.1, 0.0))
+}
+
+fn legs(points: [Point]) -> List<Segment> { outline(points).first_items(points.size - 1) }
+
+fn is_way_in(path: [Segment]) -> Bool {
+  yard = Yard { ..with_tree(at(11.0, 8.0), 0.5, 9.0), house: box(0.0, 2.0, 9.0, 7.0) }
+  has_path(yard, upright(), cottage, path, 1.0)
+}
+
+const good_path = legs([at(9.5, 0.0), at(9.5, 9.0), at(8.0, 11.0)])
+
+test "a path has to join up from the street to the wall" {
+  expect is_way_in(good_path)
+  expect not is_way_in([]) and not is_way_in(good_path[..1]) and not is_way_in(good_path[1..])
+  expect not is_way_in([good_path[0], Segment { ..good_path[1], from: at(9.5, 9.1) }])
+  expect not is_way_in([good_path[0], Segment { ..good_path[1], to: at(each(7.9, 8.1), 11.0) }])
+}
+
+test "a path has to keep half its width from the house, a trunk and the boundary" {
+  expect is_way_in(legs([at(10.0, 0.0), at(10.0, 11.0), at(11.5, 11.0), at(8.0, 12.0)]))
+  for x in [5.0, 9.499, 10.001] {
+    expect not is_way_in(legs([at(x, 0.0), at(x, 9.0), at(8.0, 11.0)]))
+  }
+
+  expect not is_way_in(legs([at(10.0, 0.0), at(10.0, 11.0), at(11.501, 11.0), at(8.0, 12.0)]))
+}
