@@ -3,7 +3,7 @@ import cores
 import ./footpath
 import ./frame { Frame }
 import ./geometry { Point, Segment }
-import ./grid { Grid, Rect }
+import ./grid { Grid, Limits, Rect }
 import ./ground
 import ./inspection
 import ./old_module { OldModule }
@@ -150,20 +150,26 @@ fn at_rotation(request: Request, order: Int, frame: Frame, confirms: Bool) -> Pl
   reach = footpath.explore(request.yard, frame, float(request.path_width))
   served = ground.served(buildable, reach.cells, request.limits)
   rect = sweep.largest(served, request.limits)
-  if confirms {
-    searched = OldModule.search(served, request.limits)
-    if area(rect) != area(searched) {
-      fail Disagreement { degrees: frame.degrees, swept: area(rect), searched: area(searched) }
+  if confirms { confirm(area(rect), served, request.limits, frame) }
+
+  // This is confirmed too, so that ground can't be set aside without the report saying what it
+  // cost.
+  var cells_without_path = area(rect)
+  if served != buildable {
+    cells_without_path = sweep.most_cells(buildable, request.limits)
+    if confirms {
+      confirm(cells_without_path, buildable, request.limits, frame)
     }
   }
 
-  cells_without_path = if served == buildable {
-    area(rect)
-  } else {
-    sweep.most_cells(buildable, request.limits)
-  }
-
   Plot { order, frame, buildable, served, reach, rect, cells_without_path }
+}
+
+fn confirm(swept: Int, cells: Grid, limits: Limits, frame: Frame) {
+  searched = area(OldModule.search(cells, limits))
+  if searched != swept {
+    fail Disagreement { degrees: frame.degrees, swept, searched }
+  }
 }
 
 fn site_at(rect: Rect, request: Request, frame: Frame, reach: Reach) -> Site {

@@ -42,17 +42,48 @@ test "a disagreement at any rotation stops the search" {
   }
 }
 
-test "a smaller site in front wins if the way to the back is too narrow" {
-  findings = best(
-    request.parse(yard_file("""
-      "lot": [[0, 0], [10, 0], [10, 20], [0, 20]], "house": [[0, 4], [9.5, 4], [9.5, 12], [0, 12]],
-      "cell": 0.25, "rotations": [0], "sides": \{"min": 3, "max": 9}
-      """)),
-    1,
-  )
+fn with_a_narrow_way_back() -> Request {
+  request.parse(yard_file("""
+    "lot": [[0, 0], [10, 0], [10, 20], [0, 20]], "house": [[0, 4], [9.5, 4], [9.5, 12], [0, 12]],
+    "cell": 0.25, "rotations": [0], "sides": \{"min": 3, "max": 9}
+    """))
+}
 
+test "a smaller site in front wins if the way to the back is too narrow" {
+  findings = best(with_a_narrow_way_back(), 1)
   expect findings.surveys[0].site?.rect == Rect { x: 0, y: 0, width: 36, height: 16 }
   expect findings.cells_without_path == 36 * 32
+}
+
+test "the old search also confirms the room that there was before any ground was set aside" {
+  OldModule.search.answer_next(Rect { x: 0, y: 0, width: 36, height: 16 })
+  OldModule.search.answer_next(Rect { x: 0, y: 48, width: 36, height: 33 })
+  expect best(with_a_narrow_way_back(), 1) fails Disagreement { swept: 1152, searched: 1188, .. }
+}
+
+test "the old search's best on all of the marked ground is the site's area, or is reported" (
+  seed: u32,
+) {
+  wanted = request.parse(any_file(seed))
+  findings = best(wanted, 1, confirms: seed % 3 == 0)
+  var most = 0
+  for degrees in wanted.rotations {
+    frame = Frame.around(wanted.yard.lot(), degrees, float(wanted.cell))
+    found = OldModule.search(OldModule.mark(wanted.yard, frame), wanted.limits) else continue
+    most = max(most, found.area())
+
+    // A straight path with a cell to spare on each side is always found.
+    corners = frame.corners(found)
+    middle = Segment { from: corners[0], to: corners[2] }.point_at(0.5)
+    legs = wanted.yard.street.map(side => Segment { from: middle, to: side.nearest(middle) })
+    if legs.any(
+      leg => footpath.is_clear(wanted.yard, leg, float(wanted.path_width + wanted.cell * 2))
+    ) {
+      expect findings.surveys[0].cells() >= found.area()
+    }
+  }
+
+  expect findings.cells_without_path == most
 }
 
 const example: [u8] = embed "../examples/corner.json"
