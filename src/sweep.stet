@@ -186,37 +186,138 @@ fn grown_area(rect: Rect, ground: Grid, limits: Limits) -> Int {
 // be, so that the work stays in proportion to the rows.
 const max_look_back = 24
 
-// `sample` has one in every `pitch` of the ground's rows. This gives ranges of the ground's rows,
-// such that each rectangle with at least `wanted` cells is wholly in one of them. The last may run
-// past the ground's end.
+// Whether `sample` has one in every `pitch` of the ground's rows.
+pub spec fn is_sample(sample: Grid, ground: Grid, pitch: Int) -> Bool {
+  every y in 0..ground.rows() {
+    if y * pitch < ground.rows() { sample.runs_in(y) == ground.runs_in(y * pitch) }
+  }
+}
+
+// Whether each rectangle with at least `wanted` cells is wholly in one of these ranges of rows.
+pub spec fn has_every_rival(ranges: [Run], ground: Grid, wanted: Int, limits: Limits) -> Bool {
+  every rect: Rect {
+    if rect.fits(ground, limits) and rect.width * rect.height >= wanted {
+      has_stretch(ranges, rect.y, rect.y + rect.height)
+    }
+  }
+}
+
+// Ranges of the ground's rows, from a sample of them. The last may run past the ground's end.
 pub fn possible_rows(sample: Grid, pitch: Size, wanted: Int, limits: Limits) -> List<Run> {
   require 1 <= pitch <= least_side(wanted, limits)
+  claim every ground: Grid {
+    if is_sample(sample, ground, pitch) { has_every_rival(result, ground, wanted, limits) }
+  }
 
   least = least_side(wanted, limits)
   var ranges = List<Run>(), spans = Spans {}
-  for end in 1..=sample.rows() {
-    // One that covers the sample's rows from `first` up to `end` may reach nearly to the next ones.
-    var first = end - 1, lowest: Int? = none
-    spans.start(sample, first, least)
-    while spans.widest() is some(span) {
-      height = min((end - first + 1) * pitch - 1, limits.longest)
-      if height >= least and min(span.size(), limits.longest) * height >= wanted { lowest = first }
-      if first == 0 or (end - first) * pitch >= limits.longest { break }
-      if end - first == max_look_back {
-        lowest = end - limits.longest.ceil_div(pitch)
-        break
+  for end in 1..sample.rows() + 1 {
+    invariant every rect: Rect {
+      if is_rival(rect, sample, pitch, wanted, limits) and end_in_sample(rect, pitch) < end {
+        has_stretch(ranges, rect.y, rect.y + rect.height)
       }
-
-      first -= 1
-      spans.narrow(sample, first, least)
     }
 
-    if lowest is some(row) {
+    if lowest_start(sample, end, pitch, least, wanted, limits, edit spans) is some(row) {
+      prove every rect: Rect {
+        if is_rival(rect, sample, pitch, wanted, limits) and end_in_sample(rect, pitch) == end {
+          max((row - 1) * pitch + 1, 0) <= rect.y and rect.y + rect.height <= end * pitch
+        }
+      } by {
+        is_between_rows(rect, row, pitch)
+      }
+
       grid.add_run(edit ranges, max((row - 1) * pitch + 1, 0), end * pitch)
     }
   }
 
+  prove every ground: Grid {
+    if is_sample(sample, ground, pitch) { has_every_rival(ranges, ground, wanted, limits) }
+  } by {
+    prove every rect: Rect {
+      if rect.fits(ground, limits) and rect.width * rect.height >= wanted {
+        has_stretch(ranges, rect.y, rect.y + rect.height)
+      }
+    } by {
+      has_least_sides(rect, least, wanted, limits)
+      shows_in_sample(rect, ground, sample, pitch, wanted, limits)
+    }
+  }
+
   ranges
+}
+
+// Of the rectangles that are large enough, and whose rows in the sample stop just before `end`,
+// none has a row of it below this one.
+inline fn lowest_start(
+  sample: Grid,
+  end: Int,
+  pitch: Size,
+  least: Int,
+  wanted: Int,
+  limits: Limits,
+  edit spans: Spans,
+) -> Int? {
+  proved require 1 <= pitch <= least, is_least_side(least, wanted, limits)
+  claim every rect: Rect {
+    if is_rival(rect, sample, pitch, wanted, limits) and end_in_sample(rect, pitch) == end {
+      result is some(row) and row <= first_in_sample(rect, pitch)
+    }
+  }
+
+  proof rivals_in_sample(sample, pitch, least, wanted, limits)
+
+  // One that covers the sample's rows from `first` up to `end` may reach nearly to the next ones.
+  var first = end - 1, lowest: Int? = none
+  spans.start(sample, first, least)
+  while spans.widest() is some(span) {
+    invariant 0 <= first < end and are_spans(spans.runs, sample, first, end, least)
+    invariant every rect: Rect {
+      if is_rival(rect, sample, pitch, wanted, limits) and end_in_sample(rect, pitch) == end {
+        (first_in_sample(rect, pitch) <= first
+            and has_stretch(spans.runs, rect.x, rect.x + rect.width))
+          or (lowest is some(row)
+            and row <= first_in_sample(rect, pitch)
+            and first < first_in_sample(rect, pitch))
+      }
+    }
+
+    height = min((end - first + 1) * pitch - 1, limits.longest)
+    width = min(span.size(), limits.longest)
+    prove every rect: Rect {
+      if is_rival(rect, sample, pitch, wanted, limits) and end_in_sample(rect, pitch) == end {
+        if first_in_sample(rect, pitch) == first {
+          height >= least and width * height >= wanted
+        } else {
+          first_in_sample(rect, pitch) > first or (end - first) * pitch < limits.longest
+        }
+      }
+    } by {
+      spans_its_rows(rect, first, pitch)
+      if first_in_sample(rect, pitch) == first {
+        prove rect.width <= width and rect.height <= height
+      }
+    }
+
+    if height >= least and width * height >= wanted { lowest = first }
+    if first == 0 or (end - first) * pitch >= limits.longest { break }
+    if end - first == max_look_back {
+      prove every rect: Rect {
+        if rect.is_within(limits) and end_in_sample(rect, pitch) == end {
+          end - limits.longest.ceil_div(pitch) <= first_in_sample(rect, pitch)
+        }
+      } by {
+        spans_its_rows(rect, end - limits.longest.ceil_div(pitch), pitch)
+      }
+
+      return end - limits.longest.ceil_div(pitch)
+    }
+
+    first -= 1
+    spans.narrow(sample, first, least)
+  }
+
+  lowest
 }
 
 // How many marked cells each column has in a run that stops just before row `end`, up to `tallest`.

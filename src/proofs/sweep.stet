@@ -254,3 +254,82 @@ spec fn lowest(heights: [Size], from: Int, to: Int) -> Int {
 spec fn lowest_of(rect: Rect, heights: [Size]) -> Int {
   lowest(heights, rect.x, rect.x + rect.width)
 }
+
+// The first of a sample's rows that's at or above the ground's row y.
+spec fn row_in_sample(y: Int, pitch: Int) -> Int {
+  opaque
+
+  claim if pitch > 0 { (result - 1) * pitch < y <= result * pitch }
+
+  if pitch <= 0 { 0 } else if y > 0 { (y - 1) / pitch + 1 } else { -(-y / pitch) }
+}
+
+spec fn first_in_sample(rect: Rect, pitch: Int) -> Int { row_in_sample(rect.y, pitch) }
+spec fn end_in_sample(rect: Rect, pitch: Int) -> Int { row_in_sample(rect.y + rect.height, pitch) }
+
+// A rectangle that's large enough, and that the sample doesn't rule out.
+spec fn is_rival(rect: Rect, sample: Grid, pitch: Int, wanted: Int, limits: Limits) -> Bool {
+  rect.is_within(limits)
+    and rect.width * rect.height >= wanted
+    and rect.y >= 0
+    and 0 <= first_in_sample(rect, pitch) < end_in_sample(rect, pitch) <= sample.rows()
+    and sample.has_block(
+      rect.x,
+      rect.x + rect.width,
+      first_in_sample(rect, pitch),
+      end_in_sample(rect, pitch),
+    )
+}
+
+proof fn shows_in_sample(
+  rect: Rect,
+  ground: Grid,
+  sample: Grid,
+  pitch: Int,
+  wanted: Int,
+  limits: Limits,
+) {
+  require is_sample(sample, ground, pitch), 1 <= pitch <= rect.height
+  require rect.fits(ground, limits), rect.width * rect.height >= wanted
+  claim is_rival(rect, sample, pitch, wanted, limits)
+
+  grid.is_on_by_runs(rect, ground)
+  (first, end) = (first_in_sample(rect, pitch), end_in_sample(rect, pitch))
+  prove has_stretch(ground.runs_in(rect.y), rect.x, rect.x + rect.width)
+  prove 0 <= first < end
+  prove every y in first..end { has_stretch(sample.runs_in(y), rect.x, rect.x + rect.width) } by {
+    prove has_row(rect, y * pitch) and y <= y * pitch
+    prove has_stretch(ground.runs_in(y * pitch), rect.x, rect.x + rect.width)
+  }
+
+  prove has_stretch(sample.runs_in(end - 1), rect.x, rect.x + rect.width)
+}
+
+proof fn rivals_in_sample(sample: Grid, pitch: Int, least: Int, wanted: Int, limits: Limits) {
+  require is_least_side(least, wanted, limits)
+  claim every rect: Rect {
+    if is_rival(rect, sample, pitch, wanted, limits) {
+      rect.width >= least
+        and rect.height >= least
+        and 0 <= rect.x
+        and rect.x + rect.width <= sample.columns
+    }
+  } by {
+    has_least_sides(rect, least, wanted, limits)
+    prove has_stretch(sample.runs_in(first_in_sample(rect, pitch)), rect.x, rect.x + rect.width)
+  }
+}
+
+proof fn is_between_rows(rect: Rect, row: Int, pitch: Int) {
+  require pitch >= 1, row <= first_in_sample(rect, pitch)
+  claim (row - 1) * pitch < rect.y and rect.y + rect.height <= end_in_sample(rect, pitch) * pitch
+}
+
+// How tall a rectangle is, by which of the sample's rows it has.
+proof fn spans_its_rows(rect: Rect, first: Int, pitch: Int) {
+  require pitch >= 1
+
+  spec rows = end_in_sample(rect, pitch) - first
+  claim if first_in_sample(rect, pitch) == first { rect.height < (rows + 1) * pitch }
+  claim if first_in_sample(rect, pitch) < first { rect.height > rows * pitch }
+}
