@@ -17,7 +17,7 @@ pub data Frame {
   cell: F64,
   columns: Size,
   rows: Size,
-}
+} where columns <= max_cells and rows <= max_cells
 
 // The smallest grid at this rotation that covers the lot.
 pub fn Frame.around(lot: [Segment], degrees: F64, cell: F64) -> Frame {

@@ -474,3 +474,17 @@ pub proof fn is_on_by_runs(rect: Rect, grid: Grid) {
     }
   }
 }
+
+pub proof fn rects_are_inside(grid: Grid, limits: Limits) {
+  claim every rect: Rect {
+    if rect.fits(grid, limits) {
+      0 <= rect.x
+        and rect.x + rect.width <= grid.columns
+        and 0 <= rect.y
+        and rect.y + rect.height <= grid.rows()
+    }
+  } by {
+    prove grid.marks(rect.x, rect.y)
+      and grid.marks(rect.x + rect.width - 1, rect.y + rect.height - 1)
+  }
+}

@@ -20,3 +20,24 @@ pub port OldModule {
   // covers only marked cells.
   search(ground: Grid, limits: Limits) readonly -> Rect?
 }
+
+pub spec fn Part.is_of(self, ground: Grid, marked: Grid) -> Bool {
+  every y in 0..@rows { marked.runs_in(y) == ground.runs_in(@first_row + y * @pitch) }
+}
+
+// Whether all that the module has said about this frame, whole or in parts, agrees with `ground`.
+// Nothing is proved of C, so this is the condition of each claim about all of the rotations.
+pub spec fn marks_as(yard: Yard, frame: Frame, ground: Grid) -> Bool {
+  ground.columns == frame.columns
+    and ground.rows() == frame.rows
+    and (every OldModule.mark(asked, turned) returned marked {
+      if identical(asked, yard) and identical(turned, frame) { marked == ground }
+    })
+    and every OldModule.mark_parts(asked, parts) returned marked {
+      every i in 0..min(parts.size, marked.size) {
+        if identical(asked, yard) and identical(parts[i].frame, frame) {
+          parts[i].is_of(ground, marked[i])
+        }
+      }
+    }
+}

@@ -73,6 +73,26 @@ test "the marking is the plain one's" (seed: u32) {
   expect plain(OldModule.mark(yard, frame)) == PlainModule.mark(yard, frame)
 }
 
+// The proofs about all of the rotations take this for granted, as `marks_as`.
+test "a frame's rows are marked the same, whole or in parts, and whatever was asked before" (
+  seed: u32,
+) {
+  var rng = random.new(u64(seed))
+  yard = any_yard(seed)
+  parts = List.filled_by(1 + rng.below(8), _ => {
+    frame = Frame.around(yard.lot(), any_degrees(edit rng), [0.1, 0.25, 0.5][rng.below(3)])
+    (first_row, pitch) = (rng.below(2) * rng.below(frame.rows), 1 + rng.below(2) * rng.below(20))
+    Part { frame, first_row, rows: rng.below((frame.rows - first_row).ceil_div(pitch) + 1), pitch }
+  })
+
+  for i, marked in OldModule.mark_parts(yard, parts) {
+    Part { frame, first_row, rows, pitch } = parts[i]
+    whole = OldModule.mark(yard, frame)
+    for y in 0..rows { expect marked.row(y) == whole.row(first_row + y * pitch) }
+    expect OldModule.mark(yard, frame) == whole
+  }
+}
+
 test "a clearance that ends within rounding of a cell's edge is judged as the plain marking does" {
   clearance = 1.0 + 1e-6 + 1e-13 * F64(each(-12..=12))
   tree = Tree { at: at(6.0, 6.0), radius: 0.0, clearance }
