@@ -40,6 +40,21 @@ pub fn served(buildable: Grid, reached: Grid, limits: Limits) -> Grid {
   in_both(buildable, spread_along_columns(spread_along_rows(reached, radius), radius))
 }
 
+// Whether a path gets near to each of the rectangle's cells.
+pub spec fn is_all_near(rect: Rect, reached: Grid, limits: Limits) -> Bool {
+  every x in rect.x..rect.x + rect.width {
+    every y in rect.y..rect.y + rect.height { is_near(reached, x, y, (limits.shortest - 1) / 2) }
+  }
+}
+
+// Setting ground aside costs no cottage that a path gets near, and adds none.
+pub proof fn keeps_good_ground(kept: Grid, buildable: Grid, reached: Grid, limits: Limits) {
+  require is_served(kept, buildable, reached, limits)
+  claim every rect: Rect {
+    rect.fits(kept, limits) == (rect.fits(buildable, limits) and is_all_near(rect, reached, limits))
+  }
+}
+
 // No cottage is left without a path.
 pub proof fn every_site_is_entered(
   kept: Grid,

@@ -6,17 +6,20 @@ import ./geometry { Point, Segment }
 import ./grid { Grid, Limits, Rect }
 import ./ground
 import ./inspection
-import ./old_module { OldModule }
+import ./old_module { OldModule, marks_as }
 import ./reach { Reach }
 import ./request { Length, Request, float }
 import ./screen
-import ./sweep
+import ./sweep { is_bound }
+
+part proofs/survey
 
 // The path leads from the street to the cottage's wall.
 pub data Site { rect: Rect, width: Length, depth: Length, path: List<Segment> }
 
 // The rules for a site, apart from those about the grid's cells.
 pub spec fn Site.keeps_rules(self, request: Request, frame: Frame) -> Bool {
+  opaque
   @width.units == @rect.width * request.cell.units
     and @depth.units == @rect.height * request.cell.units
     and request.sides.min <= @width <= request.sides.max
@@ -28,6 +31,20 @@ pub spec fn Site.keeps_rules(self, request: Request, frame: Frame) -> Bool {
 // What was found at one rotation. `served` has the buildable cells that a footpath gets near.
 pub data Survey { frame: Frame, buildable: Grid, served: Grid, site: Site? }
 
+// The site is on ground that's buildable, and none that's served has room for a larger one.
+pub spec fn Survey.keeps_rules(self, request: Request) -> Bool {
+  is_bound(cells_in(@site?.rect), @served, request.limits)
+    and if @site is some(site) {
+      site.rect.fits(@buildable, request.limits) and site.keeps_rules(request, @frame)
+    } else {
+      true
+    }
+}
+
+pub spec fn cells_in(rect: Rect?) -> Int {
+  if rect is some(it) { it.width * it.height } else { 0 }
+}
+
 pub data Findings {
   // Those with the largest sites, best first, and the earlier rotation on a tie. If there's no
   // site at all, this has just the first survey, which can still be drawn.
@@ -35,6 +52,42 @@ pub data Findings {
   // The largest area that would fit if no footpath were needed.
   cells_without_path: Int,
   is_confirmed: Bool,
+}
+
+// There's something to show, and each survey keeps the rules, with the largest site first.
+pub spec fn Findings.keep_rules(self, request: Request) -> Bool {
+  @surveys.size > 0
+    and (every survey in @surveys { survey.keeps_rules(request) })
+    and every i in 1..@surveys.size {
+      cells_in(@surveys[i - 1].site?.rect) >= cells_in(@surveys[i].site?.rect)
+    }
+}
+
+// Whether a site of this many cells is as large as any at this rotation that a path gets near, and
+// no rectangle there at all is larger than both it and `without_path`.
+pub spec fn is_unbeaten(cells: Int, without_path: Int, request: Request, frame: Frame) -> Bool {
+  every buildable: Grid {
+    if marks_as(request.yard, frame, buildable) {
+      is_bound(max(cells, without_path), buildable, request.limits)
+        and is_served_bound(cells, buildable, request, frame)
+    }
+  }
+}
+
+pub spec fn is_marked(buildable: Grid, request: Request, frame: Frame) -> Bool {
+  every marked: Grid {
+    if marks_as(request.yard, frame, marked) { buildable == marked }
+  }
+}
+
+pub spec fn is_served_bound(cells: Int, buildable: Grid, request: Request, frame: Frame) -> Bool {
+  every rect: Rect {
+    if rect.fits(buildable, request.limits)
+        and footpath.explore(request.yard, frame, float(request.path_width)) returns reach
+        and ground.is_all_near(rect, reach.cells, request.limits) {
+      rect.width * rect.height <= cells
+    }
+  }
 }
 
 // The sweep and the old search found different areas, in cells. Only a bug can cause this.
@@ -56,7 +109,7 @@ fn Rank.beats(self, other: Rank) -> Bool {
 }
 
 // A rotation that's been searched. Only those that are shown go on to get a footpath.
-data Plot {
+type Plot {
   order: Int,
   frame: Frame,
   buildable: Grid,
@@ -65,20 +118,46 @@ data Plot {
   rect: Rect?,
   cells_without_path: Int,
 }
+  claim cells_in(@rect) >= 0
 
 fn Plot.rank(self) -> Rank { Rank { cells: area(@rect), order: @order } }
 
 // The best `count` plots so far, as `Findings` has them.
-type Podium { count: Int, plots: List<Plot> = [], cells_without_path: Int = 0 }
+type Podium {
+  count: Int,
+  plots: List<Plot> = [],
+  cells_without_path: Int = 0,
+  added: ProofOnly<List<Plot>> = proof_only([]),
+}
+  claim @count >= 1 and min(@added.size, 1) <= @plots.size <= @count
+  claim every j in 0..@plots.size {
+    every i in 0..j { cells_in(@plots[i].rect) >= cells_in(@plots[j].rect) }
+  }
+  // It has only plots that were added, and none of those beats its first.
+  claim every kept in @plots {
+    any plot in @added { identical(kept, plot) }
+  }
+  claim every plot in @added {
+    cells_in(plot.rect) <= most_cells(@plots) and plot.cells_without_path <= @cells_without_path
+  }
 
 fn Podium.add(edit self, take plot: Plot) {
+  claim @count == old @count and identical(@added, old @added + [plot])
+
+  @added = proof_only(@added + [plot])
   @cells_without_path = max(@cells_without_path, plot.cells_without_path)
-  @plots.insert(@plots.partition_point(other => other.rank().beats(plot.rank())), plot)
+  rank = plot.rank()
+  at = @plots.find_where(other => not other.rank().beats(rank)) else @plots.size
+  prove every i in 0..at { cells_in(@plots[i].rect) >= rank.cells }
+  prove every i in at..@plots.size { cells_in(@plots[i].rect) <= rank.cells }
+  @plots.insert(at, plot)
   @plots.truncate(@plots.count(other => other.rect is not none).clamp(1, @count))
 }
 
 // A rotation with no site is only shown if it's the first, and no other has one.
 fn Podium.has_place_for(self, rank: Rank) -> Bool {
+  claim result or rank.cells <= most_cells(@plots)
+
   last = @plots.last() else return true
   rank.beats(last.rank()) or (rank.cells > 0 and @plots.size < @count)
 }
@@ -86,33 +165,103 @@ fn Podium.has_place_for(self, rank: Rank) -> Bool {
 // The old search confirms every rotation. Without it, those that can't be shown aren't searched.
 pub fn best(request: Request, count: Int, confirms: Bool = true) -> Findings {
   require count >= 1
+  claim if succeeds { result.keep_rules(request) and result.surveys.size <= count }
 
-  lot = request.yard.lot()
-  frames = request.rotations.map(degrees => Frame.around(lot, degrees, float(request.cell)))
+  // Each survey's buildable cells are the ones that the C module marked.
+  claim if succeeds {
+    every survey in result.surveys { is_marked(survey.buildable, request, survey.frame) }
+  }
+
+  // The first site is the best of all the rotations, even those that weren't searched.
+  claim if succeeds {
+    every degrees in request.rotations {
+      if frame_at(request, degrees) returns frame {
+        is_unbeaten(
+          cells_in(result.surveys[0].site?.rect),
+          result.cells_without_path,
+          request,
+          frame,
+        )
+      }
+    }
+  }
+
+  frames = request.rotations.map(degrees => frame_at(request, degrees))
+  findings_of(rank_rotations(request, frames, count, confirms), request, confirms)
+}
+
+pub fn frame_at(request: Request, degrees: F64) -> Frame {
+  Frame.around(request.yard.lot(), degrees, float(request.cell))
+}
+
+fn rank_rotations(request: Request, frames: [Frame], count: Int, confirms: Bool) -> Podium {
+  require count >= 1, frames.size > 0
+  claim if succeeds {
+    result.count == count and result.plots.size > 0 and result.is_sound(request)
+  }
+
+  claim if succeeds {
+    every frame in frames {
+      is_unbeaten(most_cells(result.plots), result.cells_without_path, request, frame)
+    }
+  }
 
   // The largest cottage that's allowed often fits at the first rotations, and then they win.
   searched = if confirms { frames.size } else { min(count, frames.size) }
-  var podium = search(Podium { count }, request, frames, List.filled_by(searched, i => i), confirms)
+  leaders = search(Podium { count }, request, frames, List.filled_by(searched, i => i), confirms)
 
-  known = podium.plots.map(plot => area(plot.rect))
+  known = leaders.plots.map(plot => area(plot.rect))
   bounds = screen.bounds(request.yard, frames[searched..], request.limits, known, count)
   ranks = List.filled_by(bounds.size, i => Rank { cells: bounds[i], order: searched + i })
-  for group in ranks.sorted_by(rank => -rank.cells).chunks(count) {
+  spec in_order = ranks
+  podium =
+    search_promising(leaders, request, frames, ranks.sorted_by(rank => -rank.cells), confirms)
+  prove every i in 0..frames.size {
+    is_unbeaten(most_cells(podium.plots), podium.cells_without_path, request, frames[i])
+  } by {
+    if i >= searched {
+      prove podium.settles(in_order[i - searched], frames)
+    } else {
+      prove podium.has_searched(i, frames)
+    }
+  }
+
+  podium
+}
+
+// Searches the rotations, most promising first, for as long as any could be shown.
+fn search_promising(
+  take leaders: Podium,
+  request: Request,
+  frames: [Frame],
+  ranks: [Rank],
+  confirms: Bool,
+) -> Podium {
+  proved require every j in 0..ranks.size {
+    every i in 0..j { ranks[i].cells >= ranks[j].cells }
+  }
+
+  claim if succeeds {
+    result.follows(leaders, request) and every rank in ranks { result.settles(rank, frames) }
+  }
+
+  var podium = leaders, done = 0
+  while done < ranks.size {
+    invariant podium.follows(old leaders, request)
+    invariant every i in 0..done { podium.settles(ranks[i], frames) }
+
+    group = ranks[done..].first_items(podium.count)
     orders = group.filter(rank => podium.has_place_for(rank)).map(rank => rank.order)
+    prove every i in done..done + group.size {
+      ranks[i].cells <= most_cells(podium.plots) or orders.has(ranks[i].order)
+    }
+
     if orders.is_empty() { break }
     podium = search(podium, request, frames, orders, confirms)
+    done += group.size
   }
 
-  Podium { plots, cells_without_path, .. } = take podium
-  sites =
-    cores.map(plots, plot => plot.rect.map(rect => site_at(rect, request, plot.frame, plot.reach)))
-  var surveys = List<Survey>()
-  for index, plot in take plots {
-    Plot { frame, buildable, served, .. } = take plot
-    surveys.push(Survey { frame, buildable, served, site: sites[index] })
-  }
-
-  Findings { surveys, cells_without_path, is_confirmed: confirms }
+  podium
 }
 
 // Searches these rotations on all cores. If the searches disagree at several, it reports the first.
@@ -123,28 +272,39 @@ fn search(
   orders: [Int],
   confirms: Bool,
 ) -> Podium {
-  cores.fold(
+  claim if succeeds { result.follows(podium, request) }
+  claim if succeeds {
+    every order in orders { result.has_searched(order, frames) }
+  }
+
+  spec before = podium
+  after = cores.fold(
     orders,
     :in_order,
     podium,
     order => at_rotation(request, order, frames[order], confirms),
     (edit so_far, take plot) => so_far.add(plot),
   )
+
+  spec first = before.added.size
+  prove after.count == before.count and after.added.size == first + orders.size
+  prove every i in 0..first { identical(after.added[i], before.added[i]) }
+  prove every i in 0..orders.size {
+    0 <= orders[i] < frames.size and identical(after.added[first + i].frame, frames[orders[i]])
+  }
+
+  prove every i in first..after.added.size { after.added[i].is_sound(request) }
+  after
 }
 
 fn at_rotation(request: Request, order: Int, frame: Frame, confirms: Bool) -> Plot {
-  claim if succeeds and result.rect is some(rect) { rect.fits(result.served, request.limits) }
-  claim if succeeds {
-    every other: Rect {
-      if other.fits(result.served, request.limits) { sweep.matches(result.rect, other) }
-    }
-  }
+  claim if succeeds { identical(result.frame, frame) and result.is_sound(request) }
 
-  claim if succeeds {
-    ground.is_served(result.served, result.buildable, result.reach.cells, request.limits)
+  // The old search agreed, both on the ground that's served and on all that's buildable.
+  claim if succeeds and confirms {
+    is_confirmed(cells_in(result.rect), result.served, request.limits)
+      and is_confirmed(result.cells_without_path, result.buildable, request.limits)
   }
-
-  claim if succeeds and result.rect is some(rect) { rect.is_on(result.buildable) }
 
   buildable = OldModule.mark(request.yard, frame)
   reach = footpath.explore(request.yard, frame, float(request.path_width))
@@ -162,10 +322,54 @@ fn at_rotation(request: Request, order: Int, frame: Frame, confirms: Bool) -> Pl
     }
   }
 
+  proof ground.keeps_good_ground(served, buildable, reach.cells, request.limits)
   Plot { order, frame, buildable, served, reach, rect, cells_without_path }
 }
 
+fn findings_of(take podium: Podium, request: Request, is_confirmed: Bool) -> Findings {
+  proved require podium.plots.size > 0, every plot in podium.plots { plot.keeps_rules(request) }
+  claim if succeeds {
+    result.keep_rules(request) and result.surveys.size <= podium.count
+  }
+
+  claim if succeeds {
+    every survey in result.surveys {
+      any plot in podium.plots {
+        identical(survey.frame, plot.frame) and survey.buildable == plot.buildable
+      }
+    }
+  }
+
+  claim if succeeds {
+    cells_in(result.surveys[0].site?.rect) == most_cells(podium.plots)
+      and result.cells_without_path == podium.cells_without_path
+  }
+
+  spec shown = podium.plots
+  Podium { plots, cells_without_path, .. } = take podium
+  sites = cores.map(plots, plot => site_of(plot, request))
+  var surveys = List<Survey>()
+  for index, plot in take plots {
+    invariant surveys.size == index
+    invariant every i in 0..index { is_survey_of(surveys[i], shown[i], request) }
+
+    Plot { frame, buildable, served, .. } = take plot
+    surveys.push(Survey { frame, buildable, served, site: sites[index] })
+  }
+
+  Findings { surveys, cells_without_path, is_confirmed }
+}
+
+fn site_of(plot: Plot, request: Request) -> Site? {
+  claim if succeeds { result?.rect == plot.rect }
+  claim if succeeds and result is some(site) { site.keeps_rules(request, plot.frame) }
+
+  site_at(try plot.rect, request, plot.frame, plot.reach)
+}
+
 fn confirm(swept: Int, cells: Grid, limits: Limits, frame: Frame) {
+  claim if succeeds { is_confirmed(swept, cells, limits) }
+
   searched = area(OldModule.search(cells, limits))
   if searched != swept {
     fail Disagreement { degrees: frame.degrees, swept, searched }
@@ -195,7 +399,11 @@ fn path_to(cottage: Rect, request: Request, frame: Frame, reach: Reach) -> List<
   footpath.up_to_wall(legs, cottage, frame)
 }
 
-fn area(rect: Rect?) -> Int { rect?.area() else 0 }
+fn area(rect: Rect?) -> Int {
+  claim result == cells_in(rect)
+
+  rect?.area() else 0
+}
 
 pub fn Survey.cells(self) -> Int { area(@site?.rect) }
 
