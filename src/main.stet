@@ -10,6 +10,19 @@ import ./report
 import ./request
 import ./survey
 
+// Only what a search returned is reported or drawn, so nothing is after a disagreement.
+claim before report.text(wanted, findings) {
+  findings.keep_rules(wanted) and any survey.best(asked) returned found {
+    identical(asked, wanted) and identical(found, findings)
+  }
+}
+
+claim before drawing.svg(wanted, surveys) {
+  any survey.best(asked) returned found {
+    identical(asked, wanted) and identical(found.surveys, surveys)
+  }
+}
+
 type Count = Int where it >= 1
 
 // Finds the largest rectangular cottage that fits a yard.

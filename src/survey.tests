@@ -42,6 +42,23 @@ test "a disagreement at any rotation stops the search" {
   }
 }
 
+test "each rotation is confirmed, even one that can't be shown" {
+  fields = turned_lot + `, "sides": {"min": 3, "max": 3}, "rotations": [40, 10, 20, 30]`
+  wrong = each(0..4)
+  for order in 0..4 {
+    OldModule.search.answer_next(Rect {
+      x: 0,
+      y: 0,
+      width: 12,
+      height: if order == wrong { 13 } else { 12 },
+    })
+
+    if order == wrong { break }
+  }
+
+  expect surveys(fields, 1) fails Disagreement { swept: 144, searched: 156, .. }
+}
+
 fn with_a_narrow_way_back() -> Request {
   request.parse(yard_file("""
     "lot": [[0, 0], [10, 0], [10, 20], [0, 20]], "house": [[0, 4], [9.5, 4], [9.5, 12], [0, 12]],
