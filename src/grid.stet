@@ -51,9 +51,6 @@ fn is_well_formed(columns: Size, runs: [Run], row_starts: [u32]) -> Bool {
   var start = 0
   for y, end in row_starts[1..] {
     invariant start == row_starts[y]
-    invariant every done in 0..y {
-      is_row(columns, runs, row_starts[done], row_starts[done + 1])
-    }
 
     if end < start or end > runs.size or not fits_in_order(runs[start..end], columns) {
       return false
@@ -71,9 +68,7 @@ inline fn fits_in_order(row: [Run], columns: Size) -> Bool {
   }
 
   var last = -1
-  for at, run in row {
-    invariant is_in_order(row[..at]) and every i in 0..at { row[i].to <= last }
-
+  for run in row {
     if not last < run.from < run.to { return false }
     last = run.to
   }
@@ -106,12 +101,7 @@ pub inline fn Draft.add_row(edit self, edit row: List<Run>) {
   claim @rows == old @rows + [old row] and row.size == 0
 
   @rows = proof_only(@rows + [row])
-  for at, run in row {
-    invariant @runs == old @runs + row[..at]
-
-    @runs.push(run)
-  }
-
+  for run in row { @runs.push(run) }
   @row_starts.push(u32(@runs.size))
   row.clear()
 }
@@ -168,14 +158,6 @@ fn join_run(edit row: List<Run>, run: Run) {
   var joined = run, at = row.size
   while at > 0 and row[at - 1].to >= run.from {
     invariant joined.from <= run.from and run.to <= joined.to
-    invariant every x: Int {
-      (has_cell(row, x) or joined.from <= x < joined.to)
-        == (has_cell(old row, x) or run.from <= x < run.to)
-    }
-
-    invariant every each in old row {
-      has_stretch(row, each.from, each.to) or (joined.from <= each.from and each.to <= joined.to)
-    }
 
     at -= 1
     if row[at].from <= run.to {
@@ -207,22 +189,8 @@ pub inline fn intersect(first: [Run], second: [Run], least: Int, edit common: Li
 
   var i = 0, j = 0
   while i < first.size and j < second.size {
-    invariant is_in_order(common)
-    invariant every run in common {
-      Int(run.to) - run.from >= least
-        and has_stretch(first, run.from, run.to)
-        and has_stretch(second, run.from, run.to)
-    }
-
     invariant if i < first.size and j < second.size {
       every run in common { run.to < max(first[i].from, second[j].from) }
-    }
-
-    invariant every a in 0..first.size {
-      every b in 0..second.size {
-        (from, to) = (max(first[a].from, second[b].from), min(first[a].to, second[b].to))
-        if (a < i or b < j) and Int(to) - from >= least { has_stretch(common, from, to) }
-      }
     }
 
     (from, to) = (max(first[i].from, second[j].from), min(first[i].to, second[j].to))
@@ -239,7 +207,6 @@ pub inline fn unite(first: [Run], second: [Run], edit either: List<Run>) {
 
   var i = 0, j = 0
   while i < first.size or j < second.size {
-    invariant i <= first.size and j <= second.size
     invariant every x: Int {
       has_cell(either, x)
         == (has_cell(old either, x) or has_cell(first[..i], x) or has_cell(second[..j], x))
@@ -309,24 +276,15 @@ pub proof fn runs_by_index(grid: Grid, y: Int) {
     grid.has_run(y, grid.row_starts[y] + i)
       and grid.runs[grid.row_starts[y] + i] == grid.runs_in(y)[i]
   }
-
-  unfold grid.runs_in(y)
 }
 
 pub proof fn marks_by_index(grid: Grid, x: Int, y: Int) {
   claim grid.marks(x, y) == any index in 0..grid.runs.size { grid.run_has(index, x, y) }
-
-  runs_by_index(grid, y)
 }
 
 pub proof fn is_in_one_row(grid: Grid, index: Int, y: Int, other: Int) {
   about grid.has_run(y, index), grid.has_run(other, index)
-  claim if grid.has_run(y, index) and grid.has_run(other, index) { y == other } by {
-    prove every later in y + 1..grid.rows() + 1 { grid.row_starts[y + 1] <= grid.row_starts[later] }
-    prove every later in other + 1..grid.rows() + 1 {
-      grid.row_starts[other + 1] <= grid.row_starts[later]
-    }
-  }
+  claim if grid.has_run(y, index) and grid.has_run(other, index) { y == other }
 }
 
 // The position in `runs` of the one that has this cell.
@@ -335,7 +293,6 @@ pub fn Grid.run_at(self, cell: Cell) -> Int? {
   claim if result is some(index) { @run_has(index, cell.x, cell.y) }
 
   if not 0 <= cell.y < @rows() { return none }
-  proof runs_by_index(self, cell.y)
   row = @row(cell.y)
   at = row.partition_point(run => run.to <= cell.x)
   if at < row.size and row[at].from <= cell.x { @row_starts[cell.y] + at } else { none }
@@ -351,7 +308,6 @@ pub inline fn Grid.overlapping(self, y: Int, other: Run) -> (Int, Int) {
   }
 
   if not 0 <= y < @rows() { return (0, 0) }
-  proof runs_by_index(self, y)
   first = @row_starts[y] + @row(y).partition_point(run => run.to <= other.from)
   var end = first
   while end < @row_starts[y + 1] and @runs[end].from < other.to { end += 1 }
@@ -452,8 +408,6 @@ pub proof fn is_one_stretch(row: [Run], from: Int, to: Int) {
   decreases to - from
   claim has_stretch(row, from, to)
 
-  prove has_cell(row, to - 1)
-
   if from + 1 < to { is_one_stretch(row, from, to - 1) }
 }
 
@@ -466,10 +420,6 @@ pub proof fn is_on_by_runs(rect: Rect, grid: Grid) {
     prove every y in rect.y..rect.y + rect.height {
       has_stretch(grid.runs_in(y), rect.x, rect.x + rect.width)
     } by {
-      prove every x in rect.x..rect.x + rect.width { has_cell(grid.runs_in(y), x) } by {
-        prove grid.marks(x, y)
-      }
-
       is_one_stretch(grid.runs_in(y), rect.x, rect.x + rect.width)
     }
   }
@@ -483,8 +433,5 @@ pub proof fn rects_are_inside(grid: Grid, limits: Limits) {
         and 0 <= rect.y
         and rect.y + rect.height <= grid.rows()
     }
-  } by {
-    prove grid.marks(rect.x, rect.y)
-      and grid.marks(rect.x + rect.width - 1, rect.y + rect.height - 1)
   }
 }

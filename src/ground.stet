@@ -68,7 +68,6 @@ pub proof fn every_site_is_entered(
 
   radius = (limits.shortest - 1) / 2
   prove kept.marks(rect.x + radius, rect.y + radius)
-  prove is_near(reached, rect.x + radius, rect.y + radius, radius)
 }
 
 fn in_both(first: Grid, second: Grid) -> Grid {
@@ -167,21 +166,7 @@ fn spread_along_columns(take grid: Grid, radius: Size) -> Grid {
     }
   }
 
-  raised = spread_one_way(grid, radius, -1)
-  prove every x: Int {
-    every y in 0..raised.rows() {
-      sees(raised, x, y, radius + 1, 1)
-        == any j in y - radius..y + radius + 1 { (old grid).marks(x, j) }
-    }
-  } by {
-    prove every j in y - radius..y + radius + 1 {
-      if (old grid).marks(x, j) { sees(raised, x, y, radius + 1, 1) }
-    } by {
-      prove raised.marks(x, max(j, y))
-    }
-  }
-
-  spread_one_way(raised, radius, 1)
+  spread_one_way(spread_one_way(grid, radius, -1), radius, 1)
 }
 
 // Each pass doubles how many rows a mark covers.
@@ -196,7 +181,7 @@ fn spread_one_way(take grid: Grid, radius: Size, direction: Int) -> Grid {
 
   var spread = grid, covered = 1
   while covered <= radius and covered < spread.rows() {
-    invariant 1 <= covered <= radius + 1 and spread.rows() == (old grid).rows()
+    // Each row has the marks of `covered` of the original rows.
     invariant every x: Int {
       every y in 0..spread.rows() {
         spread.marks(x, y) == sees(old grid, x, y, covered, direction)

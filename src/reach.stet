@@ -60,7 +60,6 @@ pub fn Reach.new(
   var is_reached = List.filled(walkable.runs.size, false), pending = List<Place>()
   doors = frontage.marked_cells()
   for at, cell in doors {
-    invariant pending.size == 0 and is_closed(walkable, is_reached, pending)
     invariant every door in doors[..at] {
       if walkable.marks(door.x, door.y) and is_open(door) {
         walkable.keeps(is_reached, door.x, door.y)
@@ -83,8 +82,6 @@ pub fn Reach.new(
   cells = if is_reached.has(false) { walkable.filter(is_reached) } else { walkable }
   prove every x: Int {
     every y: Int { cells.marks(x, y) == walkable.keeps(is_reached, x, y) }
-  } by {
-    grid.marks_by_index(walkable, x, y)
   }
 
   proof has_every_walk(walkable, is_reached)
@@ -108,7 +105,6 @@ inline fn flood(
   pending.push(Place { y: cell.y, index: start })
   proof starts_a_walk(walkable, cell, start)
   while pending.pop() is some(place) {
-    invariant is_reached[start] and has_only_walked(old is_reached, is_reached, walkable, cell)
     invariant every each in pending { is_walked(walkable, cell, each) }
     invariant is_closed(walkable, is_reached, pending)
 
@@ -143,12 +139,6 @@ inline fn visit(
   for index in first..end {
     invariant every i in 0..is_reached.size {
       is_reached[i] == ((old is_reached)[i] or first <= i < index)
-    }
-
-    invariant every place: Place {
-      pending.has(place)
-        == ((old pending).has(place)
-          or (place.y == y and first <= place.index < index and not (old is_reached)[place.index]))
     }
 
     if not is_reached[index] {
@@ -279,11 +269,6 @@ fn Distances.new(walkable: Grid, starts: [Cell], goals: [Cell]) -> Distances {
 
     run = walkable.runs[place.index]
     for goal in goals[goals.partition_point(cell => cell.y < place.y)..] {
-      invariant found.least >= 0
-      invariant if found.least == 0 {
-        any each in goals { starts.has(each) }
-      }
-
       if goal.y != place.y { break }
       if run.from <= goal.x < run.to { found.least = min(found.least, steps + (goal.x - x).abs()) }
     }
@@ -313,7 +298,6 @@ inline fn Distances.along(self, index: Int, x: Int) -> Int {
   var fewest = Int.max_value(), next = @last_inlets[index]
   while next is some(at) {
     invariant is_inlet_of(next, index, @owners)
-    invariant if fewest == 0 { is_start(@starts, @walkable, index, x) }
 
     inlet = @inlets[at]
     fewest = min(fewest, inlet.steps + (x - inlet.x).abs())

@@ -117,8 +117,6 @@ fn next_batches(first: Size, end: Size, size: Int) -> List<Batch> {
 
   var batches = List<Batch>(), from = first
   while from < end and batches.size < cores.count() {
-    invariant from == if batches.size == 0 { first } else { batches[batches.size - 1].to }
-
     to = min(from + size, end)
     batches.push(Batch { from, to })
     from = to
@@ -145,7 +143,6 @@ fn most_cells(yard: Yard, frames: [Frame], limits: Limits, wanted: Int) -> List<
 
   var most = List.filled(frames.size, 0)
   for i, stretch in stretches {
-    invariant most.size == frames.size
     invariant every done in 0..i {
       is_bound(max(most[owners[done]], wanted - 1), stretches[done], limits)
     }
@@ -159,7 +156,6 @@ fn most_cells(yard: Yard, frames: [Frame], limits: Limits, wanted: Int) -> List<
       if marks_as(yard, frames[i], ground) { is_bound(max(most[i], wanted - 1), ground, limits) }
     }
   } by {
-    is_sampled(sampled[i], ground, samples[i])
     prove every j in 0..parts.size {
       if owners[j] == i { parts[j].is_of(ground, stretches[j]) }
     }

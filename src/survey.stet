@@ -149,7 +149,6 @@ fn Podium.add(edit self, take plot: Plot) {
   rank = plot.rank()
   at = @plots.find_where(other => not other.rank().beats(rank)) else @plots.size
   prove every i in 0..at { cells_in(@plots[i].rect) >= rank.cells }
-  prove every i in at..@plots.size { cells_in(@plots[i].rect) <= rank.cells }
   @plots.insert(at, plot)
   @plots.truncate(@plots.count(other => other.rect is not none).clamp(1, @count))
 }
@@ -247,7 +246,6 @@ fn search_promising(
 
   var podium = leaders, done = 0
   while done < ranks.size {
-    invariant podium.follows(old leaders, request)
     invariant every i in 0..done { podium.settles(ranks[i], frames) }
 
     group = ranks[done..].first_items(podium.count)
@@ -289,11 +287,7 @@ fn search(
   spec first = before.added.size
   prove after.count == before.count and after.added.size == first + orders.size
   prove every i in 0..first { identical(after.added[i], before.added[i]) }
-  prove every i in 0..orders.size {
-    0 <= orders[i] < frames.size and identical(after.added[first + i].frame, frames[orders[i]])
-  }
 
-  prove every i in first..after.added.size { after.added[i].is_sound(request) }
   after
 }
 

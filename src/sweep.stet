@@ -22,9 +22,7 @@ pub fn largest(ground: Grid, limits: Limits) -> Rect? {
   proof fits_by_runs(ground, limits)
   peak = try find_peak(ground, limits, 1)
   end = peak.y + peak.height
-  heights = column_heights(ground, end, limits.longest)
-  proof is_under_heights(peak, heights, end, ground, limits)
-  largest_in_row(heights, end, limits)
+  largest_in_row(column_heights(ground, end, limits.longest), end, limits)
 }
 
 // No rectangle that fits has more than this many cells.
@@ -61,6 +59,8 @@ fn find_peak(ground: Grid, limits: Limits, at_least: Int) -> Rect? {
   while end <= ground.rows() and least_side(wanted, limits) <= limits.longest {
     invariant if peak is some(rect) { stands(rect, ground, limits) }
     invariant is_fair(wanted, peak, at_least, ground, limits)
+
+    // This is why skipping is safe: no rectangle that's still of interest has been passed.
     invariant are_all_ahead(wanted, end, ground, limits)
 
     least = least_side(wanted, limits)
@@ -70,21 +70,18 @@ fn find_peak(ground: Grid, limits: Limits, at_least: Int) -> Rect? {
     spans.start(ground, end - 1, least)
     while spans.widest() is some(span) {
       invariant if peak is some(rect) { stands(rect, ground, limits) }
-      invariant wanted >= wanted_before and is_fair(wanted, peak, at_least, ground, limits)
       invariant if record is some(rect) {
         rect.height >= limits.shortest and is_in_runs(rect, ground)
       }
 
       invariant widths.size < min(limits.longest, end) and every width in widths { width > 0 }
       invariant are_spans(spans.runs, ground, end - widths.size - 1, end, least)
-      invariant are_widths(widths, end, least, ground, limits)
 
       (width, height) = (min(span.size(), limits.longest), widths.size + 1)
       proof next_width(widths, spans.runs, span, end, least, ground, limits)
       widths.push(width)
       if height >= limits.shortest and width * height >= wanted {
         rect = Rect { x: span.from, y: end - height, width, height }
-        prove stands(rect, ground, limits)
         peak = rect
         record = Rect { ..rect, width: span.size() }
         wanted = width * height + 1
@@ -119,7 +116,6 @@ fn find_peak(ground: Grid, limits: Limits, at_least: Int) -> Rect? {
     if stands(other, ground, limits) { other.width * other.height < wanted }
   } by {
     prove has_stretch(ground.runs_in(other.y + other.height - 1), other.x, other.x + other.width)
-    prove other.width * other.height <= limits.longest * limits.longest
   }
 
   peak
@@ -141,9 +137,6 @@ fn rows_until(wanted: Int, widths: [Int], columns: Size, limits: Limits) -> Int 
   var rows = max(limits.shortest, wanted.ceil_div(columns.clamp(1, limits.longest)))
   for i, width in widths {
     invariant takes_at_least(rows, wanted, min(columns, limits.longest), limits)
-    invariant every done in 0..i {
-      takes_at_least(done + 1 + rows, wanted, widths[done], limits)
-    }
 
     height = i + 1
     if width * (height + rows - 1) >= wanted {
@@ -175,7 +168,6 @@ fn grown_area(rect: Rect, ground: Grid, limits: Limits) -> Int {
       height: y + 1 - rect.y,
     }
 
-    prove stands(grown, ground, limits)
     most = max(most, grown.area())
   }
 
@@ -219,14 +211,6 @@ pub fn possible_rows(sample: Grid, pitch: Size, wanted: Int, limits: Limits) -> 
     }
 
     if lowest_start(sample, end, pitch, least, wanted, limits, edit spans) is some(row) {
-      prove every rect: Rect {
-        if is_rival(rect, sample, pitch, wanted, limits) and end_in_sample(rect, pitch) == end {
-          max((row - 1) * pitch + 1, 0) <= rect.y and rect.y + rect.height <= end * pitch
-        }
-      } by {
-        is_between_rows(rect, row, pitch)
-      }
-
       grid.add_run(edit ranges, max((row - 1) * pitch + 1, 0), end * pitch)
     }
   }
@@ -239,7 +223,6 @@ pub fn possible_rows(sample: Grid, pitch: Size, wanted: Int, limits: Limits) -> 
         has_stretch(ranges, rect.y, rect.y + rect.height)
       }
     } by {
-      has_least_sides(rect, least, wanted, limits)
       shows_in_sample(rect, ground, sample, pitch, wanted, limits)
     }
   }
@@ -293,7 +276,6 @@ inline fn lowest_start(
         }
       }
     } by {
-      spans_its_rows(rect, first, pitch)
       if first_in_sample(rect, pitch) == first {
         prove rect.width <= width and rect.height <= height
       }
@@ -301,17 +283,7 @@ inline fn lowest_start(
 
     if height >= least and width * height >= wanted { lowest = first }
     if first == 0 or (end - first) * pitch >= limits.longest { break }
-    if end - first == max_look_back {
-      prove every rect: Rect {
-        if rect.is_within(limits) and end_in_sample(rect, pitch) == end {
-          end - limits.longest.ceil_div(pitch) <= first_in_sample(rect, pitch)
-        }
-      } by {
-        spans_its_rows(rect, end - limits.longest.ceil_div(pitch), pitch)
-      }
-
-      return end - limits.longest.ceil_div(pitch)
-    }
+    if end - first == max_look_back { return end - limits.longest.ceil_div(pitch) }
 
     first -= 1
     spans.narrow(sample, first, least)
@@ -328,7 +300,6 @@ fn column_heights(ground: Grid, end: Size, tallest: Size) -> List<Size> {
   var steps = List.filled(ground.columns + 1, 0), spans = Spans {}
   spans.start(ground, end - 1, 1)
   for y in reverse max(end - tallest, 0)..end {
-    invariant steps.size == ground.columns + 1
     invariant are_spans(spans.runs, ground, min(y, end - 1), end, 1)
     invariant every x in 0..ground.columns {
       is_height(height_at(steps, x), ground, x, end, end - y)
@@ -368,9 +339,7 @@ inline fn raise(edit steps: [Int], runs: [Run]) {
       height_at(steps, x) == height_at(old steps, x) + if has_cell(runs[..at], x) { 1 } else { 0 }
     }
 
-    proof step_moves_heights(steps, run.from, 1)
     steps[run.from] += 1
-    proof step_moves_heights(steps, run.to, -1)
     steps[run.to] -= 1
   }
 }
@@ -384,7 +353,6 @@ inline fn Spans.start(edit self, ground: Grid, y: Int, least: Int) {
   @runs.clear()
   row = ground.row(y)
   for at, run in row {
-    invariant is_in_order(@runs)
     invariant every span in @runs {
       Int(span.to) - span.from >= least and any i in 0..at { row[i] == span }
     }

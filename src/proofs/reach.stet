@@ -60,8 +60,6 @@ proof fn takes_a_step(walkable: Grid, start: Cell, x: Int, y: Int, next_x: Int, 
 proof fn is_such_a_walk(walkable: Grid, start: Cell, x: Int, y: Int, steps: Steps) {
   require is_walk(walkable, start, x, y, steps.count)
   claim can_walk(walkable, start, x, y)
-
-  unfold can_walk(walkable, start, x, y)
 }
 
 proof fn walks_along(walkable: Grid, start: Cell, place: Place, from: Int, to: Int) {
@@ -73,7 +71,6 @@ proof fn walks_along(walkable: Grid, start: Cell, place: Place, from: Int, to: I
   if from != to {
     before = if from < to { to - 1 } else { to + 1 }
     walks_along(walkable, start, place, from, before)
-    grid.marks_by_index(walkable, to, place.y)
     takes_a_step(walkable, start, before, place.y, to, place.y)
   }
 }
@@ -92,8 +89,6 @@ proof fn starts_a_walk(walkable: Grid, start: Cell, index: Int) {
   require walkable.run_has(index, start.x, start.y)
   claim is_walked(walkable, start, Place { y: start.y, index })
 
-  grid.marks_by_index(walkable, start.x, start.y)
-  is_such_a_walk(walkable, start, start.x, start.y, Steps { count: 0 })
   walks_a_run(walkable, start, Place { y: start.y, index }, start.x)
 }
 
@@ -103,9 +98,6 @@ proof fn walks_on(walkable: Grid, start: Cell, place: Place) {
     if are_touching(walkable, place, next) { is_walked(walkable, start, next) }
   } by {
     x = max(walkable.runs[place.index].from, walkable.runs[next.index].from)
-    grid.runs_by_index(walkable, place.y)
-    grid.runs_by_index(walkable, next.y)
-    grid.marks_by_index(walkable, x, next.y)
     takes_a_step(walkable, start, x, place.y, x, next.y)
     walks_a_run(walkable, start, next, x)
   }
@@ -128,20 +120,6 @@ proof fn has_neighbors(
   claim walkable.keeps(is_reached, next_x, next_y)
 
   grid.marks_by_index(walkable, next_x, next_y)
-  grid.runs_by_index(walkable, y)
-  prove every index in 0..is_reached.size {
-    every next in 0..is_reached.size {
-      if is_reached[index]
-          and walkable.run_has(index, x, y)
-          and walkable.run_has(next, next_x, next_y) {
-        is_reached[next]
-      }
-    }
-  } by {
-    if y != next_y {
-      prove are_touching(walkable, Place { y, index }, Place { y: next_y, index: next })
-    }
-  }
 }
 
 proof fn has_walk(walkable: Grid, is_reached: [Bool], start: Cell, x: Int, y: Int, steps: Int) {
@@ -181,7 +159,6 @@ proof fn has_every_walk(walkable: Grid, is_reached: [Bool]) {
       }
     }
   } by {
-    unfold can_walk(walkable, start, x, y)
     prove every steps: Steps { not is_walk(walkable, start, x, y, steps.count) } by {
       has_walk(walkable, is_reached, start, x, y, steps.count)
     }

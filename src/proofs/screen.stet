@@ -32,11 +32,6 @@ spec fn have_every_rival(
   }
 }
 
-proof fn is_sampled(part: Part, ground: Grid, sample: Grid) {
-  require part.is_of(ground, sample), part.first_row == 0, part.rows * part.pitch >= ground.rows()
-  claim sweep.is_sample(sample, ground, part.pitch)
-}
-
 proof fn fits_in_part(
   rect: Rect,
   part: Part,

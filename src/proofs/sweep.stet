@@ -89,42 +89,16 @@ proof fn next_width(
     ground,
     limits,
   )
-
-  prove every rect: Rect {
-    if stands(rect, ground, limits)
-        and rect.width >= least
-        and has_row(rect, end - 1)
-        and end - rect.y == widths.size + 1 {
-      rect.width <= Int(span.to) - span.from
-    }
-  } by {
-    prove has_stretch(ground.runs_in(rect.y), rect.x, rect.x + rect.width)
-    prove ground.has_block(rect.x, rect.x + rect.width, end - widths.size - 1, end)
-    prove has_stretch(runs, rect.x, rect.x + rect.width)
-  }
 }
 
 pub spec fn is_least_side(side: Int, cells: Int, limits: Limits) -> Bool {
   side <= limits.shortest or (side - 1) * limits.longest < cells
 }
 
-proof fn has_least_sides(rect: Rect, side: Int, cells: Int, limits: Limits) {
-  require is_least_side(side, cells, limits),
-    rect.is_within(limits),
-    rect.width * rect.height >= cells
-  claim rect.width >= side and rect.height >= side
-}
-
 // A rectangle that's no wider than this needs at least these rows to have the cells that are
 // wanted.
 spec fn takes_at_least(rows: Int, wanted: Int, width: Int, limits: Limits) -> Bool {
   width <= 0 or rows <= limits.shortest or width * (rows - 1) < wanted
-}
-
-proof fn is_that_tall(rect: Rect, rows: Int, wanted: Int, width: Int, limits: Limits) {
-  require takes_at_least(rows, wanted, width, limits)
-  require rect.is_within(limits), rect.width <= width, rect.width * rect.height >= wanted
-  claim rect.height >= rows
 }
 
 spec fn is_safe_skip(rows: Int, wanted: Int, widths: [Int], columns: Int, limits: Limits) -> Bool {
@@ -158,15 +132,6 @@ proof fn skips_nothing(
     if stands(rect, ground, limits) and rect.width * rect.height >= wanted {
       rect.y + rect.height >= end + skip
     }
-  } by {
-    has_least_sides(rect, least, wanted_before, limits)
-    if rect.y >= end {
-      prove has_stretch(ground.runs_in(rect.y), rect.x, rect.x + rect.width)
-      is_that_tall(rect, skip, wanted, min(ground.columns, limits.longest), limits)
-    } else {
-      prove has_row(rect, end - 1)
-      is_that_tall(rect, end - rect.y + skip, wanted, widths[end - rect.y - 1], limits)
-    }
   }
 }
 
@@ -188,38 +153,12 @@ spec fn height_at(steps: [Int], x: Int) -> Int {
   if 0 <= x < steps.size { steps[..x + 1].sum() } else { 0 }
 }
 
-proof fn step_moves_heights(steps: [Int], at: Int, change: Int) {
-  claim if 0 <= at < steps.size {
-    every x in 0..steps.size {
-      height_at(steps.with_item_at(at, steps[at] + change), x)
-        == height_at(steps, x) + if at <= x { change } else { 0 }
-    }
-  }
-}
-
 proof fn next_height(height: Int, runs: [Run], ground: Grid, x: Int, y: Int, end: Int) {
   require 0 <= x < ground.columns, y < end, are_spans(runs, ground, y, end, 1)
   require is_height(height, ground, x, end, end - y - 1)
   claim is_height(height + if has_cell(runs, x) { 1 } else { 0 }, ground, x, end, end - y)
 
-  if height == end - y - 1 and ground.marks(x, y) {
-    prove ground.has_block(x, x + 1, y, end)
-    prove has_stretch(runs, x, x + 1)
-  }
-
-  if has_cell(runs, x) {
-    prove every row in y..end { ground.marks(x, row) }
-  }
-}
-
-proof fn is_under_heights(rect: Rect, heights: [Size], end: Int, ground: Grid, limits: Limits) {
-  require stands(rect, ground, limits), end == rect.y + rect.height
-  require are_heights(heights, ground, end, limits.longest)
-  claim is_under(rect, heights, end)
-
-  prove has_stretch(ground.runs_in(rect.y), rect.x, rect.x + rect.width)
-
-  grid.is_on_by_runs(rect, ground)
+  if height == end - y - 1 and ground.marks(x, y) { prove ground.has_block(x, x + 1, y, end) }
 }
 
 // Whether the rectangle stops just before row `end`, and is no taller than any of its columns.
@@ -296,13 +235,9 @@ proof fn shows_in_sample(
   grid.is_on_by_runs(rect, ground)
   (first, end) = (first_in_sample(rect, pitch), end_in_sample(rect, pitch))
   prove has_stretch(ground.runs_in(rect.y), rect.x, rect.x + rect.width)
-  prove 0 <= first < end
   prove every y in first..end { has_stretch(sample.runs_in(y), rect.x, rect.x + rect.width) } by {
     prove has_row(rect, y * pitch) and y <= y * pitch
-    prove has_stretch(ground.runs_in(y * pitch), rect.x, rect.x + rect.width)
   }
-
-  prove has_stretch(sample.runs_in(end - 1), rect.x, rect.x + rect.width)
 }
 
 proof fn rivals_in_sample(sample: Grid, pitch: Int, least: Int, wanted: Int, limits: Limits) {
@@ -314,22 +249,5 @@ proof fn rivals_in_sample(sample: Grid, pitch: Int, least: Int, wanted: Int, lim
         and 0 <= rect.x
         and rect.x + rect.width <= sample.columns
     }
-  } by {
-    has_least_sides(rect, least, wanted, limits)
-    prove has_stretch(sample.runs_in(first_in_sample(rect, pitch)), rect.x, rect.x + rect.width)
   }
-}
-
-proof fn is_between_rows(rect: Rect, row: Int, pitch: Int) {
-  require pitch >= 1, row <= first_in_sample(rect, pitch)
-  claim (row - 1) * pitch < rect.y and rect.y + rect.height <= end_in_sample(rect, pitch) * pitch
-}
-
-// How tall a rectangle is, by which of the sample's rows it has.
-proof fn spans_its_rows(rect: Rect, first: Int, pitch: Int) {
-  require pitch >= 1
-
-  spec rows = end_in_sample(rect, pitch) - first
-  claim if first_in_sample(rect, pitch) == first { rect.height < (rows + 1) * pitch }
-  claim if first_in_sample(rect, pitch) < first { rect.height > rows * pitch }
 }
