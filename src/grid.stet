@@ -1,5 +1,7 @@
 // Grids of marked cells, and the rectangles that fit on them.
 
+part proofs/grid
+
 // The marked cells of one row from column `from` up to, but not including, column `to`.
 pub data Run { from: u32, to: u32 }
 
@@ -265,28 +267,6 @@ pub spec fn Grid.run_has(self, index: Int, x: Int, y: Int) -> Bool {
   @has_run(y, index) and @runs[index].from <= x < @runs[index].to
 }
 
-pub proof fn runs_by_index(grid: Grid, y: Int) {
-  claim every index in 0..grid.runs.size {
-    if grid.has_run(y, index) {
-      grid.runs[index] == grid.runs_in(y)[index - grid.row_starts[y]]
-    }
-  }
-
-  claim every i in 0..grid.runs_in(y).size {
-    grid.has_run(y, grid.row_starts[y] + i)
-      and grid.runs[grid.row_starts[y] + i] == grid.runs_in(y)[i]
-  }
-}
-
-pub proof fn marks_by_index(grid: Grid, x: Int, y: Int) {
-  claim grid.marks(x, y) == any index in 0..grid.runs.size { grid.run_has(index, x, y) }
-}
-
-pub proof fn is_in_one_row(grid: Grid, index: Int, y: Int, other: Int) {
-  about grid.has_run(y, index), grid.has_run(other, index)
-  claim if grid.has_run(y, index) and grid.has_run(other, index) { y == other }
-}
-
 // The position in `runs` of the one that has this cell.
 pub fn Grid.run_at(self, cell: Cell) -> Int? {
   claim (result is not none) == @marks(cell.x, cell.y)
@@ -400,38 +380,4 @@ pub spec fn Rect.fits(self, grid: Grid, limits: Limits) -> Bool {
 // Whether each row from `first` up to `end` has these columns in one run.
 pub spec fn Grid.has_block(self, from: Int, to: Int, first: Int, end: Int) -> Bool {
   every y in first..end { has_stretch(@runs_in(y), from, to) }
-}
-
-// Runs don't touch, so marked cells that are side by side are in the same one.
-pub proof fn is_one_stretch(row: [Run], from: Int, to: Int) {
-  require is_in_order(row), from < to, every x in from..to { has_cell(row, x) }
-  decreases to - from
-  claim has_stretch(row, from, to)
-
-  if from + 1 < to { is_one_stretch(row, from, to - 1) }
-}
-
-pub proof fn is_on_by_runs(rect: Rect, grid: Grid) {
-  require rect.width > 0, rect.height > 0
-  claim rect.is_on(grid)
-    == grid.has_block(rect.x, rect.x + rect.width, rect.y, rect.y + rect.height)
-
-  if rect.is_on(grid) {
-    prove every y in rect.y..rect.y + rect.height {
-      has_stretch(grid.runs_in(y), rect.x, rect.x + rect.width)
-    } by {
-      is_one_stretch(grid.runs_in(y), rect.x, rect.x + rect.width)
-    }
-  }
-}
-
-pub proof fn rects_are_inside(grid: Grid, limits: Limits) {
-  claim every rect: Rect {
-    if rect.fits(grid, limits) {
-      0 <= rect.x
-        and rect.x + rect.width <= grid.columns
-        and 0 <= rect.y
-        and rect.y + rect.height <= grid.rows()
-    }
-  }
 }
