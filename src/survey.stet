@@ -74,12 +74,14 @@ pub spec fn is_unbeaten(cells: Int, without_path: Int, request: Request, frame: 
   }
 }
 
+// Whether this is what the C module marked at this rotation.
 pub spec fn is_marked(buildable: Grid, request: Request, frame: Frame) -> Bool {
   every marked: Grid {
     if marks_as(request.yard, frame, marked) { buildable == marked }
   }
 }
 
+// No buildable rectangle that a path gets near all over has more than this many cells.
 pub spec fn is_served_bound(cells: Int, buildable: Grid, request: Request, frame: Frame) -> Bool {
   every rect: Rect {
     if rect.fits(buildable, request.limits)
@@ -294,6 +296,13 @@ fn search(
 fn at_rotation(request: Request, order: Int, frame: Frame, confirms: Bool) -> Plot {
   claim if succeeds { identical(result.frame, frame) and result.is_sound(request) }
 
+  // The ground that's set aside is just what no path gets near, and a path gets into the site.
+  claim if succeeds {
+    ground.is_served(result.served, result.buildable, result.reach.cells, request.limits)
+  }
+
+  claim if succeeds and result.rect is some(rect) { ground.is_entered(rect, result.reach.cells) }
+
   // The old search agreed, both on the ground that's served and on all that's buildable.
   claim if succeeds and confirms {
     is_confirmed(cells_in(result.rect), result.served, request.limits)
@@ -317,6 +326,10 @@ fn at_rotation(request: Request, order: Int, frame: Frame, confirms: Bool) -> Pl
   }
 
   proof ground.keeps_good_ground(served, buildable, reach.cells, request.limits)
+  proof if rect is some(found) {
+    ground.every_site_is_entered(served, buildable, reach.cells, request.limits, found)
+  }
+
   Plot { order, frame, buildable, served, reach, rect, cells_without_path }
 }
 
