@@ -5,7 +5,8 @@
 - **What if no footpath reaches the largest rectangle?** The spec wants a path to every cottage, and
   also the area of the old search, which knows nothing of paths. Both can hold only if the two
   searches look at the same ground. So buildable cells that no path can get to are set aside first,
-  and both searches run on the rest. The report says when that costs the owner some area.
+  and both searches run on the rest. The report says when that costs the owner some area, and the
+  old search confirms that figure too, on all of the buildable cells.
 - **May the cottage stand in the front yard?** The spec doesn't say where the backyard begins. Any
   ground that keeps the clearances counts, so a large street clearance is what keeps it out.
 - **How slow does the "slow search" have to stay?** The spec has the old module try every rectangle,
@@ -20,7 +21,8 @@
 2. I can walk from the street to my cottage on a clear path of the width that I asked for.
 3. No side of my cottage is shorter or longer than my limits.
 4. No larger cottage fits at the same rotations: its area in cells is the old search's best.
-5. If the two searches disagree, or a site fails its final check, I'm told so, and no site is proposed.
+5. If the two searches disagree, or a site fails its final check, I'm told so, and no site is
+   proposed.
 
 ## Other rules that a user would notice
 
@@ -33,6 +35,7 @@
 - `sides.min` has to be at least the path's width and two cells, so that the path can lead in.
 - Sides are whole cells, so the limits round inward. `sides`, `path_width` and `cell` have at most
   three decimal places.
+- The report rounds corners and bends to three decimal places, after the site has been checked.
 - Of two sites with the same area, the one at the earlier rotation comes first.
 - With `--no-confirm`, a rotation that can't be among those shown isn't searched in full. The report
   and the drawing are the same as if it were.

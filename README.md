@@ -54,28 +54,45 @@ check that it gives exactly their answers.
 
 ## What's proved, and what isn't
 
-**Proved:**
-- Both sides of each site are within the owner's limits, in her own unit.
-- Given the heights of the marked columns that end at one row, the sweep picks a rectangle that fits
-  under them, and no other within the limits has more cells. Finding that row and those heights is
-  only tested.
-- A footpath's route starts at the cell that it's asked for, and goes only by walkable cells. Which
-  cells are walkable is only tested.
+The proofs are about runs that finish. None says that the program can't panic, or that it ends.
 
-**Proved of the plain versions, and only tested of the program,** by comparing the two on generated
-grids and lots:
-- A site covers only cells that the C module marked as buildable.
-- No rectangle within the limits, on the cells that weren't set aside, has more cells. If there's
-  any such rectangle, a site is found.
-- Every such rectangle has a cell that's been reached, and the route from a reached cell goes by
-  neighboring cells to an entrance from the street.
+**Proved of the program:**
+- A site covers only cells that the C module marked as buildable, and both of its sides are within
+  the owner's limits, in her own unit.
+- The first site is the best of all the rotations, even those that `--no-confirm` skips: at none of
+  them is there a larger rectangle within the limits, on buildable cells that weren't set aside. If
+  there's any such rectangle, a site is found. The other sites follow from large to small.
+- No rectangle within the limits on any of the buildable cells is larger than both the first site
+  and the area in the report's "There's room for" line.
+- The cells that are reached are exactly those with a walk from an entrance, by neighboring walkable
+  cells. The route from one is such a walk.
+- The buildable cells that are set aside are exactly those with no reached cell within half the
+  shortest side, across and up. Every site has a reached cell in it.
+- The report and the drawing are only made from a search that finished, so there's neither after a
+  disagreement or a failed check.
 
-**Checked on every run:** each leg of a footpath keeps half the path's width from the boundary, the
-house and every trunk. Unless `--no-confirm` is given, the area at each rotation equals the old
-search's on the same cells.
+**Where those proofs stop:**
+- Nothing is proved of the C module. What's said above of its cells holds if it marks a row the same
+  way each time that it's asked, whole or in parts. That's tested.
+- Which cells are walkable, and which are entrances, is floating-point geometry, and only tested. So
+  is where each rotation's grid lies on the plan.
+- They begin with the yard as it was read, and end with the values that the report and the drawing
+  are given. They take `cores.map` and `cores.fold` to give a plain loop's results.
 
-**Only tested:** the C module, all of the floating-point geometry, that no reachable ground is
-missed, that a path's legs join up from the street to the wall, ranking the rotations and skipping
-those that can't be shown, reading the file, the report and the drawing. The marking, the sites and
-their paths are checked on generated irregular lots, and the sweep is compared with the old search on
-generated grids.
+**Checked on every run,** on the plan, to within a few millionths of a unit or a cell. It's proved
+that no site gets past these checks without passing. That the checks are right is tested.
+- The cottage is inside the lot, and keeps every clearance, whatever the C module marked.
+- The legs of the path that's printed join up from the street to the cottage's wall, and each keeps
+  half the path's width from the boundary, the house and every trunk.
+
+Unless `--no-confirm` is given, the area at each rotation is also checked against the old search's,
+both on the cells that weren't set aside and on all of the buildable ones.
+
+**Only tested:**
+- That a good yard gets its answer, and doesn't fail one of those checks.
+- Which rotations come second and later, who wins a tie, and that a route is a shortest one.
+- That a path is found through any gap that's two cells wider than it.
+- The C module, reading the file, and the wording and numbers of the report and the drawing.
+
+On generated lots, the whole answer is compared with the plain versions' and the area with the old
+search's, and the printed corners and path are read back and measured.

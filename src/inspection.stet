@@ -1,5 +1,5 @@
-// Checks a finished site on the owner's plan, just as it will be printed and drawn. It knows
-// nothing of how the site or its path was found.
+// Checks a finished site on the owner's plan. It knows nothing of how the site or its path was
+// found.
 import ./footpath { is_clear }
 import ./frame { Frame }
 import ./geometry { Point, Segment, encloses, outline, touching }
