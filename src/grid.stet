@@ -85,8 +85,9 @@ pub type Draft {
   pub readonly rows: ProofOnly<List<List<Run>>>,
 }
   claim @row_starts.size == @rows.size + 1 and @row_starts[@rows.size] == @runs.size
-  claim every y in 0..@rows.size {
-    @row_starts[y] <= @row_starts[y + 1] <= @runs.size
+  claim every y in 0..@row_starts.size - 1 {
+    y < @rows.size
+      and @row_starts[y] <= @row_starts[y + 1] <= @runs.size
       and @runs[@row_starts[y]..@row_starts[y + 1]] == @rows[y]
   }
 
