@@ -72,15 +72,21 @@ test "a smaller site in front wins if the way to the back is too narrow" {
   expect findings.cells_without_path == 36 * 32
 }
 
+test "an empty lot has a path, even if its street runs through the middles of a row of cells" {
+  wanted = request.parse(yard_file("""
+    "lot": [[20.35, 20.35], [0, 20.35], [0, 0], [20.35, 0]], "rotations": [0],
+    "sides": \{"min": 4, "max": 30}
+    """))
+  expect best(wanted, 1).surveys[0].cells() == 203 * 203
+}
+
 test "the old search also confirms the room that there was before any ground was set aside" {
   OldModule.search.answer_next(Rect { x: 0, y: 0, width: 36, height: 16 })
   OldModule.search.answer_next(Rect { x: 0, y: 48, width: 36, height: 33 })
   expect best(with_a_narrow_way_back(), 1) fails Disagreement { swept: 1152, searched: 1188, .. }
 }
 
-test "the old search's best on all of the marked ground is the site's area, or is reported" (
-  seed: u32,
-) {
+fn expect_the_old_best(seed: u32) {
   wanted = request.parse(any_file(seed))
   findings = best(wanted, 1, confirms: seed % 3 == 0)
   var most = 0
@@ -101,6 +107,16 @@ test "the old search's best on all of the marked ground is the site's area, or i
   }
 
   expect findings.cells_without_path == most
+}
+
+test "the old search's best on all of the marked ground is the site's area, or is reported" (
+  seed: u32,
+) {
+  expect_the_old_best(seed)
+}
+
+test "the old search's best is found on a lot that's 22.5 cells deep from its street" {
+  expect_the_old_best(3068433685)
 }
 
 const example: [u8] = embed "../examples/corner.json"
