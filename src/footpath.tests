@@ -77,6 +77,31 @@ test "there's a clear walk from each cell that's reached" (seed: u32, degrees: u
   }
 }
 
+// Whether the cell that this point is in was reached.
+fn gets_to(reach: Reach, frame: Frame, point: Point) -> Bool {
+  Point { x, y } = frame.to_grid(point)
+  reach.has(Cell { x: x.to_int_clamped(0, frame.columns), y: y.to_int_clamped(0, frame.rows) })
+}
+
+// The grid is only a means, so where its cells happen to fall mustn't decide this.
+test "a path gets to wherever one that's two cells wider does on any other grid" (seed: u32) {
+  var rng = random.new(u64(seed))
+  yard = any_yard(seed)
+  cell = [0.2, 0.4, 0.6][rng.below(3)]
+  width = cell * (1.0 + F64(rng.below(3)))
+  other = Frame.around(yard.lot(), any_degrees(edit rng), 0.25)
+  places = explore(yard, other, width + 2.0 * cell).cells
+    .marked_cells()
+    .map(each => middle(other, each))
+    .filter(place => yard.street.all(side => side.distance(place) > cell))
+
+  for degrees in [0.0, 90.0, 180.0, 270.0, any_degrees(edit rng)] {
+    frame = Frame.around(yard.lot(), degrees, cell)
+    reach = explore(yard, frame, width)
+    for place in places { expect gets_to(reach, frame, place) }
+  }
+}
+
 fn expect_the_plain_cells(yard: Yard, frame: Frame, width: F64) {
   reach = explore(yard, frame, width)
   expected = plain_footpath.explore(yard, frame, width)
