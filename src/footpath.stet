@@ -5,7 +5,7 @@
 // doesn't look narrower when the grid is turned. Clearances are for the cottage, and don't apply.
 import ./band { Band }
 import ./frame { Frame }
-import ./geometry { Point, Segment, encloses }
+import ./geometry { Point, Segment, encloses, touching }
 import ./grid { Cell, Grid, Rect, Run, add_run }
 import ./reach { Reach }
 import ./yard { Tree, Yard }
@@ -48,15 +48,19 @@ pub fn explore(yard: Yard, frame: Frame, width: F64) -> Reach {
   Reach(walkable, frontage(yard, frame), is_open(yard, frame, width, _))
 }
 
+// A street that runs through one cell's middle is a whole cell from the next. Rounding may put the
+// first off the lot, so it mustn't put the second out of reach too.
+fn longest_step(frame: Frame) -> F64 { frame.cell + touching }
+
 // Whether the cell's middle is one clear step from the street.
 fn is_open(yard: Yard, frame: Frame, width: F64, cell: Cell) -> Bool {
   leg = leg_to_street(yard, middle(frame, cell))
-  leg.length() <= frame.cell and is_clear(yard, leg, width)
+  leg.length() <= longest_step(frame) and is_clear(yard, leg, width)
 }
 
 // The cells whose middles may be as near as that to the street.
 fn frontage(yard: Yard, frame: Frame) -> Grid {
-  verges = yard.street.map(side => Band(frame, side, frame.cell))
+  verges = yard.street.map(side => Band(frame, side, longest_step(frame)))
   Grid.by_rows(frame.columns, frame.rows, (y, edit row) => {
     for verge in verges {
       if not verge.first_row <= y < verge.end_row { continue }

@@ -4,7 +4,7 @@
 // the house and every trunk. That's measured on the plan and not in cells, so that a passage
 // doesn't look narrower when the grid is turned. Clearances are for the cottage, and don't apply.
 import ../frame { Frame }
-import ../geometry { Point, Segment, encloses }
+import ../geometry { Point, Segment, encloses, touching }
 import ../grid as shapes { Cell }
 import ./grid { Grid }
 import ./reach { Reach }
@@ -46,7 +46,7 @@ pub fn explore(yard: Yard, frame: Frame, width: F64) -> Reach {
   entrances = Grid.filled_by(frame.columns, frame.rows, cell => {
     if not walkable.is_marked(cell.x, cell.y) { return false }
     leg = leg_to_street(yard, middle(frame, cell))
-    leg.length() <= frame.cell and is_clear(yard, leg, width)
+    leg.length() <= frame.cell + touching and is_clear(yard, leg, width)
   })
 
   Reach(walkable, entrances)
