@@ -80,6 +80,18 @@ test "an empty lot has a path, even if its street runs through the middles of a 
   expect best(wanted, 1).surveys[0].cells() == 203 * 203
 }
 
+test "a cottage isn't put over a tree with no size, even one on the corner of a cell" {
+  place = each("[4, 5]", "[4, 5.1]", "[4.1, 5.1]")
+  found = surveys(
+    """
+      "lot": [[0, 0], [10, 0], [10, 10], [0, 10]], "trees": [\{"at": {place}, "radius": 0}],
+      "cell": 0.25, "rotations": [0], "sides": \{"min": 3, "max": 10}
+      """,
+    1,
+  )
+  expect found[0].site?.rect == Rect { x: 17, y: 0, width: 23, height: 40 }
+}
+
 test "the old search also confirms the room that there was before any ground was set aside" {
   OldModule.search.answer_next(Rect { x: 0, y: 0, width: 36, height: 16 })
   OldModule.search.answer_next(Rect { x: 0, y: 48, width: 36, height: 33 })
