@@ -17,10 +17,7 @@ pub fn has_room(yard: Yard, frame: Frame, cottage: Rect) -> Bool {
     and yard.street.all(side => keeps_clear(walls, side, yard.street_clearance))
     and yard.boundary.all(side => keeps_clear(walls, side, yard.boundary_clearance))
     and yard.house.all(wall => keeps_clear(walls, wall, yard.house_clearance))
-    and yard.trees.all(tree => {
-      room = tree.radius + tree.clearance
-      room <= leeway(frame) or keeps_clear(walls, tree.trunk(), room)
-    })
+    and yard.trees.all(tree => keeps_clear(walls, tree.trunk(), tree.radius + tree.clearance))
 }
 
 // The cottage's walls, moved in by the leeway.

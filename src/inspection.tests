@@ -32,7 +32,7 @@ test "a cottage can't be off the lot, in the house, or around anything" {
   expect not fits(Yard { ..empty_yard, house: box(1.0, 1.0, 11.0, 19.0) })
   expect not fits(Yard { ..empty_yard, house: box(5.0, 11.0, 6.0, 12.0) })
   expect not fits(Yard { ..empty_yard, house: box(1.0, 11.0, 11.0, 12.0) })
-  expect not fits(with_tree(at(6.0, 12.0), 0.1, 0.0))
+  expect not fits(with_tree(at(6.0, 12.0), each(0.0, 0.1), 0.0))
 }
 
 fn legs(points: [Point]) -> List<Segment> { outline(points).first_items(points.size - 1) }
