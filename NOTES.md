@@ -27,6 +27,7 @@
 ## Other rules that a user would notice
 
 - A cell is buildable only if all of it keeps every clearance. Touching a clearance exactly is fine.
+- A tree with no radius and no clearance rules out each cell that it's in or touches.
 - A footpath avoids the boundary, the house and trunks, but may run through their clearances.
 - A footpath ends where its middle line first meets the cottage, which may be at or near a corner.
   It's a clear path, and not always the shortest.

@@ -10,6 +10,9 @@
 // A cell counts as a millionth smaller than it is, so that rounding can't spoil an exact fit.
 static const double half_cell = 0.5 - 1e-6;
 
+// That leaves cracks between the cells, so a tree counts as at least large enough not to fit in one.
+static double tree_room(Tree tree, Frame frame) { return fmax(tree.radius + tree.clearance, 2e-6 * frame.cell); }
+
 static int64_t smaller(int64_t a, int64_t b) { return a < b ? a : b; }
 static int64_t larger(int64_t a, int64_t b) { return a > b ? a : b; }
 
@@ -250,7 +253,7 @@ static Grid mark_part(Yard yard, Part part) {
   for (size_t i = 0; i < yard.house.size; i++) *it++ = obstacle(frame, turn, yard.house.data[i], yard.house_clearance, house_wall);
   for (size_t i = 0; i < yard.trees.size; i++) {
     Tree tree = yard.trees.data[i];
-    *it++ = obstacle(frame, turn, (Segment){tree.at, tree.at}, tree.radius + tree.clearance, no_wall);
+    *it++ = obstacle(frame, turn, (Segment){tree.at, tree.at}, tree_room(tree, frame), no_wall);
   }
 
   Obstacle **order = stet_allocate(count * sizeof *order);

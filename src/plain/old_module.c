@@ -7,6 +7,9 @@
 // A cell counts as a millionth smaller than it is, so that rounding can't spoil an exact fit.
 static const double half_cell = 0.5 - 1e-6;
 
+// That leaves cracks between the cells, so a tree counts as at least large enough not to fit in one.
+static double tree_room(Tree tree, Frame frame) { return fmax(tree.radius + tree.clearance, 2e-6 * frame.cell); }
+
 static Point to_grid(Frame frame, Point point) {
   double angle = frame.degrees * M_PI / 180;
   double dx = (point.x - frame.origin.x) / frame.cell, dy = (point.y - frame.origin.y) / frame.cell;
@@ -92,7 +95,7 @@ static Grid old_module_mark(Yard yard, Frame frame) {
   for (size_t i = 0; i < yard.house.size; i++) keep_clear(grid, frame, yard.house.data[i], yard.house_clearance);
   for (size_t i = 0; i < yard.trees.size; i++) {
     Tree tree = yard.trees.data[i];
-    keep_clear(grid, frame, (Segment){tree.at, tree.at}, tree.radius + tree.clearance);
+    keep_clear(grid, frame, (Segment){tree.at, tree.at}, tree_room(tree, frame));
   }
   return grid;
 }
