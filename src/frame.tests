@@ -12,3 +12,8 @@ test "a grid that's too large is refused" {
   expect Frame.around(box(0.0, 0.0, 5000.0, 5000.0), 0.0, 1.0).rows == 5000
   expect Frame.around(box(0.0, 0.0, 5000.0, each(5001.0, 1e8)), 0.0, 1.0) fails TooManyCells {}
 }
+
+test "the largest grid is allowed at a quarter turn too" {
+  frame = Frame.around(box(0.0, 0.0, 500.0, 500.0), each(0.0, 90.0, 180.0, 270.0, 360.0), 0.1)
+  expect frame.columns == 5000 and frame.rows == 5000
+}
