@@ -1,4 +1,5 @@
-import ./samples { at, box, random_yard }
+import random
+import ./samples { any_degrees, any_yard, at, box, random_yard }
 
 test "a frame covers its lot, with less than a cell to spare" (seed: u32, degrees: i16) {
   lot = random_yard(seed).lot()
@@ -6,6 +7,14 @@ test "a frame covers its lot, with less than a cell to spare" (seed: u32, degree
   (low, high) = geometry.bounds(lot.map(side => frame.to_grid(side.from)))
   expect low.distance(at(0.0, 0.0)) < 1e-9
   expect -1e-9 < F64(frame.columns) - high.x < 1.0 and -1e-9 < F64(frame.rows) - high.y < 1.0
+}
+
+test "a lot reaches into its frame's last row and column by more than rounding" (seed: u32) {
+  var rng = random.new(u64(seed))
+  lot = any_yard(seed).lot()
+  frame = Frame.around(lot, any_degrees(edit rng), [0.1, 0.25, 0.5][rng.below(3)])
+  (_, high) = geometry.bounds(lot.map(side => frame.to_grid(side.from)))
+  expect high.x - F64(frame.columns - 1) > 5e-7 and high.y - F64(frame.rows - 1) > 5e-7
 }
 
 test "a grid that's too large is refused" {
