@@ -26,10 +26,14 @@ pub fn Frame.around(lot: [Segment], degrees: F64, cell: F64) -> Frame {
   (sin, cos) = (degrees.to_radians().sin(), degrees.to_radians().cos())
   turned = Frame { origin: lot[0].from, degrees, sin, cos, cell, columns: 0, rows: 0 }
   (low, high) = geometry.bounds(lot.map(side => turned.to_grid(side.from)))
-  columns = (high.x - low.x).ceil().to_int(0, max_cells) else fail TooManyCells {}
-  rows = (high.y - low.y).ceil().to_int(0, max_cells) else fail TooManyCells {}
+  (columns, rows) = (cells_across(high.x - low.x), cells_across(high.y - low.y))
   if columns * rows > max_cells { fail TooManyCells {} }
   Frame { ..turned, origin: turned.to_plan(low), columns, rows }
+}
+
+// A millionth of a cell left over is only rounding, and doesn't get a row or a column of its own.
+fn cells_across(span: F64) -> Size {
+  max((span - 1e-6).ceil(), 1.0).to_int(1, max_cells) else fail TooManyCells {}
 }
 
 // Takes a position that's counted in cells from the grid's corner.

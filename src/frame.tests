@@ -6,7 +6,7 @@ test "a frame covers its lot, with less than a cell to spare" (seed: u32, degree
   frame = Frame.around(lot, F64(degrees), 0.25)
   (low, high) = geometry.bounds(lot.map(side => frame.to_grid(side.from)))
   expect low.distance(at(0.0, 0.0)) < 1e-9
-  expect -1e-9 < F64(frame.columns) - high.x < 1.0 and -1e-9 < F64(frame.rows) - high.y < 1.0
+  expect -1e-6 < F64(frame.columns) - high.x < 1.0 and -1e-6 < F64(frame.rows) - high.y < 1.0
 }
 
 test "a lot reaches into its frame's last row and column by more than rounding" (seed: u32) {
