@@ -31,8 +31,8 @@
 - A footpath avoids the boundary, the house and trunks, but may run through their clearances.
 - A footpath ends where its middle line first meets the cottage, which may be at or near a corner.
   It's a clear path, and not always the shortest.
-- A gap may need to be up to two cells wider than the path for the path to be found. A smaller
-  `cell` settles a close case.
+- A gap may need to be up to two cells wider than the path for the path to be found, or two and a
+  half if the path is narrower than a cell. A smaller `cell` settles a close case.
 - `sides.min` has to be at least the path's width and two cells, so that the path can lead in.
 - Sides are whole cells, so the limits round inward. `sides`, `path_width` and `cell` have at most
   three decimal places.

@@ -91,7 +91,8 @@ both on the cells that weren't set aside and on all of the buildable ones.
 **Only tested:**
 - That a good yard gets its answer, and doesn't fail one of those checks.
 - Which rotations come second and later, who wins a tie, and that a route is a shortest one.
-- That a path is found through any gap that's two cells wider than it.
+- That a path is found through any gap that's two cells wider than it, or two and a half if the
+  path is narrower than a cell.
 - The C module, reading the file, and the wording and numbers of the report and the drawing.
 
 On generated lots, the whole answer is compared with the plain versions' and the area with the old

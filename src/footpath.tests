@@ -84,13 +84,14 @@ fn gets_to(reach: Reach, frame: Frame, point: Point) -> Bool {
 }
 
 // The grid is only a means, so where its cells happen to fall mustn't decide this.
-test "a path gets to wherever one that's two cells wider does on any other grid" (seed: u32) {
+test "a path gets to wherever one with cells to spare does on any other grid" (seed: u32) {
   var rng = random.new(u64(seed))
   yard = any_yard(seed)
   cell = [0.2, 0.4, 0.6][rng.below(3)]
-  width = cell * (1.0 + F64(rng.below(3)))
+  width = cell * [0.01, 0.3, 0.5, 1.0, 2.0, 3.0][rng.below(6)]
+  spare = cell * if width < cell { 2.5 } else { 2.0 }
   other = Frame.around(yard.lot(), any_degrees(edit rng), 0.25)
-  places = explore(yard, other, width + 2.0 * cell).cells
+  places = explore(yard, other, width + spare).cells
     .marked_cells()
     .map(each => middle(other, each))
     .filter(place => yard.street.all(side => side.distance(place) > cell))
