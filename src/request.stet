@@ -146,6 +146,9 @@ fn polygon(name: Str, corners: [Pair]) -> List<Segment> {
 
 fn limits_in_cells(sides: Sides, cell: Length) -> Limits? {
   claim if result is some(limits) { allows_the_same(limits, sides, cell) }
+  claim if result is none {
+    every cells: Int { not sides.min.units <= cells * cell.units <= sides.max.units }
+  }
 
   shortest = sides.min.units.ceil_div(cell.units)
   longest = sides.max.units / cell.units
