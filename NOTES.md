@@ -13,6 +13,12 @@
   and the tuning ticket times it. It's still a search by trial placements that shares no code with
   the sweep. But it tries 64 places at once, and passes over a size that can't beat its best or that
   contains one which fits nowhere. The one-at-a-time original is in src/plain/, for the tests.
+- **Should the drawing replace a file that isn't a drawing?** It replaces any but the yard's own, so
+  `cottage a.json b.json` destroys the second yard without a word. It could refuse a file that
+  isn't SVG instead.
+- **Is it enough for a path to get to any part of the cottage?** No door is asked for, so it may end
+  at a corner, or beside a wall. It could be made to meet one wall with all of its width, which
+  would rule out some sites.
 
 ## Rules that must always hold
 
@@ -37,6 +43,8 @@
 - Sides are whole cells, so the limits round inward. `sides`, `path_width` and `cell` have at most
   three decimal places.
 - The report rounds corners and bends to three decimal places, after the site has been checked.
+- A side of the lot that's within 0.01° of a default rotation doesn't get one of its own.
+- Listed rotations that are a quarter turn apart are each searched, and may show the same site.
 - Of two sites with the same area, the one at the earlier rotation comes first.
 - With `--no-confirm`, a rotation that can't be among those shown isn't searched in full. The report
   and the drawing are the same as if it were.

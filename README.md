@@ -18,7 +18,8 @@ default, each at a different rotation. `--no-confirm` skips the old search, and 
 that can't be among those shown.
 
 It exits with 0 if it found a site, 1 if none fits, 2 for bad input, 3 if the drawing or the report
-couldn't be written, and 4 if the two searches disagree or a site fails its final check.
+couldn't be written, and 4 if the two searches disagree or a site fails its final check. If the
+report's reader goes away, it exits with 141.
 
 ## The yard file
 
@@ -50,7 +51,8 @@ and the C module's sandbox, and on syncing the drawing. The memory leaves out th
 
 Grids are kept as runs of cells, so most of the work goes with their rows and not their area.
 src/plain/ has the versions that go cell by cell. They aren't part of the program, and the tests
-check that it gives exactly their answers.
+check that it gives exactly their answers. The old search does go with the area, for each size that
+it tries, so it's slow if the cottage can be many thousands of cells wide.
 
 ## What's proved, and what isn't
 
@@ -74,8 +76,11 @@ The proofs are about runs that finish. None says that the program can't panic, o
 **Where those proofs stop:**
 - Nothing is proved of the C module. What's said above of its cells holds if it marks a row the same
   way each time that it's asked, whole or in parts. That's tested.
-- Which cells are walkable, and which are entrances, is floating-point geometry, and only tested. So
-  is where each rotation's grid lies on the plan.
+- Which cells are walkable, and which are entrances, is floating-point geometry, and only tested. A
+  slip there could set good ground aside with every proof still true. The old search wouldn't
+  disagree, and the only sign would be the "There's room for" line.
+- A site's sides are proved as counts of the owner's cells. That its grid is at one of her rotations,
+  and lies on the plan with cells of that size, is only tested.
 - They begin with the yard as it was read, and end with the values that the report and the drawing
   are given. They take `cores.map` and `cores.fold` to give a plain loop's results.
 
