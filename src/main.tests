@@ -1,5 +1,8 @@
 // These tests run the real main, and the real C module, on a simulated machine.
-import server/scenarios { CommandResult, read_file, run_command, start_command }
+import file_details
+import server/scenarios {
+  CommandResult, main_host, read_file, run_command, start_command, write_file,
+}
 import ./grid { Grid, Rect }
 import ./old_module { OldModule }
 import ./samples { yard_file }
@@ -52,6 +55,81 @@ test "a drawing that can't be saved is an error, and never replaces the yard" wi
 
     expect read_file("yard") == yard_file(roomy)
     expect run_command("yard missing/sites.svg").exit_code == 3
+  })
+}
+
+// A lot of 50 by 100 ft. `fields` gives the sides, and perhaps the rotations.
+fn town_lot(fields: Str) -> Text {
+  """
+    \{"unit": "ft", "lot": [[0, 0], [50, 0], [50, 100], [0, 100]], "street": [1],
+     "house": [[5, 20], [40, 20], [40, 65], [5, 65]], "path_width": 3,
+     "clearances": \{"street": 20, "boundary": 4, "house": 10, "tree": 0}, {fields}}
+    """
+}
+
+const first_version = town_lot(`"sides": {"min": 10, "max": 30}, "rotations": [0]`)
+
+const town_site = """
+  Site 1: 30 × 21 ft = 630 ft² (2,520 cells), turned 0°
+    corners: (4, 75) (34, 75) (34, 96) (4, 96)
+    footpath: 77.6 ft, by (3.25, 0) (3.25, 65.25) (10.86, 75)
+  """
+
+const not_a_drawing = CommandResult {
+  exit_code: 2,
+  stderr: "cottage: the drawing would overwrite a file that isn't one of its drawings\n",
+}
+
+test "a second yard or a surveyor's plan isn't drawn over" with scenarios {
+  second_version = first_version.replace(`"max": 30`, `"max": 24`)
+  plan = "<?xml version=\"1.0\"?>\n<svg xmlns=\"http://www.w3.org/2000/svg\"></svg>\n"
+  scenarios.run(main, autostart: false, files: [("a.json", first_version)], () => {
+    write_file("b.json", second_version)
+    write_file("survey.svg", plan)
+    expect run_command("a.json b.json") == not_a_drawing
+    expect run_command("a.json survey.svg") == not_a_drawing
+    expect read_file("b.json") == second_version and read_file("survey.svg") == plan
+    expect run_command("b.json") == CommandResult {
+      stdout: """
+        Site 1: 24 × 21 ft = 504 ft² (2,016 cells), turned 0°
+          corners: (4, 75) (28, 75) (28, 96) (4, 96)
+          footpath: 76.8 ft, by (3.25, 0) (3.25, 65.25) (9.433, 75)
+        Confirmed by the old search at 1 rotation.
+
+        """,
+    }
+  })
+}
+
+test "an empty file or an earlier drawing is replaced, whatever its name" with scenarios {
+  scenarios.run(main, autostart: false, files: [("a.json", first_version)], () => {
+    write_file("sites.old", each("", "<svg xmlns=\"http://www.w3.org/2000/svg\"></svg>\n"))
+    for _ in 0..2 {
+      expect run_command("a.json sites.old")
+        == CommandResult { stdout: "{town_site}\nConfirmed by the old search at 1 rotation.\n" }
+      expect scenarios.holds(read_file("sites.old"), ">Site 1: 30 × 21 ft")
+    }
+  })
+}
+
+test "a file that can't be read isn't drawn over" with scenarios {
+  with_yard(roomy, () => {
+    contents = each("", "<svg/>", "my notes")
+    write_file("locked", contents)
+    main_host().run_function(() => file_details.chmod("locked", 0o200))
+    expect run_command("yard locked") == CommandResult {
+      exit_code: 3,
+      stderr: "cottage: the drawing wasn't saved: \"locked\": access is denied\n",
+    }
+
+    expect read_file("locked") == contents
+  })
+}
+
+test "a bad yard is reported before a file that isn't a drawing" with scenarios {
+  with_yard(roomy.replace("0.25", each("0", "0.001")), () => {
+    write_file("notes", "my notes")
+    expect run_command("yard notes") == run_command("yard")
   })
 }
 

@@ -37,3 +37,42 @@ expect_text err 'no such file or folder'
 
 expect_exit 0 "$PROGRAM" --help
 expect_text out usage
+
+# The simulated machine has no pipes or redirected streams, so those are tried here.
+expect_exit 0 "$PROGRAM" yard.json drawing.svg
+mv out report
+echo 'my notes' > notes
+ln -s /dev/stdout to_stdout
+for name in /dev/stdout /dev/fd/1 /proc/self/fd/1 to_stdout; do
+  cp notes log
+  "$PROGRAM" yard.json $name >> log
+  cat notes drawing.svg report | cmp - log
+  "$PROGRAM" yard.json $name | cat > log
+  cat drawing.svg report | cmp - log
+done
+
+for name in /dev/stderr /dev/fd/2 /proc/self/fd/2; do
+  cp notes log
+  "$PROGRAM" yard.json $name > out 2>> log
+  cat notes drawing.svg | cmp - log
+done
+
+mkfifo pipe
+timeout 60 cat pipe > log &
+expect_exit 0 "$PROGRAM" yard.json pipe
+wait
+cmp drawing.svg log
+
+expect_exit 0 "$PROGRAM" yard.json /dev/null
+mkdir folder
+expect_exit 3 "$PROGRAM" yard.json folder
+expect_text err "it's a folder"
+
+# A file isn't a stream just because the report goes there too.
+ln -s log to_log
+for name in log to_log; do
+  cp notes log
+  expect_exit 2 sh -c '"$PROGRAM" yard.json "$0" >> log' $name
+  expect_text err "the drawing would overwrite a file that isn't one of its drawings"
+  cmp notes log
+done
