@@ -2,6 +2,7 @@
 //
 // Prints the best sites for a cottage in the yard that a JSON file describes, and draws them.
 import cli
+import file_details
 import io
 import system
 import ./drawing
@@ -20,6 +21,32 @@ claim before report.text(wanted, findings) {
 claim before drawing.svg(wanted, surveys) {
   any survey.best(asked) returned found {
     identical(asked, wanted) and identical(found.surveys, surveys)
+  }
+}
+
+// No ordinary file is written unless it was found to be empty, or to begin as a drawing does.
+claim never uses files except [files.read, io.save_or_print]
+
+claim before io.save_or_print(out, _) {
+  if out is some(path) {
+    is_stream(path)
+      or (any io.stat(asked) returned found { asked == path and found?.kind != :file })
+      or every contents: List<u8> {
+        if io.holds(path.display(), contents) {
+          contents.is_empty() or contents.starts_with("<svg")
+        }
+      }
+  }
+}
+
+// What's sent to one of these joins the stream, even if that's redirected to an ordinary file.
+const stream_names: List<Text> = [
+  "/dev/stdout", "/dev/fd/1", "/proc/self/fd/1", "/dev/stderr", "/dev/fd/2", "/proc/self/fd/2",
+]
+
+spec fn is_stream(path: Path) -> Bool {
+  stream_names.has(path.display()) or any file_details.link_target(link) returned target {
+    link == path and stream_names.any(name => name.bytes == target)
   }
 }
 

@@ -112,6 +112,41 @@ test "an empty file or an earlier drawing is replaced, whatever its name" with s
   })
 }
 
+type Piece = whole | cut_short | capitals | space | mark | declaration | bytes(List<u8>)
+
+fn Piece.contents(self) -> List<u8> {
+  match self {
+    :whole => concat(["<svg"])
+    :cut_short => concat(["<sv"])
+    :capitals => concat(["<SVG"])
+    :space => concat([" "])
+    :mark => [0xef, 0xbb, 0xbf]
+    :declaration => concat(["<?xml?>"])
+    :bytes(others) => others
+  }
+}
+
+test "a file is replaced just if it's empty or begins as a drawing does" (pieces: List<Piece>)
+    with scenarios {
+  contents = pieces.flat_map(piece => piece.contents())
+  with_yard(roomy, () => {
+    name = each("mine", "mine.svg", "link.svg", "link_to_link")
+    target = if name == "mine.svg" { "mine.svg" } else { "mine" }
+    write_file(target, contents)
+    main_host().run_function(() => {
+      file_details.make_symlink("mine", "link.svg")
+      file_details.make_symlink("link.svg", "link_to_link")
+    })
+
+    outcome = run_command("yard {name}")
+    if contents.is_empty() or contents.starts_with("<svg") {
+      expect outcome.exit_code == 0 and scenarios.holds(read_file(target), ">Site 1: 9 × 8 m")
+    } else {
+      expect outcome == not_a_drawing and scenarios.read_file_bytes(target) == contents
+    }
+  })
+}
+
 test "a file that can't be read isn't drawn over" with scenarios {
   with_yard(roomy, () => {
     contents = each("", "<svg/>", "my notes")
