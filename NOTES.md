@@ -13,9 +13,6 @@
   and the tuning ticket times it. It's still a search by trial placements that shares no code with
   the sweep. But it tries 64 places at once, and passes over a size that can't beat its best or that
   contains one which fits nowhere. The one-at-a-time original is in src/plain/, for the tests.
-- **Should the drawing replace a file that isn't a drawing?** It replaces any but the yard's own, so
-  `cottage a.json b.json` destroys the second yard without a word. It could refuse a file that
-  isn't SVG instead.
 - **Is it enough for a path to get to any part of the cottage?** No door is asked for, so it may end
   at a corner, or beside a wall. It could be made to meet one wall with all of its width, which
   would rule out some sites.
@@ -29,6 +26,8 @@
 4. No larger cottage fits at the same rotations: its area in cells is the old search's best.
 5. If the two searches disagree, or a site fails its final check, I'm told so, and no site is
    proposed.
+6. The program never replaces a file of mine that has anything in it, unless it begins as a drawing
+   does.
 
 ## Other rules that a user would notice
 
@@ -54,4 +53,8 @@
 - An unknown field is refused. So is a number beyond 100,000,000, or a grid of over 25,000,000 cells
   at any rotation.
 - If no cottage fits, the drawing shows the buildable ground at the first rotation.
-- The drawing replaces any file of that name, except the yard's own.
+- A bad yard is reported before anything that's wrong with the drawing's file. The yard's own file is
+  refused with a message of its own.
+- Standard output and error are known by their names in /dev, /dev/fd and /proc/self/fd, or by a
+  link straight to one of those. By any other name, a file that they're redirected to is an ordinary
+  file.

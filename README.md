@@ -17,6 +17,10 @@ The second file is optional, and gets a drawing of the sites. `-n` says how many
 default, each at a different rotation. `--no-confirm` skips the old search, and with it any rotation
 that can't be among those shown.
 
+The drawing only replaces an ordinary file, or one that a link leads to, if that's empty or begins
+with `<svg`, whatever its name. Any other is left as it was, with no report, and the exit code is 2,
+or 3 if it can't be read. Pipes, terminals, /dev/null and /dev/stdout are written and never read.
+
 It exits with 0 if it found a site, 1 if none fits, 2 for bad input, 3 if the drawing or the report
 couldn't be written, and 4 if the two searches disagree or a site fails its final check. If the
 report's reader goes away, it exits with 141.
@@ -72,6 +76,8 @@ The proofs are about runs that finish. None says that the program can't panic, o
   shortest side, across and up. Every site has a reached cell in it.
 - The report and the drawing are only made from a search that finished, so there's neither after a
   disagreement or a failed check.
+- No ordinary file is written unless it was read and found to be empty or to begin with `<svg`, or it
+  was named as standard output or error.
 
 **Where those proofs stop:**
 - Nothing is proved of the C module. What's said above of its cells holds if it marks a row the same
@@ -81,6 +87,8 @@ The proofs are about runs that finish. None says that the program can't panic, o
   disagree, and the only sign would be the "There's room for" line.
 - A site's sides are proved as counts of the owner's cells. That its grid is at one of her rotations,
   and lies on the plan with cells of that size, is only tested.
+- The drawing's file is looked at just before it's drawn. What another program puts there between
+  that and the save would still be replaced.
 - They begin with the yard as it was read, and end with the values that the report and the drawing
   are given. They take `cores.map` and `cores.fold` to give a plain loop's results.
 

@@ -84,7 +84,34 @@ fn save_drawing(file: cli.File, yard: cli.File, wanted: request.Request, surveys
     fail Failure { exit: :bad_input, message: "the drawing would overwrite the yard's file" }
   }
 
+  if not may_draw_over(file.path()) {
+    fail Failure {
+      exit: :bad_input,
+      message: "the drawing would overwrite a file that isn't one of its drawings",
+    }
+  }
+
   io.save_or_print(file.path(), add => drawing.svg(wanted, surveys, add))
+}
+
+// Only an ordinary file is read, and only its first few bytes.
+fn may_draw_over(path: Path) -> Bool {
+  if io.stat(path)?.kind != :file or leads_to_stream(path) { return true }
+
+  file = io.open(path)
+  is_empty = file.read_exact(0, 1) is none
+  is_empty or (file.read_exact(0, 4) is some(start) and start == "<svg".bytes)
+}
+
+fn leads_to_stream(path: Path) -> Bool {
+  if stream_names.has(path.display()) { return true }
+
+  // The reason is `invalid` if it isn't a link, and `denied` for a descriptor such as /dev/fd/3.
+  target = file_details.link_target(path) catch io.Error { reason: :invalid | :denied, .. } {
+    return false
+  }
+
+  stream_names.any(name => name.bytes == target)
 }
 
 fn run(options: Options) -> Exit {
