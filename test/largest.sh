@@ -24,3 +24,22 @@ for option in --no-confirm ''; do
   "$PROGRAM" yard.json -n 1 $option > out
   grep -F 'Site 1: 5 × 20000 m = 100000 m² (10,000,000 cells), turned 0°' out
 done
+
+# The largest file that's allowed, by name and through a pipe.
+head -c $((10000000 - $(wc -c < yard.json))) /dev/zero | tr '\0' ' ' | cat yard.json - > padded.json
+"$PROGRAM" padded.json -n 1 | cmp - out
+cat padded.json | "$PROGRAM" /dev/stdin -n 1 | cmp - out
+
+expect_too_large() {
+  code=0
+  timeout 10 "$PROGRAM" "$1" > out 2> err || code=$?
+  [ $code = 2 ] && [ ! -s out ] || { echo "$1: expected exit code 2, but got $code"; exit 1; }
+  echo "cottage: the yard's file is over 10,000,000 bytes" | cmp - err
+}
+
+# One byte more is refused, and so is input that never ends.
+echo >> padded.json
+expect_too_large padded.json
+cat padded.json | expect_too_large /dev/stdin
+yes ' ' | expect_too_large /dev/stdin
+expect_too_large /dev/zero
