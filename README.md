@@ -28,6 +28,7 @@ report's reader goes away, it exits with 141.
 ## The yard file
 
 It's JSON, like [examples/corner.json](examples/corner.json). A point is `[x, y]`, with y running up.
+A file of over 10,000,000 bytes is refused, and the rest of it isn't read.
 
 | Field | Meaning |
 |-|-|

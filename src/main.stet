@@ -50,6 +50,8 @@ spec fn is_stream(path: Path) -> Bool {
   }
 }
 
+const max_yard_bytes = 10_000_000
+
 type Count = Int where it >= 1
 
 // Finds the largest rectangular cottage that fits a yard.
@@ -75,7 +77,14 @@ table Exit     | code: u8 {
 data Failure { exit: Exit, message: Text }
 
 fn read_request(file: cli.File) -> request.Request {
-  source = io.read(file.path()) catch e { fail Failure { exit: :bad_input, message: "{e}" } }
+  source = io.read(file.path(), max_yard_bytes) catch e {
+    too_large = "the yard's file is over {max_yard_bytes.with_commas()} bytes"
+    fail Failure {
+      exit: :bad_input,
+      message: if e.reason is :too_large { too_large } else { "{e}" },
+    }
+  }
+
   request.parse(source) catch e { fail Failure { exit: :bad_input, message: e.message } }
 }
 
