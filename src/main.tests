@@ -182,6 +182,36 @@ test "a backyard that no path gets to isn't proposed" with scenarios {
   })
 }
 
+// A lot of 20 by 24 on cells of 2, with a house that lies along the cells' edges at y = 14.
+fn run_with_house(left: Int, right: Int, front: F64, back: F64) -> CommandResult {
+  write_file(
+    "thin",
+    """
+      \{"unit": "m", "lot": [[0, 0], [20, 0], [20, 24], [0, 24]], "street": [1],
+       "house": [[{left}, {front}], [{right}, {front}], [{right}, {back}], [{left}, {back}]],
+       "clearances": \{"street": 2, "boundary": 0, "house": 0, "tree": 0},
+       "sides": \{"min": 6, "max": 20}, "path_width": 1, "cell": 2, "rotations": [0]}
+      """,
+  )
+  run_command("thin")
+}
+
+test "neither a site nor the room that's reported covers a very thin house" with scenarios {
+  scenarios.run(main, autostart: false, () => {
+    (left, right) = each((7, 13), (1, 19))
+    (front, back) = each((13.9, 14.1), (13.999998, 14.000002), (13.9999994, 14.0000006))
+    expect run_with_house(left, right, front, back) == CommandResult {
+      stdout: """
+        Site 1: 20 × 10 m = 200 m² (50 cells), turned 0°
+          corners: (0, 2) (20, 2) (20, 12) (0, 12)
+          footpath: 2.0 m, by (11, 0) (11, 2)
+        Confirmed by the old search at 1 rotation.
+
+        """,
+    }
+  })
+}
+
 test "a yard with no room says so" with scenarios {
   with_yard(lot_and_house + `"sides": {"min": 8.5, "max": 9}`, () => {
     expect run_command("yard") == CommandResult {

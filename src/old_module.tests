@@ -1,6 +1,6 @@
 // These tests call the real C code.
 import random
-import ./geometry { outline }
+import ./geometry { Segment, outline }
 import ./plain/old_module as plain_module { PlainModule }
 import ./samples {
   any_degrees, any_yard, at, bare_yard, box, grid_of, plain, random_grid, random_limits,
@@ -31,6 +31,61 @@ test "a house or a tree that's smaller than a cell still blocks it" {
   }
 
   expect mark(yard, 0.0, 1.0) == grid_of("#.#.")
+}
+
+// Half the thickness of something that fits between two cells of 1.
+const hair = 3e-7
+
+fn polygon(corners: [(F64, F64)]) -> List<Segment> { outline(corners.map(((x, y)) => at(x, y))) }
+
+// The rows of a lot of 6 by 4, from the bottom up.
+fn mark_around(house: [Segment], house_clearance: F64 = 0.0) -> Grid {
+  mark(Yard { ..bare_yard(box(0.0, 0.0, 6.0, 4.0)), house, house_clearance }, 0.0, 1.0)
+}
+
+test "a very thin house rules out the cells that it touches" {
+  clearance = each(0.0, 1e-7)
+  expect mark_around(box(1.5, 2.0 - hair, 3.5, 2.0 + hair), clearance)
+    == grid_of("###### #...## #...## ######")
+  expect mark_around(box(2.0, 1.5, 2.0 + hair, 3.0), clearance)
+    == grid_of("###### #..### #..### #..###")
+  expect mark_around(box(2.0, 1.5, 3.0, 1.5 + hair), clearance)
+    == grid_of("###### #...## ###### ######")
+  expect mark_around(box(2.0, 2.0, 2.0 + hair, 2.0 + hair), clearance)
+    == grid_of("###### #..### #..### ######")
+  expect mark_around(polygon([(0.5, 0.5), (2.5, 2.5), (2.5, 2.5 + hair)]), clearance)
+    == grid_of("..#### ...### #..### ######")
+}
+
+test "so does a thin wing, though the cells against the rest of its wall stay buildable" {
+  house =
+    polygon([(0.0, 1.0), (2.0, 1.0), (2.0, 2.0 - hair), (4.5, 2.0 - hair), (4.5, 2.0), (0.0, 2.0)])
+  expect mark_around(house) == grid_of("###### .....# #....# ######")
+}
+
+test "a corner rules out the cells that it pokes between, but not those that it only touches" {
+  (tip, rows) = each((3.0, "###### ...### ...### ######"), (3.00001, "###### ....## ....## ######"))
+  expect mark_around(polygon([(0.0, 1.9), (tip, 2.0), (0.0, 2.1)])) == grid_of(rows)
+}
+
+test "cells may stand exactly against an ordinary house, however sharp its corners" {
+  expect mark_around(box(2.0, 1.0, 4.0, 3.0)) == grid_of("###### ##..## ##..## ######")
+  expect mark_around(box(2.0, 1.99, 4.0, 2.0)) == grid_of("###### ##..## ###### ######")
+  expect mark_around(polygon([(1.0, 2.0), (5.0, 2.0), (1.0, each(2.1, 3.0))]))
+    == grid_of("###### ###### #....# ######")
+}
+
+test "a very thin slit in the lot rules out the cells that it touches" {
+  lot = polygon([
+    (0.0, 0.0),
+    (4.0, 0.0),
+    (4.0, 2.0 - hair),
+    (2.5, 2.0),
+    (4.0, 2.0 + hair),
+    (4.0, 4.0),
+    (0.0, 4.0),
+  ])
+  expect mark(bare_yard(lot), 0.0, 1.0) == grid_of("#### ##.. ##.. ####")
 }
 
 test "a house that hangs over the lot line frees no ground beyond it" {
