@@ -1,10 +1,11 @@
 // These tests call the real C code.
 import random
 import ./geometry { Segment, outline }
+import ./inspection
 import ./plain/old_module as plain_module { PlainModule }
 import ./samples {
   any_degrees, any_yard, at, bare_yard, box, grid_of, plain, random_grid, random_limits,
-  random_yard, room_to_spare,
+  random_yard, room_to_spare, thin_yard,
 }
 import ./yard { Tree }
 
@@ -117,6 +118,36 @@ test "a cell is marked exactly when it keeps every clearance" (seed: u32, degree
       cell = box(F64(x) + 1e-6, F64(y) + 1e-6, F64(x + 1) - 1e-6, F64(y + 1) - 1e-6)
       shape = outline(cell.map(side => frame.to_plan(side.from)))
       expect marked.is_marked(x, y) == (room_to_spare(yard, shape) > 0.0)
+    }
+  }
+}
+
+// Any larger rectangle is covered by these, with the edges between its cells.
+test "any four marked cells have room for a cottage, however thin the things near them" (
+  seed: u32,
+) {
+  (yard, frame) = thin_yard(seed)
+  marked = OldModule.mark(yard, frame)
+  for y in 1..frame.rows {
+    for x in 1..frame.columns {
+      cells = [(x - 1, y - 1), (x, y - 1), (x - 1, y), (x, y)]
+      if cells.all(((column, row)) => marked.is_marked(column, row)) {
+        expect inspection.has_room(yard, frame, Rect { x: x - 1, y: y - 1, width: 2, height: 2 })
+      }
+    }
+  }
+}
+
+test "a thin thing rules out no cell that it's clear of, and the plain marking agrees" (seed: u32) {
+  (yard, frame) = thin_yard(seed)
+  marked = OldModule.mark(yard, frame)
+  expect plain(marked) == PlainModule.mark(yard, frame)
+  for y in 0..frame.rows {
+    expect OldModule.mark_parts(yard, [Part { frame, first_row: y, rows: 1, pitch: 1 }])[0].row(0)
+      == marked.row(y)
+    for x in 0..frame.columns {
+      shape = outline(frame.corners(Rect { x, y, width: 1, height: 1 }))
+      if room_to_spare(yard, shape) > 2e-6 * frame.cell { expect marked.is_marked(x, y) }
     }
   }
 }

@@ -1,5 +1,6 @@
 // Inputs and plain checks that several modules' tests share.
 import random
+import ./frame { Frame }
 import ./geometry { Point, Segment, encloses, outline }
 import ./grid { Grid, Limits }
 import ./plain/grid as plain_grid
@@ -142,6 +143,44 @@ fn moved(sides: [Segment], offset: F64) -> List<Segment> {
     from: at(side.from.x + offset, side.from.y - offset),
     to: at(side.to.x + offset, side.to.y - offset),
   })
+}
+
+// A yard with little or no clearance, and the frame that it's drawn on. Its house and a notch in its
+// lot run along the cells' edges, and any part of either may be thin enough to fit between cells.
+pub fn thin_yard(seed: u32) -> (Yard, Frame) {
+  var rng = random.new(u64(seed))
+  (cell, degrees) = ([0.001, 0.25, 2.0, 50.0][rng.below(4)], any_degrees(edit rng))
+  grid = Frame.around(box(0.0, 0.0, 12.0 * cell, 12.0 * cell), degrees, cell)
+  notch = strip(edit rng, 9.0, from: 0.0)
+  corners = [at(0.0, 0.0), at(12.0, 0.0), at(12.0, 12.0), at(0.0, 12.0)] + notch.reversed()
+  house = strip(edit rng, 4.0, from: halves(edit rng, 6) - 1.0)
+  yard = Yard {
+    ..bare_yard(outline(corners.map(corner => grid.to_plan(corner)))),
+    house: outline(house.map(corner => grid.to_plan(corner))),
+    boundary_clearance: cell * [0.0, 0.0, 3e-6 * rng.float()][rng.below(3)],
+    house_clearance: cell * [0.0, 0.0, 3e-6 * rng.float()][rng.below(3)],
+  }
+
+  (yard, Frame.around(yard.lot(), degrees + 90.0 * F64(rng.below(4)), cell))
+}
+
+// The corners of a shape that goes right along one edge, and comes back along the other.
+fn strip(edit rng: random.Rng, y: F64, from: F64) -> List<Point> {
+  var lower = List<Point>(), upper = List<Point>(), x = from
+  for _ in 0..2 + rng.below(4) {
+    middle = y + nudge(edit rng)
+    lower.push(at(x, middle - thickness(edit rng)))
+    upper.push(at(x, middle + thickness(edit rng)))
+    x = max((2.0 * x).round() / 2.0 + halves(edit rng, 5) + nudge(edit rng), x + 1e-7)
+  }
+
+  lower + upper.reversed()
+}
+
+fn nudge(edit rng: random.Rng) -> F64 { [0.0, 1e-6, 1e-5][rng.below(3)] * (2.0 * rng.float() - 1.0) }
+
+fn thickness(edit rng: random.Rng) -> F64 {
+  [1e-7, 1e-6, 1e-6, 1e-5, 1.0][rng.below(5)] * (0.1 + rng.float())
 }
 
 // Often a multiple of 45°, which lines up with a round yard.
