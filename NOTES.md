@@ -28,11 +28,15 @@
    proposed.
 6. The program never replaces a file of mine that has anything in it, unless it begins as a drawing
    does.
+7. Neither a site nor the "There's room for" figure ever covers a house, however thin.
 
 ## Other rules that a user would notice
 
 - A cell is buildable only if all of it keeps every clearance. Touching a clearance exactly is fine.
 - A tree with no radius and no clearance rules out each cell that it's in or touches.
+- So does any part of a house, or slit in the lot, whose sides are within three millionths of a cell
+  of each other for a thousandth of a cell or more. So does a corner that pokes between two cells
+  without getting into either. With no clearance, a cottage may stand exactly against any other wall.
 - A footpath avoids the boundary, the house and trunks, but may run through their clearances.
 - A footpath ends where its middle line first meets the cottage, which may be at or near a corner.
   It's a clear path, and not always the shortest.

@@ -107,6 +107,7 @@ both on the cells that weren't set aside and on all of the buildable ones.
 - Which rotations come second and later, who wins a tie, and that a route is a shortest one.
 - That a path is found through any gap that's two cells wider than it, or two and a half if the
   path is narrower than a cell.
+- That the marked cells, and so the "There's room for" area, cover no part of a house, however thin.
 - The C module, reading the file, and the wording and numbers of the report and the drawing.
 
 On generated lots, the whole answer is compared with the plain versions' and the area with the old

@@ -10,8 +10,13 @@
 // A cell counts as a millionth smaller than it is, so that rounding can't spoil an exact fit.
 static const double half_cell = 0.5 - 1e-6;
 
-// That leaves cracks between the cells, so a tree counts as at least large enough not to fit in one.
-static double tree_room(Tree tree, Frame frame) { return fmax(tree.radius + tree.clearance, 2e-6 * frame.cell); }
+// That leaves cracks between the cells. A thing that keeps this much room can't fit in one, so every
+// tree does, and so does any part of an outline that could lie in a crack.
+static const double least_room = 2e-6;
+static double tree_room(Tree tree, Frame frame) { return fmax(tree.radius + tree.clearance, least_room * frame.cell); }
+
+// An outline is thin where two sides are this near, for longer than they are at any ordinary corner.
+static const double thin_width = 3e-6, thin_length = 1e-3;
 
 static int64_t smaller(int64_t a, int64_t b) { return a < b ? a : b; }
 static int64_t larger(int64_t a, int64_t b) { return a > b ? a : b; }
@@ -71,7 +76,7 @@ enum { places = 20 };
 static inline int64_t fixed(double position) { return (position + 0.5) * (1 << places); }
 static inline int64_t cells_before(double position) { return fixed(position) >> places; }
 
-// A side of the lot or the house, or a tree, which is a segment with no length.
+// A side of the lot or the house, a thin part of either, or a tree, which is a segment with no length.
 //
 // The points that a cell's middle has to keep out of make a square with rounded corners, dragged
 // along the segment. A row meets that shape's edge twice, and `is_too_near` holds between those two
@@ -84,13 +89,13 @@ typedef struct {
   Span rows;       // Those that may meet the shape.
   Span sure_rows;  // The same, but for any that may run along its top or bottom.
   int wall;
+  bool is_point;
 } Obstacle;
 
-static Obstacle obstacle(Frame frame, Point turn, Segment segment, double distance, int wall) {
-  Point a = to_grid(frame, turn, segment.from), b = wall ? to_grid(frame, turn, segment.to) : a;
+static Obstacle obstacle_in_grid(Frame frame, Point a, Point b, double clearance, int wall) {
   Point low = a.y <= b.y ? a : b, high = a.y <= b.y ? b : a;
   double dx = high.x - low.x, dy = high.y - low.y, length = sqrt(dx * dx + dy * dy);
-  double clearance = distance / frame.cell, bottom = low.y - half_cell - clearance, top = high.y + half_cell + clearance;
+  double bottom = low.y - half_cell - clearance, top = high.y + half_cell + clearance;
   Point normal = length > 1e-100 ? (Point){dy / length, -dx / length} : (Point){1, 0};
 
   // The slack is hundreds of times what rounding can do to numbers of these sizes. Moving a row by
@@ -108,7 +113,13 @@ static Obstacle obstacle(Frame frame, Point turn, Segment segment, double distan
     .rows = {cells_before(bottom - slack), cells_before(top + slack)},
     .sure_rows = {cells_before(bottom + unsure), cells_before(top - unsure)},
     .wall = wall,
+    .is_point = wall == no_wall && length == 0,
   };
+}
+
+static Obstacle obstacle(Frame frame, Point turn, Segment segment, double distance, int wall) {
+  Point a = to_grid(frame, turn, segment.from), b = wall ? to_grid(frame, turn, segment.to) : a;
+  return obstacle_in_grid(frame, a, b, distance / frame.cell, wall);
 }
 
 // Half the width of the rounded square, this far above or below its middle.
@@ -167,7 +178,7 @@ static void measure_row(Block *own, Blocks *extra, double y, int64_t columns, Sp
 static inline void move_block(Block *block, Blocks *extra, double y, int64_t columns) {
   const Obstacle *it = block->obstacle;
   int64_t left, right;
-  if (it->wall == no_wall) {
+  if (it->is_point) {
     double half = half_width(it->clearance, y - it->low.y);
     left = fixed(it->low.x - half), right = fixed(it->low.x + half);
   } else {
@@ -241,12 +252,80 @@ static int by_first_row(const void *a, const void *b) {
   return (first > second) - (first < second);
 }
 
+// Narrows a range of shares of the way from a to b, to those at which the value is from low to high.
+static void narrow(double *first, double *last, double a, double b, double low, double high) {
+  if (a != b) {
+    double at_low = (low - a) / (b - a), at_high = (high - a) / (b - a);
+    *first = fmax(*first, fmin(at_low, at_high)), *last = fmin(*last, fmax(at_low, at_high));
+  } else if (a < low || a > high) {
+    *last = 0;
+  }
+}
+
+// Adds the stretch of the side from a to b that's beside the one from c to d, if it's thin there.
+static void add_thin_stretch(SegmentList *parts, Point a, Point b, Point c, Point d) {
+  double length = sqrt(squared(d.x - c.x) + squared(d.y - c.y)), first = 0, last = 1;
+  if (length < thin_length) return;
+
+  Point along = {(d.x - c.x) / length, (d.y - c.y) / length}, from = {a.x - c.x, a.y - c.y}, to = {b.x - c.x, b.y - c.y};
+  narrow(&first, &last, from.x * along.x + from.y * along.y, to.x * along.x + to.y * along.y, 0, length);
+  narrow(&first, &last, from.y * along.x - from.x * along.y, to.y * along.x - to.x * along.y, -thin_width, thin_width);
+  double dx = b.x - a.x, dy = b.y - a.y;
+  if ((last - first) * sqrt(dx * dx + dy * dy) >= thin_length)
+    stet_push(parts, (Segment){{a.x + first * dx, a.y + first * dy}, {a.x + last * dx, a.y + last * dy}});
+}
+
+// Whether a cell meets none of an outline's sides, and is inside the lot's or outside the house's.
+static bool is_free_of(int wall, const Obstacle *sides, size_t count, Point middle) {
+  bool is_inside = false;
+  for (const Obstacle *it = sides; it < sides + count; it++) {
+    if (it->wall != wall || it->high.y < middle.y - 1 || it->low.y > middle.y + 1) continue;
+    Point a = it->from, b = it->to;
+    if (cell_meets_segment(middle, a, b)) return false;
+    if (wall_crossed(it, middle.y)) is_inside ^= middle.x < a.x + (middle.y - a.y) / (b.y - a.y) * (b.x - a.x);
+  }
+  return is_inside == (wall == lot_wall);
+}
+
+// Whether a side begins in a crack, between cells that are all free of its outline.
+static bool begins_in_crack(const Obstacle *it, const Obstacle *sides, size_t count) {
+  Point corner = it->from;
+  if (cell_meets_segment((Point){floor(corner.x) + 0.5, floor(corner.y) + 0.5}, corner, it->to)) return false;
+
+  for (double y = floor(corner.y - 0.5 + half_cell); y <= corner.y + 0.5 - half_cell; y++)
+    for (double x = floor(corner.x - 0.5 + half_cell); x <= corner.x + 0.5 - half_cell; x++)
+      if (!is_free_of(it->wall, sides, count, (Point){x + 0.5, y + 0.5})) return false;
+  return true;
+}
+
+// An outline that lies unseen between two cells either has a corner there, or has two sides that run
+// the whole way between them. This finds both, except where a clearance covers them already.
+static SegmentList thin_parts(Obstacle *sides, size_t count) {
+  Obstacle **bare = stet_allocate(count * sizeof *bare);
+  size_t bare_count = 0;
+  for (size_t i = 0; i < count; i++)
+    if (sides[i].clearance < thin_width + least_room) bare[bare_count++] = sides + i;
+  qsort(bare, bare_count, sizeof *bare, by_first_row);
+
+  SegmentList parts = {0};
+  for (size_t i = 0; i < bare_count; i++) {
+    const Obstacle *it = bare[i];
+    if (begins_in_crack(it, sides, count)) stet_push(&parts, (Segment){it->from, it->from});
+    for (size_t j = i + 1; j < bare_count && bare[j]->rows.from <= it->rows.to; j++) {
+      if (bare[j]->wall != it->wall) continue;
+      add_thin_stretch(&parts, it->from, it->to, bare[j]->from, bare[j]->to);
+      add_thin_stretch(&parts, bare[j]->from, bare[j]->to, it->from, it->to);
+    }
+  }
+  return parts;
+}
+
 // Goes up the grid a row at a time, with a block for each obstacle that the row is near.
 static Grid mark_part(Yard yard, Part part) {
   Frame frame = part.frame;
   double angle = frame.degrees * M_PI / 180;
   Point turn = {cos(angle), sin(angle)};
-  size_t count = yard.street.size + yard.boundary.size + yard.house.size + yard.trees.size;
+  size_t side_count = yard.street.size + yard.boundary.size + yard.house.size, count = side_count + yard.trees.size;
   Obstacle *obstacles = stet_allocate(count * sizeof *obstacles), *it = obstacles;
   for (size_t i = 0; i < yard.street.size; i++) *it++ = obstacle(frame, turn, yard.street.data[i], yard.street_clearance, lot_wall);
   for (size_t i = 0; i < yard.boundary.size; i++) *it++ = obstacle(frame, turn, yard.boundary.data[i], yard.boundary_clearance, lot_wall);
@@ -256,7 +335,11 @@ static Grid mark_part(Yard yard, Part part) {
     *it++ = obstacle(frame, turn, (Segment){tree.at, tree.at}, tree_room(tree, frame), no_wall);
   }
 
-  Obstacle **order = stet_allocate(count * sizeof *order);
+  SegmentList thin = thin_parts(obstacles, side_count);
+  obstacles = with_room(obstacles, sizeof *obstacles, count, &(size_t){count}, thin.size), it = obstacles + count;
+  for (size_t i = 0; i < thin.size; i++) *it++ = obstacle_in_grid(frame, thin.data[i].from, thin.data[i].to, least_room, no_wall);
+
+  Obstacle **order = stet_allocate((it - obstacles) * sizeof *order);
   count = 0;
   for (Obstacle *each = obstacles; each < it; each++)
     if (each->rows.to > part.first_row && each->rows.from < part.first_row + part.rows * part.pitch) order[count++] = each;

@@ -5,7 +5,7 @@ import ./inspection
 import ./plain/old_module as plain_module { PlainModule }
 import ./samples {
   any_degrees, any_yard, at, bare_yard, box, grid_of, plain, random_grid, random_limits,
-  random_yard, room_to_spare, thin_yard,
+  random_yard, room_to_spare, round_yard, thin_yard,
 }
 import ./yard { Tree }
 
@@ -108,9 +108,7 @@ test "a turned grid lines up with a turned lot" {
   expect marked.runs.sum(run => Int(run.to - run.from)) == 50
 }
 
-test "a cell is marked exactly when it keeps every clearance" (seed: u32, degrees: u8) {
-  yard = random_yard(seed)
-  frame = Frame.around(yard.lot(), F64(degrees), 1.3)
+fn expect_just_the_clear_cells(yard: Yard, frame: Frame) {
   marked = OldModule.mark(yard, frame)
   for y in 0..frame.rows {
     for x in 0..frame.columns {
@@ -120,6 +118,17 @@ test "a cell is marked exactly when it keeps every clearance" (seed: u32, degree
       expect marked.is_marked(x, y) == (room_to_spare(yard, shape) > 0.0)
     }
   }
+}
+
+test "a cell is marked exactly when it keeps every clearance" (seed: u32, degrees: u8) {
+  yard = random_yard(seed)
+  expect_just_the_clear_cells(yard, Frame.around(yard.lot(), F64(degrees), 1.3))
+}
+
+test "that's still so with no clearances, and ordinary walls along the cells' edges" (seed: u32) {
+  round = round_yard(seed)
+  yard = Yard { ..bare_yard(round.lot()), house: round.house }
+  expect_just_the_clear_cells(yard, Frame.around(yard.lot(), 45.0 * F64(seed % 8), 0.5))
 }
 
 // Any larger rectangle is covered by these, with the edges between its cells.

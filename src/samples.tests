@@ -145,8 +145,9 @@ fn moved(sides: [Segment], offset: F64) -> List<Segment> {
   })
 }
 
-// A yard with little or no clearance, and the frame that it's drawn on. Its house and a notch in its
-// lot run along the cells' edges, and any part of either may be thin enough to fit between cells.
+// A yard with little or no clearance, and the frame that it's drawn on. Its house and a notch in
+// its lot run along the cells' edges, and any part of either may be thin enough to fit between
+// cells.
 pub fn thin_yard(seed: u32) -> (Yard, Frame) {
   var rng = random.new(u64(seed))
   (cell, degrees) = ([0.001, 0.25, 2.0, 50.0][rng.below(4)], any_degrees(edit rng))
@@ -177,7 +178,9 @@ fn strip(edit rng: random.Rng, y: F64, from: F64) -> List<Point> {
   lower + upper.reversed()
 }
 
-fn nudge(edit rng: random.Rng) -> F64 { [0.0, 1e-6, 1e-5][rng.below(3)] * (2.0 * rng.float() - 1.0) }
+fn nudge(edit rng: random.Rng) -> F64 {
+  [0.0, 1e-6, 1e-5][rng.below(3)] * (2.0 * rng.float() - 1.0)
+}
 
 fn thickness(edit rng: random.Rng) -> F64 {
   [1e-7, 1e-6, 1e-6, 1e-5, 1.0][rng.below(5)] * (0.1 + rng.float())

@@ -7,8 +7,13 @@
 // A cell counts as a millionth smaller than it is, so that rounding can't spoil an exact fit.
 static const double half_cell = 0.5 - 1e-6;
 
-// That leaves cracks between the cells, so a tree counts as at least large enough not to fit in one.
-static double tree_room(Tree tree, Frame frame) { return fmax(tree.radius + tree.clearance, 2e-6 * frame.cell); }
+// That leaves cracks between the cells. A thing that keeps this much room can't fit in one, so every
+// tree does, and so does any part of an outline that could lie in a crack.
+static const double least_room = 2e-6;
+static double tree_room(Tree tree, Frame frame) { return fmax(tree.radius + tree.clearance, least_room * frame.cell); }
+
+// An outline is thin where two sides are this near, for longer than they are at any ordinary corner.
+static const double thin_width = 3e-6, thin_length = 1e-3;
 
 static Point to_grid(Frame frame, Point point) {
   double angle = frame.degrees * M_PI / 180;
@@ -52,13 +57,68 @@ static bool is_too_near(Point middle, Point a, Point b, double clearance) {
 }
 
 // Unmarks every cell that's nearer to the segment than the clearance, or that it runs through.
-static void keep_clear(Grid grid, Frame frame, Segment segment, double clearance) {
-  Point a = to_grid(frame, segment.from), b = to_grid(frame, segment.to);
+static void keep_clear_in_grid(Grid grid, Frame frame, Point a, Point b, double clearance) {
   for (int64_t y = 0; y < frame.rows; y++) {
     bool *row = grid.rows.data[y].data;
     for (int64_t x = 0; x < frame.columns; x++)
-      if (row[x] && is_too_near((Point){x + 0.5, y + 0.5}, a, b, clearance / frame.cell)) row[x] = false;
+      if (row[x] && is_too_near((Point){x + 0.5, y + 0.5}, a, b, clearance)) row[x] = false;
   }
+}
+
+static void keep_clear(Grid grid, Frame frame, Segment segment, double clearance) {
+  keep_clear_in_grid(grid, frame, to_grid(frame, segment.from), to_grid(frame, segment.to), clearance / frame.cell);
+}
+
+// Narrows a range of shares of the way from a to b, to those at which the value is from low to high.
+static void narrow(double *first, double *last, double a, double b, double low, double high) {
+  if (a != b) {
+    double at_low = (low - a) / (b - a), at_high = (high - a) / (b - a);
+    *first = fmax(*first, fmin(at_low, at_high)), *last = fmin(*last, fmax(at_low, at_high));
+  } else if (a < low || a > high) {
+    *last = 0;
+  }
+}
+
+// Adds the stretch of the side from a to b that's beside the one from c to d, if it's thin there.
+static void add_thin_stretch(SegmentList *parts, Point a, Point b, Point c, Point d) {
+  double length = sqrt(squared(d.x - c.x) + squared(d.y - c.y)), first = 0, last = 1;
+  if (length < thin_length) return;
+
+  Point along = {(d.x - c.x) / length, (d.y - c.y) / length}, from = {a.x - c.x, a.y - c.y}, to = {b.x - c.x, b.y - c.y};
+  narrow(&first, &last, from.x * along.x + from.y * along.y, to.x * along.x + to.y * along.y, 0, length);
+  narrow(&first, &last, from.y * along.x - from.x * along.y, to.y * along.x - to.x * along.y, -thin_width, thin_width);
+  double dx = b.x - a.x, dy = b.y - a.y;
+  if ((last - first) * sqrt(dx * dx + dy * dy) >= thin_length)
+    stet_push(parts, (Segment){{a.x + first * dx, a.y + first * dy}, {a.x + last * dx, a.y + last * dy}});
+}
+
+// Whether a cell meets none of an outline's sides, and is inside the lot's or outside the house's.
+static bool is_free_of(SegmentList sides, bool is_lot, Frame frame, Point middle) {
+  bool is_inside = false;
+  for (size_t i = 0; i < sides.size; i++) {
+    Point a = to_grid(frame, sides.data[i].from), b = to_grid(frame, sides.data[i].to);
+    if (cell_meets_segment(middle, a, b)) return false;
+    if ((a.y > middle.y) != (b.y > middle.y)) is_inside ^= middle.x < a.x + (middle.y - a.y) / (b.y - a.y) * (b.x - a.x);
+  }
+  return is_inside == is_lot;
+}
+
+// Keeps clear of an outline's thin stretches, and of each corner whose cells are all free of it.
+static void keep_clear_of_thin_parts(Grid grid, Frame frame, SegmentList sides, bool is_lot) {
+  SegmentList parts = {0};
+  for (size_t i = 0; i < sides.size; i++) {
+    Point a = to_grid(frame, sides.data[i].from), b = to_grid(frame, sides.data[i].to);
+    for (size_t j = 0; j < sides.size; j++)
+      if (j != i) add_thin_stretch(&parts, a, b, to_grid(frame, sides.data[j].from), to_grid(frame, sides.data[j].to));
+
+    bool is_unseen = true;
+    for (int k = 0; k < 4; k++) {
+      Point middle = {floor(a.x + (k & 1 ? 1e-6 : -1e-6)) + 0.5, floor(a.y + (k & 2 ? 1e-6 : -1e-6)) + 0.5};
+      is_unseen &= is_free_of(sides, is_lot, frame, middle);
+    }
+    if (is_unseen) stet_push(&parts, (Segment){a, a});
+  }
+  for (size_t i = 0; i < parts.size; i++) keep_clear_in_grid(grid, frame, parts.data[i].from, parts.data[i].to, least_room);
 }
 
 // Flips each cell whose middle is to the left of a side. Over all of a polygon's sides, that flips
@@ -97,6 +157,12 @@ static Grid old_module_mark(Yard yard, Frame frame) {
     Tree tree = yard.trees.data[i];
     keep_clear(grid, frame, (Segment){tree.at, tree.at}, tree_room(tree, frame));
   }
+
+  SegmentList lot = {0};
+  for (size_t i = 0; i < yard.street.size; i++) stet_push(&lot, yard.street.data[i]);
+  for (size_t i = 0; i < yard.boundary.size; i++) stet_push(&lot, yard.boundary.data[i]);
+  keep_clear_of_thin_parts(grid, frame, lot, true);
+  keep_clear_of_thin_parts(grid, frame, yard.house, false);
   return grid;
 }
 
