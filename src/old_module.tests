@@ -132,10 +132,7 @@ test "that's still so with no clearances, and ordinary walls along the cells' ed
 }
 
 // Any larger rectangle is covered by these, with the edges between its cells.
-test "any four marked cells have room for a cottage, however thin the things near them" (
-  seed: u32,
-) {
-  (yard, frame) = thin_yard(seed)
+fn expect_room_on_any_four_cells(yard: Yard, frame: Frame) {
   marked = OldModule.mark(yard, frame)
   for y in 1..frame.rows {
     for x in 1..frame.columns {
@@ -144,6 +141,16 @@ test "any four marked cells have room for a cottage, however thin the things nea
         expect inspection.has_room(yard, frame, Rect { x: x - 1, y: y - 1, width: 2, height: 2 })
       }
     }
+  }
+}
+
+test "any four marked cells have room for a cottage, however thin the things near them" (
+  seed: u32,
+) {
+  // Only a rare yard has a tip that ends just inside a crack.
+  for i in 0..20 {
+    (yard, frame) = thin_yard(seed +% u32(i))
+    expect_room_on_any_four_cells(yard, frame)
   }
 }
 

@@ -165,17 +165,20 @@ pub fn thin_yard(seed: u32) -> (Yard, Frame) {
   (yard, Frame.around(yard.lot(), degrees + 90.0 * F64(rng.below(4)), cell))
 }
 
-// The corners of a shape that goes right along one edge, and comes back along the other.
+// The corners of a shape that goes right along one edge to a tip, and comes back along the other.
 fn strip(edit rng: random.Rng, y: F64, from: F64) -> List<Point> {
   var lower = List<Point>(), upper = List<Point>(), x = from
-  for _ in 0..2 + rng.below(4) {
+  steps = 1 + rng.below(4)
+  for _ in 0..steps {
     middle = y + nudge(edit rng)
     lower.push(at(x, middle - thickness(edit rng)))
     upper.push(at(x, middle + thickness(edit rng)))
-    x = max((2.0 * x).round() / 2.0 + halves(edit rng, 5) + nudge(edit rng), x + 1e-7)
+    next = (2.0 * x).round() / 2.0 + halves(edit rng, 20 / steps)
+    x = max(next + nudge(edit rng) * [1.0, 10.0][rng.below(2)], x + 1e-7)
   }
 
-  lower + upper.reversed()
+  tip = at(x, y + nudge(edit rng))
+  lower + [tip] + upper.reversed()
 }
 
 fn nudge(edit rng: random.Rng) -> F64 {
@@ -183,7 +186,7 @@ fn nudge(edit rng: random.Rng) -> F64 {
 }
 
 fn thickness(edit rng: random.Rng) -> F64 {
-  [1e-7, 1e-6, 1e-6, 1e-5, 1.0][rng.below(5)] * (0.1 + rng.float())
+  [1e-7, 1e-7, 1e-6, 1e-5, 0.02, 1.0][rng.below(6)] * (0.1 + rng.float())
 }
 
 // Often a multiple of 45°, which lines up with a round yard.
