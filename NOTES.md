@@ -29,6 +29,7 @@
 6. The program never replaces a file of mine that has anything in it, unless it begins as a drawing
    does.
 7. Neither a site nor the "There's room for" figure ever covers a house, however thin.
+8. "Confirmed" means that the old search agreed at every rotation that the report counts.
 
 ## Other rules that a user would notice
 

@@ -77,6 +77,8 @@ The proofs are about runs that finish. None says that the program can't panic, o
   shortest side, across and up. Every site has a reached cell in it.
 - The report and the drawing are only made from a search that finished, so there's neither after a
   disagreement or a failed check.
+- A search only counts as confirmed if the old search agreed at every rotation, both on the cells that
+  weren't set aside and on all of the buildable ones.
 - No ordinary file is written unless it was read and found to be empty or to begin with `<svg`, or it
   was named as standard output or error.
 

@@ -244,6 +244,52 @@ test "no site is proposed if the searches disagree" with scenarios {
   })
 }
 
+test "the usual six rotations are confirmed, though only one is shown" with scenarios {
+  scenarios.run(main, autostart: false, files: [("empty.svg", "")], () => {
+    write_file("yard.json", town_lot(`"sides": {"min": 10, "max": 30}`))
+    expect run_command("yard.json empty.svg -n 1")
+      == CommandResult { stdout: "{town_site}\nConfirmed by the old search at 6 rotations.\n" }
+    expect OldModule.search.calls.size == 6
+  })
+}
+
+// The cottage is 6 cells square in front of the house, and no path gets to the ground behind it. So
+// the old search is asked twice at each rotation.
+fn cut_in_two(rotations: Int) -> Text {
+  """
+    "lot": [[0, 0], [8, 0], [8, 16], [0, 16]], "house": [[0, 8], [8, 8], [8, 9], [0, 9]],
+    "cell": 0.5, "sides": \{"min": 3, "max": 3}, "rotations": {List.filled_by(rotations, i => i)}
+    """
+}
+
+test "the old search is asked about all the ground at each rotation that's counted" with scenarios {
+  count = each(2, 7, 90)
+  with_yard(cut_in_two(count), () => {
+    expect run_command("yard").stdout
+      .ends_with("\nConfirmed by the old search at {count} rotations.\n")
+    asked = OldModule.search.calls.map(call => call.args.ground)
+    expect OldModule.mark.calls.size == count and asked.size == 2 * count
+    for call in OldModule.mark.calls { expect asked.any(ground => call.result == ground) }
+  })
+}
+
+test "a disagreement at any of ninety rotations is reported, on either ground" with scenarios {
+  with_yard(cut_in_two(90), () => {
+    for wrong in 0..180 {
+      for _ in 0..wrong {
+        OldModule.search.answer_next(Rect { x: 0, y: 0, width: 6, height: 6 })
+      }
+
+      height = [5, 7][wrong / 2 % 2]
+      OldModule.search.answer_next(Rect { x: 0, y: 0, width: 6, height })
+      expect run_command("yard") == CommandResult {
+        exit_code: 4,
+        stderr: "cottage: at {wrong / 2}° the sweep found 36 cells, but the old search {6 * height}\n",
+      }
+    }
+  })
+}
+
 test "no site is proposed on ground that was wrongly marked, though both searches agree"
     with scenarios {
   with_yard(roomy.replace("[0, 45]", "[0]"), () => {

@@ -92,6 +92,13 @@ pub spec fn is_served_bound(cells: Int, buildable: Grid, request: Request, frame
   }
 }
 
+// The sweep searched this rotation, and the old search found the same areas there.
+pub spec fn is_agreed(request: Request, frame: Frame) -> Bool {
+  any at_rotation(asked, _, turned, _) returned plot {
+    identical(asked, request) and identical(turned, frame) and plot.is_confirmed(request.limits)
+  }
+}
+
 // The sweep and the old search found different areas, in cells. Only a bug can cause this.
 pub data Disagreement { degrees: F64, swept: Int, searched: Int }
 
@@ -187,6 +194,14 @@ pub fn best(request: Request, count: Int, confirms: Bool = true) -> Findings {
     }
   }
 
+  // "Confirmed" means at every rotation.
+  claim if succeeds { result.is_confirmed == confirms }
+  claim if succeeds and result.is_confirmed {
+    every degrees in request.rotations {
+      if frame_at(request, degrees) returns frame { is_agreed(request, frame) }
+    }
+  }
+
   frames = request.rotations.map(degrees => frame_at(request, degrees))
   findings_of(rank_rotations(request, frames, count, confirms), request, confirms)
 }
@@ -205,6 +220,10 @@ fn rank_rotations(request: Request, frames: [Frame], count: Int, confirms: Bool)
     every frame in frames {
       is_unbeaten(most_cells(result.plots), result.cells_without_path, request, frame)
     }
+  }
+
+  claim if succeeds and confirms {
+    every frame in frames { is_agreed(request, frame) }
   }
 
   // The largest cottage that's allowed often fits at the first rotations, and then they win.
@@ -277,6 +296,10 @@ fn search(
     every order in orders { result.has_searched(order, frames) }
   }
 
+  claim if succeeds and confirms {
+    every order in orders { is_agreed(request, frames[order]) }
+  }
+
   spec before = podium
   after = cores.fold(
     orders,
@@ -303,11 +326,7 @@ fn at_rotation(request: Request, order: Int, frame: Frame, confirms: Bool) -> Pl
 
   claim if succeeds and result.rect is some(rect) { ground.is_entered(rect, result.reach.cells) }
 
-  // The old search agreed, both on the ground that's served and on all that's buildable.
-  claim if succeeds and confirms {
-    is_confirmed(cells_in(result.rect), result.served, request.limits)
-      and is_confirmed(result.cells_without_path, result.buildable, request.limits)
-  }
+  claim if succeeds and confirms { result.is_confirmed(request.limits) }
 
   buildable = OldModule.mark(request.yard, frame)
   reach = footpath.explore(request.yard, frame, float(request.path_width))
@@ -350,6 +369,7 @@ fn findings_of(take podium: Podium, request: Request, is_confirmed: Bool) -> Fin
   claim if succeeds {
     cells_in(result.surveys[0].site?.rect) == most_cells(podium.plots)
       and result.cells_without_path == podium.cells_without_path
+      and result.is_confirmed == is_confirmed
   }
 
   spec shown = podium.plots

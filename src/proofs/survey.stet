@@ -7,6 +7,12 @@ spec fn is_confirmed(cells: Int, grid: Grid, limits: Limits) -> Bool {
   }
 }
 
+// The old search agreed, both on the ground that's served and on all that's buildable.
+spec fn Plot.is_confirmed(self, limits: Limits) -> Bool {
+  is_confirmed(cells_in(@rect), @served, limits)
+    and is_confirmed(@cells_without_path, @buildable, limits)
+}
+
 spec fn Plot.keeps_rules(self, request: Request) -> Bool {
   is_bound(cells_in(@rect), @served, request.limits)
     and is_bound(@cells_without_path, @buildable, request.limits)
