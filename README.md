@@ -36,7 +36,7 @@ A file of over 10,000,000 bytes is refused, and the rest of it isn't read.
 | `lot` | The lot's corners, in order around it |
 | `street` | Which sides are on the street. Side 1 runs from the first corner to the second |
 | `house` | Optional. The house's corners, in order around it |
-| `trees` | Optional. Each has `at`, its trunk's `radius`, and perhaps a `clearance` of its own |
+| `trees` | Optional. Each has `at`, its trunk's `radius`, and perhaps a `clearance` of its own, which replaces the general one even if it's smaller |
 | `clearances` | How far to keep from the `street`, the rest of the `boundary`, the `house`, and a `tree`'s bark |
 | `sides` | The `min` and `max` for every side of the cottage |
 | `path_width` | How wide the footpath has to be |
@@ -64,6 +64,8 @@ it tries, so it's slow if the cottage can be many thousands of cells wide.
 The proofs are about runs that finish. None says that the program can't panic, or that it ends.
 
 **Proved of the program:**
+- The yard gets each clearance, and each tree's place and radius, just as they were decoded from the
+  JSON. A tree's own clearance replaces the general one, even if it's smaller.
 - A site covers only cells that the C module marked as buildable, and both of its sides are within
   the owner's limits, in her own unit.
 - The first site is the best of all the rotations, even those that `--no-confirm` skips: at none of
@@ -92,8 +94,9 @@ The proofs are about runs that finish. None says that the program can't panic, o
   and lies on the plan with cells of that size, is only tested.
 - The drawing's file is looked at just before it's drawn. What another program puts there between
   that and the save would still be replaced.
-- They begin with the yard as it was read, and end with the values that the report and the drawing
-  are given. They take `cores.map` and `cores.fold` to give a plain loop's results.
+- Apart from the clearances and the trees, they begin with the yard as it was read. They end with
+  the values that the report and the drawing are given. They take `cores.map` and `cores.fold` to
+  give a plain loop's results.
 
 **Checked on every run,** on the plan, to within a few millionths of a unit or a cell. It's proved
 that no site gets past these checks without passing. That the checks are right is tested.

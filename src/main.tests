@@ -212,6 +212,26 @@ test "neither a site nor the room that's reported covers a very thin house" with
   })
 }
 
+test "a tree's own small clearance leaves room that the general one wouldn't" with scenarios {
+  yard = """
+    \{"unit": "m", "lot": [[0, 0], [12, 0], [12, 14], [0, 14]], "street": [1],
+     "trees": [\{"at": [6, 12], "radius": 0.5, "clearance": 0.5}],
+     "clearances": \{"street": 2, "boundary": 1, "house": 0, "tree": 5},
+     "sides": \{"min": 4, "max": 12}, "path_width": 1, "cell": 0.5, "rotations": [0]}
+    """
+  scenarios.run(main, autostart: false, files: [("yard", yard)], () => {
+    expect run_command("yard") == CommandResult {
+      stdout: """
+        Site 1: 10 × 9 m = 90 m² (360 cells), turned 0°
+          corners: (1, 2) (11, 2) (11, 11) (1, 11)
+          footpath: 2.0 m, by (6.25, 0) (6.25, 2)
+        Confirmed by the old search at 1 rotation.
+
+        """,
+    }
+  })
+}
+
 test "a yard with no room says so" with scenarios {
   with_yard(lot_and_house + `"sides": {"min": 8.5, "max": 9}`, () => {
     expect run_command("yard") == CommandResult {

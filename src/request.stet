@@ -96,6 +96,23 @@ pub fn float(length: Length) -> F64 { F64(length.units) / 1000.0 }
 pub fn digits(length: Thousandths) -> Text { length.text().without_trailing_zeros() }
 
 fn Form.yard(self) -> Yard {
+  // Each clearance is the one that the owner gave. A tree's own replaces the general one, even if
+  // it's smaller.
+  claim if succeeds {
+    identical(result.street_clearance, @clearances.street)
+      and identical(result.boundary_clearance, @clearances.boundary)
+      and identical(result.house_clearance, @clearances.house)
+      and result.trees.size == @trees.size
+      and every i, given in @trees {
+        identical((result.trees[i].at.x, result.trees[i].at.y), given.at)
+          and identical(result.trees[i].radius, given.radius)
+          and match given.clearance {
+            some(own) => identical(result.trees[i].clearance, own)
+            none => identical(result.trees[i].clearance, @clearances.tree)
+          }
+      }
+  }
+
   lot = polygon("lot", @lot)
   for number in @street {
     if not 1 <= number <= lot.size {

@@ -1,4 +1,5 @@
-import ./samples { at, box }
+import random
+import ./samples { any_yard, at, box, file_of }
 
 const plain = """
   \{"unit": "m", "lot": [[0, 0], [20, 0], [20, 30], [0, 30]], "street": [1],
@@ -31,6 +32,53 @@ test "a file becomes a yard" {
     boundary_clearance: 1.2,
     house_clearance: 1.8,
   }
+}
+
+test "any yard is read just as it was written" (seed: u32) {
+  yard = any_yard(seed)
+  found = parse(file_of(yard, `"sides": {"min": 3, "max": 8}, "path_width": 0.9`)).yard
+  expect found == Yard { ..yard, boundary: found.boundary }
+  expect found.boundary.size == yard.boundary.size
+  expect yard.boundary.all(side => found.boundary.has(side))
+}
+
+test "a tree's own clearance replaces the general one, whichever is larger" (
+  general: Distance,
+  own: List<Distance?>,
+) {
+  trees = own.map(clearance => {
+    field = if clearance is some(distance) { `, "clearance": ` + "{distance}" } else { "" }
+    `{"at": [5, 25], "radius": 0.3` + field + "}"
+  })
+
+  lines = plain.replace(`"tree": 2`, "\"tree\": {general}").lines()
+  source = "{lines[0]} \"trees\": [{trees.join(",")}], {lines[3]} {lines[4]}"
+  expect parse(source).yard.trees.map(tree => tree.clearance)
+    == own.map(clearance => clearance else general)
+}
+
+test "the owner's cell and rotations replace the usual ones, and her lengths are kept" (
+  seed: u64,
+  unit: Unit,
+) {
+  var rng = random.new(seed)
+  (cell, path_width) = (length_up_to(edit rng, 1), length_up_to(edit rng, 5))
+  shortest = path_width + 2 + length_up_to(edit rng, 20)
+  sides = Sides { min: shortest, max: shortest + 1 + length_up_to(edit rng, 90) }
+  rotations = List.filled_by(1 + rng.below(120), _ => 720.0 * rng.float() - 360.0)
+  source = plain
+    .replace(`"m"`, "\"{unit.name}\"")
+    .replace("0.9", "{path_width}")
+    .replace(`3, "max": 8`, "{sides.min}, \"max\": {sides.max}")
+  expect parse(source).cell == if unit == :m { 0.1 } else { 0.5 }
+
+  found = parse("\{\"cell\": {cell}, \"rotations\": {rotations}, {source.trim_prefix("\{")}")
+  expect (found.unit, found.cell, found.sides, found.path_width, found.rotations)
+    == (unit, cell, sides, path_width, rotations)
+}
+
+fn length_up_to(edit rng: random.Rng, most: Int) -> Length {
+  Thousandths.units(1 + rng.below(1000 * most))
 }
 
 test "side limits round inward to whole cells" {
