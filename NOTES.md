@@ -2,20 +2,7 @@
 
 ## Open questions about the spec
 
-- **What if no footpath reaches the largest rectangle?** The spec wants a path to every cottage, and
-  also the area of the old search, which knows nothing of paths. Both can hold only if the two
-  searches look at the same ground. So buildable cells that no path can get to are set aside first,
-  and both searches run on the rest. The report says when that costs the owner some area, and the
-  old search confirms that figure too, on all of the buildable cells.
-- **May the cottage stand in the front yard?** The spec doesn't say where the backyard begins. Any
-  ground that keeps the clearances counts, so a large street clearance is what keeps it out.
-- **How slow does the "slow search" have to stay?** The spec has the old module try every rectangle,
-  and the tuning ticket times it. It's still a search by trial placements that shares no code with
-  the sweep. But it tries 64 places at once, and passes over a size that can't beat its best or that
-  contains one which fits nowhere. The one-at-a-time original is in src/plain/, for the tests.
-- **Is it enough for a path to get to any part of the cottage?** No door is asked for, so it may end
-  at a corner, or beside a wall. It could be made to meet one wall with all of its width, which
-  would rule out some sites.
+None.
 
 ## Rules that must always hold
 
@@ -23,7 +10,8 @@
    I was told.
 2. I can walk from the street to my cottage on a clear path of the width that I asked for.
 3. No side of my cottage is shorter or longer than my limits.
-4. No larger cottage fits at the same rotations: its area in cells is the old search's best.
+4. No larger cottage fits at the same rotations, on the ground that a path gets near: its area in
+   cells is the old search's best there.
 5. If the two searches disagree, or a site fails its final check, I'm told so, and no site is
    proposed.
 6. The program never replaces a file of mine that has anything in it, unless it begins as a drawing
@@ -33,16 +21,21 @@
 
 ## Other rules that a user would notice
 
+- Both searches run on the buildable ground that a path gets near, and the report says when that
+  cost some area. The old search confirms that figure too, on all of the buildable cells.
+- The front yard counts. Only a large street clearance keeps the cottage out of it.
+- The old search may be as fast as it is, so long as it shares no code with the sweep and is tested
+  against the one-at-a-time original in src/plain/. It may be slow on a lot millions of cells wide.
 - A cell is buildable only if all of it keeps every clearance. Touching a clearance exactly is fine.
 - A tree with no radius and no clearance rules out each cell that it's in or touches.
 - So does any part of a house, or slit in the lot, whose sides are within three millionths of a cell
   of each other for a thousandth of a cell or more. So does a corner that pokes between two cells
-  without getting into either. With no clearance, a cottage may stand exactly against any other wall.
+  without getting into either. With no clearance, a cottage may stand exactly against other walls.
 - A footpath avoids the boundary, the house and trunks, but may run through their clearances.
-- A footpath ends where its middle line first meets the cottage, which may be at or near a corner.
-  It's a clear path, and not always the shortest.
-- A gap may need to be up to two cells wider than the path for the path to be found, or two and a
-  half if the path is narrower than a cell. A smaller `cell` settles a close case.
+- A footpath ends where its middle line first meets the cottage, which may be at any part of it,
+  even a corner. No site is given up for that. It's a clear path, and not always the shortest.
+- A smaller `cell` narrows the margin that a passage needs beyond the path's width, but never to
+  nothing. So no `cell` gets a path through a passage of exactly its width.
 - `sides.min` has to be at least the path's width and two cells, so that the path can lead in.
 - Sides are whole cells, so the limits round inward. `sides`, `path_width` and `cell` have at most
   three decimal places.
@@ -58,8 +51,8 @@
 - An unknown field is refused. So is a number beyond 100,000,000, or a grid of over 25,000,000 cells
   at any rotation.
 - If no cottage fits, the drawing shows the buildable ground at the first rotation.
-- A bad yard is reported before anything that's wrong with the drawing's file. The yard's own file is
-  refused with a message of its own.
+- A bad yard is reported before anything that's wrong with the drawing's file. The yard's own file
+  is refused with a message of its own.
 - Standard output and error are known by their names in /dev, /dev/fd and /proc/self/fd, or by a
   link straight to one of those. By any other name, a file that they're redirected to is an ordinary
   file.

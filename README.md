@@ -43,6 +43,9 @@ A file of over 10,000,000 bytes is refused, and the rest of it isn't read.
 | `cell` | Optional. The side of a grid cell, 0.1 m or 0.5 ft by default |
 | `rotations` | Optional, in degrees counterclockwise. By default, every 15° and along the lot's four longest sides |
 
+A passage has to be wider than the path. One of exactly 3 ft takes no 3 ft path, even with cells of
+0.05 ft. Two cells to spare are enough, or two and a half if the path is narrower than a cell.
+
 ## Speed
 
 These are whole runs with a drawing, on four cores. About 8 ms of each goes on starting the program

@@ -72,6 +72,22 @@ test "a smaller site in front wins if the way to the back is too narrow" {
   expect findings.cells_without_path == 36 * 32
 }
 
+test "a passage has to be wider than the path, however small the cell" {
+  cell = each(0.5, 0.05)
+  is_wider = each(false, true)
+  wall = if is_wider { 17.0 - 2.0 * cell } else { 17.0 }
+  wanted = request.parse(
+    yard_file("""
+      "lot": [[0, 0], [20, 0], [20, 30], [0, 30]], "house": [[0, 2], [{wall}, 2], [{wall}, 9], [0, 9]],
+      "cell": {cell}, "rotations": [0, 30], "sides": \{"min": 10, "max": 10}
+      """)
+      .replace(`"path_width": 1`, `"path_width": 3`)
+  )
+
+  findings = best(wanted, 1)
+  expect findings.cells_without_path > 0 and (findings.surveys[0].site is not none) == is_wider
+}
+
 test "an empty lot has a path, even if its street runs through the middles of a row of cells" {
   wanted = request.parse(yard_file("""
     "lot": [[20.35, 20.35], [0, 20.35], [0, 0], [20.35, 0]], "rotations": [0],
