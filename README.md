@@ -82,10 +82,10 @@ The proofs are about runs that finish. None says that the program can't panic, o
   shortest side, across and up. Every site has a reached cell in it.
 - The report and the drawing are only made from a search that finished, so there's neither after a
   disagreement or a failed check.
-- A search only counts as confirmed if the old search agreed at every rotation, both on the cells that
-  weren't set aside and on all of the buildable ones.
-- No ordinary file is written unless it was read and found to be empty or to begin with `<svg`, or it
-  was named as standard output or error.
+- A search only counts as confirmed if the old search agreed at every rotation, both on the cells
+  that weren't set aside and on all of the buildable ones.
+- No ordinary file is written unless it was read and found to be empty or to begin with `<svg`, or
+  it was named as standard output or error.
 
 **Where those proofs stop:**
 - Nothing is proved of the C module. What's said above of its cells holds if it marks a row the same
@@ -95,11 +95,11 @@ The proofs are about runs that finish. None says that the program can't panic, o
   disagree, and the only sign would be the "There's room for" line.
 - A site's sides are proved as counts of the owner's cells. That its grid is at one of her rotations,
   and lies on the plan with cells of that size, is only tested.
-- The drawing's file is looked at just before it's drawn. What another program puts there between
-  that and the save would still be replaced.
 - Apart from the clearances and the trees, they begin with the yard as it was read. They end with
   the values that the report and the drawing are given. They take `cores.map` and `cores.fold` to
   give a plain loop's results.
+- The drawing's file is looked at just before it's drawn. What another program puts there between
+  that and the save would still be replaced.
 
 **Checked on every run,** on the plan, to within a few millionths of a unit or a cell. It's proved
 that no site gets past these checks without passing. That the checks are right is tested.

@@ -62,7 +62,28 @@ data Clearances { street: Distance, boundary: Distance, house: Distance, tree: D
 
 Form is Json
 
+// Each clearance is the one that the owner gave. A tree's own replaces the general one, even if
+// it's smaller.
+spec fn Form.is_kept_in(self, yard: Yard) -> Bool {
+  identical(yard.street_clearance, @clearances.street)
+    and identical(yard.boundary_clearance, @clearances.boundary)
+    and identical(yard.house_clearance, @clearances.house)
+    and yard.trees.size == @trees.size
+    and every i, given in @trees {
+      identical((yard.trees[i].at.x, yard.trees[i].at.y), given.at)
+        and identical(yard.trees[i].radius, given.radius)
+        and match given.clearance {
+          some(own) => identical(yard.trees[i].clearance, own)
+          none => identical(yard.trees[i].clearance, @clearances.tree)
+        }
+    }
+}
+
 pub fn parse(source: [u8]) -> Request {
+  claim if succeeds {
+    any json.decode_strict<Form>(_) returned decoded { decoded.is_kept_in(result.yard) }
+  }
+
   // A misspelled name is refused, since skipping "tres" would put a cottage on the trees.
   form = json.decode_strict<Form>(source) catch e { fail Refusal { message: "{e}" } }
   yard = form.yard()
@@ -96,22 +117,7 @@ pub fn float(length: Length) -> F64 { F64(length.units) / 1000.0 }
 pub fn digits(length: Thousandths) -> Text { length.text().without_trailing_zeros() }
 
 fn Form.yard(self) -> Yard {
-  // Each clearance is the one that the owner gave. A tree's own replaces the general one, even if
-  // it's smaller.
-  claim if succeeds {
-    identical(result.street_clearance, @clearances.street)
-      and identical(result.boundary_clearance, @clearances.boundary)
-      and identical(result.house_clearance, @clearances.house)
-      and result.trees.size == @trees.size
-      and every i, given in @trees {
-        identical((result.trees[i].at.x, result.trees[i].at.y), given.at)
-          and identical(result.trees[i].radius, given.radius)
-          and match given.clearance {
-            some(own) => identical(result.trees[i].clearance, own)
-            none => identical(result.trees[i].clearance, @clearances.tree)
-          }
-      }
-  }
+  claim if succeeds { @is_kept_in(result) }
 
   lot = polygon("lot", @lot)
   for number in @street {
