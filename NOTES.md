@@ -16,22 +16,31 @@ None.
    proposed.
 6. The program never replaces a file of mine that has anything in it, unless it begins as a drawing
    does.
-7. Neither a site nor the "There's room for" figure ever covers a house, however thin.
+7. Neither a site nor the "There's room for" figure ever covers a house or a feature, however thin.
 8. "Confirmed" means that the old search agreed at every rotation that the report counts.
+9. My cottage keeps clear of every feature by as much as I was told, and stands as far back as I
+   asked.
+10. My path never touches a feature that I can't walk on, however thin.
+11. Adding a feature never gets me a larger cottage.
 
 ## Other rules that a user would notice
 
 - Both searches run on the buildable ground that a path gets near, and the report says when that
   cost some area. The old search confirms that figure too, on all of the buildable cells.
-- The front yard counts. Only a large street clearance keeps the cottage out of it.
+- The front yard counts, unless `behind_house` or a large street clearance rules it out.
+- The line that `behind_house` sets runs right across the lot, even if the house is off it. On a lot
+  that wraps around its first street side, ground on the street's side of that is less deep than 0.
 - The old search may be as fast as it is, so long as it shares no code with the sweep and is tested
   against the one-at-a-time original in src/plain/. It may be slow on a lot millions of cells wide.
 - A cell is buildable only if all of it keeps every clearance. Touching a clearance exactly is fine.
 - A tree with no radius and no clearance rules out each cell that it's in or touches.
-- So does any part of a house, or slit in the lot, whose sides are within three millionths of a cell
-  of each other for a thousandth of a cell or more. So does a corner that pokes between two cells
-  without getting into either. With no clearance, a cottage may stand exactly against other walls.
-- A footpath avoids the boundary, the house and trunks, but may run through their clearances.
+- So does a feature's line. So does any part of a house or a feature's outline, or slit in the lot,
+  whose sides are within three millionths of a cell of each other for a thousandth of a cell or more.
+  So does a corner that pokes between two cells without getting into either. With no clearance, a
+  cottage may stand exactly against other walls.
+- A footpath avoids the boundary, the house, trunks and features that aren't walkable, but may run
+  through their clearances. It keeps half its width from them even where they're off the lot.
+- A gate is a passage like any other, so it has to be wider than the path.
 - A footpath ends where its middle line first meets the cottage, which may be at any part of it,
   even a corner. No site is given up for that. It's a clear path, and not always the shortest.
 - A smaller `cell` narrows the margin that a passage needs beyond the path's width, but never to
@@ -48,9 +57,15 @@ None.
 - The house and trees may lie partly or wholly off the lot, as a neighbor's tree does.
 - An outline is refused if it lists a corner twice, or crosses, touches or runs back over itself, as
   one with no area does. Things that are less than a millionth of a unit apart count as touching.
+- A refusal counts features from 1, and gives the name too if that's a good one.
+- The control characters that a name can't have are U+0000 to U+001F and U+007F to U+009F.
+- `"behind_house": null` is refused, like any other value that isn't `"front"` or `"back"`.
 - An unknown field is refused. So is a number beyond 100,000,000, or a grid of over 25,000,000 cells
   at any rotation.
 - If no cottage fits, the drawing shows the buildable ground at the first rotation.
+- The drawing takes in a feature that's off the lot by up to the lot's own length. One that's further
+  off is only named, at the edge of the plan. A name that's too long for the plan is cut short, and
+  is whole in its tooltip. The legend only has keys for the kinds of feature that the yard has.
 - A bad yard is reported before anything that's wrong with the drawing's file. The yard's own file
   is refused with a message of its own.
 - Standard output and error are known by their names in /dev, /dev/fd and /proc/self/fd, or by a
