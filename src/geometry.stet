@@ -82,6 +82,13 @@ pub fn outline(corners: [Point]) -> List<Segment> {
   })
 }
 
+// The segments from each point to the next.
+pub fn line(points: [Point]) -> List<Segment> {
+  require not points.is_empty()
+
+  List.filled_by(points.size - 1, i => Segment { from: points[i], to: points[i + 1] })
+}
+
 // A point on the outline itself may count as inside or outside.
 pub fn encloses(sides: [Segment], point: Point) -> Bool {
   to_the_right = sides.count(side => {

@@ -18,6 +18,10 @@ pub fn has_room(yard: Yard, frame: Frame, cottage: Rect) -> Bool {
     and yard.boundary.all(side => keeps_clear(walls, side, yard.boundary_clearance))
     and yard.house.all(wall => keeps_clear(walls, wall, yard.house_clearance))
     and yard.trees.all(tree => keeps_clear(walls, tree.trunk(), tree.radius + tree.clearance))
+    and yard.features.all(feature => {
+      not feature.encloses(walls[0].from)
+        and feature.sides.all(side => keeps_clear(walls, side, feature.clearance))
+    })
 }
 
 // The cottage's walls, moved in by the leeway.

@@ -1,5 +1,5 @@
-import ./samples { at, bare_yard, box }
-import ./yard { Tree }
+import ./samples { at, bare_yard, box, fence, pool, walkable }
+import ./yard { Feature, Tree }
 
 // The street is along the bottom, and the cottage stands from (4, 10) to (8, 14).
 const empty_yard = bare_yard(box(0.0, 0.0, 12.0, 20.0))
@@ -33,6 +33,29 @@ test "a cottage can't be off the lot, in the house, or around anything" {
   expect not fits(Yard { ..empty_yard, house: box(5.0, 11.0, 6.0, 12.0) })
   expect not fits(Yard { ..empty_yard, house: box(1.0, 11.0, 11.0, 12.0) })
   expect not fits(with_tree(at(6.0, 12.0), each(0.0, 0.1), 0.0))
+}
+
+// It comes after one that's out of the way.
+fn with_feature(take feature: Feature) -> Yard {
+  Yard { ..empty_yard, features: [pool(box(0.0, 18.0, 1.0, 19.0)), feature] }
+}
+
+test "a cottage may touch a feature's clearance, but not overstep it, walkable or not" {
+  over = each(0.0, 0.0001)
+  feature = each(
+    pool(box(0.0, 2.0, 9.0, 7.0), 3.0 + over),
+    pool(box(0.0, 2.0, 9.0, 10.0 + over)),
+    fence([at(0.0, 0.0), at(10.0, 1.0), at(10.0, 20.0)], 2.0 + over),
+  )
+
+  expect fits(with_feature(each(feature, walkable(feature)))) == (over == 0.0)
+}
+
+test "a cottage can't be in a feature or over one, but a line may go around it" {
+  around = box(1.0, 1.0, 11.0, 19.0)
+  expect not fits(with_feature(pool(each(around, box(5.0, 11.0, 6.0, 12.0)))))
+  expect not fits(with_feature(fence([at(each(1.0, 5.0), 11.0), at(each(6.0, 11.0), 11.0)])))
+  expect fits(with_feature(Feature { ..pool(around), is_outline: false }))
 }
 
 fn legs(points: [Point]) -> List<Segment> { outline(points).first_items(points.size - 1) }

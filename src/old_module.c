@@ -11,9 +11,10 @@
 static const double half_cell = 0.5 - 1e-6;
 
 // That leaves cracks between the cells. A thing that keeps this much room can't fit in one, so every
-// tree does, and so does any part of an outline that could lie in a crack.
+// tree and line does, and so does any part of an outline that could lie in a crack.
 static const double least_room = 2e-6;
 static double tree_room(Tree tree, Frame frame) { return fmax(tree.radius + tree.clearance, least_room * frame.cell); }
+static double feature_room(Feature feature, Frame frame) { return fmax(feature.clearance, feature.is_outline ? 0 : least_room * frame.cell); }
 
 // An outline is thin where two sides are this near, for longer than they are at any ordinary corner.
 static const double thin_width = 3e-6, thin_length = 1e-3;
@@ -62,8 +63,8 @@ static bool is_too_near(Point middle, Point a, Point b, double clearance) {
   return least < squared(clearance);
 }
 
-// Which outline a row crosses, as a bit, so that crossing it again undoes it.
-enum { no_wall = 0, lot_wall = 1, house_wall = 2 };
+// Which outline a row crosses. Each feature has a number of its own, since they may overlap.
+enum { no_wall, lot_wall, house_wall, first_feature_wall };
 
 // The rows or columns from `from` up to, but not including, `to`.
 typedef struct { int64_t from, to; } Span;
@@ -76,7 +77,7 @@ enum { places = 20 };
 static inline int64_t fixed(double position) { return (position + 0.5) * (1 << places); }
 static inline int64_t cells_before(double position) { return fixed(position) >> places; }
 
-// A side of the lot or the house, a thin part of either, or a tree, which is a segment with no length.
+// A side of an outline or a line, a thin part of an outline, or a tree, which is a segment with no length.
 //
 // The points that a cell's middle has to keep out of make a square with rounded corners, dragged
 // along the segment. A row meets that shape's edge twice, and `is_too_near` holds between those two
@@ -118,8 +119,7 @@ static Obstacle obstacle_in_grid(Frame frame, Point a, Point b, double clearance
 }
 
 static Obstacle obstacle(Frame frame, Point turn, Segment segment, double distance, int wall) {
-  Point a = to_grid(frame, turn, segment.from), b = wall ? to_grid(frame, turn, segment.to) : a;
-  return obstacle_in_grid(frame, a, b, distance / frame.cell, wall);
+  return obstacle_in_grid(frame, to_grid(frame, turn, segment.from), to_grid(frame, turn, segment.to), distance / frame.cell, wall);
 }
 
 // Half the width of the rounded square, this far above or below its middle.
@@ -231,18 +231,21 @@ static inline void sort_blocks(Blocks blocks) {
 }
 
 // Marks the gaps between blocks that have an odd number of the lot's sides to their left, and an
-// even number of the house's. Returns how many runs that makes.
-static inline size_t find_gaps(Blocks blocks, int64_t columns, Run *restrict runs) {
+// even number of each other outline's. Returns how many runs that makes.
+//
+// `rules_out` says, for each outline, whether the row is on the wrong side of it. A row begins and
+// ends outside them all, and so on the wrong side of just the lot's.
+static inline size_t find_gaps(Blocks blocks, int64_t columns, bool *restrict rules_out, Run *restrict runs) {
   size_t count = 0;
   int64_t from = 0, last_end = -1;
-  int walls = no_wall;
+  int wrong_sides = 1;
   for (const Block *block = blocks.data; block < blocks.data + blocks.size; block++) {
-    if (from < block->columns.from && walls == lot_wall && from < columns) {
+    if (from < block->columns.from && wrong_sides == 0 && from < columns) {
       if (from != last_end) runs[count++].from = from;
       runs[count - 1].to = last_end = smaller(block->columns.from, columns);
     }
     from = larger(from, block->columns.to);
-    walls ^= block->wall;
+    if (block->wall) wrong_sides += (rules_out[block->wall] ^= true) ? 1 : -1;
   }
   return count;
 }
@@ -275,7 +278,7 @@ static void add_thin_stretch(SegmentList *parts, Point a, Point b, Point c, Poin
     stet_push(parts, (Segment){{a.x + first * dx, a.y + first * dy}, {a.x + last * dx, a.y + last * dy}});
 }
 
-// Whether a cell meets none of an outline's sides, and is inside the lot's or outside the house's.
+// Whether a cell meets none of an outline's sides, and is inside the lot's or outside any other.
 static bool is_free_of(int wall, const Obstacle *sides, size_t count, Point middle) {
   bool is_inside = false;
   for (const Obstacle *it = sides; it < sides + count; it++) {
@@ -300,24 +303,22 @@ static bool begins_in_crack(const Obstacle *it, const Obstacle *sides, size_t co
 
 // An outline that lies unseen between two cells either has a corner there, or has two sides that run
 // the whole way between them. This finds both, except where a clearance covers them already.
-static SegmentList thin_parts(Obstacle *sides, size_t count) {
+static void add_thin_parts(SegmentList *parts, Obstacle *sides, size_t count) {
   Obstacle **bare = stet_allocate(count * sizeof *bare);
   size_t bare_count = 0;
   for (size_t i = 0; i < count; i++)
     if (sides[i].clearance < thin_width + least_room) bare[bare_count++] = sides + i;
   qsort(bare, bare_count, sizeof *bare, by_first_row);
 
-  SegmentList parts = {0};
   for (size_t i = 0; i < bare_count; i++) {
     const Obstacle *it = bare[i];
-    if (begins_in_crack(it, sides, count)) stet_push(&parts, (Segment){it->from, it->from});
+    if (begins_in_crack(it, sides, count)) stet_push(parts, (Segment){it->from, it->from});
     for (size_t j = i + 1; j < bare_count && bare[j]->rows.from <= it->rows.to; j++) {
       if (bare[j]->wall != it->wall) continue;
-      add_thin_stretch(&parts, it->from, it->to, bare[j]->from, bare[j]->to);
-      add_thin_stretch(&parts, bare[j]->from, bare[j]->to, it->from, it->to);
+      add_thin_stretch(parts, it->from, it->to, bare[j]->from, bare[j]->to);
+      add_thin_stretch(parts, bare[j]->from, bare[j]->to, it->from, it->to);
     }
   }
-  return parts;
 }
 
 // Goes up the grid a row at a time, with a block for each obstacle that the row is near.
@@ -326,6 +327,7 @@ static Grid mark_part(Yard yard, Part part) {
   double angle = frame.degrees * M_PI / 180;
   Point turn = {cos(angle), sin(angle)};
   size_t side_count = yard.street.size + yard.boundary.size + yard.house.size, count = side_count + yard.trees.size;
+  for (size_t i = 0; i < yard.features.size; i++) count += yard.features.data[i].sides.size;
   Obstacle *obstacles = stet_allocate(count * sizeof *obstacles), *it = obstacles;
   for (size_t i = 0; i < yard.street.size; i++) *it++ = obstacle(frame, turn, yard.street.data[i], yard.street_clearance, lot_wall);
   for (size_t i = 0; i < yard.boundary.size; i++) *it++ = obstacle(frame, turn, yard.boundary.data[i], yard.boundary_clearance, lot_wall);
@@ -335,7 +337,15 @@ static Grid mark_part(Yard yard, Part part) {
     *it++ = obstacle(frame, turn, (Segment){tree.at, tree.at}, tree_room(tree, frame), no_wall);
   }
 
-  SegmentList thin = thin_parts(obstacles, side_count);
+  SegmentList thin = {0};
+  add_thin_parts(&thin, obstacles, side_count);
+  for (size_t i = 0; i < yard.features.size; i++) {
+    Feature feature = yard.features.data[i];
+    int wall = feature.is_outline ? first_feature_wall + i : no_wall;
+    for (size_t j = 0; j < feature.sides.size; j++) *it++ = obstacle(frame, turn, feature.sides.data[j], feature_room(feature, frame), wall);
+    if (feature.is_outline) add_thin_parts(&thin, it - feature.sides.size, feature.sides.size);
+  }
+
   obstacles = with_room(obstacles, sizeof *obstacles, count, &(size_t){count}, thin.size), it = obstacles + count;
   for (size_t i = 0; i < thin.size; i++) *it++ = obstacle_in_grid(frame, thin.data[i].from, thin.data[i].to, least_room, no_wall);
 
@@ -347,6 +357,8 @@ static Grid mark_part(Yard yard, Part part) {
 
   Grid grid = {.columns = frame.columns, .row_starts = {stet_allocate((part.rows + 1) * sizeof(uint32_t)), part.rows + 1}};
   Blocks blocks = {0}, extra = {0};
+  bool *rules_out = stet_allocate((first_feature_wall + yard.features.size) * sizeof *rules_out);
+  rules_out[lot_wall] = true;
   size_t ahead = 0, room = 0;
   grid.runs.data = with_room(NULL, sizeof(Run), 0, &room, 3 * part.rows);
   for (int64_t i = 0, y = part.first_row; i < part.rows; i++, y += part.pitch) {
@@ -354,7 +366,7 @@ static Grid mark_part(Yard yard, Part part) {
     move_blocks(&blocks, &extra, y, frame.columns);
     sort_blocks(blocks);
     grid.runs.data = with_room(grid.runs.data, sizeof(Run), grid.runs.size, &room, blocks.size);
-    grid.runs.size += find_gaps(blocks, frame.columns, grid.runs.data + grid.runs.size);
+    grid.runs.size += find_gaps(blocks, frame.columns, rules_out, grid.runs.data + grid.runs.size);
     grid.row_starts.data[i + 1] = grid.runs.size;
   }
   return grid;

@@ -4,10 +4,10 @@ import ./geometry { Segment, outline }
 import ./inspection
 import ./plain/old_module as plain_module { PlainModule }
 import ./samples {
-  any_degrees, any_yard, at, bare_yard, box, grid_of, plain, random_grid, random_limits,
-  random_yard, room_to_spare, round_yard, thin_yard,
+  any_degrees, any_yard, at, bare_yard, box, fence, full_yard, grid_of, plain, pool, random_grid,
+  random_limits, random_yard, room_to_spare, round_yard, thin_yard, walkable,
 }
-import ./yard { Tree }
+import ./yard { Feature, Tree }
 
 fn mark(yard: Yard, degrees: F64, cell: F64) -> Grid {
   OldModule.mark(yard, Frame.around(yard.lot(), degrees, cell))
@@ -102,6 +102,46 @@ test "a house that hangs over the lot line frees no ground beyond it" {
     == grid_of("### #.. ...")
 }
 
+fn mark_among(features: [Feature]) -> Grid {
+  mark(Yard { ..bare_yard(box(0.0, 0.0, 6.0, 4.0)), features }, 0.0, 1.0)
+}
+
+test "cells may stand exactly against a feature's outline or clearance, walkable or not" {
+  feature = each(pool(box(2.0, 1.0, 4.0, 3.0)), fence([at(2.5, 2.0), at(3.5, 2.0)], 0.5))
+  expect mark_among([each(feature, walkable(feature))]) == grid_of("###### ##..## ##..## ######")
+}
+
+test "a line or a thin outline rules out each cell that it touches" {
+  clearance = each(0.0, 1e-7)
+  feature = each(
+    fence([at(2.0, 2.0), at(3.0, 2.0)], clearance),
+    pool(box(2.0, 2.0 - hair, 3.0, 2.0 + hair), clearance),
+  )
+
+  expect mark_among([feature]) == grid_of("###### #...## #...## ######")
+}
+
+test "a line has no inside, even if it ends where it began" {
+  corners = [at(0.5, 0.5), at(5.5, 0.5), at(5.5, 3.5), at(0.5, 3.5)]
+  expect mark_among([fence(corners + [corners[0]])]) == grid_of("...... .####. .####. ......")
+  expect mark_among([pool(outline(corners))]).runs.is_empty()
+}
+
+test "features that overlap all apply, however many, and free no ground off the lot" {
+  count = each(1, 2, 3, 64, 300)
+  pools = List.filled_by(count, i => pool(box(-1.0 - F64(i % 2), -1.0, 4.0, 3.0)))
+  expect mark_among(pools) == grid_of("....## ....## ....## ######")
+
+  lot = polygon([(0.0, 0.0), (6.0, 0.0), (6.0, 4.0), (4.0, 4.0)])
+  house = box(-1.0, -1.0, 5.0, 2.0)
+  expect mark(Yard { ..bare_yard(lot), house, features: pools }, 0.0, 1.0)
+    == grid_of(".....# .....# ....## ....##")
+}
+
+test "a feature that's off the lot still keeps its clearance" {
+  expect mark_among([pool(box(7.0, -9.0, 9.0, 9.0), 3.0)]) == grid_of("####.. ####.. ####.. ####..")
+}
+
 test "a turned grid lines up with a turned lot" {
   lot = outline([at(0.0, 0.0), at(8.0, 6.0), at(5.0, 10.0), at(-3.0, 4.0)])
   marked = mark(bare_yard(lot), lot[0].degrees(), 1.0)
@@ -123,6 +163,12 @@ fn expect_just_the_clear_cells(yard: Yard, frame: Frame) {
 test "a cell is marked exactly when it keeps every clearance" (seed: u32, degrees: u8) {
   yard = random_yard(seed)
   expect_just_the_clear_cells(yard, Frame.around(yard.lot(), F64(degrees), 1.3))
+}
+
+test "that's still so among features" (seed: u32, degrees: u8) {
+  // This seed's yard is near the origin, and has no round numbers. So no line just touches a cell.
+  yard = full_yard(seed / 8 * 8)
+  expect_just_the_clear_cells(yard, Frame.around(yard.lot(), F64(degrees) + 0.3, 1.3))
 }
 
 test "that's still so with no clearances, and ordinary walls along the cells' edges" (seed: u32) {
@@ -154,6 +200,21 @@ test "any four marked cells have room for a cottage, however thin the things nea
   }
 }
 
+test "a feature's outline rules out just what a house would, however thin" (seed: u32) {
+  (yard, frame) = thin_yard(seed)
+  moved = Yard { ..yard, house: [], features: [pool(yard.house, yard.house_clearance)] }
+  expect OldModule.mark(moved, frame) == OldModule.mark(yard, frame)
+  expect plain(OldModule.mark(moved, frame)) == PlainModule.mark(moved, frame)
+}
+
+test "any four marked cells have room for a cottage, beside a line along the cells' edges" (
+  seed: u32,
+) {
+  (yard, frame) = thin_yard(seed)
+  pipe = fence(yard.house.map(wall => wall.from), yard.house_clearance)
+  expect_room_on_any_four_cells(Yard { ..yard, house: [], features: [pipe] }, frame)
+}
+
 test "a thin thing rules out no cell that it's clear of, and the plain marking agrees" (seed: u32) {
   (yard, frame) = thin_yard(seed)
   marked = OldModule.mark(yard, frame)
@@ -170,7 +231,7 @@ test "a thin thing rules out no cell that it's clear of, and the plain marking a
 
 test "the marking is the plain one's" (seed: u32) {
   var rng = random.new(u64(seed))
-  yard = any_yard(seed)
+  yard = each(any_yard(seed), full_yard(seed))
   frame = Frame.around(yard.lot(), any_degrees(edit rng), [0.1, 0.25, 0.5, 1.0][rng.below(4)])
   expect plain(OldModule.mark(yard, frame)) == PlainModule.mark(yard, frame)
 }
@@ -180,7 +241,7 @@ test "a frame's rows are marked the same, whole or in parts, and whatever was as
   seed: u32,
 ) {
   var rng = random.new(u64(seed))
-  yard = any_yard(seed)
+  yard = each(any_yard(seed), full_yard(seed))
   parts = List.filled_by(1 + rng.below(8), _ => {
     frame = Frame.around(yard.lot(), any_degrees(edit rng), [0.1, 0.25, 0.5][rng.below(3)])
     (first_row, pitch) = (rng.below(2) * rng.below(frame.rows), 1 + rng.below(2) * rng.below(20))

@@ -140,6 +140,7 @@ fn Form.yard(self) -> Yard {
       radius: tree.radius,
       clearance: tree.clearance else @clearances.tree,
     }),
+    features: [],
     street_clearance: @clearances.street,
     boundary_clearance: @clearances.boundary,
     house_clearance: @clearances.house,

@@ -28,6 +28,7 @@ test "a file becomes a yard" {
       Tree { at: at(5.0, 25.0), radius: 0.3, clearance: 2.0 },
       Tree { at: at(15.0, 25.0), radius: 0.5, clearance: 4.0 },
     ],
+    features: [],
     street_clearance: 6.0,
     boundary_clearance: 1.2,
     house_clearance: 1.8,

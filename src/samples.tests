@@ -4,7 +4,7 @@ import ./frame { Frame }
 import ./geometry { Point, Segment, encloses, outline }
 import ./grid { Grid, Limits }
 import ./plain/grid as plain_grid
-import ./yard { Tree, Yard }
+import ./yard { Distance, Feature, Tree, Yard }
 
 // Reads rows such as "##. .##", where # is a marked cell and a space ends a row.
 pub fn grid_of(picture: Str) -> Grid {
@@ -45,11 +45,22 @@ pub fn bare_yard(lot: [Segment]) -> Yard {
     boundary: lot[1..],
     house: [],
     trees: [],
+    features: [],
     street_clearance: 0.0,
     boundary_clearance: 0.0,
     house_clearance: 0.0,
   }
 }
+
+pub fn pool(sides: [Segment], clearance: Distance = 0.0) -> Feature {
+  Feature { name: "pool", sides, is_outline: true, clearance, is_walkable: false }
+}
+
+pub fn fence(points: [Point], clearance: Distance = 0.0) -> Feature {
+  Feature { ..pool(geometry.line(points), clearance), name: "fence", is_outline: false }
+}
+
+pub fn walkable(take feature: Feature) -> Feature { Feature { ..feature, is_walkable: true } }
 
 // An irregular lot about 20 across, which is often concave, with a skewed house and some trees.
 pub fn random_yard(seed: u32) -> Yard {
@@ -117,6 +128,7 @@ pub fn round_yard(seed: u32) -> Yard {
       radius: halves(edit rng, 3),
       clearance: halves(edit rng, 3),
     }),
+    features: [],
     street_clearance: halves(edit rng, 4),
     boundary_clearance: halves(edit rng, 3),
     house_clearance: halves(edit rng, 3),
@@ -143,6 +155,35 @@ fn moved(sides: [Segment], offset: F64) -> List<Segment> {
     from: at(side.from.x + offset, side.from.y - offset),
     to: at(side.to.x + offset, side.to.y - offset),
   })
+}
+
+// Any yard, with up to five features, which often overlap.
+pub fn full_yard(seed: u32) -> Yard {
+  var rng = random.new(u64(seed) + 2)
+  yard = any_yard(seed)
+  Yard { ..yard, features: List.filled_by(rng.below(6), _ => any_feature(edit rng, yard)) }
+}
+
+// A box, a dart, a zigzag or a loop, on the lot or near it. Half of them have round numbers.
+pub fn any_feature(edit rng: random.Rng, yard: Yard) -> Feature {
+  (low, _) = geometry.bounds(yard.lot().map(side => side.from))
+  blur = F64(rng.below(2))
+  place = at(low.x + halves(edit rng, 44) - 4.0, low.y + halves(edit rng, 44) - 4.0)
+  (x, y) = (place.x + blur * rng.float(), place.y + blur * rng.float())
+  (width, depth) = (0.5 + halves(edit rng, 16), 0.5 + halves(edit rng, 16))
+  var corners = box(x, y, x + width, y + depth).map(side => side.from)
+  if rng.below(2) == 0 { corners[2] = at(x + width / 4.0, y + depth / 4.0) }
+  if rng.below(2) == 0 { corners.reverse() }
+
+  clearance = [0.0, 0.0, 0.5, 1.0 + blur * rng.float()][rng.below(4)]
+  feature = match rng.below(5) {
+    0 => fence(corners + [corners[0]], clearance)
+    1 => fence([0, 2, 1, 3].map(i => corners[i]), clearance)
+    2 => fence([at(x - 3.0 * width, y), at(x + 3.0 * width, y + blur * depth)], clearance)
+    else => pool(outline(corners), clearance)
+  }
+
+  Feature { ..feature, is_walkable: rng.below(3) == 0 }
 }
 
 // A yard with little or no clearance, and the frame that it's drawn on. Its house and a notch in
@@ -248,6 +289,11 @@ pub fn room_to_spare(yard: Yard, shape: [Segment]) -> F64 {
   for side in yard.house { kept_clear.push((side, yard.house_clearance)) }
   for tree in yard.trees {
     kept_clear.push((Segment { from: tree.at, to: tree.at }, tree.radius + tree.clearance))
+  }
+
+  for feature in yard.features {
+    if feature.is_outline and encloses(feature.sides, middle) { return -1.0 }
+    for side in feature.sides { kept_clear.push((side, feature.clearance)) }
   }
 
   var least = F64.infinity()

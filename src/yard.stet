@@ -9,6 +9,7 @@ pub data Yard {
   boundary: List<Segment>,
   house: List<Segment>,
   trees: List<Tree>,
+  features: List<Feature>,
   street_clearance: Distance,
   boundary_clearance: Distance,
   house_clearance: Distance,
@@ -19,6 +20,20 @@ pub data Tree { at: Point, radius: Distance, clearance: Distance }
 
 // The middle of the trunk, as a segment with no length.
 pub fn Tree.trunk(self) -> Segment { Segment { from: @at, to: @at } }
+
+// Anything else that the cottage keeps clear of, such as a pool, a fence or an easement. Its sides
+// are those of an outline, or of a line, which has no inside even if it ends where it began.
+pub data Feature {
+  name: Text,
+  sides: List<Segment>,
+  is_outline: Bool,
+  clearance: Distance,
+  is_walkable: Bool,
+}
+
+pub fn Feature.encloses(self, point: Point) -> Bool {
+  @is_outline and geometry.encloses(@sides, point)
+}
 
 // Every side of the lot, in no particular order.
 pub fn Yard.lot(self) -> List<Segment> { @street + @boundary }

@@ -8,9 +8,10 @@
 static const double half_cell = 0.5 - 1e-6;
 
 // That leaves cracks between the cells. A thing that keeps this much room can't fit in one, so every
-// tree does, and so does any part of an outline that could lie in a crack.
+// tree and line does, and so does any part of an outline that could lie in a crack.
 static const double least_room = 2e-6;
 static double tree_room(Tree tree, Frame frame) { return fmax(tree.radius + tree.clearance, least_room * frame.cell); }
+static double feature_room(Feature feature, Frame frame) { return fmax(feature.clearance, feature.is_outline ? 0 : least_room * frame.cell); }
 
 // An outline is thin where two sides are this near, for longer than they are at any ordinary corner.
 static const double thin_width = 3e-6, thin_length = 1e-3;
@@ -92,7 +93,7 @@ static void add_thin_stretch(SegmentList *parts, Point a, Point b, Point c, Poin
     stet_push(parts, (Segment){{a.x + first * dx, a.y + first * dy}, {a.x + last * dx, a.y + last * dy}});
 }
 
-// Whether a cell meets none of an outline's sides, and is inside the lot's or outside the house's.
+// Whether a cell meets none of an outline's sides, and is inside the lot's or outside any other.
 static bool is_free_of(SegmentList sides, bool is_lot, Frame frame, Point middle) {
   bool is_inside = false;
   for (size_t i = 0; i < sides.size; i++) {
@@ -141,14 +142,20 @@ static Grid blank_grid(Frame frame) {
   return grid;
 }
 
-static Grid old_module_mark(Yard yard, Frame frame) {
-  Grid grid = blank_grid(frame), indoors = blank_grid(frame);
-  flip_left_of(grid, frame, yard.street);
-  flip_left_of(grid, frame, yard.boundary);
-  flip_left_of(indoors, frame, yard.house);
+// Unmarks every cell whose middle is inside an outline.
+static void keep_out(Grid grid, Frame frame, SegmentList sides) {
+  Grid inside = blank_grid(frame);
+  flip_left_of(inside, frame, sides);
   for (int64_t y = 0; y < frame.rows; y++)
     for (int64_t x = 0; x < frame.columns; x++)
-      if (indoors.rows.data[y].data[x]) grid.rows.data[y].data[x] = false;
+      if (inside.rows.data[y].data[x]) grid.rows.data[y].data[x] = false;
+}
+
+static Grid old_module_mark(Yard yard, Frame frame) {
+  Grid grid = blank_grid(frame);
+  flip_left_of(grid, frame, yard.street);
+  flip_left_of(grid, frame, yard.boundary);
+  keep_out(grid, frame, yard.house);
 
   for (size_t i = 0; i < yard.street.size; i++) keep_clear(grid, frame, yard.street.data[i], yard.street_clearance);
   for (size_t i = 0; i < yard.boundary.size; i++) keep_clear(grid, frame, yard.boundary.data[i], yard.boundary_clearance);
@@ -163,6 +170,15 @@ static Grid old_module_mark(Yard yard, Frame frame) {
   for (size_t i = 0; i < yard.boundary.size; i++) stet_push(&lot, yard.boundary.data[i]);
   keep_clear_of_thin_parts(grid, frame, lot, true);
   keep_clear_of_thin_parts(grid, frame, yard.house, false);
+
+  for (size_t i = 0; i < yard.features.size; i++) {
+    Feature feature = yard.features.data[i];
+    for (size_t j = 0; j < feature.sides.size; j++) keep_clear(grid, frame, feature.sides.data[j], feature_room(feature, frame));
+    if (feature.is_outline) {
+      keep_out(grid, frame, feature.sides);
+      keep_clear_of_thin_parts(grid, frame, feature.sides, false);
+    }
+  }
   return grid;
 }
 
