@@ -1,20 +1,24 @@
 // Finds footpaths from the street.
 //
 // A path is known by its middle line, which has to stay half the path's width from the boundary,
-// the house and every trunk. That's measured on the plan and not in cells, so that a passage
-// doesn't look narrower when the grid is turned. Clearances are for the cottage, and don't apply.
+// the house, every trunk and every feature that isn't walkable. That's measured on the plan and not
+// in cells, so that a passage doesn't look narrower when the grid is turned. Clearances are for the
+// cottage, and don't apply.
 import ./band { Band }
 import ./frame { Frame }
 import ./geometry { Point, Segment, encloses, touching }
 import ./grid { Cell, Grid, Rect, Run, add_run }
 import ./reach { Reach }
-import ./yard { Tree, Yard }
+import ./yard { Feature, Tree, Yard }
 
 // Whether a path of this width can run along the leg without touching anything.
 pub fn is_clear(yard: Yard, leg: Segment, width: F64) -> Bool {
   yard.boundary.all(side => side.keeps_from(leg, width / 2.0))
     and yard.house.all(wall => wall.keeps_from(leg, width / 2.0))
     and yard.trees.all(tree => passes(tree, leg, width))
+    and yard.features.all(feature => {
+      feature.is_walkable or feature.sides.all(side => side.keeps_from(leg, width / 2.0))
+    })
 }
 
 inline fn passes(tree: Tree, leg: Segment, width: F64) -> Bool {
@@ -28,6 +32,11 @@ fn is_walkable(yard: Yard, point: Point, radius: F64) -> Bool {
     and yard.boundary.all(side => side.distance(point) >= radius)
     and yard.house.all(wall => wall.distance(point) >= radius)
     and yard.trees.all(tree => tree.at.distance(point) >= tree.radius + radius)
+    and yard.features.all(feature => {
+      feature.is_walkable
+        or (not feature.encloses(point)
+          and feature.sides.all(side => side.distance(point) >= radius))
+    })
 }
 
 fn middle(frame: Frame, cell: Cell) -> Point {
@@ -70,15 +79,16 @@ fn frontage(yard: Yard, frame: Frame) -> Grid {
   })
 }
 
-// Which outline a row crosses, as a bit, so that crossing it again undoes it.
-const no_wall: u8 = 0
-const lot_wall: u8 = 1
-const house_wall: u8 = 2
+// Which outline a row crosses. Each feature has a number of its own, since they may overlap.
+const no_wall: u32 = 0
+const lot_wall: u32 = 1
+const house_wall: u32 = 2
+const first_feature_wall = 3
 
-data Obstacle { band: Band, wall: u8 }
+data Obstacle { band: Band, wall: u32 }
 
 // The cells of a row that an obstacle may rule out, and the wall that the row crosses there.
-data Block { obstacle: u32, run: Run = Run { from: 0, to: 0 }, wall: u8 = no_wall }
+data Block { obstacle: u32, run: Run = Run { from: 0, to: 0 }, wall: u32 = no_wall }
 
 // In order of the first row that they're near.
 fn obstacles(yard: Yard, frame: Frame, radius: F64) -> List<Obstacle> {
@@ -95,13 +105,22 @@ fn obstacles(yard: Yard, frame: Frame, radius: F64) -> List<Obstacle> {
     all.push(Obstacle { band: Band(frame, tree.trunk(), tree.radius + radius), wall: no_wall })
   }
 
+  for index, feature in yard.features {
+    if feature.is_walkable { continue }
+    wall = if feature.is_outline { u32(first_feature_wall + index) } else { no_wall }
+    for side in feature.sides { all.push(Obstacle { band: Band(frame, side, radius), wall }) }
+  }
+
   all.sorted_by(obstacle => obstacle.band.first_row)
 }
 
 // The cells whose middles are walkable. They're the gaps between obstacles that are in the lot and
-// out of the house, so `is_walkable` is only asked about a cell on the very edge of one.
+// out of every other outline, so `is_walkable` is only asked about a cell on the very edge of one.
 fn walkable_cells(yard: Yard, frame: Frame, radius: F64) -> Grid {
   all = obstacles(yard, frame, radius)
+
+  // Whether the row is on the wrong side of each outline. It begins and ends outside them all.
+  var rules_out = List.filled_by(first_feature_wall + yard.features.size, wall => wall == lot_wall)
   var ahead = 0, blocks = List<Block>(), doubtful = List<Run>()
   Grid.by_rows(frame.columns, frame.rows, (y, edit row) => {
     while ahead < all.size and all[ahead].band.first_row <= y {
@@ -133,11 +152,14 @@ fn walkable_cells(yard: Yard, frame: Frame, radius: F64) -> Grid {
     }
 
     blocks.truncate(kept)
-    var from: u32 = 0, walls = no_wall
+    var from: u32 = 0, wrong_sides = 1
     for block in blocks {
-      if walls == lot_wall and from < block.run.from { add_run(edit row, from, block.run.from) }
+      if wrong_sides == 0 and from < block.run.from { add_run(edit row, from, block.run.from) }
       from = max(from, block.run.to)
-      walls ^= block.wall
+      if block.wall != no_wall {
+        rules_out[block.wall] = not rules_out[block.wall]
+        wrong_sides += if rules_out[block.wall] { 1 } else { -1 }
+      }
     }
 
     while doubtful.pop() is some(run) {
@@ -183,7 +205,7 @@ fn farthest_in_sight(yard: Yard, from: Point, points: [Point], width: F64) -> In
   }
 
   // What's in the way of one point is usually in the way of the next, so that's tried first.
-  var suspects = Yard { ..yard, boundary: [], house: [], trees: [] }
+  var suspects = Yard { ..yard, boundary: [], house: [], trees: [], features: [] }
   for index, to in reverse points {
     leg = Segment { from, to }
     if not is_clear(suspects, leg, width) { continue }
@@ -191,9 +213,16 @@ fn farthest_in_sight(yard: Yard, from: Point, points: [Point], width: F64) -> In
     suspects.boundary = yard.boundary.filter(side => not side.keeps_from(leg, width / 2.0))
     suspects.house = yard.house.filter(wall => not wall.keeps_from(leg, width / 2.0))
     suspects.trees = yard.trees.filter(tree => not passes(tree, leg, width))
+    suspects.features = yard.features.filter_map(feature => part_in_the_way(feature, leg, width))
   }
 
   none
+}
+
+fn part_in_the_way(feature: Feature, leg: Segment, width: F64) -> Feature? {
+  if feature.is_walkable { return none }
+  sides = feature.sides.filter(side => not side.keeps_from(leg, width / 2.0))
+  if sides.is_empty() { none } else { Feature { ..feature, sides } }
 }
 
 // Follows legs that start inside a cottage back from the street, until they first meet its wall.

@@ -1,7 +1,8 @@
 import random
 import ./plain/footpath as plain_footpath
 import ./samples {
-  any_degrees, any_yard, at, bare_yard, box, expect_a_clear_walk, plain, random_yard,
+  any_degrees, any_yard, at, bare_yard, box, expect_a_clear_walk, fence, full_yard, plain, pool,
+  random_yard, walkable,
 }
 
 // A lot of 6 by 12, which the house cuts across but for a gap on the right.
@@ -34,6 +35,44 @@ test "a trunk blocks a path, but its clearance doesn't" {
   expect path_from_the_back(Yard { ..yard_with_gap(3.0), trees: [thick] }, 0.0) is none
 }
 
+fn yard_with(features: [Feature]) -> Yard {
+  Yard { ..bare_yard(box(0.0, 0.0, 6.0, 12.0)), features }
+}
+
+test "a gate or a gap between features is like any other, whatever their clearances" {
+  degrees = each(0.0, 10.0, 45.0)
+  gap = each(0.0, 0.99, 1.2)
+  yard = yard_with([
+    each(fence([at(0.0, 5.0), at(4.0, 5.0)], 3.0), pool(box(-1.0, 3.0, 4.0, 6.0), 3.0)),
+    fence([at(4.0 + gap, 5.0), at(6.0, 5.0)], 3.0),
+  ])
+
+  path = path_from_the_back(yard, degrees)
+  expect (path is not none) == (gap > 1.0)
+  if path is some(legs) { expect_a_clear_walk(yard, legs, 1.0) }
+}
+
+test "a feature across the lot or the street stops a path, however thin, unless it's walkable" {
+  y = each(-0.2, 0.0, 5.0, 5.05)
+  feature = each(fence([at(0.0, y), at(6.0, y)]), pool(box(0.0, y, 6.0, y + 2e-6)))
+  degrees = each(0.0, 30.0)
+  expect path_from_the_back(yard_with([feature]), degrees) is none
+  expect path_from_the_back(yard_with([walkable(feature)]), degrees)
+    == path_from_the_back(yard_with([]), degrees)
+}
+
+test "a path doesn't start inside a feature, or inside several, but may inside a loop" {
+  around = pool(box(-5.0, -5.0, 11.0, 17.0))
+  expect path_from_the_back(yard_with(List.filled(each(1, 2, 3), around)), 0.0) is none
+  expect path_from_the_back(yard_with([Feature { ..around, is_outline: false }]), 0.0) is not none
+}
+
+test "a walkable feature opens no way through anything else" {
+  drive = walkable(pool(box(1.0, -1.0, 5.0, 11.0)))
+  expect path_from_the_back(Yard { ..yard_with_gap(0.0), features: [drive] }, 0.0) is none
+  expect path_from_the_back(yard_with([drive, pool(box(0.0, 3.0, 6.0, 8.0)), drive]), 0.0) is none
+}
+
 test "the street frontage has to be as wide as the path" {
   frontage = each(0.9, 1.2)
   corners = [at(0.0, 0.0), at(frontage, 0.0), at(6.0, 0.0), at(6.0, 12.0), at(0.0, 12.0)]
@@ -61,7 +100,7 @@ test "a path ends where it first meets the cottage, even at a corner" {
 }
 
 test "there's a clear walk from each cell that's reached" (seed: u32, degrees: u8, size: u8) {
-  yard = random_yard(seed)
+  yard = each(random_yard(seed), full_yard(seed / 8 * 8))
   width = 0.1 + F64(size % 25) / 10.0
   frame = Frame.around(yard.lot(), F64(degrees), 0.7)
   reach = explore(yard, frame, width)
@@ -86,7 +125,7 @@ fn gets_to(reach: Reach, frame: Frame, point: Point) -> Bool {
 // The grid is only a means, so where its cells happen to fall mustn't decide this.
 test "a path gets to wherever one with cells to spare does on any other grid" (seed: u32) {
   var rng = random.new(u64(seed))
-  yard = any_yard(seed)
+  yard = each(any_yard(seed), full_yard(seed))
   cell = [0.2, 0.4, 0.6][rng.below(3)]
   width = cell * [0.01, 0.3, 0.5, 1.0, 2.0, 3.0][rng.below(6)]
   spare = cell * if width < cell { 2.5 } else { 2.0 }
@@ -116,7 +155,7 @@ fn expect_the_plain_cells(yard: Yard, frame: Frame, width: F64) {
 
 test "the walkable cells and the entrances are the plain version's" (seed: u32) {
   var rng = random.new(u64(seed))
-  yard = any_yard(seed)
+  yard = each(any_yard(seed), full_yard(seed))
   frame = Frame.around(yard.lot(), any_degrees(edit rng), [0.25, 0.5, 1.0][rng.below(3)])
   expect_the_plain_cells(yard, frame, [0.1, 0.5, 1.0, 2.5][rng.below(4)])
 }
@@ -128,9 +167,17 @@ test "a trunk that leaves room to within rounding is judged as the plain version
   expect_the_plain_cells(yard, Frame.around(yard.lot(), each(0.0, 90.0), 1.0), 0.75)
 }
 
+test "so is a feature that does, or one that has such a trunk inside it" {
+  x = 3.875 - 1e-6 + 1e-15 * F64(each(-3..=3))
+  tree = Tree { at: at(1.5, 4.5), radius: 0.375 - 1e-6, clearance: 0.0 }
+  feature = each(fence([at(x, 2.0), at(x, 7.0)]), pool(box(-1.0, 2.0, x, 7.0)))
+  yard = Yard { ..bare_yard(box(0.0, 0.0, 9.0, 9.0)), trees: [tree], features: [feature] }
+  expect_the_plain_cells(yard, Frame.around(yard.lot(), each(0.0, 90.0), 1.0), 0.75)
+}
+
 test "a leg is clear just when the plain version says so" (seed: u32) {
   var rng = random.new(u64(seed))
-  yard = any_yard(seed)
+  yard = each(any_yard(seed), full_yard(seed))
   frame = Frame.around(yard.lot(), any_degrees(edit rng), 1.0)
   points = List.filled_by(30, _ => middle(frame, Cell { x: rng.below(20), y: rng.below(20) }))
   for from in points {

@@ -45,6 +45,7 @@ pub fn has_path(yard: Yard, frame: Frame, cottage: Rect, path: [Segment], width:
     and yard.street.any(side => side.distance(path[0].from) <= touching)
     and (every i in 1..path.size { path[i - 1].to == path[i].from })
     and path.all(leg => is_clear(yard, leg, width - touching))
+    and yard.features.all(feature => feature.is_walkable or not feature.encloses(path[0].from))
     and outline(frame.corners(cottage))
       .any(wall => { wall.distance(path[path.size - 1].to) <= leeway(frame) })
 }

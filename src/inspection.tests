@@ -82,3 +82,17 @@ test "a path has to keep half its width from the house, a trunk and the boundary
 
   expect not is_way_in(legs([at(10.0, 0.0), at(10.0, 11.0), at(11.501, 11.0), at(8.0, 12.0)]))
 }
+
+test "a path has to keep half its width from a feature, unless that's walkable" {
+  path = legs([at(6.0, 0.0), at(6.0, 10.0)])
+  expect has_path(with_feature(pool(box(6.5, 2.0, 9.0, 7.0), 5.0)), upright(), cottage, path, 1.0)
+
+  feature = each(
+    pool(box(6.499, 2.0, 9.0, 7.0)),
+    pool(box(1.0, -1.0, 11.0, 11.0)),
+    fence([at(0.0, 9.0), at(0.0, 5.0), at(each(5.501, 12.0), 5.0)]),
+  )
+
+  expect not has_path(with_feature(feature), upright(), cottage, path, 1.0)
+  expect has_path(with_feature(walkable(feature)), upright(), cottage, path, 1.0)
+}

@@ -321,6 +321,11 @@ pub fn expect_a_clear_walk(yard: Yard, legs: [Segment], width: F64) {
       expect not encloses(yard.house, point)
       expect (yard.boundary + yard.house).all(side => side.distance(point) > width / 2.0 - 1e-9)
       expect yard.trees.all(tree => tree.at.distance(point) - tree.radius > width / 2.0 - 1e-9)
+      for feature in yard.features {
+        if feature.is_walkable { continue }
+        expect not (feature.is_outline and encloses(feature.sides, point))
+        expect feature.sides.all(side => side.gap(leg) > width / 2.0 - 1e-7)
+      }
     }
   }
 }

@@ -1,8 +1,9 @@
 // Finds footpaths from the street.
 //
 // A path is known by its middle line, which has to stay half the path's width from the boundary,
-// the house and every trunk. That's measured on the plan and not in cells, so that a passage
-// doesn't look narrower when the grid is turned. Clearances are for the cottage, and don't apply.
+// the house, every trunk and every feature that isn't walkable. That's measured on the plan and not
+// in cells, so that a passage doesn't look narrower when the grid is turned. Clearances are for the
+// cottage, and don't apply.
 import ../frame { Frame }
 import ../geometry { Point, Segment, encloses, touching }
 import ../grid as shapes { Cell }
@@ -15,12 +16,20 @@ pub fn is_clear(yard: Yard, leg: Segment, width: F64) -> Bool {
   yard.boundary.all(side => side.gap(leg) >= width / 2.0)
     and yard.house.all(wall => wall.gap(leg) >= width / 2.0)
     and yard.trees.all(tree => leg.distance(tree.at) >= tree.radius + width / 2.0)
+    and yard.features.all(feature => {
+      feature.is_walkable or feature.sides.all(side => side.gap(leg) >= width / 2.0)
+    })
 }
 
 fn has_room(yard: Yard, point: Point, radius: F64) -> Bool {
   yard.boundary.all(side => side.distance(point) >= radius)
     and yard.house.all(wall => wall.distance(point) >= radius)
     and yard.trees.all(tree => tree.at.distance(point) >= tree.radius + radius)
+    and yard.features.all(feature => {
+      is_inside = feature.is_outline and encloses(feature.sides, point)
+      is_near = feature.sides.any(side => side.distance(point) < radius)
+      feature.is_walkable or not (is_inside or is_near)
+    })
 }
 
 fn middle(frame: Frame, cell: Cell) -> Point {
