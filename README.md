@@ -37,6 +37,7 @@ A file of over 10,000,000 bytes is refused, and the rest of it isn't read.
 | `street` | Which sides are on the street. Side 1 runs from the first corner to the second |
 | `house` | Optional. The house's corners, in order around it |
 | `trees` | Optional. Each has `at`, its trunk's `radius`, and perhaps a `clearance` of its own, which replaces the general one even if it's smaller |
+| `features` | Optional. Anything else to keep clear of, as below |
 | `clearances` | How far to keep from the `street`, the rest of the `boundary`, the `house`, and a `tree`'s bark |
 | `sides` | The `min` and `max` for every side of the cottage |
 | `path_width` | How wide the footpath has to be |
@@ -45,6 +46,16 @@ A file of over 10,000,000 bytes is refused, and the rest of it isn't read.
 
 A passage has to be wider than the path. One of exactly 3 ft takes no 3 ft path, even with cells of
 0.05 ft. Two cells to spare are enough, or two and a half if the path is narrower than a cell.
+
+A feature is a garage, a pool, a fence, a sewer or an easement. Features may overlap anything and lie
+off the lot, and all of them apply.
+
+| A feature's field | Meaning |
+|-|-|
+| `name` | Not empty, and with no control characters. Names may repeat |
+| `outline` or `line` | Its corners in order around it, or two or more points along it. A line has no inside, and a gate is a gap between two lines |
+| `clearance` | How far the cottage keeps from it. With 0 it may stand against an outline, but on no cell that a line touches |
+| `walkable` | Optional. If it's `true`, the path may cross it. Otherwise the path goes around, as it does the house |
 
 ## Speed
 

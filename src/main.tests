@@ -338,3 +338,95 @@ test "a reader that goes away ends the tool with 141" with scenarios {
     expect process.wait_for_exit(1m) == 141
   })
 }
+
+// A lot of 12 by 30 m, with no house.
+fn lot_with(fields: Str, street_clearance: Int = 2) -> Text {
+  """
+    \{"unit": "m", "lot": [[0, 0], [12, 0], [12, 30], [0, 30]], "street": [1], {fields},
+     "clearances": \{"street": {street_clearance}, "boundary": 1, "house": 0, "tree": 0},
+     "sides": \{"min": 4, "max": 12}, "path_width": 1, "cell": 0.5, "rotations": [0]}
+    """
+}
+
+const easement_and_field = """
+  "features": [
+    \{"name": "easement", "outline": [[-1, -1], [13, -1], [13, 18], [-1, 18]], "clearance": 0.5,
+     "walkable": true},
+    \{"name": "septic field", "outline": [[0, 2], [12, 2], [12, 17], [0, 17]], "clearance": 0,
+     "walkable": true}]
+  """
+
+const easement_and_pond =
+  easement_and_field.replace("septic field", "pond").replace("0,\n   \"walkable\": true", "0")
+
+const confirmed_once = "Confirmed by the old search at 1 rotation.\n"
+
+test "the cottage keeps off walkable features, and the path crosses them" with scenarios {
+  scenarios.run(main, autostart: false, files: [("yard", lot_with(easement_and_field))], () => {
+    expect run_command("yard") == CommandResult {
+      stdout: """
+        Site 1: 10 × 10.5 m = 105 m² (420 cells), turned 0°
+          corners: (1, 18.5) (11, 18.5) (11, 29) (1, 29)
+          footpath: 18.5 m, by (6.25, 0) (6.25, 18.5)
+        {confirmed_once}
+        """,
+    }
+  })
+}
+
+test "an easement opens no way through a pond" with scenarios {
+  scenarios.run(main, autostart: false, files: [("yard", lot_with(easement_and_pond))], () => {
+    expect run_command("yard") == CommandResult {
+      exit_code: 1,
+      stdout: """
+        No cottage fits.
+        There's room for 105 m² (420 cells), but no path 1 m wide was found to it.
+        {confirmed_once}
+        """,
+    }
+  })
+}
+
+test "the path goes through the gate in a fence" with scenarios {
+  fences = """
+    "features": [\{"name": "fence", "line": [[0, 10.1], [8.1, 10.1]], "clearance": 0},
+      \{"name": "fence", "line": [[10.3, 10.1], [12, 10.1]], "clearance": 0}]
+    """
+  scenarios.run(main, autostart: false, files: [("yard", lot_with(fences, 18))], () => {
+    expect run_command("yard") == CommandResult {
+      stdout: """
+        Site 1: 10 × 11 m = 110 m² (440 cells), turned 0°
+          corners: (1, 18) (11, 18) (11, 29) (1, 29)
+          footpath: 18.1 m, by (8.75, 0) (8.75, 9.75) (7.277, 18)
+        {confirmed_once}
+        """,
+    }
+  })
+}
+
+test "a shed whose outline crosses itself is refused" with scenarios {
+  shed = `{"name": "shed", "outline": [[2, 20], [5, 23], [5, 20], [2, 23]], "clearance": 1}`
+  scenarios.run(
+    main,
+    autostart: false,
+    files: [("yard", lot_with("\"features\": [{shed}]"))],
+    () => {
+      expect run_command("yard") == CommandResult {
+        exit_code: 2,
+        stderr: "cottage: feature 1 (shed): sides 1 and 3 of the feature meet: list its corners in order\n",
+      }
+    },
+  )
+}
+
+test "no site is proposed on a feature that the marking missed" with scenarios {
+  scenarios.run(main, autostart: false, files: [("yard", lot_with(easement_and_field))], () => {
+    OldModule.mark.answer_next(
+      Grid.filled_by(24, 60, cell => 2 <= cell.x < 22 and 36 <= cell.y < 58)
+    )
+    expect run_command("yard") == CommandResult {
+      exit_code: 4,
+      stderr: "cottage: at 0° the site failed its final check: it doesn't keep its clearances\n",
+    }
+  })
+}

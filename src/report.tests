@@ -1,6 +1,6 @@
 import ./geometry { outline }
 import ./plain/footpath as plain_footpath
-import ./samples { any_file, room_to_spare }
+import ./samples { any_file, full_file, room_to_spare }
 
 // Reads back the points on a line of the report.
 fn points_in(line: Str) -> List<Point> {
@@ -16,7 +16,7 @@ fn number_in(word: Str) -> F64 { word.trim().to_float() else panic("it's a numbe
 const rounding = 0.00071
 
 test "the corners and the path that are printed keep the rules" (seed: u32) {
-  wanted = request.parse(any_file(seed))
+  wanted = request.parse(each(any_file(seed), full_file(seed)))
   findings = survey.best(wanted, 3, confirms: false)
   if findings.surveys[0].site is none { return }
 

@@ -2,7 +2,7 @@
 import json { Json }
 import ./geometry { Point, Segment }
 import ./grid { Limits }
-import ./yard { Distance, Tree, Yard }
+import ./yard { Distance, Feature, Tree, Yard }
 
 // Lengths that decide how many cells a side may have are exact, so that 0.3 is three cells of 0.1.
 pub type Thousandths = Decimal(3)
@@ -39,6 +39,8 @@ pub data Refusal { message: Text }
 type Coordinate = F64 where -1e8 <= it <= 1e8, "must be within 100,000,000 of 0"
 type Pair = (Coordinate, Coordinate)
 type Corners = List<Pair> where it.size >= 3, "needs at least three corners"
+type Points = List<Pair> where it.size >= 2, "needs at least two points"
+type Name = Text where is_name(it), "can't be empty or have a control character"
 type SideNumbers = List<Int> where not it.is_empty(), "needs at least one side"
 type Degrees = F64 where -360.0 <= it <= 360.0, "must be from -360 to 360"
 type Rotations = List<Degrees> where not it.is_empty(), "needs at least one angle"
@@ -50,6 +52,7 @@ data Form {
   street: SideNumbers,
   house: Corners?,
   trees: List<TreeForm> = [],
+  features: List<FeatureForm> = [],
   clearances: Clearances,
   sides: Sides,
   path_width: Length,
@@ -60,7 +63,19 @@ data Form {
 data TreeForm { at: Pair, radius: Distance, clearance: Distance? }
 data Clearances { street: Distance, boundary: Distance, house: Distance, tree: Distance }
 
+data FeatureForm {
+  name: Name,
+  outline: Corners?,
+  line: Points?,
+  clearance: Distance,
+  walkable: Bool = false,
+}
+
 Form is Json
+
+fn is_name(text: Str) -> Bool {
+  not text.is_empty() and text.char_list().all(c => Int(c) is not (0..=0x1f | 0x7f..=0x9f))
+}
 
 // Each clearance is the one that the owner gave. A tree's own replaces the general one, even if
 // it's smaller.
@@ -85,7 +100,7 @@ pub fn parse(source: [u8]) -> Request {
   }
 
   // A misspelled name is refused, since skipping "tres" would put a cottage on the trees.
-  form = json.decode_strict<Form>(source) catch e { fail Refusal { message: "{e}" } }
+  form = json.decode_strict<Form>(source) catch e { fail Refusal { message: explain(e, source) } }
   yard = form.yard()
   cell = form.cell else form.unit.usual_cell
   limits = limits_in_cells(form.sides, cell)
@@ -109,6 +124,29 @@ pub fn parse(source: [u8]) -> Request {
     limits,
     path_width: form.path_width,
     rotations,
+  }
+}
+
+// The decoder only knows a feature by its position, so this looks up its name.
+fn explain(error: json.Error, source: [u8]) -> Text {
+  path = error.path.strip_prefix("features[") else return "{error}"
+  (position, _) = path.cut(']')
+  index = position.to_int() else return "{error}"
+  fault = if path.cut('.').1 is some(field) {
+    "\"{field}\": {error.reason}"
+  } else {
+    "{error.reason}"
+  }
+
+  file = json.parse(source) catch _ { return "{feature_label(index, none)}: {fault}" }
+  "{feature_label(index, file.at("features").item(index).at("name").as_text())}: {fault}"
+}
+
+fn feature_label(index: Int, name: Str?) -> Text {
+  if name is some(text) and is_name(text) {
+    "feature {index + 1} ({text})"
+  } else {
+    "feature {index + 1}"
   }
 }
 
@@ -140,11 +178,40 @@ fn Form.yard(self) -> Yard {
       radius: tree.radius,
       clearance: tree.clearance else @clearances.tree,
     }),
-    features: [],
+    features: List.filled_by(@features.size, index => {
+      @features[index].feature() catch e {
+        fail Refusal { message: "{feature_label(index, @features[index].name)}: {e.message}" }
+      }
+    }),
     street_clearance: @clearances.street,
     boundary_clearance: @clearances.boundary,
     house_clearance: @clearances.house,
   }
+}
+
+fn FeatureForm.feature(self) -> Feature {
+  sides = match (@outline, @line) {
+    (some(corners), none) => polygon("feature", corners)
+    (none, some(points)) => line(points)
+    else => fail Refusal { message: "it needs either an outline or a line, and not both" }
+  }
+
+  Feature {
+    name: @name,
+    sides,
+    is_outline: @outline is not none,
+    clearance: @clearance,
+    is_walkable: @walkable,
+  }
+}
+
+fn line(points: Points) -> List<Segment> {
+  segments = geometry.line(points.map(pair => point(pair)))
+  if segments.find_where(segment => segment.length() < geometry.touching) is some(index) {
+    fail Refusal { message: "points {index + 1} and {index + 2} of its line touch" }
+  }
+
+  segments
 }
 
 fn point(pair: Pair) -> Point { Point { x: pair.0, y: pair.1 } }

@@ -1,5 +1,5 @@
 import random
-import ./samples { any_yard, at, box, file_of }
+import ./samples { any_yard, at, box, fence, file_of, full_yard, pool, walkable }
 
 const plain = """
   \{"unit": "m", "lot": [[0, 0], [20, 0], [20, 30], [0, 30]], "street": [1],
@@ -36,7 +36,7 @@ test "a file becomes a yard" {
 }
 
 test "any yard is read just as it was written" (seed: u32) {
-  yard = any_yard(seed)
+  yard = each(any_yard(seed), full_yard(seed))
   found = parse(file_of(yard, `"sides": {"min": 3, "max": 8}, "path_width": 0.9`)).yard
   expect found == Yard { ..yard, boundary: found.boundary }
   expect found.boundary.size == yard.boundary.size
@@ -152,4 +152,83 @@ test "a wrong number or name is refused" {
     == `"sides.min": must have at most 3 digits after the point`
   expect refusal("trees", "tres") == "line 3: tres isn't allowed here. Did you mean trees?"
   expect refusal(`, "tree": 2`, "") == `"clearances.tree": is needed`
+}
+
+const pool_entry = `{"name": "pool", "outline": [[1, 2], [3, 2], [3, 4], [1, 4]], "clearance": 8}`
+
+test "features are read in order, and aren't walkable unless they say so" {
+  fence_entry = """
+    \{"name": "fence", "line": [[0, 0], [5, 5], [5, 0], [0, 5], [0, 0], [0, 1]], "clearance": 0,
+     "walkable": true}
+    """
+  points = [at(0.0, 0.0), at(5.0, 5.0), at(5.0, 0.0), at(0.0, 5.0), at(0.0, 0.0), at(0.0, 1.0)]
+  expected = pool(box(1.0, 2.0, 3.0, 4.0), 8.0)
+  expect with_field("\"features\": [{pool_entry}, {fence_entry}, {pool_entry}]").yard.features
+    == [expected, walkable(fence(points)), expected]
+}
+
+// The feature comes after a good one.
+fn feature_refusal(fields: Str) -> Text {
+  refusal(`"street": [1]`, "\"street\": [1], \"features\": [{pool_entry}, \{{fields}}]")
+}
+
+fn shape_refusal(shape: Str) -> Text {
+  feature_refusal("{shape}, \"clearance\": 1, \"name\": \"shed\"")
+}
+
+test "a feature with a bad outline is refused by its name" {
+  (corners, reason) = each(
+    (
+      "[0, 0], [3, 3], [3, 0], [0, 3]",
+      "sides 1 and 3 of the feature meet: list its corners in order",
+    ),
+    (
+      "[0, 0], [3, 0], [3, 3], [0, 0]",
+      "side 4 of the feature has no length: list each corner once",
+    ),
+    ("[0, 0], [1, 0], [3, 0]", "the feature's outline runs back over itself at corner 1"),
+    ("[0, 0], [1, 0]", `"outline": needs at least three corners`),
+    ("[0, 0], [1, 0], [1, 1e9]", `"outline[2][1]": must be within 100,000,000 of 0`),
+    ("[0, 0], [1, 0], 7", `"outline[2]": must be a list`),
+  )
+
+  expect shape_refusal("\"outline\": [{corners}]") == "feature 2 (shed): {reason}"
+}
+
+test "a feature with a bad line, or with both shapes or neither, is refused by its name" {
+  (shape, reason) = each(
+    (`"line": [[0, 0]]`, `"line": needs at least two points`),
+    (`"line": [[0, 0], [1, 1], [1, 1.0000009]]`, "points 2 and 3 of its line touch"),
+    (`"walkable": true`, "it needs either an outline or a line, and not both"),
+    (
+      `"line": [[0, 0], [1, 1]], "outline": [[0, 0], [1, 0], [1, 1]]`,
+      "it needs either an outline or a line, and not both",
+    ),
+  )
+
+  expect shape_refusal(shape) == "feature 2 (shed): {reason}"
+  expect shape_refusal(`"line": [[1, 1], [1, 1.000002], [1, 1]]`) == "accepted"
+}
+
+const short_line = `"line": [[0, 0], [1, 1]]`
+
+test "a feature with any other fault is refused, and the message says which" {
+  expect feature_refusal(short_line + `, "name": "shed"`)
+    == `feature 2 (shed): "clearance": is needed`
+  expect feature_refusal(short_line + `, "name": "shed", "clearance": -1`)
+    == `feature 2 (shed): "clearance": must be from 0 to 100,000,000`
+  expect shape_refusal(short_line + `, "walkble": true`)
+    == `feature 2 (shed): "walkble": line 1: walkble isn't allowed here. Did you mean walkable?`
+  expect shape_refusal(short_line + `, "clearance": 2`) == `feature 2: "clearance": appears twice`
+  expect feature_refusal(short_line + `, "clearance": 1`) == `feature 2: "name": is needed`
+}
+
+test "a name is refused just if it's empty or has a control character" {
+  with_name = short_line + `, "clearance": 1, "name": "NAME"`
+  bad = each("", `a\nb`, `\t`, `\u0000`, `\u001f`, `\u007f`, `a\u0080`, `\u009f`)
+  expect feature_refusal(with_name.replace("NAME", bad))
+    == `feature 2: "name": can't be empty or have a control character`
+  for good in [" ", "~", `\u00a0`, "池 & <étang>", `\"\\`] {
+    expect feature_refusal(with_name.replace("NAME", good)) == "accepted"
+  }
 }

@@ -1,4 +1,5 @@
 // Inputs and plain checks that several modules' tests share.
+import json
 import random
 import ./frame { Frame }
 import ./geometry { Point, Segment, encloses, outline }
@@ -252,23 +253,39 @@ pub fn file_of(yard: Yard, fields: Str) -> Text {
     "\{\"at\": {pair(tree.at)}, \"radius\": {tree.radius}, \"clearance\": {tree.clearance}}"
   })
 
+  features = yard.features.map(feature => feature_entry(feature))
   """
     \{"unit": "m", "street": {street}, "lot": [{lot.map(side => pair(side.from)).join(",")}],
      "house": [{yard.house.map(wall => pair(wall.from)).join(",")}], "trees": [{trees.join(",")}],
+     "features": [{features.join(",")}],
      "clearances": \{"street": {yard.street_clearance}, "boundary": {yard.boundary_clearance},
        "house": {yard.house_clearance}, "tree": 0}, {fields}}
+    """
+}
+
+fn feature_entry(feature: Feature) -> Text {
+  starts = feature.sides.map(side => pair(side.from)).join(",")
+  end = pair(feature.sides[feature.sides.size - 1].to)
+  shape = if feature.is_outline { "\"outline\": [{starts}]" } else { "\"line\": [{starts},{end}]" }
+  """
+    \{"name": {json.quote(feature.name)}, {shape}, "clearance": {feature.clearance},
+     "walkable": {feature.is_walkable}}
     """
 }
 
 fn pair(point: Point) -> Text { "[{point.x}, {point.y}]" }
 
 // A file for any yard, with several rotations.
-pub fn any_file(seed: u32) -> Text {
+pub fn any_file(seed: u32) -> Text { any_file_of(any_yard(seed), seed) }
+
+pub fn full_file(seed: u32) -> Text { any_file_of(full_yard(seed), seed) }
+
+pub fn any_file_of(yard: Yard, seed: u32) -> Text {
   var rng = random.new(u64(seed) + 1)
   rotations = List.filled_by(1 + rng.below(6), _ => any_degrees(edit rng))
   cell = ["0.25", "0.4", "0.5"][rng.below(3)]
   shortest = 2 + rng.below(3)
-  file_of(any_yard(seed), """
+  file_of(yard, """
     "sides": \{"min": {shortest}, "max": {shortest + 1 + rng.below(8)}}, "cell": {cell},
     "path_width": {["0.3", "0.5", "1"][rng.below(3)]}, "rotations": {rotations}
     """)

@@ -1,9 +1,12 @@
+import random
 import ./geometry { outline }
 import ./grid { Cell }
 import ./plain/survey as plain_survey
 import ./samples {
-  any_file, at, expect_a_clear_walk, file_of, plain, random_yard, room_to_spare, yard_file,
+  any_feature, any_file, any_file_of, at, expect_a_clear_walk, file_of, full_file, full_yard, plain,
+  random_yard, room_to_spare, yard_file,
 }
+import ./yard { Yard }
 
 // The lot is 10 by 5, and turned by 36.87°.
 const turned_lot = `"lot": [[0, 0], [8, 6], [5, 10], [-3, 4]], "cell": 0.25`
@@ -115,7 +118,7 @@ test "the old search also confirms the room that there was before any ground was
 }
 
 fn expect_the_old_best(seed: u32) {
-  wanted = request.parse(any_file(seed))
+  wanted = request.parse(each(any_file(seed), full_file(seed)))
   findings = best(wanted, 1, confirms: seed % 3 == 0)
   var most = 0
   for degrees in wanted.rotations {
@@ -177,6 +180,34 @@ test "the example's findings are the plain version's" {
 
 test "any yard's findings are the plain version's" (seed: u32, count: u8, confirms: Bool) {
   expect_the_plain_findings(request.parse(any_file(seed)), 1 + count % 4, confirms)
+}
+
+test "so are those of a yard with features" (seed: u32, count: u8, confirms: Bool) {
+  expect_the_plain_findings(request.parse(full_file(seed)), 1 + count % 4, confirms)
+}
+
+test "adding a feature never gets a larger cottage, or more room, at any rotation" (seed: u32) {
+  var rng = random.new(u64(seed) + 3), yard = full_yard(seed)
+  var before = best(request.parse(any_file_of(yard, seed)), 9)
+  for _ in 0..3 {
+    added = any_feature(edit rng, yard)
+    yard.features.insert(rng.below(yard.features.size + 1), added)
+    after = best(request.parse(any_file_of(yard, seed)), 9)
+    expect after.cells_without_path <= before.cells_without_path
+    for survey in after.surveys {
+      earlier = before.surveys.first_where(other => other.frame == survey.frame)
+      expect survey.cells() <= (earlier?.cells() else 0)
+    }
+
+    before = after
+  }
+}
+
+test "a walkable feature makes no difference to where a path gets" (seed: u32, degrees: u8) {
+  yard = full_yard(seed)
+  without = Yard { ..yard, features: yard.features.filter(feature => not feature.is_walkable) }
+  frame = Frame.around(yard.lot(), F64(degrees), 0.5)
+  expect footpath.explore(yard, frame, 1.0).cells == footpath.explore(without, frame, 1.0).cells
 }
 
 test "a site passes its inspection at any scale, even right on the street" {
