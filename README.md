@@ -38,6 +38,7 @@ A file of over 10,000,000 bytes is refused, and the rest of it isn't read.
 | `house` | Optional. The house's corners, in order around it |
 | `trees` | Optional. Each has `at`, its trunk's `radius`, and perhaps a `clearance` of its own, which replaces the general one even if it's smaller |
 | `features` | Optional. Anything else to keep clear of, as below |
+| `behind_house` | Optional. With `"front"` or `"back"`, the cottage is at least as deep in the lot as the house's shallowest or deepest corner. Depth is square to the first side that `street` lists |
 | `clearances` | How far to keep from the `street`, the rest of the `boundary`, the `house`, and a `tree`'s bark |
 | `sides` | The `min` and `max` for every side of the cottage |
 | `path_width` | How wide the footpath has to be |

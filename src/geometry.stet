@@ -99,6 +99,13 @@ pub fn encloses(sides: [Segment], point: Point) -> Bool {
   to_the_right % 2 == 1
 }
 
+// The direction, of length 1, that leads squarely into a polygon from one of its sides.
+pub fn inward(sides: [Segment], side: Segment) -> Point {
+  is_counterclockwise = sides.sum(each => each.turn(side.from)) > 0.0
+  length = if is_counterclockwise { side.length() } else { -side.length() }
+  Point { x: (side.from.y - side.to.y) / length, y: (side.to.x - side.from.x) / length }
+}
+
 // The positions of two sides that meet though they aren't neighbors, if there are any.
 pub fn find_tangle(sides: [Segment]) -> (Int, Int)? {
   for second in 2..sides.size {

@@ -9,7 +9,7 @@ import ./yard { Yard }
 // The marking lets a cell overstep by a millionth of its side, and the rest is for rounding.
 fn leeway(frame: Frame) -> F64 { touching * (1.0 + 2.0 * frame.cell) }
 
-// Whether the cottage is inside the lot, and keeps every clearance.
+// Whether the cottage is inside the lot, keeps every clearance and is far enough back.
 pub fn has_room(yard: Yard, frame: Frame, cottage: Rect) -> Bool {
   walls = inner_walls(frame, cottage)
   encloses(yard.lot(), walls[0].from)
@@ -22,6 +22,10 @@ pub fn has_room(yard: Yard, frame: Frame, cottage: Rect) -> Bool {
       not feature.encloses(walls[0].from)
         and feature.sides.all(side => keeps_clear(walls, side, feature.clearance))
     })
+    and match yard.building_line {
+      some(line) => walls.all(wall => line.depth(wall.from) >= 0.0)
+      none => true
+    }
 }
 
 // The cottage's walls, moved in by the leeway.

@@ -1,5 +1,5 @@
 import ./samples { at, bare_yard, box, fence, pool, walkable }
-import ./yard { Feature, Tree }
+import ./yard { BuildingLine, Feature, Tree }
 
 // The street is along the bottom, and the cottage stands from (4, 10) to (8, 14).
 const empty_yard = bare_yard(box(0.0, 0.0, 12.0, 20.0))
@@ -56,6 +56,14 @@ test "a cottage can't be in a feature or over one, but a line may go around it" 
   expect not fits(with_feature(pool(each(around, box(5.0, 11.0, 6.0, 12.0)))))
   expect not fits(with_feature(fence([at(each(1.0, 5.0), 11.0), at(each(6.0, 11.0), 11.0)])))
   expect fits(with_feature(Feature { ..pool(around), is_outline: false }))
+}
+
+test "each of a cottage's corners may be level with the building line, but not in front" {
+  over = each(0.0, 0.0001)
+  (x, y) = each((0.6, 0.8), (-0.6, 0.8), (0.6, -0.8), (-0.6, -0.8))
+  through = at(if x > 0.0 { 4.0 + over } else { 8.0 - over }, if y > 0.0 { 10.0 } else { 14.0 })
+  expect fits(Yard { ..empty_yard, building_line: BuildingLine { through, inward: at(x, y) } })
+    == (over == 0.0)
 }
 
 fn legs(points: [Point]) -> List<Segment> { outline(points).first_items(points.size - 1) }

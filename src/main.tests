@@ -430,3 +430,40 @@ test "no site is proposed on a feature that the marking missed" with scenarios {
     }
   })
 }
+
+const corner_lot = """
+  \{"unit": "m", "lot": [[0, 0], [0, 22], [30, 22], [30, 0]], "street": [4, 1],
+   "house": [[4, 10], [18, 10], [18, 18], [4, 18]], "behind_house": "front",
+   "clearances": \{"street": 3, "boundary": 1, "house": 2, "tree": 0},
+   "sides": \{"min": 4, "max": 12}, "path_width": 1, "cell": 0.5, "rotations": [0]}
+  """
+
+test "the cottage may be level with the house, and the path crosses the front yard" with scenarios {
+  scenarios.run(main, autostart: false, files: [("yard", corner_lot)], () => {
+    expect run_command("yard") == CommandResult {
+      stdout: """
+        Site 1: 9 × 11 m = 99 m² (396 cells), turned 0°
+          corners: (20, 10) (29, 10) (29, 21) (20, 21)
+          footpath: 10.0 m, by (24.75, 0) (24.75, 10)
+        {confirmed_once}
+        """,
+    }
+
+    // The front yard isn't counted as room that no path gets to, either.
+    write_file("yard", corner_lot.replace("front", "back"))
+    expect run_command("yard")
+      == CommandResult { exit_code: 1, stdout: "No cottage fits.\n{confirmed_once}" }
+  })
+}
+
+test "there's no building behind a house that isn't there" with scenarios {
+  scenarios.run(
+    main,
+    autostart: false,
+    files: [("yard", lot_with(`"behind_house": "back"`))],
+    () => {
+      expect run_command("yard")
+        == CommandResult { exit_code: 2, stderr: "cottage: behind_house needs a house\n" }
+    },
+  )
+}

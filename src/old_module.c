@@ -250,6 +250,30 @@ static inline size_t find_gaps(Blocks blocks, int64_t columns, bool *restrict ru
   return count;
 }
 
+// The building line in the grid's coordinates.
+static BuildingLine line_in_grid(Frame frame, Point turn, BuildingLine line) {
+  Point in = line.inward;
+  return (BuildingLine){to_grid(frame, turn, line.through), {in.x * turn.x + in.y * turn.y, in.y * turn.x - in.x * turn.y}};
+}
+
+static bool is_in_front(BuildingLine line, Point middle) {
+  double depth = (middle.x - line.through.x) * line.inward.x + (middle.y - line.through.y) * line.inward.y;
+  return depth < half_cell * (fabs(line.inward.x) + fabs(line.inward.y));
+}
+
+// The cells of a row that are partly in front of the line. They're all at one end, so it halves the
+// row until it finds where they stop.
+static Span columns_in_front(BuildingLine line, double y, int64_t columns) {
+  bool is_on_left = line.inward.x > 0;
+  int64_t low = 0, high = columns;
+  while (low < high) {
+    int64_t x = (low + high) / 2;
+    if (is_in_front(line, (Point){x + 0.5, y}) == is_on_left) low = x + 1;
+    else high = x;
+  }
+  return is_on_left ? (Span){0, low} : (Span){low, columns};
+}
+
 static int by_first_row(const void *a, const void *b) {
   int64_t first = (*(Obstacle *const *)a)->rows.from, second = (*(Obstacle *const *)b)->rows.from;
   return (first > second) - (first < second);
@@ -363,6 +387,8 @@ static Grid mark_part(Yard yard, Part part) {
   grid.runs.data = with_room(NULL, sizeof(Run), 0, &room, 3 * part.rows);
   for (int64_t i = 0, y = part.first_row; i < part.rows; i++, y += part.pitch) {
     while (ahead < count && order[ahead]->rows.from <= y) add_block(&blocks, (Block){.obstacle = order[ahead++]});
+    if (yard.building_line.is_some)
+      add_block(&extra, (Block){columns_in_front(line_in_grid(frame, turn, yard.building_line.value), y + 0.5, frame.columns)});
     move_blocks(&blocks, &extra, y, frame.columns);
     sort_blocks(blocks);
     grid.runs.data = with_room(grid.runs.data, sizeof(Run), grid.runs.size, &room, blocks.size);

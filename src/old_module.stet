@@ -7,7 +7,8 @@ import ./yard { Yard }
 pub data Part { frame: Frame, first_row: Size, rows: Size, pitch: Size }
 
 pub port OldModule {
-  // Marks each cell that's wholly inside the lot, and wholly beyond every clearance.
+  // Marks each cell that's wholly inside the lot, beyond every clearance and behind the building
+  // line.
   mark(yard: Yard, frame: Frame) readonly -> Grid
     guarded claim result.columns == frame.columns and result.rows() == frame.rows
 

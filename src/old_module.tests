@@ -4,10 +4,10 @@ import ./geometry { Segment, outline }
 import ./inspection
 import ./plain/old_module as plain_module { PlainModule }
 import ./samples {
-  any_degrees, any_yard, at, bare_yard, box, fence, full_yard, grid_of, plain, pool, random_grid,
+  any_degrees, any_yard, at, bare_yard, box, fence, grid_of, lined_yard, plain, pool, random_grid,
   random_limits, random_yard, room_to_spare, round_yard, thin_yard, walkable,
 }
-import ./yard { Feature, Tree }
+import ./yard { BuildingLine, Feature, Tree }
 
 fn mark(yard: Yard, degrees: F64, cell: F64) -> Grid {
   OldModule.mark(yard, Frame.around(yard.lot(), degrees, cell))
@@ -142,6 +142,24 @@ test "a feature that's off the lot still keeps its clearance" {
   expect mark_among([pool(box(7.0, -9.0, 9.0, 9.0), 3.0)]) == grid_of("####.. ####.. ####.. ####..")
 }
 
+test "a cell has to be wholly behind the building line, but may be level with it" {
+  half = 0.5.sqrt()
+  (through, inward, rows) = each(
+    (at(50.0, 2.0), at(0.0, 1.0), "...... ...... ###### ######"),
+    (at(50.0, 2.00001), at(0.0, 1.0), "...... ...... ...... ######"),
+    (at(50.0, 2.0), at(0.0, -1.0), "###### ###### ...... ......"),
+    (at(2.0, 50.0), at(1.0, 0.0), "..#### ..#### ..#### ..####"),
+    (at(2.5, 50.0), at(-1.0, 0.0), "##.... ##.... ##.... ##...."),
+    (at(2.0, 2.0), at(half, half), "....## ...### ..#### .#####"),
+    (at(0.0, -1e8), at(0.0, 1.0), "###### ###### ###### ######"),
+    (at(0.0, 1e8), at(0.0, 1.0), "...... ...... ...... ......"),
+  )
+
+  building_line = BuildingLine { through, inward }
+  expect mark(Yard { ..bare_yard(box(0.0, 0.0, 6.0, 4.0)), building_line }, 0.0, 1.0)
+    == grid_of(rows)
+}
+
 test "a turned grid lines up with a turned lot" {
   lot = outline([at(0.0, 0.0), at(8.0, 6.0), at(5.0, 10.0), at(-3.0, 4.0)])
   marked = mark(bare_yard(lot), lot[0].degrees(), 1.0)
@@ -165,9 +183,9 @@ test "a cell is marked exactly when it keeps every clearance" (seed: u32, degree
   expect_just_the_clear_cells(yard, Frame.around(yard.lot(), F64(degrees), 1.3))
 }
 
-test "that's still so among features" (seed: u32, degrees: u8) {
+test "that's still so among features, and behind a building line" (seed: u32, degrees: u8) {
   // This seed's yard is near the origin, and has no round numbers. So no line just touches a cell.
-  yard = full_yard(seed / 8 * 8)
+  yard = lined_yard(seed / 8 * 8)
   expect_just_the_clear_cells(yard, Frame.around(yard.lot(), F64(degrees) + 0.3, 1.3))
 }
 
@@ -231,7 +249,7 @@ test "a thin thing rules out no cell that it's clear of, and the plain marking a
 
 test "the marking is the plain one's" (seed: u32) {
   var rng = random.new(u64(seed))
-  yard = each(any_yard(seed), full_yard(seed))
+  yard = each(any_yard(seed), lined_yard(seed))
   frame = Frame.around(yard.lot(), any_degrees(edit rng), [0.1, 0.25, 0.5, 1.0][rng.below(4)])
   expect plain(OldModule.mark(yard, frame)) == PlainModule.mark(yard, frame)
 }
@@ -241,7 +259,7 @@ test "a frame's rows are marked the same, whole or in parts, and whatever was as
   seed: u32,
 ) {
   var rng = random.new(u64(seed))
-  yard = each(any_yard(seed), full_yard(seed))
+  yard = each(any_yard(seed), lined_yard(seed))
   parts = List.filled_by(1 + rng.below(8), _ => {
     frame = Frame.around(yard.lot(), any_degrees(edit rng), [0.1, 0.25, 0.5][rng.below(3)])
     (first_row, pitch) = (rng.below(2) * rng.below(frame.rows), 1 + rng.below(2) * rng.below(20))

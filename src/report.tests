@@ -1,6 +1,7 @@
 import ./geometry { outline }
 import ./plain/footpath as plain_footpath
-import ./samples { any_file, full_file, room_to_spare }
+import ./samples { any_file, any_file_of, full_file, full_yard, room_to_spare }
+import ./yard { Yard }
 
 // Reads back the points on a line of the report.
 fn points_in(line: Str) -> List<Point> {
@@ -41,4 +42,25 @@ test "the corners and the path that are printed keep the rules" (seed: u32) {
       expect plain_footpath.is_clear(wanted.yard, leg, float(wanted.path_width) - 2.0 * rounding)
     }
   }
+}
+
+// This measures from the street itself, and finds which way is into the lot by taking a step.
+test "no printed corner is less deep than the house's front or back" (seed: u32, is_back: Bool) {
+  yard = full_yard(seed)
+  field = if is_back { `"behind_house": "back", ` } else { `"behind_house": "front", ` }
+  wanted = request.parse(any_file_of(yard, seed).replace(`"unit"`, field + `"unit"`))
+  depths = yard.house.map(wall => depth_in(yard, wall.from)).sorted_by(depth => depth)
+  level = depths[if is_back { depths.size - 1 } else { 0 }]
+  for line in text(wanted, survey.best(wanted, 3, confirms: false)).lines() {
+    if not line.starts_with("  corners") { continue }
+    expect points_in(line).all(corner => depth_in(yard, corner) > level - rounding)
+  }
+}
+
+fn depth_in(yard: Yard, point: Point) -> F64 {
+  (side, middle) = (yard.street[0], yard.street[0].point_at(0.5))
+  left = (side.degrees() + 90.0).to_radians()
+  step = Point { x: middle.x + 0.001 * left.cos(), y: middle.y + 0.001 * left.sin() }
+  depth = (point.x - middle.x) * left.cos() + (point.y - middle.y) * left.sin()
+  if geometry.encloses(yard.lot(), step) { depth } else { -depth }
 }

@@ -2,7 +2,7 @@
 import json { Json }
 import ./geometry { Point, Segment }
 import ./grid { Limits }
-import ./yard { Distance, Feature, Tree, Yard }
+import ./yard { BuildingLine, Distance, Feature, Tree, Yard }
 
 // Lengths that decide how many cells a side may have are exact, so that 0.3 is three cells of 0.1.
 pub type Thousandths = Decimal(3)
@@ -53,12 +53,15 @@ data Form {
   house: Corners?,
   trees: List<TreeForm> = [],
   features: List<FeatureForm> = [],
+  behind_house: Behind??,  // It may be left out, but a null is refused.
   clearances: Clearances,
   sides: Sides,
   path_width: Length,
   cell: Length?,
   rotations: Rotations?,
 }
+
+type Behind = front | back
 
 data TreeForm { at: Pair, radius: Distance, clearance: Distance? }
 data Clearances { street: Distance, boundary: Distance, house: Distance, tree: Distance }
@@ -183,10 +186,26 @@ fn Form.yard(self) -> Yard {
         fail Refusal { message: "{feature_label(index, @features[index].name)}: {e.message}" }
       }
     }),
+    building_line: @building_line(lot),
     street_clearance: @clearances.street,
     boundary_clearance: @clearances.boundary,
     house_clearance: @clearances.house,
   }
+}
+
+// It's parallel to the first side that `street` lists, which needn't be the first around the lot.
+fn Form.building_line(self, lot: [Segment]) -> BuildingLine? {
+  behind = (try @behind_house)
+    else fail Refusal { message: `behind_house must be "front" or "back"` }
+  house = @house else fail Refusal { message: "behind_house needs a house" }
+  side = lot[@street[0] - 1]
+  street = BuildingLine { through: side.from, inward: geometry.inward(lot, side) }
+  corner = match behind {
+    :front => house.min_by(pair => street.depth(point(pair)))
+    :back => house.max_by(pair => street.depth(point(pair)))
+  }
+
+  BuildingLine { ..street, through: point(corner else panic("a house has corners")) }
 }
 
 fn FeatureForm.feature(self) -> Feature {

@@ -29,6 +29,7 @@ test "a file becomes a yard" {
       Tree { at: at(15.0, 25.0), radius: 0.5, clearance: 4.0 },
     ],
     features: [],
+    building_line: none,
     street_clearance: 6.0,
     boundary_clearance: 1.2,
     house_clearance: 1.8,
@@ -231,4 +232,29 @@ test "a name is refused just if it's empty or has a control character" {
   for good in [" ", "~", `\u00a0`, "池 & <étang>", `\"\\`] {
     expect feature_refusal(with_name.replace("NAME", good)) == "accepted"
   }
+}
+
+test "depth runs into the lot from the first side that street lists, whichever way its corners run" {
+  (corners, street, inward, front, back) = each(
+    (lot_corners, "[1]", at(0.0, 1.0), 5.0, 15.0),
+    (lot_corners, "[3, 1]", at(0.0, -1.0), 15.0, 5.0),
+    (lot_corners, "[2, 1, 4]", at(-1.0, 0.0), 12.0, 2.0),
+    ("[0, 0], [0, 30], [20, 30], [20, 0]", "[4, 1]", at(0.0, 1.0), 5.0, 15.0),
+    ("[0, 0], [0, 30], [20, 30], [20, 0]", "[1, 4]", at(1.0, 0.0), 2.0, 12.0),
+    // Most of this lot is on the street's side of its fourth side.
+    ("[0, 0], [20, 0], [20, 30], [2, 30], [2, 31], [0, 31]", "[4]", at(-1.0, 0.0), 12.0, 2.0),
+  )
+
+  (word, level) = each(("front", front), ("back", back))
+  source =
+    plain.replace(lot_corners, corners).replace("[1]", "{street}, \"behind_house\": \"{word}\"")
+  line = parse(source).yard.building_line else panic("there's a line")
+  expect line.inward == inward and line.depth(at(level, level)) == 0.0
+}
+
+test "behind_house is refused with any other value, or with no house" {
+  value = each(`"side"`, `"Front"`, `""`, "true", "0", "null", `["back"]`, `{"back": 1}`)
+  expect refusal("[1]", "[1], \"behind_house\": {value}").contains("behind_house")
+  expect refusal(`"house": [[2, 5], [12, 5], [12, 15], [2, 15]]`, `"behind_house": "front"`)
+    == "behind_house needs a house"
 }

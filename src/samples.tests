@@ -5,7 +5,7 @@ import ./frame { Frame }
 import ./geometry { Point, Segment, encloses, outline }
 import ./grid { Grid, Limits }
 import ./plain/grid as plain_grid
-import ./yard { Distance, Feature, Tree, Yard }
+import ./yard { BuildingLine, Distance, Feature, Tree, Yard }
 
 // Reads rows such as "##. .##", where # is a marked cell and a space ends a row.
 pub fn grid_of(picture: Str) -> Grid {
@@ -47,6 +47,7 @@ pub fn bare_yard(lot: [Segment]) -> Yard {
     house: [],
     trees: [],
     features: [],
+    building_line: none,
     street_clearance: 0.0,
     boundary_clearance: 0.0,
     house_clearance: 0.0,
@@ -130,6 +131,7 @@ pub fn round_yard(seed: u32) -> Yard {
       clearance: halves(edit rng, 3),
     }),
     features: [],
+    building_line: none,
     street_clearance: halves(edit rng, 4),
     boundary_clearance: halves(edit rng, 3),
     house_clearance: halves(edit rng, 3),
@@ -163,6 +165,21 @@ pub fn full_yard(seed: u32) -> Yard {
   var rng = random.new(u64(seed) + 2)
   yard = any_yard(seed)
   Yard { ..yard, features: List.filled_by(rng.below(6), _ => any_feature(edit rng, yard)) }
+}
+
+// The same, and half of the time with a building line through a corner of the house. A file can't
+// give it, since it runs in any direction.
+pub fn lined_yard(seed: u32) -> Yard {
+  var rng = random.new(u64(seed) + 4)
+  yard = full_yard(seed)
+  if rng.below(2) == 0 { return yard }
+  angle = any_degrees(edit rng).to_radians()
+  line = BuildingLine {
+    through: yard.house[rng.below(4)].from,
+    inward: at(angle.cos(), angle.sin()),
+  }
+
+  Yard { ..yard, building_line: line }
 }
 
 // A box, a dart, a zigzag or a loop, on the lot or near it. Half of them have round numbers.
@@ -278,7 +295,11 @@ fn pair(point: Point) -> Text { "[{point.x}, {point.y}]" }
 // A file for any yard, with several rotations.
 pub fn any_file(seed: u32) -> Text { any_file_of(any_yard(seed), seed) }
 
-pub fn full_file(seed: u32) -> Text { any_file_of(full_yard(seed), seed) }
+// It has features, and may ask to build behind the house.
+pub fn full_file(seed: u32) -> Text {
+  behind = ["", "", `"behind_house": "front", `, `"behind_house": "back", `][seed / 8 % 4]
+  any_file_of(full_yard(seed), seed).replace(`"unit"`, behind + `"unit"`)
+}
 
 pub fn any_file_of(yard: Yard, seed: u32) -> Text {
   var rng = random.new(u64(seed) + 1)
@@ -314,6 +335,10 @@ pub fn room_to_spare(yard: Yard, shape: [Segment]) -> F64 {
   }
 
   var least = F64.infinity()
+  if yard.building_line is some(line) {
+    for side in shape { least = min(least, line.depth(side.from)) }
+  }
+
   for (thing, clearance) in kept_clear {
     if encloses(shape, thing.from) { least = min(least, -clearance) }
     for side in shape { least = min(least, side.gap(thing) - clearance) }

@@ -10,6 +10,7 @@ pub data Yard {
   house: List<Segment>,
   trees: List<Tree>,
   features: List<Feature>,
+  building_line: BuildingLine?,
   street_clearance: Distance,
   boundary_clearance: Distance,
   house_clearance: Distance,
@@ -33,6 +34,14 @@ pub data Feature {
 
 pub fn Feature.encloses(self, point: Point) -> Bool {
   @is_outline and geometry.encloses(@sides, point)
+}
+
+// The line that the cottage has to stay behind. `inward` is of length 1, and square to it.
+pub data BuildingLine { through: Point, inward: Point }
+
+// How far behind the line a point is, or a negative number if it's in front.
+pub fn BuildingLine.depth(self, point: Point) -> F64 {
+  (point.x - @through.x) * @inward.x + (point.y - @through.y) * @inward.y
 }
 
 // Every side of the lot, in no particular order.

@@ -151,11 +151,23 @@ static void keep_out(Grid grid, Frame frame, SegmentList sides) {
       if (inside.rows.data[y].data[x]) grid.rows.data[y].data[x] = false;
 }
 
+// Unmarks every cell that has a corner in front of the line.
+static void keep_behind(Grid grid, Frame frame, BuildingLine line) {
+  Point through = to_grid(frame, line.through), inward = to_grid((Frame){.degrees = frame.degrees, .cell = 1}, line.inward);
+  for (int64_t y = 0; y < frame.rows; y++)
+    for (int64_t x = 0; x < frame.columns; x++)
+      for (int i = 0; i < 4; i++) {
+        Point corner = {x + 0.5 + (i & 1 ? half_cell : -half_cell), y + 0.5 + (i & 2 ? half_cell : -half_cell)};
+        if ((corner.x - through.x) * inward.x + (corner.y - through.y) * inward.y < 0) grid.rows.data[y].data[x] = false;
+      }
+}
+
 static Grid old_module_mark(Yard yard, Frame frame) {
   Grid grid = blank_grid(frame);
   flip_left_of(grid, frame, yard.street);
   flip_left_of(grid, frame, yard.boundary);
   keep_out(grid, frame, yard.house);
+  if (yard.building_line.is_some) keep_behind(grid, frame, yard.building_line.value);
 
   for (size_t i = 0; i < yard.street.size; i++) keep_clear(grid, frame, yard.street.data[i], yard.street_clearance);
   for (size_t i = 0; i < yard.boundary.size; i++) keep_clear(grid, frame, yard.boundary.data[i], yard.boundary_clearance);

@@ -5,7 +5,8 @@ import ./grid { Grid }
 import ../yard { Yard }
 
 pub port PlainModule {
-  // Marks each cell that's wholly inside the lot, and wholly beyond every clearance.
+  // Marks each cell that's wholly inside the lot, beyond every clearance and behind the building
+  // line.
   mark(yard: Yard, frame: Frame) readonly -> Grid
     guarded claim result.columns == frame.columns and result.rows.size == frame.rows
 
