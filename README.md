@@ -15,7 +15,8 @@ Build it with `stet build`, which needs a C compiler. Keep tmp/main.foreign besi
 
 The second file is optional, and gets a drawing of the sites. `-n` says how many to show, 3 by
 default, each at a different rotation. `--no-confirm` skips the old search, and with it any rotation
-that can't be among those shown.
+that can't be among those shown. `--distances` adds a line to each site, with its shortest distance
+from the street, the rest of the boundary, the house, the nearest bark and each feature.
 
 The drawing only replaces an ordinary file, or one that a link leads to, if that's empty or begins
 with `<svg`, whatever its name. Any other is left as it was, with no report, and the exit code is 2,

@@ -12,7 +12,7 @@ import ./request
 import ./survey
 
 // Only what a search returned is reported or drawn, so nothing is after a disagreement.
-claim before report.text(wanted, findings) {
+claim before report.text(wanted, findings, _) {
   findings.keep_rules(wanted) and any survey.best(asked) returned found {
     identical(asked, wanted) and identical(found, findings)
   }
@@ -56,10 +56,11 @@ type Count = Int where it >= 1
 
 // Finds the largest rectangular cottage that fits a yard.
 data Options {
-  yard: cli.File,      // the lot, house, trees and clearances, as JSON
+  yard: cli.File,      // the lot, house, trees, features and clearances, as JSON
   drawing: cli.File?,  // where to save a picture of the sites, as SVG
   sites: Count = 3,    // show the best N sites, each at a different rotation
   no_confirm: Bool,    // skip the old search, and the rotations that can't be among the best
+  distances: Bool,     // say how far each site is from the street and everything else
 }
 
 Options is cli.Cli {
@@ -148,7 +149,7 @@ fn run(options: Options) -> Exit {
     }
   }
 
-  io.with_stdout(print => print(report.text(wanted, findings))) catch e {
+  io.with_stdout(print => print(report.text(wanted, findings, options.distances))) catch e {
     fail Failure { exit: :output_lost, message: "the report is incomplete: {e}" }
   }
 

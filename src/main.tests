@@ -376,7 +376,7 @@ test "the cottage keeps off walkable features, and the path crosses them" with s
 
 test "an easement opens no way through a pond" with scenarios {
   scenarios.run(main, autostart: false, files: [("yard", lot_with(easement_and_pond))], () => {
-    expect run_command("yard") == CommandResult {
+    expect run_command(each("yard", "yard --distances")) == CommandResult {
       exit_code: 1,
       stdout: """
         No cottage fits.
@@ -466,4 +466,62 @@ test "there's no building behind a house that isn't there" with scenarios {
         == CommandResult { exit_code: 2, stderr: "cottage: behind_house needs a house\n" }
     },
   )
+}
+
+const permit_yard = """
+  \{"unit": "ft", "lot": [[0, 0], [80, 0], [80, 120], [0, 120]], "street": [1],
+   "house": [[5, 45], [35, 45], [35, 80], [5, 80]], "trees": [\{"at": [70, 60], "radius": 1}],
+   "features": [
+     \{"name": "pool", "outline": [[8, 92], [40, 92], [40, 112], [8, 112]], "clearance": 8},
+     \{"name": "power easement", "outline": [[-5, 110], [85, 110], [85, 125], [-5, 125]],
+      "clearance": 0, "walkable": true}],
+   "behind_house": "back", "clearances": \{"street": 20, "boundary": 4, "house": 10, "tree": 5},
+   "sides": \{"min": 12, "max": 36}, "path_width": 3, "rotations": [0]}
+  """
+
+test "--distances says how far the cottage is from each thing" with scenarios {
+  scenarios.run(main, autostart: false, files: [("yard", permit_yard)], () => {
+    expect run_command("yard --distances") == CommandResult {
+      stdout: """
+        Site 1: 28 × 30 ft = 840 ft² (3,360 cells), turned 0°
+          corners: (48, 80) (76, 80) (76, 110) (48, 110)
+          footpath: 80.0 ft, by (62.25, 0) (62.25, 80)
+          distances: street 80 ft, boundary 4 ft, house 13 ft, trees 19 ft, pool 8 ft, power easement 0 ft
+        {confirmed_once}
+        """,
+    }
+  })
+}
+
+test "--distances leaves out what the yard doesn't have" with scenarios {
+  (yard, line) = each(
+    (corner_lot, "street 10 m, boundary 1 m, house 2 m"),
+    (corner_lot.replace("[4, 1]", "[4, 1, 2, 3]"), "street 3 m, house 2 m"),
+    (lot_with(`"trees": [], "features": []`), "street 2 m, boundary 1 m"),
+  )
+
+  scenarios.run(main, autostart: false, files: [("yard", yard)], () => {
+    without = run_command("yard").stdout
+    expect run_command("yard --distances")
+      == CommandResult { stdout: without.replace("Confirmed", "  distances: {line}\nConfirmed") }
+  })
+}
+
+test "the cottage may stand inside a loop of pipe, but not against it" with scenarios {
+  drain = """
+    "features": [\{"name": "drain & <gas>", "clearance": 0, "walkable": true,
+      "line": [[0.2, 14], [11.8, 14], [11.8, 29.8], [0.2, 29.8], [0.2, 14]]}]
+    """
+  yard = lot_with(drain, 6).replace(`"max": 12`, `"max": 15`)
+  scenarios.run(main, autostart: false, files: [("yard", yard)], () => {
+    expect run_command("yard sites.svg --distances") == CommandResult {
+      stdout: """
+        Site 1: 10 × 14.5 m = 145 m² (580 cells), turned 0°
+          corners: (1, 14.5) (11, 14.5) (11, 29) (1, 29)
+          footpath: 14.5 m, by (6.25, 0) (6.25, 14.5)
+          distances: street 14.5 m, boundary 1 m, drain & <gas> 0.5 m
+        {confirmed_once}
+        """,
+    }
+  })
 }

@@ -1,15 +1,19 @@
 // Puts the findings into words.
-import ./geometry { Point }
+import ./geometry { Point, Segment, outline }
 import ./request { Request, digits, float }
 import ./survey { Findings, Site, Survey }
+import ./yard { Tree }
 
-pub fn text(request: Request, findings: Findings) -> Text {
+pub fn text(request: Request, findings: Findings, shows_distances: Bool = false) -> Text {
   var lines = List<Text>()
   for index, survey in findings.surveys {
     lines.push(heading(request, index, survey))
     site = survey.site else continue
     lines.push("  corners: {points(survey.frame.corners(site.rect))}")
     lines.push("  footpath: {footpath(request, site)}")
+    if shows_distances {
+      lines.push("  distances: {distances(request, outline(survey.frame.corners(site.rect)))}")
+    }
   }
 
   if findings.cells_without_path > findings.surveys[0].cells() {
@@ -33,6 +37,30 @@ pub fn heading(request: Request, index: Int, survey: Survey) -> Text {
 fn footpath(request: Request, site: Site) -> Text {
   length = site.path.sum(leg => leg.length()).to_fixed(1)
   "{length} {request.unit.name}, by {points(site.path_points())}"
+}
+
+// Nothing is inside the cottage, so each distance is from one of its walls.
+fn distances(request: Request, walls: [Segment]) -> Text {
+  yard = request.yard
+  var gaps: List<(Str, F64?)> = [
+    ("street", gap(walls, yard.street)),
+    ("boundary", gap(walls, yard.boundary)),
+    ("house", gap(walls, yard.house)),
+    ("trees", yard.trees.filter_map(tree => gap_to_bark(walls, tree)).min()),
+  ]
+
+  for feature in yard.features { gaps.push((feature.name, gap(walls, feature.sides))) }
+  gaps.filter_map(((name, length)) => "{name} {number(try length)} {request.unit.name}").join(", ")
+}
+
+// It's none if there are no sides.
+fn gap(walls: [Segment], sides: [Segment]) -> F64? {
+  sides.flat_map(side => walls.map(wall => wall.gap(side))).min()
+}
+
+// A cottage that touches a trunk may overstep it by a millionth of a cell, which is no distance.
+fn gap_to_bark(walls: [Segment], tree: Tree) -> F64? {
+  max((try gap(walls, [tree.trunk()])) - tree.radius, 0.0)
 }
 
 fn area(request: Request, cells: Int) -> Text {

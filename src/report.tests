@@ -64,3 +64,67 @@ fn depth_in(yard: Yard, point: Point) -> F64 {
   depth = (point.x - middle.x) * left.cos() + (point.y - middle.y) * left.sin()
   if geometry.encloses(yard.lot(), step) { depth } else { -depth }
 }
+
+// Finds the distance from a rectangle to a side by closing in on the side's nearest point, and so
+// shares nothing with `gap`.
+fn slow_distance(corners: [Point], side: Segment) -> F64 {
+  var low = 0.0, high = 1.0
+  for _ in 0..60 {
+    (first, second) = ((2.0 * low + high) / 3.0, (low + 2.0 * high) / 3.0)
+    if beyond(corners, side.point_at(first)) < beyond(corners, side.point_at(second)) {
+      high = second
+    } else {
+      low = first
+    }
+  }
+
+  beyond(corners, side.point_at(low))
+}
+
+fn beyond(corners: [Point], point: Point) -> F64 {
+  squares = [corners[1], corners[3]].map(end => {
+    (start, length) = (corners[0], corners[0].distance(end))
+    along =
+      ((point.x - start.x) * (end.x - start.x) + (point.y - start.y) * (end.y - start.y)) / length
+    (along - along.clamp(0.0, length)).powi(2)
+  })
+
+  squares.sum().sqrt()
+}
+
+test "each site's distances are the shortest, in order, and no less than the clearances" (
+  seed: u32,
+) {
+  wanted = request.parse(full_file(seed))
+  (yard, findings) = (wanted.yard, survey.best(wanted, 3, confirms: false))
+  lines = text(wanted, findings, shows_distances: true).lines()
+  expect lines.filter(line => not line.starts_with("  distances")) == text(wanted, findings).lines()
+
+  for index, survey in findings.surveys {
+    corners = survey.frame.corners((survey.site else return).rect)
+    var expected = List<(Str, List<F64>, F64)>()
+    for (name, sides, clearance) in [
+      ("street", yard.street, yard.street_clearance),
+      ("boundary", yard.boundary, yard.boundary_clearance),
+      ("house", yard.house, yard.house_clearance),
+    ] {
+      expected.push((name, sides.map(side => slow_distance(corners, side)), clearance))
+    }
+
+    expected.push(("trees", yard.trees.map(tree => beyond(corners, tree.at) - tree.radius), 0.0))
+    for feature in yard.features {
+      lengths = feature.sides.map(side => slow_distance(corners, side))
+      expected.push((feature.name, lengths, feature.clearance))
+    }
+
+    expected.retain(((_, lengths, _)) => not lengths.is_empty())
+    entries = lines[4 * index + 3].trim_prefix("  distances: ").split(',').list()
+    expect entries.size == expected.size
+    for i, (name, lengths, clearance) in expected {
+      [label, length, "m"] = entries[i].words().list() else panic("it's a name and a length")
+      shortest = lengths.min() else panic("it isn't empty")
+      expect label == name and (number_in(length) - shortest).abs() < 0.00051
+      expect number_in(length) > clearance - 0.00051
+    }
+  }
+}
