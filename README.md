@@ -18,6 +18,9 @@ default, each at a different rotation. `--no-confirm` skips the old search, and 
 that can't be among those shown. `--distances` adds a line to each site, with its shortest distance
 from the street, the rest of the boundary, the house, the nearest bark and each feature.
 
+The drawing shows each feature with its name, and the line that `behind_house` sets. A walkable
+feature is brown with a dashed edge, and any other is blue.
+
 The drawing only replaces an ordinary file, or one that a link leads to, if that's empty or begins
 with `<svg`, whatever its name. Any other is left as it was, with no report, and the exit code is 2,
 or 3 if it can't be read. Pipes, terminals, /dev/null and /dev/stdout are written and never read.
@@ -50,7 +53,7 @@ A passage has to be wider than the path. One of exactly 3 ft takes no 3 ft path,
 0.05 ft. Two cells to spare are enough, or two and a half if the path is narrower than a cell.
 
 A feature is a garage, a pool, a fence, a sewer or an easement. Features may overlap anything and lie
-off the lot, and all of them apply.
+off the lot, and all of them apply. [examples/permit.json](examples/permit.json) has several.
 
 | A feature's field | Meaning |
 |-|-|

@@ -4,10 +4,11 @@ import markup
 import ./frame { Frame }
 import ./geometry { Point }
 import ./grid { Grid }
+import ./labels { Sheet }
 import ./report
 import ./request { Request, digits, float }
 import ./survey { Site, Survey }
-import ./yard { Yard }
+import ./yard { BuildingLine, Feature, Yard }
 
 // These are in pixels.
 const panel_width = 480
@@ -15,6 +16,7 @@ const tallest_plan = 620
 const margin = 30
 const title_height = 30
 const footer_height = 60
+const key_height = 18
 const panels_in_a_row = 3
 
 table Ink | color: Str | meaning: Str {
@@ -27,11 +29,29 @@ table Ink | color: Str | meaning: Str {
   street  | "#30343b"  | "street"
 }
 
+// Things that only some yards have. The legend has a key for just those that this one does.
+table Mark      | color: Str | dashes: Str | meaning: Str {
+  obstacle      | "#2f6fb3"  | "none"      | "feature, not walkable"
+  walkable      | "#a8794f"  | "4 3"       | "walkable feature"
+  building_line | "#b0307a"  | "10 4"      | "line to stay behind"
+}
+
+fn mark_of(feature: Feature) -> Mark {
+  if feature.is_walkable { :walkable } else { :obstacle }
+}
+
+fn marks_in(yard: Yard) -> List<Mark> {
+  Mark.all.filter(mark => match mark {
+    :building_line => yard.building_line is not none
+    else => yard.features.any(feature => mark_of(feature) == mark)
+  })
+}
+
 // Maps the plan, where y runs up, onto a panel, where it runs down.
 data View { top_left: Point, scale: F64, height: Int }
 
 fn View.new(yard: Yard, cell: F64) -> View {
-  (low, high) = geometry.bounds(yard.lot().map(side => side.from))
+  (low, high) = extent(yard)
   (width, depth) = (max(high.x - low.x, cell), max(high.y - low.y, cell))
   scale = min(F64(panel_width - 2 * margin) / width, F64(tallest_plan) / depth)
   View {
@@ -42,6 +62,19 @@ fn View.new(yard: Yard, cell: F64) -> View {
     scale,
     height: (depth * scale).to_int_clamped(0, tallest_plan) + 2 * margin,
   }
+}
+
+fn lot_bounds(yard: Yard) -> (Point, Point) { geometry.bounds(yard.lot().map(side => side.from)) }
+
+// The box around the lot and some of each feature, but for any that would leave the lot too small.
+fn extent(yard: Yard) -> (Point, Point) {
+  (low, high) = lot_bounds(yard)
+  reach = max(high.x - low.x, high.y - low.y)
+  near = yard.features.map(feature => labels.anchor(feature, low, high)).filter(point => {
+    low.x - reach <= point.x <= high.x + reach and low.y - reach <= point.y <= high.y + reach
+  })
+
+  geometry.bounds(near + [low, high])
 }
 
 fn View.pixels(self, length: F64) -> Text { (length * @scale).to_fixed(2) }
@@ -59,7 +92,8 @@ pub fn svg<E>(request: Request, surveys: [Survey], add: fn([u8]) fails E) {
   row_height = title_height + view.height
   width = min(surveys.size, panels_in_a_row) * panel_width
   bottom = surveys.size.ceil_div(panels_in_a_row) * row_height
-  height = bottom + footer_height
+  marks = marks_in(request.yard)
+  height = bottom + footer_height + if marks.is_empty() { 0 } else { key_height }
   add(xml("""
     <svg xmlns="http://www.w3.org/2000/svg" width="{width}" height="{height}" viewBox="0 0 {width} {height}" font-family="sans-serif" font-size="12">
     <rect width="{width}" height="{height}" fill="white"/>
@@ -82,7 +116,7 @@ pub fn svg<E>(request: Request, surveys: [Survey], add: fn([u8]) fails E) {
     }
   }
 
-  add(xml("{legend(bottom)}{scale_bar(request, view, bottom)}\n</svg>\n"))
+  add(xml("{legend(bottom, marks)}{scale_bar(request, view, bottom)}\n</svg>\n"))
 }
 
 // The path data for the ground, with none for `served` if that's all of it, and then the markup
@@ -124,6 +158,10 @@ fn plan(request: Request, survey: Survey, view: View) -> List<Html> {
     shapes.push(filled(view.line(yard.house.map(wall => wall.from)), :house))
   }
 
+  // These go under the path, so that it shows where it crosses them.
+  for feature in yard.features { shapes.push(feature_shape(feature, view)) }
+  if yard.building_line is some(line) { shapes.push(marked(across(line, view), :building_line)) }
+
   if survey.site is some(site) {
     width = view.pixels(float(request.path_width))
     shapes.push(stroked(view.line(site.path_points()), :path, width))
@@ -138,7 +176,43 @@ fn plan(request: Request, survey: Survey, view: View) -> List<Html> {
     shapes.push(stroked(view.line([side.from, side.to]), :street, "6"))
   }
 
-  shapes
+  shapes + names(yard, view)
+}
+
+fn feature_shape(feature: Feature, view: View) -> Html {
+  data = view.line([feature.sides[0].from] + feature.sides.map(side => side.to))
+  marked(data, mark_of(feature), is_filled: feature.is_outline)
+}
+
+// The path data for as much of the line as could be on the panel.
+fn across(line: BuildingLine, view: View) -> Text {
+  (depth, reach) = (line.depth(view.top_left), F64(panel_width + view.height) / view.scale)
+  view.line([-reach, reach].map(along => Point {
+    x: view.top_left.x - depth * line.inward.x + along * line.inward.y,
+    y: view.top_left.y - depth * line.inward.y - along * line.inward.x,
+  }))
+}
+
+fn names(yard: Yard, view: View) -> List<Html> {
+  (low, high) = lot_bounds(yard)
+  var sheet = Sheet(panel_width, view.height), texts = List<Html>()
+  for feature in yard.features {
+    anchor = labels.anchor(feature, low, high)
+    (x, y) = ((anchor.x - view.top_left.x) * view.scale, (view.top_left.y - anchor.y) * view.scale)
+    is_shown = 0.0 <= x <= F64(panel_width) and 0.0 <= y <= F64(view.height)
+    name = labels.shortened(feature.name)
+    text = if is_shown { name } else { "{name} (off the plan)" }
+
+    // A line's name goes just above it.
+    place = sheet.place(text, x, if feature.is_outline { y } else { y - F64(labels.font_size) })
+    tooltip: Html = if name == feature.name { "" } else { "<title>{feature.name}</title>" }
+    texts.push("""
+      <text x="{place.x}" y="{place.y}" font-family="monospace" font-size="{labels.font_size}">{text}{tooltip}</text>
+
+      """)
+  }
+
+  texts
 }
 
 fn cottage(site: Site, frame: Frame, view: View) -> List<Html> {
@@ -214,15 +288,31 @@ fn stroked(data: Str, ink: Ink, width: Str) -> Html {
     """
 }
 
-fn legend(top: Int) -> List<Html> {
+// The fill lets whatever it overlaps show through.
+fn marked(data: Str, mark: Mark, is_filled: Bool = false) -> Html {
+  """
+    <path d="{data}" fill="{if is_filled { mark.color } else { "none" }}" fill-opacity="0.3" stroke="{mark.color}" stroke-width="2" stroke-dasharray="{mark.dashes}" stroke-linejoin="round"/>
+
+    """
+}
+
+fn legend(top: Int, marks: [Mark]) -> List<Html> {
   var keys = List<Html>()
   for index, ink in Ink.all {
     x = margin + [0, 90, 270][index / 3]
-    y = top + index % 3 * 18
+    y = top + index % 3 * key_height
     keys.push("""
       <rect x="{x}" y="{y}" width="12" height="12" fill="{ink.color}"/><text x="{x + 17}" y="{y + 10}">{ink.meaning}</text>
 
       """)
+  }
+
+  for index, mark in marks {
+    (x, y) = (margin + 155 * index, top + 3 * key_height)
+    is_line = mark == :building_line
+    sample = if is_line { "M{x - 6} {y + 6}h18" } else { "M{x} {y}h12v12h-12z" }
+    keys.push(marked(sample, mark, is_filled: not is_line))
+    keys.push("<text x=\"{x + 17}\" y=\"{y + 10}\">{mark.meaning}</text>\n")
   }
 
   keys

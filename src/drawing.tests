@@ -1,13 +1,14 @@
+import json
 import random
 import ./grid { Rect }
 import ./samples { any_degrees, any_yard, random_grid, yard_file }
 
 // The lot is 10 by 20, so a unit is 31 pixels, and the lot's top left corner is at (85, 30).
-fn draw(gap: Str) -> Text {
+fn draw(gap: Str, fields: Str = "") -> Text {
   wanted = request.parse(yard_file("""
     "lot": [[0, 0], [10, 0], [10, 20], [0, 20]], "house": [[0, 0], [{gap}, 0], [{gap}, 12], [0, 12]],
     "trees": [\{"at": [10, 20], "radius": 0.5, "clearance": 0.5}],
-    "cell": 0.25, "rotations": [0], "sides": \{"min": 3, "max": 9}
+    {fields} "cell": 0.25, "rotations": [0], "sides": \{"min": 3, "max": 9}
     """))
   var picture = List<u8>()
   svg(wanted, survey.best(wanted, 3).surveys, piece => picture.extend(piece))
@@ -27,6 +28,69 @@ test "with no site, the ground that's cut off is still drawn" {
   picture = draw("10")
   expect picture.contains(">No cottage fits.<") and picture.contains(`<path d="" fill="#cfe8c0"`)
   expect picture.contains(`<path d="M85.00 278.00L395.00 278.00L395.00 270.25L85.00 270.25M`)
+}
+
+// A feature with no clearance. `shape` gives its outline or line, and whether it's walkable.
+fn entry(name: Str, shape: Str) -> Text {
+  "\{\"name\": {json.quote(name)}, \"clearance\": 0, {shape}}"
+}
+
+fn draw_features(entries: [Text]) -> Text { draw("8", "\"features\": [{entries.join(",")}],") }
+
+fn position(picture: Str, part: Str) -> Int { picture.find_bytes(part) else panic("no {part}") }
+
+const drive = `"outline": [[8, 0], [10, 0], [10, 10], [8, 10]], "walkable": true`
+const hedge = `"line": [[1, 19], [1, 20], [0, 20]]`
+
+test "each feature is drawn with its name, and the path goes over it" {
+  picture = draw_features([entry("drive", drive), entry("hedge", hedge)])
+  paving = `"M333.00 650.00L395.00 650.00L395.00 340.00L333.00 340.00L333.00 650.00" fill="#a8794f"`
+  expect position(picture, paving) < position(picture, `stroke="#e9b44c"`)
+  expect picture.contains(`"M116.00 61.00L116.00 30.00L85.00 30.00" fill="none"`)
+  expect picture.contains(`<text x="349" y="502" font-family="monospace" font-size="10">drive<`)
+  expect picture.contains(">hedge<")
+}
+
+test "each kind of feature has its own look and key, if the yard has any" {
+  (has_drive, has_hedge) = (each(false, true), each(false, true))
+  var entries = List<Text>()
+  if has_drive { entries.push(entry("drive", drive)) }
+  if has_hedge { entries.push(entry("hedge", hedge)) }
+  picture = draw_features(entries)
+  expect picture.contains(">walkable feature<") == has_drive
+  expect picture.contains(">feature, not walkable<") == has_hedge
+  expect picture.count(`"#a8794f" stroke-width="2" stroke-dasharray="4 3"`) == 2 * Int(has_drive)
+  expect picture.count(`"#2f6fb3" stroke-width="2" stroke-dasharray="none"`) == 2 * Int(has_hedge)
+  expect (picture == draw("8")) == entries.is_empty()
+}
+
+test "the line to stay behind runs right across the panel, under the path" {
+  (word, y) = each(("front", "650.00"), ("back", "278.00"))
+  picture = draw("8", "\"behind_house\": \"{word}\",")
+  expect position(picture, "\"M-1160.00 {y}L1160.00 {y}\"") < position(picture, `stroke="#e9b44c"`)
+  expect picture.contains(">line to stay behind<") and not draw("8").contains("stay behind")
+}
+
+test "the plan takes in a feature that's off the lot, and names one that's too far for that" {
+  near = draw_features([entry("well", `"line": [[4, 31], [6, 31]]`)])
+  expect near.contains(`"M220.00 30.00L260.00 30.00"`) and near.contains(">well<")
+
+  far = draw_features([entry("well", `"line": [[4, 1e8], [6, 1e8]]`)])
+  expect far.contains(`"M85.00 278.00L364.00 278.00L364.00 30.00L85.00 30.00" fill="#c8553d"`)
+  expect far.contains(`y="10" font-family="monospace" font-size="10">well (off the plan)<`)
+}
+
+test "a name can't add markup, break the XML or run off the plan" {
+  long = "w".repeat(61)
+  (name, shown) = each(
+    ("drain & <gas>", "drain &amp; &lt;gas&gt;"),
+    ("</text></svg>]]>", "&lt;/text&gt;&lt;/svg&gt;]]&gt;"),
+    ("a\u{ffff}", "a\u{fffd}"),
+    (long[1..], long[1..]),
+    (long, "{long[2..]}…<title>{long}</title>"),
+  )
+
+  expect draw_features([entry(name, hedge)]).contains(">{shown}</text>")
 }
 
 fn expect_the_usual_digits(pixels: F64) {

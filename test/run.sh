@@ -32,6 +32,11 @@ expect_exit 0 "$PROGRAM" "$(dirname "$0")/../examples/corner.json" sites.svg
 expect_text out 'Site 1: 9.1 × 12 m = 109.2 m² (10,920 cells), turned 30°'
 expect_text sites.svg '>Site 3: 8.5 × 12 m'
 
+expect_exit 0 "$PROGRAM" "$(dirname "$0")/../examples/permit.json" sites.svg --distances
+expect_text out 'Site 1: 34 × 36 ft = 1224 ft² (4,896 cells), turned 0°'
+expect_text out 'garage 23 ft, fence 15 ft, fence 15 ft, pool 8 ft'
+expect_text sites.svg '>sewer easement<'
+
 expect_exit 2 "$PROGRAM" missing
 expect_text err 'no such file or folder'
 
