@@ -13,6 +13,38 @@ END
 grep -F 'Site 1: 498 × 477 m = 237546 m² (23,754,600 cells), turned 0°' out
 test -s sites.svg
 
+# The same grid, with a fence that has one gate, an easement, and nothing built in front of the house.
+cat > yard.json <<'END'
+{"unit": "m", "lot": [[0, 0], [500, 0], [500, 500], [0, 500]], "street": [1],
+ "house": [[0, 10], [9, 10], [9, 100], [0, 100]], "behind_house": "back",
+ "features": [{"name": "fence", "line": [[9, 50], [498, 50]], "clearance": 0},
+   {"name": "easement", "outline": [[-9, 490], [509, 490], [509, 509], [-9, 509]], "clearance": 5,
+    "walkable": true}],
+ "clearances": {"street": 6, "boundary": 1, "house": 0, "tree": 0},
+ "sides": {"min": 4, "max": 500}, "path_width": 1.2, "rotations": [0]}
+END
+"$PROGRAM" yard.json sites.svg --distances > out
+grep -F 'Site 1: 498 × 385 m = 191730 m² (19,173,000 cells), turned 0°' out
+grep -F 'distances: street 100 m, boundary 1 m, house 0 m, fence 50 m, easement 5 m' out
+
+# Nearly the largest file, as 120,000 features that overlap on the left half of the lot.
+cat > yard.json <<'END'
+{"unit": "m", "lot": [[0, 0], [100, 0], [100, 100], [0, 100]], "street": [1],
+ "clearances": {"street": 0, "boundary": 0, "house": 0, "tree": 0},
+ "sides": {"min": 4, "max": 100}, "path_width": 1, "rotations": [0], "features": [
+END
+awk 'BEGIN {
+  for (i = 0; i < 120000; i++) {
+    x = i % 50; y = int(i / 50) / 25
+    printf "%s{\"name\":\"bed %d\",\"outline\":[[%d,%g],[%d,%g],[%d,%g]],\"clearance\":0}",
+      (i ? "," : ""), i, x, y, x + 1, y, x + 1, y + 1
+  }
+  print "]}"
+}' >> yard.json
+"$PROGRAM" yard.json sites.svg --distances > out
+grep -F 'Site 1: 50 × 100 m = 5000 m² (500,000 cells), turned 0°' out
+grep -qF 'bed 119998 1 m, bed 119999 0 m' out
+
 # A lot of 100 by 200,000 cells that narrows all the way. It takes well under a second, but would
 # take many if the sweep looked back over its whole length at every few rows.
 cat > yard.json <<'END'
