@@ -85,6 +85,9 @@ The proofs are about runs that finish. None says that the program can't panic, o
 **Proved of the program:**
 - The yard gets each clearance, and each tree's place and radius, just as they were decoded from the
   JSON. A tree's own clearance replaces the general one, even if it's smaller.
+- So it gets every feature, in order, with its name, its points, its clearance and whether it's
+  walkable. It has a line to stay behind just if `behind_house` is given. Where that line runs is
+  only tested.
 - A site covers only cells that the C module marked as buildable, and both of its sides are within
   the owner's limits, in her own unit.
 - The first site is the best of all the rotations, even those that `--no-confirm` skips: at none of
@@ -96,6 +99,8 @@ The proofs are about runs that finish. None says that the program can't panic, o
   cells. The route from one is such a walk.
 - The buildable cells that are set aside are exactly those with no reached cell within half the
   shortest side, across and up. Every site has a reached cell in it.
+- Taking buildable or reached cells away never makes room for a cottage that had none. That adding
+  a feature only takes cells away is tested.
 - The report and the drawing are only made from a search that finished, so there's neither after a
   disagreement or a failed check.
 - A search only counts as confirmed if the old search agreed at every rotation, both on the cells
@@ -111,17 +116,19 @@ The proofs are about runs that finish. None says that the program can't panic, o
   disagree, and the only sign would be the "There's room for" line.
 - A site's sides are proved as counts of the owner's cells. That its grid is at one of her rotations,
   and lies on the plan with cells of that size, is only tested.
-- Apart from the clearances and the trees, they begin with the yard as it was read. They end with
-  the values that the report and the drawing are given. They take `cores.map` and `cores.fold` to
-  give a plain loop's results.
+- Apart from the clearances, the trees and the features, they begin with the yard as it was read.
+  They end with the values that the report and the drawing are given. They take `cores.map` and
+  `cores.fold` to give a plain loop's results.
 - The drawing's file is looked at just before it's drawn. What another program puts there between
   that and the save would still be replaced.
 
 **Checked on every run,** on the plan, to within a few millionths of a unit or a cell. It's proved
 that no site gets past these checks without passing. That the checks are right is tested.
-- The cottage is inside the lot, and keeps every clearance, whatever the C module marked.
+- The cottage is inside the lot, off every feature and behind the line that `behind_house` sets, and
+  keeps every clearance, whatever the C module marked.
 - The legs of the path that's printed join up from the street to the cottage's wall, and each keeps
-  half the path's width from the boundary, the house and every trunk.
+  half the path's width from the boundary, the house, every trunk and every feature that isn't
+  walkable.
 
 Unless `--no-confirm` is given, the area at each rotation is also checked against the old search's,
 both on the cells that weren't set aside and on all of the buildable ones.
@@ -131,8 +138,12 @@ both on the cells that weren't set aside and on all of the buildable ones.
 - Which rotations come second and later, who wins a tie, and that a route is a shortest one.
 - That a path is found through any gap that's two cells wider than it, or two and a half if the
   path is narrower than a cell.
-- That the marked cells, and so the "There's room for" area, cover no part of a house, however thin.
-- The C module, reading the file, and the wording and numbers of the report and the drawing.
+- That the marked cells, and so the "There's room for" area, cover no part of a house or a
+  feature, however thin, and no ground in front of the line.
+- That adding a feature never gets a larger cottage, and a walkable one never changes where a path
+  can get to.
+- The C module, reading the file, and the wording and numbers of the report and the drawing. That
+  includes the distances.
 
 On generated lots, the whole answer is compared with the plain versions' and the area with the old
-search's, and the printed corners and path are read back and measured.
+search's, and the printed corners, path and distances are read back and measured.

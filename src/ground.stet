@@ -55,6 +55,32 @@ pub proof fn keeps_good_ground(kept: Grid, buildable: Grid, reached: Grid, limit
   }
 }
 
+pub spec fn is_part_of(less: Grid, more: Grid) -> Bool {
+  every x: Int {
+    every y: Int {
+      if less.marks(x, y) { more.marks(x, y) }
+    }
+  }
+}
+
+// If a new feature only takes cells away, then any cottage that fits with it did without it.
+pub proof fn less_ground_adds_no_site(
+  kept: Grid,
+  buildable: Grid,
+  reached: Grid,
+  less_kept: Grid,
+  less_buildable: Grid,
+  less_reached: Grid,
+  limits: Limits,
+) {
+  require is_served(kept, buildable, reached, limits)
+  require is_served(less_kept, less_buildable, less_reached, limits)
+  require is_part_of(less_buildable, buildable), is_part_of(less_reached, reached)
+  claim every rect: Rect {
+    if rect.fits(less_kept, limits) { rect.fits(kept, limits) }
+  }
+}
+
 // No cottage is left without a path.
 pub proof fn every_site_is_entered(
   kept: Grid,

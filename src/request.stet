@@ -97,9 +97,38 @@ spec fn Form.is_kept_in(self, yard: Yard) -> Bool {
     }
 }
 
+// The yard has every feature, in order, and a building line just if one was asked for.
+spec fn Form.has_features_in(self, yard: Yard) -> Bool {
+  yard.features.size == @features.size
+    and (every i, given in @features { given.is_kept_as(yard.features[i]) })
+    and (yard.building_line is none) == (@behind_house is none)
+}
+
+spec fn FeatureForm.is_kept_as(self, feature: Feature) -> Bool {
+  feature.name == @name
+    and identical(feature.clearance, @clearance)
+    and feature.is_walkable == @walkable
+    and match (@outline, @line) {
+      (some(corners), none) => feature.is_outline and joins(feature.sides, corners, corners.size)
+      (none, some(points)) =>
+        not feature.is_outline and joins(feature.sides, points, points.size - 1)
+      else => false
+    }
+}
+
+// There are `count` sides, each from a point to the next, or from the last back to the first.
+spec fn joins(sides: [Segment], points: [Pair], count: Int) -> Bool {
+  sides.size == count and count <= points.size and every i, side in sides {
+    identical(side.from, point(points[i]))
+      and identical(side.to, point(points[if i + 1 < points.size { i + 1 } else { 0 }]))
+  }
+}
+
 pub fn parse(source: [u8]) -> Request {
   claim if succeeds {
-    any json.decode_strict<Form>(_) returned decoded { decoded.is_kept_in(result.yard) }
+    any json.decode_strict<Form>(_) returned decoded {
+      decoded.is_kept_in(result.yard) and decoded.has_features_in(result.yard)
+    }
   }
 
   // A misspelled name is refused, since skipping "tres" would put a cottage on the trees.
@@ -158,7 +187,7 @@ pub fn float(length: Length) -> F64 { F64(length.units) / 1000.0 }
 pub fn digits(length: Thousandths) -> Text { length.text().without_trailing_zeros() }
 
 fn Form.yard(self) -> Yard {
-  claim if succeeds { @is_kept_in(result) }
+  claim if succeeds { @is_kept_in(result) and @has_features_in(result) }
 
   lot = polygon("lot", @lot)
   for number in @street {
@@ -181,11 +210,7 @@ fn Form.yard(self) -> Yard {
       radius: tree.radius,
       clearance: tree.clearance else @clearances.tree,
     }),
-    features: List.filled_by(@features.size, index => {
-      @features[index].feature() catch e {
-        fail Refusal { message: "{feature_label(index, @features[index].name)}: {e.message}" }
-      }
-    }),
+    features: features(@features),
     building_line: @building_line(lot),
     street_clearance: @clearances.street,
     boundary_clearance: @clearances.boundary,
@@ -208,7 +233,26 @@ fn Form.building_line(self, lot: [Segment]) -> BuildingLine? {
   BuildingLine { ..street, through: point(corner else panic("a house has corners")) }
 }
 
+fn features(forms: [FeatureForm]) -> List<Feature> {
+  claim if succeeds {
+    result.size == forms.size and every i, given in forms { given.is_kept_as(result[i]) }
+  }
+
+  var all = List<Feature>()
+  for index, given in forms {
+    invariant all.size == index and every i in 0..index { forms[i].is_kept_as(all[i]) }
+
+    all.push(given.feature() catch e {
+      fail Refusal { message: "{feature_label(index, given.name)}: {e.message}" }
+    })
+  }
+
+  all
+}
+
 fn FeatureForm.feature(self) -> Feature {
+  claim if succeeds { @is_kept_as(result) }
+
   sides = match (@outline, @line) {
     (some(corners), none) => polygon("feature", corners)
     (none, some(points)) => line(points)
@@ -233,7 +277,11 @@ fn line(points: Points) -> List<Segment> {
   segments
 }
 
-fn point(pair: Pair) -> Point { Point { x: pair.0, y: pair.1 } }
+fn point(pair: Pair) -> Point {
+  claim identical(result.x, pair.0) and identical(result.y, pair.1)
+
+  Point { x: pair.0, y: pair.1 }
+}
 
 fn polygon(name: Str, corners: [Pair]) -> List<Segment> {
   sides = geometry.outline(corners.map(pair => point(pair)))
