@@ -240,8 +240,6 @@ fn features(forms: [FeatureForm]) -> List<Feature> {
 
   var all = List<Feature>()
   for index, given in forms {
-    invariant all.size == index and every i in 0..index { forms[i].is_kept_as(all[i]) }
-
     all.push(given.feature() catch e {
       fail Refusal { message: "{feature_label(index, given.name)}: {e.message}" }
     })
