@@ -168,12 +168,21 @@ test "a turned grid lines up with a turned lot" {
 
 fn expect_just_the_clear_cells(yard: Yard, frame: Frame) {
   marked = OldModule.mark(yard, frame)
+
+  // A line also rules out a cell that it only touches, to within a millionth of the cell's side.
+  var model = copy yard
+  for edit feature in model.features {
+    if not feature.is_outline {
+      feature.clearance = max(feature.clearance, 2e-6 * frame.cell)
+    }
+  }
+
   for y in 0..frame.rows {
     for x in 0..frame.columns {
       // The cell is shrunk as the marking shrinks it, so that touching isn't taken for crossing.
       cell = box(F64(x) + 1e-6, F64(y) + 1e-6, F64(x + 1) - 1e-6, F64(y + 1) - 1e-6)
       shape = outline(cell.map(side => frame.to_plan(side.from)))
-      expect marked.is_marked(x, y) == (room_to_spare(yard, shape) > 0.0)
+      expect marked.is_marked(x, y) == (room_to_spare(model, shape) > 0.0)
     }
   }
 }
@@ -184,8 +193,7 @@ test "a cell is marked exactly when it keeps every clearance" (seed: u32, degree
 }
 
 test "that's still so among features, and behind a building line" (seed: u32, degrees: u8) {
-  // This seed's yard is near the origin, and has no round numbers. So no line just touches a cell.
-  yard = lined_yard(seed / 8 * 8)
+  yard = lined_yard(seed / 8 * 8)  // It's near the origin.
   expect_just_the_clear_cells(yard, Frame.around(yard.lot(), F64(degrees) + 0.3, 1.3))
 }
 
