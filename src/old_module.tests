@@ -182,7 +182,9 @@ fn expect_just_the_clear_cells(yard: Yard, frame: Frame) {
       // The cell is shrunk as the marking shrinks it, so that touching isn't taken for crossing.
       cell = box(F64(x) + 1e-6, F64(y) + 1e-6, F64(x + 1) - 1e-6, F64(y + 1) - 1e-6)
       shape = outline(cell.map(side => frame.to_plan(side.from)))
-      expect marked.is_marked(x, y) == (room_to_spare(model, shape) > 0.0)
+
+      // A wall along a cell's diagonal meets its sides only at the corners, where 0 may be rounded.
+      expect marked.is_marked(x, y) == (room_to_spare(model, shape) > 1e-13)
     }
   }
 }
@@ -197,10 +199,18 @@ test "that's still so among features, and behind a building line" (seed: u32, de
   expect_just_the_clear_cells(yard, Frame.around(yard.lot(), F64(degrees) + 0.3, 1.3))
 }
 
-test "that's still so with no clearances, and ordinary walls along the cells' edges" (seed: u32) {
+fn expect_just_the_clear_cells_by_walls(seed: u32) {
   round = round_yard(seed)
   yard = Yard { ..bare_yard(round.lot()), house: round.house }
   expect_just_the_clear_cells(yard, Frame.around(yard.lot(), 45.0 * F64(seed % 8), 0.5))
+}
+
+test "that's still so with no clearances, and ordinary walls along the cells' edges" (seed: u32) {
+  expect_just_the_clear_cells_by_walls(seed)
+}
+
+test "that's still so where a wall runs along the cells' diagonals" {
+  expect_just_the_clear_cells_by_walls(659675447)
 }
 
 // Any larger rectangle is covered by these, with the edges between its cells.
