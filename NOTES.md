@@ -10,8 +10,8 @@ None.
    I was told.
 2. I can walk from the street to my cottage on a clear path of the width that I asked for.
 3. No side of my cottage is shorter or longer than my limits.
-4. No larger cottage fits at the same rotations, on the ground that a path gets near: its area in
-   cells is the old search's best there.
+4. No larger cottage that I'm allowed fits at the same rotations, on the ground that a path gets
+   near: its area in cells is the old search's best there.
 5. If the two searches disagree, or a site fails its final check, I'm told so, and no site is
    proposed.
 6. The program never replaces a file of mine that has anything in it, unless it begins as a drawing
@@ -22,6 +22,8 @@ None.
    asked.
 10. My path never touches a feature that I can't walk on, however thin.
 11. Adding a feature never gets me a larger cottage.
+12. No site that I'm shown is larger than my `max_area`, and nor is the "There's room for" figure.
+13. A `max_area` that my first site was already within changes none of my sites.
 
 ## Other rules that a user would notice
 
@@ -48,10 +50,13 @@ None.
 - `sides.min` has to be at least the path's width and two cells, so that the path can lead in.
 - Sides are whole cells, so the limits round inward. `sides`, `path_width` and `cell` have at most
   three decimal places.
+- `max_area` rounds down to whole cells. One that's too small for any cottage isn't refused, and
+  gets "No cottage fits."
 - The report rounds corners and bends to three decimal places, after the site has been checked.
 - A side of the lot that's within 0.01° of a default rotation doesn't get one of its own.
 - Listed rotations that are a quarter turn apart are each searched, and may show the same site.
-- Of two sites with the same area, the one at the earlier rotation comes first.
+- Of two sites with the same area, the one at the earlier rotation comes first, even if the other is
+  squarer. The order among cottages that `max_area` made smaller only applies within a rotation.
 - With `--no-confirm`, a rotation that can't be among those shown isn't searched in full. The report
   and the drawing are the same as if it were.
 - The house and trees may lie partly or wholly off the lot, as a neighbor's tree does.
@@ -59,7 +64,8 @@ None.
   one with no area does. Things that are less than a millionth of a unit apart count as touching.
 - A refusal counts features from 1, and gives the name too if that's a good one.
 - The control characters that a name can't have are U+0000 to U+001F and U+007F to U+009F.
-- `"behind_house": null` is refused, like any other value that isn't `"front"` or `"back"`.
+- `"behind_house": null` is refused, like any other value that isn't `"front"` or `"back"`. So is
+  `"max_area": null`, like any other that isn't a number.
 - An unknown field is refused. So is a number beyond 100,000,000, or a grid of over 25,000,000 cells
   at any rotation.
 - If no cottage fits, the drawing shows the buildable ground at the first rotation.
