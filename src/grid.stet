@@ -17,8 +17,9 @@ pub data Cell { x: Int, y: Int }
 // Covers the cells from (x, y) up to, but not including, (x + width, y + height).
 pub data Rect { x: Int, y: Int, width: Int, height: Int }
 
-// The least and the most cells that a side may have.
-pub data Limits { shortest: Size, longest: Size } where 1 <= shortest <= longest
+// The least and the most cells that a side may have, and perhaps the most that the floor may.
+pub data Limits { shortest: Size, longest: Size, max_area: Size? = none }
+  where 1 <= shortest <= longest
 
 // A row's runs go from left to right, and don't touch, so equal grids have equal runs.
 pub spec fn is_in_order(row: [Run]) -> Bool {

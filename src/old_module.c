@@ -478,7 +478,8 @@ static int64_t tallest_fit(Placements fits, int64_t limit, uint64_t *scratch) {
 }
 
 // Tries every height and width, with its corner on every cell, 64 cells at a time. It passes over a
-// size only if that has no more cells than the best so far, or a smaller one was blocked everywhere.
+// size only if that has too many cells, or no more than the best so far, or a smaller one was blocked
+// everywhere.
 static RectOrNone old_module_search(Grid ground, Limits limits) {
   RectOrNone best = {0};
   int64_t widest = smaller(limits.longest, ground.columns), tallest = smaller(limits.longest, ground.row_starts.size - 1);
@@ -488,12 +489,15 @@ static RectOrNone old_module_search(Grid ground, Limits limits) {
     int64_t area = best.value.width * best.value.height, narrowest = larger(limits.shortest, area / height + 1);
     if (narrowest > widest) break;
 
+    int64_t widest_allowed = limits.max_area.is_some ? smaller(widest, limits.max_area.value / height) : widest;
+    if (narrowest > widest_allowed) continue;
+
     // Every size that's left to try is at least this wide and this tall, so its trial starts here.
     grow(&smallest, narrowest, larger(limits.shortest, area / widest + 1));
     if (!is_anywhere(&smallest)) break;
 
     Placements trial = copy_into(scratch, smallest);
-    for (int64_t width = narrowest; width <= widest; width++) {
+    for (int64_t width = narrowest; width <= widest_allowed; width++) {
       grow(&trial, width, height);
       if (!is_anywhere(&trial)) break;
       best = (RectOrNone){.is_some = true, .value = first_place(&trial)};

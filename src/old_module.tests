@@ -5,7 +5,7 @@ import ./inspection
 import ./plain/old_module as plain_module { PlainModule }
 import ./samples {
   any_degrees, any_yard, at, bare_yard, box, fence, grid_of, lined_yard, plain, pool, random_grid,
-  random_limits, random_yard, room_to_spare, round_yard, thin_yard, walkable,
+  random_limits, random_yard, room_to_spare, round_yard, thin_yard, walkable, with_max_area,
 }
 import ./yard { BuildingLine, Feature, Tree }
 
@@ -314,8 +314,8 @@ test "a wall that's nearly level, and a huge tree far away, are judged as the pl
   expect plain(OldModule.mark(yard, frame)) == PlainModule.mark(yard, frame)
 }
 
-fn search(picture: Str, shortest: Size, longest: Size) -> Rect? {
-  OldModule.search(grid_of(picture), Limits { shortest, longest })
+fn search(picture: Str, shortest: Size, longest: Size, max_area: Size? = none) -> Rect? {
+  OldModule.search(grid_of(picture), Limits { shortest, longest, max_area })
 }
 
 test "the search finds the largest rectangle" {
@@ -329,6 +329,13 @@ test "the search keeps both sides within the limits" {
   expect search("#### #### #### ####", 1, 3) == Rect { x: 0, y: 0, width: 3, height: 3 }
 }
 
+test "the search keeps within the area, though that takes another part of the ground" {
+  picture = "###.#### ###.#### ###....."
+  expect search(picture, 2, 9, max_area: 9) == Rect { x: 0, y: 0, width: 3, height: 3 }
+  expect search(picture, 2, 9, max_area: 8) == Rect { x: 4, y: 0, width: 4, height: 2 }
+  expect search(picture, 2, 9, max_area: each(0, 3)) is none
+}
+
 test "the search finds nothing where nothing fits" {
   expect search(each("", "...", "#### #.#. ####"), 2, 9) is none
 }
@@ -336,10 +343,18 @@ test "the search finds nothing where nothing fits" {
 test "the search finds the plain search's area, on marked cells" (seed: u64) {
   var rng = random.new(seed)
   (ground, limits) = (random_grid(edit rng, 90), random_limits(edit rng))
+  expect_the_plain_area(ground, limits)
+  for _ in 0..4 {
+    expect_the_plain_area(ground, with_max_area(limits, edit rng))
+  }
+}
+
+fn expect_the_plain_area(ground: Grid, limits: Limits) {
   found = OldModule.search(ground, limits)
   expect found?.area() == PlainModule.search(plain(ground), limits)?.area()
   rect = found else return
   expect [rect.width, rect.height].all(side => limits.shortest <= side <= limits.longest)
+  if limits.max_area is some(most) { expect rect.area() <= most }
   for y in rect.y..rect.y + rect.height {
     for x in rect.x..rect.x + rect.width { expect ground.is_marked(x, y) }
   }

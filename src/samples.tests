@@ -33,6 +33,11 @@ pub fn random_limits(edit rng: random.Rng) -> Limits {
   Limits { shortest, longest: shortest + rng.below([4, 30, 1000][rng.below(3)]) }
 }
 
+// The area is often less than a random grid has room for, and sometimes too small for any cottage.
+pub fn with_max_area(limits: Limits, edit rng: random.Rng) -> Limits {
+  Limits { ..limits, max_area: rng.below([40, 200, 1500][rng.below(3)]) }
+}
+
 pub fn at(x: F64, y: F64) -> Point { Point { x, y } }
 
 pub fn box(left: F64, bottom: F64, right: F64, top: F64) -> List<Segment> {

@@ -209,7 +209,8 @@ static RectOrNone old_module_search(Grid ground, Limits limits) {
             widest = width - 1;
             break;
           }
-          bool is_allowed = width >= limits.shortest && height >= limits.shortest;
+          bool is_allowed = width >= limits.shortest && height >= limits.shortest &&
+                            (!limits.max_area.is_some || width * height <= limits.max_area.value);
           if (is_allowed && width * height > best.value.width * best.value.height)
             best = (RectOrNone){.is_some = true, .value = {x, y, width, height}};
         }
