@@ -21,6 +21,8 @@ pub data Rect { x: Int, y: Int, width: Int, height: Int }
 pub data Limits { shortest: Size, longest: Size, max_area: Size? = none }
   where 1 <= shortest <= longest
 
+pub fn Limits.without_max_area(self) -> Limits { Limits { ..self, max_area: none } }
+
 // A row's runs go from left to right, and don't touch, so equal grids have equal runs.
 pub spec fn is_in_order(row: [Run]) -> Bool {
   every j in 0..row.size {
@@ -364,8 +366,13 @@ pub spec fn Rect.has(self, x: Int, y: Int) -> Bool {
   @x <= x < @x + @width and @y <= y < @y + @height
 }
 
-pub spec fn Rect.is_within(self, limits: Limits) -> Bool {
+pub spec fn Rect.has_sides_within(self, limits: Limits) -> Bool {
   limits.shortest <= @width <= limits.longest and limits.shortest <= @height <= limits.longest
+}
+
+pub spec fn Rect.is_within(self, limits: Limits) -> Bool {
+  @has_sides_within(limits)
+    and if limits.max_area is some(most) { @width * @height <= most } else { true }
 }
 
 pub spec fn Rect.is_on(self, grid: Grid) -> Bool {

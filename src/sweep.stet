@@ -5,18 +5,33 @@
 // for any of them to beat the best so far, so the sweep skips that many.
 import ./grid { Grid, Limits, Rect, Run, has_cell, has_stretch, is_in_order }
 
-part proofs/sweep
+part smaller, proofs/sweep
 
 // Whether `best` is a rectangle with at least the area of `other`.
 pub spec fn matches(best: Rect?, other: Rect) -> Bool {
   best is some(rect) and other.width * other.height <= rect.width * rect.height
 }
 
-// Of several that are as large, it's the one that ends first, as `largest_in_row` chooses.
+// It's the one that the sides alone would give, unless that has too many cells.
 pub fn largest(ground: Grid, limits: Limits) -> Rect? {
   claim if result is some(rect) { rect.fits(ground, limits) }
   claim every other: Rect {
     if other.fits(ground, limits) { matches(result, other) }
+  }
+
+  rect = try largest_by_sides(ground, limits.without_max_area())
+  if limits.max_area is some(most) and rect.area() > most {
+    return best_allowed(ground, limits, most)
+  }
+
+  rect
+}
+
+// Of several that are as large, it's the one that ends first, as `largest_in_row` chooses.
+fn largest_by_sides(ground: Grid, limits: Limits) -> Rect? {
+  claim if result is some(rect) { rect.has_sides_within(limits) and rect.is_on(ground) }
+  claim every other: Rect {
+    if other.has_sides_within(limits) and other.is_on(ground) { matches(result, other) }
   }
 
   proof fits_by_runs(ground, limits)
@@ -40,10 +55,17 @@ pub fn most_cells(ground: Grid, limits: Limits, at_least: Int = 1) -> Int {
   }
 
   proof fits_by_runs(ground, limits)
-  find_peak(ground, limits, at_least)?.area() else 0
+  cells = find_peak(ground, limits, at_least)?.area() else 0
+  if limits.max_area is some(most) and cells > most {
+    allowed = best_allowed(ground, limits, most)?.area() else 0
+    return if allowed >= at_least { allowed } else { 0 }
+  }
+
+  cells
 }
 
-// A largest rectangle that ends as early as any does, unless it has fewer cells than `at_least`.
+// A largest rectangle that ends as early as any does, unless it has fewer cells than `at_least`. It
+// goes by the sides alone.
 fn find_peak(ground: Grid, limits: Limits, at_least: Int) -> Rect? {
   claim if result is some(rect) { stands(rect, ground, limits) }
   claim every other: Rect {
@@ -394,9 +416,12 @@ fn larger(first: Rect?, second: Rect?) -> Rect? {
 
 // The largest rectangle that fits in these columns, which stop just before row `end`.
 fn largest_in_row(heights: [Size], end: Size, limits: Limits) -> Rect? {
-  claim if result is some(rect) { is_under(rect, heights, end) and rect.is_within(limits) }
+  claim if result is some(rect) {
+    is_under(rect, heights, end) and rect.has_sides_within(limits)
+  }
+
   claim every other: Rect {
-    if is_under(other, heights, end) and other.is_within(limits) { matches(result, other) }
+    if is_under(other, heights, end) and other.has_sides_within(limits) { matches(result, other) }
   }
 
   starts = span_starts(heights)
@@ -405,7 +430,7 @@ fn largest_in_row(heights: [Size], end: Size, limits: Limits) -> Rect? {
   for x in 0..heights.size {
     invariant every other: Rect {
       if is_under(other, heights, end)
-          and other.is_within(limits)
+          and other.has_sides_within(limits)
           and lowest_of(other, heights) < x {
         matches(best, other)
       }
@@ -415,7 +440,7 @@ fn largest_in_row(heights: [Size], end: Size, limits: Limits) -> Rect? {
     height = min(heights[x], limits.longest)
     prove every other: Rect {
       if is_under(other, heights, end)
-          and other.is_within(limits)
+          and other.has_sides_within(limits)
           and lowest_of(other, heights) == x {
         other.width <= width
           and other.height <= height

@@ -1,10 +1,10 @@
 import random
 import ./old_module { OldModule }
 import ./plain/sweep as plain_sweep
-import ./samples { grid_from, grid_of, plain, random_grid, random_limits }
+import ./samples { grid_from, grid_of, plain, random_grid, random_limits, with_max_area }
 
-fn sweep(picture: Str, shortest: Size, longest: Size) -> Rect? {
-  largest(grid_of(picture), Limits { shortest, longest })
+fn sweep(picture: Str, shortest: Size, longest: Size, max_area: Size? = none) -> Rect? {
+  largest(grid_of(picture), Limits { shortest, longest, max_area })
 }
 
 fn expect_the_old_area(ground: Grid, limits: Limits) {
@@ -53,6 +53,41 @@ test "the sweep finds the plain sweep's rectangle, even among several as large" 
   var rng = random.new(seed)
   ground = random_grid(edit rng, 60)
   for _ in 0..4 { expect_the_plain_rectangle(ground, random_limits(edit rng)) }
+}
+
+test "a rectangle that's within the area stays, though a squarer one is as large" {
+  expect sweep("####.## .....##", 1, 9, max_area: each(4, 5))
+    == Rect { x: 0, y: 0, width: 4, height: 1 }
+}
+
+test "a smaller rectangle is the largest, then the squarest, the widest, the lowest and leftmost" {
+  expect sweep("##### ##### #####", 1, 9, max_area: 5) == Rect { x: 0, y: 0, width: 5, height: 1 }
+  expect sweep("##### ##### #####", 1, 9, max_area: 4) == Rect { x: 0, y: 0, width: 2, height: 2 }
+  expect sweep("##... ##### #####", 1, 9, max_area: 6) == Rect { x: 0, y: 1, width: 3, height: 2 }
+  expect sweep("...### ###### ######", 2, 9, max_area: each(4, 5))
+    == Rect { x: 3, y: 0, width: 2, height: 2 }
+}
+
+test "a smaller rectangle needn't be part of the largest, and there may be none" {
+  picture = "###.#### ###.#### ###....."
+  expect sweep(picture, 2, 9, max_area: 8) == Rect { x: 4, y: 0, width: 4, height: 2 }
+  expect sweep(picture, 2, 9, max_area: each(0, 3)) is none
+}
+
+test "within any area, both searches and the plain sweep agree on every grid of 4 by 3" {
+  limits = Limits { shortest: 1, longest: 4, max_area: each(1..12) }
+  for bits in 0..1 << 12 {
+    rows = List.filled_by(3, y => List.filled_by(4, x => ((bits >> (4 * y + x)) & 1) == 1))
+    expect_the_old_area(grid_from(rows), limits)
+  }
+}
+
+test "so they do on random grids" (seed: u64) {
+  var rng = random.new(seed)
+  ground = random_grid(edit rng, 60)
+  for _ in 0..4 {
+    expect_the_old_area(ground, with_max_area(random_limits(edit rng), edit rng))
+  }
 }
 
 test "a sample's ranges of rows hold every rectangle that's large enough" (seed: u64) {

@@ -19,12 +19,59 @@ pub fn largest(ground: Grid, limits: Limits) -> Rect? {
     if ground.holds(other) and other.is_within(limits) { matches(result, other) }
   }
 
+  rect = try largest_by_sides(ground, limits)
+  most = limits.max_area else return rect
+  if rect.area() <= most { rect } else { smaller(ground, limits, most) }
+}
+
+// Tries every size that's allowed, in the order of choice, in every place.
+fn smaller(ground: Grid, limits: Limits, max_area: Size) -> Rect? {
+  var sizes = List<Rect>()
+  for height in limits.shortest..min(limits.longest, ground.rows.size) + 1 {
+    for width in limits.shortest..min(limits.longest, ground.columns) + 1 {
+      if width * height <= max_area { sizes.push(Rect { x: 0, y: 0, width, height }) }
+    }
+  }
+
+  for size in sizes.sorted_by(
+    size => (-size.area(), (size.width - size.height).abs(), -size.width)
+  ) {
+    if first_place(ground, size) is some(rect) { return rect }
+  }
+
+  none
+}
+
+// The lowest, and then the leftmost.
+fn first_place(ground: Grid, size: Rect) -> Rect? {
+  for y in 0..ground.rows.size {
+    for x in 0..ground.columns {
+      rect = Rect { ..size, x, y }
+      if is_all_marked(ground, rect) { return rect }
+    }
+  }
+
+  none
+}
+
+fn is_all_marked(ground: Grid, rect: Rect) -> Bool {
+  every x in rect.x..rect.x + rect.width {
+    every y in rect.y..rect.y + rect.height { ground.is_marked(x, y) }
+  }
+}
+
+fn largest_by_sides(ground: Grid, limits: Limits) -> Rect? {
+  claim if result is some(rect) { ground.holds(rect) and rect.has_sides_within(limits) }
+  claim every other: Rect {
+    if ground.holds(other) and other.has_sides_within(limits) { matches(result, other) }
+  }
+
   var heights = List.filled(ground.columns, Size(0)), best: Rect? = none
   for y in 0..ground.rows.size {
     // The heights are up to date, and no rectangle that ends before this row beats the best.
     invariant are_heights(heights, ground, y)
     invariant every other: Rect {
-      if ground.holds(other) and other.is_within(limits) and other.y + other.height <= y {
+      if ground.holds(other) and other.has_sides_within(limits) and other.y + other.height <= y {
         matches(best, other)
       }
     }
@@ -53,9 +100,12 @@ fn larger(first: Rect?, second: Rect?) -> Rect? {
 
 // The largest rectangle that fits in these columns, which stop just before row `end`.
 fn largest_in_row(heights: [Size], end: Size, limits: Limits) -> Rect? {
-  claim if result is some(rect) { is_under(rect, heights, end) and rect.is_within(limits) }
+  claim if result is some(rect) {
+    is_under(rect, heights, end) and rect.has_sides_within(limits)
+  }
+
   claim every other: Rect {
-    if is_under(other, heights, end) and other.is_within(limits) { matches(result, other) }
+    if is_under(other, heights, end) and other.has_sides_within(limits) { matches(result, other) }
   }
 
   starts = span_starts(heights)
@@ -64,7 +114,7 @@ fn largest_in_row(heights: [Size], end: Size, limits: Limits) -> Rect? {
   for x in 0..heights.size {
     invariant every other: Rect {
       if is_under(other, heights, end)
-          and other.is_within(limits)
+          and other.has_sides_within(limits)
           and lowest_of(other, heights) < x {
         matches(best, other)
       }
@@ -74,7 +124,7 @@ fn largest_in_row(heights: [Size], end: Size, limits: Limits) -> Rect? {
     height = min(heights[x], limits.longest)
     prove every other: Rect {
       if is_under(other, heights, end)
-          and other.is_within(limits)
+          and other.has_sides_within(limits)
           and lowest_of(other, heights) == x {
         other.width <= width
           and other.height <= height

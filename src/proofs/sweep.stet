@@ -5,14 +5,16 @@ spec fn is_in_runs(rect: Rect, ground: Grid) -> Bool {
   ground.has_block(rect.x, rect.x + rect.width, rect.y, rect.y + rect.height)
 }
 
-// `Rect.fits`, in terms of runs and not cells.
+// `Rect.fits`, in terms of runs and not cells, and whatever its area.
 spec fn stands(rect: Rect, ground: Grid, limits: Limits) -> Bool {
-  rect.is_within(limits) and is_in_runs(rect, ground)
+  rect.has_sides_within(limits) and is_in_runs(rect, ground)
 }
 
 proof fn fits_by_runs(ground: Grid, limits: Limits) {
-  claim every rect: Rect { rect.fits(ground, limits) == stands(rect, ground, limits) } by {
-    if rect.is_within(limits) { grid.is_on_by_runs(rect, ground) }
+  claim every rect: Rect {
+    (rect.has_sides_within(limits) and rect.is_on(ground)) == stands(rect, ground, limits)
+  } by {
+    if rect.has_sides_within(limits) { grid.is_on_by_runs(rect, ground) }
   }
 }
 
