@@ -45,12 +45,18 @@ A file of over 10,000,000 bytes is refused, and the rest of it isn't read.
 | `behind_house` | Optional. With `"front"` or `"back"`, the cottage is at least as deep in the lot as the house's shallowest or deepest corner. Depth is square to the first side that `street` lists |
 | `clearances` | How far to keep from the `street`, the rest of the `boundary`, the `house`, and a `tree`'s bark |
 | `sides` | The `min` and `max` for every side of the cottage |
+| `max_area` | Optional. The largest floor area that's allowed, in the unit squared, with at most three decimal places |
 | `path_width` | How wide the footpath has to be |
 | `cell` | Optional. The side of a grid cell, 0.1 m or 0.5 ft by default |
 | `rotations` | Optional, in degrees counterclockwise. By default, every 15° and along the lot's four longest sides |
 
 A passage has to be wider than the path. One of exactly 3 ft takes no 3 ft path, even with cells of
 0.05 ft. Two cells to spare are enough, or two and a half if the path is narrower than a cell.
+
+At a rotation where the largest cottage is within `max_area`, it's the site. At any other, the site is
+the largest that's allowed. Of several as large, it's the squarest, then the one whose first side is
+the longer, and then the lowest and the leftmost, with the plan turned so that the cottage stands
+square. The "There's room for" line keeps within `max_area` too.
 
 A feature is a garage, a pool, a fence, a sewer or an easement. Features may overlap anything and lie
 off the lot, and all of them apply. [examples/permit.json](examples/permit.json) has several.

@@ -525,3 +525,121 @@ test "the cottage may stand inside a loop of pipe, but not against it" with scen
     }
   })
 }
+
+// A lot of 12 by 30 m, with room for 10 by 20. `fields` gives the area, and perhaps features.
+fn roomy_lot(fields: Str) -> Text {
+  lot_with(fields, 6).replace(`"min": 4, "max": 12`, `"min": 3, "max": 20`)
+}
+
+fn expect_run(yard: Str, options: Str, expected: CommandResult) {
+  scenarios.run(main, autostart: false, files: [("yard", yard)], () => {
+    expect run_command("yard {options}") == expected
+  })
+}
+
+test "the cottage is no larger than max_area" with scenarios {
+  expect_run(roomy_lot(`"max_area": 100`), "", CommandResult {
+    stdout: """
+      Site 1: 10 × 10 m = 100 m² (400 cells), turned 0°
+        corners: (1, 6) (11, 6) (11, 16) (1, 16)
+        footpath: 6.0 m, by (6.25, 0) (6.25, 6)
+      {confirmed_once}
+      """,
+  })
+}
+
+test "a site of exactly max_area stays" with scenarios {
+  expect_run(roomy_lot(`"max_area": 200`), "", CommandResult {
+    stdout: """
+      Site 1: 10 × 20 m = 200 m² (800 cells), turned 0°
+        corners: (1, 6) (11, 6) (11, 26) (1, 26)
+        footpath: 6.0 m, by (6.25, 0) (6.25, 6)
+      {confirmed_once}
+      """,
+  })
+}
+
+test "the longer side comes first, and the distances are the smaller cottage's" with scenarios {
+  yard = """
+    \{"unit": "ft", "lot": [[0, 0], [60, 0], [60, 100], [0, 100]], "street": [1],
+     "clearances": \{"street": 20, "boundary": 4, "house": 10, "tree": 5},
+     "sides": \{"min": 12, "max": 40}, "path_width": 3, "rotations": [0], "max_area": 915}
+    """
+  expect_run(yard, "--distances", CommandResult {
+    stdout: """
+      Site 1: 30.5 × 30 ft = 915 ft² (3,660 cells), turned 0°
+        corners: (4, 20) (34.5, 20) (34.5, 50) (4, 50)
+        footpath: 20.0 ft, by (19.25, 0) (19.25, 20)
+        distances: street 20 ft, boundary 4 ft
+      {confirmed_once}
+      """,
+  })
+}
+
+test "a max_area of 49 allows 4,900 cells of 0.1" with scenarios {
+  yard = roomy_lot(`"max_area": 49`).replace(`"cell": 0.5`, `"cell": 0.1`)
+  expect_run(yard, "--no-confirm", CommandResult {
+    stdout: """
+      Site 1: 7 × 7 m = 49 m² (4,900 cells), turned 0°
+        corners: (1, 6) (8, 6) (8, 13) (1, 13)
+        footpath: 6.0 m, by (4.55, 0) (4.55, 6)
+      Not confirmed by the old search at 1 rotation.
+
+      """,
+  })
+}
+
+test "a smaller cottage is lowest and leftmost on the turned plan" with scenarios {
+  yard = roomy_lot(`"max_area": 64.2`).replace(`"rotations": [0]`, `"rotations": [90]`)
+  expect_run(yard, "", CommandResult {
+    stdout: """
+      Site 1: 8 × 8 m = 64 m² (256 cells), turned 90°
+        corners: (11, 6) (11, 14) (3, 14) (3, 6)
+        footpath: 6.0 m, by (6.75, 0) (6.75, 6)
+      {confirmed_once}
+      """,
+  })
+}
+
+fn fenced_at(y: F64, max_area: Int) -> Text {
+  roomy_lot("""
+    "features": [\{"name": "fence", "line": [[0, {y}], [12, {y}]], "clearance": 0}],
+    "max_area": {max_area}
+    """)
+}
+
+test "the room that no path gets to is no more than max_area either" with scenarios {
+  expect_run(fenced_at(3.0, 100), "", CommandResult {
+    exit_code: 1,
+    stdout: """
+      No cottage fits.
+      There's room for 100 m² (400 cells), but no path 1 m wide was found to it.
+      {confirmed_once}
+      """,
+  })
+}
+
+test "room that's only larger beyond max_area isn't mentioned" with scenarios {
+  expect_run(fenced_at(14.2, 49), "", CommandResult {
+    stdout: """
+      Site 1: 7 × 7 m = 49 m² (196 cells), turned 0°
+        corners: (1, 6) (8, 6) (8, 13) (1, 13)
+        footpath: 6.0 m, by (4.75, 0) (4.75, 6)
+      {confirmed_once}
+      """,
+  })
+}
+
+test "a max_area of 0 is refused" with scenarios {
+  expect_run(roomy_lot(`"max_area": 0`), "", CommandResult {
+    exit_code: 2,
+    stderr: "cottage: \"max_area\": must be above 0 and at most 100,000,000\n",
+  })
+}
+
+test "no cottage fits in a max_area that's below the shortest side squared" with scenarios {
+  expect_run(roomy_lot(each(`"max_area": 0.001`, `"max_area": 8.999`)), "", CommandResult {
+    exit_code: 1,
+    stdout: "No cottage fits.\n{confirmed_once}",
+  })
+}

@@ -8,6 +8,9 @@ import ./yard { BuildingLine, Distance, Feature, Tree, Yard }
 pub type Thousandths = Decimal(3)
 pub type Length = Thousandths where 0 < it <= 100_000_000, "must be above 0 and at most 100,000,000"
 
+// In the yard's unit squared. It's exact too, and has the same range.
+pub type Area = Length
+
 pub table Unit | usual_cell: Length {
   m            | 0.1
   ft           | 0.5
@@ -20,6 +23,7 @@ pub type Request {
   pub readonly unit: Unit,
   pub readonly cell: Length,
   pub readonly sides: Sides,
+  pub readonly max_area: Area?,
   pub readonly limits: Limits,
   pub readonly path_width: Length,
   pub readonly rotations: List<F64>,
@@ -56,6 +60,7 @@ data Form {
   behind_house: Behind??,  // It may be left out, but a null is refused.
   clearances: Clearances,
   sides: Sides,
+  max_area: json.RawJson?,  // As an Area?, it could also be a null or a number in quotes.
   path_width: Length,
   cell: Length?,
   rotations: Rotations?,
@@ -135,7 +140,8 @@ pub fn parse(source: [u8]) -> Request {
   form = json.decode_strict<Form>(source) catch e { fail Refusal { message: explain(e, source) } }
   yard = form.yard()
   cell = form.cell else form.unit.usual_cell
-  limits = limits_in_cells(form.sides, cell)
+  max_area = form.given_max_area()
+  limits = limits_in_cells(form.sides, max_area, cell)
     else fail Refusal { message: "no whole number of cells is between sides.min and sides.max" }
 
   // Otherwise a path couldn't get far enough into the cottage, and good ground would be set aside.
@@ -153,6 +159,7 @@ pub fn parse(source: [u8]) -> Request {
     unit: form.unit,
     cell,
     sides: form.sides,
+    max_area,
     limits,
     path_width: form.path_width,
     rotations,
@@ -233,6 +240,12 @@ fn Form.building_line(self, lot: [Segment]) -> BuildingLine? {
   BuildingLine { ..street, through: point(corner else panic("a house has corners")) }
 }
 
+fn Form.given_max_area(self) -> Area? {
+  written = try @max_area
+  if written.text().to_float() is none { fail Refusal { message: `"max_area": must be a number` } }
+  written.decode<Area>() catch e { fail Refusal { message: "\"max_area\": {e.reason}" } }
+}
+
 fn features(forms: [FeatureForm]) -> List<Feature> {
   claim if succeeds {
     result.size == forms.size and every i, given in forms { given.is_kept_as(result[i]) }
@@ -300,7 +313,7 @@ fn polygon(name: Str, corners: [Pair]) -> List<Segment> {
   sides
 }
 
-fn limits_in_cells(sides: Sides, cell: Length) -> Limits? {
+fn limits_in_cells(sides: Sides, max_area: Area?, cell: Length) -> Limits? {
   claim if result is some(limits) { allows_the_same(limits, sides, cell) }
   claim if result is none {
     every cells: Int { not sides.min.units <= cells * cell.units <= sides.max.units }
@@ -309,8 +322,11 @@ fn limits_in_cells(sides: Sides, cell: Length) -> Limits? {
   shortest = sides.min.units.ceil_div(cell.units)
   longest = sides.max.units / cell.units
   if shortest > longest { return none }
-  Limits { shortest, longest }
+  Limits { shortest, longest, max_area: max_area.map(area => area_in_cells(area, cell)) }
 }
+
+// It divides twice, since the square of a large cell wouldn't fit in an Int.
+fn area_in_cells(area: Area, cell: Length) -> Size { area.units * 1000 / cell.units / cell.units }
 
 // Every 15°, and square to the lot's four longest sides, since a tight fit usually lies along one.
 // A quarter turn gives the same rectangles again, so these are all below 90°.

@@ -91,6 +91,23 @@ test "side limits round inward to whole cells" {
   }
 }
 
+test "max_area rounds down to whole cells, and exactly that much is allowed" {
+  (area, cells) =
+    each(("49", 4900), ("49.009", 4900), ("48.999", 4899), ("0.001", 0), ("1e8", 10_000_000_000))
+  expect with_field("\"max_area\": {area}").limits
+    == Limits { shortest: 30, longest: 80, max_area: cells }
+}
+
+test "max_area is counted in the smallest cells and in the largest" {
+  expect area_in_cells(100_000_000, 0.001) == 100_000_000_000_000
+  expect area_in_cells(100_000_000, 100_000_000) == 0
+}
+
+test "any other max_area is refused by name" {
+  area = each("0", "-1", "100000000.001", "1e400", "49.0001", "null", "true", "[49]", `"49"`, `""`)
+  expect refusal(`"unit"`, "\"max_area\": {area}, \"unit\"").contains("max_area")
+}
+
 test "a cottage has to be wider than its path" {
   expect refusal(`"min": 3`, `"min": 1.1`) == "accepted"
   expect refusal(`"min": 3`, `"min": 1.099`)

@@ -22,7 +22,7 @@ const rows_in_a_batch = 4000
 // No rectangle within the limits has more cells.
 fn ceiling(limits: Limits) -> Int {
   side = min(limits.longest, frame.max_cells)
-  side * side
+  if limits.max_area is some(most) { min(side * side, most) } else { side * side }
 }
 
 // Whether each number is a bound on the rectangles of the frame at the same position.
