@@ -1,6 +1,6 @@
 import ./geometry { outline }
 import ./plain/footpath as plain_footpath
-import ./samples { any_file, any_file_of, full_file, full_yard, room_to_spare }
+import ./samples { any_file, any_file_of, full_file, full_yard, limited_file, room_to_spare }
 import ./yard { Yard }
 
 // Reads back the points on a line of the report.
@@ -17,7 +17,7 @@ fn number_in(word: Str) -> F64 { word.trim().to_float() else panic("it's a numbe
 const rounding = 0.00071
 
 test "the corners and the path that are printed keep the rules" (seed: u32) {
-  wanted = request.parse(each(any_file(seed), full_file(seed)))
+  wanted = request.parse(each(any_file(seed), full_file(seed), limited_file(seed)))
   findings = survey.best(wanted, 3, confirms: false)
   if findings.surveys[0].site is none { return }
 
@@ -41,6 +41,15 @@ test "the corners and the path that are printed keep the rules" (seed: u32) {
     for leg in outline(bends).first_items(bends.size - 1) {
       expect plain_footpath.is_clear(wanted.yard, leg, float(wanted.path_width) - 2.0 * rounding)
     }
+  }
+}
+
+test "no area that's printed is larger than max_area" (seed: u32, confirms: Bool) {
+  wanted = request.parse(limited_file(seed))
+  max_area = float(wanted.max_area else panic("the file gives one"))
+  words = text(wanted, survey.best(wanted, 3, confirms)).words().list()
+  for i, word in words {
+    if word == "m²" { expect number_in(words[i - 1]) <= max_area }
   }
 }
 
@@ -95,7 +104,7 @@ fn beyond(corners: [Point], point: Point) -> F64 {
 test "each site's distances are the shortest, in order, and no less than the clearances" (
   seed: u32,
 ) {
-  wanted = request.parse(full_file(seed))
+  wanted = request.parse(each(full_file(seed), limited_file(seed)))
   (yard, findings) = (wanted.yard, survey.best(wanted, 3, confirms: false))
   lines = text(wanted, findings, shows_distances: true).lines()
   expect lines.filter(line => not line.starts_with("  distances")) == text(wanted, findings).lines()

@@ -306,6 +306,17 @@ pub fn full_file(seed: u32) -> Text {
   any_file_of(full_yard(seed), seed).replace(`"unit"`, behind + `"unit"`)
 }
 
+// It has a `max_area` too, which is usually less than there's room for.
+pub fn limited_file(seed: u32) -> Text {
+  var rng = random.new(u64(seed) + 5)
+  thousandths = 1 + rng.below([20_000, 50_000][rng.below(2)])
+  limited_to(full_file(seed), F64(thousandths) / 1000.0)
+}
+
+pub fn limited_to(file: Str, max_area: F64) -> Text {
+  file.replace(`"unit"`, "\"max_area\": {max_area.to_fixed(3)}, \"unit\"")
+}
+
 pub fn any_file_of(yard: Yard, seed: u32) -> Text {
   var rng = random.new(u64(seed) + 1)
   rotations = List.filled_by(1 + rng.below(6), _ => any_degrees(edit rng))

@@ -7,7 +7,8 @@ test "no rotation beats its bound, and the leaders' bounds are exact" (seed: u32
   frames =
     List.filled_by(1 + rng.below(60), _ => Frame.around(yard.lot(), any_degrees(edit rng), 0.1))
   shortest = 3 + rng.below(40)
-  (limits, count) = (Limits { shortest, longest: shortest + rng.below(90) }, 1 + rng.below(4))
+  (longest, count) = (shortest + rng.below(90), 1 + rng.below(4))
+  limits = Limits { shortest, longest, max_area: each<Size?>(none, rng.below(longest * longest)) }
   areas = frames.map(frame => sweep.most_cells(OldModule.mark(yard, frame), limits))
   found = bounds(yard, frames, limits, [], count)
   expect found.size == areas.size

@@ -3,8 +3,8 @@ import ./geometry { outline }
 import ./grid { Cell }
 import ./plain/survey as plain_survey
 import ./samples {
-  any_feature, any_file, any_file_of, at, expect_a_clear_walk, file_of, full_file, full_yard, plain,
-  random_yard, room_to_spare, yard_file,
+  any_feature, any_file, any_file_of, at, expect_a_clear_walk, file_of, full_file, full_yard,
+  limited_file, limited_to, plain, random_yard, room_to_spare, yard_file,
 }
 import ./yard { Yard }
 
@@ -118,7 +118,7 @@ test "the old search also confirms the room that there was before any ground was
 }
 
 fn expect_the_old_best(seed: u32) {
-  wanted = request.parse(each(any_file(seed), full_file(seed)))
+  wanted = request.parse(each(any_file(seed), full_file(seed), limited_file(seed)))
   findings = best(wanted, 1, confirms: seed % 3 == 0)
   var most = 0
   for degrees in wanted.rotations {
@@ -186,13 +186,41 @@ test "so are those of a yard with features" (seed: u32, count: u8, confirms: Boo
   expect_the_plain_findings(request.parse(full_file(seed)), 1 + count % 4, confirms)
 }
 
+test "and those of a yard with a max_area" (seed: u32, count: u8, confirms: Bool) {
+  expect_the_plain_findings(request.parse(limited_file(seed)), 1 + count % 4, confirms)
+}
+
+test "a max_area changes just the sites that are larger" (seed: u32, place: u8, confirms: Bool) {
+  free = request.parse(full_file(seed))
+  before = best(free, 9).surveys
+
+  // It's the area of one of the sites, rounded up to three places.
+  site = before[place % before.size].site else return
+  max_area = F64((site.width.units * site.depth.units).ceil_div(1000)) / 1000.0
+  after = best(request.parse(limited_to(full_file(seed), max_area)), 9, confirms).surveys
+  cells = site.rect.area()
+  if cells == before[0].cells() { expect after == before }
+  for survey in before {
+    now = after.first_where(other => other.frame == survey.frame)
+    expect if survey.cells() <= cells { now == survey } else { (now?.cells() else 0) <= cells }
+  }
+}
+
+test "the earlier rotation still wins a tie, though a later one has a squarer cottage" {
+  strip = `"lot": [[0, 0], [20, 0], [20, 3], [0, 3]], "cell": 0.25, "sides": {"min": 2, "max": 20}`
+  found = surveys(strip + `, "max_area": 9, "rotations": [5, 0]`, 2)
+  expect found.map(survey => (survey.frame.degrees, survey.site?.width, survey.site?.depth))
+    == [(5.0, 4, 2.25), (0.0, 3, 3)]
+}
+
 test "adding a feature never gets a larger cottage, or more room, at any rotation" (seed: u32) {
   var rng = random.new(u64(seed) + 3), yard = full_yard(seed)
-  var before = best(request.parse(any_file_of(yard, seed)), 9)
+  unit = each(`"unit"`, limited_to(`"unit"`, 5.0 + F64(seed % 300) / 10.0))
+  var before = best(request.parse(any_file_of(yard, seed).replace(`"unit"`, unit)), 9)
   for _ in 0..3 {
     added = any_feature(edit rng, yard)
     yard.features.insert(rng.below(yard.features.size + 1), added)
-    after = best(request.parse(any_file_of(yard, seed)), 9)
+    after = best(request.parse(any_file_of(yard, seed).replace(`"unit"`, unit)), 9)
     expect after.cells_without_path <= before.cells_without_path
     for survey in after.surveys {
       earlier = before.surveys.first_where(other => other.frame == survey.frame)
