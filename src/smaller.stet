@@ -22,9 +22,11 @@ spec fn is_better_size(width: Int, height: Int, other_width: Int, other_height: 
 }
 
 fn best_allowed(ground: Grid, limits: Limits, max_area: Size) -> Rect? {
-  // `widths[h - 1]` is the most that a rectangle of height h may still have.
+  across = min(limits.longest, ground.columns)
   tallest = min(min(limits.longest, ground.rows()), max_area / limits.shortest)
-  var widths = List.filled_by(tallest, i => min(limits.longest, max_area / (i + 1)))
+
+  // `widths[h - 1]` is the most that a rectangle of height h may still have.
+  var widths = List.filled_by(tallest, i => min(across, max_area / (i + 1)))
   while best_height(widths, limits.shortest) is some(height) {
     width = widths[height - 1]
     floors = floors_of(ground, height, limits.shortest)

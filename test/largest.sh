@@ -13,6 +13,11 @@ END
 grep -F 'Site 1: 498 × 477 m = 237546 m² (23,754,600 cells), turned 0°' out
 test -s sites.svg
 
+# With a max_area that's just too small for that, dozens of sizes are tried and fit nowhere.
+sed 's/"unit"/"max_area": 237545.999, &/' yard.json > limited.json
+"$PROGRAM" limited.json sites.svg > out
+grep -F 'Site 1: 497.9 × 477 m = 237498.3 m² (23,749,830 cells), turned 0°' out
+
 # The same grid, with a fence that has one gate, an easement, and nothing built in front of the house.
 cat > yard.json <<'END'
 {"unit": "m", "lot": [[0, 0], [500, 0], [500, 500], [0, 500]], "street": [1],
@@ -56,6 +61,10 @@ for option in --no-confirm ''; do
   "$PROGRAM" yard.json -n 1 $option > out
   grep -F 'Site 1: 5 × 20000 m = 100000 m² (10,000,000 cells), turned 0°' out
 done
+
+# Hundreds of sizes have just this area, and all of the squarer ones are wider than the lot.
+sed 's/"unit"/"max_area": 72072, &/' yard.json > limited.json
+"$PROGRAM" limited.json -n 1 | grep -F 'Site 1: 7.5 × 9609.6 m = 72072 m² (7,207,200 cells), turned 0°'
 
 # The largest file that's allowed, by name and through a pipe.
 head -c $((10000000 - $(wc -c < yard.json))) /dev/zero | tr '\0' ' ' | cat yard.json - > padded.json
