@@ -96,6 +96,10 @@ The proofs are about runs that finish. None says that the program can't panic, o
   only tested.
 - A site covers only cells that the C module marked as buildable, and both of its sides are within
   the owner's limits, in her own unit.
+- No site is larger than the file's `max_area`, and nor is the area in the "There's room for" line.
+  Counting it in cells rules out no area that it allows. Below, the limits include it.
+- On any grid, a `max_area` that the sweep's rectangle was within leaves it the same. Otherwise the
+  sweep takes the largest that's allowed, then the squarest, the widest, the lowest and the leftmost.
 - The first site is the best of all the rotations, even those that `--no-confirm` skips: at none of
   them is there a larger rectangle within the limits, on buildable cells that weren't set aside. If
   there's any such rectangle, a site is found. The other sites follow from large to small.
@@ -122,9 +126,9 @@ The proofs are about runs that finish. None says that the program can't panic, o
   disagree, and the only sign would be the "There's room for" line.
 - A site's sides are proved as counts of the owner's cells. That its grid is at one of her rotations,
   and lies on the plan with cells of that size, is only tested.
-- Apart from the clearances, the trees and the features, they begin with the yard as it was read.
-  They end with the values that the report and the drawing are given. They take `cores.map` and
-  `cores.fold` to give a plain loop's results.
+- Apart from the clearances, the trees, the features and `max_area`, they begin with the yard as it
+  was read. They end with the values that the report and the drawing are given. They take
+  `cores.map` and `cores.fold` to give a plain loop's results.
 - The drawing's file is looked at just before it's drawn. What another program puts there between
   that and the save would still be replaced.
 
@@ -141,7 +145,9 @@ both on the cells that weren't set aside and on all of the buildable ones.
 
 **Only tested:**
 - That a good yard gets its answer, and doesn't fail one of those checks.
-- Which rotations come second and later, who wins a tie, and that a route is a shortest one.
+- Which rotations come second and later, who wins any other tie, and that a route is a shortest one.
+- That the sweep's choice is the site that's shown, and so that a `max_area` which the first site
+  was within changes none of the sites or their paths.
 - That a path is found through any gap that's two cells wider than it, or two and a half if the
   path is narrower than a cell.
 - That the marked cells, and so the "There's room for" area, cover no part of a house or a

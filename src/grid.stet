@@ -370,9 +370,12 @@ pub spec fn Rect.has_sides_within(self, limits: Limits) -> Bool {
   limits.shortest <= @width <= limits.longest and limits.shortest <= @height <= limits.longest
 }
 
+pub spec fn Limits.allows(self, cells: Int) -> Bool {
+  if @max_area is some(most) { cells <= most } else { true }
+}
+
 pub spec fn Rect.is_within(self, limits: Limits) -> Bool {
-  @has_sides_within(limits)
-    and if limits.max_area is some(most) { @width * @height <= most } else { true }
+  @has_sides_within(limits) and limits.allows(@width * @height)
 }
 
 pub spec fn Rect.is_on(self, grid: Grid) -> Bool {

@@ -30,11 +30,23 @@ pub type Request {
 }
   // The limits in cells allow all the sides that the owner does, and no others.
   claim allows_the_same(@limits, @sides, @cell)
+  claim allows_the_same_area(@limits, @max_area, @cell)
 
 pub spec fn allows_the_same(limits: Limits, sides: Sides, cell: Length) -> Bool {
   every cells: Int {
     (limits.shortest <= cells <= limits.longest)
       == (sides.min.units <= cells * cell.units <= sides.max.units)
+  }
+}
+
+// A floor's area is in millionths here, and `max_area` in thousandths.
+pub spec fn allows_the_same_area(limits: Limits, max_area: Area?, cell: Length) -> Bool {
+  match (limits.max_area, max_area) {
+    (some(most), some(area)) => every cells: Int {
+      (cells <= most) == (cells * cell.units * cell.units <= area.units * 1000)
+    }
+    (none, none) => true
+    else => false
   }
 }
 
@@ -109,6 +121,13 @@ spec fn Form.has_features_in(self, yard: Yard) -> Bool {
     and (yard.building_line is none) == (@behind_house is none)
 }
 
+spec fn Form.has_max_area(self, max_area: Area?) -> Bool {
+  match @max_area {
+    some(written) => written.decode<Area>() returns given and max_area == given
+    none => max_area is none
+  }
+}
+
 spec fn FeatureForm.is_kept_as(self, feature: Feature) -> Bool {
   feature.name == @name
     and identical(feature.clearance, @clearance)
@@ -132,7 +151,9 @@ spec fn joins(sides: [Segment], points: [Pair], count: Int) -> Bool {
 pub fn parse(source: [u8]) -> Request {
   claim if succeeds {
     any json.decode_strict<Form>(_) returned decoded {
-      decoded.is_kept_in(result.yard) and decoded.has_features_in(result.yard)
+      decoded.is_kept_in(result.yard)
+        and decoded.has_features_in(result.yard)
+        and decoded.has_max_area(result.max_area)
     }
   }
 
@@ -314,7 +335,10 @@ fn polygon(name: Str, corners: [Pair]) -> List<Segment> {
 }
 
 fn limits_in_cells(sides: Sides, max_area: Area?, cell: Length) -> Limits? {
-  claim if result is some(limits) { allows_the_same(limits, sides, cell) }
+  claim if result is some(limits) {
+    allows_the_same(limits, sides, cell) and allows_the_same_area(limits, max_area, cell)
+  }
+
   claim if result is none {
     every cells: Int { not sides.min.units <= cells * cell.units <= sides.max.units }
   }

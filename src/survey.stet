@@ -24,8 +24,14 @@ pub spec fn Site.keeps_rules(self, request: Request, frame: Frame) -> Bool {
     and @depth.units == @rect.height * request.cell.units
     and request.sides.min <= @width <= request.sides.max
     and request.sides.min <= @depth <= request.sides.max
+    and is_allowed(@width.units * @depth.units, request)
     and inspection.has_room(request.yard, frame, @rect)
     and inspection.has_path(request.yard, frame, @rect, @path, float(request.path_width))
+}
+
+// Whether the town allows a floor of this many millionths of the unit squared.
+pub spec fn is_allowed(millionths: Int, request: Request) -> Bool {
+  if request.max_area is some(most) { millionths <= most.units * 1000 } else { true }
 }
 
 // What was found at one rotation. `served` has the buildable cells that a footpath gets near.
@@ -149,6 +155,8 @@ type Podium {
   claim every plot in @added {
     cells_in(plot.rect) <= most_cells(@plots) and plot.cells_without_path <= @cells_without_path
   }
+  claim @cells_without_path == 0
+    or any plot in @added { plot.cells_without_path == @cells_without_path }
 
 fn Podium.add(edit self, take plot: Plot) {
   claim @count == old @count and identical(@added, old @added + [plot])
@@ -194,6 +202,11 @@ pub fn best(request: Request, count: Int, confirms: Bool = true) -> Findings {
     }
   }
 
+  // The report's "There's room for" line offers no more than is allowed.
+  claim if succeeds {
+    is_allowed(result.cells_without_path * request.cell.units * request.cell.units, request)
+  }
+
   // "Confirmed" means at every rotation.
   claim if succeeds { result.is_confirmed == confirms }
   claim if succeeds and result.is_confirmed {
@@ -234,8 +247,13 @@ fn rank_rotations(request: Request, frames: [Frame], count: Int, confirms: Bool)
   bounds = screen.bounds(request.yard, frames[searched..], request.limits, known, count)
   ranks = List.filled_by(bounds.size, i => Rank { cells: bounds[i], order: searched + i })
   spec in_order = ranks
+  prove leaders.added.size > 0 and leaders.is_sound(request) by {
+    prove leaders.has_searched(0, frames)
+  }
+
   podium =
     search_promising(leaders, request, frames, ranks.sorted_by(rank => -rank.cells), confirms)
+  prove podium.plots.size > 0 and podium.is_sound(request)
   prove every i in 0..frames.size {
     is_unbeaten(most_cells(podium.plots), podium.cells_without_path, request, frames[i])
   } by {
@@ -406,6 +424,7 @@ fn confirm(swept: Int, cells: Grid, limits: Limits, frame: Frame) {
 fn site_at(rect: Rect, request: Request, frame: Frame, reach: Reach) -> Site {
   require request.limits.shortest <= rect.width <= request.limits.longest
   require request.limits.shortest <= rect.height <= request.limits.longest
+  require if request.limits.max_area is some(most) { rect.area() <= most }
   claim if succeeds { result.rect == rect and result.keeps_rules(request, frame) }
 
   if not inspection.has_room(request.yard, frame, rect) {

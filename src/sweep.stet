@@ -3,7 +3,7 @@
 // The sweep goes up the rows. At each one that it stops at, it looks back to see how wide a
 // rectangle of each height can be if it ends there. That also says how many more rows it would take
 // for any of them to beat the best so far, so the sweep skips that many.
-import ./grid { Grid, Limits, Rect, Run, has_cell, has_stretch, is_in_order }
+import ./grid { Draft, Grid, Limits, Rect, Run, has_cell, has_stretch, is_in_order }
 
 part smaller, proofs/sweep
 
@@ -19,12 +19,28 @@ pub fn largest(ground: Grid, limits: Limits) -> Rect? {
     if other.fits(ground, limits) { matches(result, other) }
   }
 
+  // If the largest by its sides is too large, none of the others that fit is preferred.
+  claim if largest_by_sides(ground, limits.without_max_area()) returns some(free)
+      and not free.is_within(limits)
+      and result is some(chosen) {
+    every other: Rect {
+      if other.fits(ground, limits) { is_preferred(chosen, other) }
+    }
+  }
+
   rect = try largest_by_sides(ground, limits.without_max_area())
   if limits.max_area is some(most) and rect.area() > most {
     return best_allowed(ground, limits, most)
   }
 
   rect
+}
+
+// A `max_area` that the largest rectangle is already within changes nothing.
+pub proof fn keeps_what_is_allowed(ground: Grid, limits: Limits) {
+  claim if largest(ground, limits.without_max_area()) is some(free) and free.is_within(limits) {
+    largest(ground, limits) == free
+  }
 }
 
 // Of several that are as large, it's the one that ends first, as `largest_in_row` chooses.

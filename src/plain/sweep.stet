@@ -26,26 +26,86 @@ pub fn largest(ground: Grid, limits: Limits) -> Rect? {
 
 // Tries every size that's allowed, in the order of choice, in every place.
 fn smaller(ground: Grid, limits: Limits, max_area: Size) -> Rect? {
-  var sizes = List<Rect>()
-  for height in limits.shortest..min(limits.longest, ground.rows.size) + 1 {
-    for width in limits.shortest..min(limits.longest, ground.columns) + 1 {
-      if width * height <= max_area { sizes.push(Rect { x: 0, y: 0, width, height }) }
-    }
+  proved require limits.max_area == max_area
+  claim if result is some(rect) { ground.holds(rect) and rect.is_within(limits) }
+  claim every other: Rect {
+    if ground.holds(other) and other.is_within(limits) { matches(result, other) }
   }
 
-  for size in sizes.sorted_by(
-    size => (-size.area(), (size.width - size.height).abs(), -size.width)
-  ) {
+  sizes = allowed_sizes(ground, limits, max_area)
+    .sorted_by(size => (-size.area(), (size.width - size.height).abs(), -size.width))
+  prove every size in sizes { size.is_within(limits) }
+  prove every j in 0..sizes.size {
+    every i in 0..j { matches(sizes[i], sizes[j]) }
+  }
+
+  for at, size in sizes {
+    invariant every other: Rect {
+      if ground.holds(other) and other.is_within(limits) {
+        any i in at..sizes.size { is_as_sized(sizes[i], other) }
+      }
+    }
+
     if first_place(ground, size) is some(rect) { return rect }
   }
 
   none
 }
 
+// Each is a rectangle at the grid's corner.
+fn allowed_sizes(ground: Grid, limits: Limits, max_area: Size) -> List<Rect> {
+  proved require limits.max_area == max_area
+  claim every size in result { size.is_within(limits) }
+  claim every other: Rect {
+    if ground.holds(other) and other.is_within(limits) { has_size(result, other) }
+  }
+
+  proof rects_are_inside(ground)
+  var sizes = List<Rect>()
+  for height in limits.shortest..min(limits.longest, ground.rows.size) + 1 {
+    invariant every size in sizes { size.is_within(limits) }
+    invariant every other: Rect {
+      if ground.holds(other) and other.is_within(limits) and other.height < height {
+        has_size(sizes, other)
+      }
+    }
+
+    for width in limits.shortest..min(limits.longest, ground.columns) + 1 {
+      invariant every size in sizes { size.is_within(limits) }
+      invariant every other: Rect {
+        if ground.holds(other)
+            and other.is_within(limits)
+            and (other.height < height or (other.height == height and other.width < width)) {
+          has_size(sizes, other)
+        }
+      }
+
+      if width * height <= max_area { sizes.push(Rect { x: 0, y: 0, width, height }) }
+    }
+  }
+
+  sizes
+}
+
 // The lowest, and then the leftmost.
 fn first_place(ground: Grid, size: Rect) -> Rect? {
+  proved require size.width > 0, size.height > 0
+  claim if result is some(rect) { ground.holds(rect) and is_as_sized(size, rect) }
+  claim every other: Rect {
+    if ground.holds(other) and is_as_sized(size, other) { result is not none }
+  }
+
+  proof rects_are_inside(ground)
   for y in 0..ground.rows.size {
+    invariant every other: Rect {
+      if ground.holds(other) and is_as_sized(size, other) { other.y >= y }
+    }
+
     for x in 0..ground.columns {
+      invariant every other: Rect {
+        if ground.holds(other) and is_as_sized(size, other) and other.y == y { other.x >= x }
+      }
+
       rect = Rect { ..size, x, y }
       if is_all_marked(ground, rect) { return rect }
     }
@@ -55,6 +115,8 @@ fn first_place(ground: Grid, size: Rect) -> Rect? {
 }
 
 fn is_all_marked(ground: Grid, rect: Rect) -> Bool {
+  claim result == ground.holds(rect)
+
   every x in rect.x..rect.x + rect.width {
     every y in rect.y..rect.y + rect.height { ground.is_marked(x, y) }
   }

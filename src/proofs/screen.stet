@@ -94,6 +94,7 @@ proof fn bounds_the_whole(
 
 proof fn is_ceiling(cells: Int, limits: Limits) {
   require cells == min(limits.longest, frame.max_cells) * min(limits.longest, frame.max_cells)
+    or limits.max_area == cells
   claim every ground: Grid {
     if ground.columns <= frame.max_cells and ground.rows() <= frame.max_cells {
       is_bound(cells, ground, limits)

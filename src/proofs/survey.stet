@@ -16,6 +16,7 @@ spec fn Plot.is_confirmed(self, limits: Limits) -> Bool {
 spec fn Plot.keeps_rules(self, request: Request) -> Bool {
   is_bound(cells_in(@rect), @served, request.limits)
     and is_bound(@cells_without_path, @buildable, request.limits)
+    and request.limits.allows(@cells_without_path)
     and is_served_bound(cells_in(@rect), @buildable, request, @frame)
     and if @rect is some(rect) { rect.fits(@buildable, request.limits) } else { true }
 }

@@ -253,3 +253,46 @@ proof fn rivals_in_sample(sample: Grid, pitch: Int, least: Int, wanted: Int, lim
     }
   }
 }
+
+// Whether no height below `end` has a better size than this one, which is none if none has any.
+spec fn is_best_height(best: Int?, widths: [Int], shortest: Int, end: Int) -> Bool {
+  (if best is some(it) {
+    1 <= shortest <= it <= widths.size and widths[it - 1] >= shortest
+  } else {
+    true
+  })
+    and every other in max(shortest, 1)..min(end, widths.size + 1) {
+      if widths[other - 1] >= shortest {
+        best is some(it) and is_better_size(widths[it - 1], it, widths[other - 1], other)
+      }
+    }
+}
+
+spec fn has_floor(floors: Grid, x: Int, y: Int, width: Int) -> Bool {
+  has_stretch(floors.runs_in(y), x, x + width)
+}
+
+// Whether row y of `floors` has just the stretches, of `least` columns or more, that the ground's
+// rows from y up to y + height share.
+spec fn are_floors(floors: Grid, ground: Grid, height: Int, least: Int) -> Bool {
+  every y: Int {
+    every from: Int {
+      every to: Int {
+        if to - from >= least {
+          has_stretch(floors.runs_in(y), from, to) == ground.has_block(from, to, y, y + height)
+        }
+      }
+    }
+  }
+}
+
+spec fn are_shared(common: [Run], first: [Run], second: [Run], least: Int) -> Bool {
+  every from: Int {
+    every to: Int {
+      if to - from >= least {
+        has_stretch(common, from, to)
+          == (has_stretch(first, from, to) and has_stretch(second, from, to))
+      }
+    }
+  }
+}

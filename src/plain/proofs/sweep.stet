@@ -43,3 +43,25 @@ spec fn lowest(heights: [Size], from: Int, to: Int) -> Int {
 spec fn lowest_of(rect: Rect, heights: [Size]) -> Int {
   lowest(heights, rect.x, rect.x + rect.width)
 }
+
+spec fn is_as_sized(size: Rect, rect: Rect) -> Bool {
+  size.width == rect.width and size.height == rect.height
+}
+
+spec fn has_size(sizes: [Rect], rect: Rect) -> Bool {
+  any size in sizes { is_as_sized(size, rect) }
+}
+
+proof fn rects_are_inside(ground: Grid) {
+  claim every rect: Rect {
+    if ground.holds(rect) and rect.width > 0 and rect.height > 0 {
+      0 <= rect.x
+        and rect.x + rect.width <= ground.columns
+        and 0 <= rect.y
+        and rect.y + rect.height <= ground.rows.size
+    }
+  } by {
+    prove ground.marks(rect.x, rect.y)
+    prove ground.marks(rect.x + rect.width - 1, rect.y + rect.height - 1)
+  }
+}
