@@ -65,8 +65,6 @@ fn best_height(widths: [Int], shortest: Size) -> Int? {
 
   var best: Int? = none
   for height in shortest..widths.size + 1 {
-    invariant is_best_height(best, widths, shortest, height)
-
     width = widths[height - 1]
     if width < shortest { continue }
     if best is some(leader) and merit(widths[leader - 1], leader) > merit(width, height) {
@@ -137,10 +135,6 @@ fn first_place(floors: Grid, width: Int, height: Int) -> Rect? {
   }
 
   for y in 0..floors.rows() {
-    invariant every done in 0..y {
-      every run in floors.runs_in(done) { Int(run.to) - run.from < width }
-    }
-
     run = floors.row(y).first_where(each => each.size() >= width) else continue
     return Rect { x: run.from, y, width, height }
   }

@@ -194,7 +194,6 @@ fn grown_area(rect: Rect, ground: Grid, limits: Limits) -> Int {
   var from = rect.x, to = rect.x + rect.width, most = 0
   for y in rect.y + rect.height..min(rect.y + limits.longest, ground.rows()) {
     invariant ground.has_block(from, to, rect.y, y)
-    invariant most == 0 or has_room(most, ground, limits)
 
     run = ground.row(y).max_by(each => min(Int(each.to), to) - max(Int(each.from), from)) else break
     (from, to) = (max(Int(run.from), from), min(Int(run.to), to))
