@@ -88,35 +88,44 @@ it tries, so it's slow if the cottage can be many thousands of cells wide.
 
 The proofs are about runs that finish. None says that the program can't panic, or that it ends.
 
-**Proved of the program:**
-- The yard gets each clearance, and each tree's place and radius, just as they were decoded from the
-  JSON. A tree's own clearance replaces the general one, even if it's smaller.
-- So it gets every feature, in order, with its name, its points, its clearance and whether it's
-  walkable. It has a line to stay behind just if `behind_house` is given. Where that line runs is
-  only tested.
-- A site covers only cells that the C module marked as buildable, and both of its sides are within
-  the owner's limits, in her own unit.
+Here, a cottage is *allowed* if it's within `sides` and any `max_area`. A cell is *buildable* if the
+C module marked it, and *walkable* if a path has room there. An *entrance* is a walkable cell that's
+one clear step from the street.
+
+**Proved of the sites:**
+- A site covers only buildable cells, and both of its sides are within the owner's limits.
 - No site is larger than the file's `max_area`, and nor is the area in the "There's room for" line.
-  Counting it in cells rules out no area that it allows. Below, the limits include it.
-- On any grid, a `max_area` that the sweep's rectangle was within leaves it the same. Otherwise the
-  sweep takes the largest that's allowed, then the squarest, the widest, the lowest and the leftmost.
-- The first site is the best of all the rotations, even those that `--no-confirm` skips: at none of
-  them is there a larger rectangle within the limits, on buildable cells that weren't set aside. If
-  there's any such rectangle, a site is found. The other sites follow from large to small.
-- No rectangle within the limits on any of the buildable cells is larger than both the first site
-  and the area in the report's "There's room for" line.
-- The cells that are reached are exactly those with a walk from an entrance, by neighboring walkable
-  cells. The route from one is such a walk.
-- The buildable cells that are set aside are exactly those with no reached cell within half the
-  shortest side, across and up. Every site has a reached cell in it.
-- Taking buildable or reached cells away never makes room for a cottage that had none. That adding
-  a feature only takes cells away is tested.
+  Exactly `max_area` is allowed.
+- The first site is the largest allowed cottage at any of the rotations, even those that
+  `--no-confirm` skips, on the buildable cells that weren't set aside. If there's any such cottage, a
+  site is found. The other sites follow from large to small.
+- Even on the cells that were set aside, no allowed cottage is larger than both the first site and
+  the "There's room for" area. That there really is that much room is checked by the old search, and
+  with `--no-confirm` it's only tested.
+- At each rotation, the sweep chooses the cottage that it would without `max_area`, if that's allowed.
+  Otherwise it chooses the largest that's allowed, and settles a tie in the order given above. That
+  its choice is the site that's shown is only tested. So it's also only tested that a `max_area`
+  which the first site was within changes none of the sites or their paths.
+- A search only counts as confirmed if the old search found the same area at every rotation, both on
+  the cells that weren't set aside and on all of the buildable ones.
+
+**Proved of where a path can go:**
+- A cell is reached if, and only if, a walk by neighboring walkable cells leads to it from an
+  entrance. The route that's found to it is such a walk.
+- The buildable cells that are set aside are exactly those with no reached cell within half of
+  `sides.min`, across and up. Every site has a reached cell in it.
+- Taking buildable or reached cells away never makes room for a cottage that had none. That a new
+  feature does nothing but take cells away is only tested.
+
+**Proved of the files:**
+- The search is given `max_area`, each clearance, and each tree's place and radius, just as they were
+  decoded from the JSON. A tree's own clearance replaces the general one, even if it's smaller.
+- It's given every feature, in order, with its name, its points, its clearance and whether it's
+  walkable. It's given a line to stay behind if, and only if, the file has `behind_house`.
 - The report and the drawing are only made from a search that finished, so there's neither after a
   disagreement or a failed check.
-- A search only counts as confirmed if the old search agreed at every rotation, both on the cells
-  that weren't set aside and on all of the buildable ones.
-- No ordinary file is written unless it was read and found to be empty or to begin with `<svg`, or
-  it was named as standard output or error.
+- No ordinary file is replaced unless it was read and found to be empty or to begin with `<svg`,
+  whoever drew it. One that's named as standard output or error is written without being read.
 
 **Where those proofs stop:**
 - Nothing is proved of the C module. What's said above of its cells holds if it marks a row the same
@@ -124,11 +133,12 @@ The proofs are about runs that finish. None says that the program can't panic, o
 - Which cells are walkable, and which are entrances, is floating-point geometry, and only tested. A
   slip there could set good ground aside with every proof still true. The old search wouldn't
   disagree, and the only sign would be the "There's room for" line.
-- A site's sides are proved as counts of the owner's cells. That its grid is at one of her rotations,
-  and lies on the plan with cells of that size, is only tested.
-- Apart from the clearances, the trees, the features and `max_area`, they begin with the yard as it
-  was read. They end with the values that the report and the drawing are given. They take
-  `cores.map` and `cores.fold` to give a plain loop's results.
+- A site's sides and area are proved as counts of the owner's cells. That its grid is at one of her
+  rotations, and lies on the plan with cells of that size, is only tested.
+- Reading the rest of the file is only tested: the unit, the lot, the street, the house, `sides`,
+  `path_width`, `cell`, `rotations`, and where the line for `behind_house` runs.
+- The proofs end with the values that the report and the drawing are given, and not with what's
+  printed or drawn. They assume that work on several cores gives the same results as on one.
 - The drawing's file is looked at just before it's drawn. What another program puts there between
   that and the save would still be replaced.
 
@@ -146,16 +156,13 @@ both on the cells that weren't set aside and on all of the buildable ones.
 **Only tested:**
 - That a good yard gets its answer, and doesn't fail one of those checks.
 - Which rotations come second and later, who wins any other tie, and that a route is a shortest one.
-- That the sweep's choice is the site that's shown, and so that a `max_area` which the first site
-  was within changes none of the sites or their paths.
 - That a path is found through any gap that's two cells wider than it, or two and a half if the
   path is narrower than a cell.
 - That the marked cells, and so the "There's room for" area, cover no part of a house or a
   feature, however thin, and no ground in front of the line.
 - That adding a feature never gets a larger cottage, and a walkable one never changes where a path
   can get to.
-- The C module, reading the file, and the wording and numbers of the report and the drawing. That
-  includes the distances.
+- The wording and numbers of the report and the drawing, including the distances.
 
 On generated lots, the whole answer is compared with the plain versions' and the area with the old
 search's, and the printed corners, path and distances are read back and measured.
