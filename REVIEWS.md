@@ -51,3 +51,57 @@ These follow the rules as they're written, but could hurt a user. "The plain yar
    turns to "buildable, but no path". No site was put there.
 7. **Two inputs that no real yard has are slow.** A lot with 75,000 corners took 16 s. One of
    8,000,000 by 3 cells was still running after a minute, as NOTES.md allows.
+
+## 2027-01-07, a second look (ac84bd7)
+
+**No bug found.**
+
+### What I tried
+
+I looked where the review above didn't, again on the built program.
+
+- 20,000 yards against a cell-by-cell model of my own that also finds paths and sets ground aside.
+  They had flag, notched and waisted lots, several streets, courtyards and gates, and in 3,400 the
+  want of a path cost some area. I compared each site's area and rank, the "There's room for" figure
+  and the choice among smaller cottages. Twelve differed, each over a passage with less than the
+  promised margin or an exact fit, and all agreed once the lot's corners were moved by a millimetre.
+- 40,000 yards full of things that touch, or miss by a billionth to a ten-thousandth of a metre, up
+  to 99,000,000 from the origin. None panicked or failed a final check.
+- 10,000 gates on or beside the street line, with exactly the promised margin. All got a path at
+  each of six rotations.
+- 8,000 drawings, with names in several scripts, parsed and measured. The cottage, the path, the
+  house, the trees, the features and the scale bar matched the yard and the report. I didn't see one
+  rendered.
+- About 60 odd values and shapes, mostly in fields other than `max_area`, a byte-order mark and UTF-16.
+- The program run through a link, without main.foreign, with closed streams, and on one, two and
+  four cores. A drawing named by a hard link, a descriptor or a roundabout path.
+- 35,000 trees, 14,400 features, a pond with 10,000 corners, and 900 sites drawn. None took over 0.5 s.
+
+### For the owner to decide
+
+These too follow the rules as they're written. The numbers go on from the list above, and the plain
+yard is the same.
+
+8. **`behind_house` can leave the cottage in the front yard if the street bends.** Give the plain yard
+   the lot `[[0, 2], [2, 0], [28, 0], [30, 2], [30, 30], [0, 30]]`, `"street": [1, 2, 3]`, a house from
+   (3, 14) to (11, 20) and `"behind_house": "front"`. The cottage begins at y = 8, which is 6 m nearer
+   the street than the house, since depth is square to the short cut corner. With `[2, 1, 3]` it
+   begins at y = 14. Only the drawing shows the slanting line.
+9. **An easement that's entered as a closed `line` gets the cottage inside it.** In the plain yard,
+   `[[1, 8], [11, 8], [11, 28], [1, 28], [1, 8]]` is refused as an `outline`, for its repeated corner.
+   As a walkable `line` with no clearance it's taken without a word, and the site is 9 × 19 m within it.
+10. **A path may begin behind a solid wall that's just off the lot.** In the plain yard, a `line` from
+    (-5, -0.4) to (17, -0.4) leaves no path. At y = -0.6 it's over half the path's width away, and the
+    path begins at (6.25, 0) as if there were no wall between that and the road.
+11. **A long drive can use up the default rotations.** Give the plain yard no `cell` or `rotations`,
+    and the lot `[[0, 0], [4, 0], [4, 26], [30, 26], [41.9, 27.5], [39.9, 43.4], [28, 41.9],
+    [29.5, 30], [0, 30]]`. Its four longest sides are the drive's. Site 1 is 111.8 m², though 137.61 m²
+    fits at 7.17°, square to the yard itself.
+12. **"No cottage fits" may only mean that a clearance falls between cells.** The plain yard with no
+    `cell`, a boundary clearance of 1.25 and a `sides.min` of 9.5 gets that, with no hint. With cells
+    of 0.05 m it gets 9.5 × 20 m.
+13. **`cottage yard.json out.svg > out.svg` loses the report,** and exits with 0.
+14. **A refusal counts trees from 0, but features and sides from 1.** A bad second tree is
+    `"trees[1].radius"`, and a bad first feature is `feature 1`.
+15. **A maze that no real yard has is slow.** With 110 fences of 198 points each, which made the path
+    21 km long, a run took two minutes. With straight fences it took 11 s.
