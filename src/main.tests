@@ -101,6 +101,22 @@ test "a second yard or a surveyor's plan isn't drawn over" with scenarios {
   })
 }
 
+// A lot of 12 by 30 m, with room for 10 by 23.
+const plain_yard = """
+  \{"unit": "m", "lot": [[0, 0], [12, 0], [12, 30], [0, 30]], "street": [1],
+   "clearances": \{"street": 6, "boundary": 1, "house": 2, "tree": 1},
+   "sides": \{"min": 3, "max": 20}, "path_width": 1, "cell": 0.5, "rotations": [0]}
+  """
+
+test "an SVG without the program's mark isn't drawn over" with scenarios {
+  theirs = each("<svg>my own survey</svg>\n", "<svg xmlns=\"http://www.w3.org/2000/svg\"></svg>\n")
+  scenarios.run(main, autostart: false, files: [("yard.json", plain_yard)], () => {
+    write_file("survey.svg", theirs)
+    expect run_command("yard.json survey.svg") == not_a_drawing
+    expect read_file("survey.svg") == theirs
+  })
+}
+
 test "an empty file or an earlier drawing is replaced, whatever its name" with scenarios {
   scenarios.run(main, autostart: false, files: [("a.json", first_version)], () => {
     write_file("sites.old", each("", "<svg xmlns=\"http://www.w3.org/2000/svg\"></svg>\n"))
