@@ -24,7 +24,7 @@ claim before drawing.svg(wanted, surveys) {
   }
 }
 
-// No ordinary file is written unless it was found to be empty, or to begin as a drawing does.
+// No ordinary file is written unless it was found to be empty, or to begin with the program's mark.
 claim never uses files except [files.read, io.save_or_print]
 
 claim before io.save_or_print(out, _) {
@@ -33,7 +33,7 @@ claim before io.save_or_print(out, _) {
       or (any io.stat(asked) returned found { asked == path and found?.kind != :file })
       or every contents: List<u8> {
         if io.holds(path.display(), contents) {
-          contents.is_empty() or contents.starts_with("<svg")
+          contents.is_empty() or contents.starts_with(`<svg data-drawn-by="cottage"`)
         }
       }
   }

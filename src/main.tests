@@ -75,6 +75,8 @@ const town_site = """
     footpath: 77.6 ft, by (3.25, 0) (3.25, 65.25) (10.86, 75)
   """
 
+const own_mark = `<svg data-drawn-by="cottage"`
+
 const not_a_drawing = CommandResult {
   exit_code: 2,
   stderr: "cottage: the drawing would overwrite a file that isn't one of its drawings\n",
@@ -128,21 +130,33 @@ test "an empty file or an earlier drawing is replaced, whatever its name" with s
   })
 }
 
-type Piece = whole | cut_short | capitals | space | mark | declaration | bytes(List<u8>)
+type Piece =
+  | whole
+  | cut_short(u8)
+  | misspelled(u8)
+  | any_svg
+  | capitals
+  | space
+  | byte_order_mark
+  | declaration
+  | bytes(List<u8>)
 
 fn Piece.contents(self) -> List<u8> {
   match self {
-    :whole => concat(["<svg"])
-    :cut_short => concat(["<sv"])
-    :capitals => concat(["<SVG"])
+    :whole => concat([own_mark])
+    :cut_short(size) => concat([own_mark[..size % own_mark.size]])
+    :misspelled(at) =>
+      concat([own_mark[..at % own_mark.size], "'", own_mark[at % own_mark.size + 1..]])
+    :any_svg => concat(["<svg"])
+    :capitals => concat([own_mark.upper_ascii()])
     :space => concat([" "])
-    :mark => [0xef, 0xbb, 0xbf]
+    :byte_order_mark => [0xef, 0xbb, 0xbf]
     :declaration => concat(["<?xml?>"])
     :bytes(others) => others
   }
 }
 
-test "a file is replaced just if it's empty or begins as a drawing does" (pieces: List<Piece>)
+test "a file is replaced just if it's empty or begins with the mark" (pieces: List<Piece>)
     with scenarios {
   contents = pieces.flat_map(piece => piece.contents())
   with_yard(roomy, () => {
@@ -155,8 +169,9 @@ test "a file is replaced just if it's empty or begins as a drawing does" (pieces
     })
 
     outcome = run_command("yard {name}")
-    if contents.is_empty() or contents.starts_with("<svg") {
+    if contents.is_empty() or contents.starts_with(own_mark) {
       expect outcome.exit_code == 0 and scenarios.holds(read_file(target), ">Site 1: 9 × 8 m")
+      expect read_file(target) is some(picture) and picture.starts_with(own_mark)
     } else {
       expect outcome == not_a_drawing and scenarios.read_file_bytes(target) == contents
     }
