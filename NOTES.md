@@ -14,8 +14,8 @@ None.
    near: its area in cells is the old search's best there.
 5. If the two searches disagree, or a site fails its final check, I'm told so, and no site is
    proposed.
-6. The program never replaces a file of mine that has anything in it, unless it begins as a drawing
-   does.
+6. The program never replaces a file of mine that has anything in it, unless it begins with the
+   program's own mark.
 7. Neither a site nor the "There's room for" figure ever covers a house or a feature, however thin.
 8. "Confirmed" means that the old search agreed at every rotation that the report counts.
 9. My cottage keeps clear of every feature by as much as I was told, and stands as far back as I

@@ -21,9 +21,12 @@ from the street, the rest of the boundary, the house, the nearest bark and each 
 The drawing shows each feature with its name, and the line that `behind_house` sets. A walkable
 feature is brown with a dashed edge, and any other is blue.
 
-The drawing only replaces an ordinary file, or one that a link leads to, if that's empty or begins
-with `<svg`, whatever its name. Any other is left as it was, with no report, and the exit code is 2,
-or 3 if it can't be read. Pipes, terminals, /dev/null and /dev/stdout are written and never read.
+Every drawing begins with the program's own mark, which is exactly `<svg data-drawn-by="cottage"`.
+A drawing only replaces an ordinary file, or one that a link leads to, if that's empty or begins
+with that mark, whatever its name. Any other is left as it was, with no report, and the exit code is
+2, or 3 if it can't be read. That includes a drawing from a version that didn't write the mark, so
+delete it or choose another name. Pipes, terminals, /dev/null and /dev/stdout are written and never
+read.
 
 It exits with 0 if it found a site, 1 if none fits, 2 for bad input, 3 if the drawing or the report
 couldn't be written, and 4 if the two searches disagree or a site fails its final check. If the
@@ -124,8 +127,8 @@ one clear step from the street.
   walkable. It's given a line to stay behind if, and only if, the file has `behind_house`.
 - The report and the drawing are only made from a search that finished, so there's neither after a
   disagreement or a failed check.
-- No ordinary file is replaced unless it was read and found to be empty or to begin with `<svg`,
-  whoever drew it. One that's named as standard output or error is written without being read.
+- No ordinary file is replaced unless it was read and found to be empty or to begin with the
+  program's mark. One that's named as standard output or error is written without being read.
 
 **Where those proofs stop:**
 - Nothing is proved of the C module. What's said above of its cells holds if it marks a row the same

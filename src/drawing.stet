@@ -10,6 +10,9 @@ import ./request { Request, digits, float }
 import ./survey { Site, Survey }
 import ./yard { BuildingLine, Feature, Yard }
 
+// Every drawing begins with this, so that it can be told from anybody else's SVG.
+pub const own_mark = `<svg data-drawn-by="cottage"`
+
 // These are in pixels.
 const panel_width = 480
 const tallest_plan = 620
@@ -95,7 +98,7 @@ pub fn svg<E>(request: Request, surveys: [Survey], add: fn([u8]) fails E) {
   marks = marks_in(request.yard)
   height = bottom + footer_height + if marks.is_empty() { 0 } else { key_height }
   add(xml("""
-    <svg xmlns="http://www.w3.org/2000/svg" width="{width}" height="{height}" viewBox="0 0 {width} {height}" font-family="sans-serif" font-size="12">
+    <svg data-drawn-by="cottage" xmlns="http://www.w3.org/2000/svg" width="{width}" height="{height}" viewBox="0 0 {width} {height}" font-family="sans-serif" font-size="12">
     <rect width="{width}" height="{height}" fill="white"/>
 
     """))

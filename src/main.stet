@@ -110,7 +110,9 @@ fn may_draw_over(path: Path) -> Bool {
 
   file = io.open(path)
   is_empty = file.read_exact(0, 1) is none
-  is_empty or (file.read_exact(0, 4) is some(start) and start == "<svg".bytes)
+  is_empty
+    or (file.read_exact(0, drawing.own_mark.size) is some(start)
+      and start == drawing.own_mark.bytes)
 }
 
 fn leads_to_stream(path: Path) -> Bool {

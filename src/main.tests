@@ -121,7 +121,7 @@ test "an SVG without the program's mark isn't drawn over" with scenarios {
 
 test "an empty file or an earlier drawing is replaced, whatever its name" with scenarios {
   scenarios.run(main, autostart: false, files: [("a.json", first_version)], () => {
-    write_file("sites.old", each("", "<svg xmlns=\"http://www.w3.org/2000/svg\"></svg>\n"))
+    write_file("sites.old", each("", "{own_mark} xmlns=\"http://www.w3.org/2000/svg\"></svg>\n"))
     for _ in 0..2 {
       expect run_command("a.json sites.old")
         == CommandResult { stdout: "{town_site}\nConfirmed by the old search at 1 rotation.\n" }
@@ -180,7 +180,7 @@ test "a file is replaced just if it's empty or begins with the mark" (pieces: Li
 
 test "a file that can't be read isn't drawn over" with scenarios {
   with_yard(roomy, () => {
-    contents = each("", "<svg/>", "my notes")
+    contents = each("", "<svg/>", "{own_mark}/>", "my notes")
     write_file("locked", contents)
     main_host().run_function(() => file_details.chmod("locked", 0o200))
     expect run_command("yard locked") == CommandResult {

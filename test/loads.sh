@@ -1,6 +1,6 @@
 #!/bin/sh
 # Runs the built program on the lots that it's tuned for. Each checksum is of the report and the
-# drawing that the program made before it was tuned.
+# drawing that the program made before it was tuned, when a drawing had no mark.
 set -eu
 
 expect_checksum() {
@@ -8,7 +8,7 @@ expect_checksum() {
   yard=$(dirname "$0")/../examples/$2
   shift 2
   "$PROGRAM" "$yard" sites.svg "$@" > out
-  actual=$(cat out sites.svg | cksum)
+  actual=$(sed '1s/^<svg data-drawn-by="cottage"/<svg/' sites.svg | cat out - | cksum)
   [ "$actual" = "$expected" ] || { echo "$yard: expected $expected, but got $actual"; cat out; exit 1; }
 }
 
