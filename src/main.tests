@@ -674,3 +674,35 @@ test "no cottage fits in a max_area that's below the shortest side squared" with
     stdout: "No cottage fits.\n{confirmed_once}",
   })
 }
+
+test "a long drive doesn't use up the usual rotations" with scenarios {
+  flag_lot = """
+    \{"unit": "m", "street": [1], "sides": \{"min": 3, "max": 20}, "path_width": 1,
+     "lot": [[0, 0], [4, 0], [4, 26], [30, 26], [41.9, 27.5], [39.9, 43.4], [28, 41.9], [29.5, 30],
+       [0, 30]],
+     "clearances": \{"street": 6, "boundary": 1, "house": 2, "tree": 1}}
+    """
+  expect_run(flag_lot, "-n 1", CommandResult {
+    stdout: """
+      Site 1: 9.9 × 13.9 m = 137.61 m² (13,761 cells), turned 7.169°
+        corners: (30.95, 27.176) (40.773, 28.411) (39.038, 42.203) (29.216, 40.967)
+        footpath: 56.6 m, by (0.594, 0) (0.594, 26.129) (29.702, 29.488) (30.554, 30.326)
+      Confirmed by the old search at 8 rotations.
+
+      """,
+  })
+}
+
+const five_sided_lot: Str = embed "../examples/corner.json"
+
+test "a lot's fifth side gets a rotation if a longer one needs none" with scenarios {
+  expect_run(five_sided_lot, "-n 1", CommandResult {
+    stdout: """
+      Site 1: 9.1 × 12 m = 109.2 m² (10,920 cells), turned 30°
+        corners: (11.187, 19.623) (19.068, 24.173) (13.068, 34.565) (5.187, 30.015)
+        footpath: 21.8 m, by (16.701, 0) (16.701, 13.973) (14.134, 21.324)
+      Confirmed by the old search at 10 rotations.
+
+      """,
+  })
+}
