@@ -706,3 +706,13 @@ test "a lot's fifth side gets a rotation if a longer one needs none" with scenar
       """,
   })
 }
+
+// At 53.13°, which is square to the short second side, the grid would have over 25,000,000 cells.
+test "a lot isn't refused for the grid that a shorter side's rotation would need" with scenarios {
+  strip = `"lot": [[0, 0], [700, 92], [703, 96], [703, 102], [0, 6]], "sides": {"min": 3, "max": 3}`
+  with_yard(strip, () => {
+    expect run_command("yard").stdout.ends_with("Confirmed by the old search at 8 rotations.\n")
+    write_file("yard", yard_file(strip + `, "rotations": [53.13]`))
+    expect run_command("yard").exit_code == 2
+  })
+}
