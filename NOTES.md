@@ -2,7 +2,14 @@
 
 ## Open questions about the spec
 
-None.
+The rule for the default rotations clashes with rule 14 in two rare cases, and there rule 14 wins.
+Is that what the owner wants?
+
+- Where sides tie for a place among the lot's four longest, one on the street was tried before an
+  earlier one that isn't, and so was one that's longer only by rounding. It still gets its rotation,
+  which counts toward the four, so the earlier side may get none.
+- If a side that isn't among the four longest would need a grid of over 25,000,000 cells, its rotation
+  is left out, so that the lot isn't refused. No other takes its place.
 
 ## Rules that must always hold
 
@@ -24,6 +31,7 @@ None.
 11. Adding a feature never gets me a larger cottage.
 12. No site that I'm shown is larger than my `max_area`, and nor is the "There's room for" figure.
 13. A `max_area` that my first site was already within changes none of my sites.
+14. Every rotation that was tried by default is still tried, so my first site never gets smaller.
 
 ## Other rules that a user would notice
 
@@ -53,7 +61,7 @@ None.
 - `max_area` rounds down to whole cells. One that's too small for any cottage isn't refused, and
   gets "No cottage fits."
 - The report rounds corners and bends to three decimal places, after the site has been checked.
-- A side of the lot that's within 0.01° of a default rotation doesn't get one of its own.
+- For the default rotations, two sides are equal if they differ by less than a millionth of a unit.
 - Listed rotations that are a quarter turn apart are each searched, and may show the same site.
 - Of two sites with the same area, the one at the earlier rotation comes first, even if the other is
   squarer. The order among cottages that `max_area` made smaller only applies within a rotation.

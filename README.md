@@ -11,7 +11,7 @@ Build it with `stet build`, which needs a C compiler. Keep tmp/main.foreign besi
     Site 1: 9.1 × 12 m = 109.2 m² (10,920 cells), turned 30°
       corners: (11.187, 19.623) (19.068, 24.173) (13.068, 34.565) (5.187, 30.015)
       footpath: 21.8 m, by (16.701, 0) (16.701, 13.973) (14.134, 21.324)
-    Confirmed by the old search at 9 rotations.
+    Confirmed by the old search at 10 rotations.
 
 The second file is optional, and gets a drawing of the sites. `-n` says how many to show, 3 by
 default, each at a different rotation. `--no-confirm` skips the old search, and with it any rotation
@@ -51,7 +51,12 @@ A file of over 10,000,000 bytes is refused, and the rest of it isn't read.
 | `max_area` | Optional. The largest floor area that's allowed, in the unit squared, with at most three decimal places |
 | `path_width` | How wide the footpath has to be |
 | `cell` | Optional. The side of a grid cell, 0.1 m or 0.5 ft by default |
-| `rotations` | Optional, in degrees counterclockwise. By default, every 15° and along the lot's four longest sides |
+| `rotations` | Optional, in degrees counterclockwise. By default, every 15° and up to four more, as below |
+
+The four more rotations are square to the lot's sides, which are taken from longest to shortest, and
+the earlier of two equal ones first. A side that's within 0.01° of being square to a rotation that's
+already chosen doesn't count toward the four. They're all tried in rising order. NOTES.md has two rare
+exceptions.
 
 A passage has to be wider than the path. One of exactly 3 ft takes no 3 ft path, even with cells of
 0.05 ft. Two cells to spare are enough, or two and a half if the path is narrower than a cell.

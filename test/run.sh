@@ -30,7 +30,7 @@ expect_text out 'Confirmed by the old search at 6 rotations.'
 
 expect_exit 0 "$PROGRAM" "$(dirname "$0")/../examples/corner.json" sites.svg
 expect_text out 'Site 1: 9.1 × 12 m = 109.2 m² (10,920 cells), turned 30°'
-expect_text sites.svg '>Site 3: 8.5 × 12 m'
+expect_text sites.svg '>Site 3: 8.7 × 12 m'
 
 expect_exit 0 "$PROGRAM" "$(dirname "$0")/../examples/permit.json" sites.svg --distances
 expect_text out 'Site 1: 34 × 36 ft = 1224 ft² (4,896 cells), turned 0°'
