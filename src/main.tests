@@ -199,6 +199,10 @@ test "a bad yard is reported before a file that isn't a drawing" with scenarios 
   })
 }
 
+fn hint(cell: Str) -> Text {
+  "Cells smaller than {cell} may find a close fit or a narrow passage."
+}
+
 test "a backyard that no path gets to isn't proposed" with scenarios {
   with_yard(roomy.replace("[8, 2], [8, 12]", "[9.1, 2], [9.1, 12]"), () => {
     expect run_command("yard") == CommandResult {
@@ -206,6 +210,7 @@ test "a backyard that no path gets to isn't proposed" with scenarios {
       stdout: """
         No cottage fits.
         There's room for 72 m² (1,152 cells), but no path 1 m wide was found to it.
+        {hint("0.25 m")}
         Confirmed by the old search at 2 rotations.
 
         """,
@@ -267,7 +272,7 @@ test "a yard with no room says so" with scenarios {
   with_yard(lot_and_house + `"sides": {"min": 8.5, "max": 9}`, () => {
     expect run_command("yard") == CommandResult {
       exit_code: 1,
-      stdout: "No cottage fits.\nConfirmed by the old search at 2 rotations.\n",
+      stdout: "No cottage fits.\n{hint("0.25 m")}\nConfirmed by the old search at 2 rotations.\n",
     }
   })
 }
@@ -412,6 +417,7 @@ test "an easement opens no way through a pond" with scenarios {
       stdout: """
         No cottage fits.
         There's room for 105 m² (420 cells), but no path 1 m wide was found to it.
+        {hint("0.5 m")}
         {confirmed_once}
         """,
     }
@@ -482,8 +488,10 @@ test "the cottage may be level with the house, and the path crosses the front ya
 
     // The front yard isn't counted as room that no path gets to, either.
     write_file("yard", corner_lot.replace("front", "back"))
-    expect run_command("yard")
-      == CommandResult { exit_code: 1, stdout: "No cottage fits.\n{confirmed_once}" }
+    expect run_command("yard") == CommandResult {
+      exit_code: 1,
+      stdout: "No cottage fits.\n{hint("0.5 m")}\n{confirmed_once}",
+    }
   })
 }
 
@@ -645,6 +653,7 @@ test "the room that no path gets to is no more than max_area either" with scenar
     stdout: """
       No cottage fits.
       There's room for 100 m² (400 cells), but no path 1 m wide was found to it.
+      {hint("0.5 m")}
       {confirmed_once}
       """,
   })
@@ -671,7 +680,7 @@ test "a max_area of 0 is refused" with scenarios {
 test "no cottage fits in a max_area that's below the shortest side squared" with scenarios {
   expect_run(roomy_lot(each(`"max_area": 0.001`, `"max_area": 8.999`)), "", CommandResult {
     exit_code: 1,
-    stdout: "No cottage fits.\n{confirmed_once}",
+    stdout: "No cottage fits.\n{hint("0.5 m")}\n{confirmed_once}",
   })
 }
 
@@ -714,5 +723,45 @@ test "a lot isn't refused for the grid that a shorter side's rotation would need
     expect run_command("yard").stdout.ends_with("Confirmed by the old search at 8 rotations.\n")
     write_file("yard", yard_file(strip + `, "rotations": [53.13]`))
     expect run_command("yard").exit_code == 2
+  })
+}
+
+test "a cottage that only fits on smaller cells gets a hint to try them" with scenarios {
+  close_fit =
+    plain_yard.replace(`"boundary": 1`, `"boundary": 1.25`).replace(`"min": 3`, `"min": 9.5`)
+  scenarios.run(main, autostart: false, () => {
+    write_file("yard", close_fit.replace(`"cell": 0.5, `, ""))
+    expect run_command("yard sites.svg") == CommandResult {
+      exit_code: 1,
+      stdout: "No cottage fits.\n{hint("0.1 m")}\n{confirmed_once}",
+    }
+
+    expect read_file("sites.svg") is some(picture) and not picture.contains("Cells smaller")
+    write_file("yard", close_fit.replace("0.5", "0.05"))
+    expect run_command("yard").stdout.starts_with("Site 1: 9.5 × 20 m")
+  })
+}
+
+const fenced_yard = plain_yard
+  .replace(`"min": 3`, `"min": 6`)
+  .replace(
+    `"unit"`,
+    `"features": [{"name": "fence", "line": [[0, 14.2], [12, 14.2]], "clearance": 0}], "unit"`,
+  )
+
+test "room with no path gets the hint too, though there's a site" with scenarios {
+  scenarios.run(main, autostart: false, files: [("yard", fenced_yard)], () => {
+    for _ in 0..2 {
+      expect run_command("yard sites.svg") == CommandResult {
+        stdout: """
+          Site 1: 10 × 8 m = 80 m² (320 cells), turned 0°
+            corners: (1, 6) (11, 6) (11, 14) (1, 14)
+            footpath: 6.0 m, by (6.25, 0) (6.25, 6)
+          There's room for 145 m² (580 cells), but no path 1 m wide was found to it.
+          {hint("0.5 m")}
+          {confirmed_once}
+          """,
+      }
+    }
   })
 }
