@@ -53,6 +53,22 @@ test "no area that's printed is larger than max_area" (seed: u32, confirms: Bool
   }
 }
 
+test "smaller cells are suggested once, just if nothing fits or there's room with no path" (
+  seed: u32,
+  unit: request.Unit,
+  confirms: Bool,
+) {
+  file = each(full_file(seed), limited_file(seed))
+  wanted = request.parse(file.replace(`"m"`, "\"{unit.name}\""))
+  printed = text(wanted, survey.best(wanted, 3, confirms), shows_distances: seed % 3 == 0)
+  falls_short = printed.contains("No cottage fits.") or printed.contains("There's room for")
+  expect printed.count("Cells smaller") == Int(falls_short)
+  if falls_short {
+    expect printed.lines().last_items(2)[0]
+      == "Cells smaller than {float(wanted.cell)} {unit.name} may find a close fit or a narrow passage."
+  }
+}
+
 // This measures from the street itself, and finds which way is into the lot by taking a step.
 test "no printed corner is less deep than the house's front or back" (seed: u32, is_back: Bool) {
   yard = full_yard(seed)
