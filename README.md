@@ -18,6 +18,9 @@ default, each at a different rotation. `--no-confirm` skips the old search, and 
 that can't be among those shown. `--distances` adds a line to each site, with its shortest distance
 from the street, the rest of the boundary, the house, the nearest bark and each feature.
 
+Whenever the report says "No cottage fits." or "There's room for", the line before its last suggests
+a smaller `cell`. It does that whether or not one would help.
+
 The drawing shows each feature with its name, and the line that `behind_house` sets. A walkable
 feature is brown with a dashed edge, and any other is blue.
 

@@ -16,10 +16,16 @@ pub fn text(request: Request, findings: Findings, shows_distances: Bool = false)
     }
   }
 
-  if findings.cells_without_path > findings.surveys[0].cells() {
+  has_more_room = findings.cells_without_path > findings.surveys[0].cells()
+  if has_more_room {
     lost = area(request, findings.cells_without_path)
     width = "{digits(request.path_width)} {request.unit.name}"
     lines.push("There's room for {lost}, but no path {width} wide was found to it.")
+  }
+
+  if has_more_room or findings.surveys[0].site is none {
+    cell = "{digits(request.cell)} {request.unit.name}"
+    lines.push("Cells smaller than {cell} may find a close fit or a narrow passage.")
   }
 
   rotations = request.rotations.size.with_noun("rotation", "rotations")
