@@ -10,9 +10,21 @@ fn draw(gap: Str, fields: Str = "") -> Text {
     "trees": [\{"at": [10, 20], "radius": 0.5, "clearance": 0.5}],
     {fields} "cell": 0.25, "rotations": [0], "sides": \{"min": 3, "max": 9}
     """))
+  picture_of(wanted, survey.best(wanted, 3).surveys)
+}
+
+fn picture_of(wanted: Request, surveys: [Survey]) -> Text {
   var picture = List<u8>()
-  svg(wanted, survey.best(wanted, 3).surveys, piece => picture.extend(piece))
+  svg(wanted, surveys, piece => picture.extend(piece))
   picture.into_text() else panic("it's UTF-8")
+}
+
+// Each panel's path data for the ground that's in this ink. The green goes over the other.
+fn ground_in(picture: Str, ink: Ink) -> List<List<u8>> {
+  picture.lines().filter_map(line => {
+    start = try line.strip_suffix("\" fill=\"{ink.color}\"/>")
+    concat([try start.strip_prefix(`<path d="`)])
+  })
 }
 
 test "things are drawn to scale, with y running up" {
@@ -41,6 +53,20 @@ fn position(picture: Str, part: Str) -> Int { picture.find_bytes(part) else pani
 
 const drive = `"outline": [[8, 0], [10, 0], [10, 10], [8, 10]], "walkable": true`
 const hedge = `"line": [[1, 19], [1, 20], [0, 20]]`
+
+test "the green stops at a solid fence" {
+  wanted = request.parse(yard_file("""
+    "lot": [[0, 0], [12, 0], [12, 30], [0, 30]], "cell": 0.5, "rotations": [0],
+    "features": [{entry("fence", `"line": [[0, 14.2], [12, 14.2]]`)}], "sides": \{"min": 6, "max": 20}
+    """))
+  surveys = survey.best(wanted, 3).surveys
+  (frame, view) = (surveys[0].frame, View(wanted.yard, 0.5))
+  picture = picture_of(wanted, surveys)
+  expect ground_in(picture, :served)
+    == [cells(Grid.filled_by(24, 60, cell => cell.y < 28), frame, view)]
+  expect ground_in(picture, :cut_off)
+    == [cells(Grid.filled_by(24, 60, cell => cell.y != 28), frame, view)]
+}
 
 test "each feature is drawn with its name, and the path goes over it" {
   picture = draw_features([entry("drive", drive), entry("hedge", hedge)])
