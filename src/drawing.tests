@@ -1,7 +1,9 @@
 import json
 import random
 import ./grid { Rect }
-import ./samples { any_degrees, any_yard, random_grid, yard_file }
+import ./plain/footpath as plain_footpath
+import ./plain/reach as plain_reach
+import ./samples { any_degrees, any_yard, full_file, grid_from, plain, random_grid, yard_file }
 
 // The lot is 10 by 20, so a unit is 31 pixels, and the lot's top left corner is at (85, 30).
 fn draw(gap: Str, fields: Str = "") -> Text {
@@ -66,6 +68,19 @@ test "the green stops at a solid fence" {
     == [cells(Grid.filled_by(24, 60, cell => cell.y < 28), frame, view)]
   expect ground_in(picture, :cut_off)
     == [cells(Grid.filled_by(24, 60, cell => cell.y != 28), frame, view)]
+}
+
+test "the green is just the patches of served ground that a path gets into" (seed: u32) {
+  wanted = request.parse(full_file(seed))
+  (surveys, view) = (survey.best(wanted, 4).surveys, View(wanted.yard, float(wanted.cell)))
+  picture = picture_of(wanted, surveys)
+  expect ground_in(picture, :cut_off)
+    == surveys.map(each => cells(each.buildable, each.frame, view))
+  expect ground_in(picture, :served) == surveys.map(each => {
+    reached = plain_footpath.explore(wanted.yard, each.frame, float(wanted.path_width)).cells()
+    patches = plain_reach.Reach(plain(each.served), reached).cells()
+    cells(grid_from(patches.rows), each.frame, view)
+  })
 }
 
 test "each feature is drawn with its name, and the path goes over it" {
