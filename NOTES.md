@@ -76,6 +76,8 @@ Is that what the owner wants?
   `"max_area": null`, like any other that isn't a number.
 - An unknown field is refused. So is a number beyond 100,000,000, or a grid of over 25,000,000 cells
   at any rotation.
+- A path only reaches a cell if its middle line can. So a scrap of buildable ground that's right
+  beside a wall, and joined to no other, may be drawn as "buildable, but no path".
 - If no cottage fits, the drawing shows the buildable ground at the first rotation.
 - The drawing takes in a feature that's off the lot by up to the lot's own length. One that's further
   off is only named, at the edge of the plan. A name that's too long for the plan is cut short, and

@@ -24,6 +24,11 @@ a smaller `cell`. It does that whether or not one would help.
 The drawing shows each feature with its name, and the line that `behind_house` sets. A walkable
 feature is brown with a dashed edge, and any other is blue.
 
+Buildable ground is green if a path gets to within half of `sides.min` of it, across and up, and also
+reaches some cell of its patch. A patch is such ground that's joined side to side. The rest is drawn
+as "buildable, but no path". So the green stops at a solid fence, but may run on through a gap that's
+too narrow, by up to half of `sides.min` across and up from where a path gets.
+
 Every drawing begins with the program's own mark, which is exactly `<svg data-drawn-by="cottage"`.
 A drawing only replaces an ordinary file, or one that a link leads to, if that's empty or begins
 with that mark, whatever its name. Any other is left as it was, with no report, and the exit code is
@@ -125,6 +130,8 @@ one clear step from the street.
   entrance. The route that's found to it is such a walk.
 - The buildable cells that are set aside are exactly those with no reached cell within half of
   `sides.min`, across and up. Every site has a reached cell in it.
+- Given some ground and the reached cells, the patches that are picked are exactly those with a
+  reached cell. That those of the ground that wasn't set aside are drawn green is only tested.
 - Taking buildable or reached cells away never makes room for a cottage that had none. That a new
   feature does nothing but take cells away is only tested.
 

@@ -5,6 +5,7 @@ import ./frame { Frame }
 import ./geometry { Point }
 import ./grid { Grid }
 import ./labels { Sheet }
+import ./reach
 import ./report
 import ./request { Request, digits, float }
 import ./survey { Site, Survey }
@@ -127,10 +128,10 @@ pub fn svg<E>(request: Request, surveys: [Survey], add: fn([u8]) fails E) {
 data Panel { buildable: List<u8>, served: List<u8>?, rest: Text }
 
 fn Panel.new(request: Request, survey: Survey, view: View) -> Panel {
-  is_all_served = survey.served == survey.buildable
+  served = reach.entered_patches(survey.served, survey.reached)
   Panel {
     buildable: cells(survey.buildable, survey.frame, view),
-    served: if is_all_served { none } else { cells(survey.served, survey.frame, view) },
+    served: if served == survey.buildable { none } else { cells(served, survey.frame, view) },
     rest: xml("{plan(request, survey, view)}\n</svg>\n"),
   }
 }

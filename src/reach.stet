@@ -88,6 +88,39 @@ pub fn Reach.new(
   Reach { walkable, frontage, is_open, cells }
 }
 
+// Keeps the patches of `ground` that have a reached cell. A patch's cells join side to side.
+pub fn entered_patches(ground: Grid, reached: Grid) -> Grid {
+  claim every x: Int {
+    every y: Int {
+      result.marks(x, y) == any cell: Cell {
+        reached.marks(cell.x, cell.y) and can_walk(ground, cell, x, y)
+      }
+    }
+  }
+
+  var is_kept = List.filled(ground.runs.size, false), pending = List<Place>()
+  for y in 0..ground.rows() {
+    invariant has_only_entered(ground, is_kept, reached)
+    invariant keeps_entered(ground, is_kept, reached, ground.row_starts[y])
+
+    for index in Int(ground.row_starts[y])..ground.row_starts[y + 1] {
+      invariant has_only_entered(ground, is_kept, reached)
+      invariant keeps_entered(ground, is_kept, reached, index)
+
+      (first, end) = reached.overlapping(y, ground.runs[index])
+      proof grid.runs_by_index(reached, y)
+      proof grid.runs_by_index(ground, y)
+      if is_kept[index] or first == end { continue }
+      cell = Cell { x: max(ground.runs[index].from, reached.runs[first].from), y }
+      prove reached.marks(cell.x, cell.y)
+      flood(ground, cell, index, edit is_kept, edit pending)
+    }
+  }
+
+  proof has_every_walk(ground, is_kept)
+  ground.filter(is_kept)
+}
+
 // Reaches all that can be walked to from a cell, which is in the run at position `start`.
 inline fn flood(
   walkable: Grid,

@@ -23,6 +23,12 @@ test "nobody squeezes between two corners, or comes in by a blocked entrance" {
   expect not reach_of(grid_of("#. .#"), grid_of("## ..")).has(Cell { x: 1, y: 1 })
 }
 
+test "a patch is kept whole if any of it is reached, and isn't joined by a corner" {
+  ground = grid_of("#.#.# ###.# ...#. ##...")
+  expect entered_patches(ground, grid_of("..##. ..... #.... .#..."))
+    == grid_of("#.#.. ###.. ..... ##...")
+}
+
 test "routes are as short as a plain model's, and exist for the same cells" (seed: u64) {
   var rng = random.new(seed)
   walkable = List.filled_by(7, _ => List.filled_by(8, _ => rng.below(3) > 0))

@@ -34,8 +34,9 @@ pub spec fn is_allowed(millionths: Int, request: Request) -> Bool {
   if request.max_area is some(most) { millionths <= most.units * 1000 } else { true }
 }
 
-// What was found at one rotation. `served` has the buildable cells that a footpath gets near.
-pub data Survey { frame: Frame, buildable: Grid, served: Grid, site: Site? }
+// What was found at one rotation. `reached` has the cells that a footpath gets to, and `served` the
+// buildable ones that it gets near, even if that's across a fence.
+pub data Survey { frame: Frame, buildable: Grid, reached: Grid, served: Grid, site: Site? }
 
 // The site is on ground that's buildable, and none that's served has room for a larger one.
 pub spec fn Survey.keeps_rules(self, request: Request) -> Bool {
@@ -398,8 +399,8 @@ fn findings_of(take podium: Podium, request: Request, is_confirmed: Bool) -> Fin
     invariant surveys.size == index
     invariant every i in 0..index { is_survey_of(surveys[i], shown[i], request) }
 
-    Plot { frame, buildable, served, .. } = take plot
-    surveys.push(Survey { frame, buildable, served, site: sites[index] })
+    Plot { frame, buildable, served, reach, .. } = take plot
+    surveys.push(Survey { frame, buildable, reached: reach.cells, served, site: sites[index] })
   }
 
   Findings { surveys, cells_without_path, is_confirmed }

@@ -43,6 +43,28 @@ spec fn has_only_walked(before: [Bool], after: [Bool], walkable: Grid, start: Ce
     }
 }
 
+// Each cell that's kept is in a patch with a reached cell.
+spec fn has_only_entered(ground: Grid, is_kept: [Bool], reached: Grid) -> Bool {
+  every x: Int {
+    every y: Int {
+      if ground.keeps(is_kept, x, y) {
+        any cell: Cell {
+          reached.marks(cell.x, cell.y) and can_walk(ground, cell, x, y)
+        }
+      }
+    }
+  }
+}
+
+// Each of the first `count` runs is kept if it has a reached cell.
+spec fn keeps_entered(ground: Grid, is_kept: [Bool], reached: Grid, count: Int) -> Bool {
+  every index in 0..min(count, is_kept.size) {
+    every cell: Cell {
+      if ground.run_has(index, cell.x, cell.y) and reached.marks(cell.x, cell.y) { is_kept[index] }
+    }
+  }
+}
+
 proof fn takes_a_step(walkable: Grid, start: Cell, x: Int, y: Int, next_x: Int, next_y: Int) {
   require can_walk(walkable, start, x, y), walkable.marks(next_x, next_y)
   require (x == next_x and (y == next_y - 1 or y == next_y + 1))
