@@ -765,3 +765,18 @@ test "room with no path gets the hint too, though there's a site" with scenarios
     }
   })
 }
+
+test "a refusal calls the second tree tree 2" with scenarios {
+  trees = `"trees": [{"at": [3, 20], "radius": 0.5}, {"at": [9, 25], "radius": -0.5}], "unit"`
+  expect_run(plain_yard.replace(`"unit"`, trees), "", CommandResult {
+    exit_code: 2,
+    stderr: "cottage: tree 2: \"radius\": must be from 0 to 100,000,000\n",
+  })
+}
+
+test "a refusal calls the third corner item 3" with scenarios {
+  expect_run(plain_yard.replace("[12, 30]", `[12, "x"]`), "", CommandResult {
+    exit_code: 2,
+    stderr: "cottage: item 3 of \"lot\": must be a number\n",
+  })
+}

@@ -256,8 +256,8 @@ test "a feature with a bad outline is refused by its name" {
     ),
     ("[0, 0], [1, 0], [3, 0]", "the feature's outline runs back over itself at corner 1"),
     ("[0, 0], [1, 0]", `"outline": needs at least three corners`),
-    ("[0, 0], [1, 0], [1, 1e9]", `"outline[2][1]": must be within 100,000,000 of 0`),
-    ("[0, 0], [1, 0], 7", `"outline[2]": must be a list`),
+    ("[0, 0], [1, 0], [1, 1e9]", `item 3 of "outline": must be within 100,000,000 of 0`),
+    ("[0, 0], [1, 0], 7", `item 3 of "outline": must be a list`),
   )
 
   expect shape_refusal("\"outline\": [{corners}]") == "feature 2 (shed): {reason}"
