@@ -32,6 +32,7 @@ Is that what the owner wants?
 12. No site that I'm shown is larger than my `max_area`, and nor is the "There's room for" figure.
 13. A `max_area` that my first site was already within changes none of my sites.
 14. Every rotation that was tried by default is still tried, so my first site never gets smaller.
+15. Whatever a refusal counts, it counts from 1.
 
 ## Other rules that a user would notice
 
@@ -70,7 +71,10 @@ Is that what the owner wants?
 - The house and trees may lie partly or wholly off the lot, as a neighbor's tree does.
 - An outline is refused if it lists a corner twice, or crosses, touches or runs back over itself, as
   one with no area does. Things that are less than a millionth of a unit apart count as touching.
-- A refusal counts features from 1, and gives the name too if that's a good one.
+- A refusal gives a feature's name too, if that's a good one. It calls a tree's x and y items 1 and 2
+  of `"at"`, but doesn't say which of a corner's is wrong.
+- A slip in the JSON's first line is placed by its byte, not counting a byte-order mark. A later one
+  is placed by its line and column.
 - The control characters that a name can't have are U+0000 to U+001F and U+007F to U+009F.
 - `"behind_house": null` is refused, like any other value that isn't `"front"` or `"back"`. So is
   `"max_area": null`, like any other that isn't a number.

@@ -43,7 +43,9 @@ report's reader goes away, it exits with 141.
 ## The yard file
 
 It's JSON, like [examples/corner.json](examples/corner.json). A point is `[x, y]`, with y running up.
-A file of over 10,000,000 bytes is refused, and the rest of it isn't read.
+A file of over 10,000,000 bytes is refused, and the rest of it isn't read. Whatever a refusal counts,
+it counts from 1, as in `tree 2: "radius": must be from 0 to 100,000,000` or
+`item 3 of "lot": must be a number`.
 
 | Field | Meaning |
 |-|-|
