@@ -51,7 +51,7 @@ it counts from 1, as in `tree 2: "radius": must be from 0 to 100,000,000` or
 |-|-|
 | `unit` | `"m"` or `"ft"`, for every length in the file |
 | `lot` | The lot's corners, in order around it |
-| `street` | Which sides are on the street. Side 1 runs from the first corner to the second |
+| `street` | Which sides are on the street. Side 1 runs from the first corner to the second. If the street bends, list first the side that your house faces |
 | `house` | Optional. The house's corners, in order around it |
 | `trees` | Optional. Each has `at`, its trunk's `radius`, and perhaps a `clearance` of its own, which replaces the general one even if it's smaller |
 | `features` | Optional. Anything else to keep clear of, as below |
@@ -182,7 +182,10 @@ both on the cells that weren't set aside and on all of the buildable ones.
   feature, however thin, and no ground in front of the line.
 - That adding a feature never gets a larger cottage, and a walkable one never changes where a path
   can get to.
-- The wording and numbers of the report and the drawing, including the distances.
+- Which rotations are the default ones, and that none that was tried before is lost.
+- The wording and numbers of the report and the drawing, including the distances, the line about
+  smaller cells and the mark that begins a drawing.
+- That a refusal counts from 1.
 
 On generated lots, the whole answer is compared with the plain versions' and the area with the old
 search's, and the printed corners, path and distances are read back and measured.
