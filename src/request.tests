@@ -148,9 +148,7 @@ fn is_square_to(degrees: F64, rotations: [F64]) -> Bool {
   })
 }
 
-test "the usual rotations follow the longest sides that need one, and none of the old is lost" (
-  seed: u64,
-) {
+fn expect_the_usual_rotations(seed: u64) {
   var rng = random.new(seed), expected = List.filled_by(6, i => 15.0 * F64(i))
   sides = tying_sides(edit rng)
   for (x, y) in sides.sorted_by(((x, y)) => -(x * x + y * y)) {
@@ -165,10 +163,21 @@ test "the usual rotations follow the longest sides that need one, and none of th
   longest = yard.lot().sorted_by(side => -side.length())[..4].map(side => side.degrees())
   expect (expected[..6] + longest).all(degrees => is_square_to(degrees, rotations))
 
-  // Those of the old that the order leaves out take the last places.
-  places = expected.size - rotations.count(degrees => not is_square_to(degrees, expected))
-  expect expected[..places].all(degrees => is_square_to(degrees, rotations))
+  // Those of the old that the order leaves out take the places of the last new ones.
+  added = expected[6..].filter(degrees => not is_square_to(degrees, longest))
+  places = added.size - rotations.count(degrees => not is_square_to(degrees, expected))
+  expect added[..places].all(degrees => is_square_to(degrees, rotations))
   expect rotations.all(degrees => is_square_to(degrees, expected + longest))
+}
+
+test "the usual rotations follow the longest sides that need one, and none of the old is lost" (
+  seed: u64,
+) {
+  expect_the_usual_rotations(seed)
+}
+
+test "an old rotation isn't given up for another, though it's the last in order" {
+  expect_the_usual_rotations(2520730481660511038)
 }
 
 test "an outline that isn't one is refused" {
