@@ -54,7 +54,10 @@ test "a drawing that can't be saved is an error, and never replaces the yard" wi
     }
 
     expect read_file("yard") == yard_file(roomy)
-    expect run_command("yard missing/sites.svg").exit_code == 3
+    expect run_command("yard missing/sites.svg") == CommandResult {
+      exit_code: 3,
+      stderr: "cottage: the drawing wasn't saved: \"missing/sites.svg\": no such file or folder\n",
+    }
   })
 }
 
@@ -721,6 +724,16 @@ test "a lot isn't refused for the grid that a shorter side's rotation would need
   strip = `"lot": [[0, 0], [700, 92], [703, 96], [703, 102], [0, 6]], "sides": {"min": 3, "max": 3}`
   with_yard(strip, () => {
     expect run_command("yard").stdout.ends_with("Confirmed by the old search at 8 rotations.\n")
+    expect run_command("yard -n 1") == CommandResult {
+      stdout: """
+        Site 1: 3 × 3 m = 9 m² (900 cells), turned 0°
+          corners: (0, 0.4) (3, 0.4) (3, 3.4) (0, 3.4)
+          footpath: 0.2 m, by (1.776, 0.233) (1.754, 0.4)
+        Confirmed by the old search at 8 rotations.
+
+        """,
+    }
+
     write_file("yard", yard_file(strip + `, "rotations": [53.13]`))
     expect run_command("yard").exit_code == 2
   })
@@ -778,5 +791,105 @@ test "a refusal calls the third corner item 3" with scenarios {
   expect_run(plain_yard.replace("[12, 30]", `[12, "x"]`), "", CommandResult {
     exit_code: 2,
     stderr: "cottage: item 3 of \"lot\": must be a number\n",
+  })
+}
+
+test "rotations are searched in the order listed, and one that's repeated only once"
+    with scenarios {
+  expect_run(
+    plain_yard.replace(`"rotations": [0]`, `"rotations": [90, 0, 90, 180]`),
+    "--sites 2",
+    CommandResult {
+      stdout: """
+        Site 1: 20 × 10 m = 200 m² (800 cells), turned 90°
+          corners: (11, 6) (11, 26) (1, 26) (1, 6)
+          footpath: 6.0 m, by (5.75, 0) (5.75, 6)
+        Site 2: 10 × 20 m = 200 m² (800 cells), turned 0°
+          corners: (1, 6) (11, 6) (11, 26) (1, 26)
+          footpath: 6.0 m, by (6.25, 0) (6.25, 6)
+        Confirmed by the old search at 3 rotations.
+
+        """,
+    },
+  )
+}
+
+test "the longest side rounds down to whole cells" with scenarios {
+  expect_run(plain_yard.replace(`3, "max": 20`, `3.1, "max": 9.9`), "", CommandResult {
+    stdout: """
+      Site 1: 9.5 × 9.5 m = 90.25 m² (361 cells), turned 0°
+        corners: (1, 6) (10.5, 6) (10.5, 15.5) (1, 15.5)
+        footpath: 6.0 m, by (5.75, 0) (5.75, 6)
+      {confirmed_once}
+      """,
+  })
+}
+
+test "--no-confirm still reports the room that no path gets to" with scenarios {
+  house = `"house": [[0, 6], [11, 6], [11, 12], [0, 12]], "unit"`
+  expect_run(plain_yard.replace(`"unit"`, house), "--no-confirm", CommandResult {
+    exit_code: 1,
+    stdout: """
+      No cottage fits.
+      There's room for 150 m² (600 cells), but no path 1 m wide was found to it.
+      {hint("0.5 m")}
+      Not confirmed by the old search at 1 rotation.
+
+      """,
+  })
+}
+
+// All ten sides are 65 ft long. The fifth gets 59.49°, and so the fourth doesn't get 22.62°.
+test "a side on the street wins a tie for a usual rotation" with scenarios {
+  ten_sided_lot = """
+    \{"unit": "ft", "street": [5], "sides": \{"min": 20, "max": 20}, "path_width": 3,
+     "lot": [[0, 0], [63, 16], [102, 68], [127, 128], [102, 188], [46, 221], [-17, 205], [-56, 153],
+       [-81, 93], [-56, 33]],
+     "clearances": \{"street": 20, "boundary": 5, "house": 0, "tree": 0}}
+    """
+  expect_run(ten_sided_lot, "-n 7", CommandResult {
+    stdout: """
+      Site 1: 20 × 20 ft = 400 ft² (1,600 cells), turned 0°
+        corners: (-5, 9) (15, 9) (15, 29) (-5, 29)
+        footpath: 195.3 ft, by (47.475, 220.131) (47.25, 219.75) (7.292, 29)
+      Site 2: 20 × 20 ft = 400 ft² (1,600 cells), turned 14.25°
+        corners: (1.08, 5.433) (20.465, 10.356) (15.542, 29.741) (-3.843, 24.818)
+        footpath: 184.7 ft, by (79.369, 201.336) (79.115, 200.906) (12.796, 29.043)
+      Site 3: 20 × 20 ft = 400 ft² (1,600 cells), turned 15°
+        corners: (25.196, 11.564) (44.514, 16.741) (39.338, 36.059) (20.019, 30.883)
+        footpath: 166.0 ft, by (100.292, 189.006) (100.141, 188.749) (37.108, 35.462)
+      Site 4: 20 × 20 ft = 400 ft² (1,600 cells), turned 30°
+        corners: (47.192, 17.266) (64.513, 27.266) (54.513, 44.586) (37.192, 34.586)
+        footpath: 152.0 ft, by (100.571, 188.842) (100.416, 188.579) (54.914, 43.891)
+      Site 5: 20 × 20 ft = 400 ft² (1,600 cells), turned 45°
+        corners: (54.78, 19.094) (68.922, 33.236) (54.78, 47.378) (40.638, 33.236)
+        footpath: 150.8 ft, by (100.454, 188.911) (100.388, 188.799) (57.912, 44.246)
+      Site 6: 20 × 20 ft = 400 ft² (1,600 cells), turned 53.13°
+        corners: (60.32, 20.76) (72.32, 36.76) (56.32, 48.76) (44.32, 32.76)
+        footpath: 149.0 ft, by (100.449, 188.914) (100.27, 188.61) (61.037, 45.222)
+      Site 7: 20 × 20 ft = 400 ft² (1,600 cells), turned 59.49°
+        corners: (89.866, 60.213) (100.02, 77.443) (82.789, 87.597) (72.636, 70.367)
+        footpath: 104.9 ft, by (100.426, 188.928) (100.424, 188.924) (87.544, 84.795)
+      Confirmed by the old search at 10 rotations.
+
+      """,
+  })
+}
+
+test "a refusal names the feature, and counts its points from 1" with scenarios {
+  features = """
+    "features": [\{"name": "fence", "line": [[1, 1], [2, 2]], "clearance": 0},
+      \{"name": "pipe", "line": [[1, 1], [2, "x"]], "clearance": 0}]
+    """
+  expect_run(roomy_lot(features), "", CommandResult {
+    exit_code: 2,
+    stderr: "cottage: feature 2 (pipe): item 2 of \"line\": must be a number\n",
+  })
+}
+
+test "a refusal places a slip in the JSON by its byte" with scenarios {
+  expect_run("\{\"unit\": ?}\n", "", CommandResult {
+    exit_code: 2,
+    stderr: "cottage: must be JSON, but has a syntax error at byte 10\n",
   })
 }
