@@ -5,9 +5,10 @@ import ./frame { Frame }
 import ./geometry { Point }
 import ./grid { Grid }
 import ./labels { Sheet }
+import ./lengths { digits, float }
 import ./reach
 import ./report
-import ./request { Request, digits, float }
+import ./request { Request }
 import ./survey { Site, Survey }
 import ./yard { BuildingLine, Feature, Yard }
 

@@ -1,6 +1,7 @@
 // Puts the findings into words.
 import ./geometry { Point, Segment, outline }
-import ./request { Request, digits, float }
+import ./lengths { digits, float }
+import ./request { Request }
 import ./survey { Findings, Site, Survey }
 import ./yard { Tree }
 

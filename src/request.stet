@@ -3,14 +3,8 @@ import json { Json }
 import ./frame { Frame }
 import ./geometry { Point, Segment }
 import ./grid { Limits }
+import ./lengths { Area, Length, digits, float }
 import ./yard { BuildingLine, Distance, Feature, Tree, Yard }
-
-// Lengths that decide how many cells a side may have are exact, so that 0.3 is three cells of 0.1.
-pub type Thousandths = Decimal(3)
-pub type Length = Thousandths where 0 < it <= 100_000_000, "must be above 0 and at most 100,000,000"
-
-// In the yard's unit squared. It's exact too, and has the same range.
-pub type Area = Length
 
 pub table Unit | usual_cell: Length {
   m            | 0.1
@@ -244,10 +238,6 @@ fn feature_label(index: Int, name: Str?) -> Text {
     "feature {index + 1}"
   }
 }
-
-pub fn float(length: Length) -> F64 { F64(length.units) / 1000.0 }
-
-pub fn digits(length: Thousandths) -> Text { length.text().without_trailing_zeros() }
 
 fn Form.yard(self) -> Yard {
   claim if succeeds { @is_kept_in(result) and @has_features_in(result) }

@@ -1,4 +1,5 @@
 import random
+import ./lengths { Thousandths }
 import ./samples { any_yard, at, box, fence, file_of, full_file, full_yard, pool, walkable }
 
 const plain = """

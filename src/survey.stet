@@ -6,9 +6,10 @@ import ./geometry { Point, Segment }
 import ./grid { Grid, Limits, Rect }
 import ./ground
 import ./inspection
+import ./lengths { Length, float }
 import ./old_module { OldModule, marks_as }
 import ./reach { Reach }
-import ./request { Length, Request, float }
+import ./request { Request }
 import ./screen
 import ./sweep { is_bound }
 

@@ -7,9 +7,10 @@ import ../survey as fast { Disagreement, Site }
 import ../grid as shapes { Rect }
 import ./grid { Grid }
 import ./ground
+import ../lengths { float }
 import ./old_module { PlainModule }
 import ./reach { Reach }
-import ../request { Request, float }
+import ../request { Request }
 import ./sweep
 
 // What was found at one rotation. `served` has the buildable cells that a footpath gets near.
