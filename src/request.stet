@@ -4,7 +4,8 @@ import ./frame { Frame }
 import ./geometry { Point, Segment }
 import ./grid { Limits }
 import ./lengths { Area, Length, digits, float }
-import ./yard { BuildingLine, Distance, Feature, Tree, Yard }
+import ./refusals { Refusal }
+import ./yard { BuildingLine, Distance, Feature, Tree, Yard, is_name }
 
 pub table Unit | usual_cell: Length {
   m            | 0.1
@@ -44,8 +45,6 @@ pub spec fn allows_the_same_area(limits: Limits, max_area: Area?, cell: Length) 
     else => false
   }
 }
-
-pub data Refusal { message: Text }
 
 type Coordinate = F64 where -1e8 <= it <= 1e8, "must be within 100,000,000 of 0"
 type Pair = (Coordinate, Coordinate)
@@ -87,10 +86,6 @@ data FeatureForm {
 }
 
 Form is Json
-
-fn is_name(text: Str) -> Bool {
-  not text.is_empty() and text.char_list().all(c => Int(c) is not (0..=0x1f | 0x7f..=0x9f))
-}
 
 // Each clearance is the one that the owner gave. A tree's own replaces the general one, even if
 // it's smaller.
@@ -153,7 +148,7 @@ pub fn parse(source: [u8]) -> Request {
   }
 
   // A misspelled name is refused, since skipping "tres" would put a cottage on the trees.
-  form = json.decode_strict<Form>(source) catch e { fail Refusal { message: explain(e, source) } }
+  form = json.decode_strict<Form>(source) catch e { fail refusals.of_decoding(e, source) }
   yard = form.yard()
   cell = form.cell else form.unit.usual_cell
   max_area = form.given_max_area()
@@ -182,60 +177,6 @@ pub fn parse(source: [u8]) -> Request {
     limits,
     path_width: form.path_width,
     rotations,
-  }
-}
-
-// The decoder gives a place such as trees[1].at[0], which counts from 0. The owner counts from 1.
-fn explain(error: json.Error, source: [u8]) -> Text {
-  path = path_of(error)
-  (list, index, rest) = cut_at_item(path) else return count_bytes_from_1("{error}")
-  label = match list {
-    "trees" => "tree {index + 1}"
-    "features" => feature_label_in(source, index)
-    else => return "{field_label(path)}: {error.reason}"
-  }
-
-  field = rest.strip_prefix(".") else return "{label}: {error.reason}"
-  "{label}: {field_label(field)}: {error.reason}"
-}
-
-// Leaves out an unknown name that could be taken for a place in a list.
-fn path_of(error: json.Error) -> Str {
-  known = error.logged_path()
-  if error.path.strip_prefix(known) is some(name) and name.has('[') { known } else { error.path }
-}
-
-// Cuts "trees[1].at" into ("trees", 1, ".at").
-fn cut_at_item(path: Str) -> (Str, Int, Str)? {
-  (list, after) = path.cut('[')
-  (position, rest) = (try after).cut(']')
-  (list, try position.to_int(), try rest)
-}
-
-// A point in a list is one item, whichever of its numbers is at fault.
-fn field_label(path: Str) -> Text {
-  (list, index, _) = cut_at_item(path) else return "\"{path}\""
-  "item {index + 1} of \"{list}\""
-}
-
-// The decoder counts lines and columns from 1, but on the first line it counts bytes, from 0.
-fn count_bytes_from_1(message: Str) -> Text {
-  (fault, after) = message.cut_text(" at byte ")
-  offset = after?.to_int() else return message
-  "{fault} at byte {offset + 1}"
-}
-
-// The decoder only knows a feature by its position, so this looks up its name.
-fn feature_label_in(source: [u8], index: Int) -> Text {
-  file = json.parse(source) catch _ { return feature_label(index, none) }
-  feature_label(index, file.at("features").item(index).at("name").as_text())
-}
-
-fn feature_label(index: Int, name: Str?) -> Text {
-  if name is some(text) and is_name(text) {
-    "feature {index + 1} ({text})"
-  } else {
-    "feature {index + 1}"
   }
 }
 
@@ -299,9 +240,7 @@ fn features(forms: [FeatureForm]) -> List<Feature> {
 
   var all = List<Feature>()
   for index, given in forms {
-    all.push(given.feature() catch e {
-      fail Refusal { message: "{feature_label(index, given.name)}: {e.message}" }
-    })
+    all.push(given.feature() catch e { fail e.in_feature(index, given.name) })
   }
 
   all

@@ -32,6 +32,11 @@ pub data Feature {
   is_walkable: Bool,
 }
 
+// Whether a feature may be called this.
+pub fn is_name(text: Str) -> Bool {
+  not text.is_empty() and text.char_list().all(c => Int(c) is not (0..=0x1f | 0x7f..=0x9f))
+}
+
 pub fn Feature.encloses(self, point: Point) -> Bool {
   @is_outline and geometry.encloses(@sides, point)
 }
