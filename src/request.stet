@@ -1,10 +1,10 @@
 // Reads what the homeowner enters, and refuses whatever can't describe a yard.
 import json { Json }
-import ./frame { Frame }
 import ./geometry { Point, Segment }
 import ./grid { Limits }
 import ./lengths { Area, Length, digits, float }
 import ./refusals { Refusal }
+import ./rotations
 import ./yard { BuildingLine, Distance, Feature, Tree, Yard, is_name }
 
 pub table Unit | usual_cell: Length {
@@ -163,11 +163,7 @@ pub fn parse(source: [u8]) -> Request {
     }
   }
 
-  var rotations = List<F64>()
-  for degrees in form.rotations else form.usual_rotations(yard, cell) {
-    rotations.push_unique(degrees)
-  }
-
+  degrees = form.rotations_to_try(yard, cell)
   Request {
     yard,
     unit: form.unit,
@@ -176,7 +172,7 @@ pub fn parse(source: [u8]) -> Request {
     max_area,
     limits,
     path_width: form.path_width,
-    rotations,
+    rotations: degrees,
   }
 }
 
@@ -316,44 +312,14 @@ fn limits_in_cells(sides: Sides, max_area: Area?, cell: Length) -> Limits? {
 // It divides twice, since the square of a large cell wouldn't fit in an Int.
 fn area_in_cells(area: Area, cell: Length) -> Size { area.units * 1000 / cell.units / cell.units }
 
-// Every 15°, and square to up to four of the lot's sides, since a tight fit usually lies along a
-// long one.
-fn Form.usual_rotations(self, yard: Yard, cell: Length) -> List<Degrees> {
-  var rotations: List<Degrees> = [0.0, 15.0, 30.0, 45.0, 60.0, 75.0]
-  most = rotations.size + 4
-
-  // The four longest sides are sure of a rotation. Here a side on the street wins a tie.
-  for side in yard.lot().sorted_by(side => -side.length()).first_items(4) {
-    if adds_rotation(side, rotations) { rotations.push(rotation_of(side)) }
+// The owner's rotations, each once and in her order, or else the usual ones.
+fn Form.rotations_to_try(self, yard: Yard, cell: Length) -> List<F64> {
+  listed = @rotations else {
+    outline = geometry.outline(@lot.map(pair => point(pair)))
+    return rotations.usual(yard, outline, @street, float(cell))
   }
 
-  sure = rotations.size
-  lot = geometry.outline(@lot.map(pair => point(pair)))
-  while rotations.size < most {
-    next = first_longest(lot.filter(side => adds_rotation(side, rotations))) else break
-    rotations.push(rotation_of(next))
-  }
-
-  // None of the others is worth having the lot refused for.
-  others = rotations.split_off(sure).filter(degrees => has_grid(yard, degrees, cell))
-  (rotations + others).sorted_by(degrees => degrees)
-}
-
-// A quarter turn gives the same rectangles again, so this is from 0° to 90°.
-fn rotation_of(side: Segment) -> Degrees { side.degrees() - 90.0 * (side.degrees() / 90.0).floor() }
-
-fn adds_rotation(side: Segment, rotations: [Degrees]) -> Bool {
-  degrees = rotation_of(side)
-  degrees < 89.99 and rotations.all(known => (known - degrees).abs() > 0.01)
-}
-
-// Equal sides may differ by their rounding.
-fn first_longest(sides: [Segment]) -> Segment? {
-  longest = try sides.map(side => side.length()).max()
-  sides.first_where(side => longest - side.length() < geometry.touching)
-}
-
-fn has_grid(yard: Yard, degrees: Degrees, cell: Length) -> Bool {
-  _ = Frame.around(yard.lot(), degrees, float(cell)) catch frame.TooManyCells(_) { return false }
-  true
+  var distinct = List<F64>()
+  for degrees in listed { distinct.push_unique(degrees) }
+  distinct
 }

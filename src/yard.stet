@@ -49,5 +49,5 @@ pub fn BuildingLine.depth(self, point: Point) -> F64 {
   (point.x - @through.x) * @inward.x + (point.y - @through.y) * @inward.y
 }
 
-// Every side of the lot, in no particular order.
+// Every side of the lot. Those on the street come first, so they aren't in order around it.
 pub fn Yard.lot(self) -> List<Segment> { @street + @boundary }
