@@ -20,7 +20,7 @@
 9. Unless I list my own rotations, 0°, 15°, 30°, 45°, 60° and 75° are always tried, and so is a
    rotation that's square, to within 0.01°, to each of my lot's four longest sides.
 10. The program never replaces a file of mine that has anything in it, unless it begins with the
-    program's own mark.
+    program's signature.
 11. Whatever a refusal counts, it counts from 1.
 
 ## Other rules that a user would notice

@@ -29,10 +29,10 @@ reaches some cell of its patch. A patch is such ground that's joined side to sid
 as "buildable, but no path". So the green stops at a solid fence, but may run on through a gap that's
 too narrow, by up to half of `sides.min` across and up from where a path gets.
 
-Every drawing begins with the program's own mark, which is exactly `<svg data-drawn-by="cottage"`.
+Every drawing begins with the program's signature, which is exactly `<svg data-drawn-by="cottage"`.
 A drawing only replaces an ordinary file, or one that a link leads to, if that's empty or begins
-with that mark, whatever its name. Any other is left as it was, with no report, and the exit code is
-2, or 3 if it can't be read. That includes a drawing from a version that didn't write the mark, so
+with that signature, whatever its name. Any other is left as it was, with no report, and the exit code is
+2, or 3 if it can't be read. That includes a drawing from a version that didn't write the signature, so
 delete it or choose another name. Pipes, terminals, /dev/null and /dev/stdout are written and never
 read.
 
@@ -145,7 +145,7 @@ one clear step from the street.
 - The report and the drawing are only made from a search that finished, so there's neither after a
   disagreement or a failed check.
 - No ordinary file is replaced unless it was read and found to be empty or to begin with the
-  program's mark. One that's named as standard output or error is written without being read.
+  program's signature. One that's named as standard output or error is written without being read.
 
 **Where those proofs stop:**
 - Nothing is proved of the C module. What's said above of its cells holds if it marks a row the same
@@ -184,7 +184,7 @@ both on the cells that weren't set aside and on all of the buildable ones.
   can get to.
 - Which rotations are the default ones, and that none that was tried before is lost.
 - The wording and numbers of the report and the drawing, including the distances, the line about
-  smaller cells and the mark that begins a drawing.
+  smaller cells and the signature that begins a drawing.
 - That a refusal counts from 1.
 
 On generated lots, the whole answer is compared with the plain versions' and the area with the old

@@ -13,7 +13,7 @@ import ./survey { Site, Survey }
 import ./yard { BuildingLine, Feature, Yard }
 
 // Every drawing begins with this, so that it can be told from anybody else's SVG.
-pub const own_mark = `<svg data-drawn-by="cottage"`
+pub const signature = `<svg data-drawn-by="cottage"`
 
 // These are in pixels.
 const panel_width = 480
@@ -27,28 +27,29 @@ const panels_in_a_row = 3
 table Ink | color: Str | meaning: Str {
   cottage | "#c8553d"  | "cottage"
   path    | "#e9b44c"  | "footpath"
-  served  | "#cfe8c0"  | "buildable"
+  entered | "#cfe8c0"  | "buildable"
   cut_off | "#d9d2e9"  | "buildable, but no path"
   house   | "#8d99a6"  | "house"
   tree    | "#3f7d3a"  | "tree and its clearance"
   street  | "#30343b"  | "street"
 }
 
-// Things that only some yards have. The legend has a key for just those that this one does.
-table Mark      | color: Str | dashes: Str | meaning: Str {
+// How the things that only some yards have are drawn. The legend has a key for just those that this
+// one does.
+table Look      | color: Str | dashes: Str | meaning: Str {
   obstacle      | "#2f6fb3"  | "none"      | "feature, not walkable"
   walkable      | "#a8794f"  | "4 3"       | "walkable feature"
   building_line | "#b0307a"  | "10 4"      | "line to stay behind"
 }
 
-fn mark_of(feature: Feature) -> Mark {
+fn look_of(feature: Feature) -> Look {
   if feature.is_walkable { :walkable } else { :obstacle }
 }
 
-fn marks_in(yard: Yard) -> List<Mark> {
-  Mark.all.filter(mark => match mark {
+fn looks_in(yard: Yard) -> List<Look> {
+  Look.all.filter(look => match look {
     :building_line => yard.building_line is not none
-    else => yard.features.any(feature => mark_of(feature) == mark)
+    else => yard.features.any(feature => look_of(feature) == look)
   })
 }
 
@@ -97,8 +98,8 @@ pub fn svg<E>(request: Request, surveys: [Survey], add: fn([u8]) fails E) {
   row_height = title_height + view.height
   width = min(surveys.size, panels_in_a_row) * panel_width
   bottom = surveys.size.ceil_div(panels_in_a_row) * row_height
-  marks = marks_in(request.yard)
-  height = bottom + footer_height + if marks.is_empty() { 0 } else { key_height }
+  looks = looks_in(request.yard)
+  height = bottom + footer_height + if looks.is_empty() { 0 } else { key_height }
   add(xml("""
     <svg data-drawn-by="cottage" xmlns="http://www.w3.org/2000/svg" width="{width}" height="{height}" viewBox="0 0 {width} {height}" font-family="sans-serif" font-size="12">
     <rect width="{width}" height="{height}" fill="white"/>
@@ -116,23 +117,28 @@ pub fn svg<E>(request: Request, surveys: [Survey], add: fn([u8]) fails E) {
         """))
 
       add_ground(panel.buildable, :cut_off, add)
-      add_ground(if panel.served is some(strips) { strips } else { panel.buildable }, :served, add)
+      add_ground(if panel.entered is some(green) { green } else { panel.buildable }, :entered, add)
       add(panel.rest)
     }
   }
 
-  add(xml("{legend(bottom, marks)}{scale_bar(request, view, bottom)}\n</svg>\n"))
+  add(xml("{legend(bottom, looks)}{scale_bar(request, view, bottom)}\n</svg>\n"))
 }
 
-// The path data for the ground, with none for `served` if that's all of it, and then the markup
+// `buildable` and `entered` are path data. The ground that's entered is the patches of served
+// ground that a path gets into, and it's none if that's all that's buildable. `rest` is the markup
 // that ends the panel.
-data Panel { buildable: List<u8>, served: List<u8>?, rest: Text }
+data Panel { buildable: List<u8>, entered: List<u8>?, rest: Text }
 
 fn Panel.new(request: Request, survey: Survey, view: View) -> Panel {
-  served = reach.entered_patches(survey.served, survey.reached)
+  entered = reach.entered_patches(survey.served, survey.reached)
   Panel {
-    buildable: cells(survey.buildable, survey.frame, view),
-    served: if served == survey.buildable { none } else { cells(served, survey.frame, view) },
+    buildable: strips_of(survey.buildable, survey.frame, view),
+    entered: if entered == survey.buildable {
+      none
+    } else {
+      strips_of(entered, survey.frame, view)
+    },
     rest: xml("{plan(request, survey, view)}\n</svg>\n"),
   }
 }
@@ -165,7 +171,7 @@ fn plan(request: Request, survey: Survey, view: View) -> List<Html> {
 
   // These go under the path, so that it shows where it crosses them.
   for feature in yard.features { shapes.push(feature_shape(feature, view)) }
-  if yard.building_line is some(line) { shapes.push(marked(across(line, view), :building_line)) }
+  if yard.building_line is some(line) { shapes.push(with_look(across(line, view), :building_line)) }
 
   if survey.site is some(site) {
     width = view.pixels(float(request.path_width))
@@ -186,7 +192,7 @@ fn plan(request: Request, survey: Survey, view: View) -> List<Html> {
 
 fn feature_shape(feature: Feature, view: View) -> Html {
   data = view.line([feature.sides[0].from] + feature.sides.map(side => side.to))
-  marked(data, mark_of(feature), is_filled: feature.is_outline)
+  with_look(data, look_of(feature), is_filled: feature.is_outline)
 }
 
 // The path data for as much of the line as could be on the panel.
@@ -232,8 +238,8 @@ fn cottage(site: Site, frame: Frame, view: View) -> List<Html> {
   ]
 }
 
-// The path data for a grid's marked cells, with a strip for each run of them.
-fn cells(grid: Grid, frame: Frame, view: View) -> List<u8> {
+// The path data for some ground, with a strip for each run of its cells.
+fn strips_of(grid: Grid, frame: Frame, view: View) -> List<u8> {
   var strips = List<u8>()
   strips.reserve((4 * grid.runs.size + 1) * "M123.45 123.45".size)
   for y in 0..grid.rows() {
@@ -294,14 +300,14 @@ fn stroked(data: Str, ink: Ink, width: Str) -> Html {
 }
 
 // The fill lets whatever it overlaps show through.
-fn marked(data: Str, mark: Mark, is_filled: Bool = false) -> Html {
+fn with_look(data: Str, look: Look, is_filled: Bool = false) -> Html {
   """
-    <path d="{data}" fill="{if is_filled { mark.color } else { "none" }}" fill-opacity="0.3" stroke="{mark.color}" stroke-width="2" stroke-dasharray="{mark.dashes}" stroke-linejoin="round"/>
+    <path d="{data}" fill="{if is_filled { look.color } else { "none" }}" fill-opacity="0.3" stroke="{look.color}" stroke-width="2" stroke-dasharray="{look.dashes}" stroke-linejoin="round"/>
 
     """
 }
 
-fn legend(top: Int, marks: [Mark]) -> List<Html> {
+fn legend(top: Int, looks: [Look]) -> List<Html> {
   var keys = List<Html>()
   for index, ink in Ink.all {
     x = margin + [0, 90, 270][index / 3]
@@ -312,12 +318,12 @@ fn legend(top: Int, marks: [Mark]) -> List<Html> {
       """)
   }
 
-  for index, mark in marks {
+  for index, look in looks {
     (x, y) = (margin + 155 * index, top + 3 * key_height)
-    is_line = mark == :building_line
+    is_line = look == :building_line
     sample = if is_line { "M{x - 6} {y + 6}h18" } else { "M{x} {y}h12v12h-12z" }
-    keys.push(marked(sample, mark, is_filled: not is_line))
-    keys.push("<text x=\"{x + 17}\" y=\"{y + 10}\">{mark.meaning}</text>\n")
+    keys.push(with_look(sample, look, is_filled: not is_line))
+    keys.push("<text x=\"{x + 17}\" y=\"{y + 10}\">{look.meaning}</text>\n")
   }
 
   keys

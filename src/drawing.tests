@@ -64,10 +64,10 @@ test "the green stops at a solid fence" {
   surveys = survey.best(wanted, 3).surveys
   (frame, view) = (surveys[0].frame, View(wanted.yard, 0.5))
   picture = picture_of(wanted, surveys)
-  expect ground_in(picture, :served)
-    == [cells(Grid.filled_by(24, 60, cell => cell.y < 28), frame, view)]
+  expect ground_in(picture, :entered)
+    == [strips_of(Grid.filled_by(24, 60, cell => cell.y < 28), frame, view)]
   expect ground_in(picture, :cut_off)
-    == [cells(Grid.filled_by(24, 60, cell => cell.y != 28), frame, view)]
+    == [strips_of(Grid.filled_by(24, 60, cell => cell.y != 28), frame, view)]
 }
 
 test "the green is just the patches of served ground that a path gets into" (seed: u32) {
@@ -75,11 +75,11 @@ test "the green is just the patches of served ground that a path gets into" (see
   (surveys, view) = (survey.best(wanted, 4).surveys, View(wanted.yard, float(wanted.cell)))
   picture = picture_of(wanted, surveys)
   expect ground_in(picture, :cut_off)
-    == surveys.map(each => cells(each.buildable, each.frame, view))
-  expect ground_in(picture, :served) == surveys.map(each => {
+    == surveys.map(each => strips_of(each.buildable, each.frame, view))
+  expect ground_in(picture, :entered) == surveys.map(each => {
     reached = plain_footpath.explore(wanted.yard, each.frame, float(wanted.path_width)).cells()
     patches = plain_reach.Reach(plain(each.served), reached).cells()
-    cells(grid_from(patches.rows), each.frame, view)
+    strips_of(grid_from(patches.rows), each.frame, view)
   })
 }
 
@@ -164,5 +164,5 @@ test "the ground is drawn as a plain line around each run" (seed: u32) {
     }
   }
 
-  expect cells(grid, frame, view) == expected.bytes
+  expect strips_of(grid, frame, view) == expected.bytes
 }

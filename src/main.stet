@@ -24,7 +24,7 @@ claim before drawing.svg(wanted, surveys) {
   }
 }
 
-// No ordinary file is written unless it was found to be empty, or to begin with the program's mark.
+// No ordinary file is written unless it was found to be empty, or to begin with the signature.
 claim never uses files except [files.read, io.save_or_print]
 
 claim before io.save_or_print(out, _) {
@@ -111,8 +111,8 @@ fn may_draw_over(path: Path) -> Bool {
   file = io.open(path)
   is_empty = file.read_exact(0, 1) is none
   is_empty
-    or (file.read_exact(0, drawing.own_mark.size) is some(start)
-      and start == drawing.own_mark.bytes)
+    or (file.read_exact(0, drawing.signature.size) is some(start)
+      and start == drawing.signature.bytes)
 }
 
 fn leads_to_stream(path: Path) -> Bool {

@@ -78,7 +78,7 @@ const town_site = """
     footpath: 77.6 ft, by (3.25, 0) (3.25, 65.25) (10.86, 75)
   """
 
-const own_mark = `<svg data-drawn-by="cottage"`
+const signature = `<svg data-drawn-by="cottage"`
 
 const not_a_drawing = CommandResult {
   exit_code: 2,
@@ -113,7 +113,7 @@ const plain_yard = """
    "sides": \{"min": 3, "max": 20}, "path_width": 1, "cell": 0.5, "rotations": [0]}
   """
 
-test "an SVG without the program's mark isn't drawn over" with scenarios {
+test "an SVG without the program's signature isn't drawn over" with scenarios {
   theirs = each("<svg>my own survey</svg>\n", "<svg xmlns=\"http://www.w3.org/2000/svg\"></svg>\n")
   scenarios.run(main, autostart: false, files: [("yard.json", plain_yard)], () => {
     write_file("survey.svg", theirs)
@@ -124,7 +124,7 @@ test "an SVG without the program's mark isn't drawn over" with scenarios {
 
 test "an empty file or an earlier drawing is replaced, whatever its name" with scenarios {
   scenarios.run(main, autostart: false, files: [("a.json", first_version)], () => {
-    write_file("sites.old", each("", "{own_mark} xmlns=\"http://www.w3.org/2000/svg\"></svg>\n"))
+    write_file("sites.old", each("", "{signature} xmlns=\"http://www.w3.org/2000/svg\"></svg>\n"))
     for _ in 0..2 {
       expect run_command("a.json sites.old")
         == CommandResult { stdout: "{town_site}\nConfirmed by the old search at 1 rotation.\n" }
@@ -146,12 +146,12 @@ type Piece =
 
 fn Piece.contents(self) -> List<u8> {
   match self {
-    :whole => concat([own_mark])
-    :cut_short(size) => concat([own_mark[..size % own_mark.size]])
+    :whole => concat([signature])
+    :cut_short(size) => concat([signature[..size % signature.size]])
     :misspelled(at) =>
-      concat([own_mark[..at % own_mark.size], "'", own_mark[at % own_mark.size + 1..]])
+      concat([signature[..at % signature.size], "'", signature[at % signature.size + 1..]])
     :any_svg => concat(["<svg"])
-    :capitals => concat([own_mark.upper_ascii()])
+    :capitals => concat([signature.upper_ascii()])
     :space => concat([" "])
     :byte_order_mark => [0xef, 0xbb, 0xbf]
     :declaration => concat(["<?xml?>"])
@@ -159,7 +159,7 @@ fn Piece.contents(self) -> List<u8> {
   }
 }
 
-test "a file is replaced just if it's empty or begins with the mark" (pieces: List<Piece>)
+test "a file is replaced just if it's empty or begins with the signature" (pieces: List<Piece>)
     with scenarios {
   contents = pieces.flat_map(piece => piece.contents())
   with_yard(roomy, () => {
@@ -172,9 +172,9 @@ test "a file is replaced just if it's empty or begins with the mark" (pieces: Li
     })
 
     outcome = run_command("yard {name}")
-    if contents.is_empty() or contents.starts_with(own_mark) {
+    if contents.is_empty() or contents.starts_with(signature) {
       expect outcome.exit_code == 0 and scenarios.holds(read_file(target), ">Site 1: 9 × 8 m")
-      expect read_file(target) is some(picture) and picture.starts_with(own_mark)
+      expect read_file(target) is some(picture) and picture.starts_with(signature)
     } else {
       expect outcome == not_a_drawing and scenarios.read_file_bytes(target) == contents
     }
@@ -183,7 +183,7 @@ test "a file is replaced just if it's empty or begins with the mark" (pieces: Li
 
 test "a file that can't be read isn't drawn over" with scenarios {
   with_yard(roomy, () => {
-    contents = each("", "<svg/>", "{own_mark}/>", "my notes")
+    contents = each("", "<svg/>", "{signature}/>", "my notes")
     write_file("locked", contents)
     main_host().run_function(() => file_details.chmod("locked", 0o200))
     expect run_command("yard locked") == CommandResult {

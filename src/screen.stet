@@ -103,7 +103,7 @@ fn batch_areas(
   claim result.size == batch.to - batch.from
     and are_screened(result, yard, frames, batch.from, limits, wanted)
 
-  most_cells(yard, frames[batch.from..batch.to], limits, wanted)
+  largest_areas(yard, frames[batch.from..batch.to], limits, wanted)
 }
 
 // The frames at the positions from `from` up to `to`.
@@ -126,7 +126,7 @@ fn next_batches(first: Size, end: Size, size: Int) -> List<Batch> {
 }
 
 // The area of each frame's largest rectangle, or 0 if that has fewer cells than are wanted.
-fn most_cells(yard: Yard, frames: [Frame], limits: Limits, wanted: Int) -> List<Int> {
+fn largest_areas(yard: Yard, frames: [Frame], limits: Limits, wanted: Int) -> List<Int> {
   claim result.size == frames.size
   claim every i in 0..frames.size {
     every ground: Grid {

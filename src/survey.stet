@@ -155,7 +155,7 @@ type Podium {
     any plot in @added { identical(kept, plot) }
   }
   claim every plot in @added {
-    cells_in(plot.rect) <= most_cells(@plots) and plot.cells_without_path <= @cells_without_path
+    cells_in(plot.rect) <= leading_cells(@plots) and plot.cells_without_path <= @cells_without_path
   }
   claim @cells_without_path == 0
     or any plot in @added { plot.cells_without_path == @cells_without_path }
@@ -174,7 +174,7 @@ fn Podium.add(edit self, take plot: Plot) {
 
 // A rotation with no site is only shown if it's the first, and no other has one.
 fn Podium.has_place_for(self, rank: Rank) -> Bool {
-  claim result or rank.cells <= most_cells(@plots)
+  claim result or rank.cells <= leading_cells(@plots)
 
   last = @plots.last() else return true
   rank.beats(last.rank()) or (rank.cells > 0 and @plots.size < @count)
@@ -233,7 +233,7 @@ fn rank_rotations(request: Request, frames: [Frame], count: Int, confirms: Bool)
 
   claim if succeeds {
     every frame in frames {
-      is_unbeaten(most_cells(result.plots), result.cells_without_path, request, frame)
+      is_unbeaten(leading_cells(result.plots), result.cells_without_path, request, frame)
     }
   }
 
@@ -257,7 +257,7 @@ fn rank_rotations(request: Request, frames: [Frame], count: Int, confirms: Bool)
     search_promising(leaders, request, frames, ranks.sorted_by(rank => -rank.cells), confirms)
   prove podium.plots.size > 0 and podium.is_sound(request)
   prove every i in 0..frames.size {
-    is_unbeaten(most_cells(podium.plots), podium.cells_without_path, request, frames[i])
+    is_unbeaten(leading_cells(podium.plots), podium.cells_without_path, request, frames[i])
   } by {
     if i >= searched {
       prove podium.settles(in_order[i - searched], frames)
@@ -292,7 +292,7 @@ fn search_promising(
     group = ranks[done..].first_items(podium.count)
     orders = group.filter(rank => podium.has_place_for(rank)).map(rank => rank.order)
     prove every i in done..done + group.size {
-      ranks[i].cells <= most_cells(podium.plots) or orders.has(ranks[i].order)
+      ranks[i].cells <= leading_cells(podium.plots) or orders.has(ranks[i].order)
     }
 
     if orders.is_empty() { break }
@@ -387,7 +387,7 @@ fn findings_of(take podium: Podium, request: Request, is_confirmed: Bool) -> Fin
   }
 
   claim if succeeds {
-    cells_in(result.surveys[0].site?.rect) == most_cells(podium.plots)
+    cells_in(result.surveys[0].site?.rect) == leading_cells(podium.plots)
       and result.cells_without_path == podium.cells_without_path
       and result.is_confirmed == is_confirmed
   }

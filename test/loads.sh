@@ -1,6 +1,6 @@
 #!/bin/sh
 # Runs the built program on the lots that it's tuned for. Each checksum is of the report and the
-# drawing that the program made before it was tuned, when a drawing had no mark.
+# drawing that the program made before it was tuned, when a drawing had no signature.
 set -eu
 
 expect_checksum() {

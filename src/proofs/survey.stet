@@ -33,7 +33,7 @@ spec fn is_survey_of(survey: Survey, plot: Plot, request: Request) -> Bool {
     and if survey.site is some(site) { site.keeps_rules(request, plot.frame) } else { true }
 }
 
-spec fn most_cells(plots: [Plot]) -> Int {
+spec fn leading_cells(plots: [Plot]) -> Int {
   if plots.size == 0 { 0 } else { cells_in(plots[0].rect) }
 }
 
@@ -47,14 +47,14 @@ spec fn Podium.has_searched(self, order: Int, frames: [Frame]) -> Bool {
 
 // The rotation has been searched, or can't beat the best so far.
 spec fn Podium.settles(self, rank: Rank, frames: [Frame]) -> Bool {
-  rank.cells <= most_cells(@plots) or @has_searched(rank.order, frames)
+  rank.cells <= leading_cells(@plots) or @has_searched(rank.order, frames)
 }
 
 // It has had all that `before` had, and sound plots since.
 spec fn Podium.follows(self, before: Podium, request: Request) -> Bool {
   @count == before.count
     and before.added.size <= @added.size
-    and most_cells(before.plots) <= most_cells(@plots)
+    and leading_cells(before.plots) <= leading_cells(@plots)
     and (every i in 0..before.added.size { identical(@added[i], before.added[i]) })
     and every i in before.added.size..@added.size { @added[i].is_sound(request) }
 }
