@@ -25,6 +25,13 @@ const footer_height = 60
 const key_height = 18
 const panels_in_a_row = 3
 
+// The legend's columns of inks begin at these pixels. The last has one key, with the scale bar
+// below.
+const key_columns = [margin, margin + 90, margin + 270]
+const keys_in_a_column = 3
+const scale_bar_left = key_columns[key_columns.size - 1]
+const longest_scale_bar = 160.0
+
 table Ink | color: Str | meaning: Str {
   cottage | "#c8553d"  | "cottage"
   path    | "#e9b44c"  | "footpath"
@@ -84,9 +91,14 @@ fn extent(yard: Yard) -> (Point, Point) {
   geometry.bounds(near + [low, high])
 }
 
+// Where a point of the plan is on the panel, in pixels.
+inline fn View.to_panel(self, point: Point) -> Point {
+  Point { x: (point.x - @top_left.x) * @scale, y: (@top_left.y - point.y) * @scale }
+}
+
 fn View.pixels(self, length: F64) -> Text { (length * @scale).to_fixed(2) }
-fn View.x(self, point: Point) -> Text { @pixels(point.x - @top_left.x) }
-fn View.y(self, point: Point) -> Text { @pixels(@top_left.y - point.y) }
+fn View.x(self, point: Point) -> Text { @to_panel(point).x.to_fixed(2) }
+fn View.y(self, point: Point) -> Text { @to_panel(point).y.to_fixed(2) }
 
 // The path data for a line through these points.
 fn View.line(self, points: [Point]) -> Text {
@@ -101,11 +113,7 @@ pub fn svg<E>(request: Request, surveys: [Survey], add: fn([u8]) fails E) {
   bottom = surveys.size.ceil_div(panels_in_a_row) * row_height
   looks = looks_in(request.yard)
   height = bottom + footer_height + if looks.is_empty() { 0 } else { key_height }
-  add(xml("""
-    <svg data-drawn-by="cottage" xmlns="http://www.w3.org/2000/svg" width="{width}" height="{height}" viewBox="0 0 {width} {height}" font-family="sans-serif" font-size="12">
-    <rect width="{width}" height="{height}" fill="white"/>
-
-    """))
+  add(opening(width, height))
 
   for row, panels in surveys.chunks(panels_in_a_row).list() {
     for column, panel in cores.map(panels, survey => Panel(request, survey, view)) {
@@ -124,6 +132,15 @@ pub fn svg<E>(request: Request, surveys: [Survey], add: fn([u8]) fails E) {
   }
 
   add(xml("{legend(bottom, looks)}{scale_bar(request, view, bottom)}\n</svg>\n"))
+}
+
+// This isn't Html, which would escape the signature. All else that's put into it is a number.
+fn opening(width: Int, height: Int) -> Text {
+  """
+    {signature} xmlns="http://www.w3.org/2000/svg" width="{width}" height="{height}" viewBox="0 0 {width} {height}" font-family="sans-serif" font-size="12">
+    <rect width="{width}" height="{height}" fill="white"/>
+
+    """
 }
 
 // `buildable` and `entered` are path data. The ground that's entered is the patches of served
@@ -209,8 +226,7 @@ fn names(yard: Yard, view: View) -> List<Html> {
   (low, high) = lot_bounds(yard)
   var sheet = Sheet(panel_width, view.height), texts = List<Html>()
   for feature in yard.features {
-    anchor = labels.anchor(feature, low, high)
-    (x, y) = ((anchor.x - view.top_left.x) * view.scale, (view.top_left.y - anchor.y) * view.scale)
+    Point { x, y } = view.to_panel(labels.anchor(feature, low, high))
     is_shown = 0.0 <= x <= F64(panel_width) and 0.0 <= y <= F64(view.height)
     name = labels.shortened(feature.name)
     text = if is_shown { name } else { "{name} (off the plan)" }
@@ -247,13 +263,10 @@ fn strips_of(grid: Grid, frame: Frame, view: View) -> List<u8> {
     for run in grid.row(y) {
       corners = [(run.from, y), (run.to, y), (run.to, y + 1), (run.from, y + 1)]
       for i in 0..4 {
-        point = frame.to_plan(Point { x: F64(corners[i].0), y: F64(corners[i].1) })
-        add_pixels(
-          edit strips,
-          if i == 0 { 'M' } else { 'L' },
-          (point.x - view.top_left.x) * view.scale,
-        )
-        add_pixels(edit strips, ' ', (view.top_left.y - point.y) * view.scale)
+        corner = Point { x: F64(corners[i].0), y: F64(corners[i].1) }
+        pixel = view.to_panel(frame.to_plan(corner))
+        add_pixels(edit strips, if i == 0 { 'M' } else { 'L' }, pixel.x)
+        add_pixels(edit strips, ' ', pixel.y)
       }
     }
   }
@@ -281,8 +294,8 @@ fn with_look(data: Str, look: Look, is_filled: Bool = false) -> Html {
 fn legend(top: Int, looks: [Look]) -> List<Html> {
   var keys = List<Html>()
   for index, ink in Ink.all {
-    x = margin + [0, 90, 270][index / 3]
-    y = top + index % 3 * key_height
+    x = key_columns[index / keys_in_a_column]
+    y = top + index % keys_in_a_column * key_height
     keys.push("""
       <rect x="{x}" y="{y}" width="12" height="12" fill="{ink.color}"/><text x="{x + 17}" y="{y + 10}">{ink.meaning}</text>
 
@@ -290,7 +303,7 @@ fn legend(top: Int, looks: [Look]) -> List<Html> {
   }
 
   for index, look in looks {
-    (x, y) = (margin + 155 * index, top + 3 * key_height)
+    (x, y) = (margin + 155 * index, top + keys_in_a_column * key_height)
     is_line = look == :building_line
     sample = if is_line { "M{x - 6} {y + 6}h18" } else { "M{x} {y}h12v12h-12z" }
     keys.push(with_look(sample, look, is_filled: not is_line))
@@ -302,8 +315,8 @@ fn legend(top: Int, looks: [Look]) -> List<Html> {
 
 // Shows the largest power of ten that fits beside the legend.
 fn scale_bar(request: Request, view: View, top: Int) -> Html {
-  size = F64(10).pow((160.0 / view.scale).log10().floor())
+  size = F64(10).pow((longest_scale_bar / view.scale).log10().floor())
   """
-    <rect x="{margin + 270}" y="{top + 24}" width="{view.pixels(size)}" height="3"/><text x="{margin + 270}" y="{top + 46}">{size} {request.unit.name}</text>
+    <rect x="{scale_bar_left}" y="{top + 24}" width="{view.pixels(size)}" height="3"/><text x="{scale_bar_left}" y="{top + 46}">{size} {request.unit.name}</text>
     """
 }
