@@ -303,15 +303,15 @@ static void add_thin_stretch(SegmentList *parts, Point a, Point b, Point c, Poin
 }
 
 // Whether a cell meets none of an outline's sides, and is inside the lot's or outside any other.
-static bool is_free_of(int wall, const Obstacle *sides, size_t count, Point middle) {
+static bool is_free_of(const Obstacle *sides, size_t count, Point middle) {
   bool is_inside = false;
   for (const Obstacle *it = sides; it < sides + count; it++) {
-    if (it->wall != wall || it->high.y < middle.y - 1 || it->low.y > middle.y + 1) continue;
+    if (it->high.y < middle.y - 1 || it->low.y > middle.y + 1) continue;
     Point a = it->from, b = it->to;
     if (cell_meets_segment(middle, a, b)) return false;
     if (wall_crossed(it, middle.y)) is_inside ^= middle.x < a.x + (middle.y - a.y) / (b.y - a.y) * (b.x - a.x);
   }
-  return is_inside == (wall == lot_wall);
+  return is_inside == (sides->wall == lot_wall);
 }
 
 // Whether a side begins in a crack, between cells that are all free of its outline.
@@ -321,13 +321,14 @@ static bool begins_in_crack(const Obstacle *it, const Obstacle *sides, size_t co
 
   for (double y = floor(corner.y - 0.5 + half_cell); y <= corner.y + 0.5 - half_cell; y++)
     for (double x = floor(corner.x - 0.5 + half_cell); x <= corner.x + 0.5 - half_cell; x++)
-      if (!is_free_of(it->wall, sides, count, (Point){x + 0.5, y + 0.5})) return false;
+      if (!is_free_of(sides, count, (Point){x + 0.5, y + 0.5})) return false;
   return true;
 }
 
 // An outline that lies unseen between two cells either has a corner there, or has two sides that run
-// the whole way between them. This finds both, except where a clearance covers them already.
-static void add_thin_parts(SegmentList *parts, Obstacle *sides, size_t count) {
+// the whole way between them. This finds both among one outline's sides, except where a clearance
+// covers them already.
+static void find_thin_parts(SegmentList *parts, Obstacle *sides, size_t count) {
   Obstacle **bare = stet_allocate(count * sizeof *bare);
   size_t bare_count = 0;
   for (size_t i = 0; i < count; i++)
@@ -338,47 +339,67 @@ static void add_thin_parts(SegmentList *parts, Obstacle *sides, size_t count) {
     const Obstacle *it = bare[i];
     if (begins_in_crack(it, sides, count)) stet_push(parts, (Segment){it->from, it->from});
     for (size_t j = i + 1; j < bare_count && bare[j]->rows.from <= it->rows.to; j++) {
-      if (bare[j]->wall != it->wall) continue;
       add_thin_stretch(parts, it->from, it->to, bare[j]->from, bare[j]->to);
       add_thin_stretch(parts, bare[j]->from, bare[j]->to, it->from, it->to);
     }
   }
 }
 
-// Goes up the grid a row at a time, with a block for each obstacle that the row is near.
-static Grid mark_part(Yard yard, Part part) {
-  Frame frame = part.frame;
-  double angle = frame.degrees * M_PI / 180;
-  Point turn = {cos(angle), sin(angle)};
-  size_t side_count = yard.street.size + yard.boundary.size + yard.house.size, count = side_count + yard.trees.size;
-  for (size_t i = 0; i < yard.features.size; i++) count += yard.features.data[i].sides.size;
-  Obstacle *obstacles = stet_allocate(count * sizeof *obstacles), *it = obstacles;
-  for (size_t i = 0; i < yard.street.size; i++) *it++ = obstacle(frame, turn, yard.street.data[i], yard.street_clearance, lot_wall);
-  for (size_t i = 0; i < yard.boundary.size; i++) *it++ = obstacle(frame, turn, yard.boundary.data[i], yard.boundary_clearance, lot_wall);
-  for (size_t i = 0; i < yard.house.size; i++) *it++ = obstacle(frame, turn, yard.house.data[i], yard.house_clearance, house_wall);
+typedef struct { Obstacle *data; size_t size, room; } Obstacles;
+
+// The list has to have room for them.
+static void add_sides(Obstacles *all, Frame frame, Point turn, SegmentList sides, double distance, int wall) {
+  for (size_t i = 0; i < sides.size; i++) all->data[all->size++] = obstacle(frame, turn, sides.data[i], distance, wall);
+}
+
+// An obstacle for each side and each tree. The sides of one outline are next to each other.
+static Obstacles gather_obstacles(Yard yard, Frame frame, Point turn) {
+  size_t room = yard.street.size + yard.boundary.size + yard.house.size + yard.trees.size;
+  for (size_t i = 0; i < yard.features.size; i++) room += yard.features.data[i].sides.size;
+  Obstacles all = {stet_allocate(room * sizeof(Obstacle)), 0, room};
+
+  add_sides(&all, frame, turn, yard.street, yard.street_clearance, lot_wall);
+  add_sides(&all, frame, turn, yard.boundary, yard.boundary_clearance, lot_wall);
+  add_sides(&all, frame, turn, yard.house, yard.house_clearance, house_wall);
   for (size_t i = 0; i < yard.trees.size; i++) {
     Tree tree = yard.trees.data[i];
-    *it++ = obstacle(frame, turn, (Segment){tree.at, tree.at}, tree_room(tree, frame), no_wall);
+    all.data[all.size++] = obstacle(frame, turn, (Segment){tree.at, tree.at}, tree_room(tree, frame), no_wall);
   }
-
-  SegmentList thin = {0};
-  add_thin_parts(&thin, obstacles, side_count);
   for (size_t i = 0; i < yard.features.size; i++) {
     Feature feature = yard.features.data[i];
-    int wall = feature.is_outline ? first_feature_wall + i : no_wall;
-    for (size_t j = 0; j < feature.sides.size; j++) *it++ = obstacle(frame, turn, feature.sides.data[j], feature_room(feature, frame), wall);
-    if (feature.is_outline) add_thin_parts(&thin, it - feature.sides.size, feature.sides.size);
+    add_sides(&all, frame, turn, feature.sides, feature_room(feature, frame), feature.is_outline ? first_feature_wall + i : no_wall);
+  }
+  return all;
+}
+
+// Adds an obstacle for each thin part of each outline, so that none lies unseen in a crack.
+static void add_thin_parts(Obstacles *all, Frame frame) {
+  SegmentList thin = {0};
+  for (size_t first = 0, end = 0; first < all->size; first = end) {
+    int wall = all->data[first].wall;
+    while (end < all->size && all->data[end].wall == wall) end++;
+    if (wall != no_wall) find_thin_parts(&thin, all->data + first, end - first);
   }
 
-  obstacles = with_room(obstacles, sizeof *obstacles, count, &(size_t){count}, thin.size), it = obstacles + count;
-  for (size_t i = 0; i < thin.size; i++) *it++ = obstacle_in_grid(frame, thin.data[i].from, thin.data[i].to, least_room, no_wall);
+  all->data = with_room(all->data, sizeof(Obstacle), all->size, &all->room, thin.size);
+  for (size_t i = 0; i < thin.size; i++)
+    all->data[all->size++] = obstacle_in_grid(frame, thin.data[i].from, thin.data[i].to, least_room, no_wall);
+}
 
-  Obstacle **order = stet_allocate((it - obstacles) * sizeof *order);
-  count = 0;
-  for (Obstacle *each = obstacles; each < it; each++)
-    if (each->rows.to > part.first_row && each->rows.from < part.first_row + part.rows * part.pitch) order[count++] = each;
-  qsort(order, count, sizeof *order, by_first_row);
+// The obstacles that a part's rows may meet, in the order in which they come to them.
+typedef struct { Obstacle **data; size_t size; } Queue;
 
+static Queue queue_for(Part part, Obstacles all) {
+  Queue queue = {stet_allocate(all.size * sizeof(Obstacle *)), 0};
+  for (Obstacle *it = all.data; it < all.data + all.size; it++)
+    if (it->rows.to > part.first_row && it->rows.from < part.first_row + part.rows * part.pitch) queue.data[queue.size++] = it;
+  qsort(queue.data, queue.size, sizeof *queue.data, by_first_row);
+  return queue;
+}
+
+// Goes up the grid a row at a time, with a block for each obstacle that the row is near.
+static Grid mark_rows(Yard yard, Part part, Point turn, Queue queue) {
+  Frame frame = part.frame;
   Grid grid = {.columns = frame.columns, .row_starts = {stet_allocate((part.rows + 1) * sizeof(uint32_t)), part.rows + 1}};
   Blocks blocks = {0}, extra = {0};
   bool *rules_out = stet_allocate((first_feature_wall + yard.features.size) * sizeof *rules_out);
@@ -386,7 +407,7 @@ static Grid mark_part(Yard yard, Part part) {
   size_t ahead = 0, room = 0;
   grid.runs.data = with_room(NULL, sizeof(Run), 0, &room, 3 * part.rows);
   for (int64_t i = 0, y = part.first_row; i < part.rows; i++, y += part.pitch) {
-    while (ahead < count && order[ahead]->rows.from <= y) add_block(&blocks, (Block){.obstacle = order[ahead++]});
+    while (ahead < queue.size && queue.data[ahead]->rows.from <= y) add_block(&blocks, (Block){.obstacle = queue.data[ahead++]});
     if (yard.building_line.is_some)
       add_block(&extra, (Block){columns_in_front(line_in_grid(frame, turn, yard.building_line.value), y + 0.5, frame.columns)});
     move_blocks(&blocks, &extra, y, frame.columns);
@@ -396,6 +417,14 @@ static Grid mark_part(Yard yard, Part part) {
     grid.row_starts.data[i + 1] = grid.runs.size;
   }
   return grid;
+}
+
+static Grid mark_part(Yard yard, Part part) {
+  double angle = part.frame.degrees * M_PI / 180;
+  Point turn = {cos(angle), sin(angle)};
+  Obstacles obstacles = gather_obstacles(yard, part.frame, turn);
+  add_thin_parts(&obstacles, part.frame);
+  return mark_rows(yard, part, turn, queue_for(part, obstacles));
 }
 
 static Grid old_module_mark(Yard yard, Frame frame) { return mark_part(yard, (Part){frame, 0, frame.rows, 1}); }
