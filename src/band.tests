@@ -1,9 +1,9 @@
 import random
-import ./samples { any_degrees, any_yard }
+import ./samples { any_degrees, yard_without_features }
 
 test "a band's cells may be near if they are, and are if they're surely so" (seed: u32) {
   var rng = random.new(u64(seed))
-  yard = any_yard(seed)
+  yard = yard_without_features(seed)
   frame = Frame.around(yard.lot(), any_degrees(edit rng), 1.0)
   side = yard.house[rng.below(yard.house.size)]
   segment = if rng.below(4) == 0 { Segment { ..side, to: side.from } } else { side }

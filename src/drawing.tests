@@ -3,7 +3,10 @@ import random
 import ./grid { Rect }
 import ./plain/footpath as plain_footpath
 import ./plain/reach as plain_reach
-import ./samples { any_degrees, any_yard, full_file, grid_from, plain, random_grid, yard_file }
+import ./samples {
+  any_degrees, file_with_features, grid_from, random_grid, to_plain, yard_file,
+  yard_without_features,
+}
 
 // The lot is 10 by 20, so a unit is 31 pixels, and the lot's top left corner is at (85, 30).
 fn draw(gap: Str, fields: Str = "") -> Text {
@@ -71,14 +74,14 @@ test "the green stops at a solid fence" {
 }
 
 test "the green is just the patches of served ground that a path gets into" (seed: u32) {
-  wanted = request.parse(full_file(seed))
+  wanted = request.parse(file_with_features(seed))
   (surveys, view) = (survey.best(wanted, 4).surveys, View(wanted.yard, float(wanted.cell)))
   picture = picture_of(wanted, surveys)
   expect ground_in(picture, :cut_off)
     == surveys.map(each => strips_of(each.buildable, each.frame, view))
   expect ground_in(picture, :entered) == surveys.map(each => {
     reached = plain_footpath.explore(wanted.yard, each.frame, float(wanted.path_width)).cells()
-    patches = plain_reach.Reach(plain(each.served), reached).cells()
+    patches = plain_reach.Reach(to_plain(each.served), reached).cells()
     strips_of(grid_from(patches.rows), each.frame, view)
   })
 }
@@ -136,7 +139,7 @@ test "a name can't add markup, break the XML or run off the plan" {
 
 test "the ground is drawn as a plain line around each run" (seed: u32) {
   var rng = random.new(u64(seed)), expected = ""
-  (yard, grid) = (any_yard(seed), random_grid(edit rng, 20))
+  (yard, grid) = (yard_without_features(seed), random_grid(edit rng, 20))
   (frame, view) = (Frame.around(yard.lot(), any_degrees(edit rng), 0.5), View(yard, 0.5))
   for y in 0..grid.rows() {
     for run in grid.row(y) {

@@ -1,8 +1,8 @@
 import random
 import ./plain/footpath as plain_footpath
 import ./samples {
-  any_degrees, any_yard, at, bare_yard, box, expect_a_clear_walk, fence, full_yard, plain, pool,
-  random_yard, walkable,
+  any_degrees, at, bare_yard, box, expect_a_clear_walk, fence, irregular_yard, pool, to_plain,
+  walkable, with_features, yard_with_features, yard_without_features,
 }
 
 // A lot of 6 by 12, which the house cuts across but for a gap on the right.
@@ -100,7 +100,7 @@ test "a path ends where it first meets the cottage, even at a corner" {
 }
 
 test "there's a clear walk from each cell that's reached" (seed: u32, degrees: u8, size: u8) {
-  yard = each(random_yard(seed), full_yard(seed / 8 * 8))
+  yard = each(irregular_yard(seed), with_features(irregular_yard(seed), seed))
   width = 0.1 + F64(size % 25) / 10.0
   frame = Frame.around(yard.lot(), F64(degrees), 0.7)
   reach = explore(yard, frame, width)
@@ -125,7 +125,7 @@ fn gets_to(reach: Reach, frame: Frame, point: Point) -> Bool {
 // The grid is only a means, so where its cells happen to fall mustn't decide this.
 test "a path gets to wherever one with cells to spare does on any other grid" (seed: u32) {
   var rng = random.new(u64(seed))
-  yard = each(any_yard(seed), full_yard(seed))
+  yard = each(yard_without_features(seed), yard_with_features(seed))
   cell = [0.2, 0.4, 0.6][rng.below(3)]
   width = cell * [0.01, 0.3, 0.5, 1.0, 2.0, 3.0][rng.below(6)]
   spare = cell * if width < cell { 2.5 } else { 2.0 }
@@ -145,17 +145,17 @@ test "a path gets to wherever one with cells to spare does on any other grid" (s
 fn expect_the_plain_cells(yard: Yard, frame: Frame, width: F64) {
   reach = explore(yard, frame, width)
   expected = plain_footpath.explore(yard, frame, width)
-  expect plain(reach.walkable) == expected.walkable
+  expect to_plain(reach.walkable) == expected.walkable
   entrances = Grid.filled_by(frame.columns, frame.rows, cell => {
     reach.walkable.is_marked(cell.x, cell.y) and reach.is_entrance(cell)
   })
 
-  expect plain(entrances) == expected.entrances
+  expect to_plain(entrances) == expected.entrances
 }
 
 test "the walkable cells and the entrances are the plain version's" (seed: u32) {
   var rng = random.new(u64(seed))
-  yard = each(any_yard(seed), full_yard(seed))
+  yard = each(yard_without_features(seed), yard_with_features(seed))
   frame = Frame.around(yard.lot(), any_degrees(edit rng), [0.25, 0.5, 1.0][rng.below(3)])
   expect_the_plain_cells(yard, frame, [0.1, 0.5, 1.0, 2.5][rng.below(4)])
 }
@@ -177,7 +177,7 @@ test "so is a feature that does, or one that has such a trunk inside it" {
 
 test "a leg is clear just when the plain version says so" (seed: u32) {
   var rng = random.new(u64(seed))
-  yard = each(any_yard(seed), full_yard(seed))
+  yard = each(yard_without_features(seed), yard_with_features(seed))
   frame = Frame.around(yard.lot(), any_degrees(edit rng), 1.0)
   points = List.filled_by(30, _ => middle(frame, Cell { x: rng.below(20), y: rng.below(20) }))
   for from in points {

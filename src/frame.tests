@@ -1,8 +1,8 @@
 import random
-import ./samples { any_degrees, any_yard, at, box, random_yard }
+import ./samples { any_degrees, at, box, irregular_yard, yard_without_features }
 
 test "a frame covers its lot, with less than a cell to spare" (seed: u32, degrees: i16) {
-  lot = random_yard(seed).lot()
+  lot = irregular_yard(seed).lot()
   frame = Frame.around(lot, F64(degrees), 0.25)
   (low, high) = geometry.bounds(lot.map(side => frame.to_grid(side.from)))
   expect low.distance(at(0.0, 0.0)) < 1e-9
@@ -11,7 +11,7 @@ test "a frame covers its lot, with less than a cell to spare" (seed: u32, degree
 
 test "a lot reaches into its frame's last row and column by more than rounding" (seed: u32) {
   var rng = random.new(u64(seed))
-  lot = any_yard(seed).lot()
+  lot = yard_without_features(seed).lot()
   frame = Frame.around(lot, any_degrees(edit rng), [0.1, 0.25, 0.5][rng.below(3)])
   (_, high) = geometry.bounds(lot.map(side => frame.to_grid(side.from)))
   expect high.x - F64(frame.columns - 1) > 5e-7 and high.y - F64(frame.rows - 1) > 5e-7

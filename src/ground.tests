@@ -1,6 +1,6 @@
 import random
 import ./plain/ground as plain_ground
-import ./samples { grid_of, plain, random_grid }
+import ./samples { grid_of, random_grid, to_plain }
 
 test "buildable cells are kept within half the shortest side of a reached one" {
   buildable = grid_of(".#### ##### ##### #####")
@@ -24,13 +24,13 @@ test "the ground that's kept, and a path's aim, are the plain version's" (seed: 
   rarity = 1 + rng.below(200)
   reached = Grid.filled_by(buildable.columns, buildable.rows(), _ => rng.below(rarity) == 0)
   limits = Limits { shortest: 1 + rng.below([12, 99][rng.below(2)]), longest: 99 }
-  expect plain(served(buildable, reached, limits))
-    == plain_ground.served(plain(buildable), plain(reached), limits)
+  expect to_plain(served(buildable, reached, limits))
+    == plain_ground.served(to_plain(buildable), to_plain(reached), limits)
 
   (x, y) = (rng.below(buildable.columns + 1), rng.below(buildable.rows() + 1))
   (width, height) = (rng.below(buildable.columns - x + 1), rng.below(buildable.rows() - y + 1))
   rect = Rect { x, y, width, height }
   for grid in [buildable, reached] {
-    expect destination(rect, grid) == plain_ground.destination(rect, plain(grid))
+    expect destination(rect, grid) == plain_ground.destination(rect, to_plain(grid))
   }
 }

@@ -4,8 +4,9 @@ import ./geometry { Segment, outline }
 import ./inspection
 import ./plain/old_module as plain_module { PlainModule }
 import ./samples {
-  any_degrees, any_yard, at, bare_yard, box, fence, grid_of, lined_yard, plain, pool, random_grid,
-  random_limits, random_yard, room_to_spare, round_yard, thin_yard, walkable, with_max_area,
+  any_degrees, at, bare_yard, box, fence, grid_of, irregular_yard, maybe_with_building_line, pool,
+  random_grid, random_limits, room_to_spare, round_numbered_yard, thin_yard, to_plain, walkable,
+  with_features, with_max_area, yard_with_features_and_line, yard_without_features,
 }
 import ./yard { BuildingLine, Feature, Tree }
 
@@ -190,17 +191,17 @@ fn expect_just_the_clear_cells(yard: Yard, frame: Frame) {
 }
 
 test "a cell is marked exactly when it keeps every clearance" (seed: u32, degrees: u8) {
-  yard = random_yard(seed)
+  yard = irregular_yard(seed)
   expect_just_the_clear_cells(yard, Frame.around(yard.lot(), F64(degrees), 1.3))
 }
 
 test "that's still so among features, and behind a building line" (seed: u32, degrees: u8) {
-  yard = lined_yard(seed / 8 * 8)  // It's near the origin.
+  yard = maybe_with_building_line(with_features(irregular_yard(seed), seed), seed)
   expect_just_the_clear_cells(yard, Frame.around(yard.lot(), F64(degrees) + 0.3, 1.3))
 }
 
 fn expect_just_the_clear_cells_by_walls(seed: u32) {
-  round = round_yard(seed)
+  round = round_numbered_yard(seed)
   yard = Yard { ..bare_yard(round.lot()), house: round.house }
   expect_just_the_clear_cells(yard, Frame.around(yard.lot(), 45.0 * F64(seed % 8), 0.5))
 }
@@ -240,7 +241,7 @@ test "a feature's outline rules out just what a house would, however thin" (seed
   (yard, frame) = thin_yard(seed)
   moved = Yard { ..yard, house: [], features: [pool(yard.house, yard.house_clearance)] }
   expect OldModule.mark(moved, frame) == OldModule.mark(yard, frame)
-  expect plain(OldModule.mark(moved, frame)) == PlainModule.mark(moved, frame)
+  expect to_plain(OldModule.mark(moved, frame)) == PlainModule.mark(moved, frame)
 }
 
 test "any four marked cells have room for a cottage, beside a line along the cells' edges" (
@@ -254,7 +255,7 @@ test "any four marked cells have room for a cottage, beside a line along the cel
 test "a thin thing rules out no cell that it's clear of, and the plain marking agrees" (seed: u32) {
   (yard, frame) = thin_yard(seed)
   marked = OldModule.mark(yard, frame)
-  expect plain(marked) == PlainModule.mark(yard, frame)
+  expect to_plain(marked) == PlainModule.mark(yard, frame)
   for y in 0..frame.rows {
     expect OldModule.mark_parts(yard, [Part { frame, first_row: y, rows: 1, pitch: 1 }])[0].row(0)
       == marked.row(y)
@@ -267,9 +268,9 @@ test "a thin thing rules out no cell that it's clear of, and the plain marking a
 
 test "the marking is the plain one's" (seed: u32) {
   var rng = random.new(u64(seed))
-  yard = each(any_yard(seed), lined_yard(seed))
+  yard = each(yard_without_features(seed), yard_with_features_and_line(seed))
   frame = Frame.around(yard.lot(), any_degrees(edit rng), [0.1, 0.25, 0.5, 1.0][rng.below(4)])
-  expect plain(OldModule.mark(yard, frame)) == PlainModule.mark(yard, frame)
+  expect to_plain(OldModule.mark(yard, frame)) == PlainModule.mark(yard, frame)
 }
 
 // The proofs about all of the rotations take this for granted, as `marks_as`.
@@ -277,7 +278,7 @@ test "a frame's rows are marked the same, whole or in parts, and whatever was as
   seed: u32,
 ) {
   var rng = random.new(u64(seed))
-  yard = each(any_yard(seed), lined_yard(seed))
+  yard = each(yard_without_features(seed), yard_with_features_and_line(seed))
   parts = List.filled_by(1 + rng.below(8), _ => {
     frame = Frame.around(yard.lot(), any_degrees(edit rng), [0.1, 0.25, 0.5][rng.below(3)])
     (first_row, pitch) = (rng.below(2) * rng.below(frame.rows), 1 + rng.below(2) * rng.below(20))
@@ -297,7 +298,7 @@ test "a clearance that ends within rounding of a cell's edge is judged as the pl
   tree = Tree { at: at(6.0, 6.0), radius: 0.0, clearance }
   yard = Yard { ..bare_yard(box(0.0, 0.0, 9.0, 9.0)), trees: [tree], boundary_clearance: clearance }
   frame = Frame.around(yard.lot(), each(0.0, 90.0), 1.0)
-  expect plain(OldModule.mark(yard, frame)) == PlainModule.mark(yard, frame)
+  expect to_plain(OldModule.mark(yard, frame)) == PlainModule.mark(yard, frame)
 }
 
 test "a wall that's nearly level, and a huge tree far away, are judged as the plain marking does" {
@@ -311,7 +312,7 @@ test "a wall that's nearly level, and a huge tree far away, are judged as the pl
   }
 
   frame = Frame.around(yard.lot(), each(0.0, 90.0, 1e-6), 1.0)
-  expect plain(OldModule.mark(yard, frame)) == PlainModule.mark(yard, frame)
+  expect to_plain(OldModule.mark(yard, frame)) == PlainModule.mark(yard, frame)
 }
 
 fn search(picture: Str, shortest: Size, longest: Size, max_area: Size? = none) -> Rect? {
@@ -351,7 +352,7 @@ test "the search finds the plain search's area, on marked cells" (seed: u64) {
 
 fn expect_the_plain_area(ground: Grid, limits: Limits) {
   found = OldModule.search(ground, limits)
-  expect found?.area() == PlainModule.search(plain(ground), limits)?.area()
+  expect found?.area() == PlainModule.search(to_plain(ground), limits)?.area()
   rect = found else return
   expect [rect.width, rect.height].all(side => limits.shortest <= side <= limits.longest)
   if limits.max_area is some(most) { expect rect.area() <= most }

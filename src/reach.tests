@@ -1,6 +1,6 @@
 import random
 import ./plain/reach as plain_reach
-import ./samples { grid_from, grid_of, plain, random_grid }
+import ./samples { grid_from, grid_of, random_grid, to_plain }
 
 fn is_in(grid: Grid, cell: Cell) -> Bool { grid.is_marked(cell.x, cell.y) }
 
@@ -64,8 +64,8 @@ test "the cells that are reached, and the very routes, are the plain version's" 
   })
 
   reach = reach_of(walkable, entrances)
-  expected = plain_reach.Reach(plain(walkable), plain(entrances))
-  expect plain(reach.cells) == expected.cells()
+  expected = plain_reach.Reach(to_plain(walkable), to_plain(entrances))
+  expect to_plain(reach.cells) == expected.cells()
   starts = reach.cells.marked_cells()
   for _ in 0..20 {
     start = rng.choice(starts) else return

@@ -1,6 +1,6 @@
 import random
 import ./request
-import ./samples { full_file }
+import ./samples { file_with_features }
 
 fn refusal(source: Str) -> Text {
   _ = request.parse(source) catch e { return e.message }
@@ -71,7 +71,7 @@ test "a slip in the JSON is placed by a byte, or a line and a column, counted fr
 
 test "no refusal of a damaged file has a square bracket" (seed: u32) {
   var rng = random.new(u64(seed))
-  file = full_file(seed)
+  file = file_with_features(seed)
   for _ in 0..20 {
     var words = file.split(' ').map(word => "{word}")
     edit word = words[rng.below(words.size)]

@@ -1,6 +1,9 @@
 import ./geometry { outline }
 import ./plain/footpath as plain_footpath
-import ./samples { any_file, any_file_of, full_file, full_yard, limited_file, room_to_spare }
+import ./samples {
+  file_with_features, file_with_max_area, file_with_random_settings, file_without_features,
+  room_to_spare, yard_with_features,
+}
 import ./yard { Yard }
 
 // Reads back the points on a line of the report.
@@ -17,7 +20,9 @@ fn number_in(word: Str) -> F64 { word.trim().to_float() else panic("it's a numbe
 const rounding = 0.00071
 
 test "the corners and the path that are printed keep the rules" (seed: u32) {
-  wanted = request.parse(each(any_file(seed), full_file(seed), limited_file(seed)))
+  wanted = request.parse(
+    each(file_without_features(seed), file_with_features(seed), file_with_max_area(seed))
+  )
   findings = survey.best(wanted, 3, confirms: false)
   if findings.surveys[0].site is none { return }
 
@@ -45,7 +50,7 @@ test "the corners and the path that are printed keep the rules" (seed: u32) {
 }
 
 test "no area that's printed is larger than max_area" (seed: u32, confirms: Bool) {
-  wanted = request.parse(limited_file(seed))
+  wanted = request.parse(file_with_max_area(seed))
   max_area = float(wanted.max_area else panic("the file gives one"))
   words = text(wanted, survey.best(wanted, 3, confirms)).words().list()
   for i, word in words {
@@ -58,7 +63,7 @@ test "smaller cells are suggested once, just if nothing fits or there's room wit
   unit: request.Unit,
   confirms: Bool,
 ) {
-  file = each(full_file(seed), limited_file(seed))
+  file = each(file_with_features(seed), file_with_max_area(seed))
   wanted = request.parse(file.replace(`"m"`, "\"{unit.name}\""))
   printed = text(wanted, survey.best(wanted, 3, confirms), shows_distances: seed % 3 == 0)
   falls_short = printed.contains("No cottage fits.") or printed.contains("There's room for")
@@ -71,9 +76,9 @@ test "smaller cells are suggested once, just if nothing fits or there's room wit
 
 // This measures from the street itself, and finds which way is into the lot by taking a step.
 test "no printed corner is less deep than the house's front or back" (seed: u32, is_back: Bool) {
-  yard = full_yard(seed)
+  yard = yard_with_features(seed)
   field = if is_back { `"behind_house": "back", ` } else { `"behind_house": "front", ` }
-  wanted = request.parse(any_file_of(yard, seed).replace(`"unit"`, field + `"unit"`))
+  wanted = request.parse(file_with_random_settings(yard, seed).replace(`"unit"`, field + `"unit"`))
   depths = yard.house.map(wall => depth_in(yard, wall.from)).sorted_by(depth => depth)
   level = depths[if is_back { depths.size - 1 } else { 0 }]
   for line in text(wanted, survey.best(wanted, 3, confirms: false)).lines() {
@@ -120,7 +125,7 @@ fn beyond(corners: [Point], point: Point) -> F64 {
 test "each site's distances are the shortest, in order, and no less than the clearances" (
   seed: u32,
 ) {
-  wanted = request.parse(each(full_file(seed), limited_file(seed)))
+  wanted = request.parse(each(file_with_features(seed), file_with_max_area(seed)))
   (yard, findings) = (wanted.yard, survey.best(wanted, 3, confirms: false))
   lines = text(wanted, findings, shows_distances: true).lines()
   expect lines.filter(line => not line.starts_with("  distances")) == text(wanted, findings).lines()

@@ -1,8 +1,10 @@
 import random
 import ./lengths { Thousandths }
-import ./samples { any_yard, at, box, fence, file_of, full_yard, pool, walkable }
+import ./samples {
+  at, box, fence, file_of, pool, walkable, yard_with_features, yard_without_features,
+}
 
-const plain = """
+const good_file = """
   \{"unit": "m", "lot": [[0, 0], [20, 0], [20, 30], [0, 30]], "street": [1],
    "house": [[2, 5], [12, 5], [12, 15], [2, 15]],
    "trees": [\{"at": [5, 25], "radius": 0.3}, \{"at": [15, 25], "radius": 0.5, "clearance": 4}],
@@ -12,16 +14,16 @@ const plain = """
 
 const lot_corners = "[0, 0], [20, 0], [20, 30], [0, 30]"
 
-fn with_field(field: Str) -> Request { parse("\{{field}, {plain.trim_prefix("\{")}") }
+fn with_field(field: Str) -> Request { parse("\{{field}, {good_file.trim_prefix("\{")}") }
 
 fn refusal(part: Str, replacement: Str) -> Text {
-  _ = parse(plain.replace(part, replacement)) catch e { return e.message }
+  _ = parse(good_file.replace(part, replacement)) catch e { return e.message }
   "accepted"
 }
 
 test "a file becomes a yard" {
   lot = box(0.0, 0.0, 20.0, 30.0)
-  expect parse(plain).yard == Yard {
+  expect parse(good_file).yard == Yard {
     street: lot[..1],
     boundary: lot[1..],
     house: box(2.0, 5.0, 12.0, 15.0),
@@ -38,7 +40,7 @@ test "a file becomes a yard" {
 }
 
 test "any yard is read just as it was written" (seed: u32) {
-  yard = each(any_yard(seed), full_yard(seed))
+  yard = each(yard_without_features(seed), yard_with_features(seed))
   found = parse(file_of(yard, `"sides": {"min": 3, "max": 8}, "path_width": 0.9`)).yard
   expect found == Yard { ..yard, boundary: found.boundary }
   expect found.boundary.size == yard.boundary.size
@@ -54,7 +56,7 @@ test "a tree's own clearance replaces the general one, whichever is larger" (
     `{"at": [5, 25], "radius": 0.3` + field + "}"
   })
 
-  lines = plain.replace(`"tree": 2`, "\"tree\": {general}").lines()
+  lines = good_file.replace(`"tree": 2`, "\"tree\": {general}").lines()
   source = "{lines[0]} \"trees\": [{trees.join(",")}], {lines[3]} {lines[4]}"
   expect parse(source).yard.trees.map(tree => tree.clearance)
     == own.map(clearance => clearance else general)
@@ -69,7 +71,7 @@ test "the owner's cell and rotations replace the usual ones, and her lengths are
   shortest = path_width + 2 + length_up_to(edit rng, 20)
   sides = Sides { min: shortest, max: shortest + 1 + length_up_to(edit rng, 90) }
   rotations = List.filled_by(1 + rng.below(120), _ => 720.0 * rng.float() - 360.0)
-  source = plain
+  source = good_file
     .replace(`"m"`, "\"{unit.name}\"")
     .replace("0.9", "{path_width}")
     .replace(`3, "max": 8`, "{sides.min}, \"max\": {sides.max}")
@@ -85,7 +87,7 @@ fn length_up_to(edit rng: random.Rng, most: Int) -> Length {
 }
 
 test "side limits round inward to whole cells" {
-  expect parse(plain).limits == Limits { shortest: 30, longest: 80 }
+  expect parse(good_file).limits == Limits { shortest: 30, longest: 80 }
   expect with_field(`"cell": 0.35`).limits == Limits { shortest: 9, longest: 22 }
   expect with_field(`"cell": 9`) fails Refusal {
     message: "no whole number of cells is between sides.min and sides.max",
@@ -117,8 +119,9 @@ test "a cottage has to be wider than its path" {
 
 test "rotations are the owner's, or else the usual ones and the lot's own" {
   expect with_field(`"rotations": [10, -5, 10]`).rotations == [10.0, -5.0]
-  expect parse(plain).rotations == [0.0, 15.0, 30.0, 45.0, 60.0, 75.0]
-  expect parse(plain.replace("[20, 30]", "[20, 45]")).rotations.map(degrees => degrees.to_fixed(1))
+  expect parse(good_file).rotations == [0.0, 15.0, 30.0, 45.0, 60.0, 75.0]
+  expect parse(good_file.replace("[20, 30]", "[20, 45]")).rotations
+      .map(degrees => degrees.to_fixed(1))
     == ["0.0", "15.0", "30.0", "36.9", "45.0", "60.0", "75.0"]
 }
 
@@ -265,7 +268,7 @@ test "depth runs into the lot from the first side that street lists, whichever w
 
   (word, level) = each(("front", front), ("back", back))
   source =
-    plain.replace(lot_corners, corners).replace("[1]", "{street}, \"behind_house\": \"{word}\"")
+    good_file.replace(lot_corners, corners).replace("[1]", "{street}, \"behind_house\": \"{word}\"")
   line = parse(source).yard.building_line else panic("there's a line")
   expect line.inward == inward and line.depth(at(level, level)) == 0.0
 }

@@ -69,8 +69,9 @@ pub fn fence(points: [Point], clearance: Distance = 0.0) -> Feature {
 
 pub fn walkable(take feature: Feature) -> Feature { Feature { ..feature, is_walkable: true } }
 
-// An irregular lot about 20 across, which is often concave, with a skewed house and some trees.
-pub fn random_yard(seed: u32) -> Yard {
+// An irregular lot about 20 across and around the origin, which is often concave. It has a skewed
+// house and some trees.
+pub fn irregular_yard(seed: u32) -> Yard {
   var rng = random.new(u64(seed))
   count = 4 + rng.below(6)
   var corners = List<Point>(), trees = List<Tree>()
@@ -105,7 +106,7 @@ pub fn random_yard(seed: u32) -> Yard {
 // A yard whose numbers are all halves, so that its edges and clearances often fall exactly on a
 // cell's edge or middle. It may have slanting sides, several streets and a house that cuts it in
 // two.
-pub fn round_yard(seed: u32) -> Yard {
+pub fn round_numbered_yard(seed: u32) -> Yard {
   var rng = random.new(u64(seed))
   (right, top) = (halves(edit rng, 20) + 8.0, halves(edit rng, 20) + 8.0)
   (bevel, notch) = (halves(edit rng, 8) + 0.5, halves(edit rng, 6) + 0.5)
@@ -145,9 +146,10 @@ pub fn round_yard(seed: u32) -> Yard {
 
 fn halves(edit rng: random.Rng, below: Int) -> F64 { F64(rng.below(below)) / 2.0 }
 
-// Either kind of yard. One in four is far from the origin, where rounding is coarse.
-pub fn any_yard(seed: u32) -> Yard {
-  yard = if seed % 2 == 0 { random_yard(seed) } else { round_yard(seed) }
+// An irregular yard or a round-numbered one. One in four is far from the origin, where rounding is
+// coarse.
+pub fn yard_without_features(seed: u32) -> Yard {
+  yard = if seed % 2 == 0 { irregular_yard(seed) } else { round_numbered_yard(seed) }
   offset = if seed / 2 % 4 == 3 { 9e7 } else { 0.0 }
   Yard {
     ..yard,
@@ -165,18 +167,22 @@ fn moved(sides: [Segment], offset: F64) -> List<Segment> {
   })
 }
 
-// Any yard, with up to five features, which often overlap.
-pub fn full_yard(seed: u32) -> Yard {
+// Gives the yard up to five features, which often overlap.
+pub fn with_features(yard: Yard, seed: u32) -> Yard {
   var rng = random.new(u64(seed) + 2)
-  yard = any_yard(seed)
   Yard { ..yard, features: List.filled_by(rng.below(6), _ => any_feature(edit rng, yard)) }
 }
 
-// The same, and half of the time with a building line through a corner of the house. A file can't
-// give it, since it runs in any direction.
-pub fn lined_yard(seed: u32) -> Yard {
+pub fn yard_with_features(seed: u32) -> Yard { with_features(yard_without_features(seed), seed) }
+
+pub fn yard_with_features_and_line(seed: u32) -> Yard {
+  maybe_with_building_line(yard_with_features(seed), seed)
+}
+
+// Half of the time, gives the yard a building line through a corner of its house. A file can't give
+// that line, since it runs in any direction.
+pub fn maybe_with_building_line(yard: Yard, seed: u32) -> Yard {
   var rng = random.new(u64(seed) + 4)
-  yard = full_yard(seed)
   if rng.below(2) == 0 { return yard }
   angle = any_degrees(edit rng).to_radians()
   line = BuildingLine {
@@ -297,27 +303,29 @@ fn feature_entry(feature: Feature) -> Text {
 
 fn pair(point: Point) -> Text { "[{point.x}, {point.y}]" }
 
-// A file for any yard, with several rotations.
-pub fn any_file(seed: u32) -> Text { any_file_of(any_yard(seed), seed) }
-
-// It has features, and may ask to build behind the house.
-pub fn full_file(seed: u32) -> Text {
-  behind = ["", "", `"behind_house": "front", `, `"behind_house": "back", `][seed / 8 % 4]
-  any_file_of(full_yard(seed), seed).replace(`"unit"`, behind + `"unit"`)
+pub fn file_without_features(seed: u32) -> Text {
+  file_with_random_settings(yard_without_features(seed), seed)
 }
 
-// It has a `max_area` too, which is usually less than there's room for.
-pub fn limited_file(seed: u32) -> Text {
+// It may also ask to build behind the house.
+pub fn file_with_features(seed: u32) -> Text {
+  behind = ["", "", `"behind_house": "front", `, `"behind_house": "back", `][seed / 8 % 4]
+  file_with_random_settings(yard_with_features(seed), seed).replace(`"unit"`, behind + `"unit"`)
+}
+
+// It has features too. The `max_area` is usually less than there's room for.
+pub fn file_with_max_area(seed: u32) -> Text {
   var rng = random.new(u64(seed) + 5)
   thousandths = 1 + rng.below([20_000, 50_000][rng.below(2)])
-  limited_to(full_file(seed), F64(thousandths) / 1000.0)
+  limited_to(file_with_features(seed), F64(thousandths) / 1000.0)
 }
 
 pub fn limited_to(file: Str, max_area: F64) -> Text {
   file.replace(`"unit"`, "\"max_area\": {max_area.to_fixed(3)}, \"unit\"")
 }
 
-pub fn any_file_of(yard: Yard, seed: u32) -> Text {
+// The sides, the cell, the path's width and up to six rotations all come from the seed.
+pub fn file_with_random_settings(yard: Yard, seed: u32) -> Text {
   var rng = random.new(u64(seed) + 1)
   rotations = List.filled_by(1 + rng.below(6), _ => any_degrees(edit rng))
   cell = ["0.25", "0.4", "0.5"][rng.below(3)]
@@ -329,7 +337,7 @@ pub fn any_file_of(yard: Yard, seed: u32) -> Text {
 }
 
 // The plain versions' form of a grid.
-pub fn plain(grid: Grid) -> plain_grid.Grid {
+pub fn to_plain(grid: Grid) -> plain_grid.Grid {
   plain_grid.Grid.filled_by(grid.columns, grid.rows(), cell => grid.is_marked(cell.x, cell.y))
 }
 

@@ -1,9 +1,9 @@
 import random
-import ./samples { any_degrees, any_yard }
+import ./samples { any_degrees, yard_without_features }
 
 test "no rotation beats its bound, and the leaders' bounds are exact" (seed: u32) {
   var rng = random.new(u64(seed))
-  yard = any_yard(seed)
+  yard = yard_without_features(seed)
   frames =
     List.filled_by(1 + rng.below(60), _ => Frame.around(yard.lot(), any_degrees(edit rng), 0.1))
   shortest = 3 + rng.below(40)

@@ -3,8 +3,9 @@ import ./geometry { outline }
 import ./grid { Cell }
 import ./plain/survey as plain_survey
 import ./samples {
-  any_feature, any_file, any_file_of, at, expect_a_clear_walk, file_of, full_file, full_yard,
-  limited_file, limited_to, plain, random_yard, room_to_spare, yard_file,
+  any_feature, at, expect_a_clear_walk, file_of, file_with_features, file_with_max_area,
+  file_with_random_settings, file_without_features, irregular_yard, limited_to, room_to_spare,
+  to_plain, yard_file, yard_with_features,
 }
 import ./yard { Yard }
 
@@ -118,7 +119,9 @@ test "the old search also confirms the room that there was before any ground was
 }
 
 fn expect_the_old_best(seed: u32) {
-  wanted = request.parse(each(any_file(seed), full_file(seed), limited_file(seed)))
+  wanted = request.parse(
+    each(file_without_features(seed), file_with_features(seed), file_with_max_area(seed))
+  )
   findings = best(wanted, 1, confirms: seed % 3 == 0)
   var most = 0
   for degrees in wanted.rotations {
@@ -169,7 +172,7 @@ fn expect_the_plain_findings(wanted: Request, count: Int, confirms: Bool) {
   expect found.cells_without_path == expected.cells_without_path
   expect found.surveys.map(survey => (survey.frame, survey.site))
     == expected.surveys.map(survey => (survey.frame, survey.site))
-  expect found.surveys.map(survey => (plain(survey.buildable), plain(survey.served)))
+  expect found.surveys.map(survey => (to_plain(survey.buildable), to_plain(survey.served)))
     == expected.surveys.map(survey => (survey.buildable, survey.served))
 }
 
@@ -179,25 +182,25 @@ test "the example's findings are the plain version's" {
 }
 
 test "any yard's findings are the plain version's" (seed: u32, count: u8, confirms: Bool) {
-  expect_the_plain_findings(request.parse(any_file(seed)), 1 + count % 4, confirms)
+  expect_the_plain_findings(request.parse(file_without_features(seed)), 1 + count % 4, confirms)
 }
 
 test "so are those of a yard with features" (seed: u32, count: u8, confirms: Bool) {
-  expect_the_plain_findings(request.parse(full_file(seed)), 1 + count % 4, confirms)
+  expect_the_plain_findings(request.parse(file_with_features(seed)), 1 + count % 4, confirms)
 }
 
 test "and those of a yard with a max_area" (seed: u32, count: u8, confirms: Bool) {
-  expect_the_plain_findings(request.parse(limited_file(seed)), 1 + count % 4, confirms)
+  expect_the_plain_findings(request.parse(file_with_max_area(seed)), 1 + count % 4, confirms)
 }
 
 test "a max_area changes just the sites that are larger" (seed: u32, place: u8, confirms: Bool) {
-  free = request.parse(full_file(seed))
+  free = request.parse(file_with_features(seed))
   before = best(free, 9).surveys
 
   // It's the area of one of the sites, rounded up to three places.
   site = before[place % before.size].site else return
   max_area = F64((site.width.units * site.depth.units).ceil_div(1000)) / 1000.0
-  after = best(request.parse(limited_to(full_file(seed), max_area)), 9, confirms).surveys
+  after = best(request.parse(limited_to(file_with_features(seed), max_area)), 9, confirms).surveys
   cells = site.rect.area()
   if cells == before[0].cells() { expect after == before }
   for survey in before {
@@ -214,13 +217,13 @@ test "the earlier rotation still wins a tie, though a later one has a squarer co
 }
 
 test "adding a feature never gets a larger cottage, or more room, at any rotation" (seed: u32) {
-  var rng = random.new(u64(seed) + 3), yard = full_yard(seed)
+  var rng = random.new(u64(seed) + 3), yard = yard_with_features(seed)
   unit = each(`"unit"`, limited_to(`"unit"`, 5.0 + F64(seed % 300) / 10.0))
-  var before = best(request.parse(any_file_of(yard, seed).replace(`"unit"`, unit)), 9)
+  var before = best(request.parse(file_with_random_settings(yard, seed).replace(`"unit"`, unit)), 9)
   for _ in 0..3 {
     added = any_feature(edit rng, yard)
     yard.features.insert(rng.below(yard.features.size + 1), added)
-    after = best(request.parse(any_file_of(yard, seed).replace(`"unit"`, unit)), 9)
+    after = best(request.parse(file_with_random_settings(yard, seed).replace(`"unit"`, unit)), 9)
     expect after.cells_without_path <= before.cells_without_path
     for survey in after.surveys {
       earlier = before.surveys.first_where(other => other.frame == survey.frame)
@@ -232,7 +235,7 @@ test "adding a feature never gets a larger cottage, or more room, at any rotatio
 }
 
 test "a walkable feature makes no difference to where a path gets" (seed: u32, degrees: u8) {
-  yard = full_yard(seed)
+  yard = yard_with_features(seed)
   without = Yard { ..yard, features: yard.features.filter(feature => not feature.is_walkable) }
   frame = Frame.around(yard.lot(), F64(degrees), 0.5)
   expect footpath.explore(yard, frame, 1.0).cells == footpath.explore(without, frame, 1.0).cells
@@ -257,7 +260,7 @@ test "a site passes its inspection at any scale, even right on the street" {
 }
 
 fn random_request(seed: u32, degrees: u8, path_width: Length) -> Request {
-  request.parse(file_of(random_yard(seed), """
+  request.parse(file_of(irregular_yard(seed), """
     "sides": \{"min": {path_width + 0.8}, "max": 7}, "path_width": {path_width},
     "cell": 0.4, "rotations": [{degrees}]
     """))

@@ -1,7 +1,7 @@
 import random
 import ./old_module { OldModule }
 import ./plain/sweep as plain_sweep
-import ./samples { grid_from, grid_of, plain, random_grid, random_limits, with_max_area }
+import ./samples { grid_from, grid_of, random_grid, random_limits, to_plain, with_max_area }
 
 fn sweep(picture: Str, shortest: Size, longest: Size, max_area: Size? = none) -> Rect? {
   largest(grid_of(picture), Limits { shortest, longest, max_area })
@@ -13,7 +13,7 @@ fn expect_the_old_area(ground: Grid, limits: Limits) {
 }
 
 fn expect_the_plain_rectangle(ground: Grid, limits: Limits) {
-  expected = plain_sweep.largest(plain(ground), limits)
+  expected = plain_sweep.largest(to_plain(ground), limits)
   expect largest(ground, limits) == expected
   cells = expected?.area() else 0
   expect most_cells(ground, limits) == cells
