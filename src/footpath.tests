@@ -167,7 +167,8 @@ test "a trunk that leaves room to within rounding is judged as the plain version
   expect_the_plain_cells(yard, Frame.around(yard.lot(), each(0.0, 90.0), 1.0), 0.75)
 }
 
-test "so is a feature that does, or one that has such a trunk inside it" {
+// One of the features has a trunk inside it, which leaves as little.
+test "a feature that leaves room to within rounding is judged as the plain version does" {
   x = 3.875 - 1e-6 + 1e-15 * F64(each(-3..=3))
   tree = Tree { at: at(1.5, 4.5), radius: 0.375 - 1e-6, clearance: 0.0 }
   feature = each(fence([at(x, 2.0), at(x, 7.0)]), pool(box(-1.0, 2.0, x, 7.0)))

@@ -650,7 +650,7 @@ fn fenced_at(y: F64, max_area: Int) -> Text {
     """)
 }
 
-test "the room that no path gets to is no more than max_area either" with scenarios {
+test "the room that no path gets to is no more than max_area" with scenarios {
   expect_run(fenced_at(3.0, 100), "", CommandResult {
     exit_code: 1,
     stdout: """
@@ -762,7 +762,7 @@ const fenced_yard = plain_yard
     `"features": [{"name": "fence", "line": [[0, 14.2], [12, 14.2]], "clearance": 0}], "unit"`,
   )
 
-test "room with no path gets the hint too, though there's a site" with scenarios {
+test "room with no path gets the hint about smaller cells, though there's a site" with scenarios {
   scenarios.run(main, autostart: false, files: [("yard", fenced_yard)], () => {
     for _ in 0..2 {
       expect run_command("yard sites.svg") == CommandResult {

@@ -59,7 +59,7 @@ test "a very thin house rules out the cells that it touches" {
     == grid_of("..#### ...### #..### ######")
 }
 
-test "so does a thin wing, though the cells against the rest of its wall stay buildable" {
+test "a thin wing rules out the cells that it touches, but not those against the rest of its wall" {
   house =
     polygon([(0.0, 1.0), (2.0, 1.0), (2.0, 2.0 - hair), (4.5, 2.0 - hair), (4.5, 2.0), (0.0, 2.0)])
   expect mark_around(house) == grid_of("###### .....# #....# ######")
@@ -195,7 +195,10 @@ test "a cell is marked exactly when it keeps every clearance" (seed: u32, degree
   expect_just_the_clear_cells(yard, Frame.around(yard.lot(), F64(degrees), 1.3))
 }
 
-test "that's still so among features, and behind a building line" (seed: u32, degrees: u8) {
+test "a cell is marked exactly when it's clear of features too, and behind the building line" (
+  seed: u32,
+  degrees: u8,
+) {
   yard = maybe_with_building_line(with_features(irregular_yard(seed), seed), seed)
   expect_just_the_clear_cells(yard, Frame.around(yard.lot(), F64(degrees) + 0.3, 1.3))
 }
@@ -206,11 +209,11 @@ fn expect_just_the_clear_cells_by_walls(seed: u32) {
   expect_just_the_clear_cells(yard, Frame.around(yard.lot(), 45.0 * F64(seed % 8), 0.5))
 }
 
-test "that's still so with no clearances, and ordinary walls along the cells' edges" (seed: u32) {
+test "just the clear cells are marked, with no clearances and walls along their edges" (seed: u32) {
   expect_just_the_clear_cells_by_walls(seed)
 }
 
-test "that's still so where a wall runs along the cells' diagonals" {
+test "just the clear cells are marked where a wall runs along their diagonals" {
   expect_just_the_clear_cells_by_walls(659675447)
 }
 

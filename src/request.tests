@@ -106,7 +106,7 @@ test "max_area is counted in the smallest cells and in the largest" {
   expect area_in_cells(100_000_000, 100_000_000) == 0
 }
 
-test "any other max_area is refused by name" {
+test "a max_area that's out of range, too fine or not a number is refused by name" {
   area = each("0", "-1", "100000000.001", "1e400", "49.0001", "null", "true", "[49]", `"49"`, `""`)
   expect refusal(`"unit"`, "\"max_area\": {area}, \"unit\"").contains("max_area")
 }
@@ -234,7 +234,7 @@ test "a feature with a bad line, or with both shapes or neither, is refused by i
 
 const short_line = `"line": [[0, 0], [1, 1]]`
 
-test "a feature with any other fault is refused, and the message says which" {
+test "a feature with a missing, repeated, unknown or negative field is refused for that field" {
   expect feature_refusal(short_line + `, "name": "shed"`)
     == `feature 2 (shed): "clearance": is needed`
   expect feature_refusal(short_line + `, "name": "shed", "clearance": -1`)
@@ -273,7 +273,7 @@ test "depth runs into the lot from the first side that street lists, whichever w
   expect line.inward == inward and line.depth(at(level, level)) == 0.0
 }
 
-test "behind_house is refused with any other value, or with no house" {
+test "behind_house is refused unless it's front or back, and there's a house" {
   value = each(`"side"`, `"Front"`, `""`, "true", "0", "null", `["back"]`, `{"back": 1}`)
   expect refusal("[1]", "[1], \"behind_house\": {value}").contains("behind_house")
   expect refusal(`"house": [[2, 5], [12, 5], [12, 15], [2, 15]]`, `"behind_house": "front"`)

@@ -181,15 +181,27 @@ test "the example's findings are the plain version's" {
   expect_the_plain_findings(wanted, 3, confirms: each(false, true))
 }
 
-test "any yard's findings are the plain version's" (seed: u32, count: u8, confirms: Bool) {
+test "the findings for a yard without features are the plain version's" (
+  seed: u32,
+  count: u8,
+  confirms: Bool,
+) {
   expect_the_plain_findings(request.parse(file_without_features(seed)), 1 + count % 4, confirms)
 }
 
-test "so are those of a yard with features" (seed: u32, count: u8, confirms: Bool) {
+test "the findings for a yard with features are the plain version's" (
+  seed: u32,
+  count: u8,
+  confirms: Bool,
+) {
   expect_the_plain_findings(request.parse(file_with_features(seed)), 1 + count % 4, confirms)
 }
 
-test "and those of a yard with a max_area" (seed: u32, count: u8, confirms: Bool) {
+test "the findings for a yard with a max_area are the plain version's" (
+  seed: u32,
+  count: u8,
+  confirms: Bool,
+) {
   expect_the_plain_findings(request.parse(file_with_max_area(seed)), 1 + count % 4, confirms)
 }
 

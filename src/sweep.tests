@@ -82,7 +82,7 @@ test "within any area, both searches and the plain sweep agree on every grid of 
   }
 }
 
-test "so they do on random grids" (seed: u64) {
+test "within any area, both searches and the plain sweep agree on random grids" (seed: u64) {
   var rng = random.new(seed)
   ground = random_grid(edit rng, 60)
   for _ in 0..4 {
