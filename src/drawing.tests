@@ -3,18 +3,23 @@ import random
 import ./grid { Rect }
 import ./plain/footpath as plain_footpath
 import ./plain/reach as plain_reach
-import ./samples {
-  any_degrees, file_with_features, grid_from, random_grid, to_plain, yard_file,
-  yard_without_features,
+import ./request { Sides }
+import ./samples { any_degrees, grid_from, random_grid, to_plain, yard_without_features }
+import ./yard_files { YardFile, file_with_features }
+
+// The lot is 10 by 20, so a unit is 31 pixels, and the lot's top left corner is at (85, 30). The
+// house leaves a way past on its right.
+const small_yard = YardFile {
+  lot: "[[0, 0], [10, 0], [10, 20], [0, 20]]",
+  house: "[[0, 0], [8, 0], [8, 12], [0, 12]]",
+  trees: [`{"at": [10, 20], "radius": 0.5, "clearance": 0.5}`],
+  sides: Sides { min: 3, max: 9 },
+  cell: 0.25,
+  rotations: [0.0],
 }
 
-// The lot is 10 by 20, so a unit is 31 pixels, and the lot's top left corner is at (85, 30).
-fn draw(gap: Str, fields: Str = "") -> Text {
-  wanted = request.parse(yard_file("""
-    "lot": [[0, 0], [10, 0], [10, 20], [0, 20]], "house": [[0, 0], [{gap}, 0], [{gap}, 12], [0, 12]],
-    "trees": [\{"at": [10, 20], "radius": 0.5, "clearance": 0.5}],
-    {fields} "cell": 0.25, "rotations": [0], "sides": \{"min": 3, "max": 9}
-    """))
+fn draw(file: YardFile) -> Text {
+  wanted = file.parse()
   picture_of(wanted, survey.best(wanted, 3).surveys)
 }
 
@@ -33,7 +38,7 @@ fn ground_in(picture: Str, ink: Ink) -> List<List<u8>> {
 }
 
 test "things are drawn to scale, with y running up" {
-  picture = draw("8")
+  picture = draw(small_yard)
   expect picture.contains(`"M85.00 278.00L364.00 278.00L364.00 30.00L85.00 30.00" fill="#c8553d"`)
   expect picture.contains(`"M85.00 650.00L333.00 650.00L333.00 278.00L85.00 278.00" fill="#8d99a6"`)
   expect picture.contains(`<circle cx="395.00" cy="30.00" r="31.00"`)
@@ -42,7 +47,7 @@ test "things are drawn to scale, with y running up" {
 }
 
 test "with no site, the ground that's cut off is still drawn" {
-  picture = draw("10")
+  picture = draw(YardFile { ..small_yard, house: "[[0, 0], [10, 0], [10, 12], [0, 12]]" })
   expect picture.contains(">No cottage fits.<") and picture.contains(`<path d="" fill="#cfe8c0"`)
   expect picture.contains(`<path d="M85.00 278.00L395.00 278.00L395.00 270.25L85.00 270.25M`)
 }
@@ -52,7 +57,9 @@ fn entry(name: Str, shape: Str) -> Text {
   "\{\"name\": {json.quote(name)}, \"clearance\": 0, {shape}}"
 }
 
-fn draw_features(entries: [Text]) -> Text { draw("8", "\"features\": [{entries.join(",")}],") }
+fn draw_features(entries: [Text]) -> Text {
+  draw(YardFile { ..small_yard, features: copy entries })
+}
 
 fn position(picture: Str, part: Str) -> Int { picture.find_bytes(part) else panic("no {part}") }
 
@@ -60,10 +67,14 @@ const drive = `"outline": [[8, 0], [10, 0], [10, 10], [8, 10]], "walkable": true
 const hedge = `"line": [[1, 19], [1, 20], [0, 20]]`
 
 test "the green stops at a solid fence" {
-  wanted = request.parse(yard_file("""
-    "lot": [[0, 0], [12, 0], [12, 30], [0, 30]], "cell": 0.5, "rotations": [0],
-    "features": [{entry("fence", `"line": [[0, 14.2], [12, 14.2]]`)}], "sides": \{"min": 6, "max": 20}
-    """))
+  wanted = YardFile {
+    lot: "[[0, 0], [12, 0], [12, 30], [0, 30]]",
+    features: [entry("fence", `"line": [[0, 14.2], [12, 14.2]]`)],
+    sides: Sides { min: 6, max: 20 },
+    cell: 0.5,
+    rotations: [0.0],
+  }.parse()
+
   surveys = survey.best(wanted, 3).surveys
   (frame, view) = (surveys[0].frame, View(wanted.yard, 0.5))
   picture = picture_of(wanted, surveys)
@@ -74,7 +85,7 @@ test "the green stops at a solid fence" {
 }
 
 test "the green is just the patches of served ground that a path gets into" (seed: u32) {
-  wanted = request.parse(file_with_features(seed))
+  wanted = file_with_features(seed).parse()
   (surveys, view) = (survey.best(wanted, 4).surveys, View(wanted.yard, float(wanted.cell)))
   picture = picture_of(wanted, surveys)
   expect ground_in(picture, :cut_off)
@@ -105,14 +116,14 @@ test "each kind of feature has its own look and key, if the yard has any" {
   expect picture.contains(">feature, not walkable<") == has_hedge
   expect picture.count(`"#a8794f" stroke-width="2" stroke-dasharray="4 3"`) == 2 * Int(has_drive)
   expect picture.count(`"#2f6fb3" stroke-width="2" stroke-dasharray="none"`) == 2 * Int(has_hedge)
-  expect (picture == draw("8")) == entries.is_empty()
+  expect (picture == draw(small_yard)) == entries.is_empty()
 }
 
 test "the line to stay behind runs right across the panel, under the path" {
   (word, y) = each(("front", "650.00"), ("back", "278.00"))
-  picture = draw("8", "\"behind_house\": \"{word}\",")
+  picture = draw(YardFile { ..small_yard, behind_house: word })
   expect position(picture, "\"M-1160.00 {y}L1160.00 {y}\"") < position(picture, `stroke="#e9b44c"`)
-  expect picture.contains(">line to stay behind<") and not draw("8").contains("stay behind")
+  expect picture.contains(">line to stay behind<") and not draw(small_yard).contains("stay behind")
 }
 
 test "the plan takes in a feature that's off the lot, and names one that's too far for that" {

@@ -5,7 +5,12 @@ import server/scenarios {
 }
 import ./grid { Grid, Rect }
 import ./old_module { OldModule }
-import ./samples { yard_file }
+
+// A yard file with no clearances and a path 1 wide. `fields` gives the rest.
+fn yard_file(fields: Str) -> Text {
+  clearances = `"clearances": {"street": 0, "boundary": 0, "house": 0, "tree": 0}`
+  "\{\"unit\": \"m\", \"street\": [1], \"path_width\": 1, {clearances}, {fields}}"
+}
 
 // A lot of 10 by 20, with a house that leaves a gap of 2 on its right, and 8 behind it.
 const lot_and_house = """

@@ -1,11 +1,5 @@
 import random
-import ./request
-import ./samples { file_with_features }
-
-fn refusal(source: Str) -> Text {
-  _ = request.parse(source) catch e { return e.message }
-  "accepted"
-}
+import ./yard_files { file_with_features, refusal_of }
 
 // A list with the bad item at this place, counting from 1.
 fn list_with(good: Str, bad: Str, place: Int) -> Text {
@@ -13,7 +7,7 @@ fn list_with(good: Str, bad: Str, place: Int) -> Text {
 }
 
 // The file has just this field, whose fault is met before any other is missed.
-fn field_refusal(name: Str, value: Str) -> Text { refusal("\{\n\"{name}\": {value}}") }
+fn field_refusal(name: Str, value: Str) -> Text { refusal_of("\{\n\"{name}\": {value}}") }
 
 type Ordinal = Int where 1 <= it <= 200
 
@@ -65,19 +59,19 @@ test "a slip in the JSON is placed by a byte, or a line and a column, counted fr
   place: Ordinal,
 ) {
   slip = " ".repeat(place - 1) + each("?", "// a comment", "NaN")
-  expect refusal(slip).ends_with(" at byte {place}")
-  expect refusal("\{\n{slip}").ends_with(" at line 2, column {place}")
+  expect refusal_of(slip).ends_with(" at byte {place}")
+  expect refusal_of("\{\n{slip}").ends_with(" at line 2, column {place}")
 }
 
 test "no refusal of a damaged file has a square bracket" (seed: u32) {
   var rng = random.new(u64(seed))
-  file = file_with_features(seed)
+  file = "{file_with_features(seed)}"
   for _ in 0..20 {
     var words = file.split(' ').map(word => "{word}")
     edit word = words[rng.below(words.size)]
     value = word.trim_chars(ascii_set("[]\{}:,\n"))
     if value.is_empty() { continue }
     word = word.replace(value, [`"x"`, "null", "-1e9", "[1]", "1, 1", "?"][rng.below(6)])
-    expect not refusal(words.join(" ")).has('[')
+    expect not refusal_of(words.join(" ")).has('[')
   }
 }

@@ -1,10 +1,11 @@
 import ./geometry { outline }
 import ./plain/footpath as plain_footpath
-import ./samples {
-  file_with_features, file_with_max_area, file_with_random_settings, file_without_features,
-  room_to_spare, yard_with_features,
-}
+import ./samples { room_to_spare, yard_with_features }
 import ./yard { Yard }
+import ./yard_files {
+  YardFile, file_with_features, file_with_max_area, file_with_random_settings,
+  file_without_features,
+}
 
 // Reads back the points on a line of the report.
 fn points_in(line: Str) -> List<Point> {
@@ -20,9 +21,8 @@ fn number_in(word: Str) -> F64 { word.trim().to_float() else panic("it's a numbe
 const rounding = 0.00071
 
 test "the corners and the path that are printed keep the rules" (seed: u32) {
-  wanted = request.parse(
-    each(file_without_features(seed), file_with_features(seed), file_with_max_area(seed))
-  )
+  wanted =
+    each(file_without_features(seed), file_with_features(seed), file_with_max_area(seed)).parse()
   findings = survey.best(wanted, 3, confirms: false)
   if findings.surveys[0].site is none { return }
 
@@ -50,7 +50,7 @@ test "the corners and the path that are printed keep the rules" (seed: u32) {
 }
 
 test "no area that's printed is larger than max_area" (seed: u32, confirms: Bool) {
-  wanted = request.parse(file_with_max_area(seed))
+  wanted = file_with_max_area(seed).parse()
   max_area = float(wanted.max_area else panic("the file gives one"))
   words = text(wanted, survey.best(wanted, 3, confirms)).words().list()
   for i, word in words {
@@ -64,7 +64,7 @@ test "smaller cells are suggested once, just if nothing fits or there's room wit
   confirms: Bool,
 ) {
   file = each(file_with_features(seed), file_with_max_area(seed))
-  wanted = request.parse(file.replace(`"m"`, "\"{unit.name}\""))
+  wanted = YardFile { ..file, unit }.parse()
   printed = text(wanted, survey.best(wanted, 3, confirms), shows_distances: seed % 3 == 0)
   falls_short = printed.contains("No cottage fits.") or printed.contains("There's room for")
   expect printed.count("Cells smaller") == Int(falls_short)
@@ -77,8 +77,8 @@ test "smaller cells are suggested once, just if nothing fits or there's room wit
 // This measures from the street itself, and finds which way is into the lot by taking a step.
 test "no printed corner is less deep than the house's front or back" (seed: u32, is_back: Bool) {
   yard = yard_with_features(seed)
-  field = if is_back { `"behind_house": "back", ` } else { `"behind_house": "front", ` }
-  wanted = request.parse(file_with_random_settings(yard, seed).replace(`"unit"`, field + `"unit"`))
+  behind_house: Text = if is_back { "back" } else { "front" }
+  wanted = YardFile { ..file_with_random_settings(yard, seed), behind_house }.parse()
   depths = yard.house.map(wall => depth_in(yard, wall.from)).sorted_by(depth => depth)
   level = depths[if is_back { depths.size - 1 } else { 0 }]
   for line in text(wanted, survey.best(wanted, 3, confirms: false)).lines() {
@@ -125,7 +125,7 @@ fn beyond(corners: [Point], point: Point) -> F64 {
 test "each site's distances are the shortest, in order, and no less than the clearances" (
   seed: u32,
 ) {
-  wanted = request.parse(each(file_with_features(seed), file_with_max_area(seed)))
+  wanted = each(file_with_features(seed), file_with_max_area(seed)).parse()
   (yard, findings) = (wanted.yard, survey.best(wanted, 3, confirms: false))
   lines = text(wanted, findings, shows_distances: true).lines()
   expect lines.filter(line => not line.starts_with("  distances")) == text(wanted, findings).lines()

@@ -1,8 +1,7 @@
 import random
 import ./lengths { Thousandths }
-import ./samples {
-  at, box, fence, file_of, pool, walkable, yard_with_features, yard_without_features,
-}
+import ./samples { at, box, fence, pool, walkable, yard_with_features, yard_without_features }
+import ./yard_files { YardFile, file_of, refusal_of, with_field }
 
 const good_file = """
   \{"unit": "m", "lot": [[0, 0], [20, 0], [20, 30], [0, 30]], "street": [1],
@@ -14,12 +13,9 @@ const good_file = """
 
 const lot_corners = "[0, 0], [20, 0], [20, 30], [0, 30]"
 
-fn with_field(field: Str) -> Request { parse("\{{field}, {good_file.trim_prefix("\{")}") }
+fn parse_with(field: Str) -> Request { parse(with_field(good_file, field)) }
 
-fn refusal(part: Str, replacement: Str) -> Text {
-  _ = parse(good_file.replace(part, replacement)) catch e { return e.message }
-  "accepted"
-}
+fn refusal(part: Str, replacement: Str) -> Text { refusal_of(good_file.replace(part, replacement)) }
 
 test "a file becomes a yard" {
   lot = box(0.0, 0.0, 20.0, 30.0)
@@ -41,7 +37,7 @@ test "a file becomes a yard" {
 
 test "any yard is read just as it was written" (seed: u32) {
   yard = each(yard_without_features(seed), yard_with_features(seed))
-  found = parse(file_of(yard, `"sides": {"min": 3, "max": 8}, "path_width": 0.9`)).yard
+  found = YardFile { ..file_of(yard, Sides { min: 3, max: 8 }), path_width: 0.9 }.parse().yard
   expect found == Yard { ..yard, boundary: found.boundary }
   expect found.boundary.size == yard.boundary.size
   expect yard.boundary.all(side => found.boundary.has(side))
@@ -77,7 +73,7 @@ test "the owner's cell and rotations replace the usual ones, and her lengths are
     .replace(`3, "max": 8`, "{sides.min}, \"max\": {sides.max}")
   expect parse(source).cell == if unit == :m { 0.1 } else { 0.5 }
 
-  found = parse("\{\"cell\": {cell}, \"rotations\": {rotations}, {source.trim_prefix("\{")}")
+  found = parse(with_field(source, "\"cell\": {cell}, \"rotations\": {rotations}"))
   expect (found.unit, found.cell, found.sides, found.path_width, found.rotations)
     == (unit, cell, sides, path_width, rotations)
 }
@@ -88,8 +84,8 @@ fn length_up_to(edit rng: random.Rng, most: Int) -> Length {
 
 test "side limits round inward to whole cells" {
   expect parse(good_file).limits == Limits { shortest: 30, longest: 80 }
-  expect with_field(`"cell": 0.35`).limits == Limits { shortest: 9, longest: 22 }
-  expect with_field(`"cell": 9`) fails Refusal {
+  expect parse_with(`"cell": 0.35`).limits == Limits { shortest: 9, longest: 22 }
+  expect parse_with(`"cell": 9`) fails Refusal {
     message: "no whole number of cells is between sides.min and sides.max",
   }
 }
@@ -97,7 +93,7 @@ test "side limits round inward to whole cells" {
 test "max_area rounds down to whole cells, and exactly that much is allowed" {
   (area, cells) =
     each(("49", 4900), ("49.009", 4900), ("48.999", 4899), ("0.001", 0), ("1e8", 10_000_000_000))
-  expect with_field("\"max_area\": {area}").limits
+  expect parse_with("\"max_area\": {area}").limits
     == Limits { shortest: 30, longest: 80, max_area: cells }
 }
 
@@ -108,7 +104,7 @@ test "max_area is counted in the smallest cells and in the largest" {
 
 test "a max_area that's out of range, too fine or not a number is refused by name" {
   area = each("0", "-1", "100000000.001", "1e400", "49.0001", "null", "true", "[49]", `"49"`, `""`)
-  expect refusal(`"unit"`, "\"max_area\": {area}, \"unit\"").contains("max_area")
+  expect refusal_of(with_field(good_file, "\"max_area\": {area}")).contains("max_area")
 }
 
 test "a cottage has to be wider than its path" {
@@ -118,7 +114,7 @@ test "a cottage has to be wider than its path" {
 }
 
 test "rotations are the owner's, or else the usual ones and the lot's own" {
-  expect with_field(`"rotations": [10, -5, 10]`).rotations == [10.0, -5.0]
+  expect parse_with(`"rotations": [10, -5, 10]`).rotations == [10.0, -5.0]
   expect parse(good_file).rotations == [0.0, 15.0, 30.0, 45.0, 60.0, 75.0]
   expect parse(good_file.replace("[20, 30]", "[20, 45]")).rotations
       .map(degrees => degrees.to_fixed(1))
@@ -185,13 +181,13 @@ test "features are read in order, and aren't walkable unless they say so" {
     """
   points = [at(0.0, 0.0), at(5.0, 5.0), at(5.0, 0.0), at(0.0, 5.0), at(0.0, 0.0), at(0.0, 1.0)]
   expected = pool(box(1.0, 2.0, 3.0, 4.0), 8.0)
-  expect with_field("\"features\": [{pool_entry}, {fence_entry}, {pool_entry}]").yard.features
+  expect parse_with("\"features\": [{pool_entry}, {fence_entry}, {pool_entry}]").yard.features
     == [expected, walkable(fence(points)), expected]
 }
 
 // The feature comes after a good one.
 fn feature_refusal(fields: Str) -> Text {
-  refusal(`"street": [1]`, "\"street\": [1], \"features\": [{pool_entry}, \{{fields}}]")
+  refusal_of(with_field(good_file, "\"features\": [{pool_entry}, \{{fields}}]"))
 }
 
 fn shape_refusal(shape: Str) -> Text {
@@ -275,7 +271,7 @@ test "depth runs into the lot from the first side that street lists, whichever w
 
 test "behind_house is refused unless it's front or back, and there's a house" {
   value = each(`"side"`, `"Front"`, `""`, "true", "0", "null", `["back"]`, `{"back": 1}`)
-  expect refusal("[1]", "[1], \"behind_house\": {value}").contains("behind_house")
+  expect refusal_of(with_field(good_file, "\"behind_house\": {value}")).contains("behind_house")
   expect refusal(`"house": [[2, 5], [12, 5], [12, 15], [2, 15]]`, `"behind_house": "front"`)
     == "behind_house needs a house"
 }

@@ -1,6 +1,6 @@
 import random
-import ./request { Request }
-import ./samples { yard_file }
+import ./request { Request, Sides }
+import ./yard_files { YardFile }
 
 // The sides of a convex lot, in tenths. Each is 65 or 130 long, so that many tie.
 fn tying_sides(edit rng: random.Rng) -> List<(Int, Int)> {
@@ -19,8 +19,8 @@ fn with_sides(sides: [(Int, Int)], street: Int) -> Request {
     "[{F64(sides[..i].sum(side => side.0)) / 10.0}, {F64(sides[..i].sum(side => side.1)) / 10.0}]"
   })
 
-  fields = "\"lot\": [{corners.join(",")}], " + `"sides": {"min": 3, "max": 8}`
-  request.parse(yard_file(fields).replace("[1]", "[{street}]"))
+  lot = "[{corners.join(",")}]"
+  YardFile { lot, street: [street], sides: Sides { min: 3, max: 8 } }.parse()
 }
 
 fn is_square_to(degrees: F64, rotations: [F64]) -> Bool {

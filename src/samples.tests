@@ -1,5 +1,4 @@
 // Inputs and plain checks that several modules' tests share.
-import json
 import random
 import ./frame { Frame }
 import ./geometry { Point, Segment, encloses, outline }
@@ -264,78 +263,6 @@ pub fn any_degrees(edit rng: random.Rng) -> F64 {
   if rng.below(2) == 0 { 45.0 * F64(rng.below(9) - 4) } else { 360.0 * rng.float() - 180.0 }
 }
 
-// The yard's file. `fields` gives the sides, the path's width and so on.
-pub fn file_of(yard: Yard, fields: Str) -> Text {
-  var lot: List<Segment> = [yard.street[0]], street = List<Int>()
-  while lot.size < yard.lot().size {
-    lot.push(
-      yard.lot().first_where(side => side.from == lot[lot.size - 1].to) else panic("it's closed")
-    )
-  }
-
-  for i, side in lot {
-    if yard.street.has(side) { street.push(i + 1) }
-  }
-
-  trees = yard.trees.map(tree => {
-    "\{\"at\": {pair(tree.at)}, \"radius\": {tree.radius}, \"clearance\": {tree.clearance}}"
-  })
-
-  features = yard.features.map(feature => feature_entry(feature))
-  """
-    \{"unit": "m", "street": {street}, "lot": [{lot.map(side => pair(side.from)).join(",")}],
-     "house": [{yard.house.map(wall => pair(wall.from)).join(",")}], "trees": [{trees.join(",")}],
-     "features": [{features.join(",")}],
-     "clearances": \{"street": {yard.street_clearance}, "boundary": {yard.boundary_clearance},
-       "house": {yard.house_clearance}, "tree": 0}, {fields}}
-    """
-}
-
-fn feature_entry(feature: Feature) -> Text {
-  starts = feature.sides.map(side => pair(side.from)).join(",")
-  end = pair(feature.sides[feature.sides.size - 1].to)
-  shape = if feature.is_outline { "\"outline\": [{starts}]" } else { "\"line\": [{starts},{end}]" }
-  """
-    \{"name": {json.quote(feature.name)}, {shape}, "clearance": {feature.clearance},
-     "walkable": {feature.is_walkable}}
-    """
-}
-
-fn pair(point: Point) -> Text { "[{point.x}, {point.y}]" }
-
-pub fn file_without_features(seed: u32) -> Text {
-  file_with_random_settings(yard_without_features(seed), seed)
-}
-
-// It may also ask to build behind the house.
-pub fn file_with_features(seed: u32) -> Text {
-  behind = ["", "", `"behind_house": "front", `, `"behind_house": "back", `][seed / 8 % 4]
-  file_with_random_settings(yard_with_features(seed), seed).replace(`"unit"`, behind + `"unit"`)
-}
-
-// It has features too. The `max_area` is usually less than there's room for.
-pub fn file_with_max_area(seed: u32) -> Text {
-  var rng = random.new(u64(seed) + 5)
-  thousandths = 1 + rng.below([20_000, 50_000][rng.below(2)])
-  limited_to(file_with_features(seed), F64(thousandths) / 1000.0)
-}
-
-pub fn limited_to(file: Str, max_area: F64) -> Text {
-  file.replace(`"unit"`, "\"max_area\": {max_area.to_fixed(3)}, \"unit\"")
-}
-
-// The sides, the cell, the path's width and up to six rotations all come from the seed.
-pub fn file_with_random_settings(yard: Yard, seed: u32) -> Text {
-  var rng = random.new(u64(seed) + 1)
-  rotations = List.filled_by(1 + rng.below(6), _ => any_degrees(edit rng))
-  cell = ["0.25", "0.4", "0.5"][rng.below(3)]
-  shortest = 2 + rng.below(3)
-  file_of(yard, """
-    "sides": \{"min": {shortest}, "max": {shortest + 1 + rng.below(8)}}, "cell": {cell},
-    "path_width": {["0.3", "0.5", "1"][rng.below(3)]}, "rotations": {rotations}
-    """)
-}
-
 // The plain versions' form of a grid.
 pub fn to_plain(grid: Grid) -> plain_grid.Grid {
   plain_grid.Grid.filled_by(grid.columns, grid.rows(), cell => grid.is_marked(cell.x, cell.y))
@@ -369,12 +296,6 @@ pub fn room_to_spare(yard: Yard, shape: [Segment]) -> F64 {
   }
 
   least
-}
-
-// A yard file with no clearances and a path 1 wide. `fields` gives the rest.
-pub fn yard_file(fields: Str) -> Text {
-  clearances = `"clearances": {"street": 0, "boundary": 0, "house": 0, "tree": 0}`
-  "\{\"unit\": \"m\", \"street\": [1], \"path_width\": 1, {clearances}, {fields}}"
 }
 
 // Walks a path in small steps, and expects all of its width to be clear until it's at the street.
