@@ -1,40 +1,101 @@
 # Room for a Backyard Cottage
 
-Finds the largest rectangular cottage that fits an irregular yard and has a footpath to the street.
-At each of several rotations, the old C module marks the buildable cells of a grid. The command sets
-aside those that no footpath gets near, sweeps the rows for the largest rectangle, and confirms its
-area against the old module's search of every rectangle.
+This program tells a homeowner how large a cottage she can build in her yard, and where. You describe
+your lot, your house, your trees and the clearances that you've been told to keep. It finds the
+largest rectangular cottage that fits and has a footpath to the street, and it can draw the best
+sites on a plan.
 
-Build it with `stet build`, which needs a C compiler. Keep tmp/main.foreign beside the program.
+## Try it
 
-    $ tmp/main examples/corner.json tmp/sites.svg -n 1
-    Site 1: 9.1 × 12 m = 109.2 m² (10,920 cells), turned 30°
-      corners: (11.187, 19.623) (19.068, 24.173) (13.068, 34.565) (5.187, 30.015)
-      footpath: 21.8 m, by (16.701, 0) (16.701, 13.973) (14.134, 21.324)
-    Confirmed by the old search at 10 rotations.
+Build the program with `stet build`, which needs a C compiler. That writes tmp/main, and a second
+file, tmp/main.foreign, which has to stay beside it.
 
-The second file is optional, and gets a drawing of the sites. `-n` says how many to show, 3 by
-default, each at a different rotation. `--no-confirm` skips the old search, and with it any rotation
-that can't be among those shown. `--distances` adds a line to each site, with its shortest distance
-from the street, the rest of the boundary, the house, the nearest bark and each feature.
+Save this yard as tmp/yard.json:
 
-Whenever the report says "No cottage fits." or "There's room for", the line before its last suggests
-a smaller `cell`. It does that whether or not one would help.
+```json
+{
+  "unit": "ft",
+  "lot": [[0, 0], [50, 0], [50, 100], [0, 100]],
+  "street": [1],
+  "house": [[5, 20], [40, 20], [40, 60], [5, 60]],
+  "trees": [{"at": [8, 90], "radius": 1}],
+  "clearances": {"street": 20, "boundary": 4, "house": 10, "tree": 8},
+  "sides": {"min": 10, "max": 30},
+  "path_width": 3
+}
+```
 
-The drawing shows each feature with its name, and the line that `behind_house` sets. A walkable
-feature is brown with a dashed edge, and any other is blue.
+Each point is `[x, y]`, with x running right and y running up. This lot is 50 by 100 ft, and its
+first side, from (0, 0) to (50, 0), is on the street. The cottage has to keep 20 ft from the street,
+4 ft from the rest of the boundary, 10 ft from the house and 8 ft from the tree's bark. Each of its
+sides may be from 10 to 30 ft long, and it needs a path that's 3 ft wide.
 
-Buildable ground is green if a path gets to within half of `sides.min` of it, across and up, and also
-reaches some cell of its patch. A patch is such ground that's joined side to side. The rest is drawn
-as "buildable, but no path". So the green stops at a solid fence, but may run on through a gap that's
-too narrow, by up to half of `sides.min` across and up from where a path gets.
+Now ask for the two best sites, and a drawing of them:
 
-Every drawing begins with the program's signature, which is exactly `<svg data-drawn-by="cottage"`.
-A drawing only replaces an ordinary file, or one that a link leads to, if that's empty or begins
-with that signature, whatever its name. Any other is left as it was, with no report, and the exit code is
-2, or 3 if it can't be read. That includes a drawing from a version that didn't write the signature, so
-delete it or choose another name. Pipes, terminals, /dev/null and /dev/stdout are written and never
-read.
+```console
+$ tmp/main tmp/yard.json tmp/sites.svg -n 2
+Site 1: 29 × 26 ft = 754 ft² (3,016 cells), turned 0°
+  corners: (17, 70) (46, 70) (46, 96) (17, 96)
+  footpath: 70.9 ft, by (41.75, 0) (41.75, 59.75) (37.388, 70)
+Site 2: 19 × 27.5 ft = 522.5 ft² (2,090 cells), turned 75°
+  corners: (40.888, 70.313) (45.805, 88.666) (19.243, 95.783) (14.325, 77.431)
+  footpath: 73.0 ft, by (41.987, 0) (41.987, 59.925) (36.058, 71.607)
+Confirmed by the old search at 6 rotations.
+```
+
+Open tmp/sites.svg in a browser to see them. The folder examples/ has more yards to try.
+
+## Reading the report
+
+The program lays a grid of small square *cells* over the lot, here 0.5 ft across, and a cottage is a
+rectangle of whole cells. It tries the grid at several angles, called *rotations*, and finds the best
+site at each. The sites are alternatives to choose from, and the largest comes first.
+
+- The **Site** line gives the cottage's sides and floor area, and how far it's turned
+  counterclockwise. Site 1 above is 29 by 26 ft, and stands square to the plan.
+- The **corners** line says where the cottage stands, in the same coordinates as your file.
+- The **footpath** line gives the path's length, and then the points where its middle line leaves the
+  street, bends and meets the cottage. Here it runs up the right side of the house.
+- The last line says **Confirmed** when a second, slower search found the same area at every rotation.
+  That's the *old search*, which tries placing rectangles and is part of an older module written in C.
+
+A report may have three other lines:
+
+- **No cottage fits.** means that no site with a path was found.
+- **There's room for** gives the area that would fit if the cottage needed no path. It only appears
+  if that's more than the first site has, or if there's such room and no site.
+- **Cells smaller than** suggests a smaller `cell`. It's the line before the last whenever either of
+  those two appears, whether or not smaller cells would help.
+
+## How far you can trust it
+
+Stet's compiler proves some of the program's rules for every yard, in any run that finishes.
+
+- **It's proved** that a site covers only cells that were found to be buildable, and keeps within your
+  limits on its sides and its area. It's also proved that the first site is the largest within those
+  limits at any of the rotations, on the buildable ground that a path was found to get near.
+- **It's only tested** that the right cells are found to be buildable, or to have room for a path. The
+  proofs take those cells as given, and assume that the C module finds the same ones each time. The
+  choice of rotations, most of the reading of your file, and what's printed and drawn are only tested
+  too.
+- **It's checked on every run** that each site keeps every clearance, and that its path is clear from
+  the street to the wall. If that check fails, or the two searches disagree, you get an error and no
+  site.
+
+The [last section](#whats-proved-and-what-isnt) has the whole list. The sections before it are for
+looking things up.
+
+## The command
+
+    tmp/main YARD [DRAWING] [options]
+
+The second file is optional, and gets a drawing of the sites, as SVG.
+
+| Option | Meaning |
+|-|-|
+| `-n N` or `--sites N` | Shows up to N sites, each at a different rotation. The default is 3 |
+| `--no-confirm` | Skips the old search, and with it any rotation that can't be among those shown. The report then ends with "Not confirmed" |
+| `--distances` | Adds a line to each site, with its shortest distance from the street, the rest of the boundary, the house, the nearest bark and each feature |
 
 It exits with 0 if it found a site, 1 if none fits, 2 for bad input, 3 if the drawing or the report
 couldn't be written, and 4 if the two searches disagree or a site fails its final check. If the
@@ -42,9 +103,9 @@ report's reader goes away, it exits with 141.
 
 ## The yard file
 
-It's JSON, like [examples/corner.json](examples/corner.json). A point is `[x, y]`, with y running up.
-A file of over 10,000,000 bytes is refused, and the rest of it isn't read. Whatever a refusal counts,
-it counts from 1, as in `tree 2: "radius": must be from 0 to 100,000,000` or
+The file is JSON, like [examples/corner.json](examples/corner.json). A point is `[x, y]`, with y
+running up. A file of over 10,000,000 bytes is refused, and the rest of it isn't read. Whatever a
+refusal counts, it counts from 1, as in `tree 2: "radius": must be from 0 to 100,000,000` or
 `item 3 of "lot": must be a number`.
 
 | Field | Meaning |
@@ -65,8 +126,8 @@ it counts from 1, as in `tree 2: "radius": must be from 0 to 100,000,000` or
 
 The four more rotations are square to the lot's sides, which are taken from longest to shortest, and
 the earlier of two equal ones first. A side that's within 0.01° of being square to a rotation that's
-already chosen doesn't count toward the four. They're all tried in rising order. NOTES.md has two rare
-exceptions.
+already chosen doesn't count toward the four. They're all tried in rising order. [NOTES.md](NOTES.md)
+has two rare exceptions, and other small rules.
 
 A passage has to be wider than the path. One of exactly 3 ft takes no 3 ft path, even with cells of
 0.05 ft. Two cells to spare are enough, or two and a half if the path is narrower than a cell.
@@ -86,10 +147,32 @@ off the lot, and all of them apply. [examples/permit.json](examples/permit.json)
 | `clearance` | How far the cottage keeps from it. With 0 it may stand against an outline, but on no cell that a line touches |
 | `walkable` | Optional. If it's `true`, the path may cross it. Otherwise the path goes around, as it does the house |
 
-## Speed
+## The drawing
 
-These are whole runs with a drawing, on four cores. About 8 ms of each goes on starting the program
-and the C module's sandbox, and on syncing the drawing. The memory leaves out the C module's process.
+The drawing shows each feature with its name, and the line that `behind_house` sets. A walkable
+feature is brown with a dashed edge, and any other is blue.
+
+Buildable ground is green if a path gets to within half of `sides.min` of it, across and up, and also
+reaches some cell of its patch. A patch is such ground that's joined side to side. The rest is drawn
+as "buildable, but no path". So the green stops at a solid fence, but may run on through a gap that's
+too narrow, by up to half of `sides.min` across and up from where a path gets.
+
+Every drawing begins with the program's signature, which is exactly `<svg data-drawn-by="cottage"`. A
+drawing only replaces an ordinary file, or one that a link leads to, if that's empty or begins with
+that signature, whatever its name. Any other is left as it was, with no report, and the exit code is
+2, or 3 if it can't be read. That includes a drawing from a version that didn't write the signature,
+so delete it or choose another name. Pipes, terminals, /dev/null and /dev/stdout are written and
+never read.
+
+## How it works, and how fast
+
+At each rotation, the old C module marks the buildable cells of the grid. The command sets aside those
+that no footpath gets near, sweeps the rows for the largest rectangle, and confirms its area against
+the old module's search of every rectangle.
+
+The times below are of whole runs with a drawing, on four cores. About 8 ms of each goes on starting
+the program and the C module's sandbox, and on syncing the drawing. The memory leaves out the C
+module's process.
 
 | Yard in examples/ | Run | Time | Memory |
 |-|-|-|-|
@@ -182,7 +265,7 @@ both on the cells that weren't set aside and on all of the buildable ones.
   feature, however thin, and no ground in front of the line.
 - That adding a feature never gets a larger cottage, and a walkable one never changes where a path
   can get to.
-- Which rotations are the default ones, and that none that was tried before is lost.
+- Which rotations are the default ones, and that the lot's four longest sides each have one.
 - The wording and numbers of the report and the drawing, including the distances, the line about
   smaller cells and the signature that begins a drawing.
 - That a refusal counts from 1.
